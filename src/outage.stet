@@ -1,0 +1,32 @@
+// What the incident commander supplies, as she writes it. `Region.of` checks it.
+import json { Json }
+import ./resources { Resources, Units }
+
+pub table Mode | level: Int {
+  stopped      | 0
+  reduced      | 1
+  full         | 2
+}
+
+pub Mode is Json
+
+pub data Outage is Json { capacity: Capacity, services: List<Service> }
+
+// Unlike a cost, this has no defaults, since a forgotten resource would stop everything.
+pub data Capacity is Json { cpu: Units, memory: Units, storage: Units }
+
+pub type Name = Text where not it.is_blank(), "can't be blank"
+
+pub data Service is Json {
+  name: Name,
+  priority: Int,          // A lower number is more important.
+  current: Mode = :full,  // How it's running now.
+  full: Profile,
+  reduced: Profile? = none,
+}
+
+// What it takes to run a service in one mode. `uses` is its base cost, whoever calls it.
+pub data Profile is Json { uses: Resources = Resources {}, needs: List<Dependency> = [] }
+
+// `service` has to run in `mode` or better, and uses `load` more on this caller's account.
+pub data Dependency is Json { service: Name, mode: Mode = :reduced, load: Resources = Resources {} }

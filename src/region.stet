@@ -1,0 +1,109 @@
+// An outage that has been checked, with its services numbered in the order that they were listed.
+import ./outage { Mode, Outage }
+import ./resources { Resources }
+
+pub data Need { service: Size, mode: Mode, load: Resources }
+
+pub type Profile {
+  pub readonly base: Resources,
+  pub readonly needs: List<Need>,
+  pub readonly cost: Resources,  // All that the region pays for this mode, wherever it lands.
+}
+  // A mode pays for its own base cost and the load that it causes, and not for the base cost of
+  // anything that it depends on.
+  claim @cost.cpu == @base.cpu + @needs.sum(need => need.load.cpu)
+  claim @cost.memory == @base.memory + @needs.sum(need => need.load.memory)
+  claim @cost.storage == @base.storage + @needs.sum(need => need.load.storage)
+
+pub data Service { name: Text, priority: Int, current: Mode, full: Profile, reduced: Profile? }
+
+pub type Region { pub readonly capacity: Resources, pub readonly services: List<Service> }
+
+pub type Problem =
+  | duplicate_name(service: Text)
+  | unknown_dependency(service: Text, dependency: Text)
+  | needs_stopped(service: Text, dependency: Text)
+  | no_reduced_mode(service: Text)
+  | too_large
+
+pub fn Problem.message(self) -> Text {
+  match self {
+    :duplicate_name(service) => "two services are named {service}"
+    :unknown_dependency(service, dependency) => "{service} needs {dependency}, which isn't listed"
+    :needs_stopped(service, dependency) => "{service} can't need {dependency} to be stopped"
+    :no_reduced_mode(service) => "{service} is said to be reduced now, but has no reduced mode"
+    :too_large => "the costs add up to more than {Int.max_value()} units, so use larger units"
+  }
+}
+
+pub fn Region.of(given: Outage) -> Region fails Problem {
+  var numbers = Map<Text, Size>()
+  for number, service in given.services {
+    if numbers.put(service.name, number) is not none { fail Problem.duplicate_name(service.name) }
+  }
+
+  var services = List<Service>()
+  for service in given.services { services.push(resolve_service(service, numbers)) }
+  check_countable(services)
+
+  limit = given.capacity
+  Region {
+    capacity: Resources { cpu: limit.cpu, memory: limit.memory, storage: limit.storage },
+    services,
+  }
+}
+
+fn resolve_service(given: outage.Service, numbers: Map<Text, Size>) -> Service {
+  name = given.name
+  if given.current == :reduced and given.reduced is none { fail Problem.no_reduced_mode(name) }
+
+  var reduced: Profile? = none
+  if given.reduced is some(profile) { reduced = resolve_profile(name, profile, numbers) }
+  full = resolve_profile(name, given.full, numbers)
+  Service { name, priority: given.priority, current: given.current, full, reduced }
+}
+
+fn resolve_profile(owner: Str, given: outage.Profile, numbers: Map<Text, Size>) -> Profile {
+  var needs = List<Need>(), cost = given.uses
+  for dependency in given.needs {
+    name = dependency.service
+    service = numbers.get(name) else fail Problem.unknown_dependency(owner, name)
+    if dependency.mode == :stopped { fail Problem.needs_stopped(owner, name) }
+
+    needs.push(Need { service, mode: dependency.mode, load: dependency.load })
+    cost = cost.checked_plus(dependency.load) else fail Problem.too_large
+  }
+
+  Profile { base: given.uses, needs, cost }
+}
+
+// After this, no choice of modes can overflow a total.
+fn check_countable(services: [Service]) {
+  var total = Resources {}
+  for service in services {
+    most = service.cost(:full).at_least(service.cost(:reduced))
+    total = total.checked_plus(most) else fail Problem.too_large
+  }
+}
+
+// The least that the service can run in.
+pub fn Service.minimum(self) -> Mode {
+  if @reduced is none { :full } else { :reduced }
+}
+
+// There's none for a stopped service, or for a mode that it doesn't have.
+pub fn Service.profile(self, mode: Mode) -> read Profile? {
+  match mode {
+    :stopped => none
+    :reduced => @reduced
+    :full => @full
+  }
+}
+
+pub fn Service.cost(self, mode: Mode) -> Resources {
+  if @profile(mode) is some(profile) { profile.cost } else { Resources {} }
+}
+
+pub fn Service.needs(self, mode: Mode) -> [Need] {
+  if @profile(mode) is some(profile) { profile.needs } else { [] }
+}

@@ -1,0 +1,26 @@
+// Short ways to write an outage in a test.
+import ./outage { Capacity, Dependency, Mode, Outage, Profile, Service }
+import ./resources { Resources, Units }
+
+// Only the processor is short.
+pub fn with_cpu(cpu: Units, services: List<Service>) -> Outage {
+  Outage { capacity: Capacity { cpu, memory: 100, storage: 100 }, services }
+}
+
+pub fn service(
+  name: Str,
+  priority: Int,
+  full: Profile,
+  reduced: Profile? = none,
+  current: Mode = :full,
+) -> Service {
+  Service { name, priority, current, full, reduced }
+}
+
+pub fn cpu(units: Units, needs: List<Dependency> = []) -> Profile {
+  Profile { uses: Resources { cpu: units }, needs }
+}
+
+pub fn on(name: Str, mode: Mode = :reduced, load: Units = 0) -> Dependency {
+  Dependency { service: name, mode, load: Resources { cpu: load } }
+}
