@@ -1,0 +1,36 @@
+import ./samples { cpu, on, service, with_cpu }
+
+test "a shared dependency's base cost counts once, and each load counts" {
+  region = Region.of(with_cpu(0, [
+    service("web", 1, cpu(1, [on("db", load: 10)])),
+    service("mail", 1, cpu(2, [on("db", load: 20)])),
+    service("db", 1, cpu(100)),
+  ]))
+
+  web = Allocation.all_stopped(region).raised(region, 0, :full)
+  expect web.modes == [:full, :stopped, :full] and web.usage.cpu == 111
+  expect web.raised(region, 1, :full).usage.cpu == 133
+}
+
+test "an upgrade pays for the new mode in place of the old, and raises what that needs" {
+  region = Region.of(with_cpu(0, [
+    service("web", 1, cpu(4, [on("db", :full, load: 2)]), reduced: cpu(1, [on("db", load: 1)])),
+    service("db", 1, cpu(100), reduced: cpu(50)),
+  ]))
+
+  reduced = Allocation.all_stopped(region).raised(region, 0, :reduced)
+  expect reduced.modes == [:reduced, :reduced] and reduced.usage.cpu == 52
+  full = reduced.raised(region, 0, :full)
+  expect full.modes == [:full, :full] and full.usage.cpu == 106
+  expect full.raised(region, 0, :reduced) == full
+}
+
+test "services that need each other start together" {
+  region = Region.of(with_cpu(0, [
+    service("dns", 1, cpu(1, [on("config")])),
+    service("config", 1, cpu(2, [on("dns")])),
+  ]))
+
+  both = Allocation.all_stopped(region).raised(region, 0, :full)
+  expect both.modes == [:full, :full] and both.usage.cpu == 3
+}
