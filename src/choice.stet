@@ -1,0 +1,26 @@
+// Chooses each service's mode.
+import ./allocation { Allocation }
+import ./ranking
+import ./region { Region }
+
+pub fn choose(region: Region) -> Allocation {
+  claim result.is_sound(region) and result.fits(region)
+
+  with_minimums(region, Allocation.all_stopped(region))
+}
+
+// Starts the stopped services that fit, the most important first. Each brings its dependencies with
+// it, which is how they get its priority, and one that doesn't fit holds nothing for them.
+fn with_minimums(region: Region, start: Allocation) -> Allocation {
+  proved require start.is_sound(region) and start.fits(region)
+  claim result.is_sound(region) and result.fits(region) and result.keeps(start)
+
+  var chosen = copy start
+  for service in ranking.by_priority(region) {
+    if chosen.modes[service] != :stopped { continue }
+    trial = chosen.raised(region, service, :reduced)
+    if trial.fits(region) { chosen = trial }
+  }
+
+  chosen
+}

@@ -1,0 +1,48 @@
+import ./model
+import ./outage { Mode, Outage }
+import ./samples { cpu, on, service, with_cpu }
+
+fn modes(given: Outage) -> List<Mode> { choose(Region.of(given)).modes }
+
+test "a dependency is as important as the service that needs it" {
+  given = with_cpu(10, [
+    service("search", 2, cpu(5)),
+    service("checkout", 1, cpu(5, [on("db")])),
+    service("db", 9, cpu(5)),
+  ])
+
+  expect modes(given) == [:stopped, :full, :full]
+}
+
+test "a service that can't run holds nothing for its dependencies" {
+  given = with_cpu(5, [
+    service("search", 2, cpu(5)),
+    service("checkout", 1, cpu(5, [on("db")])),
+    service("db", 9, cpu(5)),
+  ])
+
+  expect modes(given) == [:full, :stopped, :stopped]
+}
+
+test "in a tie, what's running stays, and otherwise the first listed wins" {
+  (first, second) = (service("first", 1, cpu(1)), service("second", 1, cpu(1)))
+  expect modes(with_cpu(1, [first, second])) == [:full, :stopped]
+  expect modes(with_cpu(1, [service("down", 1, cpu(1), current: :stopped), second]))
+    == [:stopped, :full]
+}
+
+test "with no capacity only what's free runs, and with no services there's nothing to choose" {
+  expect modes(with_cpu(0, [service("a", 1, cpu(1)), service("b", 2, cpu(0))])) == [:stopped, :full]
+  expect modes(with_cpu(0, [])) == []
+}
+
+test "no valid plan runs more important services" {
+  for seed in 0..1000 {
+    given = model.random_outage(seed, :nested)
+    chosen = modes(given)
+    plans = model.valid_plans(given)
+    expect plans.has(chosen)
+    expect plans.map(plan => model.running_by_importance(given, plan)).max()
+      == model.running_by_importance(given, chosen)
+  }
+}
