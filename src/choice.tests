@@ -1,5 +1,5 @@
 import ./model
-import ./outage { Mode, Outage }
+import ./outage { Mode, Outage, Service }
 import ./samples { cpu, on, service, with_cpu }
 
 fn modes(given: Outage) -> List<Mode> { choose(Region.of(given)).modes }
@@ -44,5 +44,43 @@ test "no valid plan runs more important services" {
     expect plans.has(chosen)
     expect plans.map(plan => model.running_by_importance(given, plan)).max()
       == model.running_by_importance(given, chosen)
+  }
+}
+
+test "the least important minimum comes before the most important upgrade" {
+  services: List<Service> = [
+    service("checkout", 1, cpu(6), reduced: cpu(2)),
+    service("wiki", 9, cpu(4)),
+  ]
+  expect modes(with_cpu(9, services)) == [:reduced, :full]
+  expect modes(with_cpu(10, services)) == [:full, :full]
+}
+
+test "what only a full mode needs can't use that priority to displace a minimum" {
+  given = with_cpu(5, [
+    service("checkout", 1, cpu(1, [on("ads")]), reduced: cpu(1)),
+    service("ads", 9, cpu(4)),
+    service("mail", 5, cpu(4)),
+  ])
+
+  expect modes(given) == [:reduced, :stopped, :full]
+}
+
+test "a dependency is upgraded at the priority that it inherits, after its caller" {
+  services: List<Service> = [
+    service("db", 9, cpu(2), reduced: cpu(1)),
+    service("mail", 2, cpu(2), reduced: cpu(1)),
+    service("checkout", 1, cpu(2, [on("db")]), reduced: cpu(1, [on("db")])),
+  ]
+
+  expect modes(with_cpu(4, services)) == [:reduced, :reduced, :full]
+  expect modes(with_cpu(5, services)) == [:full, :reduced, :full]
+}
+
+test "no valid plan is as good for every service and better for one" {
+  for seed in 0..1000 {
+    given = model.random_outage(seed, :nested)
+    chosen = modes(given)
+    expect model.valid_plans(given).filter(plan => model.is_at_least(plan, chosen)) == [chosen]
   }
 }

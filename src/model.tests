@@ -78,6 +78,10 @@ pub fn valid_plans(given: Outage) -> List<List<Mode>> {
   plans.filter(plan => unmet_needs(given, plan).is_empty() and fits(given, plan))
 }
 
+pub fn is_at_least(modes: [Mode], others: [Mode]) -> Bool {
+  every number in 0..modes.size { Int(modes[number]) >= Int(others[number]) }
+}
+
 // Which services run, from the most important down. Of two such lists, the greater is the better.
 pub fn running_by_importance(given: Outage, modes: [Mode]) -> List<Bool> {
   var rows = List<(Int, Int, Int, Bool)>()
