@@ -1,5 +1,5 @@
 // A choice of modes that honors every dependency, and what it uses. It may be over capacity.
-// The only way to change one is to raise a service, so nothing that it has granted is ever lost.
+// Nothing here stops a service, so a minimum that has been granted is never lost.
 import ./outage { Mode }
 import ./region { Need, Region }
 import ./resources { Resources }
@@ -39,10 +39,11 @@ pub spec fn Allocation.is_sound(self, region: Region) -> Bool {
   honors_dependencies(region, @modes) and adds_up(region, @modes, @usage)
 }
 
-// No service is in a lower mode than it was in `earlier`.
+// Every service that ran in `earlier` still runs, and so has at least its minimum mode.
 pub spec fn Allocation.keeps(self, earlier: Allocation) -> Bool {
-  @modes.size == earlier.modes.size
-    and every number in 0..@modes.size { @modes[number].level >= earlier.modes[number].level }
+  @modes.size == earlier.modes.size and every number in 0..@modes.size {
+    if earlier.modes[number] != :stopped { @modes[number] != :stopped }
+  }
 }
 
 pub fn Allocation.all_stopped(region: Region) -> Allocation {
@@ -60,29 +61,63 @@ pub fn Allocation.raised(self, region: Region, service: Size, mode: Mode) -> All
   claim service < result.modes.size and result.modes[service].level >= mode.level
 
   var next = copy self
-  var wanted: List<Need> = [Need { service, mode, load: Resources {} }], done = 0
+  next.meet(region, [Need { service, mode, load: Resources {} }])
+  next
+}
+
+// Takes back a service's upgrade, and starts what its reduced mode requires. Returns none if it has
+// no reduced mode, or a running service needs it in full.
+pub fn Allocation.lowered(self, region: Region, number: Size) -> Allocation? {
+  proved require @is_sound(region)
+  claim if result is some(next) { next.is_sound(region) and next.keeps(self) }
+
+  service = region.services[number]
+  if service.reduced is none or @is_needed_in_full(region, number) { return none }
+
+  var next = copy self
+  next.set(region, number, :reduced)
+  next.meet(region, service.needs(:reduced))
+  next
+}
+
+fn Allocation.is_needed_in_full(self, region: Region, service: Size) -> Bool {
+  region.callers[service].any(caller => {
+    needs = region.services[caller].needs(@modes[caller])
+    caller != service and needs.any(need => need.service == service and need.mode == :full)
+  })
+}
+
+// Raises services until `demands` are met, and so are the needs of every mode that this brings in.
+fn Allocation.meet(edit self, region: Region, demands: [Need]) {
+  proved require adds_up(region, @modes, @usage) and lacks_only(region, @modes, demands)
+  claim @is_sound(region) and @keeps(old self)
+  claim every need in demands { is_met(need, @modes) }
+
+  var wanted = copy demands, done = 0
   while done < wanted.size {
-    invariant adds_up(region, next.modes, next.usage) and next.keeps(self)
-    invariant wanted.size > 0 and wanted[0].service == service and wanted[0].mode == mode
-    invariant done <= wanted.size and every at in 0..done { is_met(wanted[at], next.modes) }
-    invariant every number in 0..next.modes.size {
-      (next.modes[number] != :reduced or region.services[number].reduced is not none)
-        and every need in region.services[number].needs(next.modes[number]) {
-          is_met(need, next.modes) or wanted.has(need)
-        }
-    }
+    invariant adds_up(region, @modes, @usage) and @keeps(old self)
+    invariant lacks_only(region, @modes, wanted) and demands.is_prefix_of(wanted)
+    invariant done <= wanted.size and every at in 0..done { is_met(wanted[at], @modes) }
 
     need = wanted[done]
     done += 1
-    if next.modes[need.service].level >= need.mode.level { continue }
+    if @modes[need.service].level >= need.mode.level { continue }
 
     target = region.services[need.service]
     granted = if need.mode == :full { Mode.full } else { target.minimum() }
-    next.set(region, need.service, granted)
+    @set(region, need.service, granted)
     wanted.extend(target.needs(granted))
   }
+}
 
-  next
+// The dependencies are honored, except perhaps for those in `wanted`.
+spec fn lacks_only(region: Region, modes: [Mode], wanted: [Need]) -> Bool {
+  modes.size == region.services.size and every number in 0..modes.size {
+    (modes[number] != :reduced or region.services[number].reduced is not none)
+      and every need in region.services[number].needs(modes[number]) {
+        is_met(need, modes) or wanted.has(need)
+      }
+  }
 }
 
 fn Allocation.set(edit self, region: Region, number: Size, mode: Mode) {

@@ -34,3 +34,19 @@ test "services that need each other start together" {
   both = Allocation.all_stopped(region).raised(region, 0, :full)
   expect both.modes == [:full, :full] and both.usage.cpu == 3
 }
+
+test "an upgrade can be taken back unless a running service needs it" {
+  region = Region.of(with_cpu(0, [
+    service("web", 1, cpu(4, [on("db", :full)]), reduced: cpu(1, [on("static")])),
+    service("db", 1, cpu(100), reduced: cpu(50)),
+    service("static", 1, cpu(10)),
+  ]))
+
+  full = Allocation.all_stopped(region).raised(region, 0, :full)
+  expect full.lowered(region, 1) is none
+
+  fallback = try full.lowered(region, 0)
+  expect fallback.modes == [:reduced, :full, :full] and fallback.usage.cpu == 111
+  expect fallback.lowered(region, 1)?.usage.cpu == 61
+  expect fallback.lowered(region, 2) is none
+}

@@ -6,7 +6,7 @@ import ./region { Region }
 pub fn choose(region: Region) -> Allocation {
   claim result.is_sound(region) and result.fits(region)
 
-  // Whatever would run if there were no optional upgrades still runs, in as good a mode.
+  // Whatever would run if there were no optional upgrades still runs.
   claim result.keeps(minimums(region))
 
   with_upgrades(region, minimums(region))

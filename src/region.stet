@@ -17,7 +17,25 @@ pub type Profile {
 
 pub data Service { name: Text, priority: Int, current: Mode, full: Profile, reduced: Profile? }
 
-pub type Region { pub readonly capacity: Resources, pub readonly services: List<Service> }
+pub type Region {
+  pub readonly capacity: Resources,
+  pub readonly services: List<Service>,
+  pub readonly callers: List<List<Size>>,  // For each service, those that need it in some mode.
+}
+  claim lists_callers(@services, @callers, @services.size)
+
+// The first `count` services are each listed under all that they need.
+spec fn lists_callers(services: [Service], callers: [List<Size>], count: Int) -> Bool {
+  callers.size == services.size and every number, service in services {
+    if number < count {
+      every mode: Mode {
+        every need in service.needs(mode) {
+          need.service < callers.size and callers[need.service].has(number)
+        }
+      }
+    }
+  }
+}
 
 pub type Problem =
   | duplicate_name(service: Text)
@@ -49,8 +67,30 @@ pub fn Region.of(given: Outage) -> Region fails Problem {
   limit = given.capacity
   Region {
     capacity: Resources { cpu: limit.cpu, memory: limit.memory, storage: limit.storage },
+    callers: find_callers(services),
     services,
   }
+}
+
+fn find_callers(services: [Service]) -> List<List<Size>> {
+  claim lists_callers(services, result, services.size)
+
+  var callers = List.filled(services.size, List<Size>())
+  for number, service in services {
+    invariant lists_callers(services, callers, number)
+
+    needs = service.needs(:reduced) + service.needs(:full)
+    for at, need in needs {
+      invariant lists_callers(services, callers, number)
+      invariant every done in needs[..at] {
+        done.service < callers.size and callers[done.service].has(number)
+      }
+
+      callers[need.service].push(number)
+    }
+  }
+
+  callers
 }
 
 fn resolve_service(given: outage.Service, numbers: Map<Text, Size>) -> Service {
