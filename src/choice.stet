@@ -1,5 +1,10 @@
 // Chooses each service's mode.
+//
+// A full mode isn't always dearer than the reduced one. Without its cache a service may load the
+// database more, or it may need a fallback. So raising a service can free capacity, and each phase
+// is repeated until it changes nothing.
 import ./allocation { Allocation }
+import ./outage { Mode }
 import ./ranking
 import ./region { Region }
 
@@ -9,7 +14,12 @@ pub fn choose(region: Region) -> Allocation {
   // Whatever would run if there were no optional upgrades still runs.
   claim result.keeps(minimums(region))
 
-  with_upgrades(region, minimums(region))
+  var chosen = minimums(region)
+  loop {
+    upgraded = with_upgrades(region, chosen)
+    if upgraded == chosen { return chosen }
+    chosen = with_minimums(region, upgraded)
+  }
 }
 
 // The plan before any optional upgrade.
@@ -25,14 +35,84 @@ fn with_minimums(region: Region, start: Allocation) -> Allocation {
   proved require start.is_sound(region) and start.fits(region)
   claim result.is_sound(region) and result.fits(region) and result.keeps(start)
 
+  order = ranking.by_priority(region)
+  flexible = order.reversed().filter(service => region.services[service].reduced is not none)
   var chosen = copy start
-  for service in ranking.by_priority(region) {
-    if chosen.modes[service] != :stopped { continue }
-    trial = chosen.raised(region, service, :reduced)
-    if trial.fits(region) { chosen = trial }
+  loop {
+    var has_changed = false
+    for service in order {
+      if chosen.modes[service] != :stopped { continue }
+      chosen = started(region, chosen, service, flexible) else continue
+      has_changed = true
+    }
+
+    if not has_changed { return chosen }
+  }
+}
+
+// Starts a service in the least mode that can be made to fit.
+fn started(region: Region, start: Allocation, service: Size, flexible: [Size]) -> Allocation? {
+  proved require start.is_sound(region)
+  claim if result is some(found) {
+    found.is_sound(region) and found.fits(region) and found.keeps(start)
   }
 
-  chosen
+  least = made_to_fit(region, start.raised(region, service, :reduced), flexible)
+  if least is not none or region.services[service].reduced is none { return least }
+  made_to_fit(region, start.raised(region, service, :full), flexible)
+}
+
+// Brings an allocation within capacity by switching some of `flexible` to their other mode, in that
+// order. An upgrade that is made here isn't optional, since a minimum depends on it.
+fn made_to_fit(region: Region, start: Allocation, flexible: [Size]) -> Allocation? {
+  proved require start.is_sound(region)
+  claim if result is some(found) {
+    found.is_sound(region) and found.fits(region) and found.keeps(start)
+  }
+
+  var trial = copy start
+  loop {
+    var has_changed = false
+    for service in flexible {
+      if trial.fits(region) { break }
+      trial = switched_to_save(region, trial, service) else continue
+      has_changed = true
+    }
+
+    if trial.fits(region) { return trial }
+    if not has_changed { break }
+  }
+
+  // An early switch may have taken the room that a better one needed, so try each by itself.
+  for service in flexible {
+    alone = switched_to_save(region, start, service) else continue
+    if alone.fits(region) { return alone }
+  }
+
+  none
+}
+
+// Switches a running service to its other mode, if that eases an excess and worsens none.
+fn switched_to_save(region: Region, start: Allocation, number: Size) -> Allocation? {
+  proved require start.is_sound(region)
+  claim if result is some(found) { found.is_sound(region) and found.keeps(start) }
+
+  service = region.services[number]
+  mode = start.modes[number]
+  if mode == :stopped { return none }
+
+  other = if mode == :full { Mode.reduced } else { Mode.full }
+  excess = start.usage.excess_over(region.capacity)
+  if not service.cost(mode).excess_over(service.cost(other)).overlaps(excess) { return none }
+
+  next = if other == :full {
+    start.raised(region, number, :full)
+  } else {
+    try start.lowered(region, number)
+  }
+
+  left = next.usage.excess_over(region.capacity)
+  if left.fits_within(excess) and left != excess { next } else { none }
 }
 
 // Raises the reduced services that fit to full, the most important first.

@@ -1,6 +1,6 @@
 import ./model
 import ./outage { Mode, Outage, Service }
-import ./samples { cpu, on, service, with_cpu }
+import ./samples { cpu, memory, on, service, with_cpu }
 
 fn modes(given: Outage) -> List<Mode> { choose(Region.of(given)).modes }
 
@@ -82,5 +82,49 @@ test "no valid plan is as good for every service and better for one" {
     given = model.random_outage(seed, :nested)
     chosen = modes(given)
     expect model.valid_plans(given).filter(plan => model.is_at_least(plan, chosen)) == [chosen]
+  }
+}
+
+test "a service runs in full if only that fits" {
+  expect modes(with_cpu(1, [service("web", 1, memory(1), reduced: cpu(2))])) == [:full]
+}
+
+test "an upgrade that frees capacity is made for a minimum, ahead of less important ones" {
+  given = with_cpu(12, [
+    service("web", 1, cpu(1, [on("db", load: 1)]), reduced: cpu(1, [on("db", load: 7)])),
+    service("db", 1, cpu(1)),
+    service("mail", 2, cpu(9)),
+    service("wiki", 3, cpu(3)),
+  ])
+
+  expect modes(given) == [:full, :full, :full, :stopped]
+}
+
+test "a full mode that is no longer required gives way to a minimum" {
+  // Only the reduced web needs the full db, and mail gets its room when both are switched.
+  given = with_cpu(10, [
+    service("web", 1, cpu(1, [on("db")]), reduced: cpu(2, [on("db", :full)])),
+    service("db", 1, cpu(8), reduced: cpu(1)),
+    service("mail", 2, cpu(8)),
+  ])
+
+  expect modes(given) == [:full, :reduced, :full]
+}
+
+test "whatever the modes cost, switching one service makes no room for a stopped one" {
+  // In the last of these, the first switch that helps is the wrong one.
+  for seed in List.filled_by(1000, seed => seed) + [19050] {
+    given = model.random_outage(seed, :free)
+    chosen = modes(given)
+    plans = model.valid_plans(given)
+    expect plans.has(chosen)
+    for plan in plans {
+      changes = List.filled_by(plan.size, at => (chosen[at], plan[at])).filter(((a, b)) => a != b)
+      if changes.any(((_, to)) => to == :stopped) { continue }
+
+      starts = changes.count(((from, _)) => from == :stopped)
+      expect not (starts == 1 and changes.size <= 2)
+      expect changes != [(:reduced, :full)]
+    }
   }
 }

@@ -21,6 +21,8 @@ pub fn cpu(units: Units, needs: List<Dependency> = []) -> Profile {
   Profile { uses: Resources { cpu: units }, needs }
 }
 
+pub fn memory(units: Units) -> Profile { Profile { uses: Resources { memory: units } } }
+
 pub fn on(name: Str, mode: Mode = :reduced, load: Units = 0) -> Dependency {
   Dependency { service: name, mode, load: Resources { cpu: load } }
 }
