@@ -60,9 +60,18 @@ pub fn Allocation.raised(self, region: Region, service: Size, mode: Mode) -> All
   claim result.is_sound(region) and result.keeps(self)
   claim service < result.modes.size and result.modes[service].level >= mode.level
 
-  var next = copy self
-  next.meet(region, [Need { service, mode, load: Resources {} }])
-  next
+  demand = Need { service, mode, load: Resources {} }
+  var in_full = List<Need>()
+  loop {
+    var next = copy self
+    upgrades = next.meet(region, in_full + [demand])
+
+    // If a service was started reduced and then turned out to be needed in full, start it that way,
+    // so as not to pay for what only its reduced mode needs.
+    late = upgrades.filter(need => @modes[need.service] == :stopped)
+    if late.is_empty() { return next }
+    in_full.extend(late)
+  }
 }
 
 // Takes back a service's upgrade, and starts what its reduced mode requires. Returns none if it has
@@ -76,7 +85,7 @@ pub fn Allocation.lowered(self, region: Region, number: Size) -> Allocation? {
 
   var next = copy self
   next.set(region, number, :reduced)
-  next.meet(region, service.needs(:reduced))
+  _ = next.meet(region, service.needs(:reduced))
   next
 }
 
@@ -88,12 +97,13 @@ fn Allocation.is_needed_in_full(self, region: Region, service: Size) -> Bool {
 }
 
 // Raises services until `demands` are met, and so are the needs of every mode that this brings in.
-fn Allocation.meet(edit self, region: Region, demands: [Need]) {
+// Returns the needs that took a service from reduced to full.
+fn Allocation.meet(edit self, region: Region, demands: [Need]) -> List<Need> {
   proved require adds_up(region, @modes, @usage) and lacks_only(region, @modes, demands)
   claim @is_sound(region) and @keeps(old self)
   claim every need in demands { is_met(need, @modes) }
 
-  var wanted = copy demands, done = 0
+  var wanted = copy demands, done = 0, upgrades = List<Need>()
   while done < wanted.size {
     invariant adds_up(region, @modes, @usage) and @keeps(old self)
     invariant lacks_only(region, @modes, wanted) and demands.is_prefix_of(wanted)
@@ -102,12 +112,15 @@ fn Allocation.meet(edit self, region: Region, demands: [Need]) {
     need = wanted[done]
     done += 1
     if @modes[need.service].level >= need.mode.level { continue }
+    if @modes[need.service] == :reduced { upgrades.push(need) }
 
     target = region.services[need.service]
     granted = if need.mode == :full { Mode.full } else { target.minimum() }
     @set(region, need.service, granted)
     wanted.extend(target.needs(granted))
   }
+
+  upgrades
 }
 
 // The dependencies are honored, except perhaps for those in `wanted`.

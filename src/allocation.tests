@@ -50,3 +50,15 @@ test "an upgrade can be taken back unless a running service needs it" {
   expect fallback.lowered(region, 1)?.usage.cpu == 61
   expect fallback.lowered(region, 2) is none
 }
+
+test "a dependency that one path needs in full doesn't bring in its reduced mode's fallback" {
+  region = Region.of(with_cpu(0, [
+    service("checkout", 1, cpu(1, [on("db"), on("payments")])),
+    service("payments", 1, cpu(1, [on("db", :full)])),
+    service("db", 1, cpu(2), reduced: cpu(1, [on("snapshots")])),
+    service("snapshots", 1, cpu(100)),
+  ]))
+
+  checkout = Allocation.all_stopped(region).raised(region, 0, :full)
+  expect checkout.modes == [:full, :full, :full, :stopped] and checkout.usage.cpu == 4
+}
