@@ -16,7 +16,7 @@ fn position(given: Outage, name: Str) -> Int {
   given.services.find_where(service => service.name == name) else panic("no such service")
 }
 
-fn amounts(resources: Resources) -> List<Int> {
+pub fn amounts(resources: Resources) -> List<Int> {
   [resources.cpu, resources.memory, resources.storage]
 }
 

@@ -1,0 +1,24 @@
+import ./model
+
+test "each service's share, and the total, are what the spec's words add up to" {
+  for seed in 0..1000 {
+    given = model.random_outage(seed, :free)
+    made = plan(given)
+    modes = made.services.map(decision => decision.mode)
+
+    expect made.services.map(decision => decision.name)
+      == given.services.map(service => service.name)
+    expect model.amounts(made.capacity) == model.limits(given)
+    expect model.amounts(made.usage) == model.usage(given, modes)
+    for number, decision in made.services {
+      expect model.amounts(decision.base.plus(decision.load))
+        == model.usage_of(given, modes, number)
+    }
+  }
+}
+
+test "any outage is either refused or given a valid plan" (given: Outage) {
+  made = plan(given) catch _ { return }
+  modes = made.services.map(decision => decision.mode)
+  expect model.fits(given, modes) and model.unmet_needs(given, modes).is_empty()
+}
