@@ -61,16 +61,18 @@ pub fn Allocation.raised(self, region: Region, service: Size, mode: Mode) -> All
   claim service < result.modes.size and result.modes[service].level >= mode.level
 
   demand = Need { service, mode, load: Resources {} }
-  var in_full = List<Need>()
+  var demands: List<Need> = [demand]
   loop {
+    invariant demands.has(demand)
+
     var next = copy self
-    upgrades = next.meet(region, in_full + [demand])
+    upgrades = next.meet(region, demands)
 
     // If a service was started reduced and then turned out to be needed in full, start it that way,
     // so as not to pay for what only its reduced mode needs.
     late = upgrades.filter(need => @modes[need.service] == :stopped)
     if late.is_empty() { return next }
-    in_full.extend(late)
+    demands = late + demands
   }
 }
 
