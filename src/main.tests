@@ -26,6 +26,13 @@ const shop_plan = """
   Total                            43      97      700
   Capacity                         60     120      900
 
+  Changes, in order:
+  1. stop reports
+  2. reduce database
+  3. reduce checkout
+  4. stop suggestions
+  5. start status-page (full)
+
   """
 
 test "it prints the plan for a file, or for standard input" with scenarios {
@@ -42,6 +49,17 @@ test "the JSON is the library's plan, and options replace the capacity" with sce
   with_tool(() => {
     printed = run_command("shop --json --cpu 200 --memory 300 --storage 1200").stdout
     expect json.decode_strict<planner.Plan>(printed) == planner.plan(given)
+  })
+}
+
+test "it says when changes go together, and when there are none" with scenarios {
+  pair = with_services("""
+    \{"name": "a", "priority": 1, "full": \{"needs": [\{"service": "b"}], "uses": \{"cpu": 1}}},
+    \{"name": "b", "priority": 2, "full": \{"needs": [\{"service": "a"}]}}
+    """)
+  with_tool(() => {
+    expect run_command("", input: pair).stdout.contains("\nNothing has to change.\n")
+    expect run_command("--cpu 0", input: pair).stdout.contains("\n1. together: stop b, stop a\n")
   })
 }
 

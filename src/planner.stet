@@ -6,11 +6,13 @@ import ./outage { Mode, Outage }
 import ./ranking
 import ./region { Region }
 import ./resources { Resources }
+import ./rollout
 
 pub data Plan is Json {
   capacity: Resources,
   usage: Resources,
-  services: List<Decision>,  // In the order that they were listed.
+  services: List<Decision>,   // In the order that they were listed.
+  steps: List<List<Change>>,  // In order. The changes of one step have to be made together.
 }
 
 pub data Decision is Json {
@@ -20,6 +22,8 @@ pub data Decision is Json {
   base: Resources,
   load: Resources,  // What its callers add to its base cost.
 }
+
+pub data Change is Json { service: Text, from: Mode, to: Mode }
 
 pub fn plan(given: Outage) -> Plan fails region.Problem { plan_region(Region.of(given)) }
 
@@ -45,6 +49,7 @@ fn plan_region(checked: Region) -> Plan {
     capacity: checked.capacity,
     usage: chosen.usage,
     services: decisions(checked, chosen.modes),
+    steps: steps(checked, chosen.modes),
   }
 }
 
@@ -66,4 +71,11 @@ fn decisions(checked: Region, modes: [Mode]) -> List<Decision> {
     base: checked.services[number].profile(modes[number])?.base else Resources {},
     load: loads[number],
   })
+}
+
+fn steps(checked: Region, modes: [Mode]) -> List<List<Change>> {
+  rollout.steps(checked, modes).map(step => step.map(number => {
+    service = checked.services[number]
+    Change { service: service.name, from: service.current, to: modes[number] }
+  }))
 }

@@ -1,9 +1,10 @@
 // A plan as text for the incident commander.
+import printf
 import unicode
-import ./planner { Plan }
+import ./planner { Change, Plan }
 import ./resources { Resource, Resources }
 
-pub fn render(plan: Plan) -> Text { services_table(plan) }
+pub fn render(plan: Plan) -> Text { services_table(plan) + "\n" + steps_list(plan) }
 
 // Each service's share is its base cost and the load from its callers.
 fn services_table(plan: Plan) -> Text {
@@ -17,6 +18,31 @@ fn services_table(plan: Plan) -> Text {
   rows.push(row(["Total", "", ""], cells(plan.usage)))
   rows.push(row(["Capacity", "", ""], cells(plan.capacity)))
   unicode.format_table(rows, [:left, :left, :right, :right, :right, :right])
+}
+
+fn steps_list(plan: Plan) -> Text {
+  if plan.steps.is_empty() { return "Nothing has to change.\n" }
+
+  var text = "Changes, in order:\n"
+  for at, step in plan.steps {
+    together = if step.size > 1 { "together: " } else { "" }
+    text.add("{at + 1}. {together}{describe(step)}\n")
+  }
+
+  text
+}
+
+fn describe(changes: [Change]) -> Text {
+  printf.replace_control_chars(changes.map(instruction).join(", "))
+}
+
+fn instruction(change: Change) -> Text {
+  match (change.from, change.to) {
+    (_, :stopped) => "stop {change.service}"
+    (:stopped, mode) => "start {change.service} ({mode.name})"
+    (_, :reduced) => "reduce {change.service}"
+    (_, :full) => "upgrade {change.service}"
+  }
 }
 
 fn row(labels: List<Text>, amounts: List<Text>) -> List<Text> { labels + amounts }
