@@ -54,6 +54,8 @@ pub fn Allocation.all_stopped(region: Region) -> Allocation {
 
 pub fn Allocation.fits(self, region: Region) -> Bool { @usage.fits_within(region.capacity) }
 
+pub fn Allocation.excess(self, region: Region) -> Resources { @usage.excess_over(region.capacity) }
+
 // Runs the service in `mode` or better, along with all that this requires.
 pub fn Allocation.raised(self, region: Region, service: Size, mode: Mode) -> Allocation {
   proved require @is_sound(region)

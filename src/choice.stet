@@ -102,7 +102,7 @@ fn switched_to_save(region: Region, start: Allocation, number: Size) -> Allocati
   if mode == :stopped { return none }
 
   other = if mode == :full { Mode.reduced } else { Mode.full }
-  excess = start.usage.excess_over(region.capacity)
+  excess = start.excess(region)
   if not service.cost(mode).excess_over(service.cost(other)).overlaps(excess) { return none }
 
   next = if other == :full {
@@ -111,8 +111,7 @@ fn switched_to_save(region: Region, start: Allocation, number: Size) -> Allocati
     try start.lowered(region, number)
   }
 
-  left = next.usage.excess_over(region.capacity)
-  if left.fits_within(excess) and left != excess { next } else { none }
+  if next.excess(region).is_less_than(excess) { next } else { none }
 }
 
 // Raises the reduced services that fit to full, the most important first.

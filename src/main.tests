@@ -33,6 +33,12 @@ const shop_plan = """
   4. stop suggestions
   5. start status-page (full)
 
+  With more capacity (each line includes those above it):
+  CPU  MEMORY  STORAGE  WOULD RESTORE
+  +11     +25       +0  start suggestions (full)
+  +55    +113     +700  start reports (full), upgrade database
+  +67    +129     +700  upgrade checkout
+
   """
 
 test "it prints the plan for a file, or for standard input" with scenarios {
@@ -58,7 +64,8 @@ test "it says when changes go together, and when there are none" with scenarios 
     \{"name": "b", "priority": 2, "full": \{"needs": [\{"service": "a"}]}}
     """)
   with_tool(() => {
-    expect run_command("", input: pair).stdout.contains("\nNothing has to change.\n")
+    expect run_command("", input: pair).stdout
+      .ends_with("\nNothing has to change.\n\nEvery service runs in full.\n")
     expect run_command("--cpu 0", input: pair).stdout.contains("\n1. together: stop b, stop a\n")
   })
 }

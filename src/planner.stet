@@ -4,6 +4,7 @@ import ./allocation { Allocation, adds_up, honors_dependencies }
 import ./choice
 import ./outage { Mode, Outage }
 import ./ranking
+import ./recovery
 import ./region { Region }
 import ./resources { Resources }
 import ./rollout
@@ -11,8 +12,9 @@ import ./rollout
 pub data Plan is Json {
   capacity: Resources,
   usage: Resources,
-  services: List<Decision>,   // In the order that they were listed.
-  steps: List<List<Change>>,  // In order. The changes of one step have to be made together.
+  services: List<Decision>,         // In the order that they were listed.
+  steps: List<List<Change>>,        // In order. The changes of one step have to be made together.
+  restorations: List<Restoration>,  // What more capacity would bring back, the next thing first.
 }
 
 pub data Decision is Json {
@@ -24,6 +26,10 @@ pub data Decision is Json {
 }
 
 pub data Change is Json { service: Text, from: Mode, to: Mode }
+
+// With `extra` on top of today's capacity, these changes fit beside the plan and all the earlier
+// restorations, and nothing has to give way.
+pub data Restoration is Json { extra: Resources, changes: List<Change> }
 
 pub fn plan(given: Outage) -> Plan fails region.Problem { plan_region(Region.of(given)) }
 
@@ -50,6 +56,7 @@ fn plan_region(checked: Region) -> Plan {
     usage: chosen.usage,
     services: decisions(checked, chosen.modes),
     steps: steps(checked, chosen.modes),
+    restorations: recovery.stages(checked, chosen).map(stage => restoration(checked, stage)),
   }
 }
 
@@ -78,4 +85,12 @@ fn steps(checked: Region, modes: [Mode]) -> List<List<Change>> {
     service = checked.services[number]
     Change { service: service.name, from: service.current, to: modes[number] }
   }))
+}
+
+fn restoration(checked: Region, stage: recovery.Stage) -> Restoration {
+  changes = stage.gains.map(gain => {
+    Change { service: checked.services[gain.service].name, from: gain.from, to: gain.to }
+  })
+
+  Restoration { extra: stage.extra, changes }
 }

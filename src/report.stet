@@ -4,7 +4,9 @@ import unicode
 import ./planner { Change, Plan }
 import ./resources { Resource, Resources }
 
-pub fn render(plan: Plan) -> Text { services_table(plan) + "\n" + steps_list(plan) }
+pub fn render(plan: Plan) -> Text {
+  [services_table(plan), steps_list(plan), restorations_table(plan)].join("\n")
+}
 
 // Each service's share is its base cost and the load from its callers.
 fn services_table(plan: Plan) -> Text {
@@ -32,6 +34,19 @@ fn steps_list(plan: Plan) -> Text {
   text
 }
 
+fn restorations_table(plan: Plan) -> Text {
+  if plan.restorations.is_empty() { return "Every service runs in full.\n" }
+
+  var rows: List<List<Text>> = [row(headings(), ["WOULD RESTORE"])]
+  for restoration in plan.restorations {
+    extra = cells(restoration.extra).map(amount => "+{amount}")
+    rows.push(row(extra, [describe(restoration.changes)]))
+  }
+
+  "With more capacity (each line includes those above it):\n"
+    + unicode.format_table(rows, [:right, :right, :right, :left])
+}
+
 fn describe(changes: [Change]) -> Text {
   printf.replace_control_chars(changes.map(instruction).join(", "))
 }
@@ -45,7 +60,7 @@ fn instruction(change: Change) -> Text {
   }
 }
 
-fn row(labels: List<Text>, amounts: List<Text>) -> List<Text> { labels + amounts }
+fn row(left: List<Text>, right: List<Text>) -> List<Text> { left + right }
 
 fn headings() -> List<Text> { Resource.all.map(resource => resource.name.upper_ascii()) }
 

@@ -19,6 +19,11 @@ pub fn Resources.fits_within(self, limit: Resources) -> Bool {
   @cpu <= limit.cpu and @memory <= limit.memory and @storage <= limit.storage
 }
 
+// Whether this has less of some resource, and more of none.
+pub fn Resources.is_less_than(self, other: Resources) -> Bool {
+  @fits_within(other) and self != other
+}
+
 // Whether both have some of the same resource.
 pub fn Resources.overlaps(self, other: Resources) -> Bool {
   min(@cpu, other.cpu) > 0 or min(@memory, other.memory) > 0 or min(@storage, other.storage) > 0

@@ -1,0 +1,70 @@
+import ./choice
+import ./model
+import ./outage { Capacity, Outage }
+import ./samples { cpu, on, service, with_cpu }
+
+fn stages_for(given: Outage) -> List<Stage> {
+  region = Region.of(given)
+  stages(region, choice.choose(region))
+}
+
+fn modes_for(given: Outage) -> List<Mode> { choice.choose(Region.of(given)).modes }
+
+fn with_more(given: Outage, extra: Resources) -> Outage {
+  limit = given.capacity
+  capacity = Capacity {
+    cpu: limit.cpu + extra.cpu,
+    memory: limit.memory + extra.memory,
+    storage: limit.storage + extra.storage,
+  }
+
+  Outage { ..given, capacity }
+}
+
+test "minimums come back before upgrades, and a shared dependency is asked for once" {
+  found = stages_for(with_cpu(2, [
+    service("web", 1, cpu(5), reduced: cpu(1)),
+    service("wiki", 3, cpu(1, [on("db")])),
+    service("mail", 2, cpu(1, [on("db")])),
+    service("db", 9, cpu(10)),
+  ]))
+
+  expect found.map(stage => stage.extra.cpu) == [10, 11, 15]
+  expect found.map(stage => stage.gains.map(gain => gain.service)) == [[2, 3], [1], [0]]
+}
+
+test "it asks for the full mode's cost if that is the smaller" {
+  expect stages_for(with_cpu(1, [service("web", 1, cpu(2), reduced: cpu(9))])) == [
+    Stage { extra: Resources { cpu: 1 }, gains: [Gain { service: 0, from: :stopped, to: :full }] },
+  ]
+}
+
+test "each stage works with exactly the extra that it names, and the last leaves all in full" {
+  shape = each(model.Shape.all)
+  for seed in 0..1000 {
+    given = model.random_outage(seed, shape)
+    var modes = modes_for(given)
+    for stage in stages_for(given) {
+      for gain in stage.gains {
+        expect modes[gain.service] == gain.from and Int(gain.to) > Int(gain.from)
+        modes[gain.service] = gain.to
+      }
+
+      expect model.unmet_needs(given, modes).is_empty()
+      for at, amount in model.usage(given, modes) {
+        expect model.amounts(stage.extra)[at] == max(amount - model.limits(given)[at], 0)
+      }
+    }
+
+    expect modes.all(mode => mode == :full)
+  }
+}
+
+test "planning again with the extra does restore the next thing" {
+  for seed in 0..1000 {
+    given = model.random_outage(seed, :nested)
+    stage = stages_for(given).first() else continue
+    modes = modes_for(with_more(given, stage.extra))
+    expect stage.gains.all(gain => Int(modes[gain.service]) >= Int(gain.to))
+  }
+}
