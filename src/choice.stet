@@ -83,6 +83,8 @@ fn made_to_fit(region: Region, start: Allocation, flexible: [Size]) -> Allocatio
     if not has_changed { break }
   }
 
+  if trial == start { return none }
+
   // An early switch may have taken the room that a better one needed, so try each by itself.
   for service in flexible {
     alone = switched_to_save(region, start, service) else continue
@@ -103,7 +105,10 @@ fn switched_to_save(region: Region, start: Allocation, number: Size) -> Allocati
 
   other = if mode == :full { Mode.reduced } else { Mode.full }
   excess = start.excess(region)
-  if not service.cost(mode).excess_over(service.cost(other)).overlaps(excess) { return none }
+
+  // Most switches can be ruled out by the service's own cost, without following its needs.
+  estimate = start.usage.minus(service.cost(mode)).plus(service.cost(other))
+  if not estimate.excess_over(region.capacity).is_less_than(excess) { return none }
 
   next = if other == :full {
     start.raised(region, number, :full)

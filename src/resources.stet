@@ -24,11 +24,6 @@ pub fn Resources.is_less_than(self, other: Resources) -> Bool {
   @fits_within(other) and self != other
 }
 
-// Whether both have some of the same resource.
-pub fn Resources.overlaps(self, other: Resources) -> Bool {
-  min(@cpu, other.cpu) > 0 or min(@memory, other.memory) > 0 or min(@storage, other.storage) > 0
-}
-
 pub fn Resources.plus(self, other: Resources) -> Resources {
   Resources {
     cpu: @cpu + other.cpu,

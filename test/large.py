@@ -1,0 +1,103 @@
+#!/usr/bin/env python3
+"""Runs the built program, $PROGRAM, on large regions of several shapes, and checks each plan.
+
+The first argument, if any, is the number of services.
+"""
+import json
+import os
+import random
+import subprocess
+import sys
+import time
+
+RESOURCES = ("cpu", "memory", "storage")
+LEVEL = {"stopped": 0, "reduced": 1, "full": 2}
+COUNT = int(sys.argv[1]) if len(sys.argv) > 1 else 4000
+rng = random.Random(1)
+
+
+def cost(low, high):
+    return {resource: rng.randint(low, high) for resource in RESOURCES}
+
+
+def need(number, mode="reduced"):
+    return {"service": f"s{number}", "mode": mode, "load": cost(0, 2)}
+
+
+def service(number, full_needs, reduced_needs, full=(20, 40), reduced=(5, 20), current="full"):
+    return {
+        "name": f"s{number}",
+        "priority": rng.randint(1, 9),
+        "current": current,
+        "full": {"uses": cost(*full), "needs": full_needs},
+        "reduced": {"uses": cost(*reduced), "needs": reduced_needs},
+    }
+
+
+def some_below(number, count, modes=("reduced",)):
+    return [need(rng.randrange(number), rng.choice(modes)) for _ in range(min(number, count))]
+
+
+def layered(number):
+    needs = some_below(number, 3)
+    return service(number, needs + some_below(number, 2, ("reduced", "full")), needs)
+
+
+def chain(number):
+    needs = [need(number + 1)] if number + 1 < COUNT else []
+    return service(number, needs, needs)
+
+
+def ring(number):
+    needs = [need((number + 1) % COUNT)]
+    return service(number, needs, needs)
+
+
+def fallbacks(number):
+    if number % 2 == 0:
+        return service(number, [], [], full=(1, 4), reduced=(1, 1), current="stopped")
+    return service(number, [], [need(number - 1)], full=(40, 60))
+
+
+def unrelated_modes(number):
+    full_needs = some_below(number, 2, ("reduced", "full"))
+    current = rng.choice(list(LEVEL))
+    return service(number, full_needs, some_below(number, 2), (5, 40), (5, 30), current)
+
+
+def profile(entry, mode):
+    return entry.get(mode, {"uses": dict.fromkeys(RESOURCES, 0), "needs": []})
+
+
+def price(entry, mode, resource):
+    found = profile(entry, mode)
+    return found["uses"][resource] + sum(each["load"][resource] for each in found["needs"])
+
+
+def check(services, capacity, plan):
+    modes = {entry["name"]: entry["current"] for entry in services}
+    for change in (change for step in plan["steps"] for change in step):
+        assert modes[change["service"]] == change["from"]
+        modes[change["service"]] = change["to"]
+    assert modes == {decision["name"]: decision["mode"] for decision in plan["services"]}
+
+    for resource in RESOURCES:
+        used = sum(price(entry, modes[entry["name"]], resource) for entry in services)
+        assert used == plan["usage"][resource] <= capacity[resource]
+    for entry in services:
+        for each in profile(entry, modes[entry["name"]])["needs"]:
+            assert LEVEL[modes[each["service"]]] >= LEVEL[each["mode"]]
+
+
+for shape in (layered, chain, ring, fallbacks, unrelated_modes):
+    services = [shape(number) for number in range(COUNT)]
+    for percent in (20, 60):
+        capacity = {
+            resource: sum(price(entry, "full", resource) for entry in services) * percent // 100
+            for resource in RESOURCES
+        }
+        outage = json.dumps({"capacity": capacity, "services": services}).encode()
+        started = time.monotonic()
+        printed = subprocess.check_output([os.environ["PROGRAM"], "--json"], input=outage)
+        print(f"{shape.__name__} at {percent}%: {time.monotonic() - started:.2f} s", flush=True)
+        check(services, capacity, json.loads(printed))
