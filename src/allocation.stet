@@ -16,7 +16,8 @@ pub spec fn honors_dependencies(region: Region, modes: [Mode]) -> Bool {
 }
 
 spec fn is_met(need: Need, modes: [Mode]) -> Bool {
-  need.service < modes.size and modes[need.service].level >= need.mode.level
+  need.service < modes.size
+    and (need.mode == :stopped or modes[need.service] == need.mode or modes[need.service] == :full)
 }
 
 spec fn cost_of(region: Region, modes: [Mode], number: Int) -> Resources {

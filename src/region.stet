@@ -54,9 +54,53 @@ pub fn Problem.message(self) -> Text {
   }
 }
 
+// `numbers` takes each name to the service that has it.
+spec fn is_index_of(numbers: Map<Text, Size>, given: Outage) -> Bool {
+  every name, number in numbers {
+    number < given.services.size and given.services[number].name == name
+  }
+}
+
+spec fn Profile.matches(self, written: outage.Profile, given: Outage) -> Bool {
+  @base == written.uses
+    and @needs.size == written.needs.size
+    and every at, need in @needs { need.matches(written.needs[at], given) }
+}
+
+spec fn Need.matches(self, written: outage.Dependency, given: Outage) -> Bool {
+  @service < given.services.size
+    and given.services[@service].name == written.service
+    and @mode == written.mode
+    and @load == written.load
+}
+
+spec fn Service.matches(self, written: outage.Service, given: Outage) -> Bool {
+  @name == written.name
+    and @priority == written.priority
+    and @current == written.current
+    and @full.matches(written.full, given)
+    and match written.reduced {
+      some(reduced) => @reduced is some(profile) and profile.matches(reduced, given)
+      none => @reduced is none
+    }
+}
+
 pub fn Region.of(given: Outage) -> Region fails Problem {
+  // The region has the capacity, costs and dependencies that were written.
+  claim if succeeds {
+    result.capacity.cpu == given.capacity.cpu
+      and result.capacity.memory == given.capacity.memory
+      and result.capacity.storage == given.capacity.storage
+      and result.services.size == given.services.size
+      and every number, service in result.services {
+        service.matches(given.services[number], given)
+      }
+  }
+
   var numbers = Map<Text, Size>()
   for number, service in given.services {
+    invariant is_index_of(numbers, given)
+
     if numbers.put(service.name, number) is not none { fail Problem.duplicate_name(service.name) }
   }
 
@@ -94,6 +138,10 @@ fn find_callers(services: [Service]) -> List<List<Size>> {
 }
 
 fn resolve_service(given: outage.Service, numbers: Map<Text, Size>) -> Service {
+  claim every whole: Outage {
+    if succeeds and is_index_of(numbers, whole) { result.matches(given, whole) }
+  }
+
   name = given.name
   if given.current == :reduced and given.reduced is none { fail Problem.no_reduced_mode(name) }
 
@@ -104,6 +152,10 @@ fn resolve_service(given: outage.Service, numbers: Map<Text, Size>) -> Service {
 }
 
 fn resolve_profile(owner: Str, given: outage.Profile, numbers: Map<Text, Size>) -> Profile {
+  claim every whole: Outage {
+    if succeeds and is_index_of(numbers, whole) { result.matches(given, whole) }
+  }
+
   var needs = List<Need>(), cost = given.uses
   for dependency in given.needs {
     name = dependency.service
@@ -141,9 +193,16 @@ pub fn Service.profile(self, mode: Mode) -> read Profile? {
 }
 
 pub fn Service.cost(self, mode: Mode) -> Resources {
+  claim if mode == :stopped { result == Resources {} }
+  claim if mode == :reduced and @reduced is some(reduced) { result == reduced.cost }
+  claim if mode == :full { result == @full.cost }
+
   if @profile(mode) is some(profile) { profile.cost } else { Resources {} }
 }
 
 pub fn Service.needs(self, mode: Mode) -> [Need] {
+  claim if mode == :reduced and @reduced is some(reduced) { result == reduced.needs }
+  claim if mode == :full { result == @full.needs }
+
   if @profile(mode) is some(profile) { profile.needs } else { [] }
 }
