@@ -121,11 +121,8 @@ fn find_callers(services: [Service]) -> List<List<Size>> {
 
   var callers = List.filled(services.size, List<Size>())
   for number, service in services {
-    invariant lists_callers(services, callers, number)
-
     needs = service.needs(:reduced) + service.needs(:full)
     for at, need in needs {
-      invariant lists_callers(services, callers, number)
       invariant every done in needs[..at] {
         done.service < callers.size and callers[done.service].has(number)
       }
