@@ -1,6 +1,6 @@
 import ./model
-import ./outage { Mode, Outage, Service }
-import ./samples { cpu, memory, on, service, with_cpu }
+import ./outage { Capacity, Mode, Outage, Service }
+import ./samples { cpu, cpu_and_memory, memory, on, service, with_cpu }
 
 fn modes(given: Outage) -> List<Mode> { choose(Region.of(given)).modes }
 
@@ -127,4 +127,59 @@ test "whatever the modes cost, switching one service makes no room for a stopped
       expect changes != [(:reduced, :full)]
     }
   }
+}
+
+test "a standby isn't started at the cost of a more important service" {
+  given = with_cpu(10, [
+    service("web", 1, cpu(4), reduced: cpu(2, [on("static-cache")])),
+    service("payments", 2, cpu(5)),
+    service("static-cache", 9, cpu(4), current: :stopped),
+  ])
+
+  expect modes(given) == [:full, :full, :stopped]
+}
+
+test "a caller runs in full if that lets its dependency be reduced for another's minimum" {
+  given = with_cpu(10, [
+    service("web", 1, cpu(5, [on("db")]), reduced: cpu(2, [on("db", :full)])),
+    service("db", 2, cpu(6), reduced: cpu(1)),
+    service("mail", 3, cpu(4)),
+  ])
+
+  expect modes(given) == [:full, :reduced, :full]
+}
+
+test "a shared standby is done without, though no one caller's switch would free it" {
+  given = with_cpu(12, [
+    service("shop", 1, cpu(4), reduced: cpu(2, [on("static-cache")])),
+    service("api", 1, cpu(4), reduced: cpu(2, [on("static-cache")])),
+    service("payments", 2, cpu(4)),
+    service("static-cache", 9, cpu(5), current: :stopped),
+  ])
+
+  expect modes(given) == [:full, :full, :full, :stopped]
+}
+
+test "a standby is started if that keeps another service up" {
+  given = with_cpu(10, [
+    service("web", 1, cpu(8), reduced: cpu(2, [on("static-cache")])),
+    service("payments", 2, cpu(5)),
+    service("static-cache", 9, cpu(3), current: :stopped),
+  ])
+
+  expect modes(given) == [:reduced, :full, :full]
+}
+
+test "a standby's memory isn't spent to save processors that aren't short" {
+  given = Outage {
+    capacity: Capacity { cpu: 100, memory: 16, storage: 100 },
+    services: [
+      service("search", 1, cpu_and_memory(8, 6), reduced: cpu_and_memory(3, 2, [on("snapshot")])),
+      service("login", 2, cpu_and_memory(2, 8)),
+      service("wiki", 5, cpu_and_memory(1, 3)),
+      service("snapshot", 9, cpu_and_memory(1, 9), current: :stopped),
+    ],
+  }
+
+  expect modes(given) == [:full, :full, :stopped, :stopped]
 }

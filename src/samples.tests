@@ -23,6 +23,10 @@ pub fn cpu(units: Units, needs: List<Dependency> = []) -> Profile {
 
 pub fn memory(units: Units) -> Profile { Profile { uses: Resources { memory: units } } }
 
+pub fn cpu_and_memory(cpu: Units, memory: Units, needs: List<Dependency> = []) -> Profile {
+  Profile { uses: Resources { cpu, memory }, needs }
+}
+
 pub fn on(name: Str, mode: Mode = :reduced, load: Units = 0) -> Dependency {
   Dependency { service: name, mode, load: Resources { cpu: load } }
 }
