@@ -37,13 +37,24 @@ test "with no capacity only what's free runs, and with no services there's nothi
 }
 
 test "no valid plan runs more important services" {
+  shape = each(model.Shape.all)
   for seed in 0..1000 {
-    given = model.random_outage(seed, :nested)
+    given = model.random_outage(seed, shape)
     chosen = modes(given)
     plans = model.valid_plans(given)
     expect plans.has(chosen)
     expect plans.map(plan => model.running_by_importance(given, plan)).max()
       == model.running_by_importance(given, chosen)
+  }
+}
+
+test "nor does one in a larger region, with up to ten standbys" {
+  set_time_limit(120s)
+  (regions, count, standbys) = each((100, 30, 3), (4, 16, 10))
+  for seed in 0..regions {
+    given = model.random_standbys(seed, count, standbys)
+    expect model.running_by_importance(given, modes(given))
+      == model.best_running(given, List.filled_by(standbys, number => number))
   }
 }
 

@@ -82,14 +82,57 @@ pub fn is_at_least(modes: [Mode], others: [Mode]) -> Bool {
   every number in 0..modes.size { Int(modes[number]) >= Int(others[number]) }
 }
 
-// Which services run, from the most important down. Of two such lists, the greater is the better.
-pub fn running_by_importance(given: Outage, modes: [Mode]) -> List<Bool> {
-  var rows = List<(Int, Int, Int, Bool)>()
+// The services' positions, from the most important down.
+pub fn by_importance(given: Outage) -> List<Int> {
+  var rows = List<(Int, Int, Int)>()
   for number, service in given.services {
-    rows.push((service.priority, -Int(service.current), number, modes[number] != :stopped))
+    rows.push((service.priority, -Int(service.current), number))
   }
 
-  rows.sorted().map(row => row.3)
+  rows.sorted().map(row => row.2)
+}
+
+// Which services run, from the most important down. Of two such lists, the greater is the better.
+pub fn running_by_importance(given: Outage, modes: [Mode]) -> List<Bool> {
+  by_importance(given).map(number => modes[number] != :stopped)
+}
+
+// The best `running_by_importance` of an outage that's too large for `valid_plans`. `choices` has
+// to list every service with a trade-off. For each way to set their modes, the other services are
+// cheapest at their minimums, so they're added one by one.
+pub fn best_running(given: Outage, choices: [Int]) -> List<Bool> {
+  var settings: List<List<Mode>> = [given.services.map(service => modes_of(service)[1])]
+  for number in choices {
+    for at in 0..settings.size {
+      var other = copy settings[at]
+      other[number] = :full
+      settings.push(other)
+    }
+  }
+
+  var best = List<Bool>()
+  for least in settings {
+    var modes = List.filled(least.size, Mode.stopped)
+    for number in by_importance(given) {
+      var trial = copy modes
+      bring_in(given, least, edit trial, number, :reduced)
+      is_as_set = choices.all(choice => trial[choice] == :stopped or trial[choice] == least[choice])
+      if is_as_set and fits(given, trial) { modes = trial }
+    }
+
+    running = running_by_importance(given, modes)
+    if running > best { best = running }
+  }
+
+  best
+}
+
+fn bring_in(given: Outage, least: [Mode], edit modes: List<Mode>, number: Int, mode: Mode) {
+  if Int(modes[number]) >= Int(mode) { return }
+  modes[number] = if mode == :full { mode } else { least[number] }
+  for need in profile_of(given.services[number], modes[number]).needs {
+    bring_in(given, least, edit modes, position(given, need.service), need.mode)
+  }
 }
 
 // In a nested outage, a full mode takes all that the reduced one does, and more. In a free one the
@@ -103,12 +146,7 @@ pub fn random_outage(seed: Int, shape: Shape) -> Outage {
   for number in 0..count {
     reduced = random_profile(edit rng, count)
     var full = random_profile(edit rng, count)
-    if shape == :nested {
-      full.needs += reduced.needs
-      full.uses.cpu += reduced.uses.cpu
-      full.uses.memory += reduced.uses.memory
-      full.uses.storage += reduced.uses.storage
-    }
+    if shape == :nested { full = combined(full, reduced) }
 
     var service = Service { name: "s{number}", priority: rng.below(4), full }
     if rng.below(4) > 0 { service.reduced = reduced }
@@ -124,6 +162,30 @@ pub fn random_outage(seed: Int, shape: Shape) -> Outage {
   }
 
   Outage { capacity, services }
+}
+
+// `count` services, with about half the capacity that they take in full. Only the first `standbys`
+// have a trade-off: reduced, each needs one of the last few services, which are stopped.
+pub fn random_standbys(seed: Int, count: Int, standbys: Int) -> Outage {
+  var rng = random.new(seed), services = List<Service>(), total = Resources {}
+  for number in 0..count {
+    var reduced = random_profile(edit rng, count)
+    full = combined(random_profile(edit rng, count), reduced)
+    if number < standbys {
+      reduced.needs.push(Dependency { service: "s{count - 1 - rng.below(standbys)}" })
+    }
+
+    current = if number < count - standbys { Mode.full } else { Mode.stopped }
+    services.push(Service { name: "s{number}", priority: rng.below(9), current, full, reduced })
+    total = total.plus(full.uses)
+  }
+
+  capacity = Capacity { cpu: total.cpu / 2, memory: total.memory / 2, storage: total.storage / 2 }
+  Outage { capacity, services }
+}
+
+fn combined(first: Profile, second: Profile) -> Profile {
+  Profile { uses: first.uses.plus(second.uses), needs: first.needs + second.needs }
 }
 
 fn random_profile(edit rng: random.Rng, count: Int) -> Profile {
