@@ -57,8 +57,15 @@ pub fn Allocation.fits(self, region: Region) -> Bool { @usage.fits_within(region
 
 pub fn Allocation.excess(self, region: Region) -> Resources { @usage.excess_over(region.capacity) }
 
-// Runs the service in `mode` or better, along with all that this requires.
-pub fn Allocation.raised(self, region: Region, service: Size, mode: Mode) -> Allocation {
+// Runs the service in `mode` or better, along with all that this requires. What has to be started
+// starts at its minimum, except that one with a trade-off starts in full if `guide` has it in full.
+pub fn Allocation.raised(
+  self,
+  region: Region,
+  service: Size,
+  mode: Mode,
+  guide: [Mode] = [],
+) -> Allocation {
   proved require @is_sound(region)
   claim result.is_sound(region) and result.keeps(self)
   claim service < result.modes.size and result.modes[service].level >= mode.level
@@ -69,7 +76,7 @@ pub fn Allocation.raised(self, region: Region, service: Size, mode: Mode) -> All
     invariant demands.has(demand)
 
     var next = copy self
-    upgrades = next.meet(region, demands)
+    upgrades = next.meet(region, demands, guide)
 
     // If a service was started reduced and then turned out to be needed in full, start it that way,
     // so as not to pay for what only its reduced mode needs.
@@ -90,7 +97,7 @@ pub fn Allocation.lowered(self, region: Region, number: Size) -> Allocation? {
 
   var next = copy self
   next.set(region, number, :reduced)
-  _ = next.meet(region, service.needs(:reduced))
+  _ = next.meet(region, service.needs(:reduced), [])
   next
 }
 
@@ -103,7 +110,7 @@ fn Allocation.is_needed_in_full(self, region: Region, service: Size) -> Bool {
 
 // Raises services until `demands` are met, and so are the needs of every mode that this brings in.
 // Returns the needs that took a service from reduced to full.
-fn Allocation.meet(edit self, region: Region, demands: [Need]) -> List<Need> {
+fn Allocation.meet(edit self, region: Region, demands: [Need], guide: [Mode]) -> List<Need> {
   proved require adds_up(region, @modes, @usage) and lacks_only(region, @modes, demands)
   claim @is_sound(region) and @keeps(old self)
   claim every need in demands { is_met(need, @modes) }
@@ -120,7 +127,8 @@ fn Allocation.meet(edit self, region: Region, demands: [Need]) -> List<Need> {
     if @modes[need.service] == :reduced { upgrades.push(need) }
 
     target = region.services[need.service]
-    granted = if need.mode == :full { Mode.full } else { target.minimum() }
+    is_guided_up = target.has_trade_off and guide.get(need.service) == :full
+    granted = if need.mode == :full or is_guided_up { Mode.full } else { target.minimum() }
     @set(region, need.service, granted)
     wanted.extend(target.needs(granted))
   }

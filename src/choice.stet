@@ -7,6 +7,7 @@ import ./allocation { Allocation }
 import ./outage { Mode }
 import ./ranking
 import ./region { Region }
+import ./search
 
 pub fn choose(region: Region) -> Allocation {
   claim result.is_sound(region) and result.fits(region)
@@ -26,12 +27,16 @@ pub fn choose(region: Region) -> Allocation {
 pub fn minimums(region: Region) -> Allocation {
   claim result.is_sound(region) and result.fits(region)
 
-  with_minimums(region, Allocation.all_stopped(region))
+  guide = if is_searched(region) { search.best_minimums(region) } else { [] }
+  with_minimums(region, Allocation.all_stopped(region), guide)
 }
+
+// With no trade-offs, taking the services in order already gives the best plan.
+fn is_searched(region: Region) -> Bool { 1 <= region.trade_offs.size <= search.max_trade_offs }
 
 // Starts the stopped services that fit, the most important first. Each brings its dependencies with
 // it, which is how they get its priority, and one that doesn't fit holds nothing for them.
-fn with_minimums(region: Region, start: Allocation) -> Allocation {
+fn with_minimums(region: Region, start: Allocation, guide: [Mode] = []) -> Allocation {
   proved require start.is_sound(region) and start.fits(region)
   claim result.is_sound(region) and result.fits(region) and result.keeps(start)
 
@@ -42,7 +47,7 @@ fn with_minimums(region: Region, start: Allocation) -> Allocation {
     var has_changed = false
     for service in order {
       if chosen.modes[service] != :stopped { continue }
-      chosen = started(region, chosen, service, flexible) else continue
+      chosen = started(region, chosen, service, flexible, guide) else continue
       has_changed = true
     }
 
@@ -51,15 +56,21 @@ fn with_minimums(region: Region, start: Allocation) -> Allocation {
 }
 
 // Starts a service in the least mode that can be made to fit.
-fn started(region: Region, start: Allocation, service: Size, flexible: [Size]) -> Allocation? {
+fn started(
+  region: Region,
+  start: Allocation,
+  service: Size,
+  flexible: [Size],
+  guide: [Mode],
+) -> Allocation? {
   proved require start.is_sound(region)
   claim if result is some(found) {
     found.is_sound(region) and found.fits(region) and found.keeps(start)
   }
 
-  least = made_to_fit(region, start.raised(region, service, :reduced), flexible)
+  least = made_to_fit(region, start.raised(region, service, :reduced, guide), flexible)
   if least is not none or region.services[service].reduced is none { return least }
-  made_to_fit(region, start.raised(region, service, :full), flexible)
+  made_to_fit(region, start.raised(region, service, :full, guide), flexible)
 }
 
 // Brings an allocation within capacity by switching some of `flexible` to their other mode, in that

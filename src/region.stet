@@ -15,12 +15,20 @@ pub type Profile {
   claim @cost.memory == @base.memory + @needs.sum(need => need.load.memory)
   claim @cost.storage == @base.storage + @needs.sum(need => need.load.storage)
 
-pub data Service { name: Text, priority: Int, current: Mode, full: Profile, reduced: Profile? }
+pub data Service {
+  name: Text,
+  priority: Int,
+  current: Mode,
+  full: Profile,
+  reduced: Profile?,
+  has_trade_off: Bool,  // Its reduced mode takes something that its full mode doesn't.
+}
 
 pub type Region {
   pub readonly capacity: Resources,
   pub readonly services: List<Service>,
   pub readonly callers: List<List<Size>>,  // For each service, those that need it in some mode.
+  pub readonly trade_offs: List<Size>,     // The services that have one.
 }
   claim lists_callers(@services, @callers, @services.size)
 
@@ -112,6 +120,7 @@ pub fn Region.of(given: Outage) -> Region fails Problem {
   Region {
     capacity: Resources { cpu: limit.cpu, memory: limit.memory, storage: limit.storage },
     callers: find_callers(services),
+    trade_offs: find_trade_offs(services),
     services,
   }
 }
@@ -134,6 +143,15 @@ fn find_callers(services: [Service]) -> List<List<Size>> {
   callers
 }
 
+fn find_trade_offs(services: [Service]) -> List<Size> {
+  var found = List<Size>()
+  for number, service in services {
+    if service.has_trade_off { found.push(number) }
+  }
+
+  found
+}
+
 fn resolve_service(given: outage.Service, numbers: Map<Text, Size>) -> Service {
   claim every whole: Outage {
     if succeeds and is_index_of(numbers, whole) { result.matches(given, whole) }
@@ -145,7 +163,16 @@ fn resolve_service(given: outage.Service, numbers: Map<Text, Size>) -> Service {
   var reduced: Profile? = none
   if given.reduced is some(profile) { reduced = resolve_profile(name, profile, numbers) }
   full = resolve_profile(name, given.full, numbers)
-  Service { name, priority: given.priority, current: given.current, full, reduced }
+  has_trade_off = reduced is some(profile) and not full.covers(profile)
+  Service { name, priority: given.priority, current: given.current, full, reduced, has_trade_off }
+}
+
+// Whether this takes all that `other` does, of each resource and of each service.
+fn Profile.covers(self, other: Profile) -> Bool {
+  needed = Set.of(@needs.map(need => (need.service, need.mode)))
+  other.cost.fits_within(@cost) and other.needs.all(need => {
+    needed.has((need.service, need.mode)) or needed.has((need.service, Mode.full))
+  })
 }
 
 fn resolve_profile(owner: Str, given: outage.Profile, numbers: Map<Text, Size>) -> Profile {

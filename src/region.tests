@@ -37,3 +37,17 @@ test "costs are refused only when some choice of modes couldn't be counted" {
     service("self", 1, cpu(most, [on("self", load: 1)])),
   ])) fails :too_large
 }
+
+test "a service has a trade-off if its reduced mode takes anything that its full mode doesn't" {
+  region = Region.of(with_cpu(0, [
+    service("db", 1, cpu(2), reduced: cpu(2)),
+    service("dearer", 1, cpu(2), reduced: cpu(3)),
+    service("heavier", 1, cpu(2, [on("db")]), reduced: cpu(1, [on("db", load: 2)])),
+    service("standby", 1, cpu(2), reduced: cpu(1, [on("db")])),
+    service("fussier", 1, cpu(2, [on("db")]), reduced: cpu(1, [on("db", :full)])),
+    service("nested", 1, cpu(2, [on("db", :full)]), reduced: cpu(1, [on("db", load: 1)])),
+    service("full-only", 1, cpu(2, [on("db")])),
+  ]))
+
+  expect region.trade_offs == [1, 2, 3, 4]
+}
