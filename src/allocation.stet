@@ -86,6 +86,32 @@ pub fn Allocation.raised(
   }
 }
 
+// Runs these services and what they need, and nothing else. Each starts as it would in `raised`.
+pub fn Allocation.of(region: Region, services: [Size], guide: [Mode]) -> Allocation {
+  claim result.is_sound(region)
+  claim every service in services {
+    service < result.modes.size and result.modes[service] != :stopped
+  }
+
+  var built = Allocation.all_stopped(region)
+  demands = services.map(service => Need { service, mode: :reduced, load: Resources {} })
+  _ = built.meet(region, demands, guide)
+  built
+}
+
+pub fn Allocation.running(self) -> List<Size> {
+  claim every number, mode in @modes {
+    if mode != :stopped { result.has(number) }
+  }
+
+  var numbers = List<Size>()
+  for number, mode in @modes {
+    if mode != :stopped { numbers.push(number) }
+  }
+
+  numbers
+}
+
 // Takes back a service's upgrade, and starts what its reduced mode requires. Returns none if it has
 // no reduced mode, or a running service needs it in full.
 pub fn Allocation.lowered(self, region: Region, number: Size) -> Allocation? {

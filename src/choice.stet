@@ -16,6 +16,12 @@ pub fn choose(region: Region) -> Allocation {
   claim result.keeps(minimums(region))
 
   var chosen = minimums(region)
+  if is_searched(region) {
+    // The most important upgrade may fit only if other services switch modes to make room for it.
+    trial = Allocation.of(region, chosen.running(), search.best_upgrades(region, chosen))
+    if trial.fits(region) { chosen = trial }
+  }
+
   loop {
     upgraded = with_upgrades(region, chosen)
     if upgraded == chosen { return chosen }

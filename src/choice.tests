@@ -88,9 +88,32 @@ test "a dependency is upgraded at the priority that it inherits, after its calle
   expect modes(with_cpu(5, services)) == [:full, :reduced, :full]
 }
 
-test "no valid plan is as good for every service and better for one" {
+test "room for one upgrade goes to the more important service, whichever made the room" {
+  // Either one in full leaves enough processor for mail, and there's memory for only one.
+  (full, reduced) = (cpu_and_memory(1, 60), cpu(2))
+  (first, second) = each((1, 2), (2, 1))
+  given = with_cpu(4, [
+    service("a", first, full, reduced),
+    service("b", second, full, reduced),
+    service("mail", 3, cpu(1)),
+  ])
+
+  expect modes(given)
+    == if first == 1 { [:full, :reduced, :full] } else { [:reduced, :full, :full] }
+}
+
+test "the most important services that can be in full are" {
+  shape = each(model.Shape.all)
   for seed in 0..1000 {
-    given = model.random_outage(seed, :nested)
+    given = model.random_outage(seed, shape)
+    expect modes(given) == model.best_plan(given)
+  }
+}
+
+test "no valid plan is as good for every service and better for one" {
+  shape = each(model.Shape.all)
+  for seed in 0..1000 {
+    given = model.random_outage(seed, shape)
     chosen = modes(given)
     expect model.valid_plans(given).filter(plan => model.is_at_least(plan, chosen)) == [chosen]
   }

@@ -97,6 +97,26 @@ pub fn running_by_importance(given: Outage, modes: [Mode]) -> List<Bool> {
   by_importance(given).map(number => modes[number] != :stopped)
 }
 
+// Of the plans that run the best services, the one that has the most important in full. A service
+// takes its turn at the priority that it inherits from those that have had theirs.
+pub fn best_plan(given: Outage) -> List<Mode> {
+  var plans = valid_plans(given), waiting = by_importance(given)
+  best = plans.map(plan => running_by_importance(given, plan)).max()
+  plans.retain(plan => running_by_importance(given, plan) == best)
+
+  var priorities = given.services.map(service => service.priority)
+  while waiting.find_min_by(number => priorities[number]) is some(at) {
+    number = waiting.remove(at)
+    if plans.any(plan => plan[number] == :full) { plans.retain(plan => plan[number] == :full) }
+    for need in profile_of(given.services[number], plans[0][number]).needs {
+      other = position(given, need.service)
+      priorities[other] = min(priorities[other], priorities[number])
+    }
+  }
+
+  plans[0]
+}
+
 // The best `running_by_importance` of an outage that's too large for `valid_plans`. `choices` has
 // to list every service with a trade-off. For each way to set their modes, the other services are
 // cheapest at their minimums, so they're added one by one.

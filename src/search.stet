@@ -4,6 +4,7 @@
 // run any set of services. The search keeps what its demands need whatever the modes are, and for
 // each new demand looks for a combination that fits on top of that. It only proposes modes, and
 // choice builds the plan from them.
+import ./allocation { Allocation }
 import ./outage { Mode }
 import ./ranking
 import ./region { Region }
@@ -40,6 +41,18 @@ type Search {
 pub fn best_minimums(region: Region) -> List<Mode> {
   var search = Search.new(region)
   for service in ranking.by_priority(region) { _ = search.admit([step_to(service, :reduced)]) }
+  search.guide()
+}
+
+// A guide to the plan that runs all that `secured` does, and the most important of those in full.
+pub fn best_upgrades(region: Region, secured: Allocation) -> List<Mode> {
+  var search = Search.new(region)
+  _ = search.admit(secured.running().map(service => step_to(service, :reduced)))
+  ranking.pass_down(region, (service, _) => {
+    if secured.modes[service] == :stopped { return Mode.stopped }
+    if search.admit([step_to(service, :full)]) { Mode.full } else { Mode.reduced }
+  })
+
   search.guide()
 }
 
