@@ -89,15 +89,50 @@ def check(services, capacity, plan):
             assert LEVEL[modes[each["service"]]] >= LEVEL[each["mode"]]
 
 
+def run(name, services, capacity):
+    outage = json.dumps({"capacity": capacity, "services": services}).encode()
+    started = time.monotonic()
+    printed = subprocess.check_output([os.environ["PROGRAM"], "--json"], input=outage)
+    seconds = time.monotonic() - started
+    print(f"{name}: {seconds:.2f} s", flush=True)
+    check(services, capacity, json.loads(printed))
+    return seconds
+
+
+def share(services, percent):
+    return {
+        resource: sum(price(entry, "full", resource) for entry in services) * percent // 100
+        for resource in RESOURCES
+    }
+
+
+def with_ten_trade_offs(shape, standbys):
+    """2,000 services. Each mode of the ten most important also needs some of the others."""
+    services = [shape(number) for number in range(2000)]
+    for entry in rng.sample(services, 10):
+        entry["priority"] = 0
+        for mode in ("full", "reduced"):
+            more = [need(number) for number in rng.sample(range(2000), standbys)]
+            entry[mode]["needs"] = entry[mode]["needs"] + more
+    return services
+
+
+def independent(number):
+    return service(number, [], [])
+
+
+def short_chain(number):
+    needs = [need(number + 1)] if (number + 1) % 200 else []
+    return service(number, needs, needs)
+
+
 for shape in (layered, chain, ring, fallbacks, unrelated_modes):
     services = [shape(number) for number in range(COUNT)]
     for percent in (20, 60):
-        capacity = {
-            resource: sum(price(entry, "full", resource) for entry in services) * percent // 100
-            for resource in RESOURCES
-        }
-        outage = json.dumps({"capacity": capacity, "services": services}).encode()
-        started = time.monotonic()
-        printed = subprocess.check_output([os.environ["PROGRAM"], "--json"], input=outage)
-        print(f"{shape.__name__} at {percent}%: {time.monotonic() - started:.2f} s", flush=True)
-        check(services, capacity, json.loads(printed))
+        run(f"{shape.__name__} at {percent}%", services, share(services, percent))
+
+for shape, standbys in ((layered, 1), (short_chain, 1), (independent, 100), (independent, 300)):
+    services = with_ten_trade_offs(shape, standbys)
+    for percent in (20, 35, 60):
+        name = f"{shape.__name__} with ten trade-offs that each need {standbys}, at {percent}%"
+        assert run(name, services, share(services, percent)) < 10
