@@ -217,3 +217,16 @@ test "a standby's memory isn't spent to save processors that aren't short" {
 
   expect modes(given) == [:full, :full, :stopped, :stopped]
 }
+
+test "among many trade-offs, a standby that no caller needs any more gives up its place" {
+  var services: List<Service> = [
+    service("web", 1, cpu(4), reduced: cpu(2, [on("static-cache")])),
+    service("payments", 2, cpu(5)),
+    service("static-cache", 9, cpu(4), current: :stopped),
+  ]
+  for at in 0..10 {
+    services.push(service("job{at}", 3, cpu(0), reduced: memory(1)))
+  }
+
+  expect modes(with_cpu(10, services)) == [:full, :full, :stopped] + List.filled(10, Mode.full)
+}
