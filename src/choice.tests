@@ -1,6 +1,6 @@
 import ./model
 import ./outage { Capacity, Mode, Outage, Service }
-import ./samples { cpu, cpu_and_memory, memory, on, service, with_cpu }
+import ./samples { cpu, cpu_and_memory, crowded, memory, on, service, with_cpu }
 
 fn modes(given: Outage) -> List<Mode> { choose(Region.of(given)).modes }
 
@@ -229,4 +229,32 @@ test "among many trade-offs, a standby that no caller needs any more gives up it
   }
 
   expect modes(with_cpu(10, services)) == [:full, :full, :stopped] + List.filled(10, Mode.full)
+}
+
+test "among many trade-offs, no service is stopped that less important ones could make room for" {
+  for seed in 0..2000 {
+    given = model.random_outage(seed, :free)
+    chosen = copy modes(crowded(given))[..given.services.size]
+    expect model.valid_plans(given).filter(plan => model.displaces(given, chosen, plan)) == []
+  }
+}
+
+test "nor is one in a larger region, where no further upgrade fits either" {
+  set_time_limit(120s)
+  has_standbys = each(true, false)
+  for seed in 0..100 {
+    given = if has_standbys {
+      model.random_standbys(seed, 30, 12)
+    } else {
+      model.random_outage(seed, :free, 40)
+    }
+
+    chosen = modes(given)
+    expect model.wrongly_stopped(given, chosen) == []
+    for number, mode in chosen {
+      if mode == :reduced {
+        expect not model.fits(given, model.upgraded(given, chosen, number))
+      }
+    }
+  }
 }

@@ -68,6 +68,8 @@ fn modes_of(service: Service) -> List<Mode> {
   if service.reduced is none { [:stopped, :full] } else { [:stopped, :reduced, :full] }
 }
 
+fn minimums(given: Outage) -> List<Mode> { given.services.map(service => modes_of(service)[1]) }
+
 // Every choice of modes that fits and honors the dependencies.
 pub fn valid_plans(given: Outage) -> List<List<Mode>> {
   var plans: List<List<Mode>> = [[]]
@@ -121,7 +123,7 @@ pub fn best_plan(given: Outage) -> List<Mode> {
 // to list every service with a trade-off. For each way to set their modes, the other services are
 // cheapest at their minimums, so they're added one by one.
 pub fn best_running(given: Outage, choices: [Int]) -> List<Bool> {
-  var settings: List<List<Mode>> = [given.services.map(service => modes_of(service)[1])]
+  var settings: List<List<Mode>> = [minimums(given)]
   for number in choices {
     for at in 0..settings.size {
       var other = copy settings[at]
@@ -147,6 +149,56 @@ pub fn best_running(given: Outage, choices: [Int]) -> List<Bool> {
   best
 }
 
+// Whether `other` starts a service that `modes` stops, and changes nothing else but to stop less
+// important ones, and to start or raise what it needs. What's started may be in either mode.
+pub fn displaces(given: Outage, modes: [Mode], other: [Mode]) -> Bool {
+  first = by_importance(given)
+      .first_where(number => { (modes[number] == :stopped) != (other[number] == :stopped) })
+    else return false
+
+  if other[first] == :stopped { return false }
+
+  var reached =
+    List.filled_by(modes.size, at => if other[at] == :stopped { other[at] } else { modes[at] })
+  bring_in(given, other, edit reached, first, :reduced)
+  reached == other
+}
+
+// The stopped services that would fit in either mode, with what they need at its minimum, if the
+// less important ones that nothing left running needs were stopped.
+pub fn wrongly_stopped(given: Outage, modes: [Mode]) -> List<Int> {
+  var kept = List.filled(modes.size, Mode.stopped), found = List<Int>()
+  for number in by_importance(given) {
+    if modes[number] != :stopped {
+      bring_in(given, modes, edit kept, number, :reduced)
+      continue
+    }
+
+    least = minimums(given)
+    for mode in [Mode.reduced, Mode.full] {
+      var raised = copy kept, trial = List.filled(modes.size, Mode.stopped)
+      bring_in(given, least, edit raised, number, mode)
+      for other in by_importance(given) {
+        if raised[other] != :stopped { bring_in(given, raised, edit trial, other, :reduced) }
+        if other == number { break }
+      }
+
+      if fits(given, trial) { found.push(number) }
+    }
+  }
+
+  found
+}
+
+// `modes` with this service in full, and all that this needs.
+pub fn upgraded(given: Outage, modes: [Mode], number: Int) -> List<Mode> {
+  var raised = copy modes
+  bring_in(given, minimums(given), edit raised, number, :full)
+  raised
+}
+
+// Raises a service to `mode`, and all that this needs. Where either mode will do, it takes
+// `least`'s.
 fn bring_in(given: Outage, least: [Mode], edit modes: List<Mode>, number: Int, mode: Mode) {
   if Int(modes[number]) >= Int(mode) { return }
   modes[number] = if mode == :full { mode } else { least[number] }
@@ -159,10 +211,10 @@ fn bring_in(given: Outage, least: [Mode], edit modes: List<Mode>, number: Int, m
 // two are unrelated, so a reduced mode may cost more, or need a fallback that the full one doesn't.
 pub type Shape = nested | free
 
-// Up to five services, with ties, cycles, and any modes at present.
-pub fn random_outage(seed: Int, shape: Shape) -> Outage {
+// Up to `most_services`, with ties, cycles, and any modes at present.
+pub fn random_outage(seed: Int, shape: Shape, most_services: Int = 5) -> Outage {
   var rng = random.new(seed), services = List<Service>()
-  count = 1 + rng.below(5)
+  count = 1 + rng.below(most_services)
   for number in 0..count {
     reduced = random_profile(edit rng, count)
     var full = random_profile(edit rng, count)

@@ -7,6 +7,12 @@ pub fn with_cpu(cpu: Units, services: List<Service>) -> Outage {
   Outage { capacity: Capacity { cpu, memory: 100, storage: 100 }, services }
 }
 
+// Adds services that take nothing, and have too many trade-offs for every combination to be tried.
+pub fn crowded(given: Outage) -> Outage {
+  jobs = List.filled_by(11, at => service("job{at}", 3, cpu(0), reduced: cpu(0, [on("job0")])))
+  Outage { ..given, services: given.services + jobs }
+}
+
 pub fn service(
   name: Str,
   priority: Int,
