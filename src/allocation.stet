@@ -152,11 +152,9 @@ fn Allocation.meet(edit self, region: Region, demands: [Need], guide: [Mode]) ->
     if @modes[need.service].level >= need.mode.level { continue }
     if @modes[need.service] == :reduced { upgrades.push(need) }
 
-    target = region.services[need.service]
-    is_guided_up = target.has_trade_off and guide.get(need.service) == :full
-    granted = if need.mode == :full or is_guided_up { Mode.full } else { target.minimum() }
+    granted = if need.mode == :full { Mode.full } else { region.starting_mode(need.service, guide) }
     @set(region, need.service, granted)
-    wanted.extend(target.needs(granted))
+    wanted.extend(region.services[need.service].needs(granted))
   }
 
   upgrades

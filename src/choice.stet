@@ -4,6 +4,7 @@
 // database more, or it may need a fallback. So raising a service can free capacity, and each phase
 // is repeated until it changes nothing.
 import ./allocation { Allocation }
+import ./displacement
 import ./outage { Mode }
 import ./ranking
 import ./region { Region }
@@ -15,7 +16,31 @@ pub fn choose(region: Region) -> Allocation {
   // Whatever would run if there were no optional upgrades still runs.
   claim result.keeps(minimums(region))
 
-  var chosen = minimums(region)
+  upgraded(region, minimums(region))
+}
+
+// The plan before the upgrades. A service with a trade-off may be in full already.
+pub fn minimums(region: Region) -> Allocation {
+  claim result.is_sound(region) and result.fits(region)
+
+  guide = if is_searched(region) { search.best_minimums(region) } else { [] }
+  var chosen = with_minimums(region, Allocation.all_stopped(region), guide)
+  if region.trade_offs.size <= search.max_trade_offs { return chosen }
+
+  // An upgrade can leave a standby with no caller, so it's the finished plan that is looked over.
+  // Each round gains a service that's more important than any it loses, so the rounds end.
+  while displacement.improved(region, upgraded(region, chosen)) is some(better) {
+    chosen = with_minimums(region, better)
+  }
+
+  chosen
+}
+
+fn upgraded(region: Region, secured: Allocation) -> Allocation {
+  proved require secured.is_sound(region) and secured.fits(region)
+  claim result.is_sound(region) and result.fits(region) and result.keeps(secured)
+
+  var chosen = copy secured
   if is_searched(region) {
     // The most important upgrade may fit only if other services switch modes to make room for it.
     trial = Allocation.of(region, chosen.running(), search.best_upgrades(region, chosen))
@@ -23,18 +48,10 @@ pub fn choose(region: Region) -> Allocation {
   }
 
   loop {
-    upgraded = with_upgrades(region, chosen)
-    if upgraded == chosen { return chosen }
-    chosen = with_minimums(region, upgraded)
+    next = with_upgrades(region, chosen)
+    if next == chosen { return chosen }
+    chosen = with_minimums(region, next)
   }
-}
-
-// The plan before any optional upgrade.
-pub fn minimums(region: Region) -> Allocation {
-  claim result.is_sound(region) and result.fits(region)
-
-  guide = if is_searched(region) { search.best_minimums(region) } else { [] }
-  with_minimums(region, Allocation.all_stopped(region), guide)
 }
 
 // With no trade-offs, taking the services in order already gives the best plan.

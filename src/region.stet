@@ -207,6 +207,13 @@ pub fn Service.minimum(self) -> Mode {
   if @reduced is none { :full } else { :reduced }
 }
 
+// The mode that a service is started in when either will do. A guide is a list of modes, which may
+// be empty. It only has a say where there's a trade-off, since otherwise full is never cheaper.
+pub fn Region.starting_mode(self, number: Size, guide: [Mode]) -> Mode {
+  service = @services[number]
+  if service.has_trade_off and guide.get(number) == :full { :full } else { service.minimum() }
+}
+
 // There's none for a stopped service, or for a mode that it doesn't have.
 pub fn Service.profile(self, mode: Mode) -> read Profile? {
   match mode {

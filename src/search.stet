@@ -39,14 +39,14 @@ type Search {
 
 // A guide to the plan that runs the most important services.
 pub fn best_minimums(region: Region) -> List<Mode> {
-  var search = Search.new(region)
+  var search = Search.new(region, region.trade_offs, [])
   for service in ranking.by_priority(region) { _ = search.admit([step_to(service, :reduced)]) }
   search.guide()
 }
 
 // A guide to the plan that runs all that `secured` does, and the most important of those in full.
 pub fn best_upgrades(region: Region, secured: Allocation) -> List<Mode> {
-  var search = Search.new(region)
+  var search = Search.new(region, region.trade_offs, [])
   _ = search.admit(secured.running().map(service => step_to(service, :reduced)))
   ranking.pass_down(region, (service, _) => {
     if secured.modes[service] == :stopped { return Mode.stopped }
@@ -56,14 +56,24 @@ pub fn best_upgrades(region: Region, secured: Allocation) -> List<Mode> {
   search.guide()
 }
 
-fn Search.new(region: Region) -> Search {
-  require region.trade_offs.size <= max_trade_offs
+// A guide under which these services fit, if there is one. Only the modes of `open` are searched
+// for. Any other service with a trade-off runs as `guide` has it, so nothing may need it higher.
+pub fn modes_for(region: Region, services: [Size], open: [Size], guide: [Mode]) -> List<Mode>? {
+  var search = Search.new(region, open, guide)
+  if search.admit(services.map(service => step_to(service, :reduced))) {
+    search.guide()
+  } else {
+    none
+  }
+}
 
-  open = region.trade_offs
+fn Search.new(region: Region, open: [Size], guide: [Mode]) -> Search {
+  require open.size <= max_trade_offs
+
   var search = Search {
     region,
     open,
-    starts_in: region.services.map(service => service.minimum()),
+    starts_in: List.filled_by(region.services.size, number => region.starting_mode(number, guide)),
     is_taken: List.filled(2 * region.services.size, false),
     usage: Resources {},
     groups: [],
@@ -99,8 +109,8 @@ fn Search.group_steps(edit self) {
 
 fn Search.cost(self, step: Size) -> Resources {
   (service, least) = (@region.services[step / 2], @starts_in[step / 2])
-  if step % 2 == 0 or least == :stopped { return service.cost(least) }
-  service.cost(:full).minus(service.cost(least))
+  if step % 2 == 0 { return service.cost(least) }
+  if service.has_trade_off { Resources {} } else { service.cost(:full).minus(service.cost(least)) }
 }
 
 // Takes these steps and all that they need, stopping at open services. Returns the new ones.

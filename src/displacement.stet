@@ -1,0 +1,90 @@
+// Gives a stopped service the room that less important ones hold. This is for a region with too
+// many trade-offs to search, where a service that was brought in for a caller may outlast the need.
+import ./allocation { Allocation }
+import ./outage { Mode }
+import ./ranking
+import ./region { Need, Region }
+import ./resources { Resources }
+import ./search
+
+// A plan that runs a more important service than `plan` does, if stopping less important ones
+// makes room for one. It shares the capacity out again in order of importance, and each service
+// with a trade-off keeps its mode where it can.
+pub fn improved(region: Region, plan: Allocation) -> Allocation? {
+  claim if result is some(found) { found.is_sound(region) and found.fits(region) }
+
+  var kept = Allocation.all_stopped(region), secured = List<Size>(), has_gained = false
+  for service in ranking.by_priority(region) {
+    if kept.modes[service] == :stopped {
+      kept = started(region, kept, secured, service, plan.modes) else continue
+    }
+
+    secured.push(service)
+    if plan.modes[service] == :stopped { has_gained = true }
+  }
+
+  if has_gained { kept } else { none }
+}
+
+// Runs `service` beside the `secured` ones, which are what `kept` runs for their own sake.
+fn started(
+  region: Region,
+  kept: Allocation,
+  secured: [Size],
+  service: Size,
+  guide: [Mode],
+) -> Allocation? {
+  proved require kept.is_sound(region)
+  claim if result is some(found) { found.is_sound(region) and found.fits(region) }
+
+  as_guided = kept.raised(region, service, :reduced, guide)
+  if as_guided.fits(region) { return as_guided }
+
+  wanted = secured + [service]
+  open = involved(region, kept, service).filter(other => region.services[other].has_trade_off)
+  if open.is_empty() { return none }
+  if open.size <= search.max_trade_offs {
+    return fitting(region, wanted, try search.modes_for(region, wanted, open, kept.modes))
+  }
+
+  for other_guide in [guide, []] {
+    for mode in [Mode.reduced, Mode.full] {
+      found = fitting(region, wanted, kept.raised(region, service, mode, other_guide).modes)
+      if found is not none { return found }
+    }
+  }
+
+  none
+}
+
+// Runs just these services and what they need, so a standby is dropped if its caller went to full.
+fn fitting(region: Region, services: [Size], guide: [Mode]) -> Allocation? {
+  claim if result is some(found) { found.is_sound(region) and found.fits(region) }
+
+  trial = Allocation.of(region, services, guide)
+  if trial.fits(region) { trial } else { none }
+}
+
+// All that starting `service` might start or raise, whichever modes are chosen, nearest first.
+fn involved(region: Region, kept: Allocation, service: Size) -> List<Size> {
+  var reached = copy kept.modes, found = List<Size>(), done = 0
+  var wanted: List<Need> = [Need { service, mode: :reduced, load: Resources {} }]
+  while wanted.get(done) is some(need) {
+    done += 1
+    number = need.service
+    if reached[number].level >= need.mode.level { continue }
+    if reached[number] == kept.modes[number] { found.push(number) }
+
+    target = region.services[number]
+    reached[number] = if need.mode == :full or target.has_trade_off {
+      :full
+    } else {
+      target.minimum()
+    }
+
+    wanted.extend(target.needs(reached[number]))
+    if target.has_trade_off { wanted.extend(target.needs(:reduced)) }
+  }
+
+  found
+}
