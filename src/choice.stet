@@ -29,11 +29,13 @@ pub fn minimums(region: Region) -> Allocation {
 
   // An upgrade can leave a standby with no caller, so it's the finished plan that is looked over.
   // Each round gains a service that's more important than any it loses, so the rounds end.
-  while displacement.improved(region, upgraded(region, chosen)) is some(better) {
+  loop {
+    plan = upgraded(region, chosen)
+    better = displacement.with_fewer_services(region, plan)
+      else displacement.with_fewer_upgrades(region, plan)
+      else return chosen
     chosen = with_minimums(region, better)
   }
-
-  chosen
 }
 
 fn upgraded(region: Region, secured: Allocation) -> Allocation {

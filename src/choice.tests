@@ -146,10 +146,12 @@ test "a full mode that is no longer required gives way to a minimum" {
 }
 
 test "whatever the modes cost, switching one service makes no room for a stopped one" {
+  is_crowded = each(false, true)
+
   // In the last of these, the first switch that helps is the wrong one.
   for seed in List.filled_by(1000, seed => seed) + [19050] {
     given = model.random_outage(seed, :free)
-    chosen = modes(given)
+    chosen = copy modes(if is_crowded { crowded(given) } else { given })[..given.services.size]
     plans = model.valid_plans(given)
     expect plans.has(chosen)
     for plan in plans {
@@ -256,5 +258,15 @@ test "nor is one in a larger region, where no further upgrade fits either" {
         expect not model.fits(given, model.upgraded(given, chosen, number))
       }
     }
+  }
+}
+
+test "among many trade-offs, taking back one full mode makes no room for a stopped service" {
+  set_time_limit(120s)
+
+  // In the last four, it's the services around the full mode that take the room.
+  for seed in List.filled_by(40, seed => seed) + [519, 4855, 19871, 29735] {
+    given = model.random_outage(seed, :free, 40)
+    expect model.stopped_for_an_upgrade(given, modes(given)) == []
   }
 }

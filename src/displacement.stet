@@ -1,5 +1,5 @@
-// Gives a stopped service the room that less important ones hold. This is for a region with too
-// many trade-offs to search, where a service that was brought in for a caller may outlast the need.
+// Gives a stopped service the room that less important ones or upgrades hold. With too many
+// trade-offs to search, what was brought in for a caller may outlast the need for it.
 import ./allocation { Allocation }
 import ./outage { Mode }
 import ./ranking
@@ -10,7 +10,7 @@ import ./search
 // A plan that runs a more important service than `plan` does, if stopping less important ones
 // makes room for one. It shares the capacity out again in order of importance, and each service
 // with a trade-off keeps its mode where it can.
-pub fn improved(region: Region, plan: Allocation) -> Allocation? {
+pub fn with_fewer_services(region: Region, plan: Allocation) -> Allocation? {
   claim if result is some(found) { found.is_sound(region) and found.fits(region) }
 
   var kept = Allocation.all_stopped(region), secured = List<Size>(), has_gained = false
@@ -25,6 +25,48 @@ pub fn improved(region: Region, plan: Allocation) -> Allocation? {
 
   if has_gained { kept } else { none }
 }
+
+// A plan that runs all that `plan` does and more, if taking back a trade-off's full mode makes
+// room. The full modes that nothing needs then are taken back too.
+pub fn with_fewer_upgrades(region: Region, plan: Allocation) -> Allocation? {
+  claim if result is some(found) { found.is_sound(region) and found.fits(region) }
+
+  var kept = try fitting(region, plan.running(), plan.modes)
+  order = ranking.by_priority(region)
+  var shortfalls = List<Shortfall>()
+  for service in order.filter(service => plan.modes[service] == :stopped) {
+    for mode in [Mode.reduced, Mode.full] {
+      lacks = kept.raised(region, service, mode).excess(region)
+      shortfalls.push(Shortfall { service, mode, lacks })
+    }
+  }
+
+  if shortfalls.is_empty() { return none }
+  for service in order.reversed() {
+    if kept.modes[service] != :full or not region.services[service].has_trade_off { continue }
+    var guide = copy kept.modes
+    guide[service] = :reduced
+    running = kept.running()
+    var trial = fitting(region, running, guide) else continue
+
+    freed = kept.usage.excess_over(trial.usage)
+    for shortfall in shortfalls {
+      if trial.modes[shortfall.service] != :stopped or not shortfall.lacks.fits_within(freed) {
+        continue
+      }
+
+      more = trial.raised(region, shortfall.service, shortfall.mode)
+      if more.fits(region) { trial = more }
+    }
+
+    if trial.running().size > running.size { kept = trial }
+  }
+
+  if kept.running().size > plan.running().size { kept } else { none }
+}
+
+// What a stopped service lacks to run in this mode.
+type Shortfall { service: Size, mode: Mode, lacks: Resources }
 
 // Runs `service` beside the `secured` ones, which are what `kept` runs for their own sake.
 fn started(

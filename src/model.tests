@@ -190,6 +190,28 @@ pub fn wrongly_stopped(given: Outage, modes: [Mode]) -> List<Int> {
   found
 }
 
+// The stopped services that would fit at their minimums if one full mode were taken back.
+pub fn stopped_for_an_upgrade(given: Outage, modes: [Mode]) -> List<Int> {
+  (least, order) = (minimums(given), by_importance(given))
+  order.filter(number => modes[number] == :full).flat_map(number => {
+    var lower = copy modes, lowered = List.filled(modes.size, Mode.stopped)
+    lower[number] = least[number]
+    for other in order {
+      if modes[other] == :stopped { lower[other] = least[other] }
+    }
+
+    for other in order {
+      if modes[other] != :stopped { bring_in(given, lower, edit lowered, other, :reduced) }
+    }
+
+    order.filter(other => modes[other] == :stopped).filter(other => {
+      var trial = copy lowered
+      bring_in(given, least, edit trial, other, :reduced)
+      fits(given, trial)
+    })
+  })
+}
+
 // `modes` with this service in full, and all that this needs.
 pub fn upgraded(given: Outage, modes: [Mode], number: Int) -> List<Mode> {
   var raised = copy modes
