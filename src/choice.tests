@@ -234,8 +234,9 @@ test "among many trade-offs, a standby that no caller needs any more gives up it
 }
 
 test "among many trade-offs, no service is stopped that less important ones could make room for" {
-  for seed in 0..2000 {
-    given = model.random_outage(seed, :free)
+  // In the last of these, the room is found by starting a service with no trade-off in full.
+  for seed in List.filled_by(2000, seed => seed) + [46378] {
+    given = model.random_outage(seed, :free, 6)
     chosen = copy modes(crowded(given))[..given.services.size]
     expect model.valid_plans(given).filter(plan => model.displaces(given, chosen, plan)) == []
   }
@@ -269,4 +270,14 @@ test "among many trade-offs, taking back one full mode makes no room for a stopp
     given = model.random_outage(seed, :free, 40)
     expect model.stopped_for_an_upgrade(given, modes(given)) == []
   }
+}
+
+test "a service starts in full if that takes its dependency off a standby" {
+  given = with_cpu(7, [
+    service("db", 1, cpu(5), reduced: cpu(1, [on("snapshots")])),
+    service("web", 2, cpu(1, [on("db", :full)]), reduced: cpu(1)),
+    service("snapshots", 9, cpu(6)),
+  ])
+
+  expect modes(crowded(given))[..3] == [:full, :full, :stopped]
 }

@@ -3,7 +3,7 @@
 import ./allocation { Allocation }
 import ./outage { Mode }
 import ./ranking
-import ./region { Need, Region }
+import ./region { Region }
 import ./resources { Resources }
 import ./search
 
@@ -107,25 +107,20 @@ fn fitting(region: Region, services: [Size], guide: [Mode]) -> Allocation? {
   if trial.fits(region) { trial } else { none }
 }
 
-// All that starting `service` might start or raise, whichever modes are chosen, nearest first.
+// All that starting `service` might start or raise, nearest first. Both modes are followed even
+// where there's no trade-off, since a full mode may take a dependency off its standby.
 fn involved(region: Region, kept: Allocation, service: Size) -> List<Size> {
-  var reached = copy kept.modes, found = List<Size>(), done = 0
-  var wanted: List<Need> = [Need { service, mode: :reduced, load: Resources {} }]
-  while wanted.get(done) is some(need) {
+  var reached = copy kept.modes, found: List<Size> = [service], done = 0
+  reached[service] = :full
+  while found.get(done) is some(number) {
     done += 1
-    number = need.service
-    if reached[number].level >= need.mode.level { continue }
-    if reached[number] == kept.modes[number] { found.push(number) }
-
-    target = region.services[number]
-    reached[number] = if need.mode == :full or target.has_trade_off {
-      :full
-    } else {
-      target.minimum()
+    for mode in [Mode.reduced, Mode.full] {
+      for need in region.services[number].needs(mode) {
+        if reached[need.service].level >= need.mode.level { continue }
+        reached[need.service] = :full
+        found.push(need.service)
+      }
     }
-
-    wanted.extend(target.needs(reached[number]))
-    if target.has_trade_off { wanted.extend(target.needs(:reduced)) }
   }
 
   found
