@@ -1,5 +1,5 @@
 import ./model
-import ./outage { Capacity, Mode, Outage, Service }
+import ./outage { Capacity, Dependency, Mode, Outage, Service }
 import ./samples { cpu, cpu_and_memory, crowded, memory, on, service, with_cpu }
 
 fn modes(given: Outage) -> List<Mode> { choose(Region.of(given)).modes }
@@ -280,4 +280,20 @@ test "a service starts in full if that takes its dependency off a standby" {
   ])
 
   expect modes(crowded(given))[..3] == [:full, :full, :stopped]
+}
+
+test "a service that needs many trade-offs gets each in the mode that spares what's short" {
+  var services = List<Service>(), needs = List<Dependency>()
+  for at in 0..15 {
+    services += [
+      service("api{at}", 8, cpu(2), reduced: cpu(1, [on("standby{at}")])),
+      service("standby{at}", 9, cpu(1, [on("disk{at}")])),
+      service("disk{at}", 9, cpu(3)),
+      service("index{at}", 8, cpu(5), reduced: cpu_and_memory(1, 1)),
+    ]
+    needs += [on("api{at}"), on("index{at}")]
+  }
+
+  services += [service("wiki", 2, cpu(40)), service("portal", 1, cpu(1, needs))]
+  expect modes(with_cpu(46, services)).last_items(2) == [:stopped, :full]
 }

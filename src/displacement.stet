@@ -1,10 +1,11 @@
 // Gives a stopped service the room that less important ones or upgrades hold. With too many
 // trade-offs to search, what was brought in for a caller may outlast the need for it.
+import arrays
 import ./allocation { Allocation }
 import ./outage { Mode }
 import ./ranking
 import ./region { Region }
-import ./resources { Resources }
+import ./resources { Resource, Resources }
 import ./search
 
 // A plan that runs a more important service than `plan` does, if stopping less important ones
@@ -83,13 +84,22 @@ fn started(
   if as_guided.fits(region) { return as_guided }
 
   wanted = secured + [service]
-  open = involved(region, kept, service).filter(other => region.services[other].has_trade_off)
+  involved = all_involved(region, kept, service)
+  open = involved.filter(other => region.services[other].has_trade_off)
   if open.is_empty() { return none }
   if open.size <= search.max_trade_offs {
     return fitting(region, wanted, try search.modes_for(region, wanted, open, kept.modes))
   }
 
-  for other_guide in [guide, []] {
+  // There are too many to search. Try them as they run now, at their minimums, and in the modes
+  // that spare each resource that's short.
+  var guides: List<List<Mode>> = [guide, []]
+  for resource in Resource.all {
+    if as_guided.excess(region).amount(resource) == 0 { continue }
+    guides.push(sparing_guide(region, kept, involved, resource))
+  }
+
+  for other_guide in guides {
     for mode in [Mode.reduced, Mode.full] {
       found = fitting(region, wanted, kept.raised(region, service, mode, other_guide).modes)
       if found is not none { return found }
@@ -109,7 +119,7 @@ fn fitting(region: Region, services: [Size], guide: [Mode]) -> Allocation? {
 
 // All that starting `service` might start or raise, nearest first. Both modes are followed even
 // where there's no trade-off, since a full mode may take a dependency off its standby.
-fn involved(region: Region, kept: Allocation, service: Size) -> List<Size> {
+fn all_involved(region: Region, kept: Allocation, service: Size) -> List<Size> {
   var reached = copy kept.modes, found: List<Size> = [service], done = 0
   reached[service] = :full
   while found.get(done) is some(number) {
@@ -124,4 +134,34 @@ fn involved(region: Region, kept: Allocation, service: Size) -> List<Size> {
   }
 
   found
+}
+
+// Has each of `involved` in the mode that takes less of `resource`, with what it needs beyond
+// `kept`. That's an estimate: a shared dependency counts for each caller, so it may outgrow an Int.
+fn sparing_guide(
+  region: Region,
+  kept: Allocation,
+  involved: [Size],
+  resource: Resource,
+) -> List<Mode> {
+  var guide = copy kept.modes
+  var in_full = List.filled(guide.size, 0.0), in_either = List.filled(guide.size, 0.0)
+  for number in reverse involved {
+    service = region.services[number]
+    [least, full] = arrays.map([service.minimum(), Mode.full], mode => {
+      var price = F64(service.cost(mode).amount(resource))
+      for need in service.needs(mode) {
+        if kept.modes[need.service].level >= need.mode.level { continue }
+        price += if need.mode == :full { in_full[need.service] } else { in_either[need.service] }
+      }
+
+      price
+    })
+
+    guide[number] = if full < least { :full } else { :reduced }
+    in_full[number] = full
+    in_either[number] = min(least, full)
+  }
+
+  guide
 }
