@@ -99,10 +99,15 @@ fn started(
     guides.push(sparing_guide(region, kept, involved, resource))
   }
 
+  var tried = List<List<Mode>>()
   for other_guide in guides {
     for mode in [Mode.reduced, Mode.full] {
-      found = fitting(region, wanted, kept.raised(region, service, mode, other_guide).modes)
+      modes = kept.raised(region, service, mode, other_guide).modes
+      if tried.has(modes) { continue }
+
+      found = fitting(region, wanted, modes)
       if found is not none { return found }
+      tried.push(modes)
     }
   }
 
