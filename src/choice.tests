@@ -196,6 +196,12 @@ test "a shared standby is done without, though no one caller's switch would free
   expect modes(given) == [:full, :full, :full, :stopped]
 }
 
+test "so is one that ten services share" {
+  callers = List.filled_by(10, at => service("web{at}", 1, cpu(2), reduced: cpu(1, [on("cache")])))
+  given = with_cpu(25, callers + [service("payments", 2, cpu(5)), service("cache", 9, cpu(15))])
+  expect modes(given) == List.filled(11, Mode.full) + [:stopped]
+}
+
 test "a standby is started if that keeps another service up" {
   given = with_cpu(10, [
     service("web", 1, cpu(8), reduced: cpu(2, [on("static-cache")])),

@@ -113,7 +113,10 @@ pub fn Region.of(given: Outage) -> Region fails Problem {
   }
 
   var services = List<Service>()
-  for service in given.services { services.push(resolve_service(service, numbers)) }
+  for service in given.services {
+    services.push(resolve_service(service, numbers, given.services))
+  }
+
   check_countable(services)
 
   limit = given.capacity
@@ -152,7 +155,11 @@ fn find_trade_offs(services: [Service]) -> List<Size> {
   found
 }
 
-fn resolve_service(given: outage.Service, numbers: Map<Text, Size>) -> Service {
+fn resolve_service(
+  given: outage.Service,
+  numbers: Map<Text, Size>,
+  listed: [outage.Service],
+) -> Service {
   claim every whole: Outage {
     if succeeds and is_index_of(numbers, whole) { result.matches(given, whole) }
   }
@@ -163,15 +170,18 @@ fn resolve_service(given: outage.Service, numbers: Map<Text, Size>) -> Service {
   var reduced: Profile? = none
   if given.reduced is some(profile) { reduced = resolve_profile(name, profile, numbers) }
   full = resolve_profile(name, given.full, numbers)
-  has_trade_off = reduced is some(profile) and not full.covers(profile)
+  has_trade_off = reduced is some(profile) and not full.covers(profile, listed)
   Service { name, priority: given.priority, current: given.current, full, reduced, has_trade_off }
 }
 
-// Whether this takes all that `other` does, of each resource and of each service.
-fn Profile.covers(self, other: Profile) -> Bool {
+// Whether this takes all that `other` does, of each resource and of each service. To need one that
+// has no reduced mode is to need it in full.
+fn Profile.covers(self, other: Profile, listed: [outage.Service]) -> Bool {
   needed = Set.of(@needs.map(need => (need.service, need.mode)))
   other.cost.fits_within(@cost) and other.needs.all(need => {
-    needed.has((need.service, need.mode)) or needed.has((need.service, Mode.full))
+    either_will_do = need.mode == :reduced or listed[need.service].reduced is none
+    needed.has((need.service, Mode.full))
+      or (either_will_do and needed.has((need.service, Mode.reduced)))
   })
 }
 

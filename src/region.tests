@@ -47,6 +47,7 @@ test "a service has a trade-off if its reduced mode takes anything that its full
     service("fussier", 1, cpu(2, [on("db")]), reduced: cpu(1, [on("db", :full)])),
     service("nested", 1, cpu(2, [on("db", :full)]), reduced: cpu(1, [on("db", load: 1)])),
     service("full-only", 1, cpu(2, [on("db")])),
+    service("same", 1, cpu(2, [on("full-only")]), reduced: cpu(1, [on("full-only", :full)])),
   ]))
 
   expect region.trade_offs == [1, 2, 3, 4]
