@@ -1,5 +1,6 @@
 // These tests run the real main on a simulated machine.
 import server/scenarios { CommandResult, run_command, start_command }
+import ./samples { cpu, on, service, with_cpu }
 
 const shop: [u8] = embed "../examples/shop.json"
 
@@ -67,6 +68,53 @@ test "it says when changes go together, and when there are none" with scenarios 
     expect run_command("", input: pair).stdout
       .ends_with("\nNothing has to change.\n\nEvery service runs in full.\n")
     expect run_command("--cpu 0", input: pair).stdout.contains("\n1. together: stop b, stop a\n")
+  })
+}
+
+test "it changes no more than it has to where a reduced mode needs more" with scenarios {
+  standby = with_cpu(10, [
+    service("web", 1, cpu(4), reduced: cpu(2, [on("static-cache")])),
+    service("payments", 2, cpu(5)),
+    service("static-cache", 9, cpu(4), current: :stopped),
+  ])
+  fussy = with_cpu(10, [
+    service("web", 1, cpu(5, [on("db")]), reduced: cpu(2, [on("db", :full)])),
+    service("db", 2, cpu(6), reduced: cpu(1)),
+    service("mail", 3, cpu(4)),
+  ])
+
+  with_tool(() => {
+    expect run_command("", input: json.encode(standby)).stdout == """
+      SERVICE       MODE     PRIORITY  CPU  MEMORY  STORAGE
+      web           full            1    4       0        0
+      payments      full            2    5       0        0
+      static-cache  stopped         9    0       0        0
+      Total                              9       0        0
+      Capacity                          10     100      100
+
+      Nothing has to change.
+
+      With more capacity (each line includes those above it):
+      CPU  MEMORY  STORAGE  WOULD RESTORE
+       +3      +0       +0  start static-cache (full)
+
+      """
+    expect run_command("", input: json.encode(fussy)).stdout == """
+      SERVICE   MODE     PRIORITY  CPU  MEMORY  STORAGE
+      web       full            1    5       0        0
+      db        reduced         1    1       0        0
+      mail      full            3    4       0        0
+      Total                         10       0        0
+      Capacity                      10     100      100
+
+      Changes, in order:
+      1. reduce db
+
+      With more capacity (each line includes those above it):
+      CPU  MEMORY  STORAGE  WOULD RESTORE
+       +5      +0       +0  upgrade db
+
+      """
   })
 }
 
