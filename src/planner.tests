@@ -1,6 +1,6 @@
 import ./model
 import ./outage { Service }
-import ./samples { cpu, service, with_cpu }
+import ./samples { cpu, crowded, on, service, with_cpu }
 
 test "each service's share, and the total, are what the spec's words add up to" {
   for seed in 0..1000 {
@@ -22,6 +22,18 @@ test "any outage is either refused or given a valid plan" (given: Outage) {
   made = plan(given) catch _ { return }
   modes = made.services.map(decision => decision.mode)
   expect model.fits(given, modes) and model.unmet_needs(given, modes).is_empty()
+}
+
+test "the largest amounts are counted exactly among trade-offs" {
+  half = Int.max_value() / 2
+  given = with_cpu(half + 1, [
+    service("web", 1, cpu(half - 1), reduced: cpu(1, [on("cache")])),
+    service("mail", 2, cpu(2)),
+    service("cache", 3, cpu(half)),
+  ])
+
+  expect plan(each(given, crowded(given))).services[..3].map(decision => decision.mode)
+    == [:full, :full, :stopped]
 }
 
 test "the largest amounts are counted exactly" {
