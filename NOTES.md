@@ -1,41 +1,43 @@
 # Notes
 
 ## Open questions about the spec
-- **What is a service's minimum mode?** We take it to be reduced, or full for a service that has no
-  reduced mode. So the least important service's minimum comes before the most important upgrade.
-- **What if the minimums don't all fit?** They are secured in order of priority. One that doesn't
-  fit is passed over, and less important ones that do fit still run.
-- **What is load measured in?** In the region's own processor, memory and storage units, on top of
-  the dependency's base cost. A dependency has no ceiling of its own.
-- **Does the plan have to be the best one when a reduced mode costs more of something than the full
-  one, or needs a fallback?** That's a knapsack problem, and we search it greedily. The plan is still
-  valid, but it may stop a service that some combination of other modes would have made room for.
-  This is the one gap in rules 4 and 5. Of 19,286 small regions with unrelated random modes that had
-  to stop something, 3 could have run one more service by taking back full modes, and 355 had a plan
-  that ran a more important service.
+- **With more than 10 trade-offs, how many modes may have to switch to make room for a service?**
+  Trying every combination is a knapsack problem, so rules 4 and 5 have these two gaps. Neither
+  arises with 10 or fewer.
+  - If a stopped service and all that it might need have more than 10 trade-offs among them, we try
+    those as they run now, at their minimums, and in the modes that spare each resource that's short.
+    A mix that balances two short resources may be missed.
+  - The full modes of services with a trade-off are taken back one at a time. Room that only
+    appears when several go together may be missed, as it was in 12 of 200,000 small drawn regions.
 
 ## Rules that must always hold
 1. The plan never uses more processor, memory or storage than I have left.
 2. No service runs without the dependencies that its mode requires.
 3. A shared dependency's base cost counts once, and each caller's load counts on top of it.
 4. An optional upgrade never costs another service its minimum mode.
-5. A service is never stopped for the sake of a less important one, and what it depends on is as
-   important as it is.
+5. A service is never stopped to run a less important one that nothing needs, and what it depends on
+   is as important as it is.
 6. If I make the changes in order I reach the plan, and no step breaks a dependency or makes an
    overload worse.
 7. If I find the extra capacity that the plan names, what it promised fits.
+8. With up to 10 trade-offs, no valid plan keeps a more important service up.
 
 ## Other rules
-- Among equal priorities, the service that's running better now comes first, and then the one that's
-  listed first.
+- The least important service's minimum comes before the most important upgrade. A minimum that
+  doesn't fit is passed over, and less important ones that do fit still run.
+- Load is in the region's own processor, memory and storage units. A dependency has no ceiling of its
+  own.
 - Priority passes only along the needs of modes that run. A service that can't run lends none, and
   what only a full mode needs never displaces a minimum.
 - A dependency's own upgrade is tried at the priority that it inherits, after the services that have
   that priority themselves.
 - A service whose reduced mode doesn't fit runs in full if that does. Another service may be switched
   to its other mode to make room for a minimum.
-- Once a service has its minimum it keeps it, even if it was started for a caller that no longer
-  needs it.
+- A service that was brought in for a caller stands on its own priority once no caller needs it. If
+  it still runs then, the caller's upgrade doesn't stop it.
+- With up to 10 trade-offs, less important services switch modes if that lets an upgrade fit.
+- Needing a service that has no reduced mode is the same as needing it in full, so the difference
+  makes no trade-off.
 - Services may depend on each other in a cycle. A dependency that's listed twice has both loads.
 - Cuts come first, from the least important service up, and then starts and upgrades, from the most
   important down, as far as dependencies and room allow. Each service changes at most once.

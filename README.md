@@ -6,6 +6,24 @@ in full, runs reduced or is stopped. It's a library, with a small command that d
 It secures minimum modes first, in order of priority and each with all that it depends on, and then
 upgrades what fits. It lists the changes in a safe order, and what more capacity would restore next.
 
+## Which plan it picks
+
+Importance goes by priority, then by how well a service runs now, and then by listed order. Of two
+plans that fit and honor the dependencies, the better one runs the most important service that only
+one of them runs.
+
+A service has a *trade-off* if its reduced mode takes more of some resource than its full mode, loads
+included, or needs a service, or a mode of one, that its full mode doesn't. A standby is the usual
+case.
+
+- **With up to 10 trade-offs,** however many other services there are, no plan is better.
+- **With more than 10, the plan may not be the best.** Still, no service is stopped if it would fit,
+  with what it needs, by stopping less important ones that nothing left running needs. If that
+  service and what it needs have more than 10 trade-offs among them, only the likeliest combinations
+  of their modes are tried (NOTES.md).
+
+Upgrades follow, the most important first, until no further one fits.
+
 ## The command
 
     stet build
@@ -92,13 +110,15 @@ Proved, of every plan that the library returns:
 - It fits the processor, memory and storage limits.
 - No service runs without the dependencies that its mode requires, or in a mode that it doesn't have.
 - Its total counts each running service's base cost once, and each load that a running mode causes.
-- Upgrading never stops a service: all that runs once the minimums are secured runs in the plan.
+- The upgrades that follow the minimums never stop a service. Securing the minimums can itself leave
+  a service with a trade-off in full, and that this costs no other minimum is only tested.
 - The capacity, costs and dependencies that it works with are the ones that were written.
 
 Only tested, mostly against every possible plan for thousands of small random regions:
-- Which minimums are secured. Where each full mode takes all that its reduced mode does, no valid
-  plan runs more important services, and no further upgrade fits. Otherwise, switching any one
-  service to its other mode makes no room for a stopped one (NOTES.md has the open question).
+- Which minimums are secured. With up to 10 trade-offs, no valid plan runs more important services.
+  With more, neither stopping less important services nor taking back any one full mode makes room
+  for a stopped one. Regions of up to 40 services are checked against slower, plainer models.
+- Which services have a trade-off, and that no further upgrade fits.
 - Inherited priorities, the order of upgrades, and each service's share of the total.
 - That the changes reach the plan, and that none breaks a dependency or makes an overload worse.
 - What more capacity would restore.
@@ -107,4 +127,5 @@ Only tested, mostly against every possible plan for thousands of small random re
 Arithmetic and indexes are proved safe or else checked at run time.
 
 Time grows with about the square of the number of services. In test/large.py's regions, 2,000 take
-about half a second at most, and 10,000 take up to 20 seconds.
+about half a second with no trade-offs, under 2 seconds with ten, and up to 3 when nearly all have
+one. 10,000 take up to 20 seconds with none, and over a minute when nearly all have one.
