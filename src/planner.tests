@@ -25,11 +25,11 @@ test "any outage is either refused or given a valid plan" (given: Outage) {
 }
 
 test "the largest amounts are counted exactly among trade-offs" {
-  half = Int.max_value() / 2
-  given = with_cpu(half + 1, [
-    service("web", 1, cpu(half - 1), reduced: cpu(1, [on("cache")])),
-    service("mail", 2, cpu(2)),
-    service("cache", 3, cpu(half)),
+  third = Int.max_value() / 3
+  given = with_cpu(2 * third - 1, [
+    service("web", 1, cpu(third - 1), reduced: cpu(1, [on("cache")])),
+    service("mail", 2, cpu(third)),
+    service("cache", 3, cpu(third)),
   ])
 
   expect plan(each(given, crowded(given))).services[..3].map(decision => decision.mode)
