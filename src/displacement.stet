@@ -1,6 +1,5 @@
 // Gives a stopped service the room that less important ones or upgrades hold. With too many
 // trade-offs to search, what was brought in for a caller may outlast the need for it.
-import arrays
 import ./allocation { Allocation }
 import ./outage { Mode }
 import ./ranking
@@ -153,7 +152,7 @@ fn sparing_guide(
   var in_full = List.filled(guide.size, 0.0), in_either = List.filled(guide.size, 0.0)
   for number in reverse involved {
     service = region.services[number]
-    [least, full] = arrays.map([service.minimum(), Mode.full], mode => {
+    prices = [service.minimum(), Mode.full].map(mode => {
       var price = F64(service.cost(mode).amount(resource))
       for need in service.needs(mode) {
         if kept.modes[need.service].level >= need.mode.level { continue }
@@ -163,6 +162,7 @@ fn sparing_guide(
       price
     })
 
+    (least, full) = (prices[0], prices[1])
     guide[number] = if full < least { :full } else { :reduced }
     in_full[number] = full
     in_either[number] = min(least, full)
