@@ -5,8 +5,8 @@
   Trying every combination is a knapsack problem, so rules 4 and 5 have these two gaps. Neither
   arises with 10 or fewer.
   - If a stopped service and all that it might need have more than 10 trade-offs among them, we try
-    those as they run now, at their minimums, and in the modes that spare each resource that's short.
-    A mix that balances two short resources may be missed.
+    those as the plan has them, at their minimums, and in the modes that spare each resource that's
+    short. A mix that balances two short resources may be missed.
   - The full modes of services with a trade-off are taken back one at a time. Room that only
     appears when several go together may be missed, as it was in 12 of 200,000 small drawn regions.
 
@@ -25,8 +25,8 @@
 ## Other rules
 - The least important service's minimum comes before the most important upgrade. A minimum that
   doesn't fit is passed over, and less important ones that do fit still run.
-- Load is in the region's own processor, memory and storage units. A dependency has no ceiling of its
-  own.
+- Load is in the region's own processor, memory and storage units. A dependency has no ceiling of
+  its own.
 - Priority passes only along the needs of modes that run. A service that can't run lends none, and
   what only a full mode needs never displaces a minimum.
 - A dependency's own upgrade is tried at the priority that it inherits, after the services that have

@@ -12,9 +12,9 @@ Importance goes by priority, then by how well a service runs now, and then by li
 plans that fit and honor the dependencies, the better one runs the most important service that only
 one of them runs.
 
-A service has a *trade-off* if its reduced mode takes more of some resource than its full mode, loads
-included, or needs a service, or a mode of one, that its full mode doesn't. A standby is the usual
-case.
+A service has a *trade-off* if its reduced mode takes more of some resource than its full mode,
+loads included, or needs a service, or a mode of one, that its full mode doesn't. A standby is the
+usual case.
 
 - **With up to 10 trade-offs,** however many other services there are, no plan is better.
 - **With more than 10, the plan may not be the best.** Still, no service is stopped if it would fit,

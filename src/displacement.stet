@@ -90,8 +90,8 @@ fn started(
     return fitting(region, wanted, try search.modes_for(region, wanted, open, kept.modes))
   }
 
-  // There are too many to search. Try them as they run now, at their minimums, and in the modes
-  // that spare each resource that's short.
+  // There are too many to search. Try them as the plan has them, at their minimums, and in the
+  // modes that spare each resource that's short.
   var guides: List<List<Mode>> = [guide, []]
   for resource in Resource.all {
     if as_guided.excess(region).amount(resource) == 0 { continue }
