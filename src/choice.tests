@@ -303,3 +303,29 @@ test "a service that needs many trade-offs gets each in the mode that spares wha
   services += [service("wiki", 2, cpu(40)), service("portal", 1, cpu(1, needs))]
   expect modes(with_cpu(46, services)).last_items(2) == [:stopped, :full]
 }
+
+test "the model's search for mixes of modes misses no plan" {
+  for seed in 0..300 {
+    given = model.random_outage(seed, :free)
+    all = model.by_importance(given)
+    expect model.plans_running(given, all).sorted_by(plan => plan.map(mode => mode.level))
+      == model.valid_plans(given).filter(plan => not plan.has(:stopped))
+  }
+}
+
+test "in a tangle of trade-offs, a service gets less important ones' room in any mix of modes" {
+  set_time_limit(120s)
+  var missed = List<Int>()
+  for seed in 0..5000 {
+    given = model.random_tangle(seed)
+    chosen = modes(given)
+    expect model.fits(given, chosen) and model.unmet_needs(given, chosen).is_empty()
+    for number in model.displaced(given, chosen) {
+      expect model.trade_offs_in_play(given, List.filled(chosen.size, Mode.stopped), [number]) > 10
+      missed.push_unique(seed)
+    }
+  }
+
+  // This is the gap in rule 5 that NOTES.md gives. It mustn't grow.
+  expect missed == [4125]
+}

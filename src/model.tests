@@ -164,6 +164,95 @@ pub fn displaces(given: Outage, modes: [Mode], other: [Mode]) -> Bool {
   reached == other
 }
 
+// Every valid plan that runs these services and what they need, and nothing else, in any modes.
+pub fn plans_running(given: Outage, services: [Int]) -> List<List<Mode>> {
+  var found = List<List<Mode>>()
+  wanted = services.map(number => (number, Mode.reduced))
+  complete(given, List.filled(given.services.size, Mode.stopped), limits(given), wanted, edit found)
+  found
+}
+
+// Tries each mode of the last service that's `wanted`. `room` is what `modes` leaves.
+fn complete(
+  given: Outage,
+  modes: [Mode],
+  room: [Int],
+  take wanted: List<(Int, Mode)>,
+  edit found: List<List<Mode>>,
+) {
+  if room.any(amount => amount < 0) { return }
+  while wanted.pop() is some((number, least)) {
+    if Int(modes[number]) >= Int(least) { continue }
+    if modes[number] != :stopped { return }
+
+    for mode in modes_of(given.services[number]) {
+      if Int(mode) < Int(least) { continue }
+      profile = profile_of(given.services[number], mode)
+      var next = copy modes, left = copy room
+      next[number] = mode
+      for at, amount in price(profile) { left[at] -= amount }
+      needs = profile.needs.map(need => (position(given, need.service), need.mode))
+      complete(given, next, left, wanted + needs, edit found)
+    }
+
+    return
+  }
+
+  found.push(copy modes)
+}
+
+// A mode's base cost, and the loads that it causes.
+fn price(profile: Profile) -> List<Int> {
+  var total = amounts(profile.uses)
+  for need in profile.needs {
+    for at, load in amounts(need.load) { total[at] += load }
+  }
+
+  total
+}
+
+// The stopped services that would fit, with what they need in any mix of modes, if the less
+// important ones that nothing left running needs were stopped.
+pub fn displaced(given: Outage, modes: [Mode]) -> List<Int> {
+  var kept = List<Int>(), found = List<Int>()
+  for number in by_importance(given) {
+    if modes[number] != :stopped {
+      kept.push(number)
+    } else if plans_running(given, kept + [number]).any(plan => displaces(given, modes, plan)) {
+      found.push(number)
+    }
+  }
+
+  found
+}
+
+// How many trade-offs there are among these services, and all that their modes might need beyond
+// what `modes` gives.
+pub fn trade_offs_in_play(given: Outage, modes: [Mode], services: [Int]) -> Int {
+  var found = copy services, done = 0
+  while found.get(done) is some(number) {
+    done += 1
+    service = given.services[number]
+    for need in modes_of(service).flat_map(mode => copy profile_of(service, mode).needs) {
+      other = position(given, need.service)
+      if Int(modes[other]) < Int(need.mode) { found.push_unique(other) }
+    }
+  }
+
+  found.count(number => has_trade_off(given, given.services[number]))
+}
+
+pub fn has_trade_off(given: Outage, service: Service) -> Bool {
+  reduced = service.reduced else return false
+  [0, 1, 2].any(at => price(reduced)[at] > price(service.full)[at]) or reduced.needs.any(need => {
+    is_fussy =
+      need.mode == :full and given.services[position(given, need.service)].reduced is not none
+    not service.full.needs.any(
+      other => other.service == need.service and (other.mode == :full or not is_fussy)
+    )
+  })
+}
+
 // The stopped services that would fit in either mode, with what they need at its minimum, if the
 // less important ones that nothing left running needs were stopped.
 pub fn wrongly_stopped(given: Outage, modes: [Mode]) -> List<Int> {
@@ -276,6 +365,38 @@ pub fn random_standbys(seed: Int, count: Int, standbys: Int) -> Outage {
 
   capacity = Capacity { cpu: total.cpu / 2, memory: total.memory / 2, storage: total.storage / 2 }
   Outage { capacity, services }
+}
+
+// 11 to 14 services that share the same few resources and depend on each other, with any modes at
+// present. The first 11 have a trade-off, so no plan comes from trying every combination.
+pub fn random_tangle(seed: Int) -> Outage {
+  var rng = random.new(seed), services = List<Service>()
+  count = 11 + rng.below(4)
+  for number in 0..count {
+    var service = Service { name: "s{number}", priority: rng.below(6), full: Profile {} }
+    if number < 11 or rng.below(2) == 0 { service.reduced = Profile {} }
+    service.current = rng.choice(modes_of(service)) else panic("a service has modes")
+    services.push(service)
+  }
+
+  draw = 2 * count
+  capacity = Capacity {
+    cpu: 4 + rng.below(draw),
+    memory: 4 + rng.below(draw),
+    storage: count + rng.below(draw),
+  }
+
+  var given = Outage { capacity, services }
+  for number in 0..count {
+    loop {
+      edit service = given.services[number]
+      service.full = random_profile(edit rng, count)
+      if service.reduced is not none { service.reduced = random_profile(edit rng, count) }
+      if number >= 11 or has_trade_off(given, given.services[number]) { break }
+    }
+  }
+
+  given
 }
 
 fn combined(first: Profile, second: Profile) -> Profile {

@@ -1,3 +1,4 @@
+import ./model
 import ./samples { cpu, on, service, with_cpu }
 
 test "a mode costs its base and the loads that it causes" {
@@ -51,4 +52,15 @@ test "a service has a trade-off if its reduced mode takes anything that its full
   ]))
 
   expect region.trade_offs == [1, 2, 3, 4]
+}
+
+test "the trade-offs of drawn regions are the model's, and a tangle has more than ten" {
+  for seed in 0..500 {
+    tangle = model.random_tangle(seed)
+    expect Region.of(tangle).trade_offs.size > 10
+    for given in [tangle, model.random_outage(seed, :free)] {
+      expect Region.of(given).services.map(listed => listed.has_trade_off)
+        == given.services.map(listed => model.has_trade_off(given, listed))
+    }
+  }
 }
