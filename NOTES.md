@@ -7,8 +7,10 @@
   - If a stopped service and all that it might need have more than 10 trade-offs among them, we try
     those as the plan has them, at their minimums, and in the modes that spare each resource that's
     short. A mix that balances two short resources may be missed.
-  - The full modes of services with a trade-off are taken back one at a time. Room that only
-    appears when several go together may be missed, as it was in 12 of 200,000 small drawn regions.
+  - Taking back upgrades puts these trade-offs in play: those that run in full, and those that they
+    or the stopped service might start or raise. Up to 10, every combination is tried. With more,
+    the full modes are taken back one at a time, and what has to be started starts at its minimum.
+    Room that needs several taken back together, or a mix of modes, may be missed.
 
 ## Rules that must always hold
 1. The plan never uses more processor, memory or storage than I have left.

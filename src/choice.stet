@@ -34,6 +34,7 @@ pub fn minimums(region: Region) -> Allocation {
     plan = upgraded(region, chosen)
     better = displacement.with_fewer_services(region, plan)
       else displacement.with_fewer_upgrades(region, plan)
+      else displacement.with_other_modes(region, plan)
       else return chosen
     chosen = with_minimums(region, better)
   }

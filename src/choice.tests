@@ -329,3 +329,37 @@ test "in a tangle of trade-offs, a service gets less important ones' room in any
   // This is the gap in rule 5 that NOTES.md gives. It mustn't grow.
   expect missed == [4125]
 }
+
+test "among many trade-offs, upgrades that only make room together are taken back together" {
+  // Only the reduced web needs db and index in full, and each one's reduced mode needs room that
+  // the other's full mode holds. The jobs add eight trade-offs, and can't be upgraded.
+  services: List<Service> = [
+    service("web", 1, cpu(0), reduced: cpu(0, [on("db", :full), on("index", :full)])),
+    service("db", 2, cpu(6), reduced: memory(4)),
+    service("index", 2, memory(6), reduced: cpu(4)),
+    service("mail", 3, cpu_and_memory(2, 2)),
+  ]
+  jobs = List.filled_by(8, at => service("job{at}", 3, cpu(99), reduced: cpu(0, [on("web")])))
+  given = Outage { capacity: Capacity { cpu: 6, memory: 6, storage: 0 }, services: services + jobs }
+
+  expect modes(given)[..4] == [:full, :reduced, :reduced, :full]
+}
+
+test "in a tangle of trade-offs, no upgrades keep out a service that would fit in any mix of modes" {
+  set_time_limit(120s)
+  var missed = List<Int>()
+  for seed in 0..5000 {
+    given = model.random_tangle(seed)
+    chosen = modes(given)
+    upgrades = model.by_importance(given).filter(
+      number => chosen[number] == :full and model.has_trade_off(given, given.services[number])
+    )
+    for number in model.crowded_out(given, chosen) {
+      expect model.trade_offs_in_play(given, chosen, upgrades + [number]) > 10
+      missed.push_unique(seed)
+    }
+  }
+
+  // This is the gap in rule 4 that NOTES.md gives. It mustn't grow.
+  expect missed == [676, 746, 1006, 1160, 1565, 1641, 3274, 3655, 3977, 4127, 4969]
+}

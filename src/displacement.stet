@@ -65,6 +65,28 @@ pub fn with_fewer_upgrades(region: Region, plan: Allocation) -> Allocation? {
   if kept.running().size > plan.running().size { kept } else { none }
 }
 
+// A plan that runs all that `plan` does and more, if taking back several full modes together makes
+// room. It tries every combination, so it only looks where few enough trade-offs are in play.
+pub fn with_other_modes(region: Region, plan: Allocation) -> Allocation? {
+  claim if result is some(found) { found.is_sound(region) and found.fits(region) }
+
+  upgrades = region.trade_offs.filter(service => plan.modes[service] == :full)
+  if upgrades.is_empty() or upgrades.size > search.max_trade_offs { return none }
+
+  for service in ranking.by_priority(region) {
+    if plan.modes[service] != :stopped { continue }
+    involved = all_involved(region, plan, copy upgrades + [service])
+    open = involved.filter(other => region.services[other].has_trade_off)
+    if open.size > search.max_trade_offs { continue }
+
+    wanted = plan.running() + [service]
+    guide = search.modes_for(region, wanted, open, plan.modes) else continue
+    return fitting(region, wanted, guide)
+  }
+
+  none
+}
+
 // What a stopped service lacks to run in this mode.
 type Shortfall { service: Size, mode: Mode, lacks: Resources }
 
@@ -83,7 +105,7 @@ fn started(
   if as_guided.fits(region) { return as_guided }
 
   wanted = secured + [service]
-  involved = all_involved(region, kept, service)
+  involved = all_involved(region, kept, [service])
   open = involved.filter(other => region.services[other].has_trade_off)
   if open.is_empty() { return none }
   if open.size <= search.max_trade_offs {
@@ -121,11 +143,11 @@ fn fitting(region: Region, services: [Size], guide: [Mode]) -> Allocation? {
   if trial.fits(region) { trial } else { none }
 }
 
-// All that starting `service` might start or raise, nearest first. Both modes are followed even
-// where there's no trade-off, since a full mode may take a dependency off its standby.
-fn all_involved(region: Region, kept: Allocation, service: Size) -> List<Size> {
-  var reached = copy kept.modes, found: List<Size> = [service], done = 0
-  reached[service] = :full
+// These services, and all that they might start or raise, nearest first. Both modes are followed
+// even where there's no trade-off, since a full mode may take a dependency off its standby.
+fn all_involved(region: Region, kept: Allocation, services: [Size]) -> List<Size> {
+  var reached = copy kept.modes, found = copy services, done = 0
+  for service in services { reached[service] = :full }
   while found.get(done) is some(number) {
     done += 1
     for mode in [Mode.reduced, Mode.full] {

@@ -226,6 +226,33 @@ pub fn displaced(given: Outage, modes: [Mode]) -> List<Int> {
   found
 }
 
+// The stopped services that would fit beside all that runs, with what they need in any mix of
+// modes, if some upgrades were taken back.
+pub fn crowded_out(given: Outage, modes: [Mode]) -> List<Int> {
+  order = by_importance(given)
+  running = order.filter(number => modes[number] != :stopped)
+  order.filter(number => modes[number] == :stopped).filter(number => {
+    plans_running(given, running + [number])
+      .any(plan => only_takes_back(given, modes, plan, number))
+  })
+}
+
+// Whether `other` changes nothing in `modes` but to take back upgrades and to start `started`, with
+// what those changes need.
+fn only_takes_back(given: Outage, modes: [Mode], other: [Mode], started: Int) -> Bool {
+  var reached =
+    List.filled_by(modes.size, at => if modes[at] == :full { other[at] } else { modes[at] })
+  bring_in(given, other, edit reached, started, :reduced)
+  for number, service in given.services {
+    if modes[number] != :full { continue }
+    for need in profile_of(service, other[number]).needs {
+      bring_in(given, other, edit reached, position(given, need.service), need.mode)
+    }
+  }
+
+  reached == other
+}
+
 // How many trade-offs there are among these services, and all that their modes might need beyond
 // what `modes` gives.
 pub fn trade_offs_in_play(given: Outage, modes: [Mode], services: [Int]) -> Int {
