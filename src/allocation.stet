@@ -3,38 +3,9 @@
 import ./outage { Mode }
 import ./region { Need, Region }
 import ./resources { Resources }
+import ./rules { adds_up, honors_dependencies, is_met, is_valid }
 
 pub type Allocation { pub readonly modes: List<Mode>, pub readonly usage: Resources }
-
-// Every service is in a mode that it has, and so is all that this mode requires, or in a better
-// one.
-pub spec fn honors_dependencies(region: Region, modes: [Mode]) -> Bool {
-  modes.size == region.services.size and every number in 0..modes.size {
-    (modes[number] != :reduced or region.services[number].reduced is not none)
-      and every need in region.services[number].needs(modes[number]) { is_met(need, modes) }
-  }
-}
-
-spec fn is_met(need: Need, modes: [Mode]) -> Bool {
-  need.service < modes.size
-    and (need.mode == :stopped or modes[need.service] == need.mode or modes[need.service] == :full)
-}
-
-spec fn cost_of(region: Region, modes: [Mode], number: Int) -> Resources {
-  if 0 <= number < modes.size and number < region.services.size {
-    region.services[number].cost(modes[number])
-  } else {
-    Resources {}
-  }
-}
-
-// `usage` counts each service's mode once, however many others depend on it.
-pub spec fn adds_up(region: Region, modes: [Mode], usage: Resources) -> Bool {
-  numbers = range_list(0, region.services.size)
-  usage.cpu == numbers.sum(number => cost_of(region, modes, number).cpu)
-    and usage.memory == numbers.sum(number => cost_of(region, modes, number).memory)
-    and usage.storage == numbers.sum(number => cost_of(region, modes, number).storage)
-}
 
 pub spec fn Allocation.is_sound(self, region: Region) -> Bool {
   honors_dependencies(region, @modes) and adds_up(region, @modes, @usage)
@@ -127,6 +98,51 @@ pub fn Allocation.lowered(self, region: Region, number: Size) -> Allocation? {
   next
 }
 
+// Reduces each service that could be reduced with no other change, until there's none.
+pub fn Allocation.without_upgrades(self, region: Region) -> Allocation {
+  proved require @is_sound(region) and @fits(region)
+  claim result.is_sound(region) and result.fits(region) and result.keeps(self)
+  claim every number in 0..result.modes.size {
+    not rules.is_optional_upgrade(region, result.modes, number)
+  }
+
+  var bare = copy self
+  loop {
+    invariant bare.is_sound(region) and bare.fits(region) and bare.keeps(self)
+
+    var has_changed = false
+    for number in 0..region.services.size {
+      invariant bare.is_sound(region) and bare.fits(region) and bare.keeps(self)
+      invariant has_changed
+        or every done in 0..number { not rules.is_optional_upgrade(region, bare.modes, done) }
+
+      if not bare.is_optional_upgrade(region, number) { continue }
+      bare.set(region, number, :reduced)
+      has_changed = true
+    }
+
+    if not has_changed { return bare }
+  }
+}
+
+fn Allocation.is_optional_upgrade(self, region: Region, number: Size) -> Bool {
+  proved require @is_sound(region)
+  claim result == rules.is_optional_upgrade(region, @modes, number)
+
+  service = region.services[number]
+  proof rules.total_with_mode(region, @modes, number, :reduced)
+  if @modes[number] != :full or service.reduced is none { return false }
+
+  has_all_it_needs = service.needs(:reduced).all(need => {
+    offered = if need.service == number { Mode.reduced } else { @modes[need.service] }
+    offered.level >= need.mode.level
+  })
+
+  has_all_it_needs
+    and not @is_needed_in_full(region, number)
+    and @usage.minus(service.cost(:full)).plus(service.cost(:reduced)).fits_within(region.capacity)
+}
+
 fn Allocation.is_needed_in_full(self, region: Region, service: Size) -> Bool {
   region.callers[service].any(caller => {
     needs = region.services[caller].needs(@modes[caller])
@@ -171,33 +187,12 @@ spec fn lacks_only(region: Region, modes: [Mode], wanted: [Need]) -> Bool {
 }
 
 fn Allocation.set(edit self, region: Region, number: Size, mode: Mode) {
-  proved require adds_up(region, @modes, @usage)
+  proved require @modes.size == region.services.size and adds_up(region, @modes, @usage)
   claim adds_up(region, @modes, @usage)
   claim number < @modes.size and @modes == (old @modes).with_item_at(number, mode)
 
   service = region.services[number]
   @usage = @usage.minus(service.cost(@modes[number])).plus(service.cost(mode))
-  spec before = @modes
+  proof rules.total_with_mode(region, @modes, number, mode)
   @modes[number] = mode
-
-  // Only this service's term has changed in each sum.
-  spec numbers = range_list(0, region.services.size)
-  proof sum_differs_at(
-    numbers,
-    number,
-    n => cost_of(region, before, n).cpu,
-    n => cost_of(region, @modes, n).cpu,
-  )
-  proof sum_differs_at(
-    numbers,
-    number,
-    n => cost_of(region, before, n).memory,
-    n => cost_of(region, @modes, n).memory,
-  )
-  proof sum_differs_at(
-    numbers,
-    number,
-    n => cost_of(region, before, n).storage,
-    n => cost_of(region, @modes, n).storage,
-  )
 }

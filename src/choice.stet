@@ -9,35 +9,56 @@ import ./displacement
 import ./outage { Mode }
 import ./ranking
 import ./region { Region }
+import ./rules
 import ./search
 
 pub fn choose(region: Region) -> Allocation {
   claim result.is_sound(region) and result.fits(region)
 
   // Whatever would run if there were no optional upgrades still runs.
-  claim result.keeps(minimums(region))
-
-  upgraded(region, minimums(region))
-}
-
-// The plan before the upgrades. A service with a trade-off may be in full already.
-pub fn minimums(region: Region) -> Allocation {
-  claim result.is_sound(region) and result.fits(region)
+  claim if region.trade_offs.size > search.max_trade_offs { result.keeps(minimums(region, result)) }
 
   guide = if is_searched(region) { search.best_minimums(region) } else { [] }
-  var chosen = with_minimums(region, Allocation.all_stopped(region), guide)
-  if region.trade_offs.size <= search.max_trade_offs { return chosen }
+  var plan = upgraded(region, with_minimums(region, Allocation.all_stopped(region), guide))
+  if region.trade_offs.size <= search.max_trade_offs { return plan }
 
   // An upgrade can leave a standby with no caller, so it's the finished plan that is looked over.
   // Each round gains a service that's more important than any it loses, so the rounds end.
   loop {
-    plan = upgraded(region, chosen)
     better = displacement.with_fewer_services(region, plan)
       else displacement.with_fewer_upgrades(region, plan)
       else displacement.with_other_modes(region, plan)
-      else return chosen
-    chosen = with_minimums(region, better)
+      else with_no_upgrades(region, plan)
+      else return plan
+    plan = upgraded(region, with_minimums(region, better))
   }
+}
+
+// What would run without the plan's optional upgrades. It takes them back and starts what fits,
+// again and again, since either can make the other possible.
+pub fn minimums(region: Region, plan: Allocation) -> Allocation {
+  proved require plan.is_sound(region) and plan.fits(region)
+  claim result.is_sound(region) and result.fits(region) and result.keeps(plan)
+  claim every number in 0..result.modes.size {
+    not rules.is_optional_upgrade(region, result.modes, number)
+  }
+
+  var bare = plan.without_upgrades(region)
+  loop {
+    more = with_minimums(region, bare)
+    if more == bare { return bare }
+    bare = more.without_upgrades(region)
+  }
+}
+
+// A plan that runs all that `plan` does and more, if taking back every optional upgrade makes room.
+fn with_no_upgrades(region: Region, plan: Allocation) -> Allocation? {
+  proved require plan.is_sound(region) and plan.fits(region)
+  claim if result is some(found) { found.is_sound(region) and found.fits(region) }
+  claim if result is none { plan.keeps(minimums(region, plan)) }
+
+  bare = minimums(region, plan)
+  if bare.running().all(service => plan.modes[service] != :stopped) { none } else { bare }
 }
 
 fn upgraded(region: Region, secured: Allocation) -> Allocation {

@@ -361,5 +361,22 @@ test "in a tangle of trade-offs, no upgrades keep out a service that would fit i
   }
 
   // This is the gap in rule 4 that NOTES.md gives. It mustn't grow.
-  expect missed == [676, 746, 1006, 1160, 1565, 1641, 3274, 3655, 3977, 4127, 4969]
+  expect missed == [676, 1006, 1565, 3655, 3977, 4969]
+}
+
+test "without any of its optional upgrades, a plan would run the same services" {
+  for seed in 0..500 {
+    given = if seed % 2 == 0 { model.random_tangle(seed) } else { model.random_outage(seed, :free) }
+    region = Region.of(given)
+    plan = choose(region)
+    least = minimums(region, plan).modes
+    expect model.running_by_importance(given, least)
+      == model.running_by_importance(given, plan.modes)
+    for number, listed in given.services {
+      if least[number] != :full or listed.reduced is none { continue }
+      var lower = copy least
+      lower[number] = :reduced
+      expect not (model.fits(given, lower) and model.unmet_needs(given, lower).is_empty())
+    }
+  }
 }

@@ -1,6 +1,5 @@
 // The library's entry: `plan` takes an outage, and says what stays up.
 import json { Json }
-import ./allocation { Allocation, adds_up, honors_dependencies }
 import ./choice
 import ./outage { Mode, Outage }
 import ./ranking
@@ -8,6 +7,8 @@ import ./recovery
 import ./region { Region }
 import ./resources { Resources }
 import ./rollout
+import ./rules { adds_up, honors_dependencies }
+import ./search
 
 pub data Plan is Json {
   capacity: Resources,
@@ -46,8 +47,10 @@ fn plan_region(checked: Region) -> Plan {
   claim honors_dependencies(checked, result.modes())
 
   // Whatever would run if there were no optional upgrades still runs.
-  claim every number, mode in choice.minimums(checked).modes {
-    if mode != :stopped { result.services[number].mode != :stopped }
+  claim every number, mode in choice.minimums(checked, choice.choose(checked)).modes {
+    if mode != :stopped and checked.trade_offs.size > search.max_trade_offs {
+      result.services[number].mode != :stopped
+    }
   }
 
   chosen = choice.choose(checked)

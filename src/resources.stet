@@ -8,6 +8,10 @@ pub type Resource = cpu | memory | storage
 pub data Resources is Json { cpu: Units = 0, memory: Units = 0, storage: Units = 0 }
 
 pub fn Resources.amount(self, resource: Resource) -> Units {
+  claim if resource == :cpu { result == @cpu }
+  claim if resource == :memory { result == @memory }
+  claim if resource == :storage { result == @storage }
+
   match resource {
     :cpu => @cpu
     :memory => @memory
@@ -16,6 +20,8 @@ pub fn Resources.amount(self, resource: Resource) -> Units {
 }
 
 pub fn Resources.fits_within(self, limit: Resources) -> Bool {
+  claim result == every resource: Resource { @amount(resource) <= limit.amount(resource) }
+
   @cpu <= limit.cpu and @memory <= limit.memory and @storage <= limit.storage
 }
 
