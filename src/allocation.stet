@@ -3,7 +3,7 @@
 import ./outage { Mode }
 import ./region { Need, Region }
 import ./resources { Resources }
-import ./rules { adds_up, honors_dependencies, is_met, is_valid }
+import ./rules { adds_up, honors_dependencies, is_met, is_valid, grows_into }
 
 pub type Allocation { pub readonly modes: List<Mode>, pub readonly usage: Resources }
 
@@ -18,8 +18,25 @@ pub spec fn Allocation.keeps(self, earlier: Allocation) -> Bool {
   }
 }
 
+// `other` is a valid plan that this could still be raised to.
+pub spec fn Allocation.leads_to(self, region: Region, other: [Mode], guide: [Mode]) -> Bool {
+  is_valid(region, other) and grows_into(region, @modes, other, guide)
+}
+
+// No valid plan that `start` could be raised to is better than this.
+pub spec fn Allocation.is_best_from(
+  self,
+  region: Region,
+  start: Allocation,
+  guide: [Mode],
+) -> Bool {
+  every other: List<Mode> {
+    if start.leads_to(region, other, guide) { not rules.is_better(region, other, @modes) }
+  }
+}
+
 pub fn Allocation.all_stopped(region: Region) -> Allocation {
-  claim result.is_sound(region)
+  claim result.is_sound(region) and every mode in result.modes { mode == :stopped }
 
   Allocation { modes: List.filled(region.services.size, Mode.stopped), usage: Resources {} }
 }
@@ -41,10 +58,21 @@ pub fn Allocation.raised(
   claim result.is_sound(region) and result.keeps(self)
   claim service < result.modes.size and result.modes[service].level >= mode.level
 
+  // It raises no more than it has to.
+  claim every other: List<Mode> {
+    if @leads_to(region, other, guide)
+        and is_met(Need { service, mode, load: Resources {} }, other) {
+      result.leads_to(region, other, guide) and result.fits(region)
+    }
+  }
+
   demand = Need { service, mode, load: Resources {} }
   var demands: List<Need> = [demand]
   loop {
     invariant demands.has(demand)
+    invariant every other: List<Mode> {
+      if @leads_to(region, other, guide) and is_met(demand, other) { meets_all(other, demands) }
+    }
 
     var next = copy self
     upgrades = next.meet(region, demands, guide)
@@ -52,6 +80,12 @@ pub fn Allocation.raised(
     // If a service was started reduced and then turned out to be needed in full, start it that way,
     // so as not to pay for what only its reduced mode needs.
     late = upgrades.filter(need => @modes[need.service] == :stopped)
+    prove every other: List<Mode> {
+      if next.leads_to(region, other, guide) { next.fits(region) }
+    } by {
+      rules.growing_frees_nothing(region, next.modes, other, guide)
+    }
+
     if late.is_empty() { return next }
     demands = late + demands
   }
@@ -155,13 +189,23 @@ fn Allocation.is_needed_in_full(self, region: Region, service: Size) -> Bool {
 fn Allocation.meet(edit self, region: Region, demands: [Need], guide: [Mode]) -> List<Need> {
   proved require adds_up(region, @modes, @usage) and lacks_only(region, @modes, demands)
   claim @is_sound(region) and @keeps(old self)
-  claim every need in demands { is_met(need, @modes) }
+  claim meets_all(@modes, demands)
+  claim every other: List<Mode> {
+    if (old self).leads_to(region, other, guide) and meets_all(other, demands) {
+      @leads_to(region, other, guide) and meets_all(other, result)
+    }
+  }
 
   var wanted = copy demands, done = 0, upgrades = List<Need>()
   while done < wanted.size {
     invariant adds_up(region, @modes, @usage) and @keeps(old self)
     invariant lacks_only(region, @modes, wanted) and demands.is_prefix_of(wanted)
     invariant done <= wanted.size and every at in 0..done { is_met(wanted[at], @modes) }
+    invariant every other: List<Mode> {
+      if (old self).leads_to(region, other, guide) and meets_all(other, demands) {
+        @leads_to(region, other, guide) and meets_all(other, wanted) and meets_all(other, upgrades)
+      }
+    }
 
     need = wanted[done]
     done += 1
@@ -174,6 +218,10 @@ fn Allocation.meet(edit self, region: Region, demands: [Need], guide: [Mode]) ->
   }
 
   upgrades
+}
+
+spec fn meets_all(modes: [Mode], needs: [Need]) -> Bool {
+  every need in needs { is_met(need, modes) }
 }
 
 // The dependencies are honored, except perhaps for those in `wanted`.

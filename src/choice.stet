@@ -18,6 +18,9 @@ pub fn choose(region: Region) -> Allocation {
   // Whatever would run if there were no optional upgrades still runs.
   claim if region.trade_offs.size > search.max_trade_offs { result.keeps(minimums(region, result)) }
 
+  // A service is stopped only if it doesn't fit beside the more important ones that run.
+  claim if not is_searched(region) { rules.is_best_for(region, result.modes, result.modes) }
+
   guide = if is_searched(region) { search.best_minimums(region) } else { [] }
   var plan = upgraded(region, with_minimums(region, Allocation.all_stopped(region), guide))
   if region.trade_offs.size <= search.max_trade_offs { return plan }
@@ -42,6 +45,8 @@ pub fn minimums(region: Region, plan: Allocation) -> Allocation {
   claim every number in 0..result.modes.size {
     not rules.is_optional_upgrade(region, result.modes, number)
   }
+
+  claim rules.has_no_room(region, result.modes)
 
   var bare = plan.without_upgrades(region)
   loop {
@@ -87,20 +92,54 @@ fn is_searched(region: Region) -> Bool { 1 <= region.trade_offs.size <= search.m
 fn with_minimums(region: Region, start: Allocation, guide: [Mode] = []) -> Allocation {
   proved require start.is_sound(region) and start.fits(region)
   claim result.is_sound(region) and result.fits(region) and result.keeps(start)
+  claim result.is_best_from(region, start, guide)
 
   order = ranking.by_priority(region)
   flexible = order.reversed().filter(service => region.services[service].reduced is not none)
   var chosen = copy start
   loop {
-    var has_changed = false
-    for service in order {
-      if chosen.modes[service] != :stopped { continue }
-      chosen = started(region, chosen, service, flexible, guide) else continue
-      has_changed = true
+    invariant chosen.is_sound(region) and chosen.fits(region) and chosen.keeps(start)
+    invariant chosen == start or chosen.is_best_from(region, start, guide)
+
+    next = with_each_started(region, chosen, order, flexible, guide)
+    if next == chosen { return chosen }
+    chosen = next
+  }
+}
+
+// Gives each stopped service one turn.
+fn with_each_started(
+  region: Region,
+  start: Allocation,
+  order: [Size],
+  flexible: [Size],
+  guide: [Mode],
+) -> Allocation {
+  proved require start.is_sound(region) and start.fits(region) and rules.is_ranking(region, order)
+  claim result.is_sound(region) and result.fits(region) and result.keeps(start)
+  claim result.is_best_from(region, start, guide)
+
+  var chosen = copy start
+  spec var secured = List<Size>()
+  for at, service in order {
+    invariant chosen.is_sound(region) and chosen.fits(region) and chosen.keeps(start)
+    invariant rules.runs_all(chosen.modes, secured)
+      and every number in secured { order[..at].has(number) }
+    invariant every other: List<Mode> {
+      if start.leads_to(region, other, guide) {
+        rules.gains_nothing(region, other, order[..at], secured)
+          and if rules.runs_all(other, secured) { chosen.leads_to(region, other, guide) }
+      }
     }
 
-    if not has_changed { return chosen }
+    if chosen.modes[service] == :stopped {
+      chosen = started(region, chosen, service, flexible, guide) else continue
+    }
+
+    spec secured = secured + [service]
   }
+
+  chosen
 }
 
 // Starts a service in the least mode that can be made to fit.
@@ -113,7 +152,16 @@ fn started(
 ) -> Allocation? {
   proved require start.is_sound(region)
   claim if result is some(found) {
-    found.is_sound(region) and found.fits(region) and found.keeps(start)
+    found.is_sound(region)
+      and found.fits(region)
+      and found.keeps(start)
+      and rules.runs(found.modes, service)
+  }
+
+  claim every other: List<Mode> {
+    if start.leads_to(region, other, guide) and rules.runs(other, service) {
+      result is some(found) and found.leads_to(region, other, guide)
+    }
   }
 
   least = made_to_fit(region, start.raised(region, service, :reduced, guide), flexible)
@@ -128,6 +176,8 @@ fn made_to_fit(region: Region, start: Allocation, flexible: [Size]) -> Allocatio
   claim if result is some(found) {
     found.is_sound(region) and found.fits(region) and found.keeps(start)
   }
+
+  claim if start.fits(region) { result == start }
 
   var trial = copy start
   loop {

@@ -5,16 +5,31 @@ import ./outage { Mode }
 import ./ranking
 import ./region { Region }
 import ./resources { Resource, Resources }
+import ./rules
 import ./search
 
 // A plan that runs a more important service than `plan` does, if stopping less important ones
 // makes room for one. It shares the capacity out again in order of importance, and each service
 // with a trade-off keeps its mode where it can.
 pub fn with_fewer_services(region: Region, plan: Allocation) -> Allocation? {
+  proved require plan.is_sound(region)
   claim if result is some(found) { found.is_sound(region) and found.fits(region) }
+  claim rules.is_best_for(region, (result else plan).modes, plan.modes)
 
+  order = ranking.by_priority(region)
   var kept = Allocation.all_stopped(region), secured = List<Size>(), has_gained = false
-  for service in ranking.by_priority(region) {
+  for at, service in order {
+    invariant kept.is_sound(region) and kept.fits(region)
+    invariant rules.runs_all(kept.modes, secured)
+      and every number in secured { order[..at].has(number) }
+    invariant has_gained or rules.runs_all(plan.modes, secured)
+    invariant every other: List<Mode> {
+      if rules.is_valid(region, other) and rules.follows(region, other, plan.modes) {
+        rules.gains_nothing(region, other, order[..at], secured)
+          and if rules.runs_all(other, secured) { kept.leads_to(region, other, plan.modes) }
+      }
+    }
+
     if kept.modes[service] == :stopped {
       kept = started(region, kept, secured, service, plan.modes) else continue
     }
@@ -98,8 +113,19 @@ fn started(
   service: Size,
   guide: [Mode],
 ) -> Allocation? {
-  proved require kept.is_sound(region)
-  claim if result is some(found) { found.is_sound(region) and found.fits(region) }
+  proved require kept.is_sound(region) and rules.runs_all(kept.modes, secured)
+  claim if result is some(found) {
+    found.is_sound(region)
+      and found.fits(region)
+      and rules.runs_all(found.modes, secured)
+      and rules.runs(found.modes, service)
+  }
+
+  claim every other: List<Mode> {
+    if kept.leads_to(region, other, guide) and rules.runs(other, service) {
+      result is some(found) and found.leads_to(region, other, guide)
+    }
+  }
 
   as_guided = kept.raised(region, service, :reduced, guide)
   if as_guided.fits(region) { return as_guided }
@@ -137,7 +163,9 @@ fn started(
 
 // Runs just these services and what they need, so a standby is dropped if its caller went to full.
 fn fitting(region: Region, services: [Size], guide: [Mode]) -> Allocation? {
-  claim if result is some(found) { found.is_sound(region) and found.fits(region) }
+  claim if result is some(found) {
+    found.is_sound(region) and found.fits(region) and rules.runs_all(found.modes, services)
+  }
 
   trial = Allocation.of(region, services, guide)
   if trial.fits(region) { trial } else { none }

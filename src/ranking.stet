@@ -1,10 +1,13 @@
 // Which services come first.
 import ./outage { Mode }
 import ./region { Region }
+import ./rules { is_ranking }
 
 // The services by their own priority. In a tie, the one that's running better now comes first, so
 // that nothing is stopped only to start its equal. After that, they keep their listed order.
 pub fn by_priority(region: Region) -> List<Size> {
+  claim is_ranking(region, result)
+
   var numbers = List<Size>()
   for number in 0..region.services.size { numbers.push(number) }
   numbers.sort_by(number => {

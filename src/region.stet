@@ -9,6 +9,8 @@ pub type Profile {
   pub readonly needs: List<Need>,
   pub readonly cost: Resources,  // All that the region pays for this mode, wherever it lands.
 }
+  claim every need in @needs { need.mode != :stopped }
+
   // A mode pays for its own base cost and the load that it causes, and not for the base cost of
   // anything that it depends on.
   claim @cost.cpu == @base.cpu + @needs.sum(need => need.load.cpu)
@@ -31,6 +33,41 @@ pub type Region {
   pub readonly trade_offs: List<Size>,     // The services that have one.
 }
   claim lists_callers(@services, @callers, @services.size)
+  claim every service in @services {
+    service.has_trade_off == service.takes_more_reduced(@services)
+  }
+  claim every listed in @callers {
+    every caller in listed { caller < @services.size }
+  }
+  claim lists_trade_offs(@services, @trade_offs, @services.size)
+
+// What it means to have a trade-off.
+spec fn Service.takes_more_reduced(self, services: [Service]) -> Bool {
+  @reduced is some(reduced)
+    and not (reduced.cost.fits_within(@full.cost) and every need in reduced.needs {
+      any other in @full.needs { other.covers(need, services) }
+    })
+}
+
+// Whatever meets this need meets `other` too.
+spec fn Need.covers(self, other: Need, services: [Service]) -> Bool {
+  @service == other.service
+    and (@mode == :full
+      or other.mode == :reduced
+      or (@service < services.size and services[@service].reduced is none))
+}
+
+// `found` has those of the first `count` services that have a trade-off, in order.
+spec fn lists_trade_offs(services: [Service], found: [Size], count: Int) -> Bool {
+  count <= services.size
+    and (every number in found { number < count and services[number].has_trade_off })
+    and (every number in 0..count {
+      if services[number].has_trade_off { found.has(number) }
+    })
+    and every at in 0..found.size {
+      every earlier in 0..at { found[earlier] < found[at] }
+    }
+}
 
 // The first `count` services are each listed under all that they need.
 spec fn lists_callers(services: [Service], callers: [List<Size>], count: Int) -> Bool {
@@ -113,9 +150,15 @@ pub fn Region.of(given: Outage) -> Region fails Problem {
   }
 
   var services = List<Service>()
-  for service in given.services {
+  for number, service in given.services {
+    invariant services.size == number
+    invariant every at, done in services { done.matches(given.services[at], given) }
+    invariant every done in services { done.knows_its_trade_off(given.services) }
+
     services.push(resolve_service(service, numbers, given.services))
   }
+
+  prove has_same_modes(services, given.services)
 
   check_countable(services)
 
@@ -130,6 +173,9 @@ pub fn Region.of(given: Outage) -> Region fails Problem {
 
 fn find_callers(services: [Service]) -> List<List<Size>> {
   claim lists_callers(services, result, services.size)
+  claim every listed in result {
+    every caller in listed { caller < services.size }
+  }
 
   var callers = List.filled(services.size, List<Size>())
   for number, service in services {
@@ -147,8 +193,12 @@ fn find_callers(services: [Service]) -> List<List<Size>> {
 }
 
 fn find_trade_offs(services: [Service]) -> List<Size> {
+  claim lists_trade_offs(services, result, services.size)
+
   var found = List<Size>()
   for number, service in services {
+    invariant lists_trade_offs(services, found, number)
+
     if service.has_trade_off { found.push(number) }
   }
 
@@ -164,6 +214,8 @@ fn resolve_service(
     if succeeds and is_index_of(numbers, whole) { result.matches(given, whole) }
   }
 
+  claim if succeeds { result.knows_its_trade_off(listed) }
+
   name = given.name
   if given.current == :reduced and given.reduced is none { fail Problem.no_reduced_mode(name) }
 
@@ -174,9 +226,30 @@ fn resolve_service(
   Service { name, priority: given.priority, current: given.current, full, reduced, has_trade_off }
 }
 
+spec fn Service.knows_its_trade_off(self, listed: [outage.Service]) -> Bool {
+  every services: List<Service> {
+    if has_same_modes(services, listed) { @has_trade_off == @takes_more_reduced(services) }
+  }
+}
+
+spec fn has_same_modes(services: [Service], listed: [outage.Service]) -> Bool {
+  services.size == listed.size and every number, service in services {
+    (service.reduced is none) == (listed[number].reduced is none)
+  }
+}
+
 // Whether this takes all that `other` does, of each resource and of each service. To need one that
 // has no reduced mode is to need it in full.
 fn Profile.covers(self, other: Profile, listed: [outage.Service]) -> Bool {
+  claim every services: List<Service> {
+    if has_same_modes(services, listed) {
+      result
+        == (other.cost.fits_within(@cost) and every need in other.needs {
+          any own in @needs { own.covers(need, services) }
+        })
+    }
+  }
+
   needed = Set.of(@needs.map(need => (need.service, need.mode)))
   other.cost.fits_within(@cost) and other.needs.all(need => {
     either_will_do = need.mode == :reduced or listed[need.service].reduced is none

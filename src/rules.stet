@@ -47,6 +47,26 @@ pub spec fn is_optional_upgrade(region: Region, modes: [Mode], number: Int) -> B
     and is_valid(region, modes.with_item_at(number, :reduced))
 }
 
+// Whether service `a` is more important than `b`: by priority, then by how well it runs now, and
+// then by listed order.
+pub spec fn outranks(region: Region, a: Int, b: Int) -> Bool {
+  if not (0 <= a < region.services.size and 0 <= b < region.services.size) { return false }
+
+  (first, second) = (region.services[a], region.services[b])
+  if first.priority != second.priority { return first.priority < second.priority }
+  if first.current != second.current { return first.current == :full or second.current == :stopped }
+  a < b
+}
+
+// `order` has every service, from the most important down.
+pub spec fn is_ranking(region: Region, order: [Size]) -> Bool {
+  (every number in order { number < region.services.size })
+    and (every number in 0..region.services.size { order.has(number) })
+    and every at in 0..order.size {
+      every earlier in 0..at { outranks(region, order[earlier], order[at]) }
+    }
+}
+
 // Changing one service's mode changes only its own term in a total.
 pub proof fn total_with_mode(region: Region, modes: [Mode], number: Int, mode: Mode) {
   require 0 <= number < modes.size and modes.size == region.services.size
@@ -61,6 +81,126 @@ pub proof fn total_with_mode(region: Region, modes: [Mode], number: Int, mode: M
       number,
       n => cost_of(region, modes, n, resource),
       n => cost_of(region, modes.with_item_at(number, mode), n, resource),
+    )
+  }
+}
+
+// `other` runs this service and `modes` doesn't, and that costs none that's more important.
+pub spec fn gains(region: Region, other: [Mode], modes: [Mode], number: Int) -> Bool {
+  runs(other, number) and not runs(modes, number) and every ahead in 0..region.services.size {
+    if outranks(region, ahead, number) and runs(modes, ahead) { runs(other, ahead) }
+  }
+}
+
+pub spec fn runs(modes: [Mode], number: Int) -> Bool {
+  0 <= number < modes.size and modes[number] != :stopped
+}
+
+// `other` runs the most important service that only one of the two runs.
+pub spec fn is_better(region: Region, other: [Mode], modes: [Mode]) -> Bool {
+  any number in 0..region.services.size { gains(region, other, modes, number) }
+}
+
+// Each service with a trade-off that `other` runs is in full just if `guide` has it in full.
+pub spec fn follows(region: Region, other: [Mode], guide: [Mode]) -> Bool {
+  every number, service in region.services {
+    if service.has_trade_off and runs(other, number) { other[number] == guided(guide, number) }
+  }
+}
+
+pub spec fn guided(guide: [Mode], number: Int) -> Mode {
+  if 0 <= number < guide.size and guide[number] == :full { :full } else { :reduced }
+}
+
+// `other` may start more services than `modes` does, with any trade-offs as `guide` has them, and
+// upgrade those that have no trade-off.
+pub spec fn grows_into(region: Region, modes: [Mode], other: [Mode], guide: [Mode]) -> Bool {
+  modes.size == region.services.size
+    and other.size == modes.size
+    and every number in 0..modes.size {
+      other[number] == modes[number]
+        or if region.services[number].has_trade_off {
+          modes[number] == :stopped and other[number] == guided(guide, number)
+        } else {
+          modes[number] == :stopped or other[number] == :full
+        }
+    }
+}
+
+// No valid plan is better, of those that run the trade-offs as `guide` has them. The other services
+// may be in any mode.
+pub spec fn is_best_for(region: Region, modes: [Mode], guide: [Mode]) -> Bool {
+  every other: List<Mode> {
+    if is_valid(region, other) and follows(region, other, guide) {
+      not is_better(region, other, modes)
+    }
+  }
+}
+
+// No stopped service fits beside the running ones, with what it needs at its minimum.
+pub spec fn has_no_room(region: Region, modes: [Mode]) -> Bool {
+  every other: List<Mode> {
+    if is_valid(region, other) and grows_into(region, modes, other, []) {
+      every number in 0..modes.size {
+        if runs(other, number) { runs(modes, number) }
+      }
+    }
+  }
+}
+
+pub spec fn runs_all(modes: [Mode], services: [Size]) -> Bool {
+  every number in services { runs(modes, number) }
+}
+
+// Of the services that have had their turn, `other` only runs one that was passed over if it stops
+// a more important one that was `secured`.
+pub spec fn gains_nothing(region: Region, other: [Mode], done: [Size], secured: [Size]) -> Bool {
+  every number in done {
+    secured.has(number)
+      or not runs(other, number)
+      or any ahead in secured { outranks(region, ahead, number) and not runs(other, ahead) }
+  }
+}
+
+pub proof fn gains_nothing_next(
+  region: Region,
+  other: [Mode],
+  order: [Size],
+  at: Int,
+  secured: [Size],
+) {
+  require is_ranking(region, order) and 0 <= at < order.size
+  require every number in secured { order[..at].has(number) }
+  require gains_nothing(region, other, order[..at], secured)
+  claim gains_nothing(region, other, order[..at + 1], secured + [order[at]])
+  claim if not (runs_all(other, secured) and runs(other, order[at])) {
+    gains_nothing(region, other, order[..at + 1], secured)
+  }
+}
+
+pub proof fn is_not_better(
+  region: Region,
+  other: [Mode],
+  modes: [Mode],
+  order: [Size],
+  secured: [Size],
+) {
+  require is_ranking(region, order)
+  claim if gains_nothing(region, other, order, secured) and runs_all(modes, secured) {
+    not is_better(region, other, modes)
+  }
+}
+
+// Starting services and upgrading those with no trade-off frees nothing.
+pub proof fn growing_frees_nothing(region: Region, modes: [Mode], other: [Mode], guide: [Mode]) {
+  require grows_into(region, modes, other, guide)
+  claim every resource: Resource {
+    total(region, modes, resource) <= total(region, other, resource)
+  } by {
+    sum_le(
+      range_list(0, region.services.size),
+      n => cost_of(region, modes, n, resource),
+      n => cost_of(region, other, n, resource),
     )
   }
 }
