@@ -24,14 +24,9 @@ pub spec fn Allocation.leads_to(self, region: Region, other: [Mode], guide: [Mod
 }
 
 // No valid plan that `start` could be raised to is better than this.
-pub spec fn Allocation.is_best_from(
-  self,
-  region: Region,
-  start: Allocation,
-  guide: [Mode],
-) -> Bool {
+pub spec fn Allocation.is_best_from(self, region: Region, start: Allocation) -> Bool {
   every other: List<Mode> {
-    if start.leads_to(region, other, guide) { not rules.is_better(region, other, @modes) }
+    if start.leads_to(region, other, []) { not rules.is_better(region, other, @modes) }
   }
 }
 

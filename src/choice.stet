@@ -16,14 +16,29 @@ pub fn choose(region: Region) -> Allocation {
   claim result.is_sound(region) and result.fits(region)
 
   // Whatever would run if there were no optional upgrades still runs.
-  claim if region.trade_offs.size > search.max_trade_offs { result.keeps(minimums(region, result)) }
+  claim if minimums(region, result) returns bare { result.keeps(bare) }
 
   // A service is stopped only if it doesn't fit beside the more important ones that run.
-  claim if not is_searched(region) { rules.is_best_for(region, result.modes, result.modes) }
+  claim rules.is_best_for(region, result.modes, result.modes)
 
-  guide = if is_searched(region) { search.best_minimums(region) } else { [] }
-  var plan = upgraded(region, with_minimums(region, Allocation.all_stopped(region), guide))
-  if region.trade_offs.size <= search.max_trade_offs { return plan }
+  // With up to 10 trade-offs, no valid plan keeps a more important service up.
+  claim if region.trade_offs.size <= 10 { rules.is_best(region, result.modes) }
+
+  secured = if is_searched(region) {
+    search.best_minimums(region)
+  } else {
+    with_minimums(region, Allocation.all_stopped(region))
+  }
+
+  var plan = upgraded(region, secured)
+  if region.trade_offs.size <= search.max_trade_offs {
+    prove rules.is_best(region, plan.modes)
+    prove every bare: Allocation {
+      if bare.is_sound(region) and bare.fits(region) and bare.keeps(plan) { plan.keeps(bare) }
+    }
+
+    return plan
+  }
 
   // An upgrade can leave a standby with no caller, so it's the finished plan that is looked over.
   // Each round gains a service that's more important than any it loses, so the rounds end.
@@ -89,19 +104,19 @@ fn is_searched(region: Region) -> Bool { 1 <= region.trade_offs.size <= search.m
 
 // Starts the stopped services that fit, the most important first. Each brings its dependencies with
 // it, which is how they get its priority, and one that doesn't fit holds nothing for them.
-fn with_minimums(region: Region, start: Allocation, guide: [Mode] = []) -> Allocation {
+fn with_minimums(region: Region, start: Allocation) -> Allocation {
   proved require start.is_sound(region) and start.fits(region)
   claim result.is_sound(region) and result.fits(region) and result.keeps(start)
-  claim result.is_best_from(region, start, guide)
+  claim result.is_best_from(region, start)
 
   order = ranking.by_priority(region)
   flexible = order.reversed().filter(service => region.services[service].reduced is not none)
   var chosen = copy start
   loop {
     invariant chosen.is_sound(region) and chosen.fits(region) and chosen.keeps(start)
-    invariant chosen == start or chosen.is_best_from(region, start, guide)
+    invariant chosen == start or chosen.is_best_from(region, start)
 
-    next = with_each_started(region, chosen, order, flexible, guide)
+    next = with_each_started(region, chosen, order, flexible)
     if next == chosen { return chosen }
     chosen = next
   }
@@ -113,11 +128,10 @@ fn with_each_started(
   start: Allocation,
   order: [Size],
   flexible: [Size],
-  guide: [Mode],
 ) -> Allocation {
   proved require start.is_sound(region) and start.fits(region) and rules.is_ranking(region, order)
   claim result.is_sound(region) and result.fits(region) and result.keeps(start)
-  claim result.is_best_from(region, start, guide)
+  claim result.is_best_from(region, start)
 
   var chosen = copy start
   spec var secured = List<Size>()
@@ -126,14 +140,14 @@ fn with_each_started(
     invariant rules.runs_all(chosen.modes, secured)
       and every number in secured { order[..at].has(number) }
     invariant every other: List<Mode> {
-      if start.leads_to(region, other, guide) {
+      if start.leads_to(region, other, []) {
         rules.gains_nothing(region, other, order[..at], secured)
-          and if rules.runs_all(other, secured) { chosen.leads_to(region, other, guide) }
+          and if rules.runs_all(other, secured) { chosen.leads_to(region, other, []) }
       }
     }
 
     if chosen.modes[service] == :stopped {
-      chosen = started(region, chosen, service, flexible, guide) else continue
+      chosen = started(region, chosen, service, flexible) else continue
     }
 
     spec secured = secured + [service]
@@ -143,13 +157,7 @@ fn with_each_started(
 }
 
 // Starts a service in the least mode that can be made to fit.
-fn started(
-  region: Region,
-  start: Allocation,
-  service: Size,
-  flexible: [Size],
-  guide: [Mode],
-) -> Allocation? {
+fn started(region: Region, start: Allocation, service: Size, flexible: [Size]) -> Allocation? {
   proved require start.is_sound(region)
   claim if result is some(found) {
     found.is_sound(region)
@@ -159,14 +167,14 @@ fn started(
   }
 
   claim every other: List<Mode> {
-    if start.leads_to(region, other, guide) and rules.runs(other, service) {
-      result is some(found) and found.leads_to(region, other, guide)
+    if start.leads_to(region, other, []) and rules.runs(other, service) {
+      result is some(found) and found.leads_to(region, other, [])
     }
   }
 
-  least = made_to_fit(region, start.raised(region, service, :reduced, guide), flexible)
+  least = made_to_fit(region, start.raised(region, service, :reduced), flexible)
   if least is not none or region.services[service].reduced is none { return least }
-  made_to_fit(region, start.raised(region, service, :full, guide), flexible)
+  made_to_fit(region, start.raised(region, service, :full), flexible)
 }
 
 // Brings an allocation within capacity by switching some of `flexible` to their other mode, in that

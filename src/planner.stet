@@ -8,7 +8,6 @@ import ./region { Region }
 import ./resources { Resources }
 import ./rollout
 import ./rules { adds_up, honors_dependencies }
-import ./search
 
 pub data Plan is Json {
   capacity: Resources,
@@ -47,9 +46,9 @@ fn plan_region(checked: Region) -> Plan {
   claim honors_dependencies(checked, result.modes())
 
   // Whatever would run if there were no optional upgrades still runs.
-  claim every number, mode in choice.minimums(checked, choice.choose(checked)).modes {
-    if mode != :stopped and checked.trade_offs.size > search.max_trade_offs {
-      result.services[number].mode != :stopped
+  claim if choice.minimums(checked, choice.choose(checked)) returns bare {
+    every number, mode in bare.modes {
+      if mode != :stopped { result.services[number].mode != :stopped }
     }
   }
 

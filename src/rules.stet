@@ -101,6 +101,13 @@ pub spec fn is_better(region: Region, other: [Mode], modes: [Mode]) -> Bool {
   any number in 0..region.services.size { gains(region, other, modes, number) }
 }
 
+// No valid plan is better.
+pub spec fn is_best(region: Region, modes: [Mode]) -> Bool {
+  every other: List<Mode> {
+    if is_valid(region, other) { not is_better(region, other, modes) }
+  }
+}
+
 // Each service with a trade-off that `other` runs is in full just if `guide` has it in full.
 pub spec fn follows(region: Region, other: [Mode], guide: [Mode]) -> Bool {
   every number, service in region.services {

@@ -4,11 +4,14 @@
 // run any set of services. The search keeps what its demands need whatever the modes are, and for
 // each new demand looks for a combination that fits on top of that. It only proposes modes, and
 // choice builds the plan from them.
+part search_proof
+
 import ./allocation { Allocation }
 import ./outage { Mode }
 import ./ranking
 import ./region { Region }
-import ./resources { Resources }
+import ./resources { Resource, Resources }
+import ./rules { cost_of, is_valid, runs }
 
 pub const max_trade_offs = 10
 
@@ -33,15 +36,34 @@ type Search {
   is_taken: List<Bool>,   // For each step, whether the demands need it in every combination.
   usage: Resources,       // What those steps cost.
   groups: List<Group>,
-  group_of: List<Size>,  // For each step.
-  found: Options,        // A combination that fits all the demands so far.
+  group_of: List<Size>,                 // For each step.
+  needed_by: ProofOnly<List<Options>>,  // For each step, the options of its group.
+  found: Options,                       // A combination that fits all the demands so far.
 }
 
-// A guide to the plan that runs the most important services.
-pub fn best_minimums(region: Region) -> List<Mode> {
-  var search = Search.new(region, region.trade_offs, [])
-  for service in ranking.by_priority(region) { _ = search.admit([step_to(service, :reduced)]) }
-  search.guide()
+// The plan that runs the most important services.
+pub fn best_minimums(region: Region) -> Allocation {
+  claim result.is_sound(region) and result.fits(region)
+  claim rules.is_best(region, result.modes)
+
+  order = ranking.by_priority(region)
+  var search = Search.new(region, region.trade_offs, []), secured = List<Size>()
+  for at, service in order {
+    invariant search.is_exact() and search.region == region
+    invariant every number in secured { order[..at].has(number) }
+    invariant every other: List<Mode> {
+      if is_valid(region, other) {
+        rules.gains_nothing(region, other, order[..at], secured)
+          and if rules.runs_all(other, secured) { takes_marked(other, search.is_taken) }
+      }
+    }
+
+    if search.admit([step_to(service, :reduced)]) { secured.push(service) }
+  }
+
+  best = Allocation.of(region, secured, search.guide())
+  if not best.fits(region) { panic("the combination that the search found doesn't fit") }
+  best
 }
 
 // A guide to the plan that runs all that `secured` does, and the most important of those in full.
@@ -69,6 +91,8 @@ pub fn modes_for(region: Region, services: [Size], open: [Size], guide: [Mode]) 
 
 fn Search.new(region: Region, open: [Size], guide: [Mode]) -> Search {
   require open.size <= max_trade_offs
+  claim result.region == region and every is_taken in result.is_taken { not is_taken }
+  claim if open == region.trade_offs { result.is_exact() }
 
   var search = Search {
     region,
@@ -78,6 +102,7 @@ fn Search.new(region: Region, open: [Size], guide: [Mode]) -> Search {
     usage: Resources {},
     groups: [],
     group_of: [],
+    needed_by: proof_only([]),
     found: 0,
   }
 
@@ -87,11 +112,47 @@ fn Search.new(region: Region, open: [Size], guide: [Mode]) -> Search {
 }
 
 fn Search.group_steps(edit self) {
+  proved require every is_taken in @is_taken { not is_taken }
+  proved require @groups.is_empty() and @group_of.is_empty() and @usage == Resources {}
+  claim @is_taken == old @is_taken
+  claim if (old self).has_all_open() { @is_exact() }
+
   var needed_by = List.filled(@is_taken.size, Options(0))
   for at, service in @open {
+    invariant @is_taken == old @is_taken and needed_by.size == @is_taken.size
+    invariant if @has_all_open() { are_needed(@region, needed_by) }
+
     for mode in [Mode.reduced, Mode.full] {
+      invariant @is_taken == old @is_taken and needed_by.size == @is_taken.size
+      invariant if @has_all_open() { are_needed(@region, needed_by) }
+
       needs = @region.services[service].needs(mode)
-      for step in @take_steps(needs.map(need => step_to(need.service, need.mode))) {
+      taken = @take_steps(needs.map(need => step_to(need.service, need.mode)))
+      prove every other: List<Mode> {
+        if @has_all_open() and is_valid(@region, other) and other[service] == mode {
+          takes_all(other, taken)
+        }
+      }
+
+      for done, step in taken {
+        invariant @is_taken.size == (old @is_taken).size and needed_by.size == @is_taken.size
+        invariant every marked in 0..@is_taken.size {
+          if @is_taken[marked] { taken[done..].has(marked) }
+        }
+
+        invariant if @has_all_open() { are_needed(@region, needed_by) }
+
+        prove every other: List<Mode> {
+          if @has_all_open()
+              and step < needed_by.size
+              and uses_any(@open, other, needed_by[step] | option(at, mode)) {
+            uses_any(@open, other, needed_by[step])
+              or (runs(other, service) and other[service] == mode)
+          }
+        } by {
+          uses_option(@open, other, needed_by[step], at, mode)
+        }
+
         needed_by[step] |= option(at, mode)
         @is_taken[step] = false
       }
@@ -99,7 +160,17 @@ fn Search.group_steps(edit self) {
   }
 
   var numbers = Map<Options, Size>()
+  @needed_by = proof_only(needed_by)
   for step, options in needed_by {
+    invariant @group_of.size == step and is_grouped(@groups, @group_of, needed_by)
+    invariant every key, number in numbers {
+      number < @groups.size and @groups[number].options == key
+    }
+
+    invariant if @has_all_open() {
+      is_balanced(@region, @usage, @groups, @is_taken, needed_by, step)
+    }
+
     number = numbers.get_or_insert(options, @groups.size)
     if number == @groups.size { @groups.push(Group { options, cost: Resources {} }) }
     @groups[number].cost = @groups[number].cost.plus(@cost(step))
@@ -108,6 +179,12 @@ fn Search.group_steps(edit self) {
 }
 
 fn Search.cost(self, step: Size) -> Resources {
+  claim if @has_all_open() {
+    every resource: Resource {
+      result.amount(resource) == step_cost(@region, step, resource)
+    }
+  }
+
   (service, least) = (@region.services[step / 2], @starts_in[step / 2])
   if step % 2 == 0 { return service.cost(least) }
   if service.has_trade_off { Resources {} } else { service.cost(:full).minus(service.cost(least)) }
@@ -115,8 +192,22 @@ fn Search.cost(self, step: Size) -> Resources {
 
 // Takes these steps and all that they need, stopping at open services. Returns the new ones.
 fn Search.take_steps(edit self, steps: [Size]) -> List<Size> {
+  claim are_newly_marked(old @is_taken, @is_taken, result)
+  claim every other: List<Mode> {
+    if @has_all_open() and is_valid(@region, other) and takes_all(other, steps) {
+      takes_all(other, result)
+    }
+  }
+
   var wanted = copy steps, taken = List<Size>()
   while wanted.pop() is some(step) {
+    invariant are_newly_marked(old @is_taken, @is_taken, taken)
+    invariant every other: List<Mode> {
+      if @has_all_open() and is_valid(@region, other) and takes_all(other, steps) {
+        takes_all(other, wanted) and takes_all(other, taken)
+      }
+    }
+
     if replace(edit @is_taken[step], true) { continue }
     taken.push(step)
 
@@ -128,6 +219,12 @@ fn Search.take_steps(edit self, steps: [Size]) -> List<Size> {
     }
 
     for need in @region.services[service].needs(mode) {
+      invariant every other: List<Mode> {
+        if @has_all_open() and is_valid(@region, other) and takes_all(other, steps) {
+          takes_all(other, wanted)
+        }
+      }
+
       wanted.push(step_to(need.service, need.mode))
     }
   }
@@ -137,17 +234,75 @@ fn Search.take_steps(edit self, steps: [Size]) -> List<Size> {
 
 // Adds these steps to the demands, unless no combination would fit then.
 fn Search.admit(edit self, steps: [Size]) -> Bool {
+  claim result or @is_taken == old @is_taken
+  claim if (old self).is_exact() { @is_exact() }
+  claim every other: List<Mode> {
+    if (old self).is_exact()
+        and is_valid(@region, other)
+        and takes_marked(other, old @is_taken)
+        and takes_all(other, steps) {
+      result and takes_marked(other, @is_taken)
+    }
+  }
+
+  spec is_exact = @is_exact()
+  spec var is_paid = @is_taken
   taken = @take_steps(steps)
   var usage = @usage, groups = copy @groups
-  for step in taken {
+  for done, step in taken {
+    invariant are_newly_marked(old @is_taken, is_paid, taken[..done])
+    invariant if is_exact {
+      is_grouped(groups, @group_of, @needed_by)
+        and is_balanced(@region, usage, groups, is_paid, @needed_by, is_paid.size)
+    }
+
+    spec (usage_before, groups_before) = (usage, groups)
     cost = @cost(step)
     usage = usage.plus(cost)
     edit group = groups[@group_of[step]]
     group.cost = group.cost.minus(cost)
+    prove if is_exact {
+      is_balanced(
+        @region,
+        usage,
+        groups,
+        is_paid.with_item_at(step, true),
+        @needed_by,
+        is_paid.size,
+      )
+    } by {
+      taking_one(
+        @region,
+        usage_before,
+        groups_before,
+        is_paid,
+        @needed_by,
+        step,
+        @group_of[step],
+        usage,
+        groups[@group_of[step]],
+      )
+    }
+
+    spec is_paid = is_paid.with_item_at(step, true)
+  }
+
+  prove is_paid == @is_taken
+  prove every other: List<Mode> {
+    if is_exact and is_valid(@region, other) and takes_marked(other, @is_taken) {
+      @can_reach(other, 0, 0, usage, groups)
+    }
+  } by {
+    charge_fits(@region, other, usage, groups, @is_taken, @needed_by)
   }
 
   @found = @completed(0, 0, usage, groups) else {
-    for step in taken { @is_taken[step] = false }
+    for done, step in taken {
+      invariant are_newly_marked(old @is_taken, @is_taken, taken[done..])
+
+      @is_taken[step] = false
+    }
+
     return false
   }
 
@@ -165,23 +320,70 @@ fn Search.completed(
   usage: Resources,
   unpaid: [Group],
 ) -> Options? {
+  claim every other: List<Mode> {
+    if @can_reach(other, chosen, decided, usage, unpaid) { result is not none }
+  }
+
   if not usage.fits_within(@region.capacity) { return none }
 
   var next: Int? = none
   for at, service in @open {
+    invariant if next is some(found) {
+      0 <= found < at and (decided & option(found, :full)) == 0 and every other: List<Mode> {
+        if @can_reach(other, chosen, decided, usage, unpaid) { runs(other, @open[found]) }
+      }
+    }
+
+    prove every other: List<Mode> {
+      if @can_reach(other, chosen, decided, usage, unpaid)
+          and (chosen & option(at, :reduced)) != 0 {
+        other[service] == :reduced
+      }
+    } by {
+      uses_option(@open, other, 0, at, :reduced)
+    }
+
     if (chosen & option(at, :reduced)) != 0 and @is_needed(service, :full, chosen) { return none }
     if (decided & option(at, :full)) == 0 and @is_needed(service, :reduced, chosen) { next = at }
   }
 
   at = next else return chosen
   now_decided = decided | option(at, :reduced) | option(at, :full)
-  for mode in [Mode.reduced, Mode.full] {
+  for tried, mode in [Mode.reduced, Mode.full] {
+    invariant every other: List<Mode> {
+      if @can_reach(other, chosen, decided, usage, unpaid) { other[@open[at]].level > tried }
+    }
+
     var total = usage.plus(@region.services[@open[at]].cost(mode)), rest = List<Group>()
-    for group in unpaid {
+    spec base = total
+    for done, group in unpaid {
+      invariant every other: List<Mode> {
+        if @has_all_open() and runs(other, @open[at]) and other[@open[at]] == mode {
+          every resource: Resource {
+            total.amount(resource) + groups_cost(@open, other, rest, resource)
+              <= base.amount(resource) + groups_cost(@open, other, unpaid[..done], resource)
+          }
+        }
+      }
+
       if (group.options & option(at, mode)) != 0 {
         total = total.plus(group.cost)
       } else if (group.options & ~now_decided) != 0 {
         rest.push(group)
+      }
+    }
+
+    prove every other: List<Mode> {
+      if @can_reach(other, chosen, decided, usage, unpaid) and other[@open[at]] == mode {
+        @can_reach(other, chosen | option(at, mode), now_decided, total, rest)
+      }
+    } by {
+      uses_another(@open, other, chosen, at)
+      prove every resource: Resource {
+        charge(@region, other, total, rest, now_decided, resource)
+          <= charge(@region, other, usage, unpaid, decided, resource)
+      } by {
+        deciding_one(@region, other, decided, at, resource)
       }
     }
 
@@ -193,6 +395,16 @@ fn Search.completed(
 }
 
 fn Search.is_needed(self, service: Size, mode: Mode, chosen: Options) -> Bool {
+  claim every other: List<Mode> {
+    if result
+        and @knows_needs()
+        and is_valid(@region, other)
+        and takes_marked(other, @is_taken)
+        and uses_all(@open, other, chosen) {
+      takes(other, step_to(service, mode))
+    }
+  }
+
   step = step_to(service, mode)
   @is_taken[step] or (@groups[@group_of[step]].options & chosen) != 0
 }
