@@ -18,6 +18,17 @@ pub spec fn Allocation.keeps(self, earlier: Allocation) -> Bool {
   }
 }
 
+// Whatever is better than this is better than `earlier` too.
+pub spec fn Allocation.is_as_good_as(self, region: Region, earlier: Allocation) -> Bool {
+  every other: List<Mode> {
+    if rules.is_better(region, other, @modes) { rules.is_better(region, other, earlier.modes) }
+  }
+}
+
+pub proof fn keeping_is_as_good(region: Region, later: Allocation, earlier: Allocation) {
+  claim if later.keeps(earlier) { later.is_as_good_as(region, earlier) }
+}
+
 // `other` is a valid plan that this could still be raised to.
 pub spec fn Allocation.leads_to(self, region: Region, other: [Mode], guide: [Mode]) -> Bool {
   is_valid(region, other) and grows_into(region, @modes, other, guide)

@@ -18,6 +18,9 @@ pub fn choose(region: Region) -> Allocation {
   // Whatever would run if there were no optional upgrades still runs.
   claim if minimums(region, result) returns bare { result.keeps(bare) }
 
+  // Nor would more important services run if every trade-off were kept out of its full mode.
+  claim rules.is_best_for(region, result.modes, [])
+
   // A service is stopped only if it doesn't fit beside the more important ones that run.
   claim rules.is_best_for(region, result.modes, result.modes)
 
@@ -43,12 +46,19 @@ pub fn choose(region: Region) -> Allocation {
   // An upgrade can leave a standby with no caller, so it's the finished plan that is looked over.
   // Each round gains a service that's more important than any it loses, so the rounds end.
   loop {
+    invariant plan.is_sound(region)
+      and plan.fits(region)
+      and rules.is_best_for(region, plan.modes, [])
+
     better = displacement.with_fewer_services(region, plan)
       else displacement.with_fewer_upgrades(region, plan)
       else displacement.with_other_modes(region, plan)
       else with_no_upgrades(region, plan)
       else return plan
+    prove rules.is_best_for(region, better.modes, [])
     plan = upgraded(region, with_minimums(region, better))
+    prove plan.keeps(better)
+    proof allocation.keeping_is_as_good(region, plan, better)
   }
 }
 
@@ -74,7 +84,10 @@ pub fn minimums(region: Region, plan: Allocation) -> Allocation {
 // A plan that runs all that `plan` does and more, if taking back every optional upgrade makes room.
 fn with_no_upgrades(region: Region, plan: Allocation) -> Allocation? {
   proved require plan.is_sound(region) and plan.fits(region)
-  claim if result is some(found) { found.is_sound(region) and found.fits(region) }
+  claim if result is some(found) {
+    found.is_sound(region) and found.fits(region) and found.keeps(plan)
+  }
+
   claim if result is none { plan.keeps(minimums(region, plan)) }
 
   bare = minimums(region, plan)

@@ -12,9 +12,10 @@ import ./search
 // makes room for one. It shares the capacity out again in order of importance, and each service
 // with a trade-off keeps its mode where it can.
 pub fn with_fewer_services(region: Region, plan: Allocation) -> Allocation? {
-  proved require plan.is_sound(region)
+  proved require plan.is_sound(region) and plan.fits(region)
   claim if result is some(found) { found.is_sound(region) and found.fits(region) }
   claim rules.is_best_for(region, (result else plan).modes, plan.modes)
+  claim if result is some(found) { found.is_as_good_as(region, plan) }
 
   order = ranking.by_priority(region)
   var kept = Allocation.all_stopped(region), secured = List<Size>(), has_gained = false
@@ -38,13 +39,23 @@ pub fn with_fewer_services(region: Region, plan: Allocation) -> Allocation? {
     if plan.modes[service] == :stopped { has_gained = true }
   }
 
+  prove not rules.is_better(region, plan.modes, kept.modes)
+  prove every other: List<Mode> {
+    if rules.is_better(region, other, kept.modes) { rules.is_better(region, other, plan.modes) }
+  } by {
+    rules.better_than_both(region, order, other, plan.modes, kept.modes)
+  }
+
   if has_gained { kept } else { none }
 }
 
 // A plan that runs all that `plan` does and more, if taking back a trade-off's full mode makes
 // room. The full modes that nothing needs then are taken back too.
 pub fn with_fewer_upgrades(region: Region, plan: Allocation) -> Allocation? {
-  claim if result is some(found) { found.is_sound(region) and found.fits(region) }
+  proved require plan.is_sound(region)
+  claim if result is some(found) {
+    found.is_sound(region) and found.fits(region) and found.keeps(plan)
+  }
 
   var kept = try fitting(region, plan.running(), plan.modes)
   order = ranking.by_priority(region)
@@ -83,7 +94,10 @@ pub fn with_fewer_upgrades(region: Region, plan: Allocation) -> Allocation? {
 // A plan that runs all that `plan` does and more, if taking back several full modes together makes
 // room. It tries every combination, so it only looks where few enough trade-offs are in play.
 pub fn with_other_modes(region: Region, plan: Allocation) -> Allocation? {
-  claim if result is some(found) { found.is_sound(region) and found.fits(region) }
+  proved require plan.is_sound(region)
+  claim if result is some(found) {
+    found.is_sound(region) and found.fits(region) and found.keeps(plan)
+  }
 
   upgrades = region.trade_offs.filter(service => plan.modes[service] == :full)
   if upgrades.is_empty() or upgrades.size > search.max_trade_offs { return none }

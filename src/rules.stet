@@ -211,3 +211,33 @@ pub proof fn growing_frees_nothing(region: Region, modes: [Mode], other: [Mode],
     )
   }
 }
+
+// The most important service that only one of them runs is the one that decides.
+pub proof fn better_than_both(
+  region: Region,
+  order: [Size],
+  first: [Mode],
+  second: [Mode],
+  third: [Mode],
+) {
+  require is_ranking(region, order)
+  claim if is_better(region, first, third) and not is_better(region, second, third) {
+    is_better(region, first, second)
+  }
+
+  if order.find_where(
+    number => runs(first, number) != runs(third, number)
+      or runs(second, number) != runs(third, number)
+  ) is some(at) {
+    prove every ahead in 0..region.services.size {
+      if outranks(region, ahead, order[at]) {
+        runs(first, ahead) == runs(third, ahead) and runs(second, ahead) == runs(third, ahead)
+      }
+    }
+
+    prove if not is_better(region, second, third) { not gains(region, second, third, order[at]) }
+    prove if is_better(region, first, third) and not is_better(region, second, third) {
+      gains(region, first, second, order[at])
+    }
+  }
+}
