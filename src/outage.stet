@@ -30,3 +30,9 @@ pub data Profile is Json { uses: Resources = Resources {}, needs: List<Dependenc
 
 // `service` has to run in `mode` or better, and uses `load` more on this caller's account.
 pub data Dependency is Json { service: Name, mode: Mode = :reduced, load: Resources = Resources {} }
+
+pub spec fn Outage.has_distinct_names(self) -> Bool {
+  every number, service in @services {
+    every earlier in 0..number { @services[earlier].name != service.name }
+  }
+}

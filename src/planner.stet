@@ -5,9 +5,9 @@ import ./outage { Mode, Outage }
 import ./ranking
 import ./recovery
 import ./region { Region }
-import ./resources { Resources }
+import ./resources { Resource, Resources }
 import ./rollout
-import ./rules { adds_up, honors_dependencies }
+import ./rules
 
 pub data Plan is Json {
   capacity: Resources,
@@ -31,27 +31,38 @@ pub data Change is Json { service: Text, from: Mode, to: Mode }
 // restorations, and nothing has to give way.
 pub data Restoration is Json { extra: Resources, changes: List<Change> }
 
-pub fn plan(given: Outage) -> Plan fails region.Problem { plan_region(Region.of(given)) }
+pub fn plan(given: Outage) -> Plan fails region.Problem {
+  // The other claims are about the outage as it was written, with its services numbered.
+  spec written = Region.of(given)
+  claim if succeeds { written.matches(given) and result.describes(written) }
 
-spec fn Plan.modes(self) -> [Mode] { @services.map(decision => decision.mode) }
-
-fn plan_region(checked: Region) -> Plan {
   // The plan fits every limit, with each running service's base cost counted once.
-  claim adds_up(checked, result.modes(), result.usage)
-  claim result.usage.cpu <= checked.capacity.cpu
-  claim result.usage.memory <= checked.capacity.memory
-  claim result.usage.storage <= checked.capacity.storage
+  claim if succeeds {
+    rules.adds_up(written, result.modes(), result.usage)
+      and result.usage.cpu <= given.capacity.cpu
+      and result.usage.memory <= given.capacity.memory
+      and result.usage.storage <= given.capacity.storage
+  }
 
   // No service runs without the dependencies that its mode requires.
-  claim honors_dependencies(checked, result.modes())
+  claim if succeeds { rules.honors_dependencies(written, result.modes()) }
 
-  // Whatever would run if there were no optional upgrades still runs.
-  claim if choice.minimums(checked, choice.choose(checked)) returns bare {
+  // Whatever would run if there were no optional upgrades still runs, and no plan that keeps every
+  // trade-off out of its full mode runs more important services.
+  claim if succeeds and choice.minimums(written, choice.choose(written)) returns bare {
     every number, mode in bare.modes {
       if mode != :stopped { result.services[number].mode != :stopped }
     }
   }
 
+  claim if succeeds { rules.is_best_for(written, result.modes(), []) }
+
+  // A service is stopped only if it doesn't fit beside the more important ones that run. With up to
+  // 10 trade-offs, that's so whatever their modes are.
+  claim if succeeds { rules.is_best_for(written, result.modes(), result.modes()) }
+  claim if succeeds and written.trade_offs.size <= 10 { rules.is_best(written, result.modes()) }
+
+  checked = Region.of(given)
   chosen = choice.choose(checked)
   Plan {
     capacity: checked.capacity,
@@ -62,12 +73,54 @@ fn plan_region(checked: Region) -> Plan {
   }
 }
 
+spec fn Plan.modes(self) -> [Mode] { @services.map(decision => decision.mode) }
+
+// The plan has the region's capacity, and a row for each of its services.
+spec fn Plan.describes(self, written: Region) -> Bool {
+  @capacity == written.capacity
+    and @services.size == written.services.size
+    and every number, decision in @services { decision.describes(written, @modes(), number) }
+}
+
+// The row has the service's name, its mode's base cost, and the load from each running caller.
+spec fn Decision.describes(self, written: Region, modes: [Mode], number: Int) -> Bool {
+  if not 0 <= number < written.services.size { return false }
+
+  service = written.services[number]
+  base = match @mode {
+    :stopped => Resources {}
+    :reduced => service.reduced?.base else Resources {}
+    :full => service.full.base
+  }
+
+  @name == service.name and @base == base and every resource: Resource {
+    @load.amount(resource) == rules.load_on(written, modes, number, modes.size, resource)
+  }
+}
+
 fn decisions(checked: Region, modes: [Mode]) -> List<Decision> {
+  proved require modes.size == checked.services.size
   claim result.map(decision => decision.mode) == modes
+  claim every number, decision in result { decision.describes(checked, modes, number) }
 
   var loads = List.filled(modes.size, Resources {})
   for number, mode in modes {
-    for need in checked.services[number].needs(mode) {
+    invariant loads.size == modes.size and every target, load in loads {
+      every resource: Resource {
+        load.amount(resource) == rules.load_on(checked, modes, target, number, resource)
+      }
+    }
+
+    needs = checked.services[number].needs(mode)
+    for at, need in needs {
+      invariant loads.size == modes.size and every target, load in loads {
+        every resource: Resource {
+          load.amount(resource)
+            == rules.load_on(checked, modes, target, number, resource)
+              + rules.load_of(needs[..at], target, resource)
+        }
+      }
+
       loads[need.service] = loads[need.service].plus(need.load)
     }
   }

@@ -130,21 +130,24 @@ spec fn Service.matches(self, written: outage.Service, given: Outage) -> Bool {
     }
 }
 
+// The region has the capacity, costs and dependencies that were written, and each name is just one
+// service's.
+pub spec fn Region.matches(self, given: Outage) -> Bool {
+  @capacity.cpu == given.capacity.cpu
+    and @capacity.memory == given.capacity.memory
+    and @capacity.storage == given.capacity.storage
+    and @services.size == given.services.size
+    and given.has_distinct_names()
+    and every number, service in @services { service.matches(given.services[number], given) }
+}
+
 pub fn Region.of(given: Outage) -> Region fails Problem {
-  // The region has the capacity, costs and dependencies that were written.
-  claim if succeeds {
-    result.capacity.cpu == given.capacity.cpu
-      and result.capacity.memory == given.capacity.memory
-      and result.capacity.storage == given.capacity.storage
-      and result.services.size == given.services.size
-      and every number, service in result.services {
-        service.matches(given.services[number], given)
-      }
-  }
+  claim if succeeds { result.matches(given) }
 
   var numbers = Map<Text, Size>()
   for number, service in given.services {
     invariant is_index_of(numbers, given)
+    invariant every done in 0..number { numbers.get(given.services[done].name) == done }
 
     if numbers.put(service.name, number) is not none { fail Problem.duplicate_name(service.name) }
   }

@@ -34,6 +34,23 @@ pub spec fn adds_up(region: Region, modes: [Mode], usage: Resources) -> Bool {
   every resource: Resource { usage.amount(resource) == total(region, modes, resource) }
 }
 
+// The load that the first `count` services put on `target`.
+pub spec fn load_on(
+  region: Region,
+  modes: [Mode],
+  target: Int,
+  count: Int,
+  resource: Resource,
+) -> Int {
+  if not (1 <= count <= modes.size and count <= region.services.size) { return 0 }
+  load_on(region, modes, target, count - 1, resource)
+    + load_of(region.services[count - 1].needs(modes[count - 1]), target, resource)
+}
+
+pub spec fn load_of(needs: [Need], target: Int, resource: Resource) -> Int {
+  needs.sum(need => if need.service == target { need.load.amount(resource) } else { 0 })
+}
+
 pub spec fn is_valid(region: Region, modes: [Mode]) -> Bool {
   honors_dependencies(region, modes) and every resource: Resource {
     total(region, modes, resource) <= region.capacity.amount(resource)
