@@ -1,6 +1,6 @@
 // What the incident commander supplies, as she writes it. `Region.of` checks it.
 import json { Json }
-import ./resources { Resources, Units }
+import ./resources { Resource, Resources, Units }
 
 pub table Mode | level: Int {
   stopped      | 0
@@ -35,4 +35,42 @@ pub spec fn Outage.has_distinct_names(self) -> Bool {
   every number, service in @services {
     every earlier in 0..number { @services[earlier].name != service.name }
   }
+}
+
+// An outage that gets a plan. Any other is refused.
+pub spec fn Outage.is_sensible(self) -> Bool {
+  @has_distinct_names()
+    and (every service in @services { service.is_sensible(self) })
+    and every resource: Resource {
+      @services.sum(service => service.most(resource)) <= Int.max_value()
+    }
+}
+
+pub spec fn Service.is_sensible(self, given: Outage) -> Bool {
+  @full.is_sensible(given) and match @reduced {
+    some(reduced) => reduced.is_sensible(given)
+    none => @current != :reduced
+  }
+}
+
+pub spec fn Profile.is_sensible(self, given: Outage) -> Bool {
+  (every need in @needs { need.is_sensible(given) })
+    and every resource: Resource { @price(resource) <= Int.max_value() }
+}
+
+pub spec fn Dependency.is_sensible(self, given: Outage) -> Bool {
+  @mode != :stopped and any listed in given.services { listed.name == @service }
+}
+
+// What the service's dearer mode takes.
+pub spec fn Service.most(self, resource: Resource) -> Int {
+  claim result >= 0
+
+  max(@full.price(resource), if @reduced is some(reduced) { reduced.price(resource) } else { 0 })
+}
+
+pub spec fn Profile.price(self, resource: Resource) -> Int {
+  claim result >= 0
+
+  @uses.amount(resource) + @needs.sum(need => need.load.amount(resource))
 }

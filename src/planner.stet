@@ -32,6 +32,9 @@ pub data Change is Json { service: Text, from: Mode, to: Mode }
 pub data Restoration is Json { extra: Resources, changes: List<Change> }
 
 pub fn plan(given: Outage) -> Plan fails region.Problem {
+  // An outage is refused only for a mistake in it.
+  claim succeeds == given.is_sensible()
+
   // The other claims are about the outage as it was written, with its services numbered.
   spec written = Region.of(given)
   claim if succeeds { written.matches(given) and result.describes(written) }

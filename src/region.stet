@@ -1,6 +1,6 @@
 // An outage that has been checked, with its services numbered in the order that they were listed.
 import ./outage { Mode, Outage }
-import ./resources { Resources }
+import ./resources { Resource, Resources }
 
 pub data Need { service: Size, mode: Mode, load: Resources }
 
@@ -99,6 +99,20 @@ pub fn Problem.message(self) -> Text {
   }
 }
 
+spec fn is_full_index_of(numbers: Map<Text, Size>, given: Outage) -> Bool {
+  is_index_of(numbers, given) and every service in given.services { numbers.has(service.name) }
+}
+
+spec fn Service.most(self, resource: Resource) -> Int {
+  claim result >= 0
+
+  max(@cost(:full).amount(resource), @cost(:reduced).amount(resource))
+}
+
+spec fn Service.costs_as(self, written: outage.Service) -> Bool {
+  every resource: Resource { @most(resource) == written.most(resource) }
+}
+
 // `numbers` takes each name to the service that has it.
 spec fn is_index_of(numbers: Map<Text, Size>, given: Outage) -> Bool {
   every name, number in numbers {
@@ -142,11 +156,13 @@ pub spec fn Region.matches(self, given: Outage) -> Bool {
 }
 
 pub fn Region.of(given: Outage) -> Region fails Problem {
+  claim succeeds == given.is_sensible()
   claim if succeeds { result.matches(given) }
 
   var numbers = Map<Text, Size>()
   for number, service in given.services {
     invariant is_index_of(numbers, given)
+    invariant every _, found in numbers { found < number }
     invariant every done in 0..number { numbers.get(given.services[done].name) == done }
 
     if numbers.put(service.name, number) is not none { fail Problem.duplicate_name(service.name) }
@@ -156,12 +172,23 @@ pub fn Region.of(given: Outage) -> Region fails Problem {
   for number, service in given.services {
     invariant services.size == number
     invariant every at, done in services { done.matches(given.services[at], given) }
+    invariant every at, done in services {
+      given.services[at].is_sensible(given) and done.costs_as(given.services[at])
+    }
+
     invariant every done in services { done.knows_its_trade_off(given.services) }
 
     services.push(resolve_service(service, numbers, given.services))
   }
 
   prove has_same_modes(services, given.services)
+  prove every resource: Resource {
+    services.sum(service => service.most(resource))
+      == given.services.sum(service => service.most(resource))
+  } by {
+    prove services.map(service => service.most(resource))
+      == given.services.map(service => service.most(resource))
+  }
 
   check_countable(services)
 
@@ -217,7 +244,13 @@ fn resolve_service(
     if succeeds and is_index_of(numbers, whole) { result.matches(given, whole) }
   }
 
-  claim if succeeds { result.knows_its_trade_off(listed) }
+  claim every whole: Outage {
+    if is_full_index_of(numbers, whole) { succeeds == given.is_sensible(whole) }
+  }
+
+  claim if succeeds {
+    result.knows_its_trade_off(listed) and result.costs_as(given)
+  }
 
   name = given.name
   if given.current == :reduced and given.reduced is none { fail Problem.no_reduced_mode(name) }
@@ -266,8 +299,21 @@ fn resolve_profile(owner: Str, given: outage.Profile, numbers: Map<Text, Size>) 
     if succeeds and is_index_of(numbers, whole) { result.matches(given, whole) }
   }
 
+  claim every whole: Outage {
+    if is_full_index_of(numbers, whole) { succeeds == given.is_sensible(whole) }
+  }
+
+  claim if succeeds {
+    every resource: Resource { result.cost.amount(resource) == given.price(resource) }
+  }
+
   var needs = List<Need>(), cost = given.uses
-  for dependency in given.needs {
+  for at, dependency in given.needs {
+    invariant every resource: Resource {
+      cost.amount(resource)
+        == given.uses.amount(resource) + given.needs[..at].sum(need => need.load.amount(resource))
+    }
+
     name = dependency.service
     service = numbers.get(name) else fail Problem.unknown_dependency(owner, name)
     if dependency.mode == :stopped { fail Problem.needs_stopped(owner, name) }
@@ -281,8 +327,16 @@ fn resolve_profile(owner: Str, given: outage.Profile, numbers: Map<Text, Size>) 
 
 // After this, no choice of modes can overflow a total.
 fn check_countable(services: [Service]) {
+  claim succeeds == every resource: Resource {
+    services.sum(service => service.most(resource)) <= Int.max_value()
+  }
+
   var total = Resources {}
-  for service in services {
+  for at, service in services {
+    invariant every resource: Resource {
+      total.amount(resource) == services[..at].sum(done => done.most(resource))
+    }
+
     most = service.cost(:full).at_least(service.cost(:reduced))
     total = total.checked_plus(most) else fail Problem.too_large
   }

@@ -40,6 +40,9 @@ pub fn Resources.plus(self, other: Resources) -> Resources {
 
 // Returns none if a sum is too large to count.
 pub fn Resources.checked_plus(self, other: Resources) -> Resources? {
+  claim (result is none)
+    == any resource: Resource { @amount(resource) + other.amount(resource) > Int.max_value() }
+
   Resources {
     cpu: try @cpu.checked_add(other.cpu),
     memory: try @memory.checked_add(other.memory),
