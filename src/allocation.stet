@@ -18,6 +18,11 @@ pub spec fn Allocation.keeps(self, earlier: Allocation) -> Bool {
   }
 }
 
+pub spec fn Allocation.is_at_least(self, earlier: Allocation) -> Bool {
+  @modes.size == earlier.modes.size
+    and every number in 0..@modes.size { Int(@modes[number]) >= Int(earlier.modes[number]) }
+}
+
 // Whatever is better than this is better than `earlier` too.
 pub spec fn Allocation.is_as_good_as(self, region: Region, earlier: Allocation) -> Bool {
   every other: List<Mode> {
@@ -61,7 +66,7 @@ pub fn Allocation.raised(
   guide: [Mode] = [],
 ) -> Allocation {
   proved require @is_sound(region)
-  claim result.is_sound(region) and result.keeps(self)
+  claim result.is_sound(region) and result.keeps(self) and result.is_at_least(self)
   claim service < result.modes.size and result.modes[service].level >= mode.level
 
   // It raises no more than it has to.
@@ -194,7 +199,7 @@ fn Allocation.is_needed_in_full(self, region: Region, service: Size) -> Bool {
 // Returns the needs that took a service from reduced to full.
 fn Allocation.meet(edit self, region: Region, demands: [Need], guide: [Mode]) -> List<Need> {
   proved require adds_up(region, @modes, @usage) and lacks_only(region, @modes, demands)
-  claim @is_sound(region) and @keeps(old self)
+  claim @is_sound(region) and @is_at_least(old self)
   claim meets_all(@modes, demands)
   claim every other: List<Mode> {
     if (old self).leads_to(region, other, guide) and meets_all(other, demands) {
@@ -204,7 +209,7 @@ fn Allocation.meet(edit self, region: Region, demands: [Need], guide: [Mode]) ->
 
   var wanted = copy demands, done = 0, upgrades = List<Need>()
   while done < wanted.size {
-    invariant adds_up(region, @modes, @usage) and @keeps(old self)
+    invariant adds_up(region, @modes, @usage) and @is_at_least(old self)
     invariant lacks_only(region, @modes, wanted) and demands.is_prefix_of(wanted)
     invariant done <= wanted.size and every at in 0..done { is_met(wanted[at], @modes) }
     invariant every other: List<Mode> {

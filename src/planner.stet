@@ -65,14 +65,22 @@ pub fn plan(given: Outage) -> Plan fails region.Problem {
   claim if succeeds { rules.is_best_for(written, result.modes(), result.modes()) }
   claim if succeeds and written.trade_offs.size <= 10 { rules.is_best(written, result.modes()) }
 
+  // With the extra capacity that a restoration names, what it promises fits.
+  claim if succeeds {
+    any stages: List<recovery.Stage> {
+      result.restores_by(written, stages) and recovery.restore_all(written, result.modes(), stages)
+    }
+  }
+
   checked = Region.of(given)
   chosen = choice.choose(checked)
+  stages = recovery.stages(checked, chosen)
   Plan {
     capacity: checked.capacity,
     usage: chosen.usage,
     services: decisions(checked, chosen.modes),
     steps: steps(checked, chosen.modes),
-    restorations: recovery.stages(checked, chosen).map(stage => restoration(checked, stage)),
+    restorations: stages.map(stage => restoration(checked, stage)),
   }
 }
 
@@ -145,7 +153,27 @@ fn steps(checked: Region, modes: [Mode]) -> List<List<Change>> {
   }))
 }
 
+// The restorations are these stages, with each service's name in place of its number.
+spec fn Plan.restores_by(self, written: Region, stages: [recovery.Stage]) -> Bool {
+  @restorations.size == stages.size
+    and every at, next in @restorations { next.names(written, stages[at]) }
+}
+
+spec fn Restoration.names(self, written: Region, stage: recovery.Stage) -> Bool {
+  @extra == stage.extra and @changes.size == stage.gains.size and every at, gain in stage.gains {
+    @changes[at].names(written, gain.service)
+      and @changes[at].from == gain.from
+      and @changes[at].to == gain.to
+  }
+}
+
+spec fn Change.names(self, written: Region, number: Size) -> Bool {
+  number < written.services.size and @service == written.services[number].name
+}
+
 fn restoration(checked: Region, stage: recovery.Stage) -> Restoration {
+  claim result.names(checked, stage)
+
   changes = stage.gains.map(gain => {
     Change { service: checked.services[gain.service].name, from: gain.from, to: gain.to }
   })

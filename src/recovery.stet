@@ -3,34 +3,89 @@ import ./allocation { Allocation }
 import ./outage { Mode }
 import ./ranking
 import ./region { Region }
-import ./resources { Resources }
+import ./resources { Resource, Resources }
+import ./rules
 
 pub data Gain { service: Size, from: Mode, to: Mode }
 
 // With `extra` on top of today's capacity, these gains fit beside the plan and all earlier stages.
 pub data Stage { extra: Resources, gains: List<Gain> }
 
+spec fn after_gains(modes: [Mode], gains: [Gain]) -> [Mode] {
+  claim result.size == modes.size
+
+  last = gains.last() else return modes
+  before = after_gains(modes, gains[..gains.size - 1])
+  if last.service < before.size { before.with_item_at(last.service, last.to) } else { before }
+}
+
+spec fn after_stages(modes: [Mode], stages: [Stage]) -> [Mode] {
+  last = stages.last() else return modes
+  after_gains(after_stages(modes, stages[..stages.size - 1]), last.gains)
+}
+
+// The stage raises some services from the modes that they had `before`. That honors every
+// dependency, and is over capacity by just the extra that it names.
+spec fn Stage.keeps_promise(self, region: Region, before: [Mode]) -> Bool {
+  after = after_gains(before, @gains)
+  @gains.size > 0
+    and (every gain in @gains { gain.raises(before, after) })
+    and (every at in 1..@gains.size { @gains[at - 1].service < @gains[at].service })
+    and rules.honors_dependencies(region, after)
+    and every resource: Resource {
+      @extra.amount(resource)
+        == max(rules.total(region, after, resource) - region.capacity.amount(resource), 0)
+    }
+}
+
+spec fn Gain.raises(self, before: [Mode], after: [Mode]) -> Bool {
+  @service < before.size
+    and @service < after.size
+    and before[@service] == @from
+    and after[@service] == @to
+    and Int(@from) < Int(@to)
+}
+
+// Each stage keeps its promise, after the ones before it.
+spec fn keep_promises(region: Region, modes: [Mode], stages: [Stage]) -> Bool {
+  last = stages.last() else return true
+  earlier = stages[..stages.size - 1]
+  keep_promises(region, modes, earlier) and last.keeps_promise(region, after_stages(modes, earlier))
+}
+
+// The stages keep their promises, and the last leaves every service in full.
+pub spec fn restore_all(region: Region, modes: [Mode], stages: [Stage]) -> Bool {
+  keep_promises(region, modes, stages)
+    and every mode in after_stages(modes, stages) { mode == :full }
+}
+
 // The stages from `chosen` to every service in full: the missing minimums, and then the upgrades.
 pub fn stages(region: Region, chosen: Allocation) -> List<Stage> {
   proved require chosen.is_sound(region)
+  claim restore_all(region, chosen.modes, result)
 
   var reached = copy chosen, found = List<Stage>()
   for service in ranking.by_priority(region) {
+    invariant reached.is_sound(region) and keep_promises(region, chosen.modes, found)
+    invariant reached.modes == after_stages(chosen.modes, found)
+
     if reached.modes[service] != :stopped { continue }
     next = cheapest_start(region, reached, service)
     found.push(stage_between(region, reached, next))
     reached = next
   }
 
-  ranking.pass_down(region, (service, _) => {
-    if reached.modes[service] != :full {
-      next = reached.raised(region, service, :full)
-      found.push(stage_between(region, reached, next))
-      reached = next
-    }
+  order = ranking.by_inherited_priority(region, List.filled(chosen.modes.size, Mode.full))
+  for at, service in order {
+    invariant reached.is_sound(region) and keep_promises(region, chosen.modes, found)
+    invariant reached.modes == after_stages(chosen.modes, found)
+    invariant every done in order[..at] { reached.modes[done] == :full }
 
-    Mode.full
-  })
+    if reached.modes[service] == :full { continue }
+    next = reached.raised(region, service, :full)
+    found.push(stage_between(region, reached, next))
+    reached = next
+  }
 
   found
 }
@@ -38,7 +93,7 @@ pub fn stages(region: Region, chosen: Allocation) -> List<Stage> {
 // Starts a service at its minimum, unless running it in full plainly asks for less.
 fn cheapest_start(region: Region, start: Allocation, service: Size) -> Allocation {
   proved require start.is_sound(region)
-  claim result.is_sound(region)
+  claim result.is_sound(region) and result.is_at_least(start) and rules.runs(result.modes, service)
 
   least = start.raised(region, service, :reduced)
   full = start.raised(region, service, :full)
@@ -46,8 +101,21 @@ fn cheapest_start(region: Region, start: Allocation, service: Size) -> Allocatio
 }
 
 fn stage_between(region: Region, earlier: Allocation, later: Allocation) -> Stage {
+  proved require later.is_sound(region)
+    and later.is_at_least(earlier)
+    and later.modes != earlier.modes
+  claim result.keeps_promise(region, earlier.modes)
+  claim after_gains(earlier.modes, result.gains) == later.modes
+
   var gains = List<Gain>()
   for service, to in later.modes {
+    invariant after_gains(earlier.modes, gains) == later.modes[..service] + earlier.modes[service..]
+    invariant every gain in gains {
+      gain.service < service and gain.raises(earlier.modes, later.modes)
+    }
+
+    invariant every at in 1..gains.size { gains[at - 1].service < gains[at].service }
+
     from = earlier.modes[service]
     if from != to { gains.push(Gain { service, from, to }) }
   }

@@ -75,13 +75,23 @@ pub spec fn outranks(region: Region, a: Int, b: Int) -> Bool {
   a < b
 }
 
+pub spec fn is_distinct(numbers: [Size]) -> Bool {
+  every at in 0..numbers.size {
+    every earlier in 0..at { numbers[earlier] != numbers[at] }
+  }
+}
+
+pub spec fn lists_each_once(region: Region, order: [Size]) -> Bool {
+  is_distinct(order)
+    and (every number in order { number < region.services.size })
+    and every number in 0..region.services.size { order.has(number) }
+}
+
 // `order` has every service, from the most important down.
 pub spec fn is_ranking(region: Region, order: [Size]) -> Bool {
-  (every number in order { number < region.services.size })
-    and (every number in 0..region.services.size { order.has(number) })
-    and every at in 0..order.size {
-      every earlier in 0..at { outranks(region, order[earlier], order[at]) }
-    }
+  lists_each_once(region, order) and every at in 0..order.size {
+    every earlier in 0..at { outranks(region, order[earlier], order[at]) }
+  }
 }
 
 // Changing one service's mode changes only its own term in a total.

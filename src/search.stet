@@ -63,6 +63,12 @@ pub fn best_minimums(region: Region) -> Allocation {
 
   best = Allocation.of(region, secured, search.guide())
   if not best.fits(region) { panic("the combination that the search found doesn't fit") }
+  prove every other: List<Mode> {
+    if is_valid(region, other) { not rules.is_better(region, other, best.modes) }
+  } by {
+    rules.is_not_better(region, other, best.modes, order, secured)
+  }
+
   best
 }
 
