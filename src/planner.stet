@@ -65,6 +65,13 @@ pub fn plan(given: Outage) -> Plan fails region.Problem {
   claim if succeeds { rules.is_best_for(written, result.modes(), result.modes()) }
   claim if succeeds and written.trade_offs.size <= 10 { rules.is_best(written, result.modes()) }
 
+  // The steps reach the plan, and none breaks a dependency or makes an overload worse.
+  claim if succeeds {
+    any steps: List<List<Size>> {
+      result.changes_by(written, steps) and rules.is_rollout(written, result.modes(), steps)
+    }
+  }
+
   // With the extra capacity that a restoration names, what it promises fits.
   claim if succeeds {
     any stages: List<recovery.Stage> {
@@ -74,12 +81,13 @@ pub fn plan(given: Outage) -> Plan fails region.Problem {
 
   checked = Region.of(given)
   chosen = choice.choose(checked)
+  steps = rollout.steps(checked, chosen.modes)
   stages = recovery.stages(checked, chosen)
   Plan {
     capacity: checked.capacity,
     usage: chosen.usage,
     services: decisions(checked, chosen.modes),
-    steps: steps(checked, chosen.modes),
+    steps: steps.map(step => changes(checked, chosen.modes, step)),
     restorations: stages.map(stage => restoration(checked, stage)),
   }
 }
@@ -146,11 +154,28 @@ fn decisions(checked: Region, modes: [Mode]) -> List<Decision> {
   })
 }
 
-fn steps(checked: Region, modes: [Mode]) -> List<List<Change>> {
-  rollout.steps(checked, modes).map(step => step.map(number => {
+// The plan's steps are these, with each service's name and modes in place of its number.
+spec fn Plan.changes_by(self, written: Region, steps: [List<Size>]) -> Bool {
+  @steps.size == steps.size
+    and every at, step in steps { are_changes_of(@steps[at], written, @modes(), step) }
+}
+
+spec fn are_changes_of(named: [Change], written: Region, modes: [Mode], step: [Size]) -> Bool {
+  named.size == step.size and every at, number in step {
+    named[at].names(written, number)
+      and number < modes.size
+      and named[at].from == written.services[number].current
+      and named[at].to == modes[number]
+  }
+}
+
+fn changes(checked: Region, modes: [Mode], step: [Size]) -> List<Change> {
+  claim are_changes_of(result, checked, modes, step)
+
+  step.map(number => {
     service = checked.services[number]
     Change { service: service.name, from: service.current, to: modes[number] }
-  }))
+  })
 }
 
 // The restorations are these stages, with each service's name in place of its number.
@@ -174,9 +199,9 @@ spec fn Change.names(self, written: Region, number: Size) -> Bool {
 fn restoration(checked: Region, stage: recovery.Stage) -> Restoration {
   claim result.names(checked, stage)
 
-  changes = stage.gains.map(gain => {
+  gains = stage.gains.map(gain => {
     Change { service: checked.services[gain.service].name, from: gain.from, to: gain.to }
   })
 
-  Restoration { extra: stage.extra, changes }
+  Restoration { extra: stage.extra, changes: gains }
 }

@@ -4,28 +4,39 @@
 // puts one in a mode whose dependencies aren't there. No step takes a resource over capacity, or
 // further over than it was. Changes share a step when they wait for each other, or when there's no
 // room to make any by itself.
+part rollout_proof
+
 import graph { Graph }
 import ./outage { Mode }
 import ./ranking
-import ./region { Region }
-import ./resources { Resources }
+import ./region { Need, Region }
+import ./resources { Resource, Resources }
+import ./rules { adds_up, is_distinct, with_changes }
 
 type Rollout {
   region: read Region,
   target: [Mode],
-  waits_for: Graph,  // For each change, those that can't come after it.
-  is_done: List<Bool>,
+  waits_for: List<List<Size>>,  // For each change, those that can't come after it.
+  modes: List<Mode>,            // How the services run after the steps so far.
   usage: Resources,
 }
 
-// The services that change in each step. `target` has to fit, and honor its dependencies.
+// The services that change in each step.
 pub fn steps(region: Region, target: [Mode]) -> List<List<Size>> {
+  proved require rules.is_valid(region, target)
+  claim rules.is_rollout(region, target, result)
+
   var rollout = Rollout.new(region, target), made = List<List<Size>>()
   var groups = rollout.groups()
   while not groups.is_empty() {
+    invariant rollout.is_on_course() and rollout.region == region and rollout.target == target
+    invariant rollout.has_left(groups)
+    invariant rules.are_safe(region, target, made)
+      and rollout.modes == rules.modes_after(region, target, made)
+
     step = rollout.next_step(groups)
     rollout.apply(step)
-    groups.retain(group => not rollout.is_done[group[0]])
+    rollout.drop_done(edit groups)
     made.push(step)
   }
 
@@ -33,52 +44,116 @@ pub fn steps(region: Region, target: [Mode]) -> List<List<Size>> {
 }
 
 fn Rollout.new(region: Region, target: [Mode]) -> Rollout {
-  var usage = Resources {}, is_done = List<Bool>()
+  proved require rules.is_valid(region, target)
+  claim result.is_on_course() and result.region == region and result.target == target
+  claim result.modes == rules.modes_after(region, target, [])
+
+  modes = region.services.map(service => service.current)
+  var usage = Resources {}
   for number, service in region.services {
+    invariant every resource: Resource {
+      usage.amount(resource)
+        == range_list(0, number).sum(done => rules.cost_of(region, modes, done, resource))
+    }
+
     usage = usage.plus(service.cost(service.current))
-    is_done.push(service.current == target[number])
   }
 
-  Rollout { region, target, waits_for: find_waits(region, target), is_done, usage }
+  Rollout { region, target, waits_for: find_waits(region, target), modes, usage }
 }
 
-fn find_waits(region: Region, target: [Mode]) -> Graph {
-  var waits = List.filled(target.size, List<Int>())
+fn find_waits(region: Region, target: [Mode]) -> List<List<Size>> {
+  proved require target.size == region.services.size
+  claim lists_waits(region, target, result, target.size)
+
+  var waits = List.filled(target.size, List<Size>())
   for number, service in region.services {
+    invariant lists_waits(region, target, waits, number)
+
     if service.current == target[number] { continue }
 
     // What the new mode needs has to come up first.
-    for need in service.needs(target[number]) {
+    new_needs = service.needs(target[number])
+    for at, need in new_needs {
+      invariant lists_waits(region, target, waits, number)
+      invariant every done in new_needs[..at] { comes_up_first(region, waits, number, done) }
+
       now = region.services[need.service].current
       if now.level < need.mode.level { waits[number].push(need.service) }
     }
 
     // What the old mode needs can't go down until afterward.
-    for need in service.needs(service.current) {
+    old_needs = service.needs(service.current)
+    for at, need in old_needs {
+      invariant lists_waits(region, target, waits, number)
+      invariant every done in new_needs { comes_up_first(region, waits, number, done) }
+      invariant every done in old_needs[..at] {
+        goes_down_after(region, target, waits, number, done)
+      }
+
       (now, then) = (region.services[need.service].current, target[need.service])
       if then.level < min(now.level, need.mode.level) { waits[need.service].push(number) }
     }
   }
 
-  Graph.of_lists(waits)
+  waits
 }
 
 // The changes, with those that wait for each other in one group. Cuts come first, from the least
 // important service up, and then starts and upgrades, from the most important down.
 fn Rollout.groups(self) -> List<List<Size>> {
-  var cuts = List<Size>(), raises = List<Size>()
-  ranking.pass_down(@region, (service, _) => {
-    (now, then) = (@region.services[service].current, @target[service])
-    if then.level < now.level { cuts.push(service) }
-    if then.level > now.level { raises.push(service) }
-    then
-  })
+  proved require @is_on_course()
+  claim @has_left(result)
 
-  cycles = @waits_for.strongly_connected_components()
-  (cuts.reversed() + raises).group_by(service => cycles.labels[service]).values()
+  order = ranking.by_inherited_priority(@region, @target)
+  cuts = order.filter(service => @target[service].level < @modes[service].level)
+  raises = order.filter(service => @target[service].level > @modes[service].level)
+  changes = cuts.reversed() + raises
+  prove @are_pending(changes)
+  prove every number in 0..@modes.size {
+    if @is_pending(number) { changes.has(number) }
+  }
+
+  waits = Graph.of(@waits_for, (edges, awaited) => for other in awaited { edges.add(other) })
+  cycles = waits.strongly_connected_components()
+  grouped(changes, cycles.labels)
+}
+
+// The services that have each label, in the order that they come in.
+fn grouped(services: [Size], labels: [u32]) -> List<List<Size>> {
+  proved require is_distinct(services)
+  claim every group in result {
+    is_distinct(group) and every service in group { services.has(service) }
+  }
+
+  claim every service in services {
+    any group in result { group.has(service) }
+  }
+
+  by_label = services.group_by(service => labels[service])
+  prove every label, group in by_label {
+    group == services.filter(service => service < labels.size and labels[service] == label)
+  }
+
+  prove every label, group in by_label { is_distinct(group) } by {
+    rules.filter_is_distinct(
+      services,
+      service => service < labels.size and labels[service] == label,
+    )
+  }
+
+  prove every service in services {
+    service < labels.size and by_label.get(labels[service]) is some(group) and group.has(service)
+  }
+
+  by_label.values()
 }
 
 fn Rollout.next_step(self, groups: [List<Size>]) -> List<Size> {
+  proved require @is_on_course() and @has_left(groups)
+  claim @are_pending(result) and @has_awaited(result)
+  claim rules.adds_to_no_overload(@region, @modes, with_changes(@modes, @target, result))
+
   for group in groups {
     if @is_ready(group) and @has_room_for(group) { return group }
   }
@@ -89,22 +164,74 @@ fn Rollout.next_step(self, groups: [List<Size>]) -> List<Size> {
   if bundles.min_by(bundle => bundle.size) is some(smallest) { return smallest }
 
   // All that's left after these only adds to the usage, and that ends within capacity.
-  @with_awaited(freeing.flat_map(group => group))
+  changes = freeing.flat_map(group => group)
+  prove every number in changes { @is_pending(number) }
+  prove every group in groups {
+    every number in group {
+      if @frees_something(number) { freeing.has(group) }
+    }
+  }
+
+  prove every group in freeing {
+    every number in group { changes.has(number) }
+  }
+
+  step = @with_awaited(changes)
+  spec after = with_changes(@modes, @target, step)
+  prove every number in 0..@modes.size {
+    if @is_pending(number) and @frees_something(number) { step.has(number) }
+  }
+
+  prove every resource: Resource {
+    rules.total(@region, after, resource) <= rules.total(@region, @target, resource)
+  } by {
+    sum_le(
+      range_list(0, @region.services.size),
+      number => rules.cost_of(@region, after, number, resource),
+      number => rules.cost_of(@region, @target, number, resource),
+    )
+  }
+
+  step
 }
 
+fn Rollout.is_done(self, number: Size) -> Bool { @modes[number] == @target[number] }
+
 fn Rollout.is_ready(self, group: [Size]) -> Bool {
-  group.all(service => {
-    @waits_for.successors(service).all(other => @is_done[other] or group.has(other))
-  })
+  claim if result { @has_awaited(group) }
+
+  group.all(service => @waits_for[service].all(other => @is_done(other) or group.has(other)))
 }
 
 // These changes, and all that they're still waiting for.
 fn Rollout.with_awaited(self, services: [Size]) -> List<Size> {
-  graph
-    .reachable(services, service => {
-      @waits_for.successors(service).filter(other => not @is_done[other]).map(other => Size(other))
-    })
-    .keys()
+  proved require @is_on_course() and every number in services { @is_pending(number) }
+  claim @are_pending(result) and @has_awaited(result)
+  claim every number in services { result.has(number) }
+
+  var found = Set.of(services), done = 0
+  while done < found.size {
+    invariant 0 <= done
+      and (every number in services { found.has(number) })
+      and every number in found { @is_pending(number) }
+    invariant every at in 0..min(done, found.size) {
+      every other in @waits_for[found.key_at(at)] { not @is_pending(other) or found.has(other) }
+    }
+
+    awaited = @waits_for[found.key_at(done)]
+    spec before = found
+    for at, other in awaited {
+      invariant before.keys().is_prefix_of(found.keys())
+        and every number in found { @is_pending(number) }
+      invariant every seen in awaited[..at] { not @is_pending(seen) or found.has(seen) }
+
+      if not @is_done(other) { found.add(other) }
+    }
+
+    done += 1
+  }
+
+  found.keys()
 }
 
 fn Rollout.frees_something(self, number: Size) -> Bool {
@@ -113,14 +240,36 @@ fn Rollout.frees_something(self, number: Size) -> Bool {
 }
 
 fn Rollout.has_room_for(self, step: [Size]) -> Bool {
+  claim if result and @is_on_course() and @are_pending(step) {
+    rules.adds_to_no_overload(@region, @modes, with_changes(@modes, @target, step))
+  }
+
   @usage_after(step).fits_within(@usage.at_least(@region.capacity))
 }
 
 fn Rollout.usage_after(self, step: [Size]) -> Resources {
+  claim if @is_on_course() and @are_pending(step) {
+    adds_up(@region, with_changes(@modes, @target, step), result)
+  }
+
   var usage = @usage
-  for number in step {
+  for at, number in step {
+    invariant if @is_on_course() and @are_pending(step) {
+      adds_up(@region, with_changes(@modes, @target, step[..at]), usage)
+    }
+
     service = @region.services[number]
     usage = usage.minus(service.cost(service.current)).plus(service.cost(@target[number]))
+    prove if @is_on_course() and @are_pending(step) {
+      adds_up(@region, with_changes(@modes, @target, step[..at + 1]), usage)
+    } by {
+      rules.total_with_mode(
+        @region,
+        with_changes(@modes, @target, step[..at]),
+        number,
+        @target[number],
+      )
+    }
   }
 
   usage
@@ -128,7 +277,35 @@ fn Rollout.usage_after(self, step: [Size]) -> Resources {
 
 fn Rollout.apply(edit self, step: [Size]) {
   require not step.is_empty()
+  proved require @is_on_course() and @are_pending(step) and @has_awaited(step)
+  claim @is_on_course() and @modes == with_changes(old @modes, @target, step)
+  claim rules.changes_each_once(old @modes, @modes, step)
+  claim rules.breaks_no_dependency(@region, old @modes, @modes)
 
   @usage = @usage_after(step)
-  for service in step { @is_done[service] = true }
+  for at, service in step {
+    invariant @modes == with_changes(old @modes, @target, step[..at])
+
+    @modes[service] = @target[service]
+  }
+}
+
+fn Rollout.drop_done(self, edit groups: List<List<Size>>) {
+  proved require @are_all_in(groups)
+    and @modes.size == @target.size
+    and every group in groups { is_distinct(group) }
+  claim @has_left(groups)
+
+  for at, edit group in groups {
+    invariant @are_all_in(groups) and every other in groups { is_distinct(other) }
+    invariant every done in groups[..at] { @are_pending(done) }
+
+    proof rules.filter_is_distinct(
+      group,
+      service => service < @modes.size and service < @target.size and not @is_done(service),
+    )
+    group.retain(service => not @is_done(service))
+  }
+
+  groups.retain(group => not group.is_empty())
 }

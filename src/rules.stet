@@ -268,3 +268,75 @@ pub proof fn better_than_both(
     }
   }
 }
+
+// Each service that `made` has changed is in its `target` mode, and the others are as they run now.
+pub spec fn modes_after(region: Region, target: [Mode], made: [List<Size>]) -> [Mode] {
+  claim result.size == region.services.size
+
+  step = made.last() else return region.services.map(service => service.current)
+  with_changes(modes_after(region, target, made[..made.size - 1]), target, step)
+}
+
+pub spec fn with_changes(modes: [Mode], target: [Mode], step: [Size]) -> [Mode] {
+  claim result.size == modes.size
+  claim every number in 0..modes.size {
+    result[number]
+      == if (any changed in step { changed == number }) and number < target.size {
+        target[number]
+      } else {
+        modes[number]
+      }
+  }
+
+  last = step.last() else return modes
+  before = with_changes(modes, target, step[..step.size - 1])
+  if last < modes.size and last < target.size {
+    before.with_item_at(last, target[last])
+  } else {
+    before
+  }
+}
+
+// The steps lead from the current modes to `target`, and each is safe.
+pub spec fn is_rollout(region: Region, target: [Mode], steps: [List<Size>]) -> Bool {
+  are_safe(region, target, steps) and modes_after(region, target, steps) == target
+}
+
+pub spec fn are_safe(region: Region, target: [Mode], steps: [List<Size>]) -> Bool {
+  step = steps.last() else return true
+  earlier = steps[..steps.size - 1]
+  before = modes_after(region, target, earlier)
+  after = with_changes(before, target, step)
+  are_safe(region, target, earlier)
+    and changes_each_once(before, after, step)
+    and breaks_no_dependency(region, before, after)
+    and adds_to_no_overload(region, before, after)
+}
+
+pub spec fn changes_each_once(before: [Mode], after: [Mode], step: [Size]) -> Bool {
+  step.size > 0 and is_distinct(step) and every number in step {
+    number < before.size and number < after.size and before[number] != after[number]
+  }
+}
+
+// A service only lacks a dependency afterward if it lacked it before, in the same mode.
+pub spec fn breaks_no_dependency(region: Region, before: [Mode], after: [Mode]) -> Bool {
+  before.size == region.services.size
+    and after.size == before.size
+    and every number, service in region.services {
+      every need in service.needs(after[number]) {
+        is_met(need, after) or (before[number] == after[number] and not is_met(need, before))
+      }
+    }
+}
+
+pub spec fn adds_to_no_overload(region: Region, before: [Mode], after: [Mode]) -> Bool {
+  every resource: Resource {
+    total(region, after, resource)
+      <= max(total(region, before, resource), region.capacity.amount(resource))
+  }
+}
+
+pub proof fn filter_is_distinct(numbers: [Size], keep: fn(Size) -> Bool) {
+  claim if is_distinct(numbers) { is_distinct(numbers.filter(keep)) }
+}
