@@ -137,11 +137,27 @@ test "a mistake in the outage is named, and nothing is planned" with scenarios {
       `{"name": "a", "priority": 1, "full": {"needs": [{"service": "b"}]}}`,
       "a needs b, which isn't listed",
     ),
+    (
+      `{"name": "a", "priority": 1, "full": {}}, {"name": "a", "priority": 2, "full": {}}`,
+      "two services are named a",
+    ),
+    (
+      `{"name": "a", "priority": 1, "full": {"needs": [{"service": "a", "mode": "stopped"}]}}`,
+      "a can't need a to be stopped",
+    ),
+    (
+      `{"name": "a", "priority": 1, "current": "reduced", "full": {}}`,
+      "a is said to be reduced now, but has no reduced mode",
+    ),
+    (
+      json.encode(service("a", 1, cpu(Int.max_value(), [on("a", load: 1)]))),
+      "the costs add up to more than 9223372036854775807 units, so use larger units",
+    ),
   ]
 
   with_tool(() => {
-    for (service, message) in cases {
-      expect run_command("", input: with_services(service)) == refusal(message)
+    for (services, message) in cases {
+      expect run_command("", input: with_services(services)) == refusal(message)
     }
 
     expect run_command("", input: `{"capacity": {"cpu": 1, "memory": 1}, "services": []}`)
@@ -171,5 +187,26 @@ test "a reader that goes away ends the tool with 141" with scenarios {
     process = start_command("shop")
     process.close_output()
     expect process.wait_for_exit(1m) == 141
+  })
+}
+
+test "each kind of change is worded as what to do" with scenarios {
+  given = with_cpu(5, [
+    service("gone", 9, cpu(9)),
+    service("cut", 4, cpu(9), reduced: cpu(1)),
+    service("raised", 1, cpu(2), reduced: cpu(1), current: :reduced),
+    service("small", 2, cpu(9), reduced: cpu(1), current: :stopped),
+    service("new", 3, cpu(1), current: :stopped),
+  ])
+
+  with_tool(() => {
+    expect run_command("", input: json.encode(given)).stdout.contains("""
+      1. stop gone
+      2. reduce cut
+      3. upgrade raised
+      4. start small (reduced)
+      5. start new (full)
+
+      """)
   })
 }

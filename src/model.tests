@@ -12,7 +12,7 @@ fn profile_of(service: Service, mode: Mode) -> Profile {
   }
 }
 
-fn position(given: Outage, name: Str) -> Int {
+pub fn position(given: Outage, name: Str) -> Int {
   given.services.find_where(service => service.name == name) else panic("no such service")
 }
 
@@ -92,6 +92,21 @@ pub fn by_importance(given: Outage) -> List<Int> {
   }
 
   rows.sorted().map(row => row.2)
+}
+
+// Passes each service's priority to what its mode needs, until none changes.
+pub fn inherited_priorities(given: Outage, modes: [Mode]) -> List<Int> {
+  var priorities = given.services.map(service => service.priority)
+  for _ in given.services {
+    for number, service in given.services {
+      for need in profile_of(service, modes[number]).needs {
+        other = position(given, need.service)
+        priorities[other] = min(priorities[other], priorities[number])
+      }
+    }
+  }
+
+  priorities
 }
 
 // Which services run, from the most important down. Of two such lists, the greater is the better.

@@ -49,3 +49,80 @@ test "the largest amounts are counted exactly" {
   expect plan(with_cpu(0, services)).restorations.map(next => next.extra.cpu)
     == [most - 2, most - 1, most]
 }
+
+// A small region of either shape, or a tangle of trade-offs.
+fn drawn(seed: Int) -> Outage {
+  match seed % 3 {
+    0 => model.random_outage(seed, :nested, 8)
+    1 => model.random_outage(seed, :free, 8)
+    else => model.random_tangle(seed)
+  }
+}
+
+// Makes the changes as a person would, by the names and modes that they give.
+fn make(given: Outage, edit modes: List<Mode>, changes: [Change]) {
+  expect not changes.is_empty()
+  for change in changes {
+    number = model.position(given, change.service)
+    expect modes[number] == change.from and change.to != change.from
+    modes[number] = change.to
+  }
+}
+
+test "the named steps reach the plan, and none breaks a dependency or adds to an overload" {
+  for seed in 0..1500 {
+    given = drawn(seed)
+    made = plan(given)
+    var modes = given.services.map(listed => listed.current)
+    for step in made.steps {
+      (unmet, used) = (model.unmet_needs(given, modes), model.usage(given, modes))
+      make(given, edit modes, step)
+      expect model.unmet_needs(given, modes).all(need => unmet.has(need))
+      for at, amount in model.usage(given, modes) {
+        expect amount <= used[at] or amount <= model.limits(given)[at]
+      }
+    }
+
+    expect modes == made.services.map(decision => decision.mode)
+  }
+}
+
+test "the named restorations fit, and bring back the most important minimum first" {
+  for seed in 0..1500 {
+    given = drawn(seed)
+    made = plan(given)
+    var modes = made.services.map(decision => decision.mode)
+    for next in made.restorations {
+      first_stopped = model.by_importance(given).filter(number => modes[number] == :stopped).first()
+      make(given, edit modes, next.changes)
+      if first_stopped is some(number) { expect modes[number] != :stopped }
+
+      expect model.unmet_needs(given, modes).is_empty()
+      for at, amount in model.usage(given, modes) {
+        expect model.amounts(next.extra)[at] == max(amount - model.limits(given)[at], 0)
+      }
+    }
+
+    expect modes.all(mode => mode == :full)
+  }
+}
+
+test "upgrades are restored in order of the priority that each would inherit" {
+  given = with_cpu(3, [
+    service("mail", 2, cpu(2), reduced: cpu(1)),
+    service("db", 9, cpu(2), reduced: cpu(1)),
+    service("web", 1, cpu(2, [on("db")]), reduced: cpu(1)),
+  ])
+
+  expect plan(given).restorations.map(next => next.changes.map(change => change.service))
+    == [["web"], ["db"], ["mail"]]
+}
+
+test "each service has the priority of the most important one that relies on it" {
+  for seed in 0..1500 {
+    given = drawn(seed)
+    made = plan(given)
+    expect made.services.map(decision => decision.priority)
+      == model.inherited_priorities(given, made.services.map(decision => decision.mode))
+  }
+}
