@@ -361,7 +361,7 @@ test "in a tangle of trade-offs, no upgrades keep out a service that would fit i
   }
 
   // This is the gap in rule 4 that NOTES.md gives. It mustn't grow.
-  expect missed == [676, 1006, 1565, 3655, 3977, 4969]
+  expect missed == [676, 1006, 1565, 3655, 3977]
 }
 
 test "without any of its optional upgrades, a plan would run the same services" {
@@ -377,6 +377,33 @@ test "without any of its optional upgrades, a plan would run the same services" 
       var lower = copy least
       lower[number] = :reduced
       expect not (model.fits(given, lower) and model.unmet_needs(given, lower).is_empty())
+    }
+  }
+}
+
+test "a full mode is taken back for a service that needs the same upgrade as the reduced one" {
+  // Search is in full for the reduced web's sake. Reduced, it frees the index and pays for the db.
+  given = with_cpu(9, [
+    service("web", 1, cpu(0), reduced: cpu(0, [on("search", :full)])),
+    service("search", 2, cpu(1, [on("index", :full)]), reduced: cpu(1, [on("db", :full)])),
+    service("index", 2, cpu(7), reduced: cpu(1)),
+    service("db", 2, cpu(4), reduced: cpu(1)),
+    service("mail", 3, cpu(2, [on("db", :full)])),
+  ])
+
+  expect modes(each(given, crowded(given)))[..5] == [:full, :reduced, :reduced, :full, :full]
+}
+
+test "in a tangle of trade-offs, no one upgrade keeps out a minimum, and no further upgrade fits" {
+  // In the last of these, two services swap modes, since each one's reduced mode needs the other.
+  for seed in List.filled_by(1000, seed => seed) + [43007] {
+    given = model.random_tangle(seed)
+    chosen = modes(given)
+    expect model.stopped_for_an_upgrade(given, chosen) == []
+    for number, mode in chosen {
+      if mode == :reduced {
+        expect not model.fits(given, model.upgraded(given, chosen, number))
+      }
     }
   }
 }

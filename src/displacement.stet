@@ -70,12 +70,18 @@ pub fn with_fewer_upgrades(region: Region, plan: Allocation) -> Allocation? {
   if shortfalls.is_empty() { return none }
   for service in order.reversed() {
     if kept.modes[service] != :full or not region.services[service].has_trade_off { continue }
+
+    // What the reduced mode needs in full starts that way, or its own reduced mode might undo this.
     var guide = copy kept.modes
+    for need in region.services[service].needs(:reduced) {
+      if need.mode == :full { guide[need.service] = :full }
+    }
+
     guide[service] = :reduced
     running = kept.running()
     var trial = fitting(region, running, guide) else continue
 
-    freed = kept.usage.excess_over(trial.usage)
+    freed = given_up(region, kept, trial)
     for shortfall in shortfalls {
       if trial.modes[shortfall.service] != :stopped or not shortfall.lacks.fits_within(freed) {
         continue
@@ -114,6 +120,19 @@ pub fn with_other_modes(region: Region, plan: Allocation) -> Allocation? {
   }
 
   none
+}
+
+// What the services that take less in `later` give up. What others take on isn't subtracted, since
+// a stopped service's shortfall may have counted that already.
+fn given_up(region: Region, earlier: Allocation, later: Allocation) -> Resources {
+  var total = Resources {}
+  for number, mode in earlier.modes {
+    if later.modes[number] == mode { continue }
+    service = region.services[number]
+    total = total.plus(service.cost(mode).excess_over(service.cost(later.modes[number])))
+  }
+
+  total
 }
 
 // What a stopped service lacks to run in this mode.
