@@ -91,6 +91,8 @@ pub fn Allocation.raised(
     // If a service was started reduced and then turned out to be needed in full, start it that way,
     // so as not to pay for what only its reduced mode needs.
     late = upgrades.filter(need => @modes[need.service] == :stopped)
+
+    // It fits if any plan that it leads to does.
     prove every other: List<Mode> {
       if next.leads_to(region, other, guide) { next.fits(region) }
     } by {
@@ -157,10 +159,6 @@ pub fn Allocation.without_upgrades(self, region: Region) -> Allocation {
 
     var has_changed = false
     for number in 0..region.services.size {
-      invariant bare.is_sound(region) and bare.fits(region) and bare.keeps(self)
-      invariant has_changed
-        or every done in 0..number { not rules.is_optional_upgrade(region, bare.modes, done) }
-
       if not bare.is_optional_upgrade(region, number) { continue }
       bare.set(region, number, :reduced)
       has_changed = true

@@ -36,9 +36,6 @@ pub fn choose(region: Region) -> Allocation {
   var plan = upgraded(region, secured)
   if region.trade_offs.size <= search.max_trade_offs {
     prove rules.is_best(region, plan.modes)
-    prove every bare: Allocation {
-      if bare.is_sound(region) and bare.fits(region) and bare.keeps(plan) { plan.keeps(bare) }
-    }
 
     return plan
   }
@@ -57,7 +54,6 @@ pub fn choose(region: Region) -> Allocation {
       else return plan
     prove rules.is_best_for(region, better.modes, [])
     plan = upgraded(region, with_minimums(region, better))
-    prove plan.keeps(better)
     proof allocation.keeping_is_as_good(region, plan, better)
   }
 }

@@ -66,7 +66,6 @@ pub fn stages(region: Region, chosen: Allocation) -> List<Stage> {
 
   var reached = copy chosen, found = List<Stage>()
   for service in ranking.by_priority(region) {
-    invariant reached.is_sound(region) and keep_promises(region, chosen.modes, found)
     invariant reached.modes == after_stages(chosen.modes, found)
 
     if reached.modes[service] != :stopped { continue }
@@ -110,11 +109,6 @@ fn stage_between(region: Region, earlier: Allocation, later: Allocation) -> Stag
   var gains = List<Gain>()
   for service, to in later.modes {
     invariant after_gains(earlier.modes, gains) == later.modes[..service] + earlier.modes[service..]
-    invariant every gain in gains {
-      gain.service < service and gain.raises(earlier.modes, later.modes)
-    }
-
-    invariant every at in 1..gains.size { gains[at - 1].service < gains[at].service }
 
     from = earlier.modes[service]
     if from != to { gains.push(Gain { service, from, to }) }

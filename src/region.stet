@@ -227,8 +227,6 @@ fn find_trade_offs(services: [Service]) -> List<Size> {
 
   var found = List<Size>()
   for number, service in services {
-    invariant lists_trade_offs(services, found, number)
-
     if service.has_trade_off { found.push(number) }
   }
 

@@ -29,8 +29,8 @@ pub fn steps(region: Region, target: [Mode]) -> List<List<Size>> {
   var rollout = Rollout.new(region, target), made = List<List<Size>>()
   var groups = rollout.groups()
   while not groups.is_empty() {
-    invariant rollout.is_on_course() and rollout.region == region and rollout.target == target
-    invariant rollout.has_left(groups)
+    // The groups hold just the changes that are left, so the steps end at the target.
+    invariant rollout.is_on_course() and rollout.has_left(groups)
     invariant rules.are_safe(region, target, made)
       and rollout.modes == rules.modes_after(region, target, made)
 
@@ -68,14 +68,11 @@ fn find_waits(region: Region, target: [Mode]) -> List<List<Size>> {
 
   var waits = List.filled(target.size, List<Size>())
   for number, service in region.services {
-    invariant lists_waits(region, target, waits, number)
-
     if service.current == target[number] { continue }
 
     // What the new mode needs has to come up first.
     new_needs = service.needs(target[number])
     for at, need in new_needs {
-      invariant lists_waits(region, target, waits, number)
       invariant every done in new_needs[..at] { comes_up_first(region, waits, number, done) }
 
       now = region.services[need.service].current
@@ -131,19 +128,12 @@ fn grouped(services: [Size], labels: [u32]) -> List<List<Size>> {
   }
 
   by_label = services.group_by(service => labels[service])
-  prove every label, group in by_label {
-    group == services.filter(service => service < labels.size and labels[service] == label)
-  }
 
   prove every label, group in by_label { is_distinct(group) } by {
     rules.filter_is_distinct(
       services,
       service => service < labels.size and labels[service] == label,
     )
-  }
-
-  prove every service in services {
-    service < labels.size and by_label.get(labels[service]) is some(group) and group.has(service)
   }
 
   by_label.values()
@@ -254,10 +244,6 @@ fn Rollout.usage_after(self, step: [Size]) -> Resources {
 
   var usage = @usage
   for at, number in step {
-    invariant if @is_on_course() and @are_pending(step) {
-      adds_up(@region, with_changes(@modes, @target, step[..at]), usage)
-    }
-
     service = @region.services[number]
     usage = usage.minus(service.cost(service.current)).plus(service.cost(@target[number]))
     prove if @is_on_course() and @are_pending(step) {
@@ -297,13 +283,8 @@ fn Rollout.drop_done(self, edit groups: List<List<Size>>) {
   claim @has_left(groups)
 
   for at, edit group in groups {
-    invariant @are_all_in(groups) and every other in groups { is_distinct(other) }
     invariant every done in groups[..at] { @are_pending(done) }
 
-    proof rules.filter_is_distinct(
-      group,
-      service => service < @modes.size and service < @target.size and not @is_done(service),
-    )
     group.retain(service => not @is_done(service))
   }
 

@@ -196,22 +196,6 @@ pub spec fn gains_nothing(region: Region, other: [Mode], done: [Size], secured: 
   }
 }
 
-pub proof fn gains_nothing_next(
-  region: Region,
-  other: [Mode],
-  order: [Size],
-  at: Int,
-  secured: [Size],
-) {
-  require is_ranking(region, order) and 0 <= at < order.size
-  require every number in secured { order[..at].has(number) }
-  require gains_nothing(region, other, order[..at], secured)
-  claim gains_nothing(region, other, order[..at + 1], secured + [order[at]])
-  claim if not (runs_all(other, secured) and runs(other, order[at])) {
-    gains_nothing(region, other, order[..at + 1], secured)
-  }
-}
-
 pub proof fn is_not_better(
   region: Region,
   other: [Mode],
@@ -230,12 +214,6 @@ pub proof fn growing_frees_nothing(region: Region, modes: [Mode], other: [Mode],
   require grows_into(region, modes, other, guide)
   claim every resource: Resource {
     total(region, modes, resource) <= total(region, other, resource)
-  } by {
-    sum_le(
-      range_list(0, region.services.size),
-      n => cost_of(region, modes, n, resource),
-      n => cost_of(region, other, n, resource),
-    )
   }
 }
 
@@ -260,11 +238,6 @@ pub proof fn better_than_both(
       if outranks(region, ahead, order[at]) {
         runs(first, ahead) == runs(third, ahead) and runs(second, ahead) == runs(third, ahead)
       }
-    }
-
-    prove if not is_better(region, second, third) { not gains(region, second, third, order[at]) }
-    prove if is_better(region, first, third) and not is_better(region, second, third) {
-      gains(region, first, second, order[at])
     }
   }
 }

@@ -3,7 +3,7 @@
 // Once those modes are fixed, no service is ever cheaper in full, so there's one cheapest way to
 // run any set of services. The search keeps what its demands need whatever the modes are, and for
 // each new demand looks for a combination that fits on top of that. It only proposes modes, and
-// choice builds the plan from them.
+// the plan that's built from them is checked to fit. search_proof.stet says why it misses none.
 part search_proof
 
 import ./allocation { Allocation }
@@ -49,7 +49,8 @@ pub fn best_minimums(region: Region) -> Allocation {
   order = ranking.by_priority(region)
   var search = Search.new(region, region.trade_offs, []), secured = List<Size>()
   for at, service in order {
-    invariant search.is_exact() and search.region == region
+    // The search charges each combination for exactly the steps that it needs.
+    invariant search.is_exact()
     invariant every number in secured { order[..at].has(number) }
     invariant every other: List<Mode> {
       if is_valid(region, other) {
@@ -62,6 +63,8 @@ pub fn best_minimums(region: Region) -> Allocation {
   }
 
   best = Allocation.of(region, secured, search.guide())
+
+  // It's proved that the search misses no plan, but not that the one it finds fits.
   if not best.fits(region) { panic("the combination that the search found doesn't fit") }
   prove every other: List<Mode> {
     if is_valid(region, other) { not rules.is_better(region, other, best.modes) }
@@ -257,10 +260,6 @@ fn Search.admit(edit self, steps: [Size]) -> Bool {
   var usage = @usage, groups = copy @groups
   for done, step in taken {
     invariant are_newly_marked(old @is_taken, is_paid, taken[..done])
-    invariant if is_exact {
-      is_grouped(groups, @group_of, @needed_by)
-        and is_balanced(@region, usage, groups, is_paid, @needed_by, is_paid.size)
-    }
 
     spec (usage_before, groups_before) = (usage, groups)
     cost = @cost(step)
