@@ -1,4 +1,7 @@
-// What the rules mean, for the claims to use. Nothing here runs, or calls the planner's code.
+// What the rules mean, for the claims to use. Nothing here runs. It reads a checked region, and
+// calls none of the code that chooses modes or orders changes.
+part rules_proof
+
 import ./outage { Mode }
 import ./region { Need, Region }
 import ./resources { Resource, Resources }
@@ -57,11 +60,8 @@ pub spec fn is_valid(region: Region, modes: [Mode]) -> Bool {
   }
 }
 
-// The service is in full, and the plan would be valid with it reduced and no other change.
-pub spec fn is_optional_upgrade(region: Region, modes: [Mode], number: Int) -> Bool {
-  0 <= number < modes.size
-    and modes[number] == :full
-    and is_valid(region, modes.with_item_at(number, :reduced))
+pub spec fn runs(modes: [Mode], number: Int) -> Bool {
+  0 <= number < modes.size and modes[number] != :stopped
 }
 
 // Whether service `a` is more important than `b`: by priority, then by how well it runs now, and
@@ -75,41 +75,9 @@ pub spec fn outranks(region: Region, a: Int, b: Int) -> Bool {
   a < b
 }
 
-pub spec fn is_distinct(numbers: [Size]) -> Bool {
-  every at in 0..numbers.size {
-    every earlier in 0..at { numbers[earlier] != numbers[at] }
-  }
-}
-
-pub spec fn lists_each_once(region: Region, order: [Size]) -> Bool {
-  is_distinct(order)
-    and (every number in order { number < region.services.size })
-    and every number in 0..region.services.size { order.has(number) }
-}
-
-// `order` has every service, from the most important down.
-pub spec fn is_ranking(region: Region, order: [Size]) -> Bool {
-  lists_each_once(region, order) and every at in 0..order.size {
-    every earlier in 0..at { outranks(region, order[earlier], order[at]) }
-  }
-}
-
-// Changing one service's mode changes only its own term in a total.
-pub proof fn total_with_mode(region: Region, modes: [Mode], number: Int, mode: Mode) {
-  require 0 <= number < modes.size and modes.size == region.services.size
-  claim every resource: Resource {
-    total(region, modes.with_item_at(number, mode), resource)
-      == total(region, modes, resource)
-        - region.services[number].cost(modes[number]).amount(resource)
-        + region.services[number].cost(mode).amount(resource)
-  } by {
-    sum_differs_at(
-      range_list(0, region.services.size),
-      number,
-      n => cost_of(region, modes, n, resource),
-      n => cost_of(region, modes.with_item_at(number, mode), n, resource),
-    )
-  }
+// `other` runs the most important service that only one of the two runs.
+pub spec fn is_better(region: Region, other: [Mode], modes: [Mode]) -> Bool {
+  any number in 0..region.services.size { gains(region, other, modes, number) }
 }
 
 // `other` runs this service and `modes` doesn't, and that costs none that's more important.
@@ -119,19 +87,20 @@ pub spec fn gains(region: Region, other: [Mode], modes: [Mode], number: Int) -> 
   }
 }
 
-pub spec fn runs(modes: [Mode], number: Int) -> Bool {
-  0 <= number < modes.size and modes[number] != :stopped
-}
-
-// `other` runs the most important service that only one of the two runs.
-pub spec fn is_better(region: Region, other: [Mode], modes: [Mode]) -> Bool {
-  any number in 0..region.services.size { gains(region, other, modes, number) }
-}
-
 // No valid plan is better.
 pub spec fn is_best(region: Region, modes: [Mode]) -> Bool {
   every other: List<Mode> {
     if is_valid(region, other) { not is_better(region, other, modes) }
+  }
+}
+
+// No valid plan is better, of those that run the trade-offs as `guide` has them. The other services
+// may be in any mode.
+pub spec fn is_best_for(region: Region, modes: [Mode], guide: [Mode]) -> Bool {
+  every other: List<Mode> {
+    if is_valid(region, other) and follows(region, other, guide) {
+      not is_better(region, other, modes)
+    }
   }
 }
 
@@ -144,6 +113,24 @@ pub spec fn follows(region: Region, other: [Mode], guide: [Mode]) -> Bool {
 
 pub spec fn guided(guide: [Mode], number: Int) -> Mode {
   if 0 <= number < guide.size and guide[number] == :full { :full } else { :reduced }
+}
+
+// The service is in full, and the plan would be valid with it reduced and no other change.
+pub spec fn is_optional_upgrade(region: Region, modes: [Mode], number: Int) -> Bool {
+  0 <= number < modes.size
+    and modes[number] == :full
+    and is_valid(region, modes.with_item_at(number, :reduced))
+}
+
+// No stopped service fits beside the running ones, with what it needs at its minimum.
+pub spec fn has_no_room(region: Region, modes: [Mode]) -> Bool {
+  every other: List<Mode> {
+    if is_valid(region, other) and grows_into(region, modes, other, []) {
+      every number in 0..modes.size {
+        if runs(other, number) { runs(modes, number) }
+      }
+    }
+  }
 }
 
 // `other` may start more services than `modes` does, with any trade-offs as `guide` has them, and
@@ -161,85 +148,9 @@ pub spec fn grows_into(region: Region, modes: [Mode], other: [Mode], guide: [Mod
     }
 }
 
-// No valid plan is better, of those that run the trade-offs as `guide` has them. The other services
-// may be in any mode.
-pub spec fn is_best_for(region: Region, modes: [Mode], guide: [Mode]) -> Bool {
-  every other: List<Mode> {
-    if is_valid(region, other) and follows(region, other, guide) {
-      not is_better(region, other, modes)
-    }
-  }
-}
-
-// No stopped service fits beside the running ones, with what it needs at its minimum.
-pub spec fn has_no_room(region: Region, modes: [Mode]) -> Bool {
-  every other: List<Mode> {
-    if is_valid(region, other) and grows_into(region, modes, other, []) {
-      every number in 0..modes.size {
-        if runs(other, number) { runs(modes, number) }
-      }
-    }
-  }
-}
-
-pub spec fn runs_all(modes: [Mode], services: [Size]) -> Bool {
-  every number in services { runs(modes, number) }
-}
-
-// Of the services that have had their turn, `other` only runs one that was passed over if it stops
-// a more important one that was `secured`.
-pub spec fn gains_nothing(region: Region, other: [Mode], done: [Size], secured: [Size]) -> Bool {
-  every number in done {
-    secured.has(number)
-      or not runs(other, number)
-      or any ahead in secured { outranks(region, ahead, number) and not runs(other, ahead) }
-  }
-}
-
-pub proof fn is_not_better(
-  region: Region,
-  other: [Mode],
-  modes: [Mode],
-  order: [Size],
-  secured: [Size],
-) {
-  require is_ranking(region, order)
-  claim if gains_nothing(region, other, order, secured) and runs_all(modes, secured) {
-    not is_better(region, other, modes)
-  }
-}
-
-// Starting services and upgrading those with no trade-off frees nothing.
-pub proof fn growing_frees_nothing(region: Region, modes: [Mode], other: [Mode], guide: [Mode]) {
-  require grows_into(region, modes, other, guide)
-  claim every resource: Resource {
-    total(region, modes, resource) <= total(region, other, resource)
-  }
-}
-
-// The most important service that only one of them runs is the one that decides.
-pub proof fn better_than_both(
-  region: Region,
-  order: [Size],
-  first: [Mode],
-  second: [Mode],
-  third: [Mode],
-) {
-  require is_ranking(region, order)
-  claim if is_better(region, first, third) and not is_better(region, second, third) {
-    is_better(region, first, second)
-  }
-
-  if order.find_where(
-    number => runs(first, number) != runs(third, number)
-      or runs(second, number) != runs(third, number)
-  ) is some(at) {
-    prove every ahead in 0..region.services.size {
-      if outranks(region, ahead, order[at]) {
-        runs(first, ahead) == runs(third, ahead) and runs(second, ahead) == runs(third, ahead)
-      }
-    }
-  }
+// The steps lead from the current modes to `target`, and each is safe.
+pub spec fn is_rollout(region: Region, target: [Mode], steps: [List<Size>]) -> Bool {
+  are_safe(region, target, steps) and modes_after(region, target, steps) == target
 }
 
 // Each service that `made` has changed is in its `target` mode, and the others are as they run now.
@@ -270,11 +181,6 @@ pub spec fn with_changes(modes: [Mode], target: [Mode], step: [Size]) -> [Mode] 
   }
 }
 
-// The steps lead from the current modes to `target`, and each is safe.
-pub spec fn is_rollout(region: Region, target: [Mode], steps: [List<Size>]) -> Bool {
-  are_safe(region, target, steps) and modes_after(region, target, steps) == target
-}
-
 pub spec fn are_safe(region: Region, target: [Mode], steps: [List<Size>]) -> Bool {
   step = steps.last() else return true
   earlier = steps[..steps.size - 1]
@@ -289,6 +195,12 @@ pub spec fn are_safe(region: Region, target: [Mode], steps: [List<Size>]) -> Boo
 pub spec fn changes_each_once(before: [Mode], after: [Mode], step: [Size]) -> Bool {
   step.size > 0 and is_distinct(step) and every number in step {
     number < before.size and number < after.size and before[number] != after[number]
+  }
+}
+
+pub spec fn is_distinct(numbers: [Size]) -> Bool {
+  every at in 0..numbers.size {
+    every earlier in 0..at { numbers[earlier] != numbers[at] }
   }
 }
 
@@ -308,8 +220,4 @@ pub spec fn adds_to_no_overload(region: Region, before: [Mode], after: [Mode]) -
     total(region, after, resource)
       <= max(total(region, before, resource), region.capacity.amount(resource))
   }
-}
-
-pub proof fn filter_is_distinct(numbers: [Size], keep: fn(Size) -> Bool) {
-  claim if is_distinct(numbers) { is_distinct(numbers.filter(keep)) }
 }
