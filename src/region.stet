@@ -370,6 +370,7 @@ pub fn Service.cost(self, mode: Mode) -> Resources {
 }
 
 pub fn Service.needs(self, mode: Mode) -> [Need] {
+  claim if mode == :stopped { result.is_empty() }
   claim if mode == :reduced and @reduced is some(reduced) { result == reduced.needs }
   claim if mode == :full { result == @full.needs }
 
