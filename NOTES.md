@@ -4,13 +4,15 @@
 - **With more than 10 trade-offs, how many modes may have to switch to make room for a service?**
   Trying every combination is a knapsack problem, so rules 4 and 5 have these two gaps. Neither
   arises with 10 or fewer.
-  - If a stopped service and all that it might need have more than 10 trade-offs among them, we try
-    those as the plan has them, at their minimums, and in the modes that spare each resource that's
-    short. A mix that balances two short resources may be missed.
-  - Taking back upgrades puts these trade-offs in play: those that run in full, and those that they
-    or the stopped service might start or raise. Up to 10, every combination is tried. With more,
-    the full modes are taken back one at a time, and what has to be started starts at its minimum.
-    Room that needs several taken back together, or a mix of modes, may be missed.
+  - Rule 5: if a stopped service and all that it might need have more than 10 trade-offs among them,
+    we try those as the plan has them, at their minimums, and in the modes that spare each resource
+    that's short. Another mix may be missed, as it was in 39 of 200,000 drawn regions of 11 to 14
+    services, nearly all with trade-offs.
+  - Rule 4: taking back upgrades puts some trade-offs in play, which are those that run in full, and
+    those that they or the stopped service might start or raise. Up to 10, every combination is
+    tried. With more, we take back each full mode by itself, and then all that need no other change,
+    and start dependencies at their minimums. Room that needs some other set taken back, or a
+    dependency started in full, may be missed, as it was in 276 of the same 200,000.
 
 ## Rules that must always hold
 1. The plan never uses more processor, memory or storage than I have left.

@@ -20,7 +20,8 @@ usual case.
 - **With more than 10, the plan may not be the best.** Still, no service is stopped if it would fit,
   with what it needs, by stopping less important ones that nothing left running needs. If that
   service and what it needs have more than 10 trade-offs among them, only the likeliest combinations
-  of their modes are tried (NOTES.md).
+  of their modes are tried. The same limit applies to taking back several upgrades together to make
+  room for it (NOTES.md).
 
 Upgrades follow, the most important first, until no further one fits.
 
@@ -106,26 +107,41 @@ pub fn to_stop(outage_json: Str) -> List<Text> {
 
 ## What's proved, and what's tested
 
-Proved, of every plan that the library returns:
-- It fits the processor, memory and storage limits.
+The claims are on `planner.plan`, about the outage as it was written, and src/rules.stet defines
+their terms. Proved, of every call that returns:
+- An outage is refused only for one of the mistakes that NOTES.md lists.
+- The plan fits the processor, memory and storage limits.
 - No service runs without the dependencies that its mode requires, or in a mode that it doesn't have.
-- Its total counts each running service's base cost once, and each load that a running mode causes.
-- The upgrades that follow the minimums never stop a service. Securing the minimums can itself leave
-  a service with a trade-off in full, and that this costs no other minimum is only tested.
-- The capacity, costs and dependencies that it works with are the ones that were written.
+- The total counts each running service's base cost once, and each load that a running mode causes.
+  Each service's row has its name, its mode's base cost and its callers' load.
+- With up to 10 trade-offs, no valid plan is better. So a service is stopped only if it can't run
+  beside the more important ones that do, whatever their modes.
+- With more, no plan is better among those that run each trade-off in the plan's mode, or reduced if
+  the plan stops it. Nor is any that has no trade-off in full. The other services may be in any mode.
+- The plan runs all that would run without its optional upgrades. Those are taken back, one after
+  another, until no service can be reduced without some other change. No stopped service fits then,
+  with any trade-offs that it starts reduced.
+- The changes, as the plan names them, lead from the current modes to the plan. Each service changes
+  at most once, and no step breaks a dependency or makes an overload worse.
+- Each restoration, as the plan names it, only raises services, honors the dependencies and asks for
+  exactly the capacity that it lacks. The last leaves every service in full.
+
+Where the proofs stop:
+- They don't say that a call ends, or that it doesn't panic. Arithmetic and indexes are proved safe
+  or else checked at run time.
+- With 1 to 10 trade-offs, that the search's choice fits is checked on every call, and a failed
+  check would be a panic.
+- They begin after the JSON is read, and end before the plan is printed.
 
 Only tested, mostly against every possible plan for thousands of small random regions:
-- Which minimums are secured. With up to 10 trade-offs, no valid plan runs more important services.
-  With more, neither stopping less important services nor taking back any one full mode makes room
-  for a stopped one. Regions of up to 40 services are checked against slower, plainer models.
-- Which services have a trade-off, and that no further upgrade fits.
-- Inherited priorities, the order of upgrades, and each service's share of the total.
-- That the changes reach the plan, and that none breaks a dependency or makes an overload worse.
-- What more capacity would restore.
-- That every sensible outage gets a plan, and the command's reading and printing.
-
-Arithmetic and indexes are proved safe or else checked at run time.
+- With more than 10 trade-offs, that no other mix of their modes gives a stopped service the room
+  that upgrades or less important services hold. In 5,000 regions of 11 to 14 services that depend
+  on each other, six miss such a mix, and all six are within the gaps that NOTES.md gives. Regions
+  of up to 40 services are checked against slower, plainer models.
+- Which services are upgraded, and that no further upgrade fits.
+- Inherited priorities, the order of restorations, and which safe order the changes come in.
+- That every sensible outage gets its plan without a panic, and the command's reading and printing.
 
 Time grows with about the square of the number of services. In test/large.py's regions, 2,000 take
-about half a second with no trade-offs, under 2 seconds with ten, and up to 3 when nearly all have
+about half a second with no trade-offs, under 2 seconds with ten, and up to 4 when nearly all have
 one. 10,000 take up to 20 seconds with none, and over a minute when nearly all have one.
