@@ -117,10 +117,10 @@ their terms. Proved, of every call that returns:
 - With up to 10 trade-offs, no valid plan is better. So a service is stopped only if it can't run
   beside the more important ones that do, whatever their modes.
 - With more, no plan is better among those that run each trade-off in the plan's mode, or reduced if
-  the plan stops it. Nor is any that has no trade-off in full. The other services may be in any mode.
+  the plan stops it. Nor is any with no trade-off in full. The other services may be in any mode.
 - The plan runs all that would run without its optional upgrades. Those are taken back, one after
   another, until no service can be reduced without some other change. No stopped service fits then,
-  with any trade-offs that it starts reduced.
+  if the trade-offs that it starts are reduced and the running ones keep their modes.
 - The changes, as the plan names them, lead from the current modes to the plan. Each service changes
   at most once, and no step breaks a dependency or makes an overload worse.
 - Each restoration, as the plan names it, only raises services, honors the dependencies and asks for
