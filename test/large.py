@@ -89,10 +89,11 @@ def check(services, capacity, plan):
             assert LEVEL[modes[each["service"]]] >= LEVEL[each["mode"]]
 
 
-def run(name, services, capacity):
+def run(name, services, capacity, timeout=None):
     outage = json.dumps({"capacity": capacity, "services": services}).encode()
     started = time.monotonic()
-    printed = subprocess.check_output([os.environ["PROGRAM"], "--json"], input=outage)
+    command = [os.environ["PROGRAM"], "--json"]
+    printed = subprocess.check_output(command, input=outage, timeout=timeout)
     seconds = time.monotonic() - started
     print(f"{name}: {seconds:.2f} s", flush=True)
     check(services, capacity, json.loads(printed))
@@ -126,6 +127,25 @@ def short_chain(number):
     return service(number, needs, needs)
 
 
+def full_chain(count):
+    """Each full mode needs the next service in full, and no reduced mode needs anything."""
+    links = [[need(number, "full")] for number in range(1, count)] + [[]]
+    services = [service(number, needs, []) for number, needs in enumerate(links)]
+    for entry in services:
+        entry["priority"] = 1
+    return services
+
+
+def with_standbys(services, count):
+    """The first `count` reduced modes each need a standby of their own, which is stopped."""
+    standbys = []
+    for entry in services[:count]:
+        number = len(services) + len(standbys)
+        entry["reduced"]["needs"] = entry["reduced"]["needs"] + [need(number)]
+        standbys.append(service(number, [], [], full=(1, 1), reduced=(1, 1), current="stopped"))
+    return services + standbys
+
+
 for shape in (layered, chain, ring, fallbacks, unrelated_modes):
     services = [shape(number) for number in range(COUNT)]
     for percent in (20, 60):
@@ -136,3 +156,9 @@ for shape, standbys in ((layered, 1), (short_chain, 1), (independent, 100), (ind
     for percent in (20, 35, 60):
         name = f"{shape.__name__} with ten trade-offs that each need {standbys}, at {percent}%"
         assert run(name, services, share(services, percent)) < 10
+
+services = full_chain(2000)
+run("a chain of full modes", services, share(services, 2), timeout=10)
+
+services = with_standbys(full_chain(2000), 2000)
+run("a chain of full modes with standbys", services, share(services, 50), timeout=10)
