@@ -3,6 +3,7 @@
 
 The first argument, if any, is the number of services.
 """
+import itertools
 import json
 import os
 import random
@@ -94,10 +95,8 @@ def run(name, services, capacity, timeout=None):
     started = time.monotonic()
     command = [os.environ["PROGRAM"], "--json"]
     printed = subprocess.check_output(command, input=outage, timeout=timeout)
-    seconds = time.monotonic() - started
-    print(f"{name}: {seconds:.2f} s", flush=True)
+    print(f"{name}: {time.monotonic() - started:.2f} s", flush=True)
     check(services, capacity, json.loads(printed))
-    return seconds
 
 
 def share(services, percent):
@@ -127,12 +126,14 @@ def short_chain(number):
     return service(number, needs, needs)
 
 
-def full_chain(count):
-    """Each full mode needs the next service in full, and no reduced mode needs anything."""
-    links = [[need(number, "full")] for number in range(1, count)] + [[]]
-    services = [service(number, needs, []) for number, needs in enumerate(links)]
-    for entry in services:
-        entry["priority"] = 1
+def linked(full_link, reduced_link, is_head_first):
+    """2,000 equally important services. Each mode needs the next one in its link's mode, if any."""
+    services = []
+    for number in range(2000):
+        other = number + 1 if is_head_first else number - 1
+        links = (link if 0 <= other < 2000 else None for link in (full_link, reduced_link))
+        full_needs, reduced_needs = ([need(other, link)] if link else [] for link in links)
+        services.append(service(number, full_needs, reduced_needs, full=(25, 40)) | {"priority": 1})
     return services
 
 
@@ -155,10 +156,13 @@ for shape, standbys in ((layered, 1), (short_chain, 1), (independent, 100), (ind
     services = with_ten_trade_offs(shape, standbys)
     for percent in (20, 35, 60):
         name = f"{shape.__name__} with ten trade-offs that each need {standbys}, at {percent}%"
-        assert run(name, services, share(services, percent)) < 10
+        run(name, services, share(services, percent), timeout=10)
 
-services = full_chain(2000)
-run("a chain of full modes", services, share(services, 2), timeout=10)
-
-services = with_standbys(full_chain(2000), 2000)
-run("a chain of full modes with standbys", services, share(services, 50), timeout=10)
+# Work that's done again for each link grows with the cube of a chain's length.
+LINKS = (("full", None), ("reduced", None), ("full", "reduced"))
+for links, is_head_first, standbys, percent in itertools.product(
+    LINKS, (True, False), (0, 10, 2000), (2, 50)
+):
+    services = with_standbys(linked(*links, is_head_first), standbys)
+    name = f"{links} links, head first {is_head_first}, {standbys} standbys, at {percent}%"
+    run(name, services, share(services, percent), timeout=10)
