@@ -56,6 +56,16 @@ pub fn Allocation.fits(self, region: Region) -> Bool { @usage.fits_within(region
 
 pub fn Allocation.excess(self, region: Region) -> Resources { @usage.excess_over(region.capacity) }
 
+// What the running services would take in any of their modes.
+pub fn Allocation.least_usage(self, region: Region) -> Resources {
+  var total = Resources {}
+  for number, mode in @modes {
+    if mode != :stopped { total = total.plus(region.services[number].least_cost()) }
+  }
+
+  total
+}
+
 // Runs the service in `mode` or better, along with all that this requires. What has to be started
 // starts at its minimum, except that one with a trade-off starts in full if `guide` has it in full.
 pub fn Allocation.raised(

@@ -118,8 +118,11 @@ fn with_minimums(region: Region, start: Allocation) -> Allocation {
   claim result.is_sound(region) and result.fits(region) and result.keeps(start)
   claim result.is_best_from(region, start)
 
+  // With few trade-offs the best minimums are found without switching, so no switch can help.
   order = ranking.by_priority(region)
-  flexible = order.reversed().filter(service => region.services[service].reduced is not none)
+  may_switch = region.trade_offs.size > search.max_trade_offs
+  flexible =
+    order.reversed().filter(service => may_switch and region.services[service].reduced is not none)
   var chosen = copy start
   loop {
     invariant chosen.is_sound(region) and chosen.fits(region) and chosen.keeps(start)
@@ -195,6 +198,11 @@ fn made_to_fit(region: Region, start: Allocation, flexible: [Size]) -> Allocatio
   }
 
   claim if start.fits(region) { result == start }
+
+  if start.fits(region) { return start }
+  if flexible.is_empty() or not start.least_usage(region).fits_within(region.capacity) {
+    return none
+  }
 
   var trial = copy start
   loop {

@@ -345,6 +345,9 @@ pub fn Service.minimum(self) -> Mode {
   if @reduced is none { :full } else { :reduced }
 }
 
+// What the service takes of each resource if it runs at all.
+pub fn Service.least_cost(self) -> Resources { @cost(@minimum()).at_most(@full.cost) }
+
 // The mode that a service is started in when either will do. A guide is a list of modes, which may
 // be empty. It only has a say where there's a trade-off, since otherwise full is never cheaper.
 pub fn Region.starting_mode(self, number: Size, guide: [Mode]) -> Mode {

@@ -69,6 +69,15 @@ pub fn Resources.at_least(self, other: Resources) -> Resources {
   }
 }
 
+// The smaller amount of each resource.
+pub fn Resources.at_most(self, other: Resources) -> Resources {
+  Resources {
+    cpu: min(@cpu, other.cpu),
+    memory: min(@memory, other.memory),
+    storage: min(@storage, other.storage),
+  }
+}
+
 // The least that has to be added to `limit` for this to fit within it.
 pub fn Resources.excess_over(self, limit: Resources) -> Resources {
   claim every resource: Resource {
