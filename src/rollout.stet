@@ -150,8 +150,7 @@ fn Rollout.next_step(self, groups: [List<Size>]) -> List<Size> {
 
   // What would free the room is waiting for something that needs it, such as a fallback.
   freeing = groups.filter(group => group.any(service => @frees_something(service)))
-  bundles = freeing.map(group => @with_awaited(group)).filter(bundle => @has_room_for(bundle))
-  if bundles.min_by(bundle => bundle.size) is some(smallest) { return smallest }
+  if @smallest_bundle(freeing) is some(bundle) { return bundle }
 
   // All that's left after these only adds to the usage, and that ends within capacity.
   changes = freeing.flat_map(group => group)
@@ -185,6 +184,29 @@ fn Rollout.next_step(self, groups: [List<Size>]) -> List<Size> {
   step
 }
 
+// The fewest changes that have room, and are one of these groups with all that it's waiting for.
+// Small bundles are tried first, so that a long chain of waits isn't followed for every step.
+fn Rollout.smallest_bundle(self, groups: [List<Size>]) -> List<Size>? {
+  proved require @is_on_course() and every group in groups { @are_pending(group) }
+  claim if result is some(step) {
+    @are_pending(step)
+      and @has_awaited(step)
+      and rules.adds_to_no_overload(@region, @modes, with_changes(@modes, @target, step))
+  }
+
+  var most = 2
+  loop {
+    bundles = groups
+      .map(group => @with_awaited(group, most))
+      .filter(bundle => bundle.size <= most and @has_room_for(bundle))
+    if not bundles.is_empty() or most >= @modes.size {
+      return bundles.min_by(bundle => bundle.size)
+    }
+
+    most *= 2
+  }
+}
+
 fn Rollout.is_done(self, number: Size) -> Bool { @modes[number] == @target[number] }
 
 fn Rollout.is_ready(self, group: [Size]) -> Bool {
@@ -193,14 +215,14 @@ fn Rollout.is_ready(self, group: [Size]) -> Bool {
   group.all(service => @waits_for[service].all(other => @is_done(other) or group.has(other)))
 }
 
-// These changes, and all that they're still waiting for.
-fn Rollout.with_awaited(self, services: [Size]) -> List<Size> {
+// These changes, and all that they're still waiting for. It stops looking once it has over `most`.
+fn Rollout.with_awaited(self, services: [Size], most: Int = Int.max_value()) -> List<Size> {
   proved require @is_on_course() and every number in services { @is_pending(number) }
-  claim @are_pending(result) and @has_awaited(result)
+  claim @are_pending(result) and (result.size > most or @has_awaited(result))
   claim every number in services { result.has(number) }
 
   var found = Set.of(services), done = 0
-  while done < found.size {
+  while done < found.size <= most {
     invariant 0 <= done
       and (every number in services { found.has(number) })
       and every number in found { @is_pending(number) }
