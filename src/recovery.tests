@@ -68,3 +68,16 @@ test "planning again with the extra does restore the next thing" {
     expect stage.gains.all(gain => Int(modes[gain.service]) >= Int(gain.to))
   }
 }
+
+test "it asks for nothing that only an unused reduced mode needs" {
+  // Payments needs db in full, so db is never reduced, and nothing needs backup or snapshots.
+  found = stages_for(with_cpu(0, [
+    service("checkout", 1, cpu(1, [on("db"), on("payments")])),
+    service("payments", 2, cpu(1, [on("db", :full)])),
+    service("db", 2, cpu(2), reduced: cpu(1, [on("snapshots"), on("backup")])),
+    service("backup", 9, cpu(1, [on("snapshots", :full)])),
+    service("snapshots", 9, cpu(100), reduced: cpu(50)),
+  ]))
+
+  expect found[0].gains.map(gain => gain.service) == [0, 1, 2] and found[0].extra.cpu == 4
+}
