@@ -350,6 +350,13 @@ pub fn upgraded(given: Outage, modes: [Mode], number: Int) -> List<Mode> {
   raised
 }
 
+// Whether `later` changes nothing in `modes` but this service, and what its new mode needs.
+pub fn only_brings_in(given: Outage, modes: [Mode], later: [Mode], number: Int) -> Bool {
+  var reached = copy modes
+  bring_in(given, later, edit reached, number, later[number])
+  reached == later
+}
+
 // Raises a service to `mode`, and all that this needs. Where either mode will do, it takes
 // `least`'s.
 fn bring_in(given: Outage, least: [Mode], edit modes: List<Mode>, number: Int, mode: Mode) {
@@ -435,6 +442,19 @@ pub fn random_tangle(seed: Int) -> Outage {
       service.full = random_profile(edit rng, count)
       if service.reduced is not none { service.reduced = random_profile(edit rng, count) }
       if number >= 11 or has_trade_off(given, given.services[number]) { break }
+    }
+  }
+
+  given
+}
+
+// Up to 12 services, whose reduced modes have twice as many needs as usual.
+pub fn random_needy(seed: Int) -> Outage {
+  var rng = random.new(-seed), given = random_outage(seed, :free, 12)
+  count = given.services.size
+  for edit service in given.services {
+    if edit service.reduced is some(reduced) {
+      reduced.needs.extend(random_profile(edit rng, count).needs)
     }
   }
 

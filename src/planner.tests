@@ -126,3 +126,18 @@ test "each service has the priority of the most important one that relies on it"
       == model.inherited_priorities(given, made.services.map(decision => decision.mode))
   }
 }
+
+test "a restoration changes only one service and what that needs" {
+  for seed in 0..3000 {
+    given = model.random_needy(seed)
+    made = plan(given)
+    var modes = made.services.map(decision => decision.mode)
+    for next in made.restorations {
+      before = copy modes
+      make(given, edit modes, next.changes)
+      expect next.changes.any(
+        change => model.only_brings_in(given, before, modes, model.position(given, change.service))
+      )
+    }
+  }
+}
