@@ -88,19 +88,20 @@ pub fn Allocation.raised(
   }
 
   demand = Need { service, mode, load: Resources {} }
-  var demands: List<Need> = [demand]
+  var starts = copy guide
   loop {
-    invariant demands.has(demand)
     invariant every other: List<Mode> {
-      if @leads_to(region, other, guide) and is_met(demand, other) { meets_all(other, demands) }
+      if @leads_to(region, other, guide) and is_met(demand, other) { starts == guide }
     }
 
     var next = copy self
-    upgrades = next.meet(region, demands, guide)
+    upgrades = next.meet(region, [demand], starts)
 
-    // If a service was started reduced and then turned out to be needed in full, start it that way,
-    // so as not to pay for what only its reduced mode needs.
-    late = upgrades.filter(need => @modes[need.service] == :stopped)
+    // If a trade-off was started reduced and then turned out to be needed in full, start it that
+    // way, so as not to pay for what only its reduced mode needs.
+    late = upgrades.filter(
+      need => @modes[need.service] == :stopped and region.services[need.service].has_trade_off
+    )
 
     // It fits if any plan that it leads to does.
     prove every other: List<Mode> {
@@ -110,7 +111,14 @@ pub fn Allocation.raised(
     }
 
     if late.is_empty() { return next }
-    demands = late + demands
+
+    // That never happens on the way to a plan that follows the guide.
+    prove every other: List<Mode> {
+      not (@leads_to(region, other, guide) and is_met(demand, other))
+    }
+
+    starts.grow_to(@modes.size, :stopped)
+    for need in late { starts[need.service] = :full }
   }
 }
 
@@ -209,6 +217,10 @@ fn Allocation.meet(edit self, region: Region, demands: [Need], guide: [Mode]) ->
   proved require adds_up(region, @modes, @usage) and lacks_only(region, @modes, demands)
   claim @is_sound(region) and @is_at_least(old self)
   claim meets_all(@modes, demands)
+  claim every need in result {
+    need.mode == :full and (old self).may_reduce(region, need.service, guide)
+  }
+
   claim every other: List<Mode> {
     if (old self).leads_to(region, other, guide) and meets_all(other, demands) {
       @leads_to(region, other, guide) and meets_all(other, result)
@@ -219,6 +231,14 @@ fn Allocation.meet(edit self, region: Region, demands: [Need], guide: [Mode]) ->
   while done < wanted.size {
     invariant adds_up(region, @modes, @usage) and @is_at_least(old self)
     invariant lacks_only(region, @modes, wanted) and demands.is_prefix_of(wanted)
+    invariant every number, mode in @modes {
+      if mode == :reduced { (old self).may_reduce(region, number, guide) }
+    }
+
+    invariant every upgrade in upgrades {
+      upgrade.mode == :full and (old self).may_reduce(region, upgrade.service, guide)
+    }
+
     invariant done <= wanted.size and every at in 0..done { is_met(wanted[at], @modes) }
     invariant every other: List<Mode> {
       if (old self).leads_to(region, other, guide) and meets_all(other, demands) {
@@ -237,6 +257,13 @@ fn Allocation.meet(edit self, region: Region, demands: [Need], guide: [Mode]) ->
   }
 
   upgrades
+}
+
+// The service runs already, or would start reduced.
+spec fn Allocation.may_reduce(self, region: Region, number: Int, guide: [Mode]) -> Bool {
+  0 <= number < @modes.size
+    and number < region.services.size
+    and (@modes[number] != :stopped or region.starting_mode(number, guide) == :reduced)
 }
 
 spec fn meets_all(modes: [Mode], needs: [Need]) -> Bool {
