@@ -407,3 +407,19 @@ test "in a tangle of trade-offs, no one upgrade keeps out a minimum, and no furt
     }
   }
 }
+
+test "a service that needs many trade-offs gets the one mix of them that fits" {
+  // Each part takes processors in full, or as much memory reduced. 44 is three tens and two sevens.
+  parts = List.filled_by(12, at => {
+    size = if at < 6 { 10 } else { 7 }
+    service("part{at}", 9, cpu(size), reduced: memory(size))
+  })
+
+  portal = service("portal", 1, cpu(0, parts.map(part => on(part.name))))
+  given = Outage {
+    capacity: Capacity { cpu: 44, memory: 58, storage: 0 },
+    services: parts + [portal, service("wiki", 2, cpu(1))],
+  }
+
+  expect modes(given).last_items(2) == [:full, :stopped]
+}
