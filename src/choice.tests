@@ -315,19 +315,12 @@ test "the model's search for mixes of modes misses no plan" {
 
 test "in a tangle of trade-offs, a service gets less important ones' room in any mix of modes" {
   set_time_limit(120s)
-  var missed = List<Int>()
   for seed in 0..5000 {
     given = model.random_tangle(seed)
     chosen = modes(given)
     expect model.fits(given, chosen) and model.unmet_needs(given, chosen).is_empty()
-    for number in model.displaced(given, chosen) {
-      expect model.trade_offs_in_play(given, List.filled(chosen.size, Mode.stopped), [number]) > 10
-      missed.push_unique(seed)
-    }
+    expect model.displaced(given, chosen) == []
   }
-
-  // This is the gap in rule 5 that NOTES.md gives. It mustn't grow.
-  expect missed == [4125]
 }
 
 test "among many trade-offs, upgrades that only make room together are taken back together" {
@@ -422,4 +415,9 @@ test "a service that needs many trade-offs gets the one mix of them that fits" {
   }
 
   expect modes(given).last_items(2) == [:full, :stopped]
+}
+
+test "the most important service runs if some mix of its parts fits, among few services or many" {
+  (regions, others) = each((100, 1), (5, 1000))
+  for seed in 0..regions { expect modes(model.random_portal(seed, others))[0] == :full }
 }

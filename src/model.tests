@@ -448,6 +448,27 @@ pub fn random_tangle(seed: Int) -> Outage {
   given
 }
 
+// A portal that needs 11 to 18 parts, followed by those and some less important services. The
+// capacity is exactly what one mix of the parts' modes takes.
+pub fn random_portal(seed: Int, others: Int) -> Outage {
+  var rng = random.new(seed), parts = List<Service>(), total = Resources {}
+  for number in 0..11 + rng.below(8) {
+    full = Profile { uses: random_cost(edit rng, 30) }
+    reduced = Profile { uses: random_cost(edit rng, 30) }
+    parts.push(Service { name: "part{number}", priority: 3, full, reduced })
+    total = total.plus(if rng.below(2) == 0 { full.uses } else { reduced.uses })
+  }
+
+  needs = parts.map(part => Dependency { service: part.name })
+  portal = Service { name: "portal", priority: 1, full: Profile { needs } }
+  rest = List.filled_by(others, number => {
+    Service { name: "s{number}", priority: 2, full: Profile { uses: random_cost(edit rng, 30) } }
+  })
+
+  capacity = Capacity { cpu: total.cpu, memory: total.memory, storage: total.storage }
+  Outage { capacity, services: [portal] + parts + rest }
+}
+
 // Up to 12 services, whose reduced modes have twice as many needs as usual.
 pub fn random_needy(seed: Int) -> Outage {
   var rng = random.new(-seed), given = random_outage(seed, :free, 12)
