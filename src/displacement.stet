@@ -1,6 +1,7 @@
 // Gives a stopped service the room that less important ones or upgrades hold. With too many
 // trade-offs to search, what was brought in for a caller may outlast the need for it.
 import ./allocation { Allocation }
+import ./mixes { Effort }
 import ./outage { Mode }
 import ./ranking
 import ./region { Region }
@@ -19,6 +20,7 @@ pub fn with_fewer_services(region: Region, plan: Allocation) -> Allocation? {
 
   order = ranking.by_priority(region)
   var kept = Allocation.all_stopped(region), secured = List<Size>(), has_gained = false
+  var effort = Effort.new()
   for at, service in order {
     invariant kept.is_sound(region) and kept.fits(region)
     invariant rules.runs_all(kept.modes, secured)
@@ -32,7 +34,7 @@ pub fn with_fewer_services(region: Region, plan: Allocation) -> Allocation? {
     }
 
     if kept.modes[service] == :stopped {
-      kept = started(region, kept, secured, service, plan.modes) else continue
+      kept = started(region, kept, secured, service, plan.modes, edit effort) else continue
     }
 
     secured.push(service)
@@ -145,6 +147,7 @@ fn started(
   secured: [Size],
   service: Size,
   guide: [Mode],
+  edit effort: Effort,
 ) -> Allocation? {
   proved require kept.is_sound(region) and rules.runs_all(kept.modes, secured)
   claim if result is some(found) {
@@ -167,22 +170,40 @@ fn started(
   involved = all_involved(region, kept, [service])
   open = involved.filter(other => region.services[other].has_trade_off)
   if open.is_empty() { return none }
-  if open.size <= search.max_trade_offs {
-    return fitting(region, wanted, try search.modes_for(region, wanted, open, kept.modes))
+  if open.size > search.max_trade_offs {
+    likely = in_likely_modes(region, kept, wanted, involved, guide, as_guided.excess(region))
+    if likely is not none { return likely }
   }
 
-  // There are too many to search. Try them as the plan has them, at their minimums, and in the
-  // modes that spare each resource that's short.
+  mixes.find(region, wanted, open, kept.modes, edit effort)
+}
+
+// Runs `wanted`, with `involved` as `guide` has them, at their minimums, or in the modes that spare
+// a resource that's `short`. The first of `involved` brings in the others. This is quick however
+// many they are, where a search might give up.
+fn in_likely_modes(
+  region: Region,
+  kept: Allocation,
+  wanted: [Size],
+  involved: [Size],
+  guide: [Mode],
+  short: Resources,
+) -> Allocation? {
+  proved require kept.is_sound(region)
+  claim if result is some(found) {
+    found.is_sound(region) and found.fits(region) and rules.runs_all(found.modes, wanted)
+  }
+
   var guides: List<List<Mode>> = [guide, []]
   for resource in Resource.all {
-    if as_guided.excess(region).amount(resource) == 0 { continue }
+    if short.amount(resource) == 0 { continue }
     guides.push(sparing_guide(region, kept, involved, resource))
   }
 
   var tried = List<List<Mode>>()
   for other_guide in guides {
     for mode in [Mode.reduced, Mode.full] {
-      modes = kept.raised(region, service, mode, other_guide).modes
+      modes = kept.raised(region, involved[0], mode, other_guide).modes
       if tried.has(modes) { continue }
 
       found = fitting(region, wanted, modes)

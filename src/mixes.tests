@@ -1,0 +1,27 @@
+import ./model
+import ./outage { Capacity, Outage }
+import ./samples { cpu, memory, service }
+
+test "with every trade-off open, it finds a mix just if there is one" {
+  for seed in 0..1000 {
+    given = model.random_tangle(seed)
+    region = Region.of(given)
+    wanted = copy model.by_importance(given)[..1 + seed % 8]
+    var effort = Effort.new()
+    found = find(region, wanted.map(number => Size(number)), region.trade_offs, [], edit effort)
+
+    plans = model.plans_running(given, wanted)
+    if found is some(mix) { expect plans.has(mix.modes) } else { expect plans == [] }
+  }
+}
+
+test "it gives up on a hard mix, with most of its effort left for the others" {
+  // Every size is even, so no mix fills both odd capacities, and only that would fit.
+  parts = List.filled_by(60, at => service("part{at}", 1, cpu(2), reduced: memory(2)))
+  capacity = Capacity { cpu: 59, memory: 61, storage: 0 }
+  region = Region.of(Outage { capacity, services: parts })
+  var effort = Effort.new()
+
+  expect find(region, region.trade_offs, region.trade_offs, [], edit effort) is none
+  expect effort.steps == 18_000_000
+}
