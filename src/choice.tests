@@ -421,3 +421,17 @@ test "the most important service runs if some mix of its parts fits, among few s
   (regions, others) = each((100, 1), (5, 1000))
   for seed in 0..regions { expect modes(model.random_portal(seed, others))[0] == :full }
 }
+
+test "an upgrade is taken back for a service that needs a less important one's room too" {
+  // Mail fits if search is reduced and wiki is stopped, and neither is enough by itself.
+  services: List<Service> = [
+    service("web", 1, memory(4), reduced: cpu(5)),
+    service("search", 2, memory(4), reduced: cpu(3, [on("cache")])),
+    service("mail", 3, cpu_and_memory(6, 4), reduced: cpu_and_memory(3, 6)),
+    service("wiki", 4, cpu_and_memory(1, 1)),
+    service("cache", 5, cpu(2)),
+  ]
+  given = Outage { capacity: Capacity { cpu: 8, memory: 10, storage: 0 }, services }
+
+  expect modes(each(given, crowded(given)))[..5] == [:full, :reduced, :reduced, :stopped, :full]
+}
