@@ -340,21 +340,18 @@ test "among many trade-offs, upgrades that only make room together are taken bac
 
 test "in a tangle of trade-offs, no upgrades keep out a service that would fit in any mix of modes" {
   set_time_limit(120s)
-  var missed = List<Int>()
   for seed in 0..5000 {
     given = model.random_tangle(seed)
-    chosen = modes(given)
-    upgrades = model.by_importance(given).filter(
-      number => chosen[number] == :full and model.has_trade_off(given, given.services[number])
-    )
-    for number in model.crowded_out(given, chosen) {
-      expect model.trade_offs_in_play(given, chosen, upgrades + [number]) > 10
-      missed.push_unique(seed)
-    }
+    expect model.crowded_out(given, modes(given)) == []
   }
+}
 
-  // This is the gap in rule 4 that NOTES.md gives. It mustn't grow.
-  expect missed == [676, 1006, 1565, 3655, 3977]
+test "nor do they keep out one that would fit if less important ones were stopped as well" {
+  set_time_limit(120s)
+  for seed in 0..2000 {
+    given = model.random_tangle(seed)
+    expect model.outbid(given, modes(given)) == []
+  }
 }
 
 test "without any of its optional upgrades, a plan would run the same services" {

@@ -268,20 +268,23 @@ fn only_takes_back(given: Outage, modes: [Mode], other: [Mode], started: Int) ->
   reached == other
 }
 
-// How many trade-offs there are among these services, and all that their modes might need beyond
-// what `modes` gives.
-pub fn trade_offs_in_play(given: Outage, modes: [Mode], services: [Int]) -> Int {
-  var found = copy services, done = 0
-  while found.get(done) is some(number) {
-    done += 1
-    service = given.services[number]
-    for need in modes_of(service).flat_map(mode => copy profile_of(service, mode).needs) {
-      other = position(given, need.service)
-      if Int(modes[other]) < Int(need.mode) { found.push_unique(other) }
+// The stopped services that would fit beside the more important ones, if any upgrades were taken
+// back and any less important services were stopped. What's reduced now isn't upgraded.
+pub fn outbid(given: Outage, modes: [Mode]) -> List<Int> {
+  var kept = List<Int>(), found = List<Int>()
+  for number in by_importance(given) {
+    if modes[number] != :stopped {
+      kept.push(number)
+    } else if plans_running(given, kept + [number]).any(plan => upgrades_none(modes, plan)) {
+      found.push(number)
     }
   }
 
-  found.count(number => has_trade_off(given, given.services[number]))
+  found
+}
+
+fn upgrades_none(modes: [Mode], other: [Mode]) -> Bool {
+  every number in 0..modes.size { modes[number] != :reduced or other[number] != :full }
 }
 
 pub fn has_trade_off(given: Outage, service: Service) -> Bool {
