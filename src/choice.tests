@@ -430,5 +430,6 @@ test "an upgrade is taken back for a service that needs a less important one's r
   ]
   given = Outage { capacity: Capacity { cpu: 8, memory: 10, storage: 0 }, services }
 
-  expect modes(each(given, crowded(given)))[..5] == [:full, :reduced, :reduced, :stopped, :full]
+  expect modes(each(given, crowded(given), crowded(given, 200, 0)))[..5]
+    == [:full, :reduced, :reduced, :stopped, :full]
 }

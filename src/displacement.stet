@@ -9,9 +9,13 @@ import ./resources { Resource, Resources }
 import ./rules
 import ./search
 
-// A plan that runs a more important service than `plan` does, if stopping less important ones
-// makes room for one. It shares the capacity out again in order of importance, and each service
-// with a trade-off keeps its mode where it can.
+// With more upgrades than this to take back, a search would seldom get far enough to pay for
+// itself.
+const max_upgrades = 100
+
+// A plan that runs a more important service than `plan` does, if stopping less important ones and
+// taking back upgrades makes room for one. It shares the capacity out again in order of importance,
+// and each service with a trade-off keeps its mode where it can.
 pub fn with_fewer_services(region: Region, plan: Allocation) -> Allocation? {
   proved require plan.is_sound(region) and plan.fits(region)
   claim if result is some(found) { found.is_sound(region) and found.fits(region) }
@@ -19,6 +23,7 @@ pub fn with_fewer_services(region: Region, plan: Allocation) -> Allocation? {
   claim if result is some(found) { found.is_as_good_as(region, plan) }
 
   order = ranking.by_priority(region)
+  flexible = trade_offs_among(region, order).reversed()
   var kept = Allocation.all_stopped(region), secured = List<Size>(), has_gained = false
   var effort = Effort.new()
   for at, service in order {
@@ -34,7 +39,8 @@ pub fn with_fewer_services(region: Region, plan: Allocation) -> Allocation? {
     }
 
     if kept.modes[service] == :stopped {
-      kept = started(region, kept, secured, service, plan.modes, edit effort) else continue
+      kept =
+        started(region, kept, secured, service, plan.modes, flexible, edit effort) else continue
     }
 
     secured.push(service)
@@ -100,7 +106,7 @@ pub fn with_fewer_upgrades(region: Region, plan: Allocation) -> Allocation? {
 }
 
 // A plan that runs all that `plan` does and more, if taking back several full modes together makes
-// room. It tries every combination, so it only looks where few enough trade-offs are in play.
+// room. Since all else stays as it is, this has fewer modes to search than `with_fewer_services`.
 pub fn with_other_modes(region: Region, plan: Allocation) -> Allocation? {
   proved require plan.is_sound(region)
   claim if result is some(found) {
@@ -110,15 +116,12 @@ pub fn with_other_modes(region: Region, plan: Allocation) -> Allocation? {
   upgrades = region.trade_offs.filter(service => plan.modes[service] == :full)
   if upgrades.is_empty() or upgrades.size > search.max_trade_offs { return none }
 
+  var effort = Effort.new()
   for service in ranking.by_priority(region) {
     if plan.modes[service] != :stopped { continue }
-    involved = all_involved(region, plan, copy upgrades + [service])
-    open = involved.filter(other => region.services[other].has_trade_off)
-    if open.size > search.max_trade_offs { continue }
-
-    wanted = plan.running() + [service]
-    guide = search.modes_for(region, wanted, open, plan.modes) else continue
-    return fitting(region, wanted, guide)
+    open = in_play(region, plan, copy upgrades + [service])
+    found = mixes.find(region, plan.running() + [service], open, plan.modes, edit effort)
+    if found is not none { return found }
   }
 
   none
@@ -141,12 +144,14 @@ fn given_up(region: Region, earlier: Allocation, later: Allocation) -> Resources
 type Shortfall { service: Size, mode: Mode, lacks: Resources }
 
 // Runs `service` beside the `secured` ones, which are what `kept` runs for their own sake.
+// `flexible` has the trade-offs in the order that their upgrades are taken back.
 fn started(
   region: Region,
   kept: Allocation,
   secured: [Size],
   service: Size,
   guide: [Mode],
+  flexible: [Size],
   edit effort: Effort,
 ) -> Allocation? {
   proved require kept.is_sound(region) and rules.runs_all(kept.modes, secured)
@@ -168,14 +173,44 @@ fn started(
 
   wanted = secured + [service]
   involved = all_involved(region, kept, [service])
-  open = involved.filter(other => region.services[other].has_trade_off)
-  if open.is_empty() { return none }
+  open = trade_offs_among(region, involved)
   if open.size > search.max_trade_offs {
     likely = in_likely_modes(region, kept, wanted, involved, guide, as_guided.excess(region))
     if likely is not none { return likely }
   }
 
-  mixes.find(region, wanted, open, kept.modes, edit effort)
+  if not open.is_empty()
+      and mixes.find(region, wanted, open, kept.modes, edit effort) is some(found) {
+    return found
+  }
+
+  // Its own modes aren't enough, so upgrades have to give way.
+  upgrades = flexible.filter(other => kept.modes[other] == :full)
+  lowered = with_one_lowered(region, as_guided, upgrades)
+  if lowered is not none or not 1 <= upgrades.size <= max_upgrades { return lowered }
+
+  mixes.find(region, wanted, in_play(region, kept, upgrades + [service]), kept.modes, edit effort)
+}
+
+// Brings `start` within capacity by taking back one of `upgrades`, the first that does it.
+// This is quick however many they are, where a search might give up.
+fn with_one_lowered(region: Region, start: Allocation, upgrades: [Size]) -> Allocation? {
+  proved require start.is_sound(region)
+  claim if result is some(found) {
+    found.is_sound(region) and found.fits(region) and found.keeps(start)
+  }
+
+  for number in upgrades {
+    // Most can be ruled out by the service's own cost, without following its needs.
+    service = region.services[number]
+    estimate = start.usage.minus(service.cost(:full)).plus(service.cost(:reduced))
+    if not estimate.fits_within(region.capacity) { continue }
+
+    trial = start.lowered(region, number) else continue
+    if trial.fits(region) { return trial }
+  }
+
+  none
 }
 
 // Runs `wanted`, with `involved` as `guide` has them, at their minimums, or in the modes that spare
@@ -223,6 +258,15 @@ fn fitting(region: Region, services: [Size], guide: [Mode]) -> Allocation? {
 
   trial = Allocation.of(region, services, guide)
   if trial.fits(region) { trial } else { none }
+}
+
+// The trade-offs among these services, and among all that they might start or raise.
+fn in_play(region: Region, kept: Allocation, services: [Size]) -> List<Size> {
+  trade_offs_among(region, all_involved(region, kept, services))
+}
+
+fn trade_offs_among(region: Region, services: [Size]) -> List<Size> {
+  services.filter(service => region.services[service].has_trade_off)
 }
 
 // These services, and all that they might start or raise, nearest first. Both modes are followed

@@ -111,7 +111,7 @@ fn Mix.decide_from(edit self, start: Size, most_steps: Int) -> Bool {
 // Brings in all that these needs require. Returns false if that can't fit, or if it needs a service
 // in full that was decided to be reduced.
 fn Mix.meet(edit self, needs: [Need]) -> Bool {
-  var wanted = copy needs
+  var wanted = needs.reversed()
   while @least_usage.fits_within(@region.capacity) {
     need = wanted.pop() else return true
     @steps += 1

@@ -8,8 +8,9 @@ pub fn with_cpu(cpu: Units, services: List<Service>) -> Outage {
 }
 
 // Adds services that take nothing, and have too many trade-offs for every combination to be tried.
-pub fn crowded(given: Outage) -> Outage {
-  jobs = List.filled_by(11, at => service("job{at}", 3, cpu(0), reduced: cpu(0, [on("job0")])))
+pub fn crowded(given: Outage, count: Size = 11, priority: Int = 3) -> Outage {
+  jobs =
+    List.filled_by(count, at => service("job{at}", priority, cpu(0), reduced: cpu(0, [on("job0")])))
   Outage { ..given, services: given.services + jobs }
 }
 
