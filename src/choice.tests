@@ -433,3 +433,15 @@ test "an upgrade is taken back for a service that needs a less important one's r
   expect modes(each(given, crowded(given), crowded(given, 200, 0)))[..5]
     == [:full, :reduced, :reduced, :stopped, :full]
 }
+
+test "room that one upgrade frees goes to the most important other one" {
+  // Web has no memory until search is in full, and then wiki's upgrade would take its processors.
+  services: List<Service> = [
+    service("web", 0, cpu_and_memory(6, 5), reduced: cpu(2)),
+    service("wiki", 1, cpu(2), reduced: cpu(0)),
+    service("search", 2, cpu(4), reduced: cpu_and_memory(2, 3)),
+  ]
+  given = Outage { capacity: Capacity { cpu: 10, memory: 7, storage: 0 }, services }
+
+  expect modes(each(given, crowded(given), crowded(given, 200)))[..3] == [:full, :reduced, :full]
+}
