@@ -445,3 +445,11 @@ test "room that one upgrade frees goes to the most important other one" {
 
   expect modes(each(given, crowded(given), crowded(given, 200)))[..3] == [:full, :reduced, :full]
 }
+
+test "in a tangle of trade-offs, no less important upgrades keep out a more important one" {
+  set_time_limit(120s)
+  for seed in 0..2000 {
+    given = model.random_tangle(seed)
+    expect model.passed_over(given, modes(given)) == []
+  }
+}

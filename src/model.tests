@@ -283,6 +283,23 @@ pub fn outbid(given: Outage, modes: [Mode]) -> List<Int> {
   found
 }
 
+// The reduced services that would fit in full, beside all that runs, if less important ones'
+// upgrades were taken back.
+pub fn passed_over(given: Outage, modes: [Mode]) -> List<Int> {
+  priorities = inherited_priorities(given, modes)
+  running = by_importance(given).filter(number => modes[number] != :stopped)
+  plans = plans_running(given, running)
+  running.filter(number => modes[number] == :reduced).filter(number => {
+    plans.any(
+      plan => plan[number] == :full and running.all(other => {
+        other == number
+          or plan[other] == modes[other]
+          or (modes[other] == :full and priorities[other] > priorities[number])
+      })
+    )
+  })
+}
+
 fn upgrades_none(modes: [Mode], other: [Mode]) -> Bool {
   every number in 0..modes.size { modes[number] != :reduced or other[number] != :full }
 }
