@@ -81,13 +81,12 @@ pub fn Allocation.raised(
 
   // It raises no more than it has to.
   claim every other: List<Mode> {
-    if @leads_to(region, other, guide)
-        and is_met(Need { service, mode, load: Resources {} }, other) {
+    if @leads_to(region, other, guide) and is_met(Need.of(service, mode), other) {
       result.leads_to(region, other, guide) and result.fits(region)
     }
   }
 
-  demand = Need { service, mode, load: Resources {} }
+  demand = Need.of(service, mode)
   var starts = copy guide
   loop {
     invariant every other: List<Mode> {
@@ -129,9 +128,23 @@ pub fn Allocation.of(region: Region, services: [Size], guide: [Mode]) -> Allocat
     service < result.modes.size and result.modes[service] != :stopped
   }
 
+  // It takes no more than a plan that runs them with the guide's modes.
+  claim if is_valid(region, guide) and rules.runs_all(guide, services) { result.fits(region) }
+
+  Allocation.meeting(region, services.map(service => Need.of(service, :reduced)), guide)
+}
+
+// Meets these demands, and runs nothing that they don't need.
+pub fn Allocation.meeting(region: Region, demands: [Need], guide: [Mode]) -> Allocation {
+  claim result.is_sound(region) and meets_all(result.modes, demands)
+  claim if is_valid(region, guide) and meets_all(guide, demands) { result.fits(region) }
+
   var built = Allocation.all_stopped(region)
-  demands = services.map(service => Need { service, mode: :reduced, load: Resources {} })
   _ = built.meet(region, demands, guide)
+  prove if is_valid(region, guide) and meets_all(guide, demands) { built.fits(region) } by {
+    rules.growing_frees_nothing(region, built.modes, guide, guide)
+  }
+
   built
 }
 
@@ -139,6 +152,8 @@ pub fn Allocation.running(self) -> List<Size> {
   claim every number, mode in @modes {
     if mode != :stopped { result.has(number) }
   }
+
+  claim rules.runs_all(@modes, result)
 
   var numbers = List<Size>()
   for number, mode in @modes {
@@ -266,7 +281,7 @@ spec fn Allocation.may_reduce(self, region: Region, number: Int, guide: [Mode]) 
     and (@modes[number] != :stopped or region.starting_mode(number, guide) == :reduced)
 }
 
-spec fn meets_all(modes: [Mode], needs: [Need]) -> Bool {
+pub spec fn meets_all(modes: [Mode], needs: [Need]) -> Bool {
   every need in needs { is_met(need, modes) }
 }
 

@@ -41,7 +41,8 @@ pub fn choose(region: Region) -> Allocation {
   }
 
   // An upgrade can leave a standby with no caller, so it's the finished plan that is looked over.
-  // Each round gains a service that's more important than any it loses, so the rounds end.
+  // Each round gains a service that's more important than any it loses, or else stops none and
+  // gains an upgrade that's more important than any it loses, so the rounds end.
   loop {
     invariant plan.is_sound(region)
       and plan.fits(region)
@@ -51,6 +52,7 @@ pub fn choose(region: Region) -> Allocation {
       else displacement.with_fewer_upgrades(region, plan)
       else displacement.with_other_modes(region, plan)
       else with_no_upgrades(region, plan)
+      else displacement.with_better_upgrades(region, plan)
       else return plan
     prove rules.is_best_for(region, better.modes, [])
     plan = upgraded(region, with_minimums(region, better))

@@ -1,10 +1,10 @@
-// Gives a stopped service the room that less important ones or upgrades hold. With too many
+// Gives a service the room that less important ones or upgrades hold. With too many
 // trade-offs to search, what was brought in for a caller may outlast the need for it.
 import ./allocation { Allocation }
 import ./mixes { Effort }
 import ./outage { Mode }
 import ./ranking
-import ./region { Region }
+import ./region { Need, Region }
 import ./resources { Resource, Resources }
 import ./rules
 import ./search
@@ -60,12 +60,12 @@ pub fn with_fewer_services(region: Region, plan: Allocation) -> Allocation? {
 // A plan that runs all that `plan` does and more, if taking back a trade-off's full mode makes
 // room. The full modes that nothing needs then are taken back too.
 pub fn with_fewer_upgrades(region: Region, plan: Allocation) -> Allocation? {
-  proved require plan.is_sound(region)
+  proved require plan.is_sound(region) and plan.fits(region)
   claim if result is some(found) {
     found.is_sound(region) and found.fits(region) and found.keeps(plan)
   }
 
-  var kept = try fitting(region, plan.running(), plan.modes)
+  var kept = Allocation.of(region, plan.running(), plan.modes)
   order = ranking.by_priority(region)
   var shortfalls = List<Shortfall>()
   for service in order.filter(service => plan.modes[service] == :stopped) {
@@ -77,6 +77,8 @@ pub fn with_fewer_upgrades(region: Region, plan: Allocation) -> Allocation? {
 
   if shortfalls.is_empty() { return none }
   for service in order.reversed() {
+    invariant kept.is_sound(region) and kept.fits(region) and kept.keeps(plan)
+
     if kept.modes[service] != :full or not region.services[service].has_trade_off { continue }
 
     // What the reduced mode needs in full starts that way, or its own reduced mode might undo this.
@@ -120,11 +122,45 @@ pub fn with_other_modes(region: Region, plan: Allocation) -> Allocation? {
   for service in ranking.by_priority(region) {
     if plan.modes[service] != :stopped { continue }
     open = in_play(region, plan, copy upgrades + [service])
-    found = mixes.find(region, plan.running() + [service], open, plan.modes, edit effort)
+    found = mixes.find(region, to_run(plan.running() + [service]), open, plan.modes, edit effort)
     if found is not none { return found }
   }
 
   none
+}
+
+// A plan that runs all that `plan` does and has a more important service in full, if taking back
+// less important ones' upgrades makes room for that. It shares the upgrades out again in order.
+pub fn with_better_upgrades(region: Region, plan: Allocation) -> Allocation? {
+  proved require plan.is_sound(region) and plan.fits(region)
+  claim if result is some(found) {
+    found.is_sound(region) and found.fits(region) and found.keeps(plan)
+  }
+
+  running = plan.running()
+  flexible = trade_offs_among(region, ranking.by_inherited_priority(region, plan.modes)).reversed()
+  var kept = Allocation.of(region, running, plan.modes)
+  var granted = Set<Size>(), effort = Effort.new()
+  ranking.pass_down(region, (service, _) => {
+    invariant kept.is_sound(region) and kept.fits(region) and rules.runs_all(kept.modes, running)
+
+    if plan.modes[service] == :stopped { return Mode.stopped }
+
+    raised = kept.raised(region, service, :full)
+    kept = if raised.fits(region) {
+      raised
+    } else {
+      upgrades = flexible.filter(other => kept.modes[other] == :full and not granted.has(other))
+      in_full = granted.keys() + [service]
+      taking_back(region, kept, raised, service, running, in_full, upgrades, edit effort)
+        else return Mode.reduced
+    }
+
+    granted.add(service)
+    Mode.full
+  })
+
+  if granted.any(service => plan.modes[service] == :reduced) { kept } else { none }
 }
 
 // What the services that take less in `later` give up. What others take on isn't subtracted, since
@@ -180,38 +216,50 @@ fn started(
   }
 
   if not open.is_empty()
-      and mixes.find(region, wanted, open, kept.modes, edit effort) is some(found) {
+      and mixes.find(region, to_run(wanted), open, kept.modes, edit effort) is some(found) {
     return found
   }
 
   // Its own modes aren't enough, so upgrades have to give way.
   upgrades = flexible.filter(other => kept.modes[other] == :full)
-  lowered = with_one_lowered(region, as_guided, upgrades)
-  if lowered is not none or not 1 <= upgrades.size <= max_upgrades { return lowered }
-
-  mixes.find(region, wanted, in_play(region, kept, upgrades + [service]), kept.modes, edit effort)
+  taking_back(region, kept, as_guided, service, wanted, [], upgrades, edit effort)
 }
 
-// Brings `start` within capacity by taking back one of `upgrades`, the first that does it.
-// This is quick however many they are, where a search might give up.
-fn with_one_lowered(region: Region, start: Allocation, upgrades: [Size]) -> Allocation? {
-  proved require start.is_sound(region)
+// Takes back some of `upgrades`, the first ones by choice, so that `wanted` run and `in_full` are
+// in full. They are in `over`, which is `kept` with `service` raised, but that doesn't fit.
+fn taking_back(
+  region: Region,
+  kept: Allocation,
+  over: Allocation,
+  service: Size,
+  wanted: [Size],
+  in_full: [Size],
+  upgrades: [Size],
+  edit effort: Effort,
+) -> Allocation? {
+  proved require over.is_sound(region) and rules.runs_all(over.modes, wanted)
   claim if result is some(found) {
-    found.is_sound(region) and found.fits(region) and found.keeps(start)
+    found.is_sound(region) and found.fits(region) and rules.runs_all(found.modes, wanted)
   }
 
+  // Trying each by itself is quick however many they are, where a search might give up.
   for number in upgrades {
     // Most can be ruled out by the service's own cost, without following its needs.
-    service = region.services[number]
-    estimate = start.usage.minus(service.cost(:full)).plus(service.cost(:reduced))
+    holder = region.services[number]
+    estimate = over.usage.minus(holder.cost(:full)).plus(holder.cost(:reduced))
     if not estimate.fits_within(region.capacity) { continue }
 
-    trial = start.lowered(region, number) else continue
+    trial = over.lowered(region, number) else continue
     if trial.fits(region) { return trial }
   }
 
-  none
+  if not 1 <= upgrades.size <= max_upgrades { return none }
+
+  demands = to_run(wanted) + in_full.map(number => Need.of(number, :full))
+  mixes.find(region, demands, in_play(region, kept, upgrades + [service]), kept.modes, edit effort)
 }
+
+fn to_run(services: [Size]) -> List<Need> { services.map(service => Need.of(service, :reduced)) }
 
 // Runs `wanted`, with `involved` as `guide` has them, at their minimums, or in the modes that spare
 // a resource that's `short`. The first of `involved` brings in the others. This is quick however

@@ -8,7 +8,6 @@ import ./allocation { Allocation }
 import ./outage { Mode }
 import ./region { Need, Region }
 import ./resources { Resources }
-import ./rules
 import ./search
 
 // The steps that a series of searches may take. Trying a mode is a step, and so is following a
@@ -21,27 +20,26 @@ pub fn Effort.new() -> Effort { Effort { steps: 20_000_000 } }
 // What a search may take even if the effort has been spent.
 const least_steps = 5_000
 
-// Runs these services and what they need, if some modes for the trade-offs in `open` let them fit.
-// Any other service with a trade-off runs as `guide` has it, so nothing may need it higher.
+// Meets these demands and runs nothing else, if some modes for the trade-offs in `open` let them
+// fit. Any other service with a trade-off runs as `guide` has it, so nothing may need it higher.
 pub fn find(
   region: Region,
-  services: [Size],
+  demands: [Need],
   open: [Size],
   guide: [Mode],
   edit effort: Effort,
 ) -> Allocation? {
   claim if result is some(found) {
-    found.is_sound(region) and found.fits(region) and rules.runs_all(found.modes, services)
+    found.is_sound(region) and found.fits(region) and allocation.meets_all(found.modes, demands)
   }
 
   modes = if open.size <= search.max_trade_offs {
-    try search.modes_for(region, services, open, guide)
+    try search.modes_for(region, demands, open, guide)
   } else {
-    demands = services.map(service => Need { service, mode: :reduced, load: Resources {} })
     try modes_for(region, demands, open, guide, edit effort)
   }
 
-  built = Allocation.of(region, services, modes)
+  built = Allocation.meeting(region, demands, modes)
   if not built.fits(region) { panic("the mix that was found doesn't fit") }
   built
 }

@@ -8,7 +8,13 @@ test "with every trade-off open, it finds a mix just if there is one" {
     region = Region.of(given)
     wanted = copy model.by_importance(given)[..1 + seed % 8]
     var effort = Effort.new()
-    found = find(region, wanted.map(number => Size(number)), region.trade_offs, [], edit effort)
+    found = find(
+      region,
+      wanted.map(number => Need.of(number, :reduced)),
+      region.trade_offs,
+      [],
+      edit effort,
+    )
 
     plans = model.plans_running(given, wanted)
     if found is some(mix) { expect plans.has(mix.modes) } else { expect plans == [] }
@@ -22,6 +28,7 @@ test "it gives up on a hard mix, with most of its effort left for the others" {
   region = Region.of(Outage { capacity, services: parts })
   var effort = Effort.new()
 
-  expect find(region, region.trade_offs, region.trade_offs, [], edit effort) is none
+  demands = region.trade_offs.map(part => Need.of(part, :reduced))
+  expect find(region, demands, region.trade_offs, [], edit effort) is none
   expect effort.steps == 18_000_000
 }

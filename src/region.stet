@@ -4,6 +4,9 @@ import ./resources { Resource, Resources }
 
 pub data Need { service: Size, mode: Mode, load: Resources }
 
+// The planner's own demand for a service, which puts no load on it.
+pub fn Need.of(service: Size, mode: Mode) -> Need { Need { service, mode, load: Resources {} } }
+
 pub type Profile {
   pub readonly base: Resources,
   pub readonly needs: List<Need>,

@@ -9,7 +9,7 @@ part search_proof
 import ./allocation { Allocation }
 import ./outage { Mode }
 import ./ranking
-import ./region { Region }
+import ./region { Need, Region }
 import ./resources { Resource, Resources }
 import ./rules { cost_of, is_valid, runs }
 
@@ -87,11 +87,11 @@ pub fn best_upgrades(region: Region, secured: Allocation) -> List<Mode> {
   search.guide()
 }
 
-// A guide under which these services fit, if there is one. Only the modes of `open` are searched
+// A guide under which these demands fit, if there is one. Only the modes of `open` are searched
 // for. Any other service with a trade-off runs as `guide` has it, so nothing may need it higher.
-pub fn modes_for(region: Region, services: [Size], open: [Size], guide: [Mode]) -> List<Mode>? {
+pub fn modes_for(region: Region, demands: [Need], open: [Size], guide: [Mode]) -> List<Mode>? {
   var search = Search.new(region, open, guide)
-  if search.admit(services.map(service => step_to(service, :reduced))) {
+  if search.admit(demands.map(need => step_to(need.service, need.mode))) {
     search.guide()
   } else {
     none
