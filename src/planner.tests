@@ -141,3 +141,25 @@ test "a restoration changes only one service and what that needs" {
     }
   }
 }
+
+test "changes share a step only if none of them could safely go first by itself" {
+  for seed in 0..1500 {
+    given = drawn(seed)
+    var modes = given.services.map(listed => listed.current)
+    for step in plan(given).steps {
+      // Where a dependency is lacking already, a change waits so as not to make that worse.
+      if step.size > 1 and model.unmet_needs(given, modes).is_empty() {
+        used = model.usage(given, modes)
+        for change in step {
+          var alone = copy modes
+          make(given, edit alone, [change])
+          after = model.usage(given, alone)
+          expect not model.unmet_needs(given, alone).is_empty()
+            or [0, 1, 2].any(at => after[at] > max(used[at], model.limits(given)[at]))
+        }
+      }
+
+      make(given, edit modes, step)
+    }
+  }
+}
