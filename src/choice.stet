@@ -99,8 +99,8 @@ fn upgraded(region: Region, secured: Allocation) -> Allocation {
   var chosen = copy secured
   if is_searched(region) {
     // The most important upgrade may fit only if other services switch modes to make room for it.
-    trial = Allocation.of(region, chosen.running(), search.best_upgrades(region, chosen))
-    if trial.fits(region) { chosen = trial }
+    chosen = Allocation.of(region, chosen.running(), search.best_upgrades(region, chosen))
+    if not chosen.fits(region) { panic("the upgrades that the search found don't fit") }
   }
 
   loop {

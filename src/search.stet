@@ -78,7 +78,10 @@ pub fn best_minimums(region: Region) -> Allocation {
 // A guide to the plan that runs all that `secured` does, and the most important of those in full.
 pub fn best_upgrades(region: Region, secured: Allocation) -> List<Mode> {
   var search = Search.new(region, region.trade_offs, [])
-  _ = search.admit(secured.running().map(service => step_to(service, :reduced)))
+  if not search.admit(secured.running().map(service => step_to(service, :reduced))) {
+    panic("the search finds no room for services that fit")
+  }
+
   ranking.pass_down(region, (service, _) => {
     if secured.modes[service] == :stopped { return Mode.stopped }
     if search.admit([step_to(service, :full)]) { Mode.full } else { Mode.reduced }
