@@ -453,3 +453,19 @@ test "in a tangle of trade-offs, no less important upgrades keep out a more impo
     expect model.passed_over(given, modes(given)) == []
   }
 }
+
+test "nothing is stopped in a region where all that runs now fits" {
+  // Mail fits beside both full modes, and neither can be reached from the reduced ones by itself.
+  var services: List<Service> = [
+    service("web", 1, cpu(5), reduced: memory(6)),
+    service("search", 1, memory(5), reduced: cpu(6)),
+    service("mail", 2, cpu_and_memory(2, 2)),
+  ]
+  if each(false, true) {
+    services.push(service("reports", 9, cpu(99), current: :stopped))
+  }
+
+  given = Outage { capacity: Capacity { cpu: 7, memory: 7, storage: 0 }, services }
+
+  expect modes(each(given, crowded(given)))[..3] == [:full, :full, :full]
+}
