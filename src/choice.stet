@@ -27,6 +27,10 @@ pub fn choose(region: Region) -> Allocation {
   // With up to 10 trade-offs, no valid plan keeps a more important service up.
   claim if region.trade_offs.size <= 10 { rules.is_best(region, result.modes) }
 
+  // It's never worse than changing nothing, and if everything fits in full it runs so.
+  claim rules.is_no_worse_than_now(region, result.modes)
+  claim rules.is_full_if_all_fits(region, result.modes)
+
   secured = if is_searched(region) {
     search.best_minimums(region)
   } else {

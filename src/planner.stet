@@ -65,6 +65,10 @@ pub fn plan(given: Outage) -> Plan fails region.Problem {
   claim if succeeds { rules.is_best_for(written, result.modes(), result.modes()) }
   claim if succeeds and written.trade_offs.size <= 10 { rules.is_best(written, result.modes()) }
 
+  // The plan is never worse than changing nothing, and if everything fits in full it runs so.
+  claim if succeeds { rules.is_no_worse_than_now(written, result.modes()) }
+  claim if succeeds { rules.is_full_if_all_fits(written, result.modes()) }
+
   // The steps reach the plan, and none breaks a dependency or makes an overload worse.
   claim if succeeds {
     any steps: List<List<Size>> {

@@ -94,6 +94,17 @@ pub spec fn is_best(region: Region, modes: [Mode]) -> Bool {
   }
 }
 
+// If the services can go on as they run now, that isn't better.
+pub spec fn is_no_worse_than_now(region: Region, modes: [Mode]) -> Bool {
+  now = region.services.map(service => service.current)
+  not (is_valid(region, now) and is_better(region, now, modes))
+}
+
+pub spec fn is_full_if_all_fits(region: Region, modes: [Mode]) -> Bool {
+  not is_valid(region, List.filled(region.services.size, Mode.full))
+    or every mode in modes { mode == :full }
+}
+
 // No valid plan is better, of those that run the trade-offs as `guide` has them. The other services
 // may be in any mode.
 pub spec fn is_best_for(region: Region, modes: [Mode], guide: [Mode]) -> Bool {
