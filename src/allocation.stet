@@ -134,6 +134,20 @@ pub fn Allocation.of(region: Region, services: [Size], guide: [Mode]) -> Allocat
   Allocation.meeting(region, services.map(service => Need.of(service, :reduced)), guide)
 }
 
+// Runs each service in its mode, or in a better one if another needs that.
+pub fn Allocation.at_least(region: Region, modes: [Mode]) -> Allocation {
+  proved require modes.size == region.services.size
+  claim result.is_sound(region)
+    and every number, mode in modes { Int(result.modes[number]) >= Int(mode) }
+  claim if is_valid(region, modes) { result.fits(region) }
+
+  Allocation.meeting(
+    region,
+    List.filled_by(modes.size, number => Need.of(number, modes[number])),
+    modes,
+  )
+}
+
 // Meets these demands, and runs nothing that they don't need.
 pub fn Allocation.meeting(region: Region, demands: [Need], guide: [Mode]) -> Allocation {
   claim result.is_sound(region) and meets_all(result.modes, demands)

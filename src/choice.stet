@@ -31,26 +31,34 @@ pub fn choose(region: Region) -> Allocation {
   claim rules.is_no_worse_than_now(region, result.modes)
   claim rules.is_full_if_all_fits(region, result.modes)
 
-  secured = if is_searched(region) {
-    search.best_minimums(region)
-  } else {
-    with_minimums(region, Allocation.all_stopped(region))
-  }
+  all_full = Allocation.at_least(region, List.filled(region.services.size, Mode.full))
+  if all_full.fits(region) { return all_full }
 
-  var plan = upgraded(region, secured)
+  secured = if is_searched(region) { search.best_minimums(region) } else { first_guess(region) }
+
+  plan = upgraded(region, secured)
+  proof allocation.keeping_is_as_good(region, plan, secured)
   if region.trade_offs.size <= search.max_trade_offs {
     prove rules.is_best(region, plan.modes)
 
     return plan
   }
 
-  // An upgrade can leave a standby with no caller, so it's the finished plan that is looked over.
+  mended(region, plan)
+}
+
+// An upgrade can leave a standby with no caller, so it's the finished plan that is looked over.
+fn mended(region: Region, start: Allocation) -> Allocation {
+  proved require start.is_sound(region) and start.fits(region)
+  claim result.is_sound(region) and result.fits(region) and result.is_as_good_as(region, start)
+  claim if minimums(region, result) returns bare { result.keeps(bare) }
+  claim rules.is_best_for(region, result.modes, result.modes)
+
   // Each round gains a service that's more important than any it loses, or else stops none and
   // gains an upgrade that's more important than any it loses, so the rounds end.
+  var plan = copy start
   loop {
-    invariant plan.is_sound(region)
-      and plan.fits(region)
-      and rules.is_best_for(region, plan.modes, [])
+    invariant plan.is_sound(region) and plan.fits(region) and plan.is_as_good_as(region, start)
 
     better = displacement.with_fewer_services(region, plan)
       else displacement.with_fewer_upgrades(region, plan)
@@ -58,10 +66,38 @@ pub fn choose(region: Region) -> Allocation {
       else with_no_upgrades(region, plan)
       else displacement.with_better_upgrades(region, plan)
       else return plan
-    prove rules.is_best_for(region, better.modes, [])
+    proof allocation.keeping_is_as_good(region, better, plan)
+    prove better.is_as_good_as(region, start)
     plan = upgraded(region, with_minimums(region, better))
     proof allocation.keeping_is_as_good(region, plan, better)
   }
+}
+
+// Starts the services at their minimums, unless more important ones run now and can go on so.
+fn first_guess(region: Region) -> Allocation {
+  claim result.is_sound(region) and result.fits(region)
+  claim rules.is_best_for(region, result.modes, [])
+    and rules.is_no_worse_than_now(region, result.modes)
+
+  fresh = with_minimums(region, Allocation.all_stopped(region))
+  now = Allocation.at_least(region, region.services.map(service => service.current))
+  if not now.fits(region) { return fresh }
+
+  order = ranking.by_priority(region)
+  first_difference = order.first_where(
+    service => (now.modes[service] == :stopped) != (fresh.modes[service] == :stopped)
+  )
+  if first_difference is some(service) and fresh.modes[service] == :stopped {
+    prove every other: List<Mode> {
+      if rules.is_better(region, other, now.modes) { rules.is_better(region, other, fresh.modes) }
+    } by {
+      rules.better_than_both(region, order, other, fresh.modes, now.modes)
+    }
+
+    return now
+  }
+
+  fresh
 }
 
 // What would run without the plan's optional upgrades. It takes them back and starts what fits,
