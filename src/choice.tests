@@ -469,3 +469,15 @@ test "nothing is stopped in a region where all that runs now fits" {
 
   expect modes(each(given, crowded(given)))[..3] == [:full, :full, :full]
 }
+
+test "an upgrade is made if what it needs fits in its other mode, with nothing to take back" {
+  services: List<Service> = [
+    service("web", 1, cpu(1, [on("index"), on("cache")]), reduced: memory(100)),
+    service("index", 2, memory(50), reduced: cpu(99)),
+    service("cache", 2, memory(50), reduced: cpu(99)),
+    service("reports", 9, cpu(99)),
+  ]
+  given = with_cpu(1, services)
+
+  expect modes(each(given, crowded(given, 11, 0)))[..3] == [:full, :full, :full]
+}
