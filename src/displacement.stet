@@ -222,6 +222,7 @@ fn started(
 
   // Its own modes aren't enough, so upgrades have to give way.
   upgrades = flexible.filter(other => kept.modes[other] == :full)
+  if upgrades.is_empty() { return none }
   taking_back(region, kept, as_guided, service, wanted, [], upgrades, edit effort)
 }
 
@@ -253,10 +254,13 @@ fn taking_back(
     if trial.fits(region) { return trial }
   }
 
-  if not 1 <= upgrades.size <= max_upgrades { return none }
+  if upgrades.size > max_upgrades { return none }
+
+  open = in_play(region, kept, upgrades + [service])
+  if open.is_empty() { return none }
 
   demands = to_run(wanted) + in_full.map(number => Need.of(number, :full))
-  mixes.find(region, demands, in_play(region, kept, upgrades + [service]), kept.modes, edit effort)
+  mixes.find(region, demands, open, kept.modes, edit effort)
 }
 
 fn to_run(services: [Size]) -> List<Need> { services.map(service => Need.of(service, :reduced)) }
