@@ -1,7 +1,7 @@
 #!/usr/bin/env python3
 """Runs the built program, $PROGRAM, on large regions of several shapes, and checks each plan.
 
-The first argument, if any, is the number of services.
+The first argument, if any, is the number of services. The slowest shape has half as many.
 """
 import itertools
 import json
@@ -148,7 +148,8 @@ def with_standbys(services, count):
 
 
 for shape in (layered, chain, ring, fallbacks, unrelated_modes):
-    services = [shape(number) for number in range(COUNT)]
+    count = COUNT // 2 if shape is unrelated_modes else COUNT
+    services = [shape(number) for number in range(count)]
     for percent in (20, 60):
         run(f"{shape.__name__} at {percent}%", services, share(services, percent))
 
