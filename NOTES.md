@@ -1,18 +1,24 @@
 # Notes
 
 ## Open questions about the spec
-- **With more than 10 trade-offs, how many modes may have to switch to make room for a service?**
-  Trying every combination is a knapsack problem, so rules 4 and 5 have these two gaps. Neither
-  arises with 10 or fewer.
-  - Rule 5: if a stopped service and all that it might need have more than 10 trade-offs among them,
-    we try those as the plan has them, at their minimums, and in the modes that spare each resource
-    that's short. Another mix may be missed, as it was in 39 of 200,000 drawn regions of 11 to 14
-    services, nearly all with trade-offs.
-  - Rule 4: taking back upgrades puts some trade-offs in play, which are those that run in full, and
-    those that they or the stopped service might start or raise. Up to 10, every combination is
-    tried. With more, we take back each full mode by itself, and then all that need no other change,
-    and start dependencies at their minimums. Room that needs some other set taken back, or a
-    dependency started in full, may be missed, as it was in 276 of the same 200,000.
+- **With more than 10 trade-offs, may the search for room give up?** Rules 4 and 5 are then knapsack
+  problems, with no limit on how long an answer can take. We give up, and the plan doesn't say so.
+  Each search may take a tenth of what's left of 20 million steps, and at least 5,000, and the most
+  important service goes first. One with up to 10 trade-offs in play never gives up.
+  With over 100 trade-offs in full, their upgrades are only taken back
+  one at a time, or all at once. So rules 4 and 5, and the order of upgrades, can be missed in a
+  large or contrived region. The alternatives are to say so in the output, or to wait for the answer.
+- **With more than 10 trade-offs, should it look for the best plan?** It never upgrades another
+  service just to see whether that makes room, beyond a few greedy tries. In drawn regions of 24 to
+  36 services with standbys, 44% had a better plan. So planning again with a restoration's extra may
+  not restore it (3% of regions of 16 to 40), and now and then a restoration asks for no extra at
+  all. The same search could try every mode, which would change many plans and take longer.
+- **Should a restoration ask for the least capacity that would do?** It starts dependencies at their
+  minimums. If web takes 4 in full, or 1 and a standby of 100, restoring its caller asks for the
+  standby too. Searching their modes would ask for less, but changes the rules for restorations.
+- **Should a start wait, if that lets other changes go one at a time?** The most important start
+  goes as soon as it has room. If a standby needed that room, it and its caller then change
+  "together", where starting the standby first would have been safe throughout.
 
 ## Rules that must always hold
 1. The plan never uses more processor, memory or storage than I have left.
@@ -39,7 +45,8 @@
   to its other mode to make room for a minimum.
 - A service that was brought in for a caller stands on its own priority once no caller needs it. If
   it still runs then, the caller's upgrade doesn't stop it.
-- With up to 10 trade-offs, less important services switch modes if that lets an upgrade fit.
+- With up to 10 trade-offs, less important services switch modes if that lets an upgrade fit. With
+  more, they give up their upgrades for it.
 - Needing a service that has no reduced mode is the same as needing it in full, so the difference
   makes no trade-off.
 - Services may depend on each other in a cycle. A dependency that's listed twice has both loads.
@@ -51,6 +58,6 @@
 - Restorations list the missing minimums and then the upgrades. Each one's extra capacity is a total
   that includes the earlier ones, with nothing in the plan giving way. Planning again may restore the
   same service with less, by giving up upgrades or less important services.
-- An outage is refused for an unknown field, a repeated or blank name, a dependency that isn't listed
-  or is needed `stopped`, a current mode that the service doesn't have, an amount that's negative or
-  not whole, or costs that could add up to more than 2^63 - 1.
+- An outage is refused for an unknown or repeated field, a repeated or blank name, a dependency that
+  isn't listed or is needed `stopped`, a current mode that the service doesn't have, an amount that's
+  negative or has a point, or costs that could add up to more than 2^63 - 1.

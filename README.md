@@ -18,10 +18,10 @@ usual case.
 
 - **With up to 10 trade-offs,** however many other services there are, no plan is better.
 - **With more than 10, the plan may not be the best.** Still, no service is stopped if it would fit,
-  with what it needs, by stopping less important ones that nothing left running needs. If that
-  service and what it needs have more than 10 trade-offs among them, only the likeliest combinations
-  of their modes are tried. The same limit applies to taking back several upgrades together to make
-  room for it (NOTES.md).
+  with what it needs, by taking back upgrades and stopping less important ones that nothing left
+  running needs. That takes a search, which may give up in a large or contrived region (NOTES.md).
+- **At any size,** the plan is never worse than changing nothing, and if everything fits in full,
+  that's the plan.
 
 Upgrades follow, the most important first, until no further one fits.
 
@@ -61,7 +61,8 @@ load from its callers.
 With no file it reads standard input. `--json` prints the plan as JSON. `--cpu`, `--memory` and
 `--storage` replace the file's capacity, as in `tmp/main examples/shop.json --cpu 71 --memory 145`.
 It exits with 0 for a plan, even one that stops services, with 1 for a mistake in the outage, with 2
-for a wrong option or a file that can't be read, and with 3 if the output couldn't be written.
+for a wrong option or a file that can't be read, and with 3 if the output couldn't be written. If
+its reader goes away, as with `| head`, it exits quietly with 141.
 
 ## Describing an outage
 
@@ -118,6 +119,8 @@ their terms. Proved, of every call that returns:
   beside the more important ones that do, whatever their modes.
 - With more, no plan is better among those that run each trade-off in the plan's mode, or reduced if
   the plan stops it. Nor is any with no trade-off in full. The other services may be in any mode.
+- If the current modes fit and honor the dependencies, they aren't a better plan. If every service
+  fits in full, every one runs in full.
 - The plan runs all that would run without its optional upgrades. Those are taken back, one after
   another, until no service can be reduced without some other change. No stopped service fits then,
   if the trade-offs that it starts are reduced and the running ones keep their modes.
@@ -129,19 +132,20 @@ their terms. Proved, of every call that returns:
 Where the proofs stop:
 - They don't say that a call ends, or that it doesn't panic. Arithmetic and indexes are proved safe
   or else checked at run time.
-- With 1 to 10 trade-offs, that the search's choice fits is checked on every call, and a failed
+- Where modes are searched for, that the search's choice fits is checked on every call, and a failed
   check would be a panic.
 - They begin after the JSON is read, and end before the plan is printed.
 
 Only tested, mostly against every possible plan for thousands of small random regions:
 - With more than 10 trade-offs, that no other mix of their modes gives a stopped service the room
-  that upgrades or less important services hold. In 5,000 regions of 11 to 14 services that depend
-  on each other, six miss such a mix, and all six are within the gaps that NOTES.md gives. Regions
-  of up to 40 services are checked against slower, plainer models.
-- Which services are upgraded, and that no further upgrade fits.
-- Inherited priorities, the order of restorations, and which safe order the changes come in.
+  that upgrades or less important services hold. Every mix is tried for thousands of regions of 11 to
+  14 services that depend on each other. Regions of up to 40 are checked against plainer models.
+- Which services are upgraded, that the most important come first, and that no further upgrade fits.
+- Inherited priorities, the order of restorations, and that each changes only what's needed.
+- Which safe order the changes come in, and that they only share a step when none could go first.
 - That every sensible outage gets its plan without a panic, and the command's reading and printing.
 
-Time grows with about the square of the number of services. In test/large.py's regions, 2,000 take
-about half a second with no trade-offs, under 2 seconds with ten, and up to 4 when nearly all have
-one. 10,000 take up to 20 seconds with none, and over a minute when nearly all have one.
+Time usually grows with about the square of the number of services. In test/large.py's regions, 2,000
+take under a second with up to ten trade-offs, and 10,000 take about 2 seconds with none. It's
+slowest where nearly all have one and depend on each other, since the searches then use up their
+effort: a few hundred take up to 7 seconds, as do 2,000, and 4,000 take over 20.

@@ -3,7 +3,8 @@
 // A full mode isn't always dearer than the reduced one. Without its cache a service may load the
 // database more, or it may need a fallback. So raising a service can free capacity, and each phase
 // is repeated until it changes nothing. Up to `search.max_trade_offs` such services get their modes
-// from a search. Any more are switched greedily, and displacement mends the result.
+// from a search. Any more are switched greedily or left as they run now, and displacement mends the
+// result.
 import ./allocation { Allocation }
 import ./displacement
 import ./outage { Mode }

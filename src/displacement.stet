@@ -1,5 +1,5 @@
-// Gives a service the room that less important ones or upgrades hold. With too many
-// trade-offs to search, what was brought in for a caller may outlast the need for it.
+// Gives a service the room that less important ones or upgrades hold. With too many trade-offs to
+// try every combination, what was brought in for a caller may outlast the need for it.
 import ./allocation { Allocation }
 import ./mixes { Effort }
 import ./outage { Mode }
@@ -9,8 +9,7 @@ import ./resources { Resource, Resources }
 import ./rules
 import ./search
 
-// With more upgrades than this to take back, a search would seldom get far enough to pay for
-// itself.
+// With more upgrades than this to take back, a search seldom gets far enough to be worth its time.
 const max_upgrades = 100
 
 // A plan that runs a more important service than `plan` does, if stopping less important ones and

@@ -11,8 +11,7 @@ import ./resources { Resources }
 import ./search
 
 // The steps that a series of searches may take. Trying a mode is a step, and so is following a
-// need. Each search may use a tenth of what's left, so the first, most important, ones get the
-// most.
+// need. Each search may use a tenth of what's left, so the most important service gets the most.
 pub type Effort { steps: Int }
 
 pub fn Effort.new() -> Effort { Effort { steps: 20_000_000 } }
