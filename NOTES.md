@@ -4,10 +4,10 @@
 - **With more than 10 trade-offs, may the search for room give up?** Rules 4 and 5 are then knapsack
   problems, with no limit on how long an answer can take. We give up, and the plan doesn't say so.
   Each search may take a tenth of what's left of 20 million steps, and at least 5,000, and the most
-  important service goes first. One with up to 10 trade-offs in play never gives up.
-  With over 100 trade-offs in full, their upgrades are only taken back
-  one at a time, or all at once. So rules 4 and 5, and the order of upgrades, can be missed in a
-  large or contrived region. The alternatives are to say so in the output, or to wait for the answer.
+  important service goes first. One with up to 10 trade-offs in play never gives up. With over 100
+  trade-offs in full, their upgrades are only taken back one at a time, or all at once. So rules 4
+  and 5, and the order of upgrades, can be missed in a large or contrived region. The alternatives
+  are to say so in the output, or to wait for the answer.
 - **With more than 10 trade-offs, should it look for the best plan?** It never upgrades another
   service just to see whether that makes room, beyond a few greedy tries. In drawn regions of 24 to
   36 services with standbys, 44% had a better plan. So planning again with a restoration's extra may

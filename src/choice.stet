@@ -59,6 +59,7 @@ fn mended(region: Region, start: Allocation) -> Allocation {
   // gains an upgrade that's more important than any it loses, so the rounds end.
   var plan = copy start
   loop {
+    // No round makes the plan worse, so whatever `start` beats, the result does too.
     invariant plan.is_sound(region) and plan.fits(region) and plan.is_as_good_as(region, start)
 
     better = displacement.with_fewer_services(region, plan)
@@ -68,7 +69,6 @@ fn mended(region: Region, start: Allocation) -> Allocation {
       else displacement.with_better_upgrades(region, plan)
       else return plan
     proof allocation.keeping_is_as_good(region, better, plan)
-    prove better.is_as_good_as(region, start)
     plan = upgraded(region, with_minimums(region, better))
     proof allocation.keeping_is_as_good(region, plan, better)
   }

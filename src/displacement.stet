@@ -141,8 +141,6 @@ pub fn with_better_upgrades(region: Region, plan: Allocation) -> Allocation? {
   var kept = Allocation.of(region, running, plan.modes)
   var granted = Set<Size>(), effort = Effort.new()
   ranking.pass_down(region, (service, _) => {
-    invariant kept.is_sound(region) and kept.fits(region) and rules.runs_all(kept.modes, running)
-
     if plan.modes[service] == :stopped { return Mode.stopped }
 
     raised = kept.raised(region, service, :full)

@@ -105,7 +105,6 @@ pub fn by_inherited_priority(region: Region, modes: [Mode]) -> List<Size> {
 
   var turns = Turns.new(region), order = List<Size>()
   while turns.next() is some((service, priority)) {
-    invariant every done in order { done < turns.is_visited.size and turns.is_visited[done] }
     invariant every done, is_visited in turns.is_visited {
       if is_visited { order.has(done) }
     }

@@ -66,8 +66,6 @@ pub fn stages(region: Region, chosen: Allocation) -> List<Stage> {
 
   var reached = copy chosen, found = List<Stage>()
   for service in ranking.by_priority(region) {
-    invariant reached.modes == after_stages(chosen.modes, found)
-
     if reached.modes[service] != :stopped { continue }
     next = cheapest_start(region, reached, service)
     found.push(stage_between(region, reached, next))

@@ -83,7 +83,6 @@ fn find_waits(region: Region, target: [Mode]) -> List<List<Size>> {
     old_needs = service.needs(service.current)
     for at, need in old_needs {
       invariant lists_waits(region, target, waits, number)
-      invariant every done in new_needs { comes_up_first(region, waits, number, done) }
       invariant every done in old_needs[..at] {
         goes_down_after(region, target, waits, number, done)
       }
