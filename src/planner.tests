@@ -1,6 +1,6 @@
 import ./model
 import ./outage { Service }
-import ./samples { cpu, crowded, on, service, with_cpu }
+import ./samples { cpu, crowded, on, service, with_cpu, with_sites }
 
 test "each service's share, and the total, are what the spec's words add up to" {
   for seed in 0..1000 {
@@ -162,4 +162,67 @@ test "changes share a step only if none of them could safely go first by itself"
       make(given, edit modes, step)
     }
   }
+}
+
+// What the commander is told to do, and the processors that each restoration asks for.
+fn advice(given: Outage) -> (List<Text>, List<Int>) {
+  made = plan(given)
+  steps = made.steps.flat_map(step => step.map(change => "{change.service} {change.to.name}"))
+  (steps, made.restorations.map(next => Int(next.extra.cpu)))
+}
+
+test "an eleventh trade-off doesn't stop payments for a standby" {
+  given = with_cpu(10, [
+    service("web", 1, cpu(4), reduced: cpu(2, [on("static-cache")])),
+    service("payments", 2, cpu(5)),
+    service("mail", 3, cpu(3)),
+    service("static-cache", 9, cpu(4), current: :stopped),
+  ])
+
+  expect advice(with_sites(given, each(9, 10, 50))) == (["mail stopped"], [2, 6])
+}
+
+test "nor for one that two services share" {
+  given = with_cpu(12, [
+    service("web", 1, cpu(4), reduced: cpu(2, [on("static-cache")])),
+    service("api", 1, cpu(4), reduced: cpu(2, [on("static-cache")])),
+    service("payments", 2, cpu(4)),
+    service("mail", 3, cpu(2)),
+    service("static-cache", 9, cpu(6), current: :stopped),
+  ])
+
+  expect advice(with_sites(given, 9)) == (["mail stopped"], [2, 8])
+}
+
+test "the processor that would restore mail does, and payments stays up" {
+  services: List<Service> = [
+    service("web", 1, cpu(7), reduced: cpu(6, [on("static-cache")])),
+    service("payments", 2, cpu(4)),
+    service("mail", 3, cpu(2)),
+    service("search", 4, cpu(3)),
+    service("static-cache", 9, cpu(5), current: :stopped),
+  ]
+
+  expect advice(with_sites(with_cpu(12, services), 10))
+    == (["search stopped", "mail stopped"], [1, 4, 9])
+  expect advice(with_sites(with_cpu(13, services), 10)) == (["search stopped"], [3, 8])
+}
+
+test "of twenty standbys, just those that save processors run, so that payments can" {
+  var apps = List<Service>(), standbys = List<Service>()
+  for number in 1..=20 {
+    (app, standby) = ("app{number}", "standby{number}")
+    reduced = cpu(1, [on(standby)])
+    if number % 2 == 1 {
+      apps.push(service(app, 1, cpu(4), reduced, current: :reduced))
+      standbys.push(service(standby, 9, cpu(1)))
+    } else {
+      apps.push(service(app, 1, cpu(3), reduced))
+      standbys.push(service(standby, 9, cpu(4), current: :stopped))
+    }
+  }
+
+  others = [service("payments", 2, cpu(30)), service("mail", 3, cpu(8))]
+  extras = List.filled_by(11, at => 8 + 4 * at) + List.filled_by(10, at => 51 + 3 * at)
+  expect advice(with_cpu(80, apps + others + standbys)) == (["mail stopped"], extras)
 }

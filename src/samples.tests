@@ -14,6 +14,13 @@ pub fn crowded(given: Outage, count: Size = 11, priority: Int = 3) -> Outage {
   Outage { ..given, services: given.services + jobs }
 }
 
+// Adds small sites, which each have a trade-off and take no processors.
+pub fn with_sites(given: Outage, count: Size) -> Outage {
+  reduced = Profile { uses: Resources { storage: 1 } }
+  sites = List.filled_by(count, at => service("site{at + 1}", 1, memory(1), reduced))
+  Outage { ..given, services: given.services + sites }
+}
+
 pub fn service(
   name: Str,
   priority: Int,
