@@ -226,6 +226,21 @@ fn price(profile: Profile) -> List<Int> {
   total
 }
 
+// The most important stopped service that some valid plan runs beside all the more important ones
+// that run. There's none just if no plan is better.
+pub fn first_missed(given: Outage, modes: [Mode]) -> Int? {
+  var kept = List<Int>()
+  for number in by_importance(given) {
+    if modes[number] != :stopped {
+      kept.push(number)
+    } else if not plans_running(given, kept + [number]).is_empty() {
+      return number
+    }
+  }
+
+  none
+}
+
 // The stopped services that would fit, with what they need in any mix of modes, if the less
 // important ones that nothing left running needs were stopped.
 pub fn displaced(given: Outage, modes: [Mode]) -> List<Int> {
@@ -430,6 +445,37 @@ pub fn random_standbys(seed: Int, count: Int, standbys: Int) -> Outage {
     current = if number < count - standbys { Mode.full } else { Mode.stopped }
     services.push(Service { name: "s{number}", priority: rng.below(9), current, full, reduced })
     total = total.plus(full.uses)
+  }
+
+  capacity = Capacity { cpu: total.cpu / 2, memory: total.memory / 2, storage: total.storage / 2 }
+  Outage { capacity, services }
+}
+
+// Apps over five shared back ends, with half the capacity that they take now. Reduced, each of the
+// first `standbys` apps needs a standby, which is stopped and may be another app's too.
+pub fn random_apps(seed: Int, apps: Int, standbys: Int) -> Outage {
+  var rng = random.new(seed), services = List<Service>(), total = Resources {}
+  for number in 0..apps + 5 {
+    var reduced = Profile { uses: random_cost(edit rng, 15) }
+    if number < apps {
+      back_end = "s{apps + rng.below(5)}"
+      reduced.needs.push(Dependency { service: back_end, load: random_cost(edit rng, 3) })
+    }
+
+    full = combined(Profile { uses: random_cost(edit rng, 25) }, reduced)
+    if number < standbys {
+      reduced.needs.push(Dependency { service: "standby{rng.below(standbys)}" })
+    }
+
+    var service = Service { name: "s{number}", priority: rng.below(8), full }
+    if number < standbys or rng.below(2) == 0 { service.reduced = reduced }
+    services.push(service)
+    total = total.plus(full.uses)
+  }
+
+  for number in 0..standbys {
+    full = Profile { uses: random_cost(edit rng, 25) }
+    services.push(Service { name: "standby{number}", priority: 9, current: :stopped, full })
   }
 
   capacity = Capacity { cpu: total.cpu / 2, memory: total.memory / 2, storage: total.storage / 2 }

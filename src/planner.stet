@@ -61,9 +61,9 @@ pub fn plan(given: Outage) -> Plan fails region.Problem {
   claim if succeeds { rules.is_best_for(written, result.modes(), []) }
 
   // A service is stopped only if it doesn't fit beside the more important ones that run. With up to
-  // 10 trade-offs, that's so whatever their modes are.
+  // 10 trade-offs, or 20 among 100 services, that's so whatever their modes are.
   claim if succeeds { rules.is_best_for(written, result.modes(), result.modes()) }
-  claim if succeeds and written.trade_offs.size <= 10 { rules.is_best(written, result.modes()) }
+  claim if succeeds and rules.is_small(written) { rules.is_best(written, result.modes()) }
 
   // The plan is never worse than changing nothing, and if everything fits in full it runs so.
   claim if succeeds { rules.is_no_worse_than_now(written, result.modes()) }

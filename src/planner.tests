@@ -226,3 +226,38 @@ test "of twenty standbys, just those that save processors run, so that payments 
   extras = List.filled_by(11, at => 8 + 4 * at) + List.filled_by(10, at => 51 + 3 * at)
   expect advice(with_cpu(80, apps + others + standbys)) == (["mail stopped"], extras)
 }
+
+fn modes_in(made: Plan) -> List<Mode> { made.services.map(decision => decision.mode) }
+
+// A region with 11 to 20 trade-offs or so.
+fn drawn_with_many(seed: Int) -> Outage {
+  match seed % 50 {
+    0 => model.random_apps(seed, 24, 11)
+    1..=5 => model.random_outage(seed, :free, 25)
+    else => model.random_tangle(seed)
+  }
+}
+
+test "with more than ten trade-offs, no valid plan keeps a more important service up" {
+  set_time_limit(120s)
+  for seed in 0..2000 {
+    given = drawn_with_many(seed)
+    expect model.first_missed(given, modes_in(plan(given))) is none
+  }
+}
+
+test "with the capacity that would restore a service, it runs, and so do all more important ones" {
+  set_time_limit(120s)
+  for seed in 0..2000 {
+    var given = if seed % 4 == 0 { model.random_apps(seed, 24, 11) } else { drawn_with_many(seed) }
+    made = plan(given)
+    first_stopped = model.running_by_importance(given, modes_in(made)).find(false) else continue
+
+    extra = made.restorations[0].extra
+    given.capacity.cpu += extra.cpu
+    given.capacity.memory += extra.memory
+    given.capacity.storage += extra.storage
+    expect not model.running_by_importance(given, modes_in(plan(given)))[..first_stopped + 1]
+      .has(false)
+  }
+}

@@ -94,6 +94,11 @@ pub spec fn is_best(region: Region, modes: [Mode]) -> Bool {
   }
 }
 
+// The best plan is promised for such a region, however long it takes to find.
+pub spec fn is_small(region: Region) -> Bool {
+  region.trade_offs.size <= 10 or (region.trade_offs.size <= 20 and region.services.size <= 100)
+}
+
 // If the services can go on as they run now, that isn't better.
 pub spec fn is_no_worse_than_now(region: Region, modes: [Mode]) -> Bool {
   now = region.services.map(service => service.current)
