@@ -3,9 +3,10 @@
 // A full mode isn't always dearer than the reduced one. Without its cache a service may load the
 // database more, or it may need a fallback. So raising a service can free capacity, and each phase
 // is repeated until it changes nothing. Up to `search.max_trade_offs` such services get their modes
-// from a search. Any more are switched greedily or left as they run now, and displacement mends the
-// result.
+// from trying every combination. With more, they start from a greedy guess, which best.stet
+// improves. If its search is cut short, displacement mends the rest.
 import ./allocation { Allocation }
+import ./best
 import ./displacement
 import ./outage { Mode }
 import ./ranking
@@ -13,44 +14,55 @@ import ./region { Region }
 import ./rules
 import ./search
 
-pub fn choose(region: Region) -> Allocation {
-  claim result.is_sound(region) and result.fits(region)
+pub data Choice {
+  plan: Allocation,
+  cut_short_at: Size?,  // The most important stopped service that the search couldn't rule out.
+}
+
+pub fn choose(region: Region) -> Choice {
+  claim result.plan.is_sound(region) and result.plan.fits(region)
 
   // Whatever would run if there were no optional upgrades still runs.
-  claim if minimums(region, result) returns bare { result.keeps(bare) }
+  claim if minimums(region, result.plan) returns bare { result.plan.keeps(bare) }
 
   // Nor would more important services run if every trade-off were kept out of its full mode.
-  claim rules.is_best_for(region, result.modes, [])
+  claim rules.is_best_for(region, result.plan.modes, [])
 
   // A service is stopped only if it doesn't fit beside the more important ones that run.
-  claim rules.is_best_for(region, result.modes, result.modes)
+  claim rules.is_best_for(region, result.plan.modes, result.plan.modes)
 
-  // With up to 10 trade-offs, no valid plan keeps a more important service up.
-  claim if region.trade_offs.size <= 10 { rules.is_best(region, result.modes) }
+  // No valid plan keeps a more important service up, unless it says where that may be so.
+  claim rules.is_best_up_to(region, result.plan.modes, result.cut_short_at)
+  claim if rules.is_small(region) { result.cut_short_at is none }
 
   // It's never worse than changing nothing, and if everything fits in full it runs so.
-  claim rules.is_no_worse_than_now(region, result.modes)
-  claim rules.is_full_if_all_fits(region, result.modes)
+  claim rules.is_no_worse_than_now(region, result.plan.modes)
+  claim rules.is_full_if_all_fits(region, result.plan.modes)
 
   all_full = Allocation.at_least(region, List.filled(region.services.size, Mode.full))
-  if all_full.fits(region) { return all_full }
+  if all_full.fits(region) { return Choice { plan: all_full, cut_short_at: none } }
 
   secured = if is_searched(region) { search.best_minimums(region) } else { first_guess(region) }
-
-  plan = upgraded(region, secured)
-  proof allocation.keeping_is_as_good(region, plan, secured)
   if region.trade_offs.size <= search.max_trade_offs {
+    plan = upgraded(region, secured)
+    proof allocation.keeping_is_as_good(region, plan, secured)
     prove rules.is_best(region, plan.modes)
 
-    return plan
+    return Choice { plan, cut_short_at: none }
   }
 
-  mended(region, plan)
+  attempt = best.attempt(region, secured)
+  is_best = best.first_doubt(region, attempt.plan, attempt.is_ruled_out) is none
+  start = upgraded(region, attempt.plan)
+  proof allocation.keeping_is_as_good(region, start, attempt.plan)
+  plan = mended(region, start, is_best)
+  Choice { plan, cut_short_at: best.first_doubt(region, plan, attempt.is_ruled_out) }
 }
 
 // An upgrade can leave a standby with no caller, so it's the finished plan that is looked over.
-fn mended(region: Region, start: Allocation) -> Allocation {
+fn mended(region: Region, start: Allocation, is_best: Bool) -> Allocation {
   proved require start.is_sound(region) and start.fits(region)
+  proved require if is_best { rules.is_best(region, start.modes) }
   claim result.is_sound(region) and result.fits(region) and result.is_as_good_as(region, start)
   claim if minimums(region, result) returns bare { result.keeps(bare) }
   claim rules.is_best_for(region, result.modes, result.modes)
@@ -62,16 +74,22 @@ fn mended(region: Region, start: Allocation) -> Allocation {
     // No round makes the plan worse, so whatever `start` beats, the result does too.
     invariant plan.is_sound(region) and plan.fits(region) and plan.is_as_good_as(region, start)
 
-    better = displacement.with_fewer_services(region, plan)
-      else displacement.with_fewer_upgrades(region, plan)
-      else displacement.with_other_modes(region, plan)
-      else with_no_upgrades(region, plan)
-      else displacement.with_better_upgrades(region, plan)
-      else return plan
+    // If it's known to run the best services, only its upgrades can be improved.
+    gained = if is_best { none } else { with_better_services(region, plan) }
+    better = gained else displacement.with_better_upgrades(region, plan) else return plan
     proof allocation.keeping_is_as_good(region, better, plan)
     plan = upgraded(region, with_minimums(region, better))
     proof allocation.keeping_is_as_good(region, plan, better)
   }
+}
+
+fn with_better_services(region: Region, plan: Allocation) -> Allocation? {
+  proved require plan.is_sound(region) and plan.fits(region)
+
+  displacement.with_fewer_services(region, plan)
+    else displacement.with_fewer_upgrades(region, plan)
+    else displacement.with_other_modes(region, plan)
+    else with_no_upgrades(region, plan)
 }
 
 // Starts the services at their minimums, unless more important ones run now and can go on so.

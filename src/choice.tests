@@ -2,7 +2,7 @@ import ./model
 import ./outage { Capacity, Dependency, Mode, Outage, Service }
 import ./samples { cpu, cpu_and_memory, crowded, memory, on, service, with_cpu }
 
-fn modes(given: Outage) -> List<Mode> { choose(Region.of(given)).modes }
+fn modes(given: Outage) -> List<Mode> { choose(Region.of(given)).plan.modes }
 
 test "a dependency is as important as the service that needs it" {
   given = with_cpu(10, [
@@ -358,7 +358,7 @@ test "without any of its optional upgrades, a plan would run the same services" 
   for seed in 0..500 {
     given = if seed % 2 == 0 { model.random_tangle(seed) } else { model.random_outage(seed, :free) }
     region = Region.of(given)
-    plan = choose(region)
+    plan = choose(region).plan
     least = minimums(region, plan).modes
     expect model.running_by_importance(given, least)
       == model.running_by_importance(given, plan.modes)

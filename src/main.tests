@@ -1,6 +1,6 @@
 // These tests run the real main on a simulated machine.
 import server/scenarios { CommandResult, run_command, start_command }
-import ./samples { cpu, on, service, with_cpu }
+import ./samples { cpu, on, service, with_cpu, with_parts }
 
 const shop: [u8] = embed "../examples/shop.json"
 
@@ -179,6 +179,28 @@ test "a name can't send control characters to the terminal" with scenarios {
   with_tool(() => {
     printed = run_command("", input: input).stdout
     expect printed.contains("[2J") and not printed.has(27)
+  })
+}
+
+test "if the search is cut short, the text and the JSON end by saying where" with scenarios {
+  set_time_limit(120s)
+  with_tool(() => {
+    printed = run_command("", input: json.encode(with_parts(60, "mail\u{1b}")))
+    expect printed.exit_code == 0 and printed.stderr == ""
+    expect printed.stdout.ends_with(
+      "\n\nThe search was cut short at mail\u{fffd}, so a better plan may exist.\n"
+    )
+
+    as_json = run_command("--json", input: json.encode(with_parts(60, "mail")))
+    expect as_json.exit_code == 0
+    expect as_json.stdout.ends_with("  ],\n  \"cut_short_at\": \"mail\"\n}\n")
+  })
+}
+
+test "if it finishes, neither mentions it" with scenarios {
+  with_tool(() => {
+    printed = run_command(each("", "--json"), input: json.encode(with_parts(12, "mail"))).stdout
+    expect printed.contains("mail") and not printed.contains("short")
   })
 }
 

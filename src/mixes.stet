@@ -12,9 +12,13 @@ import ./search
 
 // The steps that a series of searches may take. Trying a mode is a step, and so is following a
 // need. Each search may use a tenth of what's left, so the most important service gets the most.
-pub type Effort { steps: Int }
+pub type Effort { steps: Int? }
 
 pub fn Effort.new() -> Effort { Effort { steps: 20_000_000 } }
+
+pub fn Effort.unlimited() -> Effort { Effort { steps: none } }
+
+pub type Outcome = found(List<Mode>) | impossible | gave_up
 
 // What a search may take even if the effort has been spent.
 const least_steps = 5_000
@@ -35,12 +39,22 @@ pub fn find(
   modes = if open.size <= search.max_trade_offs {
     try search.modes_for(region, demands, open, guide)
   } else {
-    try modes_for(region, demands, open, guide, edit effort)
+    :found(mix) = backtrack(region, demands, open, guide, edit effort) else return none
+    mix
   }
 
-  built = Allocation.meeting(region, demands, modes)
-  if not built.fits(region) { panic("the mix that was found doesn't fit") }
-  built
+  built(region, demands, modes)
+}
+
+// The plan for a mix that a search has found.
+pub fn built(region: Region, demands: [Need], modes: [Mode]) -> Allocation {
+  claim result.is_sound(region)
+    and result.fits(region)
+    and allocation.meets_all(result.modes, demands)
+
+  plan = Allocation.meeting(region, demands, modes)
+  if not plan.fits(region) { panic("the mix that was found doesn't fit") }
+  plan
 }
 
 // An undecided service has to run, in a mode that's still to be chosen.
@@ -56,13 +70,13 @@ type Mix {
   steps: Int,                       // How many have been taken.
 }
 
-fn modes_for(
+pub fn backtrack(
   region: Region,
   demands: [Need],
   open: [Size],
   guide: [Mode],
   edit effort: Effort,
-) -> List<Mode>? {
+) -> Outcome {
   var mix = Mix {
     region,
     guide,
@@ -74,35 +88,38 @@ fn modes_for(
   }
 
   for service in open { mix.is_open[service] = true }
-  if not mix.meet(demands) { return none }
+  if not mix.meet(demands) { return :impossible }
 
   mix.steps = 0
-  is_found = mix.decide_from(0, max(effort.steps / 10, least_steps))
-  effort.steps -= mix.steps
-  if not is_found { return none }
-
-  mix.standings.map(standing => if standing == :full { Mode.full } else { Mode.reduced })
+  outcome = mix.decide_from(0, effort.steps.map(left => max(left / 10, least_steps)))
+  effort.steps = effort.steps.map(left => left - mix.steps)
+  outcome
 }
 
 // Decides each undecided service from this point of the history on, the guide's way first.
-fn Mix.decide_from(edit self, start: Size, most_steps: Int) -> Bool {
+fn Mix.decide_from(edit self, start: Size, most_steps: Int?) -> Outcome {
   found = @history[start..].find_where(((service, _)) => @standings[service] == :undecided)
-  at = start + (found else return true)
+  at = start + (found else return :found(@modes()))
   (service, mark) = (@history[at].0, @history.size)
   first = @region.starting_mode(service, @guide)
   for mode in [first, if first == :full { Mode.reduced } else { Mode.full }] {
-    if @steps >= most_steps { return false }
+    if most_steps is some(most) and @steps >= most { return :gave_up }
 
     @steps += 1
     @change(service, standing_in(mode))
-    if @meet(@region.services[service].needs(mode)) and @decide_from(at + 1, most_steps) {
-      return true
+    if @meet(@region.services[service].needs(mode)) {
+      outcome = @decide_from(at + 1, most_steps)
+      if outcome is not :impossible { return outcome }
     }
 
     @undo_to(mark)
   }
 
-  false
+  :impossible
+}
+
+fn Mix.modes(self) -> List<Mode> {
+  @standings.map(standing => if standing == :full { Mode.full } else { Mode.reduced })
 }
 
 // Brings in all that these needs require. Returns false if that can't fit, or if it needs a service

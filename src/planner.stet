@@ -1,6 +1,6 @@
 // The library's entry: `plan` takes an outage, and says what stays up.
 import json { Json }
-import ./choice
+import ./choice { Choice }
 import ./outage { Mode, Outage }
 import ./ranking
 import ./recovery
@@ -15,6 +15,10 @@ pub data Plan is Json {
   services: List<Decision>,         // In the order that they were listed.
   steps: List<List<Change>>,        // In order. The changes of one step have to be made together.
   restorations: List<Restoration>,  // What more capacity would bring back, the next thing first.
+
+  // If the search gave up, this is the most important stopped service that it couldn't rule out.
+  // The more important ones run just as in the best plan. If it's none, this is the best plan.
+  cut_short_at: Text? = none,
 }
 
 pub data Decision is Json {
@@ -52,7 +56,7 @@ pub fn plan(given: Outage) -> Plan fails region.Problem {
 
   // Whatever would run if there were no optional upgrades still runs, and no plan that keeps every
   // trade-off out of its full mode runs more important services.
-  claim if succeeds and choice.minimums(written, choice.choose(written)) returns bare {
+  claim if succeeds and choice.minimums(written, choice.choose(written).plan) returns bare {
     every number, mode in bare.modes {
       if mode != :stopped { result.services[number].mode != :stopped }
     }
@@ -60,10 +64,23 @@ pub fn plan(given: Outage) -> Plan fails region.Problem {
 
   claim if succeeds { rules.is_best_for(written, result.modes(), []) }
 
-  // A service is stopped only if it doesn't fit beside the more important ones that run. With up to
-  // 10 trade-offs, or 20 among 100 services, that's so whatever their modes are.
+  // A service is stopped only if it doesn't fit beside the more important ones that run.
   claim if succeeds { rules.is_best_for(written, result.modes(), result.modes()) }
-  claim if succeeds and rules.is_small(written) { rules.is_best(written, result.modes()) }
+
+  // Unless the search was cut short, that's so whatever their modes are. It never is with up to 10
+  // trade-offs, or 20 among 100 services.
+  claim if succeeds and result.cut_short_at is none { rules.is_best(written, result.modes()) }
+  claim if succeeds and rules.is_small(written) { result.cut_short_at is none }
+
+  // If it was, it names a stopped service, and no plan is better on account of a more important
+  // one.
+  claim if succeeds and result.cut_short_at is some(name) {
+    any number: Size {
+      number < written.services.size
+        and written.services[number].name == name
+        and rules.is_best_up_to(written, result.modes(), number)
+    }
+  }
 
   // The plan is never worse than changing nothing, and if everything fits in full it runs so.
   claim if succeeds { rules.is_no_worse_than_now(written, result.modes()) }
@@ -84,7 +101,7 @@ pub fn plan(given: Outage) -> Plan fails region.Problem {
   }
 
   checked = Region.of(given)
-  chosen = choice.choose(checked)
+  Choice { plan: chosen, cut_short_at } = choice.choose(checked)
   steps = rollout.steps(checked, chosen.modes)
   stages = recovery.stages(checked, chosen)
   Plan {
@@ -93,6 +110,7 @@ pub fn plan(given: Outage) -> Plan fails region.Problem {
     services: decisions(checked, chosen.modes),
     steps: steps.map(step => changes(checked, chosen.modes, step)),
     restorations: stages.map(stage => restoration(checked, stage)),
+    cut_short_at: cut_short_at.map(number => checked.services[number].name),
   }
 }
 

@@ -1,6 +1,6 @@
 import ./model
 import ./outage { Service }
-import ./samples { cpu, crowded, on, service, with_cpu, with_sites }
+import ./samples { cpu, crowded, on, service, with_cpu, with_parts, with_sites }
 
 test "each service's share, and the total, are what the spec's words add up to" {
   for seed in 0..1000 {
@@ -242,7 +242,8 @@ test "with more than ten trade-offs, no valid plan keeps a more important servic
   set_time_limit(120s)
   for seed in 0..2000 {
     given = drawn_with_many(seed)
-    expect model.first_missed(given, modes_in(plan(given))) is none
+    made = plan(given)
+    expect made.cut_short_at is none and model.first_missed(given, modes_in(made)) is none
   }
 }
 
@@ -260,4 +261,23 @@ test "with the capacity that would restore a service, it runs, and so do all mor
     expect not model.running_by_importance(given, modes_in(plan(given)))[..first_stopped + 1]
       .has(false)
   }
+}
+
+test "the search always finishes with 20 trade-offs among 100 services" {
+  set_time_limit(120s)
+  var given = with_parts(20, "mail")
+  given.services += List.filled_by(78, at => service("job{at}", 4, cpu(0)))
+  made = plan(given)
+  expect made.cut_short_at is none
+  expect made.services.filter(row => row.mode == :stopped).map(row => row.name) == ["huge", "mail"]
+}
+
+test "one that's cut short names the first service that it couldn't rule out, and goes on" {
+  set_time_limit(120s)
+  var given = with_parts(60, "mail")
+  given.services += [service("wiki", 4, cpu(2)), service("chat", 5, cpu(999))]
+  made = plan(given)
+  expect made.cut_short_at == "mail"
+  expect made.services.filter(row => row.mode == :stopped).map(row => row.name)
+    == ["huge", "mail", "chat"]
 }

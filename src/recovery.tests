@@ -5,10 +5,10 @@ import ./samples { cpu, on, service, with_cpu }
 
 fn stages_for(given: Outage) -> List<Stage> {
   region = Region.of(given)
-  stages(region, choice.choose(region))
+  stages(region, choice.choose(region).plan)
 }
 
-fn modes_for(given: Outage) -> List<Mode> { choice.choose(Region.of(given)).modes }
+fn modes_for(given: Outage) -> List<Mode> { choice.choose(Region.of(given)).plan.modes }
 
 fn with_more(given: Outage, extra: Resources) -> Outage {
   limit = given.capacity

@@ -5,7 +5,13 @@ import ./planner { Change, Plan }
 import ./resources { Resource, Resources }
 
 pub fn render(plan: Plan) -> Text {
-  [services_table(plan), steps_list(plan), restorations_table(plan)].join("\n")
+  var parts: List<Text> = [services_table(plan), steps_list(plan), restorations_table(plan)]
+  if plan.cut_short_at is some(name) { parts.push(warning(name)) }
+  parts.join("\n")
+}
+
+fn warning(name: Str) -> Text {
+  "The search was cut short at {printf.replace_control_chars(name)}, so a better plan may exist.\n"
 }
 
 // Each service's share is its base cost and the load from its callers.

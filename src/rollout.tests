@@ -5,7 +5,7 @@ import ./samples { cpu, memory, on, service, with_cpu }
 
 fn named_steps(given: Outage) -> List<Text> {
   region = Region.of(given)
-  steps(region, choice.choose(region).modes)
+  steps(region, choice.choose(region).plan.modes)
     .map(step => { step.map(number => region.services[number].name).join("+") })
 }
 

@@ -94,6 +94,19 @@ pub spec fn is_best(region: Region, modes: [Mode]) -> Bool {
   }
 }
 
+// The service that's named is stopped, and no valid plan is better on account of a more important
+// one. If none is named, no valid plan is better at all.
+pub spec fn is_best_up_to(region: Region, modes: [Mode], named: Size?) -> Bool {
+  doubt = named else return is_best(region, modes)
+  doubt < modes.size and modes[doubt] == :stopped and every other: List<Mode> {
+    every number in 0..region.services.size {
+      if is_valid(region, other) and outranks(region, number, doubt) {
+        not gains(region, other, modes, number)
+      }
+    }
+  }
+}
+
 // The best plan is promised for such a region, however long it takes to find.
 pub spec fn is_small(region: Region) -> Bool {
   region.trade_offs.size <= 10 or (region.trade_offs.size <= 20 and region.services.size <= 100)

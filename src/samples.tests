@@ -21,6 +21,16 @@ pub fn with_sites(given: Outage, count: Size) -> Outage {
   Outage { ..given, services: given.services + sites }
 }
 
+// Too hard to search: `name` fits if the parts leave one processor and one unit of memory, but they
+// only leave even amounts. Nothing else is stopped, except for a more important one that's too big.
+pub fn with_parts(count: Size, name: Str) -> Outage {
+  parts = List.filled_by(count, at => service("part{at}", 1, cpu(2), reduced: memory(2)))
+  others = [service("huge", 2, cpu(999)), service(name, 3, cpu_and_memory(1, 1))]
+  half = count / 2
+  capacity = Capacity { cpu: 2 * half + 2, memory: 2 * (count - half), storage: 0 }
+  Outage { capacity, services: parts + others }
+}
+
 pub fn service(
   name: Str,
   priority: Int,

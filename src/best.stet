@@ -1,0 +1,53 @@
+// Looks for the best plan among any number of trade-offs, and says how far it got.
+//
+// The services take their turns in order of importance. Each one is secured if some mix of modes
+// runs it beside those that are secured already, and is ruled out if none does. If the search gives
+// up, the service is neither, and the plan can only be trusted as far as that one.
+import ./allocation { Allocation }
+import ./mixes { Effort }
+import ./ranking
+import ./region { Need, Region }
+
+pub data Attempt {
+  plan: Allocation,
+  is_ruled_out: List<Bool>,  // For each service.
+}
+
+// The best plan that the search finds, which is `start` unless there's a better one.
+pub fn attempt(region: Region, start: Allocation) -> Attempt {
+  // The search has to finish in a small region. Elsewhere it's limited by steps and not by the
+  // clock, so that the answer is the same on any machine.
+  is_small = region.trade_offs.size <= 20 and region.services.size <= 100
+  var effort = if is_small { Effort.unlimited() } else { Effort.new() }
+
+  var plan = copy start, secured = List<Size>()
+  var is_ruled_out = List.filled(region.services.size, false)
+  for service in ranking.by_priority(region) {
+    if plan.modes[service] == :stopped {
+      raised = plan.raised(region, service, :reduced)
+      if raised.fits(region) {
+        plan = raised
+      } else {
+        demands = secured.map(number => Need.of(number, :reduced)) + [Need.of(service, :reduced)]
+        match mixes.backtrack(region, demands, region.trade_offs, plan.modes, edit effort) {
+          :found(modes) => plan = mixes.built(region, demands, modes)
+          :impossible => {
+            is_ruled_out[service] = true
+            continue
+          }
+          :gave_up => continue
+        }
+      }
+    }
+
+    secured.push(service)
+  }
+
+  Attempt { plan, is_ruled_out }
+}
+
+// The most important service that the plan stops, and that hasn't been ruled out.
+pub fn first_doubt(region: Region, plan: Allocation, is_ruled_out: [Bool]) -> Size? {
+  ranking.by_priority(region)
+    .first_where(service => plan.modes[service] == :stopped and not is_ruled_out[service])
+}
