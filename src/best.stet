@@ -4,7 +4,7 @@
 // runs it beside those that are secured already, and is ruled out if none does. If the search gives
 // up, the service is neither, and the plan can only be trusted as far as that one.
 import ./allocation { Allocation }
-import ./mixes { Effort }
+import ./mixes { Finder }
 import ./ranking
 import ./region { Need, Region }
 
@@ -18,7 +18,7 @@ pub fn attempt(region: Region, start: Allocation) -> Attempt {
   // The search has to finish in a small region. Elsewhere it's limited by steps and not by the
   // clock, so that the answer is the same on any machine.
   is_small = region.trade_offs.size <= 20 and region.services.size <= 100
-  var effort = if is_small { Effort.unlimited() } else { Effort.new() }
+  var finder = if is_small { Finder.new(region, none) } else { Finder.new(region) }
 
   var plan = copy start, secured = List<Size>()
   var is_ruled_out = List.filled(region.services.size, false)
@@ -29,8 +29,8 @@ pub fn attempt(region: Region, start: Allocation) -> Attempt {
         plan = raised
       } else {
         demands = secured.map(number => Need.of(number, :reduced)) + [Need.of(service, :reduced)]
-        match mixes.backtrack(region, demands, region.trade_offs, plan.modes, edit effort) {
-          :found(modes) => plan = mixes.built(region, demands, modes)
+        match finder.backtrack(region, demands, region.trade_offs, plan.modes) {
+          :found(found) => plan = found
           :impossible => {
             is_ruled_out[service] = true
             continue

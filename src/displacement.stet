@@ -1,7 +1,7 @@
 // Gives a service the room that less important ones or upgrades hold. With too many trade-offs to
 // try every combination, what was brought in for a caller may outlast the need for it.
 import ./allocation { Allocation }
-import ./mixes { Effort }
+import ./mixes { Finder }
 import ./outage { Mode }
 import ./ranking
 import ./region { Need, Region }
@@ -24,7 +24,7 @@ pub fn with_fewer_services(region: Region, plan: Allocation) -> Allocation? {
   order = ranking.by_priority(region)
   flexible = trade_offs_among(region, order).reversed()
   var kept = Allocation.all_stopped(region), secured = List<Size>(), has_gained = false
-  var effort = Effort.new()
+  var finder = Finder.new(region)
   for at, service in order {
     invariant kept.is_sound(region) and kept.fits(region)
     invariant rules.runs_all(kept.modes, secured)
@@ -39,7 +39,7 @@ pub fn with_fewer_services(region: Region, plan: Allocation) -> Allocation? {
 
     if kept.modes[service] == :stopped {
       kept =
-        started(region, kept, secured, service, plan.modes, flexible, edit effort) else continue
+        started(region, kept, secured, service, plan.modes, flexible, edit finder) else continue
     }
 
     secured.push(service)
@@ -117,11 +117,11 @@ pub fn with_other_modes(region: Region, plan: Allocation) -> Allocation? {
   upgrades = region.trade_offs.filter(service => plan.modes[service] == :full)
   if upgrades.is_empty() or upgrades.size > search.max_trade_offs { return none }
 
-  var effort = Effort.new()
+  var finder = Finder.new(region)
   for service in ranking.by_priority(region) {
     if plan.modes[service] != :stopped { continue }
     open = in_play(region, plan, copy upgrades + [service])
-    found = mixes.find(region, to_run(plan.running() + [service]), open, plan.modes, edit effort)
+    found = finder.find(region, to_run(plan.running() + [service]), open, plan.modes)
     if found is not none { return found }
   }
 
@@ -139,7 +139,7 @@ pub fn with_better_upgrades(region: Region, plan: Allocation) -> Allocation? {
   running = plan.running()
   flexible = trade_offs_among(region, ranking.by_inherited_priority(region, plan.modes)).reversed()
   var kept = Allocation.of(region, running, plan.modes)
-  var granted = Set<Size>(), effort = Effort.new()
+  var granted = Set<Size>(), finder = Finder.new(region)
   ranking.pass_down(region, (service, _) => {
     if plan.modes[service] == :stopped { return Mode.stopped }
 
@@ -149,7 +149,7 @@ pub fn with_better_upgrades(region: Region, plan: Allocation) -> Allocation? {
     } else {
       upgrades = flexible.filter(other => kept.modes[other] == :full and not granted.has(other))
       in_full = granted.keys() + [service]
-      taking_back(region, kept, raised, service, running, in_full, upgrades, edit effort)
+      taking_back(region, kept, raised, service, running, in_full, upgrades, edit finder)
         else return Mode.reduced
     }
 
@@ -185,7 +185,7 @@ fn started(
   service: Size,
   guide: [Mode],
   flexible: [Size],
-  edit effort: Effort,
+  edit finder: Finder,
 ) -> Allocation? {
   proved require kept.is_sound(region) and rules.runs_all(kept.modes, secured)
   claim if result is some(found) {
@@ -212,15 +212,14 @@ fn started(
     if likely is not none { return likely }
   }
 
-  if not open.is_empty()
-      and mixes.find(region, to_run(wanted), open, kept.modes, edit effort) is some(found) {
+  if not open.is_empty() and finder.find(region, to_run(wanted), open, kept.modes) is some(found) {
     return found
   }
 
   // Its own modes aren't enough, so upgrades have to give way.
   upgrades = flexible.filter(other => kept.modes[other] == :full)
   if upgrades.is_empty() { return none }
-  taking_back(region, kept, as_guided, service, wanted, [], upgrades, edit effort)
+  taking_back(region, kept, as_guided, service, wanted, [], upgrades, edit finder)
 }
 
 // Takes back some of `upgrades`, the first ones by choice, so that `wanted` run and `in_full` are
@@ -233,7 +232,7 @@ fn taking_back(
   wanted: [Size],
   in_full: [Size],
   upgrades: [Size],
-  edit effort: Effort,
+  edit finder: Finder,
 ) -> Allocation? {
   proved require over.is_sound(region) and rules.runs_all(over.modes, wanted)
   claim if result is some(found) {
@@ -257,7 +256,7 @@ fn taking_back(
   if open.is_empty() { return none }
 
   demands = to_run(wanted) + in_full.map(number => Need.of(number, :full))
-  mixes.find(region, demands, open, kept.modes, edit effort)
+  finder.find(region, demands, open, kept.modes)
 }
 
 fn to_run(services: [Size]) -> List<Need> { services.map(service => Need.of(service, :reduced)) }

@@ -3,51 +3,82 @@
 // Up to `search.max_trade_offs`, every combination is tried. With more, it decides one service at a
 // time, and backs up as soon as the least that the rest could cost is over capacity. That rules out
 // most combinations unseen. But this is a knapsack problem, which may take longer than an outage
-// can wait, so it gives up when its effort is spent.
+// can wait, so it gives up when its steps are spent.
 import ./allocation { Allocation }
 import ./outage { Mode }
+import ./pieces { Piece }
 import ./region { Need, Region }
 import ./resources { Resources }
 import ./search
 
-// The steps that a series of searches may take. Trying a mode is a step, and so is following a
-// need. Each search may use a tenth of what's left, so the most important service gets the most.
-pub type Effort { steps: Int? }
+// Makes a series of searches in one region. Each may use a tenth of the steps that are left, so the
+// most important service gets the most. Trying a mode is a step, and so is following a need.
+pub type Finder { pieces: List<Piece>, steps_left: Int? }
 
-pub fn Effort.new() -> Effort { Effort { steps: 20_000_000 } }
+// With no limit on its steps, it never gives up.
+pub fn Finder.new(region: Region, steps: Int? = 20_000_000) -> Finder {
+  Finder { pieces: pieces.of(region), steps_left: steps }
+}
 
-pub fn Effort.unlimited() -> Effort { Effort { steps: none } }
-
-pub type Outcome = found(List<Mode>) | impossible | gave_up
-
-// What a search may take even if the effort has been spent.
+// What a search may take even if the steps have been spent.
 const least_steps = 5_000
+
+fn Finder.allowance(self) -> Int? { @steps_left.map(left => max(left / 10, least_steps)) }
+
+fn Finder.spend(edit self, steps: Int) { @steps_left = @steps_left.map(left => left - steps) }
 
 // Meets these demands and runs nothing else, if some modes for the trade-offs in `open` let them
 // fit. Any other service with a trade-off runs as `guide` has it, so nothing may need it higher.
-pub fn find(
+pub fn Finder.find(
+  edit self,
   region: Region,
   demands: [Need],
   open: [Size],
   guide: [Mode],
-  edit effort: Effort,
 ) -> Allocation? {
   claim if result is some(found) {
     found.is_sound(region) and found.fits(region) and allocation.meets_all(found.modes, demands)
   }
 
-  modes = if open.size <= search.max_trade_offs {
-    try search.modes_for(region, demands, open, guide)
-  } else {
-    :found(mix) = backtrack(region, demands, open, guide, edit effort) else return none
-    mix
+  if open.size <= search.max_trade_offs {
+    return built(region, demands, try search.modes_for(region, demands, open, guide))
   }
 
-  built(region, demands, modes)
+  :found(plan) = @backtrack(region, demands, open, guide) else return none
+  plan
 }
 
-// The plan for a mix that a search has found.
-pub fn built(region: Region, demands: [Need], modes: [Mode]) -> Allocation {
+pub type Outcome = found(Allocation) | impossible | gave_up
+
+// The same for any number of open trade-offs, and it says why if it finds nothing.
+pub fn Finder.backtrack(
+  edit self,
+  region: Region,
+  demands: [Need],
+  open: [Size],
+  guide: [Mode],
+) -> Outcome {
+  claim if result is :found(plan) {
+    plan.is_sound(region) and plan.fits(region) and allocation.meets_all(plan.modes, demands)
+  }
+
+  var mix = Mix.new(region, @pieces, open, guide)
+  for piece in pieces.meeting(demands) {
+    if not mix.bring_in(piece) { return :impossible }
+  }
+
+  mix.steps = 0
+  verdict = mix.decide_from(0, @allowance())
+  (modes, steps) = (mix.modes(), mix.steps)
+  @spend(steps)
+  match verdict {
+    :fits => :found(built(region, demands, modes))
+    :impossible => :impossible
+    :gave_up => :gave_up
+  }
+}
+
+fn built(region: Region, demands: [Need], modes: [Mode]) -> Allocation {
   claim result.is_sound(region)
     and result.fits(region)
     and allocation.meets_all(result.modes, demands)
@@ -57,59 +88,58 @@ pub fn built(region: Region, demands: [Need], modes: [Mode]) -> Allocation {
   plan
 }
 
-// An undecided service has to run, in a mode that's still to be chosen.
-type Standing = stopped | undecided | reduced | full
+type Verdict = fits | impossible | gave_up
+
+// What happens once a service has to run. An open one's mode is searched for, and a fixed one's
+// isn't. One with no trade-off stays at its minimum unless it's needed in full.
+type Role = plain | open | fixed
 
 type Mix {
-  region: read Region,
-  guide: [Mode],
-  is_open: List<Bool>,
-  standings: List<Standing>,
-  least_usage: Resources,           // An undecided service counts its least cost.
-  history: List<(Size, Standing)>,  // Each service that was changed, and how it stood before.
-  steps: Int,                       // How many have been taken.
+  pieces: [Piece],
+  roles: List<Role>,
+  first_modes: List<Mode>,  // The mode to try first, which is a fixed service's only one.
+  is_taken: List<Bool>,
+  taken: List<Size>,    // The same pieces, in the order that they were taken.
+  waiting: List<Size>,  // The open services that have to run, in the order to decide them.
+  room: Resources,      // What the taken pieces leave.
+  steps: Int,
 }
 
-pub fn backtrack(
-  region: Region,
-  demands: [Need],
-  open: [Size],
-  guide: [Mode],
-  edit effort: Effort,
-) -> Outcome {
-  var mix = Mix {
-    region,
-    guide,
-    is_open: List.filled(region.services.size, false),
-    standings: List.filled(region.services.size, Standing.stopped),
-    least_usage: Resources {},
-    history: [],
-    steps: 0,
+// A point to back up to.
+type Mark { taken: Size, waiting: Size, room: Resources }
+
+fn Mix.new(region: Region, pieces: [Piece], open: [Size], guide: [Mode]) -> Mix {
+  var roles = List.filled(region.services.size, Role.plain)
+  var first_modes = List.filled(region.services.size, Mode.reduced)
+  for service in region.trade_offs {
+    roles[service] = :fixed
+    first_modes[service] = region.starting_mode(service, guide)
   }
 
-  for service in open { mix.is_open[service] = true }
-  if not mix.meet(demands) { return :impossible }
-
-  mix.steps = 0
-  outcome = mix.decide_from(0, effort.steps.map(left => max(left / 10, least_steps)))
-  effort.steps = effort.steps.map(left => left - mix.steps)
-  outcome
+  for service in open { roles[service] = :open }
+  Mix {
+    pieces,
+    roles,
+    first_modes,
+    is_taken: List.filled(pieces.size, false),
+    taken: [],
+    waiting: [],
+    room: region.capacity,
+    steps: 0,
+  }
 }
 
-// Decides each undecided service from this point of the history on, the guide's way first.
-fn Mix.decide_from(edit self, start: Size, most_steps: Int?) -> Outcome {
-  found = @history[start..].find_where(((service, _)) => @standings[service] == :undecided)
-  at = start + (found else return :found(@modes()))
-  (service, mark) = (@history[at].0, @history.size)
-  first = @region.starting_mode(service, @guide)
+// Decides each service that's waiting, from this position on.
+fn Mix.decide_from(edit self, start: Size, most_steps: Int?) -> Verdict {
+  at = start + (@waiting[start..].find_where(service => @is_undecided(service)) else return :fits)
+  (service, mark) = (@waiting[at], @mark())
+  first = @first_modes[service]
   for mode in [first, if first == :full { Mode.reduced } else { Mode.full }] {
     if most_steps is some(most) and @steps >= most { return :gave_up }
 
-    @steps += 1
-    @change(service, standing_in(mode))
-    if @meet(@region.services[service].needs(mode)) {
-      outcome = @decide_from(at + 1, most_steps)
-      if outcome is not :impossible { return outcome }
+    if @bring_in(pieces.in_mode(service, mode)) {
+      verdict = @decide_from(at + 1, most_steps)
+      if verdict != :impossible { return verdict }
     }
 
     @undo_to(mark)
@@ -118,62 +148,60 @@ fn Mix.decide_from(edit self, start: Size, most_steps: Int?) -> Outcome {
   :impossible
 }
 
-fn Mix.modes(self) -> List<Mode> {
-  @standings.map(standing => if standing == :full { Mode.full } else { Mode.reduced })
+fn Mix.is_undecided(self, service: Size) -> Bool {
+  @is_taken[pieces.running(service)] and not @is_taken[pieces.in_mode(service, :full)]
 }
 
-// Brings in all that these needs require. Returns false if that can't fit, or if it needs a service
-// in full that was decided to be reduced.
-fn Mix.meet(edit self, needs: [Need]) -> Bool {
-  var wanted = needs.reversed()
-  while @least_usage.fits_within(@region.capacity) {
-    need = wanted.pop() else return true
-    @steps += 1
+// Takes a piece and all that it requires. Returns false, partway through, if it can't.
+inline fn Mix.bring_in(edit self, first: Size) -> Bool {
+  var done = @taken.size
+  if not @add(first) { return false }
 
-    (service, standing) = (need.service, @standings[need.service])
-    if standing == :full or (standing != :stopped and need.mode == :reduced) { continue }
-    if @is_open[service] and standing == :reduced { return false }
-    if @is_open[service] and need.mode == :reduced {
-      @change(service, :undecided)
-      continue
+  while @taken.get(done) is some(piece) {
+    done += 1
+    for required in @pieces[piece].requires {
+      if not @add(required) { return false }
     }
 
-    mode = if need.mode == :full { Mode.full } else { @region.starting_mode(service, @guide) }
-    @change(service, standing_in(mode))
-    wanted.extend(@region.services[service].needs(mode))
+    service = piece / 3
+    if piece != pieces.running(service) { continue }
+    match @roles[service] {
+      :plain => {}
+      :open => @waiting.push(service)
+      :fixed => if not @add(pieces.in_mode(service, @first_modes[service])) { return false }
+    }
   }
 
-  false
+  true
 }
 
-fn standing_in(mode: Mode) -> Standing {
-  if mode == :full { :full } else { :reduced }
+// Takes one piece, unless it doesn't fit, or it's the full mode of a service that's reduced.
+inline fn Mix.add(edit self, piece: Size) -> Bool {
+  @steps += 1
+  if @is_taken[piece] { return true }
+
+  cost = @pieces[piece].cost
+  if not cost.fits_within(@room) or (piece % 3 == 2 and @is_taken[piece - 1]) { return false }
+
+  @room = @room.minus(cost)
+  @is_taken[piece] = true
+  @taken.push(piece)
+  true
 }
 
-fn Mix.change(edit self, service: Size, standing: Standing) {
-  @history.push((service, @standings[service]))
-  @set(service, standing)
+fn Mix.mark(self) -> Mark {
+  Mark { taken: @taken.size, waiting: @waiting.size, room: @room }
 }
 
-fn Mix.undo_to(edit self, mark: Size) {
-  while @history.size > mark {
-    (service, standing) = @history.remove(@history.size - 1)
-    @set(service, standing)
-  }
+inline fn Mix.undo_to(edit self, mark: Mark) {
+  for piece in @taken[mark.taken..] { @is_taken[piece] = false }
+  @taken.truncate(mark.taken)
+  @waiting.truncate(mark.waiting)
+  @room = mark.room
 }
 
-fn Mix.set(edit self, service: Size, standing: Standing) {
-  @least_usage = @least_usage.minus(@least_cost(service))
-  @standings[service] = standing
-  @least_usage = @least_usage.plus(@least_cost(service))
-}
-
-fn Mix.least_cost(self, number: Size) -> Resources {
-  service = @region.services[number]
-  match @standings[number] {
-    :stopped => Resources {}
-    :undecided => service.least_cost()
-    :reduced => service.cost(:reduced)
-    :full => service.cost(:full)
-  }
+fn Mix.modes(self) -> List<Mode> {
+  List.filled_by(@roles.size, service => {
+    if @is_taken[pieces.in_mode(service, :full)] { Mode.full } else { Mode.reduced }
+  })
 }

@@ -7,14 +7,9 @@ test "with every trade-off open, it finds a mix just if there is one" {
     given = model.random_tangle(seed)
     region = Region.of(given)
     wanted = copy model.by_importance(given)[..1 + seed % 8]
-    var effort = Effort.new()
-    found = find(
-      region,
-      wanted.map(number => Need.of(number, :reduced)),
-      region.trade_offs,
-      [],
-      edit effort,
-    )
+    var finder = Finder.new(region)
+    found =
+      finder.find(region, wanted.map(number => Need.of(number, :reduced)), region.trade_offs, [])
 
     plans = model.plans_running(given, wanted)
     if found is some(mix) { expect plans.has(mix.modes) } else { expect plans == [] }
@@ -26,9 +21,9 @@ test "it gives up on a hard mix, with most of its effort left for the others" {
   parts = List.filled_by(60, at => service("part{at}", 1, cpu(2), reduced: memory(2)))
   capacity = Capacity { cpu: 59, memory: 61, storage: 0 }
   region = Region.of(Outage { capacity, services: parts })
-  var effort = Effort.new()
+  var finder = Finder.new(region)
 
   demands = region.trade_offs.map(part => Need.of(part, :reduced))
-  expect find(region, demands, region.trade_offs, [], edit effort) is none
-  expect effort.steps == 18_000_000
+  expect finder.find(region, demands, region.trade_offs, []) is none
+  expect finder.steps_left == 18_000_000
 }
