@@ -8,6 +8,9 @@ import ./mixes { Finder }
 import ./ranking
 import ./region { Need, Region }
 
+// These take about two seconds.
+const most_steps = 200_000_000
+
 pub data Attempt {
   plan: Allocation,
   is_ruled_out: List<Bool>,  // For each service.
@@ -18,7 +21,7 @@ pub fn attempt(region: Region, start: Allocation) -> Attempt {
   // The search has to finish in a small region. Elsewhere it's limited by steps and not by the
   // clock, so that the answer is the same on any machine.
   is_small = region.trade_offs.size <= 20 and region.services.size <= 100
-  var finder = if is_small { Finder.new(region, none) } else { Finder.new(region) }
+  var finder = Finder.new(region, if is_small { none } else { some(most_steps) })
 
   var plan = copy start, secured = List<Size>()
   var is_ruled_out = List.filled(region.services.size, false)
@@ -29,13 +32,17 @@ pub fn attempt(region: Region, start: Allocation) -> Attempt {
         plan = raised
       } else {
         demands = secured.map(number => Need.of(number, :reduced)) + [Need.of(service, :reduced)]
-        match finder.backtrack(region, demands, region.trade_offs, plan.modes) {
+        match finder.settle(region, demands) {
           :found(found) => plan = found
           :impossible => {
             is_ruled_out[service] = true
             continue
           }
-          :gave_up => continue
+          :gave_up => {
+            // No later search can lift the warning, so they aren't worth as long a wait.
+            finder.hurry()
+            continue
+          }
         }
       }
     }

@@ -13,6 +13,10 @@ test "with every trade-off open, it finds a mix just if there is one" {
 
     plans = model.plans_running(given, wanted)
     if found is some(mix) { expect plans.has(mix.modes) } else { expect plans == [] }
+    match finder.settle(region, wanted.map(number => Need.of(number, :reduced))) {
+      :found(mix) => expect plans.has(mix.modes)
+      other => expect other is :impossible and plans == []
+    }
   }
 }
 
@@ -26,4 +30,17 @@ test "it gives up on a hard mix, with most of its effort left for the others" {
   demands = region.trade_offs.map(part => Need.of(part, :reduced))
   expect finder.find(region, demands, region.trade_offs, []) is none
   expect finder.steps_left == 18_000_000
+}
+
+test "prices settle a mix that's far too large to try, if the parts' total decides it" {
+  parts = List.filled_by(200, at => service("part{at}", 1, cpu(2), reduced: memory(6)))
+  (spare, is_possible) = each((0, true), (-6, false))
+  region = Region.of(Outage {
+    capacity: Capacity { cpu: 300, memory: 300 + spare, storage: 0 },
+    services: parts,
+  })
+
+  var finder = Finder.new(region)
+  outcome = finder.settle(region, region.trade_offs.map(part => Need.of(part, :reduced)))
+  expect if is_possible { outcome is :found(_) } else { outcome is :impossible }
 }

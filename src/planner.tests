@@ -1,5 +1,5 @@
 import ./model
-import ./outage { Service }
+import ./outage { Capacity, Profile, Service }
 import ./samples { cpu, crowded, on, service, with_cpu, with_parts, with_sites }
 
 test "each service's share, and the total, are what the spec's words add up to" {
@@ -280,4 +280,20 @@ test "one that's cut short names the first service that it couldn't rule out, an
   expect made.cut_short_at == "mail"
   expect made.services.filter(row => row.mode == :stopped).map(row => row.name)
     == ["huge", "mail", "chat"]
+}
+
+test "the search finishes in drawn regions of 200 services with 40 standbys" {
+  set_time_limit(120s)
+  for seed in 0..20 {
+    expect plan(model.random_apps(seed, 155, 40)).cut_short_at is none
+  }
+}
+
+test "the largest amounts can be priced" {
+  share = Int.max_value() / 60
+  reduced = Profile { uses: Resources { memory: share, storage: share } }
+  parts = List.filled_by(60, at => service("part{at}", 1, cpu(share), reduced))
+  (room, running) = each((30 * share, 60), (29 * share, 58), (1, 0))
+  given = Outage { capacity: Capacity { cpu: room, memory: room, storage: room }, services: parts }
+  expect modes_in(plan(given)).count(mode => mode != :stopped) == running
 }
