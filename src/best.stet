@@ -8,21 +8,20 @@ import ./mixes { Finder }
 import ./ranking
 import ./region { Need, Region }
 
-// These take about two seconds.
-const most_steps = 200_000_000
-
 pub data Attempt {
   plan: Allocation,
   is_ruled_out: List<Bool>,  // For each service.
 }
 
-// The best plan that the search finds, which is `start` unless there's a better one.
-pub fn attempt(region: Region, start: Allocation) -> Attempt {
-  // The search has to finish in a small region. Elsewhere it's limited by steps and not by the
-  // clock, so that the answer is the same on any machine.
-  is_small = region.trade_offs.size <= 20 and region.services.size <= 100
-  var finder = Finder.new(region, if is_small { none } else { some(most_steps) })
+// The search has to finish in a small region. Elsewhere it's limited by steps and not by the clock,
+// so that the answer is the same on any machine. These take about two seconds.
+pub fn step_limit(region: Region) -> Int? {
+  if region.trade_offs.size <= 20 and region.services.size <= 100 { none } else { 200_000_000 }
+}
 
+// The best plan that the search finds, which is `start` unless there's a better one.
+pub fn attempt(region: Region, start: Allocation, steps: Int?) -> Attempt {
+  var finder = Finder.new(region, steps)
   var plan = copy start, secured = List<Size>()
   var is_ruled_out = List.filled(region.services.size, false)
   for service in ranking.by_priority(region) {

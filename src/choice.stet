@@ -51,7 +51,7 @@ pub fn choose(region: Region) -> Choice {
     return Choice { plan, cut_short_at: none }
   }
 
-  attempt = best.attempt(region, secured)
+  attempt = best.attempt(region, secured, best.step_limit(region))
   is_best = best.first_doubt(region, attempt.plan, attempt.is_ruled_out) is none
   start = upgraded(region, attempt.plan)
   proof allocation.keeping_is_as_good(region, start, attempt.plan)

@@ -4,6 +4,14 @@ import ./samples { cpu, cpu_and_memory, crowded, memory, on, service, with_cpu }
 
 fn modes(given: Outage) -> List<Mode> { choose(Region.of(given)).plan.modes }
 
+// The search always finishes in regions that are small enough to check. So this can also plan them
+// as if it had given up at once, which leaves displacement to keep the promises.
+fn modes_if(is_cut_short: Bool, given: Outage) -> List<Mode> {
+  region = Region.of(given)
+  if not is_cut_short or region.trade_offs.size <= search.max_trade_offs { return modes(given) }
+  mended(region, upgraded(region, first_guess(region)), is_best: false).modes
+}
+
 test "a dependency is as important as the service that needs it" {
   given = with_cpu(10, [
     service("search", 2, cpu(5)),
@@ -146,12 +154,16 @@ test "a full mode that is no longer required gives way to a minimum" {
 }
 
 test "whatever the modes cost, switching one service makes no room for a stopped one" {
+  is_cut_short = each(false, true)
   is_crowded = each(false, true)
 
   // In the last of these, the first switch that helps is the wrong one.
   for seed in List.filled_by(1000, seed => seed) + [19050] {
     given = model.random_outage(seed, :free)
-    chosen = copy modes(if is_crowded { crowded(given) } else { given })[..given.services.size]
+    chosen = copy modes_if(
+      is_cut_short,
+      if is_crowded { crowded(given) } else { given },
+    )[..given.services.size]
     plans = model.valid_plans(given)
     expect plans.has(chosen)
     for plan in plans {
@@ -227,6 +239,7 @@ test "a standby's memory isn't spent to save processors that aren't short" {
 }
 
 test "among many trade-offs, a standby that no caller needs any more gives up its place" {
+  is_cut_short = each(false, true)
   var services: List<Service> = [
     service("web", 1, cpu(4), reduced: cpu(2, [on("static-cache")])),
     service("payments", 2, cpu(5)),
@@ -236,20 +249,24 @@ test "among many trade-offs, a standby that no caller needs any more gives up it
     services.push(service("job{at}", 3, cpu(0), reduced: memory(1)))
   }
 
-  expect modes(with_cpu(10, services)) == [:full, :full, :stopped] + List.filled(10, Mode.full)
+  expect modes_if(is_cut_short, with_cpu(10, services))
+    == [:full, :full, :stopped] + List.filled(10, Mode.full)
 }
 
 test "among many trade-offs, no service is stopped that less important ones could make room for" {
+  is_cut_short = each(false, true)
+
   // In the last of these, the room is found by starting a service with no trade-off in full.
   for seed in List.filled_by(2000, seed => seed) + [46378] {
     given = model.random_outage(seed, :free, 6)
-    chosen = copy modes(crowded(given))[..given.services.size]
+    chosen = copy modes_if(is_cut_short, crowded(given))[..given.services.size]
     expect model.valid_plans(given).filter(plan => model.displaces(given, chosen, plan)) == []
   }
 }
 
 test "nor is one in a larger region, where no further upgrade fits either" {
   set_time_limit(120s)
+  is_cut_short = each(false, true)
   has_standbys = each(true, false)
   for seed in 0..100 {
     given = if has_standbys {
@@ -258,7 +275,7 @@ test "nor is one in a larger region, where no further upgrade fits either" {
       model.random_outage(seed, :free, 40)
     }
 
-    chosen = modes(given)
+    chosen = modes_if(is_cut_short, given)
     expect model.wrongly_stopped(given, chosen) == []
     for number, mode in chosen {
       if mode == :reduced {
@@ -270,25 +287,28 @@ test "nor is one in a larger region, where no further upgrade fits either" {
 
 test "among many trade-offs, taking back one full mode makes no room for a stopped service" {
   set_time_limit(120s)
+  is_cut_short = each(false, true)
 
   // In the last four, it's the services around the full mode that take the room.
   for seed in List.filled_by(40, seed => seed) + [519, 4855, 19871, 29735] {
     given = model.random_outage(seed, :free, 40)
-    expect model.stopped_for_an_upgrade(given, modes(given)) == []
+    expect model.stopped_for_an_upgrade(given, modes_if(is_cut_short, given)) == []
   }
 }
 
 test "a service starts in full if that takes its dependency off a standby" {
+  is_cut_short = each(false, true)
   given = with_cpu(7, [
     service("db", 1, cpu(5), reduced: cpu(1, [on("snapshots")])),
     service("web", 2, cpu(1, [on("db", :full)]), reduced: cpu(1)),
     service("snapshots", 9, cpu(6)),
   ])
 
-  expect modes(crowded(given))[..3] == [:full, :full, :stopped]
+  expect modes_if(is_cut_short, crowded(given))[..3] == [:full, :full, :stopped]
 }
 
 test "a service that needs many trade-offs gets each in the mode that spares what's short" {
+  is_cut_short = each(false, true)
   var services = List<Service>(), needs = List<Dependency>()
   for at in 0..15 {
     services += [
@@ -301,7 +321,7 @@ test "a service that needs many trade-offs gets each in the mode that spares wha
   }
 
   services += [service("wiki", 2, cpu(40)), service("portal", 1, cpu(1, needs))]
-  expect modes(with_cpu(46, services)).last_items(2) == [:stopped, :full]
+  expect modes_if(is_cut_short, with_cpu(46, services)).last_items(2) == [:stopped, :full]
 }
 
 test "the model's search for mixes of modes misses no plan" {
@@ -315,15 +335,18 @@ test "the model's search for mixes of modes misses no plan" {
 
 test "in a tangle of trade-offs, a service gets less important ones' room in any mix of modes" {
   set_time_limit(120s)
+  is_cut_short = each(false, true)
   for seed in 0..5000 {
     given = model.random_tangle(seed)
-    chosen = modes(given)
+    chosen = modes_if(is_cut_short, given)
     expect model.fits(given, chosen) and model.unmet_needs(given, chosen).is_empty()
     expect model.displaced(given, chosen) == []
   }
 }
 
 test "among many trade-offs, upgrades that only make room together are taken back together" {
+  is_cut_short = each(false, true)
+
   // Only the reduced web needs db and index in full, and each one's reduced mode needs room that
   // the other's full mode holds. The jobs add eight trade-offs, and can't be upgraded.
   services: List<Service> = [
@@ -335,30 +358,33 @@ test "among many trade-offs, upgrades that only make room together are taken bac
   jobs = List.filled_by(8, at => service("job{at}", 3, cpu(99), reduced: cpu(0, [on("web")])))
   given = Outage { capacity: Capacity { cpu: 6, memory: 6, storage: 0 }, services: services + jobs }
 
-  expect modes(given)[..4] == [:full, :reduced, :reduced, :full]
+  expect modes_if(is_cut_short, given)[..4] == [:full, :reduced, :reduced, :full]
 }
 
 test "in a tangle of trade-offs, no upgrades keep out a service that would fit in any mix of modes" {
   set_time_limit(120s)
+  is_cut_short = each(false, true)
   for seed in 0..5000 {
     given = model.random_tangle(seed)
-    expect model.crowded_out(given, modes(given)) == []
+    expect model.crowded_out(given, modes_if(is_cut_short, given)) == []
   }
 }
 
 test "nor do they keep out one that would fit if less important ones were stopped as well" {
   set_time_limit(120s)
+  is_cut_short = each(false, true)
   for seed in 0..2000 {
     given = model.random_tangle(seed)
-    expect model.outbid(given, modes(given)) == []
+    expect model.outbid(given, modes_if(is_cut_short, given)) == []
   }
 }
 
 test "without any of its optional upgrades, a plan would run the same services" {
+  is_cut_short = each(false, true)
   for seed in 0..500 {
     given = if seed % 2 == 0 { model.random_tangle(seed) } else { model.random_outage(seed, :free) }
     region = Region.of(given)
-    plan = choose(region).plan
+    plan = Allocation.at_least(region, modes_if(is_cut_short, given))
     least = minimums(region, plan).modes
     expect model.running_by_importance(given, least)
       == model.running_by_importance(given, plan.modes)
@@ -372,6 +398,8 @@ test "without any of its optional upgrades, a plan would run the same services" 
 }
 
 test "a full mode is taken back for a service that needs the same upgrade as the reduced one" {
+  is_cut_short = each(false, true)
+
   // Search is in full for the reduced web's sake. Reduced, it frees the index and pays for the db.
   given = with_cpu(9, [
     service("web", 1, cpu(0), reduced: cpu(0, [on("search", :full)])),
@@ -381,14 +409,17 @@ test "a full mode is taken back for a service that needs the same upgrade as the
     service("mail", 3, cpu(2, [on("db", :full)])),
   ])
 
-  expect modes(each(given, crowded(given)))[..5] == [:full, :reduced, :reduced, :full, :full]
+  expect modes_if(is_cut_short, each(given, crowded(given)))[..5]
+    == [:full, :reduced, :reduced, :full, :full]
 }
 
 test "in a tangle of trade-offs, no one upgrade keeps out a minimum, and no further upgrade fits" {
+  is_cut_short = each(false, true)
+
   // In the last of these, two services swap modes, since each one's reduced mode needs the other.
   for seed in List.filled_by(1000, seed => seed) + [43007] {
     given = model.random_tangle(seed)
-    chosen = modes(given)
+    chosen = modes_if(is_cut_short, given)
     expect model.stopped_for_an_upgrade(given, chosen) == []
     for number, mode in chosen {
       if mode == :reduced {
@@ -399,6 +430,8 @@ test "in a tangle of trade-offs, no one upgrade keeps out a minimum, and no furt
 }
 
 test "a service that needs many trade-offs gets the one mix of them that fits" {
+  is_cut_short = each(false, true)
+
   // Each part takes processors in full, or as much memory reduced. 44 is three tens and two sevens.
   parts = List.filled_by(12, at => {
     size = if at < 6 { 10 } else { 7 }
@@ -411,15 +444,20 @@ test "a service that needs many trade-offs gets the one mix of them that fits" {
     services: parts + [portal, service("wiki", 2, cpu(1))],
   }
 
-  expect modes(given).last_items(2) == [:full, :stopped]
+  expect modes_if(is_cut_short, given).last_items(2) == [:full, :stopped]
 }
 
 test "the most important service runs if some mix of its parts fits, among few services or many" {
+  is_cut_short = each(false, true)
   (regions, others) = each((100, 1), (5, 1000))
-  for seed in 0..regions { expect modes(model.random_portal(seed, others))[0] == :full }
+  for seed in 0..regions {
+    expect modes_if(is_cut_short, model.random_portal(seed, others))[0] == :full
+  }
 }
 
 test "an upgrade is taken back for a service that needs a less important one's room too" {
+  is_cut_short = each(false, true)
+
   // Mail fits if search is reduced and wiki is stopped, and neither is enough by itself.
   services: List<Service> = [
     service("web", 1, memory(4), reduced: cpu(5)),
@@ -430,11 +468,13 @@ test "an upgrade is taken back for a service that needs a less important one's r
   ]
   given = Outage { capacity: Capacity { cpu: 8, memory: 10, storage: 0 }, services }
 
-  expect modes(each(given, crowded(given), crowded(given, 200, 0)))[..5]
+  expect modes_if(is_cut_short, each(given, crowded(given), crowded(given, 200, 0)))[..5]
     == [:full, :reduced, :reduced, :stopped, :full]
 }
 
 test "room that one upgrade frees goes to the most important other one" {
+  is_cut_short = each(false, true)
+
   // Web has no memory until search is in full, and then wiki's upgrade would take its processors.
   services: List<Service> = [
     service("web", 0, cpu_and_memory(6, 5), reduced: cpu(2)),
@@ -443,18 +483,22 @@ test "room that one upgrade frees goes to the most important other one" {
   ]
   given = Outage { capacity: Capacity { cpu: 10, memory: 7, storage: 0 }, services }
 
-  expect modes(each(given, crowded(given), crowded(given, 200)))[..3] == [:full, :reduced, :full]
+  expect modes_if(is_cut_short, each(given, crowded(given), crowded(given, 200)))[..3]
+    == [:full, :reduced, :full]
 }
 
 test "in a tangle of trade-offs, no less important upgrades keep out a more important one" {
   set_time_limit(120s)
+  is_cut_short = each(false, true)
   for seed in 0..2000 {
     given = model.random_tangle(seed)
-    expect model.passed_over(given, modes(given)) == []
+    expect model.passed_over(given, modes_if(is_cut_short, given)) == []
   }
 }
 
 test "nothing is stopped in a region where all that runs now fits" {
+  is_cut_short = each(false, true)
+
   // Mail fits beside both full modes, and neither can be reached from the reduced ones by itself.
   var services: List<Service> = [
     service("web", 1, cpu(5), reduced: memory(6)),
@@ -467,10 +511,11 @@ test "nothing is stopped in a region where all that runs now fits" {
 
   given = Outage { capacity: Capacity { cpu: 7, memory: 7, storage: 0 }, services }
 
-  expect modes(each(given, crowded(given)))[..3] == [:full, :full, :full]
+  expect modes_if(is_cut_short, each(given, crowded(given)))[..3] == [:full, :full, :full]
 }
 
 test "an upgrade is made if what it needs fits in its other mode, with nothing to take back" {
+  is_cut_short = each(false, true)
   services: List<Service> = [
     service("web", 1, cpu(1, [on("index"), on("cache")]), reduced: memory(100)),
     service("index", 2, memory(50), reduced: cpu(99)),
@@ -479,5 +524,5 @@ test "an upgrade is made if what it needs fits in its other mode, with nothing t
   ]
   given = with_cpu(1, services)
 
-  expect modes(each(given, crowded(given, 11, 0)))[..3] == [:full, :full, :full]
+  expect modes_if(is_cut_short, each(given, crowded(given, 11, 0)))[..3] == [:full, :full, :full]
 }

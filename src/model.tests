@@ -535,6 +535,27 @@ pub fn random_portal(seed: Int, others: Int) -> Outage {
   Outage { capacity, services: [portal] + parts + rest }
 }
 
+// 8 to 16 parts that take processors in full or as much memory reduced, with little to spare, and
+// some small services. Few mixes fit, and prices are of little help in finding them.
+pub fn random_squeeze(seed: Int) -> Outage {
+  var rng = random.new(seed), services = List<Service>(), total = Resources {}
+  for number in 0..8 + rng.below(9) {
+    size = 10_000_000 + rng.below(5_000_000)
+    full = Profile { uses: Resources { cpu: size } }
+    reduced = Profile { uses: Resources { memory: size } }
+    services.push(Service { name: "part{number}", priority: 1, full, reduced })
+    total = total.plus(if number % 2 == 0 { full.uses } else { reduced.uses })
+  }
+
+  for number in 0..8 {
+    full = Profile { uses: Resources { cpu: rng.below(900), memory: rng.below(900) } }
+    services.push(Service { name: "s{number}", priority: rng.below(4), full })
+  }
+
+  (cpu, memory) = (total.cpu + rng.below(2500), total.memory + rng.below(2500))
+  Outage { capacity: Capacity { cpu, memory, storage: 0 }, services }
+}
+
 // Up to 12 services, whose reduced modes have twice as many needs as usual.
 pub fn random_needy(seed: Int) -> Outage {
   var rng = random.new(-seed), given = random_outage(seed, :free, 12)
