@@ -88,6 +88,8 @@ def check(services, capacity, plan):
     for entry in services:
         for each in profile(entry, modes[entry["name"]])["needs"]:
             assert LEVEL[modes[each["service"]]] >= LEVEL[each["mode"]]
+    if "cut_short_at" in plan:
+        assert modes[plan["cut_short_at"]] == "stopped"
 
 
 def run(name, services, capacity, timeout=None):
@@ -96,7 +98,9 @@ def run(name, services, capacity, timeout=None):
     command = [os.environ["PROGRAM"], "--json"]
     printed = subprocess.check_output(command, input=outage, timeout=timeout)
     print(f"{name}: {time.monotonic() - started:.2f} s", flush=True)
-    check(services, capacity, json.loads(printed))
+    plan = json.loads(printed)
+    check(services, capacity, plan)
+    return plan
 
 
 def share(services, percent):
@@ -147,6 +151,37 @@ def with_standbys(services, count):
     return services + standbys
 
 
+def apps(count, trade_offs, standbys):
+    """Apps over 20 back ends. Reduced, some need one of the standbys that are listed last."""
+    services = [independent(number) for number in range(20)]
+    for number in range(20, count - standbys):
+        needs = some_below(20, 2)
+        services.append(service(number, needs, needs))
+    for at, entry in enumerate(rng.sample(services[20:], trade_offs)):
+        entry["reduced"]["needs"] = entry["reduced"]["needs"] + [need(count - 1 - at % standbys)]
+    size = 10 * trade_offs // standbys
+    for number in range(count - standbys, count):
+        entry = service(number, [], [], (size, 3 * size), (size // 2, size), "stopped")
+        services.append(entry | {"priority": 10})
+    return services
+
+
+def odd_fit(parts, jobs):
+    """Each job lacks only an odd amount, which no mix leaves, so each one has every mix tried."""
+    def taking(cpu, memory, others=()):
+        needs = [need(other) | {"load": cost(0, 0)} for other in others]
+        return {"uses": {"cpu": cpu, "memory": memory, "storage": 0}, "needs": needs}
+
+    services = []
+    for number in range(parts):
+        full, reduced = (taking(*uses, rng.sample(range(parts), 3)) for uses in ((2, 0), (0, 2)))
+        services.append(independent(number) | {"priority": 1, "full": full, "reduced": reduced})
+    for number in range(parts, parts + jobs):
+        job = taking(1, 1)
+        services.append(independent(number) | {"priority": 2, "full": job, "reduced": job})
+    return services, {"cpu": parts + 2, "memory": parts, "storage": 0}
+
+
 for shape in (layered, chain, ring, fallbacks, unrelated_modes):
     count = COUNT // 2 if shape is unrelated_modes else COUNT
     services = [shape(number) for number in range(count)]
@@ -167,3 +202,18 @@ for links, is_head_first, standbys, percent in itertools.product(
     services = with_standbys(linked(*links, is_head_first), standbys)
     name = f"{links} links, head first {is_head_first}, {standbys} standbys, at {percent}%"
     run(name, services, share(services, percent), timeout=10)
+
+# The search always finishes with 20 trade-offs among 100 services.
+for standbys, percent in itertools.product((20, 4), (30, 50, 70)):
+    services = apps(100, 20, standbys)
+    name = f"100 services with {standbys} standbys, at {percent}%"
+    assert "cut_short_at" not in run(name, services, share(services, percent), timeout=10)
+assert "cut_short_at" not in run("20 parts and 80 jobs", *odd_fit(20, 80), timeout=10)
+
+# In a larger region it may not, but it's on time, and stops at the same place in every run.
+for standbys in (200, 40):
+    services = apps(2000, 200, standbys)
+    run(f"2,000 services with {standbys} standbys", services, share(services, 30), timeout=10)
+outage = odd_fit(200, 1800)
+first, second = (run("200 parts and 1,800 jobs", *outage, timeout=10) for _ in range(2))
+assert first == second and first["cut_short_at"] == "s200"
