@@ -64,6 +64,7 @@ fn mended(region: Region, start: Allocation, is_best: Bool) -> Allocation {
   proved require start.is_sound(region) and start.fits(region)
   proved require if is_best { rules.is_best(region, start.modes) }
   claim result.is_sound(region) and result.fits(region) and result.is_as_good_as(region, start)
+  claim if is_best { result.keeps(start) }
   claim if minimums(region, result) returns bare { result.keeps(bare) }
   claim rules.is_best_for(region, result.modes, result.modes)
 
@@ -73,6 +74,7 @@ fn mended(region: Region, start: Allocation, is_best: Bool) -> Allocation {
   loop {
     // No round makes the plan worse, so whatever `start` beats, the result does too.
     invariant plan.is_sound(region) and plan.fits(region) and plan.is_as_good_as(region, start)
+    invariant if is_best { plan.keeps(start) }
 
     // If it's known to run the best services, only its upgrades can be improved.
     gained = if is_best { none } else { with_better_services(region, plan) }

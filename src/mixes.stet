@@ -4,12 +4,15 @@
 // time, and backs up as soon as the least that the rest could cost is over capacity. That rules out
 // most combinations unseen. But this is a knapsack problem, which may take longer than an outage
 // can wait, so it gives up when its steps are spent.
+part mixes_proof
+
 import ./allocation { Allocation }
 import ./outage { Mode }
-import ./pieces { Piece }
+import ./pieces { Piece, takes }
 import ./prices { Prices, Shares }
 import ./region { Need, Region }
 import ./resources { Resource, Resources }
+import ./rules { is_valid }
 import ./search
 
 // Makes a series of searches in one region. Each may use a tenth of the steps that are left, so the
@@ -22,8 +25,14 @@ pub type Finder {
 
 // With no limit on its steps, it never gives up.
 pub fn Finder.new(region: Region, steps: Int? = usual_steps) -> Finder {
+  claim result.is_for(region) and result.is_unlimited() == (steps is none)
+
   Finder { pieces: pieces.of(region), steps_left: steps, shares: Shares.even() }
 }
+
+pub spec fn Finder.is_for(self, region: Region) -> Bool { pieces.describe(@pieces, region) }
+
+pub spec fn Finder.is_unlimited(self) -> Bool { @steps_left is none }
 
 // Leaves no more than the usual steps for the searches that are still to come.
 pub fn Finder.hurry(edit self) {
@@ -70,6 +79,15 @@ pub type Outcome = found(Allocation) | impossible | gave_up
 // The same with every trade-off open, and it says why if it finds nothing. It tries the cheapest
 // modes first, and its prices rule out far more.
 pub fn Finder.settle(edit self, region: Region, demands: [Need]) -> Outcome {
+  proved require @is_for(region)
+  claim @is_for(region) and @is_unlimited() == (old self).is_unlimited()
+  claim if @is_unlimited() { result is not :gave_up }
+  claim every other: List<Mode> {
+    if is_valid(region, other) and allocation.meets_all(other, demands) {
+      result is not :impossible
+    }
+  }
+
   claim if result is :found(plan) {
     plan.is_sound(region) and plan.fits(region) and allocation.meets_all(plan.modes, demands)
   }
@@ -119,26 +137,50 @@ type Mix {
 }
 
 // A point to back up to.
-type Mark { taken: Size, waiting: Size, room: Resources, budget: i128 }
+type Mark {
+  taken: Size,
+  waiting: Size,
+  room: Resources,
+  budget: i128,
+  is_taken: ProofOnly<List<Bool>>,
+}
 
-fn Mix.new(region: Region, pieces: [Piece], open: [Size], guide: [Mode]) -> Mix {
+fn Mix.new(region: Region, all: [Piece], open: [Size], guide: [Mode]) -> Mix {
+  claim result.taken.is_empty()
+  claim every other: List<Mode> {
+    if open == region.trade_offs and pieces.describe(all, region) and is_valid(region, other) {
+      result.can_reach(other)
+    }
+  }
+
   var roles = List.filled(region.services.size, Role.plain)
   var first_modes = List.filled(region.services.size, Mode.reduced)
   for service in region.trade_offs {
+    invariant every number, role in roles {
+      if role == :fixed { region.trade_offs.has(number) }
+    }
+
     roles[service] = :fixed
     first_modes[service] = region.starting_mode(service, guide)
   }
 
-  for service in open { roles[service] = :open }
+  for at, service in open {
+    invariant every number, role in roles {
+      if role == :fixed { region.trade_offs.has(number) and not open[..at].has(number) }
+    }
+
+    roles[service] = :open
+  }
+
   Mix {
-    pieces,
+    pieces: all,
     roles,
     first_modes,
-    is_taken: List.filled(pieces.size, false),
+    is_taken: List.filled(all.size, false),
     taken: [],
     waiting: [],
     room: region.capacity,
-    prices: Prices.free(pieces.size),
+    prices: Prices.free(all.size),
     budget: 0,
     steps: 0,
   }
@@ -146,7 +188,17 @@ fn Mix.new(region: Region, pieces: [Piece], open: [Size], guide: [Mode]) -> Mix 
 
 // Brings in all that the demands require, which doesn't count against the search's steps.
 fn Mix.meet(edit self, demands: [Need]) -> Bool {
+  claim every other: List<Mode> {
+    if (old self).can_reach(other) and allocation.meets_all(other, demands) {
+      result and @can_reach(other)
+    }
+  }
+
   for piece in pieces.meeting(demands) {
+    invariant every other: List<Mode> {
+      if (old self).can_reach(other) and allocation.meets_all(other, demands) { @can_reach(other) }
+    }
+
     if not @bring_in(piece) { return false }
   }
 
@@ -156,6 +208,11 @@ fn Mix.meet(edit self, demands: [Need]) -> Bool {
 
 // Searches briefly at these shares. If that isn't enough and it can afford to, it tunes them.
 fn Mix.solve(edit self, edit shares: Shares, most_steps: Int?) -> Verdict {
+  claim if most_steps is none { result != :gave_up }
+  claim every other: List<Mode> {
+    if (old self).can_reach(other) { result != :impossible }
+  }
+
   tuning_steps = prices.most_trials * @pieces.size
   is_pressed = most_steps is some(most) and most < 2 * tuning_steps
   if not is_pressed {
@@ -182,7 +239,18 @@ fn Mix.priced_at(self, shares: Shares) -> Prices {
 
 // Each mode that's forced may make the prices better, and so force more. The rest are searched.
 fn Mix.search_at(edit self, shares: Shares, most_steps: Int?) -> Verdict {
+  claim if most_steps is none { result != :gave_up }
+  claim every other: List<Mode> {
+    if (old self).can_reach(other) {
+      result == :fits or (result == :gave_up and @can_reach(other))
+    }
+  }
+
   loop {
+    invariant every other: List<Mode> {
+      if (old self).can_reach(other) { @can_reach(other) }
+    }
+
     @prices = @priced_at(shares)
     @budget = @prices.budget
     @steps += @prices.steps
@@ -198,8 +266,17 @@ fn Mix.search_at(edit self, shares: Shares, most_steps: Int?) -> Verdict {
 // cheaper will be tried first, and the services with the most at stake will be decided first.
 // Returns a verdict if that ends the search.
 fn Mix.look_ahead(edit self, most_steps: Int?) -> Verdict? {
+  claim if most_steps is none { result != :gave_up }
+  claim every other: List<Mode> {
+    if (old self).can_reach(other) { result != :impossible and @can_reach(other) }
+  }
+
   var stakes = List<(Size, F64)>(), at = 0
   while @waiting.get(at) is some(service) {
+    invariant every other: List<Mode> {
+      if (old self).can_reach(other) { @can_reach(other) }
+    }
+
     at += 1
     if not @is_undecided(service) { continue }
     if @is_spent(most_steps) { return :gave_up }
@@ -219,6 +296,11 @@ fn Mix.look_ahead(edit self, most_steps: Int?) -> Verdict? {
 
 // Where the search would stand with the service in this mode, if that fits.
 fn Mix.after_trying(edit self, service: Size, mode: Mode) -> Mark? {
+  claim @stands_as(old self)
+  claim every other: List<Mode> {
+    if (old self).can_reach(other) and takes(other, 3 * service + mode.level) { result is not none }
+  }
+
   mark = @mark()
   after = if @bring_in(pieces.in_mode(service, mode)) { some(@mark()) } else { none }
   @undo_to(mark)
@@ -238,10 +320,20 @@ fn Mix.stake(self, one: Mark, other: Mark) -> F64 {
 
 // Decides each service that's waiting, from this position on.
 fn Mix.decide_from(edit self, start: Size, most_steps: Int?) -> Verdict {
+  claim result == :fits or @stands_as(old self)
+  claim if most_steps is none { result != :gave_up }
+  claim every other: List<Mode> {
+    if (old self).can_reach(other) { result != :impossible }
+  }
+
   at = start + (@waiting[start..].find_where(service => @is_undecided(service)) else return :fits)
   (service, mark) = (@waiting[at], @mark())
   first = @first_modes[service]
-  for mode in [first, if first == :full { Mode.reduced } else { Mode.full }] {
+  for tried, mode in both_modes(first) {
+    invariant @stands_as(old self) and every other: List<Mode> {
+      if (old self).can_reach(other) { not both_modes(first)[..tried].has(other[service]) }
+    }
+
     if @is_spent(most_steps) { return :gave_up }
 
     is_possible = @bring_in(pieces.in_mode(service, mode))
@@ -255,6 +347,10 @@ fn Mix.decide_from(edit self, start: Size, most_steps: Int?) -> Verdict {
   :impossible
 }
 
+fn both_modes(first: Mode) -> [Mode; 2] {
+  if first == :full { [:full, :reduced] } else { [:reduced, :full] }
+}
+
 fn Mix.is_spent(self, most_steps: Int?) -> Bool { most_steps is some(most) and @steps >= most }
 
 fn Mix.is_undecided(self, service: Size) -> Bool {
@@ -265,12 +361,27 @@ fn Mix.is_undecided(self, service: Size) -> Bool {
 
 // Takes a piece and all that it requires. Returns false, partway through, if it can't.
 inline fn Mix.bring_in(edit self, first: Size) -> Bool {
+  claim @follows(old self)
+  claim every other: List<Mode> {
+    if (old self).can_reach(other) and takes(other, first) { result and @can_reach(other) }
+  }
+
   var done = @taken.size
   if not @add(first) { return false }
 
   while @taken.get(done) is some(piece) {
+    invariant @follows(old self) and done >= (old @taken).size and every other: List<Mode> {
+      if (old self).can_reach(other) and takes(other, first) { @can_reach(other) }
+    }
+
     done += 1
     for required in @pieces[piece].requires {
+      invariant @follows(old self) and every other: List<Mode> {
+        if (old self).can_reach(other) and takes(other, first) {
+          @can_reach(other) and takes(other, piece)
+        }
+      }
+
       if not @add(required) { return false }
     }
 
@@ -288,6 +399,22 @@ inline fn Mix.bring_in(edit self, first: Size) -> Bool {
 
 // Takes one piece, unless it doesn't fit, or it's the full mode of a service that's reduced.
 inline fn Mix.add(edit self, piece: Size) -> Bool {
+  claim if @taken == old @taken {
+    @is_taken == old @is_taken
+  } else {
+    @taken == old @taken + [piece]
+      and piece < @is_taken.size
+      and not (old @is_taken)[piece]
+      and @is_taken == (old @is_taken).with_item_at(piece, true)
+  }
+
+  claim every other: List<Mode> {
+    if (old self).can_reach(other) and takes(other, piece) { result and @can_reach(other) }
+  } by {
+    pieces.taking_one(other, @pieces, old @is_taken, piece)
+    prices.paying_one(other, @prices.of_piece, old @is_taken, piece)
+  }
+
   @steps += 1
   if @is_taken[piece] { return true }
 
@@ -303,11 +430,26 @@ inline fn Mix.add(edit self, piece: Size) -> Bool {
 }
 
 fn Mix.mark(self) -> Mark {
-  Mark { taken: @taken.size, waiting: @waiting.size, room: @room, budget: @budget }
+  Mark {
+    taken: @taken.size,
+    waiting: @waiting.size,
+    room: @room,
+    budget: @budget,
+    is_taken: proof_only(@is_taken),
+  }
 }
 
 inline fn Mix.undo_to(edit self, mark: Mark) {
-  for piece in @taken[mark.taken..] { @is_taken[piece] = false }
+  proved require marks_besides(mark.is_taken, @is_taken, @taken, mark.taken)
+  claim @is_taken == mark.is_taken and @taken == (old @taken)[..mark.taken]
+  claim @room == mark.room and @budget == mark.budget
+
+  for at in mark.taken..@taken.size {
+    invariant marks_besides(mark.is_taken, @is_taken, @taken, at)
+
+    @is_taken[@taken[at]] = false
+  }
+
   @taken.truncate(mark.taken)
   @waiting.truncate(mark.waiting)
   @room = mark.room

@@ -82,6 +82,13 @@ pub fn plan(given: Outage) -> Plan fails region.Problem {
     }
   }
 
+  // So the more important services run just as they do in any best plan.
+  claim if succeeds and result.cut_short_at is some(name) {
+    every number, service in written.services {
+      if service.name == name { rules.agrees_with_best(written, result.modes(), number) }
+    }
+  }
+
   // The plan is never worse than changing nothing, and if everything fits in full it runs so.
   claim if succeeds { rules.is_no_worse_than_now(written, result.modes()) }
   claim if succeeds { rules.is_full_if_all_fits(written, result.modes()) }
@@ -104,6 +111,7 @@ pub fn plan(given: Outage) -> Plan fails region.Problem {
   Choice { plan: chosen, cut_short_at } = choice.choose(checked)
   steps = rollout.steps(checked, chosen.modes)
   stages = recovery.stages(checked, chosen)
+  proof rules.best_up_to_agrees(checked, ranking.by_priority(checked), chosen.modes, cut_short_at)
   Plan {
     capacity: checked.capacity,
     usage: chosen.usage,

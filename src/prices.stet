@@ -4,8 +4,11 @@
 // other mode or do without its standby. But it has to pay for one mode or the other. So a price
 // weighs the three resources together, and a mode is charged for what it would bring in. Any
 // weights are safe, and good ones rule out more.
-import ./pieces { Piece }
-import ./resources { Resources, Units }
+part prices_proof
+
+import ./outage { Mode }
+import ./pieces { Piece, is_on_the_way, obeys, owed, takes }
+import ./resources { Resource, Resources, Units }
 
 pub type Price = i128 where it >= 0
 
@@ -16,8 +19,27 @@ pub type Prices {
   pub readonly steps: Int,  // The work that went into them.
 }
 
+// The price of the pieces that `other` takes, and that aren't taken yet.
+pub spec fn due(other: [Mode], of_piece: [Price], is_taken: [Bool]) -> Int {
+  claim result >= 0
+
+  range_list(0, of_piece.size).sum(piece => due_for(other, of_piece, is_taken, piece))
+}
+
+pub spec fn due_for(other: [Mode], of_piece: [Price], is_taken: [Bool], piece: Int) -> Int {
+  claim result >= 0
+
+  is_due =
+    takes(other, piece) and piece < of_piece.size and piece < is_taken.size and not is_taken[piece]
+  if is_due { of_piece[piece] } else { 0 }
+}
+
 // Prices that rule nothing out.
 pub fn Prices.free(count: Size) -> Prices {
+  claim result.of_piece.size == count and every other: List<Mode> {
+    every is_taken: List<Bool> { due(other, result.of_piece, is_taken) == 0 }
+  }
+
   Prices { of_piece: List.filled(count, Price(0)), budget: 0, steps: 0 }
 }
 
@@ -29,20 +51,58 @@ pub fn Prices.new(
   undecided: [Size],
   weights: Resources,
 ) -> Prices {
+  claim result.of_piece.size == all.size
+  claim every other: List<Mode> {
+    if is_on_the_way(other, all, is_taken, room) {
+      due(other, result.of_piece, is_taken) <= result.budget
+    }
+  }
+
   of_piece = List.filled_by(all.size, piece => {
     if is_taken[piece] { Price(0) } else { weighed(all[piece].cost, weights) }
   })
 
   var prices = Prices { of_piece, budget: weighed(room, weights), steps: all.size }
-  for service in 0..all.size / 3 { prices.charge_either_way(service, is_taken) }
+  prove every other: List<Mode> {
+    if is_on_the_way(other, all, is_taken, room) { prices.slack(other) >= 0 }
+  } by {
+    weighs_what_is_owed(other, all, is_taken, prices.of_piece, weights, all.size)
+    less_weighs_less(
+      weights,
+      owed(other, all, is_taken, all.size, :cpu),
+      owed(other, all, is_taken, all.size, :memory),
+      owed(other, all, is_taken, all.size, :storage),
+      room,
+    )
+  }
+
+  for service in 0..all.size / 3 {
+    invariant prices.of_piece.size == all.size and every other: List<Mode> {
+      if is_on_the_way(other, all, is_taken, room) { prices.slack(other) >= 0 }
+    }
+
+    prices.charge_either_way(service, is_taken)
+  }
 
   var is_drained = copy is_taken
   for service in undecided {
+    invariant prices.of_piece.size == all.size and every other: List<Mode> {
+      if is_on_the_way(other, all, is_taken, room) { prices.slack(other) >= 0 }
+    }
+
     (reduced, full) = (pieces.in_mode(service, :reduced), pieces.in_mode(service, :full))
     (cheap, dear) = if prices.of_piece[reduced] == 0 { (reduced, full) } else { (full, reduced) }
     drawn = prices.draw(all, cheap, prices.of_piece[dear], edit is_drained)
     prices.add(cheap, drawn)
     prices.charge_either_way(service, is_taken)
+  }
+
+  prove every other: List<Mode> {
+    if is_on_the_way(other, all, is_taken, room) {
+      due(other, prices.of_piece, is_taken) <= prices.budget
+    }
+  } by {
+    due_within_total(other, prices.of_piece, is_taken)
   }
 
   prices
@@ -54,10 +114,26 @@ pub fn weighed(amounts: Resources, weights: Resources) -> Price {
     + i128(amounts.storage) * weights.storage
 }
 
-inline fn Prices.add(edit self, piece: Size, amount: i128) { @of_piece[piece] += amount }
+inline fn Prices.add(edit self, piece: Size, amount: i128) {
+  claim @of_piece.size == (old @of_piece).size
+  claim every other: List<Mode> {
+    @slack(other) == (old self).slack(other) - if takes(other, piece) { amount } else { 0 }
+  } by {
+    changing_one(other, old @of_piece, @of_piece, piece)
+  }
+
+  @of_piece[piece] += amount
+}
 
 // What the service pays in both modes is charged as soon as it has to run.
 inline fn Prices.charge_either_way(edit self, service: Size, is_taken: [Bool]) {
+  claim @of_piece.size == (old @of_piece).size
+  claim every other: List<Mode> {
+    if takes(other, 3 * service) or (3 * service < is_taken.size and not is_taken[3 * service]) {
+      @slack(other) == (old self).slack(other)
+    }
+  }
+
   (reduced, full) = (pieces.in_mode(service, :reduced), pieces.in_mode(service, :full))
   least = min(@of_piece[reduced], @of_piece[full])
   @add(reduced, -least)
@@ -76,12 +152,30 @@ fn Prices.draw(
   wanted: Price,
   edit is_drained: List<Bool>,
 ) -> Price {
+  claim @of_piece.size == (old @of_piece).size and result <= wanted
+  claim every other: List<Mode> {
+    if obeys(other, all) {
+      @slack(other) >= (old self).slack(other) + if takes(other, piece) { result } else { 0 }
+    }
+  }
+
   var drawn: Price = 0
   for required in all[piece].requires {
+    invariant drawn <= wanted
+    invariant @of_piece.size == (old @of_piece).size and every other: List<Mode> {
+      if obeys(other, all) {
+        @slack(other) >= (old self).slack(other) + if takes(other, piece) { drawn } else { 0 }
+      }
+    }
+
     if drawn == wanted { break }
 
     @steps += 1
     if replace(edit is_drained[required], true) { continue }
+
+    prove every other: List<Mode> {
+      if obeys(other, all) and takes(other, piece) { takes(other, required) }
+    }
 
     own = min(@of_piece[required], wanted - drawn)
     @add(required, -own)

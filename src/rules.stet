@@ -107,6 +107,17 @@ pub spec fn is_best_up_to(region: Region, modes: [Mode], named: Size?) -> Bool {
   }
 }
 
+// Of the services that are more important than `named`, it runs just those that the best plan does.
+pub spec fn agrees_with_best(region: Region, modes: [Mode], named: Int) -> Bool {
+  every best: List<Mode> {
+    if is_valid(region, best) and is_best(region, best) {
+      every number in 0..region.services.size {
+        if outranks(region, number, named) { runs(modes, number) == runs(best, number) }
+      }
+    }
+  }
+}
+
 // The best plan is promised for such a region, however long it takes to find.
 pub spec fn is_small(region: Region) -> Bool {
   region.trade_offs.size <= 10 or (region.trade_offs.size <= 20 and region.services.size <= 100)

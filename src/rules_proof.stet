@@ -92,6 +92,51 @@ pub proof fn better_than_both(
   }
 }
 
+// At the first service where two valid plans differ, one of them gains on the other.
+pub proof fn best_up_to_agrees(region: Region, order: [Size], modes: List<Mode>, named: Size?) {
+  require is_ranking(region, order)
+    and is_valid(region, modes)
+    and is_best_up_to(region, modes, named)
+  claim if named is some(doubt) { agrees_with_best(region, modes, doubt) }
+
+  if named is some(doubt) {
+    prove every best: List<Mode> {
+      if is_valid(region, best) and is_best(region, best) {
+        every number in 0..region.services.size {
+          if outranks(region, number, doubt) { runs(modes, number) == runs(best, number) }
+        }
+      }
+    } by {
+      first_difference_gains(region, order, modes, best, doubt)
+    }
+  }
+}
+
+proof fn first_difference_gains(
+  region: Region,
+  order: [Size],
+  one: [Mode],
+  other: [Mode],
+  named: Int,
+) {
+  require is_ranking(region, order)
+  claim (every number in 0..region.services.size {
+    if outranks(region, number, named) { runs(one, number) == runs(other, number) }
+  })
+    or any number in 0..region.services.size {
+      outranks(region, number, named)
+        and (gains(region, one, other, number) or gains(region, other, one, number))
+    }
+
+  if order.find_where(number => runs(one, number) != runs(other, number)) is some(at) {
+    prove every ahead in 0..region.services.size {
+      if outranks(region, ahead, order[at]) { runs(one, ahead) == runs(other, ahead) }
+    }
+
+    prove gains(region, one, other, order[at]) or gains(region, other, one, order[at])
+  }
+}
+
 pub proof fn filter_is_distinct(numbers: [Size], keep: fn(Size) -> Bool) {
   claim if is_distinct(numbers) { is_distinct(numbers.filter(keep)) }
 }
