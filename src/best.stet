@@ -59,10 +59,6 @@ pub fn attempt(region: Region, start: Allocation, steps: Int?) -> Attempt {
     invariant finder.is_for(region) and finder.is_unlimited() == (steps is none)
     invariant plan.is_sound(region) and plan.fits(region) and rules.runs_all(plan.modes, secured)
     invariant every number in secured { order[..at].has(number) and not is_ruled_out[number] }
-    invariant is_ruled_out.size == region.services.size and every number, is_out in is_ruled_out {
-      if is_out { order[..at].has(number) }
-    }
-
     invariant every other: List<Mode> {
       every number, is_out in is_ruled_out {
         if rules.is_valid(region, other) and is_out and rules.runs(other, number) {

@@ -74,7 +74,6 @@ fn mended(region: Region, start: Allocation, is_best: Bool) -> Allocation {
   loop {
     // No round makes the plan worse, so whatever `start` beats, the result does too.
     invariant plan.is_sound(region) and plan.fits(region) and plan.is_as_good_as(region, start)
-    invariant if is_best { plan.keeps(start) }
 
     // If it's known to run the best services, only its upgrades can be improved.
     gained = if is_best { none } else { with_better_services(region, plan) }

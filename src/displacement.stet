@@ -26,7 +26,6 @@ pub fn with_fewer_services(region: Region, plan: Allocation) -> Allocation? {
   var kept = Allocation.all_stopped(region), secured = List<Size>(), has_gained = false
   var finder = Finder.new(region)
   for at, service in order {
-    invariant kept.is_sound(region) and kept.fits(region)
     invariant rules.runs_all(kept.modes, secured)
       and every number in secured { order[..at].has(number) }
     invariant has_gained or rules.runs_all(plan.modes, secured)

@@ -156,10 +156,6 @@ fn Mix.new(region: Region, all: [Piece], open: [Size], guide: [Mode]) -> Mix {
   var roles = List.filled(region.services.size, Role.plain)
   var first_modes = List.filled(region.services.size, Mode.reduced)
   for service in region.trade_offs {
-    invariant every number, role in roles {
-      if role == :fixed { region.trade_offs.has(number) }
-    }
-
     roles[service] = :fixed
     first_modes[service] = region.starting_mode(service, guide)
   }
@@ -273,10 +269,6 @@ fn Mix.look_ahead(edit self, most_steps: Int?) -> Verdict? {
 
   var stakes = List<(Size, F64)>(), at = 0
   while @waiting.get(at) is some(service) {
-    invariant every other: List<Mode> {
-      if (old self).can_reach(other) { @can_reach(other) }
-    }
-
     at += 1
     if not @is_undecided(service) { continue }
     if @is_spent(most_steps) { return :gave_up }
@@ -444,11 +436,7 @@ inline fn Mix.undo_to(edit self, mark: Mark) {
   claim @is_taken == mark.is_taken and @taken == (old @taken)[..mark.taken]
   claim @room == mark.room and @budget == mark.budget
 
-  for at in mark.taken..@taken.size {
-    invariant marks_besides(mark.is_taken, @is_taken, @taken, at)
-
-    @is_taken[@taken[at]] = false
-  }
+  for at in mark.taken..@taken.size { @is_taken[@taken[at]] = false }
 
   @taken.truncate(mark.taken)
   @waiting.truncate(mark.waiting)

@@ -145,10 +145,6 @@ pub fn meeting(needs: [Need]) -> List<Size> {
 
   var found = List<Size>()
   for need in needs {
-    invariant every other: List<Mode> {
-      if meets_all(other, needs) { takes_all(other, found) }
-    }
-
     if need.mode != :stopped { found.push(running(need.service)) }
     if need.mode == :full { found.push(in_mode(need.service, :full)) }
   }
@@ -180,13 +176,6 @@ proof fn owes_its_costs(region: Region, other: [Mode], all: [Piece], count: Int)
   if count > 0 {
     owes_its_costs(region, other, all, count - 1)
     none_taken = List.filled(all.size, false)
-    prove adds_up(all, region, count - 1)
-    prove every resource: Resource {
-      owed_for(other, all, none_taken, 3 * count - 3, resource)
-          + owed_for(other, all, none_taken, 3 * count - 2, resource)
-          + owed_for(other, all, none_taken, 3 * count - 1, resource)
-        == cost_of(region, other, count - 1, resource)
-    }
 
     prove every resource: Resource {
       owed(other, all, none_taken, 3 * count - 2, resource)

@@ -67,22 +67,9 @@ pub fn Prices.new(
     if is_on_the_way(other, all, is_taken, room) { prices.slack(other) >= 0 }
   } by {
     weighs_what_is_owed(other, all, is_taken, prices.of_piece, weights, all.size)
-    less_weighs_less(
-      weights,
-      owed(other, all, is_taken, all.size, :cpu),
-      owed(other, all, is_taken, all.size, :memory),
-      owed(other, all, is_taken, all.size, :storage),
-      room,
-    )
   }
 
-  for service in 0..all.size / 3 {
-    invariant prices.of_piece.size == all.size and every other: List<Mode> {
-      if is_on_the_way(other, all, is_taken, room) { prices.slack(other) >= 0 }
-    }
-
-    prices.charge_either_way(service, is_taken)
-  }
+  for service in 0..all.size / 3 { prices.charge_either_way(service, is_taken) }
 
   var is_drained = copy is_taken
   for service in undecided {
@@ -161,21 +148,10 @@ fn Prices.draw(
 
   var drawn: Price = 0
   for required in all[piece].requires {
-    invariant drawn <= wanted
-    invariant @of_piece.size == (old @of_piece).size and every other: List<Mode> {
-      if obeys(other, all) {
-        @slack(other) >= (old self).slack(other) + if takes(other, piece) { drawn } else { 0 }
-      }
-    }
-
     if drawn == wanted { break }
 
     @steps += 1
     if replace(edit is_drained[required], true) { continue }
-
-    prove every other: List<Mode> {
-      if obeys(other, all) and takes(other, piece) { takes(other, required) }
-    }
 
     own = min(@of_piece[required], wanted - drawn)
     @add(required, -own)

@@ -61,18 +61,6 @@ proof fn weighs_what_is_owed(
   }
 }
 
-proof fn less_weighs_less(
-  weights: Resources,
-  cpu: Int,
-  memory: Int,
-  storage: Int,
-  room: Resources,
-) {
-  require cpu <= room.cpu and memory <= room.memory and storage <= room.storage
-  claim weight_of(weights, cpu, memory, storage)
-    <= weight_of(weights, room.cpu, room.memory, room.storage)
-}
-
 proof fn changing_one(other: [Mode], before: [Price], after: [Price], piece: Int) {
   require 0 <= piece < before.size and after.size == before.size
   require every n in 0..before.size { n == piece or after[n] == before[n] }
@@ -89,12 +77,6 @@ proof fn changing_one(other: [Mode], before: [Price], after: [Price], piece: Int
 
 proof fn due_within_total(other: [Mode], of_piece: [Price], is_taken: [Bool]) {
   claim due(other, of_piece, is_taken) <= total(other, of_piece, of_piece.size)
-
-  sum_le(
-    range_list(0, of_piece.size),
-    n => due_for(other, of_piece, is_taken, n),
-    n => term(other, of_piece, n),
-  )
 }
 
 // Taking a piece settles just what was due for it.

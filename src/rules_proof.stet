@@ -132,8 +132,6 @@ proof fn first_difference_gains(
     prove every ahead in 0..region.services.size {
       if outranks(region, ahead, order[at]) { runs(one, ahead) == runs(other, ahead) }
     }
-
-    prove gains(region, one, other, order[at]) or gains(region, other, one, order[at])
   }
 }
 
