@@ -16,14 +16,26 @@ A service has a *trade-off* if its reduced mode takes more of some resource than
 loads included, or needs a service, or a mode of one, that its full mode doesn't. A standby is the
 usual case.
 
-- **With up to 10 trade-offs,** however many other services there are, no plan is better.
-- **With more than 10, the plan may not be the best.** Still, no service is stopped if it would fit,
-  with what it needs, by taking back upgrades and stopping less important ones that nothing left
-  running needs. That takes a search, which may give up in a large or contrived region (NOTES.md).
-- **At any size,** the plan is never worse than changing nothing, and if everything fits in full,
-  that's the plan.
+It searches for the best plan at any size, and either finishes or says that it didn't.
 
-Upgrades follow, the most important first, until no further one fits.
+- **With no warning, no plan is better.** The search always finishes with up to 10 trade-offs,
+  however many other services there are, and with up to 20 in a region of up to 100 services.
+- **In a larger region it may be cut short.** The text then ends with `The search was cut short at
+  NAME, so a better plan may exist.` NAME is the most important stopped service that it couldn't
+  rule out. The more important services run just as in the best plan, but a better plan may run NAME
+  or a less important one. A plan that stops nothing never has the warning.
+- **Even then,** no service is stopped if it would fit, with what it needs, by taking back upgrades
+  and stopping less important ones that nothing left running needs. That takes a shorter search,
+  which may give up too.
+- **At any size,** the plan is never worse than changing nothing, and if everything fits in full,
+  that's the plan. The searches count steps and not time, so an outage gets the same answer on any
+  machine.
+
+Upgrades follow, the most important first, until no further one fits. With more than 10 trade-offs,
+the search for their order may give up **with no warning**, so a less important service may keep an
+upgrade whose room a more important one could have had. Each upgrade gets a tenth of what's left of
+20 million steps, and at least 5,000. If over 100 trade-offs could give up their full modes for it,
+they're only tried one at a time.
 
 ## The command
 
@@ -58,9 +70,10 @@ CPU  MEMORY  STORAGE  WOULD RESTORE
 The database's own priority is 9, and it inherits 1 from checkout. Its row has its base cost and the
 load from its callers.
 
-With no file it reads standard input. `--json` prints the plan as JSON. `--cpu`, `--memory` and
-`--storage` replace the file's capacity, as in `tmp/main examples/shop.json --cpu 71 --memory 145`.
-It exits with 0 for a plan, even one that stops services, with 1 for a mistake in the outage, with 2
+With no file it reads standard input. `--json` prints the plan as JSON, whose last field is
+`"cut_short_at": "NAME"` if the search was cut short. `--cpu`, `--memory` and `--storage` replace
+the file's capacity, as in `tmp/main examples/shop.json --cpu 71 --memory 145`. It exits with 0 for
+a plan, even one that stops services or has the warning, with 1 for a mistake in the outage, with 2
 for a wrong option or a file that can't be read, and with 3 if the output couldn't be written. If
 its reader goes away, as with `| head`, it exits quietly with 141.
 
@@ -93,7 +106,8 @@ its reader goes away, as with `| head`, it exits quietly with 141.
 ## The library
 
 `planner.plan` takes an `Outage` (src/outage.stet) and returns a `Plan` (src/planner.stet), or fails
-with a `region.Problem`. It does no input or output. From a file beside src/:
+with a `region.Problem`. The plan's `cut_short_at` has the warning's name, or none. It does no input
+or output. From a file beside src/:
 
 ```stet
 import json
@@ -115,10 +129,13 @@ their terms. Proved, of every call that returns:
 - No service runs without the dependencies that its mode requires, or in a mode that it doesn't have.
 - The total counts each running service's base cost once, and each load that a running mode causes.
   Each service's row has its name, its mode's base cost and its callers' load.
-- With up to 10 trade-offs, no valid plan is better. So a service is stopped only if it can't run
-  beside the more important ones that do, whatever their modes.
-- With more, no plan is better among those that run each trade-off in the plan's mode, or reduced if
-  the plan stops it. Nor is any with no trade-off in full. The other services may be in any mode.
+- Unless the search was cut short, no valid plan is better. So a service is stopped only if it can't
+  run beside the more important ones that do, whatever their modes.
+- It isn't cut short with up to 10 trade-offs, or with up to 20 among up to 100 services.
+- If it was, the service that it names is stopped, and of the more important ones, the plan runs
+  just those that the best plan runs.
+- Either way, no plan is better among those that run each trade-off in the plan's mode, or reduced
+  if the plan stops it. Nor is any with no trade-off in full. The other services may be in any mode.
 - If the current modes fit and honor the dependencies, they aren't a better plan. If every service
   fits in full, every one runs in full.
 - The plan runs all that would run without its optional upgrades. Those are taken back, one after
@@ -137,15 +154,23 @@ Where the proofs stop:
 - They begin after the JSON is read, and end before the plan is printed.
 
 Only tested, mostly against every possible plan for thousands of small random regions:
-- With more than 10 trade-offs, that no other mix of their modes gives a stopped service the room
-  that upgrades or less important services hold. Every mix is tried for thousands of regions of 11 to
-  14 services that depend on each other. Regions of up to 40 are checked against plainer models.
+- That the search gets far in a larger region. The claims would let it give up at the first service
+  that it stops.
+- Where it's cut short, that no other mix of modes gives a stopped service the room that upgrades or
+  less important services hold. Every mix is tried for thousands of regions of 11 to 14 services that
+  depend on each other, planned as if it had been. Regions of up to 40 are checked against plainer
+  models.
 - Which services are upgraded, that the most important come first, and that no further upgrade fits.
 - Inherited priorities, the order of restorations, and that each changes only what's needed.
 - Which safe order the changes come in, and that they only share a step when none could go first.
 - That every sensible outage gets its plan without a panic, and the command's reading and printing.
 
-Time usually grows with about the square of the number of services. In test/large.py's regions, 2,000
-take under a second with up to ten trade-offs, and 10,000 take about 2 seconds with none. It's
-slowest where nearly all have one and depend on each other, since the searches then use up their
-effort: a few hundred take up to 7 seconds, as do 2,000, and 4,000 take over 20.
+Time usually grows with about the square of the number of services. These are for a few needs each:
+
+| Region | Time |
+|-|-|
+| 100 services with 20 trade-offs | Under 0.1 s, and up to 3 s in the hardest that we could contrive |
+| 2,000 with up to ten trade-offs | Under a second |
+| 2,000 with 200 standbys | Up to 3 s. The search finished in about two thirds of those that we drew |
+| 10,000 with no trade-off | About 2 s |
+| Nearly all have one, and depend on each other | Up to 4 s for 300, and 9 s for 2,000. The search is usually cut short |

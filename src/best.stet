@@ -90,7 +90,7 @@ pub fn attempt(region: Region, start: Allocation, steps: Int?) -> Attempt {
             continue
           }
           :gave_up => {
-            // No later search can lift the warning, so they aren't worth as long a wait.
+            // The warning will almost surely stand, so the rest aren't worth as long a wait.
             finder.hurry()
             continue
           }

@@ -1,5 +1,5 @@
-// Gives a service the room that less important ones or upgrades hold. With too many trade-offs to
-// try every combination, what was brought in for a caller may outlast the need for it.
+// Gives a service the room that less important ones or upgrades hold. Where the search for the best
+// plan was cut short, what was brought in for a caller may outlast the need for it.
 import ./allocation { Allocation }
 import ./mixes { Finder }
 import ./outage { Mode }

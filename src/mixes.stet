@@ -1,9 +1,9 @@
 // Looks for a mix of modes that fits, among any number of trade-offs.
 //
-// Up to `search.max_trade_offs`, every combination is tried. With more, it decides one service at a
-// time, and backs up as soon as the least that the rest could cost is over capacity. That rules out
-// most combinations unseen. But this is a knapsack problem, which may take longer than an outage
-// can wait, so it gives up when its steps are spent.
+// It decides one service at a time, and backs up as soon as the least that the rest could cost is
+// over capacity, or over the budget that prices.stet sets. That rules out most combinations unseen.
+// But this is a knapsack problem, which may take longer than an outage can wait, so it gives up
+// when its steps are spent. mixes_proof.stet says why it otherwise misses none.
 part mixes_proof
 
 import ./allocation { Allocation }
@@ -14,6 +14,11 @@ import ./region { Need, Region }
 import ./resources { Resource, Resources }
 import ./rules { is_valid }
 import ./search
+
+const usual_steps = 20_000_000
+
+// What a search may take even if the steps have been spent.
+const least_steps = 5_000
 
 // Makes a series of searches in one region. Each may use a tenth of the steps that are left, so the
 // most important service gets the most. Trying a mode is a step, and so is following a need.
@@ -39,17 +44,13 @@ pub fn Finder.hurry(edit self) {
   @steps_left = @steps_left.map(left => min(left, usual_steps))
 }
 
-const usual_steps = 20_000_000
-
-// What a search may take even if the steps have been spent.
-const least_steps = 5_000
-
 fn Finder.allowance(self) -> Int? { @steps_left.map(left => max(left / 10, least_steps)) }
 
 fn Finder.spend(edit self, steps: Int) { @steps_left = @steps_left.map(left => left - steps) }
 
 // Meets these demands and runs nothing else, if some modes for the trade-offs in `open` let them
 // fit. Any other service with a trade-off runs as `guide` has it, so nothing may need it higher.
+// It tries the guide's modes first, and never gives up with `search.max_trade_offs` or fewer open.
 pub fn Finder.find(
   edit self,
   region: Region,
@@ -132,7 +133,7 @@ type Mix {
   waiting: List<Size>,  // The open services that have to run, in the order to decide them.
   room: Resources,      // What the taken pieces leave.
   prices: Prices,
-  budget: i128,  // What the pieces that were taken since then leave of the prices' budget.
+  budget: i128,  // What they leave of the prices' budget.
   steps: Int,
 }
 
@@ -215,6 +216,7 @@ fn Mix.solve(edit self, edit shares: Shares, most_steps: Int?) -> Verdict {
     verdict = @search_at(shares, tuning_steps / 4)
     if verdict != :gave_up { return verdict }
 
+    // The more of the room that's charged before any mode is chosen, the more is ruled out.
     var steps = 0
     shares = shares.tuned(trial => {
       at_trial = @priced_at(trial)
