@@ -8,6 +8,7 @@
 import ./allocation { Allocation }
 import ./best
 import ./displacement
+import ./mixes { Finder }
 import ./outage { Mode }
 import ./ranking
 import ./region { Region }
@@ -69,14 +70,15 @@ fn mended(region: Region, start: Allocation, is_best: Bool) -> Allocation {
   claim rules.is_best_for(region, result.modes, result.modes)
 
   // Each round gains a service that's more important than any it loses, or else stops none and
-  // gains an upgrade that's more important than any it loses, so the rounds end.
-  var plan = copy start
+  // gains an upgrade that's more important than any it loses, so the rounds end. There may be many,
+  // so their searches for services share one limit.
+  var plan = copy start, finder = Finder.new(region)
   loop {
     // No round makes the plan worse, so whatever `start` beats, the result does too.
     invariant plan.is_sound(region) and plan.fits(region) and plan.is_as_good_as(region, start)
 
     // If it's known to run the best services, only its upgrades can be improved.
-    gained = if is_best { none } else { with_better_services(region, plan) }
+    gained = if is_best { none } else { with_better_services(region, plan, edit finder) }
     better = gained else displacement.with_better_upgrades(region, plan) else return plan
     proof allocation.keeping_is_as_good(region, better, plan)
     plan = upgraded(region, with_minimums(region, better))
@@ -84,12 +86,12 @@ fn mended(region: Region, start: Allocation, is_best: Bool) -> Allocation {
   }
 }
 
-fn with_better_services(region: Region, plan: Allocation) -> Allocation? {
+fn with_better_services(region: Region, plan: Allocation, edit finder: Finder) -> Allocation? {
   proved require plan.is_sound(region) and plan.fits(region)
 
-  displacement.with_fewer_services(region, plan)
+  displacement.with_fewer_services(region, plan, edit finder)
     else displacement.with_fewer_upgrades(region, plan)
-    else displacement.with_other_modes(region, plan)
+    else displacement.with_other_modes(region, plan, edit finder)
     else with_no_upgrades(region, plan)
 }
 

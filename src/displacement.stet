@@ -15,7 +15,7 @@ const max_upgrades = 100
 // A plan that runs a more important service than `plan` does, if stopping less important ones and
 // taking back upgrades makes room for one. It shares the capacity out again in order of importance,
 // and each service with a trade-off keeps its mode where it can.
-pub fn with_fewer_services(region: Region, plan: Allocation) -> Allocation? {
+pub fn with_fewer_services(region: Region, plan: Allocation, edit finder: Finder) -> Allocation? {
   proved require plan.is_sound(region) and plan.fits(region)
   claim if result is some(found) { found.is_sound(region) and found.fits(region) }
   claim rules.is_best_for(region, (result else plan).modes, plan.modes)
@@ -24,7 +24,6 @@ pub fn with_fewer_services(region: Region, plan: Allocation) -> Allocation? {
   order = ranking.by_priority(region)
   flexible = trade_offs_among(region, order).reversed()
   var kept = Allocation.all_stopped(region), secured = List<Size>(), has_gained = false
-  var finder = Finder.new(region)
   for at, service in order {
     invariant rules.runs_all(kept.modes, secured)
       and every number in secured { order[..at].has(number) }
@@ -107,7 +106,7 @@ pub fn with_fewer_upgrades(region: Region, plan: Allocation) -> Allocation? {
 
 // A plan that runs all that `plan` does and more, if taking back several full modes together makes
 // room. Since all else stays as it is, this has fewer modes to search than `with_fewer_services`.
-pub fn with_other_modes(region: Region, plan: Allocation) -> Allocation? {
+pub fn with_other_modes(region: Region, plan: Allocation, edit finder: Finder) -> Allocation? {
   proved require plan.is_sound(region)
   claim if result is some(found) {
     found.is_sound(region) and found.fits(region) and found.keeps(plan)
@@ -116,7 +115,6 @@ pub fn with_other_modes(region: Region, plan: Allocation) -> Allocation? {
   upgrades = region.trade_offs.filter(service => plan.modes[service] == :full)
   if upgrades.is_empty() or upgrades.size > search.max_trade_offs { return none }
 
-  var finder = Finder.new(region)
   for service in ranking.by_priority(region) {
     if plan.modes[service] != :stopped { continue }
     open = in_play(region, plan, copy upgrades + [service])
