@@ -34,8 +34,8 @@ It searches for the best plan at any size, and either finishes or says that it d
 Upgrades follow, the most important first, until no further one fits. With more than 10 trade-offs,
 the search for their order may give up **with no warning**, so a less important service may keep an
 upgrade whose room a more important one could have had. Each upgrade gets a tenth of what's left of
-20 million steps, and at least 5,000. If over 100 trade-offs could give up their full modes for it,
-they're only tried one at a time.
+20 million steps, and at least 5,000 until 40 million are spent. If over 100 trade-offs could give up
+their full modes for it, they're only tried one at a time.
 
 ## The command
 
@@ -169,8 +169,8 @@ Time usually grows with about the square of the number of services. These are fo
 
 | Region | Time |
 |-|-|
-| 100 services with 20 trade-offs | Under 0.1 s, and up to 3 s in the hardest that we could contrive |
+| 100 services with 20 trade-offs | Under 0.1 s, and about 3 s in the hardest that we could contrive |
 | 2,000 with up to ten trade-offs | Under a second |
 | 2,000 with 200 standbys | Up to 3 s. The search finished in about two thirds of those that we drew |
 | 10,000 with no trade-off | About 2 s |
-| Nearly all have one, and depend on each other | Up to 4 s for 300, and 9 s for 2,000. The search is usually cut short |
+| Nearly all have one, and depend on each other | About 2 s for 300, and 4 to 13 s for 2,000. The search is usually cut short |

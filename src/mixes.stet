@@ -66,6 +66,9 @@ pub fn Finder.find(
     return built(region, demands, try search.modes_for(region, demands, open, guide))
   }
 
+  // Many short searches add up too, so they stop once as many steps again have been spent.
+  if @steps_left is some(left) and left <= -usual_steps { return none }
+
   var mix = Mix.new(region, @pieces, open, guide)
   if not mix.meet(demands) { return none }
 

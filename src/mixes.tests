@@ -44,3 +44,14 @@ test "prices settle a mix that's far too large to try, if the parts' total decid
   outcome = finder.settle(region, region.trade_offs.map(part => Need.of(part, :reduced)))
   expect if is_possible { outcome is :found(_) } else { outcome is :impossible }
 }
+
+test "once its steps are spent it still searches briefly, until it's as far overdrawn" {
+  parts = List.filled_by(12, at => service("part{at}", 1, cpu(2), reduced: memory(2)))
+  region =
+    Region.of(Outage { capacity: Capacity { cpu: 12, memory: 12, storage: 0 }, services: parts })
+  demands = region.trade_offs.map(part => Need.of(part, :reduced))
+  (steps, is_found) = each((0, true), (-usual_steps, false))
+
+  var finder = Finder.new(region, steps)
+  expect (finder.find(region, demands, region.trade_offs, []) is not none) == is_found
+}
