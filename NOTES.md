@@ -8,15 +8,20 @@ None.
 2. No service runs without the dependencies that its mode requires.
 3. A shared dependency's base cost counts once, and each caller's load counts on top of it.
 4. An optional upgrade never costs another service its minimum mode.
-5. A service is never stopped to run a less important one that nothing needs, and what it depends on
-   is as important as it is.
+5. A service is never stopped to run a less important one that nothing needs and that I don't keep,
+   and what it depends on is as important as it is.
 6. If I make the changes in order I reach the plan, and no step breaks a dependency or makes an
    overload worse.
 7. If I find the extra capacity that the plan names, what it promised fits.
-8. Unless the plan says that its search was cut short, no valid plan keeps a more important service
-   up. It never says so with up to 10 trade-offs, or with up to 20 among up to 100 services.
+8. Unless the plan says that its search was cut short, no valid plan that obeys my marks keeps a more
+   important service up. It never says so with up to 10 trade-offs, or with up to 20 among up to 100
+   services, and nor does a refusal.
 9. If it does say so, then of the services more important than the one it names, it runs just those
-   that the best plan runs.
+   that the best plan runs. It never names a service that's lost or can't run.
+10. A plan obeys every mark: nothing lost runs, and all that I keep runs as I asked.
+11. My marks are refused only if no valid plan obeys them all, or the message says that the search
+    was cut short.
+12. No change or restoration starts a lost service, or a mode that can't do without one.
 
 ## Other rules
 - From the service that a warning names on down, rules 4 and 5 take shorter searches, which may give
@@ -53,3 +58,13 @@ None.
 - An outage is refused for an unknown or repeated field, a repeated or blank name, a dependency that
   isn't listed or is needed `stopped`, a current mode that the service doesn't have, an amount that's
   negative or has a point, or costs that could add up to more than 2^63 - 1.
+- A lost service's `current` is ignored, even if it's a mode that the service doesn't have. The rest
+  of its entry is checked like any other.
+- Services that need only each other aren't ruled out by a loss elsewhere. A service whose reduced
+  mode is ruled out has full as its minimum, and isn't listed as blocked.
+- A service that the marks leave with one mode, or none, doesn't count among the trade-offs.
+- A kept service's place among the upgrades, and the priority that it passes down, are those of its
+  own priority. Only its minimum comes first.
+- A mistake in the outage is reported before a mark that can't be met. An option's unlisted name, or
+  two options that clash, are reported before any mistake but one in reading the JSON.
+- Giving the same option twice for one service is the same as giving it once.
