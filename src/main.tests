@@ -1,6 +1,6 @@
 // These tests run the real main on a simulated machine.
 import server/scenarios { CommandResult, run_command, start_command }
-import ./samples { cpu, on, service, with_cpu, with_parts }
+import ./samples { cpu, lost, on, service, with_cpu, with_parts }
 
 const shop: [u8] = embed "../examples/shop.json"
 
@@ -230,5 +230,39 @@ test "each kind of change is worded as what to do" with scenarios {
       5. start new (full)
 
       """)
+  })
+}
+
+test "a service whose standby is lost is restored in full" with scenarios {
+  given = with_cpu(8, [
+    service("api", 1, cpu(8)),
+    service("shop", 2, cpu(2, [on("web")])),
+    service("web", 3, cpu(6), reduced: cpu(1, [on("cache")])),
+    lost(service("cache", 9, cpu(1), current: :stopped)),
+    lost(service("wiki", 9, cpu(1))),
+  ])
+
+  with_tool(() => {
+    expect run_command("", input: json.encode(given)).stdout == """
+      SERVICE   MODE     PRIORITY  CPU  MEMORY  STORAGE
+      api       full            1    8       0        0
+      shop      stopped         2    0       0        0
+      web       stopped         3    0       0        0
+      cache     lost            9    0       0        0
+      wiki      lost            9    0       0        0
+      Total                          8       0        0
+      Capacity                       8     100      100
+
+      Changes, in order:
+      1. stop shop
+      2. stop web
+
+      With more capacity (each line includes those above it):
+      CPU  MEMORY  STORAGE  WOULD RESTORE
+       +8      +0       +0  start shop (full), start web (full)
+
+      """
+    expect run_command("--cpu 16", input: json.encode(given)).stdout
+      .ends_with("\nNothing has to change.\n\nMore capacity would restore nothing.\n")
   })
 }

@@ -1,7 +1,7 @@
 // The spec's rules, written slowly and plainly on the outage as it was given, and small random
 // outages to try them on. Nothing here calls the planner's code.
 import random
-import ./outage { Capacity, Dependency, Mode, Outage, Profile, Service }
+import ./outage { Capacity, Dependency, Mark, Mode, Outage, Profile, Service }
 import ./resources { Resources }
 
 fn profile_of(service: Service, mode: Mode) -> Profile {
@@ -64,20 +64,42 @@ pub fn unmet_needs(given: Outage, modes: [Mode]) -> List<(Int, Mode, Int)> {
   unmet
 }
 
+pub fn modes_now(given: Outage) -> List<Mode> {
+  given.services.map(service => if service.mark == :lost { Mode.stopped } else { service.current })
+}
+
 fn modes_of(service: Service) -> List<Mode> {
   if service.reduced is none { [:stopped, :full] } else { [:stopped, :reduced, :full] }
 }
 
 fn minimums(given: Outage) -> List<Mode> { given.services.map(service => modes_of(service)[1]) }
 
-// Every choice of modes that fits and honors the dependencies.
-pub fn valid_plans(given: Outage) -> List<List<Mode>> {
+// Every choice of modes that honors the dependencies and runs nothing that's lost.
+fn possible_plans(given: Outage) -> List<List<Mode>> {
   var plans: List<List<Mode>> = [[]]
   for service in given.services {
-    plans = plans.flat_map(plan => modes_of(service).map(mode => plan + [mode]))
+    modes = modes_of(service).filter(mode => mode == :stopped or service.mark != :lost)
+    plans = plans.flat_map(plan => modes.map(mode => plan + [mode]))
   }
 
-  plans.filter(plan => unmet_needs(given, plan).is_empty() and fits(given, plan))
+  plans.filter(plan => unmet_needs(given, plan).is_empty())
+}
+
+// Those that fit.
+pub fn valid_plans(given: Outage) -> List<List<Mode>> {
+  possible_plans(given).filter(plan => fits(given, plan))
+}
+
+// The best mode that each service has in any plan, whatever the capacity.
+pub fn best_modes(given: Outage) -> List<Mode> {
+  var best = List.filled(given.services.size, Mode.stopped)
+  for plan in possible_plans(given) {
+    for number, mode in plan {
+      if Int(mode) > Int(best[number]) { best[number] = mode }
+    }
+  }
+
+  best
 }
 
 pub fn is_at_least(modes: [Mode], others: [Mode]) -> Bool {
@@ -87,8 +109,8 @@ pub fn is_at_least(modes: [Mode], others: [Mode]) -> Bool {
 // The services' positions, from the most important down.
 pub fn by_importance(given: Outage) -> List<Int> {
   var rows = List<(Int, Int, Int)>()
-  for number, service in given.services {
-    rows.push((service.priority, -Int(service.current), number))
+  for number, mode in modes_now(given) {
+    rows.push((given.services[number].priority, -Int(mode), number))
   }
 
   rows.sorted().map(row => row.2)
@@ -198,7 +220,7 @@ fn complete(
   if room.any(amount => amount < 0) { return }
   while wanted.pop() is some((number, least)) {
     if Int(modes[number]) >= Int(least) { continue }
-    if modes[number] != :stopped { return }
+    if modes[number] != :stopped or given.services[number].mark == :lost { return }
 
     for mode in modes_of(given.services[number]) {
       if Int(mode) < Int(least) { continue }
@@ -567,6 +589,16 @@ pub fn random_needy(seed: Int) -> Outage {
   }
 
   given
+}
+
+// Marks about one service in `one_in`.
+pub fn with_marks(given: Outage, seed: Int, one_in: Int = 3) -> Outage {
+  var rng = random.new(~seed), marked = copy given
+  for edit service in marked.services {
+    if rng.below(one_in) == 0 { service.mark = rng.choice(Mark.all) }
+  }
+
+  marked
 }
 
 fn combined(first: Profile, second: Profile) -> Profile {

@@ -10,6 +10,15 @@ pub table Mode | level: Int {
 
 pub Mode is Json
 
+pub fn Mode.at_most(self, other: Mode) -> Mode {
+  if @level <= other.level { self } else { other }
+}
+
+pub type Mark =
+  | lost  // It's gone with its machines, so it's stopped now and can't be started.
+
+pub Mark is Json
+
 pub data Outage is Json { capacity: Capacity, services: List<Service> }
 
 // Unlike a cost, this has no defaults, since a forgotten resource would stop everything.
@@ -23,6 +32,12 @@ pub data Service is Json {
   current: Mode = :full,  // How it's running now.
   full: Profile,
   reduced: Profile? = none,
+  mark: Mark? = none,
+}
+
+// A lost service is stopped, whatever `current` says.
+pub fn Service.mode_now(self) -> Mode {
+  if @mark == :lost { :stopped } else { @current }
 }
 
 // What it takes to run a service in one mode. `uses` is its base cost, whoever calls it.
@@ -49,7 +64,7 @@ pub spec fn Outage.is_sensible(self) -> Bool {
 pub spec fn Service.is_sensible(self, given: Outage) -> Bool {
   @full.is_sensible(given) and match @reduced {
     some(reduced) => reduced.is_sensible(given)
-    none => @current != :reduced
+    none => @mode_now() != :reduced
   }
 }
 

@@ -1,7 +1,8 @@
 // The library's entry: `plan` takes an outage, and says what stays up.
 import json { Json }
 import ./choice { Choice }
-import ./outage { Mode, Outage }
+import ./narrowing { Narrowed }
+import ./outage { Mark, Mode, Outage }
 import ./ranking
 import ./recovery
 import ./region { Region }
@@ -27,6 +28,7 @@ pub data Decision is Json {
   priority: Int,  // Its own, or that of the most important running service that relies on it.
   base: Resources,
   load: Resources,  // What its callers add to its base cost.
+  mark: Mark? = none,
 }
 
 pub data Change is Json { service: Text, from: Mode, to: Mode }
@@ -108,15 +110,17 @@ pub fn plan(given: Outage) -> Plan fails region.Problem {
   }
 
   checked = Region.of(given)
-  Choice { plan: chosen, cut_short_at } = choice.choose(checked)
-  steps = rollout.steps(checked, chosen.modes)
-  stages = recovery.stages(checked, chosen)
-  proof rules.best_up_to_agrees(checked, ranking.by_priority(checked), chosen.modes, cut_short_at)
+  left = Narrowed.of(checked)
+  Choice { plan: chosen, cut_short_at } = choice.choose(left.region)
+  modes = left.actual(chosen.modes)
+  steps = rollout.steps(checked, modes)
+  stages = recovery.stages(left, chosen)
+  proof rules.best_up_to_agrees(checked, ranking.by_priority(checked), modes, cut_short_at)
   Plan {
     capacity: checked.capacity,
     usage: chosen.usage,
-    services: decisions(checked, chosen.modes),
-    steps: steps.map(step => changes(checked, chosen.modes, step)),
+    services: decisions(checked, modes),
+    steps: steps.map(step => changes(checked, modes, step)),
     restorations: stages.map(stage => restoration(checked, stage)),
     cut_short_at: cut_short_at.map(number => checked.services[number].name),
   }
@@ -131,7 +135,7 @@ spec fn Plan.describes(self, written: Region) -> Bool {
     and every number, decision in @services { decision.describes(written, @modes(), number) }
 }
 
-// The row has the service's name, its mode's base cost, and the load from each running caller.
+// The row has the service's name and mark, its mode's base cost, and each running caller's load.
 spec fn Decision.describes(self, written: Region, modes: [Mode], number: Int) -> Bool {
   if not 0 <= number < written.services.size { return false }
 
@@ -142,7 +146,7 @@ spec fn Decision.describes(self, written: Region, modes: [Mode], number: Int) ->
     :full => service.full.base
   }
 
-  @name == service.name and @base == base and every resource: Resource {
+  @name == service.name and @mark == service.mark and @base == base and every resource: Resource {
     @load.amount(resource) == rules.load_on(written, modes, number, modes.size, resource)
   }
 }
@@ -181,6 +185,7 @@ fn decisions(checked: Region, modes: [Mode]) -> List<Decision> {
     priority: priorities[number],
     base: checked.services[number].profile(modes[number])?.base else Resources {},
     load: loads[number],
+    mark: checked.services[number].mark,
   })
 }
 

@@ -1,6 +1,6 @@
 import ./model
 import ./outage { Capacity, Profile, Service }
-import ./samples { cpu, crowded, on, service, with_cpu, with_parts, with_sites }
+import ./samples { cpu, crowded, lost, on, service, with_cpu, with_parts, with_sites }
 
 test "each service's share, and the total, are what the spec's words add up to" {
   for seed in 0..1000 {
@@ -296,4 +296,72 @@ test "the largest amounts can be priced" {
   (room, running) = each((30 * share, 60), (29 * share, 58), (1, 0))
   given = Outage { capacity: Capacity { cpu: room, memory: room, storage: room }, services: parts }
   expect modes_in(plan(given)).count(mode => mode != :stopped) == running
+}
+
+test "a lost service is stopped already, whatever `current` says, and never changes" {
+  made = plan(with_cpu(9, [lost(service("db", 1, cpu(1), current: each(Mode.all)))]))
+  expect modes_in(made) == [:stopped] and made.steps == [] and made.restorations == []
+}
+
+test "with marks, the plan is the best of those that obey them" {
+  set_time_limit(120s)
+  shape = each(model.Shape.all)
+  for seed in 0..2000 {
+    given = model.with_marks(model.random_outage(seed, shape), seed)
+    made = plan(given)
+    expect modes_in(made) == model.best_plan(given)
+    expect model.amounts(made.usage) == model.usage(given, modes_in(made))
+    expect made.services.map(decision => decision.priority)
+      == model.inherited_priorities(given, modes_in(made))
+  }
+}
+
+test "and among more than ten trade-offs, none that does keeps a more important service up" {
+  set_time_limit(120s)
+  var with_many = 0
+  for seed in 0..1000 {
+    given = crowded(model.with_marks(model.random_tangle(seed), seed, one_in: 6), 3)
+    made = plan(given)
+    expect made.cut_short_at is none and model.first_missed(given, modes_in(made)) is none
+    expect model.fits(given, modes_in(made)) and model.unmet_needs(given, modes_in(made)) == []
+    with_many += Int(Narrowed.of(Region.of(given)).region.trade_offs.size > 10)
+  }
+
+  // The marks take some trade-offs away, but often leave enough.
+  expect with_many > 300
+}
+
+test "with marks, the steps are safe, and the restorations end at the best modes that are left" {
+  set_time_limit(120s)
+  for seed in 0..2000 {
+    given = model.with_marks(model.random_outage(seed, :free, 6), seed)
+    (made, best) = (plan(given), model.best_modes(given))
+    var modes = model.modes_now(given)
+    for step in made.steps {
+      (unmet, used) = (model.unmet_needs(given, modes), model.usage(given, modes))
+      make(given, edit modes, step)
+      expect model.unmet_needs(given, modes).all(need => unmet.has(need))
+      for at, amount in model.usage(given, modes) {
+        expect amount <= used[at] or amount <= model.limits(given)[at]
+      }
+    }
+
+    expect modes == modes_in(made)
+    for next in made.restorations {
+      make(given, edit modes, next.changes)
+      expect model.unmet_needs(given, modes).is_empty() and model.is_at_least(best, modes)
+      for at, amount in model.usage(given, modes) {
+        expect model.amounts(next.extra)[at] == max(amount - model.limits(given)[at], 0)
+      }
+    }
+
+    expect modes == best
+  }
+}
+
+test "the warning passes over a service that's lost, or that can't run" {
+  set_time_limit(120s)
+  var given = with_parts(60, "mail")
+  given.services += [lost(service("db", 0, cpu(1))), service("web", 0, cpu(0, [on("db")]))]
+  expect plan(given).cut_short_at == "mail"
 }

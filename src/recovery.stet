@@ -1,5 +1,6 @@
 // What more capacity would bring back, in the order that the planner would spend it.
 import ./allocation { Allocation }
+import ./narrowing { Narrowed }
 import ./outage { Mode }
 import ./ranking
 import ./region { Region }
@@ -59,16 +60,18 @@ pub spec fn restore_all(region: Region, modes: [Mode], stages: [Stage]) -> Bool 
     and every mode in after_stages(modes, stages) { mode == :full }
 }
 
-// The stages from `chosen` to every service in full: the missing minimums, and then the upgrades.
-pub fn stages(region: Region, chosen: Allocation) -> List<Stage> {
-  proved require chosen.is_sound(region)
-  claim restore_all(region, chosen.modes, result)
+// The stages from `chosen` to every service in its best mode: the missing minimums, and then the
+// upgrades. `chosen` is for the narrowed region, and the stages have the actual modes.
+pub fn stages(left: Narrowed, chosen: Allocation) -> List<Stage> {
+  proved require chosen.is_sound(left.region)
+  claim restore_all(left.written, left.actual(chosen.modes), result)
 
+  region = left.region
   var reached = copy chosen, found = List<Stage>()
   for service in ranking.by_priority(region) {
-    if reached.modes[service] != :stopped { continue }
+    if reached.modes[service] != :stopped or left.best[service] == :stopped { continue }
     next = cheapest_start(region, reached, service)
-    found.push(stage_between(region, reached, next))
+    found.push(stage_between(left, reached, next))
     reached = next
   }
 
@@ -78,9 +81,9 @@ pub fn stages(region: Region, chosen: Allocation) -> List<Stage> {
     invariant reached.modes == after_stages(chosen.modes, found)
     invariant every done in order[..at] { reached.modes[done] == :full }
 
-    if reached.modes[service] == :full { continue }
+    if reached.modes[service].level >= left.best[service].level { continue }
     next = reached.raised(region, service, :full)
-    found.push(stage_between(region, reached, next))
+    found.push(stage_between(left, reached, next))
     reached = next
   }
 
@@ -97,20 +100,23 @@ fn cheapest_start(region: Region, start: Allocation, service: Size) -> Allocatio
   if full.excess(region).is_less_than(least.excess(region)) { full } else { least }
 }
 
-fn stage_between(region: Region, earlier: Allocation, later: Allocation) -> Stage {
-  proved require later.is_sound(region)
+fn stage_between(left: Narrowed, earlier: Allocation, later: Allocation) -> Stage {
+  proved require later.is_sound(left.region)
     and later.is_at_least(earlier)
     and later.modes != earlier.modes
-  claim result.keeps_promise(region, earlier.modes)
+  claim result.keeps_promise(left.written, earlier.modes)
   claim after_gains(earlier.modes, result.gains) == later.modes
 
   var gains = List<Gain>()
-  for service, to in later.modes {
+  for service, mode in later.modes {
     invariant after_gains(earlier.modes, gains) == later.modes[..service] + earlier.modes[service..]
 
-    from = earlier.modes[service]
+    if mode == earlier.modes[service] { continue }
+
+    best = left.best[service]
+    (from, to) = (earlier.modes[service].at_most(best), mode.at_most(best))
     if from != to { gains.push(Gain { service, from, to }) }
   }
 
-  Stage { extra: later.excess(region), gains }
+  Stage { extra: later.excess(left.region), gains }
 }

@@ -5,7 +5,7 @@ import ./samples { cpu, on, service, with_cpu }
 
 fn stages_for(given: Outage) -> List<Stage> {
   region = Region.of(given)
-  stages(region, choice.choose(region).plan)
+  stages(Narrowed.of(region), choice.choose(region).plan)
 }
 
 fn modes_for(given: Outage) -> List<Mode> { choice.choose(Region.of(given)).plan.modes }

@@ -1,5 +1,5 @@
 // An outage that has been checked, with its services numbered in the order that they were listed.
-import ./outage { Mode, Outage }
+import ./outage { Mark, Mode, Outage }
 import ./resources { Resource, Resources }
 
 pub data Need { service: Size, mode: Mode, load: Resources }
@@ -26,6 +26,7 @@ pub data Service {
   current: Mode,
   full: Profile,
   reduced: Profile?,
+  mark: Mark?,
   has_trade_off: Bool,  // Its reduced mode takes something that its full mode doesn't.
 }
 
@@ -139,7 +140,8 @@ spec fn Need.matches(self, written: outage.Dependency, given: Outage) -> Bool {
 spec fn Service.matches(self, written: outage.Service, given: Outage) -> Bool {
   @name == written.name
     and @priority == written.priority
-    and @current == written.current
+    and @current == written.mode_now()
+    and @mark == written.mark
     and @full.matches(written.full, given)
     and match written.reduced {
       some(reduced) => @reduced is some(profile) and profile.matches(reduced, given)
@@ -171,6 +173,7 @@ pub fn Region.of(given: Outage) -> Region fails Problem {
     if numbers.put(service.name, number) is not none { fail Problem.duplicate_name(service.name) }
   }
 
+  has_reduced = given.services.map(service => service.reduced is not none)
   var services = List<Service>()
   for number, service in given.services {
     invariant services.size == number
@@ -179,12 +182,12 @@ pub fn Region.of(given: Outage) -> Region fails Problem {
       given.services[at].is_sensible(given) and done.costs_as(given.services[at])
     }
 
-    invariant every done in services { done.knows_its_trade_off(given.services) }
+    invariant every done in services { done.knows_its_trade_off(has_reduced) }
 
-    services.push(resolve_service(service, numbers, given.services))
+    services.push(resolve_service(service, numbers, has_reduced))
   }
 
-  prove has_same_modes(services, given.services)
+  prove has_same_modes(services, has_reduced)
   prove every resource: Resource {
     services.sum(service => service.most(resource))
       == given.services.sum(service => service.most(resource))
@@ -196,12 +199,37 @@ pub fn Region.of(given: Outage) -> Region fails Problem {
   check_countable(services)
 
   limit = given.capacity
+  Region.new(Resources { cpu: limit.cpu, memory: limit.memory, storage: limit.storage }, services)
+}
+
+fn Region.new(capacity: Resources, take services: List<Service>) -> Region {
   Region {
-    capacity: Resources { cpu: limit.cpu, memory: limit.memory, storage: limit.storage },
+    capacity,
     callers: find_callers(services),
     trade_offs: find_trade_offs(services),
     services,
   }
+}
+
+// The region with just the modes that can run beside `best`, as narrowing.stet describes it.
+pub fn Region.narrowed(self, best: [Mode]) -> Region {
+  has_reduced = List.filled_by(@services.size, number => {
+    best[number] != :stopped and @services[number].can_run(:reduced, best)
+  })
+
+  Region.new(@capacity, List.filled_by(@services.size, number => {
+    @services[number].narrowed(number, best[number], has_reduced)
+  }))
+}
+
+fn Service.narrowed(self, number: Size, best: Mode, has_reduced: [Bool]) -> Service {
+  full = @profile(best) else Profile { base: Resources {}, needs: [], cost: Resources {} }
+  reduced = if has_reduced[number] { @reduced } else { none }
+  has_trade_off = reduced is some(profile) and not full.covers(profile, has_reduced)
+
+  // One that can't run is in its best mode already, so the current modes aren't outdone by it.
+  current = if best == :stopped { Mode.full } else { @current }
+  Service { name: @name, priority: @priority, current, full, reduced, mark: @mark, has_trade_off }
 }
 
 fn find_callers(services: [Service]) -> List<List<Size>> {
@@ -239,7 +267,7 @@ fn find_trade_offs(services: [Service]) -> List<Size> {
 fn resolve_service(
   given: outage.Service,
   numbers: Map<Text, Size>,
-  listed: [outage.Service],
+  has_reduced: [Bool],
 ) -> Service {
   claim every whole: Outage {
     if succeeds and is_index_of(numbers, whole) { result.matches(given, whole) }
@@ -250,36 +278,43 @@ fn resolve_service(
   }
 
   claim if succeeds {
-    result.knows_its_trade_off(listed) and result.costs_as(given)
+    result.knows_its_trade_off(has_reduced) and result.costs_as(given)
   }
 
-  name = given.name
-  if given.current == :reduced and given.reduced is none { fail Problem.no_reduced_mode(name) }
+  (name, current) = (given.name, given.mode_now())
+  if current == :reduced and given.reduced is none { fail Problem.no_reduced_mode(name) }
 
   var reduced: Profile? = none
   if given.reduced is some(profile) { reduced = resolve_profile(name, profile, numbers) }
   full = resolve_profile(name, given.full, numbers)
-  has_trade_off = reduced is some(profile) and not full.covers(profile, listed)
-  Service { name, priority: given.priority, current: given.current, full, reduced, has_trade_off }
+  has_trade_off = reduced is some(profile) and not full.covers(profile, has_reduced)
+  Service {
+    name,
+    priority: given.priority,
+    current,
+    full,
+    reduced,
+    mark: given.mark,
+    has_trade_off,
+  }
 }
 
-spec fn Service.knows_its_trade_off(self, listed: [outage.Service]) -> Bool {
+spec fn Service.knows_its_trade_off(self, has_reduced: [Bool]) -> Bool {
   every services: List<Service> {
-    if has_same_modes(services, listed) { @has_trade_off == @takes_more_reduced(services) }
+    if has_same_modes(services, has_reduced) { @has_trade_off == @takes_more_reduced(services) }
   }
 }
 
-spec fn has_same_modes(services: [Service], listed: [outage.Service]) -> Bool {
-  services.size == listed.size and every number, service in services {
-    (service.reduced is none) == (listed[number].reduced is none)
-  }
+spec fn has_same_modes(services: [Service], has_reduced: [Bool]) -> Bool {
+  services.size == has_reduced.size
+    and every number, service in services { (service.reduced is not none) == has_reduced[number] }
 }
 
 // Whether this takes all that `other` does, of each resource and of each service. To need one that
 // has no reduced mode is to need it in full.
-fn Profile.covers(self, other: Profile, listed: [outage.Service]) -> Bool {
+fn Profile.covers(self, other: Profile, has_reduced: [Bool]) -> Bool {
   claim every services: List<Service> {
-    if has_same_modes(services, listed) {
+    if has_same_modes(services, has_reduced) {
       result
         == (other.cost.fits_within(@cost) and every need in other.needs {
           any own in @needs { own.covers(need, services) }
@@ -289,7 +324,7 @@ fn Profile.covers(self, other: Profile, listed: [outage.Service]) -> Bool {
 
   needed = Set.of(@needs.map(need => (need.service, need.mode)))
   other.cost.fits_within(@cost) and other.needs.all(need => {
-    either_will_do = need.mode == :reduced or listed[need.service].reduced is none
+    either_will_do = need.mode == :reduced or not has_reduced[need.service]
     needed.has((need.service, Mode.full))
       or (either_will_do and needed.has((need.service, Mode.reduced)))
   })
@@ -356,6 +391,12 @@ pub fn Service.least_cost(self) -> Resources { @cost(@minimum()).at_most(@full.c
 pub fn Region.starting_mode(self, number: Size, guide: [Mode]) -> Mode {
   service = @services[number]
   if service.has_trade_off and guide.get(number) == :full { :full } else { service.minimum() }
+}
+
+// Whether it has this running mode, and `modes` has all that the mode needs.
+pub fn Service.can_run(self, mode: Mode, modes: [Mode]) -> Bool {
+  @profile(mode) is some(profile)
+    and profile.needs.all(need => modes[need.service].level >= need.mode.level)
 }
 
 // There's none for a stopped service, or for a mode that it doesn't have.

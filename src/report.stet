@@ -20,7 +20,8 @@ fn services_table(plan: Plan) -> Text {
   rows.push(row(["SERVICE", "MODE", "PRIORITY"], headings()))
   for decision in plan.services {
     share = decision.base.plus(decision.load)
-    rows.push(row([decision.name, decision.mode.name, "{decision.priority}"], cells(share)))
+    mode = if decision.mark == :lost { "lost" } else { decision.mode.name }
+    rows.push(row([decision.name, mode, "{decision.priority}"], cells(share)))
   }
 
   rows.push(row(["Total", "", ""], cells(plan.usage)))
@@ -41,7 +42,14 @@ fn steps_list(plan: Plan) -> Text {
 }
 
 fn restorations_table(plan: Plan) -> Text {
-  if plan.restorations.is_empty() { return "Every service runs in full.\n" }
+  if plan.restorations.is_empty() {
+    has_loss = plan.services.any(decision => decision.mark == :lost)
+    return if has_loss {
+      "More capacity would restore nothing.\n"
+    } else {
+      "Every service runs in full.\n"
+    }
+  }
 
   var rows: List<List<Text>> = [row(headings(), ["WOULD RESTORE"])]
   for restoration in plan.restorations {

@@ -41,6 +41,8 @@ pub fn service(
   Service { name, priority, current, full, reduced }
 }
 
+pub fn lost(listed: Service) -> Service { Service { ..listed, mark: :lost } }
+
 pub fn cpu(units: Units, needs: List<Dependency> = []) -> Profile {
   Profile { uses: Resources { cpu: units }, needs }
 }
