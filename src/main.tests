@@ -1,5 +1,6 @@
 // These tests run the real main on a simulated machine.
 import server/scenarios { CommandResult, run_command, start_command }
+import ./outage { Mark }
 import ./samples { cpu, lost, on, service, with_cpu, with_parts }
 
 const shop: [u8] = embed "../examples/shop.json"
@@ -264,5 +265,79 @@ test "a service whose standby is lost is restored in full" with scenarios {
       """
     expect run_command("--cpu 16", input: json.encode(given)).stdout
       .ends_with("\nNothing has to change.\n\nMore capacity would restore nothing.\n")
+  })
+}
+
+// Reduced, web can do without db, and nothing else that needs db can.
+fn site(processors: Units, web: Mark? = none, db: Mark? = none) -> Text {
+  var given = with_cpu(processors, [
+    service("web", 1, cpu(6, [on("db", load: 2)]), reduced: cpu(3, [on("cache")])),
+    service("reports", 3, cpu(4, [on("db")])),
+    service("export", 2, cpu(1, [on("reports")]), current: :stopped),
+    service("mail", 4, cpu(3), reduced: cpu(1)),
+    service("db", 9, cpu(5)),
+    service("cache", 9, cpu(2), current: :stopped),
+  ])
+
+  given.services[0].mark = web
+  given.services[4].mark = db
+  json.encode(given)
+}
+
+test "it says what has to wait for a lost service" with scenarios {
+  with_tool(() => {
+    expect run_command("", input: site(13, db: :lost)) == CommandResult {
+      stdout: """
+        SERVICE   MODE     PRIORITY  CPU  MEMORY  STORAGE
+        web       reduced         1    3       0        0
+        reports   stopped         3    0       0        0
+        export    stopped         2    0       0        0
+        mail      full            4    3       0        0
+        db        lost            9    0       0        0
+        cache     full            1    2       0        0
+        Total                          8       0        0
+        Capacity                      13     100      100
+
+        Changes, in order:
+        1. stop reports
+        2. start cache (full)
+        3. reduce web
+
+        More capacity would restore nothing.
+
+        Until what's lost is back:
+        web can't run in full
+        reports can't run
+        export can't run
+
+        """,
+    }
+  })
+}
+
+test "it says so before any warning, and with no control characters" with scenarios {
+  set_time_limit(120s)
+  var given = with_parts(60, "mail")
+  given.services += [lost(service("db", 0, cpu(1))), service("web\u{1b}", 0, cpu(0, [on("db")]))]
+  with_tool(() => {
+    expect run_command("", input: json.encode(given)).stdout.ends_with("""
+
+
+      Until what's lost is back:
+      web\u{fffd} can't run
+
+      The search was cut short at mail, so a better plan may exist.
+
+      """)
+    expect run_command("--json", input: json.encode(given)).stdout
+      .ends_with("\"best\": \"stopped\"\n    }\n  ],\n  \"cut_short_at\": \"mail\"\n}\n")
+  })
+}
+
+test "the JSON has no marks and nothing blocked unless there are some" with scenarios {
+  with_tool(() => {
+    printed = run_command("--json", input: site(6)).stdout
+    expect printed.contains("restorations")
+    expect not printed.contains("mark") and not printed.contains("blocked")
   })
 }

@@ -17,6 +17,10 @@ pub data Plan is Json {
   steps: List<List<Change>>,        // In order. The changes of one step have to be made together.
   restorations: List<Restoration>,  // What more capacity would bring back, the next thing first.
 
+  // The services that aren't lost, but can't run in full until what's lost is back. They're in the
+  // order that they were listed. It's none, and never empty, if there's no such service.
+  blocked: List<Blocked>? = none,
+
   // If the search gave up, this is the most important stopped service that it couldn't rule out.
   // The more important ones run just as in the best plan. If it's none, this is the best plan.
   cut_short_at: Text? = none,
@@ -36,6 +40,9 @@ pub data Change is Json { service: Text, from: Mode, to: Mode }
 // With `extra` on top of today's capacity, these changes fit beside the plan and all the earlier
 // restorations, and nothing has to give way.
 pub data Restoration is Json { extra: Resources, changes: List<Change> }
+
+// `best` is `stopped` or `reduced`.
+pub data Blocked is Json { service: Text, best: Mode }
 
 pub fn plan(given: Outage) -> Plan fails region.Problem {
   // An outage is refused only for a mistake in it.
@@ -122,6 +129,7 @@ pub fn plan(given: Outage) -> Plan fails region.Problem {
     services: decisions(checked, modes),
     steps: steps.map(step => changes(checked, modes, step)),
     restorations: stages.map(stage => restoration(checked, stage)),
+    blocked: blocked_services(checked, left.best),
     cut_short_at: cut_short_at.map(number => checked.services[number].name),
   }
 }
@@ -239,4 +247,15 @@ fn restoration(checked: Region, stage: recovery.Stage) -> Restoration {
   })
 
   Restoration { extra: stage.extra, changes: gains }
+}
+
+fn blocked_services(checked: Region, best: [Mode]) -> List<Blocked>? {
+  var found = List<Blocked>()
+  for number, service in checked.services {
+    if service.mark != :lost and best[number] != :full {
+      found.push(Blocked { service: service.name, best: best[number] })
+    }
+  }
+
+  if found.is_empty() { none } else { found }
 }

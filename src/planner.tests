@@ -365,3 +365,18 @@ test "the warning passes over a service that's lost, or that can't run" {
   given.services += [lost(service("db", 0, cpu(1))), service("web", 0, cpu(0, [on("db")]))]
   expect plan(given).cut_short_at == "mail"
 }
+
+test "the blocked services are those that aren't lost, and that no capacity would run in full" {
+  for seed in 0..1000 {
+    given = model.with_marks(model.random_outage(seed, :free), seed)
+    var expected = List<Blocked>()
+    for number, best in model.best_modes(given) {
+      listed = given.services[number]
+      if best != :full and listed.mark != :lost {
+        expected.push(Blocked { service: listed.name, best })
+      }
+    }
+
+    expect plan(given).blocked == if expected.is_empty() { none } else { some(expected) }
+  }
+}

@@ -1,11 +1,12 @@
 // A plan as text for the incident commander.
 import printf
 import unicode
-import ./planner { Change, Plan }
+import ./planner { Blocked, Change, Plan }
 import ./resources { Resource, Resources }
 
 pub fn render(plan: Plan) -> Text {
   var parts: List<Text> = [services_table(plan), steps_list(plan), restorations_table(plan)]
+  if plan.blocked is some(services) { parts.push(blocked_list(services)) }
   if plan.cut_short_at is some(name) { parts.push(warning(name)) }
   parts.join("\n")
 }
@@ -59,6 +60,16 @@ fn restorations_table(plan: Plan) -> Text {
 
   "With more capacity (each line includes those above it):\n"
     + unicode.format_table(rows, [:right, :right, :right, :left])
+}
+
+fn blocked_list(services: [Blocked]) -> Text {
+  var text = "Until what's lost is back:\n"
+  for blocked in services {
+    in_full = if blocked.best == :reduced { " in full" } else { "" }
+    text.add("{printf.replace_control_chars(blocked.service)} can't run{in_full}\n")
+  }
+
+  text
 }
 
 fn describe(changes: [Change]) -> Text {
