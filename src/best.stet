@@ -1,8 +1,9 @@
 // Looks for the best plan among any number of trade-offs, and says how far it got.
 //
-// The services take their turns in order of importance. Each one is secured if some mix of modes
-// runs it beside those that are secured already, and is ruled out if none does. If the search gives
-// up, the service is neither, and the plan can only be trusted as far as that one.
+// The services take their turns in order of importance, with the kept ones first. Each is secured
+// if some mix of modes runs it beside those that are secured already, and is ruled out if none
+// does. If the search gives up, the service is neither, and the plan can only be trusted as far as
+// that one.
 import ./allocation { Allocation }
 import ./mixes { Finder }
 import ./outage { Mode }
@@ -38,9 +39,10 @@ pub spec fn leaves_no_doubt(modes: [Mode], is_ruled_out: [Bool]) -> Bool {
 // The search has to finish in a small region. Elsewhere it's limited by steps and not by the clock,
 // so that the answer is the same on any machine. These take about two seconds.
 pub fn step_limit(region: Region) -> Int? {
-  claim if rules.is_small(region) and region.trade_offs.size > 10 { result is none }
+  claim if rules.is_small(region) { result is none }
 
-  if region.trade_offs.size <= 20 and region.services.size <= 100 { none } else { 200_000_000 }
+  count = region.trade_offs.size
+  if count <= 10 or (count <= 20 and region.services.size <= 100) { none } else { 200_000_000 }
 }
 
 // The best plan that the search finds, which is `start` unless there's a better one.
@@ -51,7 +53,7 @@ pub fn attempt(region: Region, start: Allocation, steps: Int?) -> Attempt {
   claim rules_out(region, result.is_ruled_out)
   claim if steps is none { leaves_no_doubt(result.plan.modes, result.is_ruled_out) }
 
-  order = ranking.by_priority(region)
+  order = ranking.kept_first(region)
   var finder = Finder.new(region, steps)
   var plan = copy start, secured = List<Size>()
   var is_ruled_out = List.filled(region.services.size, false)
@@ -117,6 +119,6 @@ pub fn first_doubt(region: Region, plan: Allocation, is_ruled_out: [Bool]) -> Si
   claim (result is none) == leaves_no_doubt(plan.modes, is_ruled_out)
   claim rules.is_best_up_to(region, plan.modes, result)
 
-  ranking.by_priority(region)
+  ranking.kept_first(region)
     .first_where(service => plan.modes[service] == :stopped and not is_ruled_out[service])
 }

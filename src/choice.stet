@@ -20,7 +20,9 @@ pub data Choice {
   cut_short_at: Size?,  // The most important stopped service that the search couldn't rule out.
 }
 
-pub fn choose(region: Region) -> Choice {
+// `region` has to be narrowed already, if it has marks. `guide` may have a plan that runs all the
+// kept services, which a search that's cut short might not find again.
+pub fn choose(region: Region, guide: [Mode] = []) -> Choice {
   claim result.plan.is_sound(region) and result.plan.fits(region)
 
   // Whatever would run if there were no optional upgrades still runs.
@@ -43,7 +45,12 @@ pub fn choose(region: Region) -> Choice {
   all_full = Allocation.at_least(region, List.filled(region.services.size, Mode.full))
   if all_full.fits(region) { return Choice { plan: all_full, cut_short_at: none } }
 
-  secured = if is_searched(region) { search.best_minimums(region) } else { first_guess(region) }
+  secured = if is_searched(region) {
+    search.best_minimums(region)
+  } else {
+    first_guess(region, guide)
+  }
+
   if region.trade_offs.size <= search.max_trade_offs {
     plan = upgraded(region, secured)
     proof allocation.keeping_is_as_good(region, plan, secured)
@@ -95,31 +102,38 @@ fn with_better_services(region: Region, plan: Allocation, edit finder: Finder) -
     else with_no_upgrades(region, plan)
 }
 
-// Starts the services at their minimums, unless more important ones run now and can go on so.
-fn first_guess(region: Region) -> Allocation {
+// Starts the services at their minimums, unless more important ones run now and can go on so, or
+// the guide's modes fit more of the kept ones.
+fn first_guess(region: Region, guide: [Mode] = []) -> Allocation {
   claim result.is_sound(region) and result.fits(region)
   claim rules.is_best_for(region, result.modes, [])
     and rules.is_no_worse_than_now(region, result.modes)
 
   fresh = with_minimums(region, Allocation.all_stopped(region))
   now = Allocation.at_least(region, region.services.map(service => service.current))
-  if not now.fits(region) { return fresh }
+  kept = ranking.kept_first(region).filter(service => region.services[service].is_kept())
+  better_of(region, better_of(region, fresh, now), Allocation.of(region, kept, guide))
+}
 
-  order = ranking.by_priority(region)
+// This is `plan`, unless `other` fits and is better.
+fn better_of(region: Region, plan: Allocation, other: Allocation) -> Allocation {
+  if not other.fits(region) { return plan }
+
+  order = ranking.kept_first(region)
   first_difference = order.first_where(
-    service => (now.modes[service] == :stopped) != (fresh.modes[service] == :stopped)
+    service => (other.modes[service] == :stopped) != (plan.modes[service] == :stopped)
   )
-  if first_difference is some(service) and fresh.modes[service] == :stopped {
-    prove every other: List<Mode> {
-      if rules.is_better(region, other, now.modes) { rules.is_better(region, other, fresh.modes) }
+  if first_difference is some(service) and plan.modes[service] == :stopped {
+    prove every third: List<Mode> {
+      if rules.is_better(region, third, other.modes) { rules.is_better(region, third, plan.modes) }
     } by {
-      rules.better_than_both(region, order, other, fresh.modes, now.modes)
+      rules.better_than_both(region, order, third, plan.modes, other.modes)
     }
 
-    return now
+    return other
   }
 
-  fresh
+  plan
 }
 
 // What would run without the plan's optional upgrades. It takes them back and starts what fits,
@@ -183,10 +197,11 @@ fn with_minimums(region: Region, start: Allocation) -> Allocation {
   claim result.is_best_from(region, start)
 
   // With few trade-offs the best minimums are found without switching, so no switch can help.
-  order = ranking.by_priority(region)
+  order = ranking.kept_first(region)
   may_switch = region.trade_offs.size > search.max_trade_offs
-  flexible =
-    order.reversed().filter(service => may_switch and region.services[service].reduced is not none)
+  flexible = ranking.by_priority(region)
+    .reversed()
+    .filter(service => may_switch and region.services[service].reduced is not none)
   var chosen = copy start
   loop {
     invariant chosen.is_sound(region) and chosen.fits(region) and chosen.keeps(start)

@@ -1,4 +1,5 @@
 import ./model
+import ./narrowing { Narrowed }
 import ./outage { Capacity, Dependency, Mode, Outage, Service }
 import ./samples { cpu, cpu_and_memory, crowded, memory, on, service, with_cpu }
 
@@ -525,4 +526,20 @@ test "an upgrade is made if what it needs fits in its other mode, with nothing t
   given = with_cpu(1, services)
 
   expect modes_if(is_cut_short, each(given, crowded(given, 11, 0)))[..3] == [:full, :full, :full]
+}
+
+test "where the search is cut short, what's kept still runs, and its upgrade goes by priority" {
+  set_time_limit(120s)
+  for seed in 0..1500 {
+    given = crowded(model.with_fair_marks(model.random_tangle(seed), seed, one_in: 4), 3)
+    region = Region.of(given)
+    left = Narrowed.of(region)
+    if left.region.trade_offs.size <= search.max_trade_offs { continue }
+
+    start = first_guess(left.region, guide: model.plans_running(given, [])[0])
+    chosen = left.actual(mended(left.region, upgraded(left.region, start), is_best: false).modes)
+    expect model.obeys(given, chosen)
+    expect model.fits(given, chosen) and model.unmet_needs(given, chosen).is_empty()
+    expect model.outbid(given, chosen) == [] and model.passed_over(given, chosen) == []
+  }
 }

@@ -21,8 +21,8 @@ pub fn with_fewer_services(region: Region, plan: Allocation, edit finder: Finder
   claim rules.is_best_for(region, (result else plan).modes, plan.modes)
   claim if result is some(found) { found.is_as_good_as(region, plan) }
 
-  order = ranking.by_priority(region)
-  flexible = trade_offs_among(region, order).reversed()
+  order = ranking.kept_first(region)
+  flexible = trade_offs_among(region, ranking.by_priority(region)).reversed()
   var kept = Allocation.all_stopped(region), secured = List<Size>(), has_gained = false
   for at, service in order {
     invariant rules.runs_all(kept.modes, secured)

@@ -44,7 +44,10 @@ fn main() -> u8 {
     }
   }
 
-  plan = planner.plan(given) catch problem { return report_error(1, problem.message()) }
+  plan = planner.plan(given) catch problem {
+    return report_error(if problem is :cant_keep(_, _) { 4 } else { 1 }, problem.message())
+  }
+
   output = if options.json { json.pretty(json.encode(plan)) + "\n" } else { report.render(plan) }
   io.with_stdout(print => print(output)) catch e {
     return report_error(3, "the output is incomplete: {e}")

@@ -1,7 +1,7 @@
 // These tests run the real main on a simulated machine.
 import server/scenarios { CommandResult, run_command, start_command }
 import ./outage { Mark }
-import ./samples { cpu, lost, on, service, with_cpu, with_parts }
+import ./samples { cpu, kept, lost, on, service, with_cpu, with_parts }
 
 const shop: [u8] = embed "../examples/shop.json"
 
@@ -339,5 +339,43 @@ test "the JSON has no marks and nothing blocked unless there are some" with scen
     printed = run_command("--json", input: site(6)).stdout
     expect printed.contains("restorations")
     expect not printed.contains("mark") and not printed.contains("blocked")
+  })
+}
+
+test "the JSON has each mark, and what's blocked" with scenarios {
+  (nothing, taking) = (`"cpu":0,"memory":0,"storage":0`, `"memory":0,"storage":0`)
+  expected = """
+    \{"capacity":\{"cpu":6,"memory":100,"storage":100},"usage":\{"cpu":6,{taking}},"services":[
+    \{"name":"web","mode":"reduced","priority":1,
+     "base":\{"cpu":3,{taking}},"load":\{{nothing}},"mark":"keep"},
+    \{"name":"reports","mode":"stopped","priority":3,"base":\{{nothing}},"load":\{{nothing}}},
+    \{"name":"export","mode":"stopped","priority":2,"base":\{{nothing}},"load":\{{nothing}}},
+    \{"name":"mail","mode":"reduced","priority":4,"base":\{"cpu":1,{taking}},"load":\{{nothing}}},
+    \{"name":"db","mode":"stopped","priority":9,
+     "base":\{{nothing}},"load":\{{nothing}},"mark":"lost"},
+    \{"name":"cache","mode":"full","priority":1,"base":\{"cpu":2,{taking}},"load":\{{nothing}}}],
+    "steps":[[\{"service":"mail","from":"full","to":"reduced"}],
+     [\{"service":"reports","from":"full","to":"stopped"}],
+     [\{"service":"web","from":"full","to":"reduced"},
+      \{"service":"cache","from":"stopped","to":"full"}]],
+    "restorations":[
+     \{"extra":\{"cpu":2,{taking}},"changes":[\{"service":"mail","from":"reduced","to":"full"}]}],
+    "blocked":[\{"service":"web","best":"reduced"},\{"service":"reports","best":"stopped"},
+     \{"service":"export","best":"stopped"}]}
+    """
+
+  with_tool(() => {
+    expect run_command("--json", input: site(6, web: :keep, db: :lost))
+      == CommandResult { stdout: json.pretty(json.parse(expected).json()) + "\n" }
+  })
+}
+
+test "marks that can't be obeyed exit with 4, and print no plan" with scenarios {
+  input = json.encode(with_cpu(1, [kept(service("db\u{1b}", 1, cpu(2)))]))
+  with_tool(() => {
+    printed = run_command(each("", "--json"), input: input)
+    expect printed.exit_code == 4 and printed.stdout == "" and not printed.stderr.has(27)
+    expect run_command("", input: site(13, web: :keep_full, db: :lost))
+      == CommandResult { exit_code: 4, stderr: "stays-up: can't keep web: it needs what's lost\n" }
   })
 }

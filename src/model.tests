@@ -85,9 +85,48 @@ fn possible_plans(given: Outage) -> List<List<Mode>> {
   plans.filter(plan => unmet_needs(given, plan).is_empty())
 }
 
-// Those that fit.
+// Those that fit, and obey the marks.
 pub fn valid_plans(given: Outage) -> List<List<Mode>> {
-  possible_plans(given).filter(plan => fits(given, plan))
+  possible_plans(given).filter(plan => obeys(given, plan) and fits(given, plan))
+}
+
+pub fn obeys(given: Outage, modes: [Mode]) -> Bool {
+  every number, service in given.services {
+    (service.mark != :lost or modes[number] == :stopped)
+      and (service.mark != :keep or modes[number] != :stopped)
+      and (service.mark != :keep_full or modes[number] == :full)
+  }
+}
+
+// Why the marks can't be obeyed. It puts those of the kept services back one at a time.
+pub fn refusal(given: Outage) -> Text? {
+  var so_far = copy given
+  for edit service in so_far.services {
+    if service.mark != :lost { service.mark = none }
+  }
+
+  for number in by_importance(given) {
+    service = given.services[number]
+    if service.mark == so_far.services[number].mark { continue }
+    so_far.services[number].mark = service.mark
+    if not plans_running(so_far, []).is_empty() { continue }
+
+    so_far.capacity = Capacity {
+      cpu: Int.max_value(),
+      memory: Int.max_value(),
+      storage: Int.max_value(),
+    }
+
+    reason = if plans_running(so_far, []).is_empty() {
+      "it needs what's lost"
+    } else {
+      "there's no room"
+    }
+
+    return "can't keep {service.name}: {reason}"
+  }
+
+  none
 }
 
 // The best mode that each service has in any plan, whatever the capacity.
@@ -201,10 +240,16 @@ pub fn displaces(given: Outage, modes: [Mode], other: [Mode]) -> Bool {
   reached == other
 }
 
-// Every valid plan that runs these services and what they need, and nothing else, in any modes.
+// Every valid plan that runs these services, the kept ones and what they need, and nothing else, in
+// any modes that obey the marks.
 pub fn plans_running(given: Outage, services: [Int]) -> List<List<Mode>> {
   var found = List<List<Mode>>()
-  wanted = services.map(number => (number, Mode.reduced))
+  var wanted = services.map(number => (number, Mode.reduced))
+  for number, service in given.services {
+    if service.mark == :keep { wanted.push((number, :reduced)) }
+    if service.mark == :keep_full { wanted.push((number, :full)) }
+  }
+
   complete(given, List.filled(given.services.size, Mode.stopped), limits(given), wanted, edit found)
   found
 }
@@ -596,6 +641,17 @@ pub fn with_marks(given: Outage, seed: Int, one_in: Int = 3) -> Outage {
   var rng = random.new(~seed), marked = copy given
   for edit service in marked.services {
     if rng.below(one_in) == 0 { service.mark = rng.choice(Mark.all) }
+  }
+
+  marked
+}
+
+// The same, with the marks of kept services taken off until the rest can be obeyed.
+pub fn with_fair_marks(given: Outage, seed: Int, one_in: Int = 3) -> Outage {
+  var marked = with_marks(given, seed, one_in)
+  for number in 0..marked.services.size {
+    if not plans_running(marked, []).is_empty() { break }
+    if marked.services[number].mark != :lost { marked.services[number].mark = none }
   }
 
   marked

@@ -12,9 +12,10 @@ pub type Narrowed {
   pub readonly region: Region,
 }
 
-pub fn Narrowed.of(written: Region) -> Narrowed {
+// Unless it `holds_full`, a service that's kept in full still has its reduced mode.
+pub fn Narrowed.of(written: Region, holds_full: Bool = true) -> Narrowed {
   best = best_modes(written)
-  Narrowed { written, region: written.narrowed(best), best }
+  Narrowed { written, region: written.narrowed(best, holds_full), best }
 }
 
 pub fn Narrowed.actual(self, modes: [Mode]) -> List<Mode> {

@@ -15,7 +15,9 @@ pub fn Mode.at_most(self, other: Mode) -> Mode {
 }
 
 pub type Mark =
-  | lost  // It's gone with its machines, so it's stopped now and can't be started.
+  | lost       // It's gone with its machines, so it's stopped now and can't be started.
+  | keep       // It has to run, in either mode.
+  | keep_full  // It has to run in full.
 
 pub Mark is Json
 

@@ -1,6 +1,7 @@
 // The library's entry: `plan` takes an outage, and says what stays up.
 import json { Json }
 import ./choice { Choice }
+import ./keeping
 import ./narrowing { Narrowed }
 import ./outage { Mark, Mode, Outage }
 import ./ranking
@@ -118,11 +119,11 @@ pub fn plan(given: Outage) -> Plan fails region.Problem {
 
   checked = Region.of(given)
   left = Narrowed.of(checked)
-  Choice { plan: chosen, cut_short_at } = choice.choose(left.region)
+  Choice { plan: chosen, cut_short_at } = keeping.choose(left)
   modes = left.actual(chosen.modes)
   steps = rollout.steps(checked, modes)
   stages = recovery.stages(left, chosen)
-  proof rules.best_up_to_agrees(checked, ranking.by_priority(checked), modes, cut_short_at)
+  proof rules.best_up_to_agrees(checked, ranking.kept_first(checked), modes, cut_short_at)
   Plan {
     capacity: checked.capacity,
     usage: chosen.usage,

@@ -307,7 +307,7 @@ test "with marks, the plan is the best of those that obey them" {
   set_time_limit(120s)
   shape = each(model.Shape.all)
   for seed in 0..2000 {
-    given = model.with_marks(model.random_outage(seed, shape), seed)
+    given = model.with_fair_marks(model.random_outage(seed, shape), seed)
     made = plan(given)
     expect modes_in(made) == model.best_plan(given)
     expect model.amounts(made.usage) == model.usage(given, modes_in(made))
@@ -320,10 +320,11 @@ test "and among more than ten trade-offs, none that does keeps a more important 
   set_time_limit(120s)
   var with_many = 0
   for seed in 0..1000 {
-    given = crowded(model.with_marks(model.random_tangle(seed), seed, one_in: 6), 3)
+    given = crowded(model.with_fair_marks(model.random_tangle(seed), seed, one_in: 6), 3)
     made = plan(given)
     expect made.cut_short_at is none and model.first_missed(given, modes_in(made)) is none
     expect model.fits(given, modes_in(made)) and model.unmet_needs(given, modes_in(made)) == []
+    expect model.obeys(given, modes_in(made))
     with_many += Int(Narrowed.of(Region.of(given)).region.trade_offs.size > 10)
   }
 
@@ -334,7 +335,7 @@ test "and among more than ten trade-offs, none that does keeps a more important 
 test "with marks, the steps are safe, and the restorations end at the best modes that are left" {
   set_time_limit(120s)
   for seed in 0..2000 {
-    given = model.with_marks(model.random_outage(seed, :free, 6), seed)
+    given = model.with_fair_marks(model.random_outage(seed, :free, 6), seed)
     (made, best) = (plan(given), model.best_modes(given))
     var modes = model.modes_now(given)
     for step in made.steps {
@@ -368,7 +369,7 @@ test "the warning passes over a service that's lost, or that can't run" {
 
 test "the blocked services are those that aren't lost, and that no capacity would run in full" {
   for seed in 0..1000 {
-    given = model.with_marks(model.random_outage(seed, :free), seed)
+    given = model.with_fair_marks(model.random_outage(seed, :free), seed)
     var expected = List<Blocked>()
     for number, best in model.best_modes(given) {
       listed = given.services[number]

@@ -6,7 +6,9 @@ import ./rules { is_ranking }
 // The services by their own priority. In a tie, the one that's running better now comes first, so
 // that nothing is stopped only to start its equal. After that, they keep their listed order.
 pub fn by_priority(region: Region) -> List<Size> {
-  claim is_ranking(region, result)
+  claim rules.lists_each_once(region, result) and every at in 0..result.size {
+    every earlier in 0..at { rules.is_more_important(region, result[earlier], result[at]) }
+  }
 
   var numbers = List<Size>()
   for number in 0..region.services.size { numbers.push(number) }
@@ -16,6 +18,13 @@ pub fn by_priority(region: Region) -> List<Size> {
   })
 
   numbers
+}
+
+// The order in which the services get their minimums. Everything else goes by priority.
+pub fn kept_first(region: Region) -> List<Size> {
+  claim is_ranking(region, result)
+
+  by_priority(region).sorted_by(number => not region.services[number].is_kept())
 }
 
 // A service's place in the queue. `rank` is its position in `by_priority`.

@@ -92,6 +92,14 @@ pub type Problem =
   | needs_stopped(service: Text, dependency: Text)
   | no_reduced_mode(service: Text)
   | too_large
+  | cant_keep(service: Text, reason: Reason)  // This one is no mistake in the outage.
+
+// Why a kept service can't run as it's marked, beside the more important ones that are kept.
+pub table Reason | message: Str {
+  needs_lost     | "it needs what's lost"
+  no_room        | "there's no room"
+  cut_short      | "the search was cut short"
+}
 
 pub fn Problem.message(self) -> Text {
   match self {
@@ -100,6 +108,7 @@ pub fn Problem.message(self) -> Text {
     :needs_stopped(service, dependency) => "{service} can't need {dependency} to be stopped"
     :no_reduced_mode(service) => "{service} is said to be reduced now, but has no reduced mode"
     :too_large => "the costs add up to more than {Int.max_value()} units, so use larger units"
+    :cant_keep(service, reason) => "can't keep {service}: {reason.message}"
   }
 }
 
@@ -211,10 +220,13 @@ fn Region.new(capacity: Resources, take services: List<Service>) -> Region {
   }
 }
 
-// The region with just the modes that can run beside `best`, as narrowing.stet describes it.
-pub fn Region.narrowed(self, best: [Mode]) -> Region {
+// The region with just the modes that can run beside `best`, as narrowing.stet describes it. If it
+// `holds_full`, a service that's kept in full loses its reduced mode too.
+pub fn Region.narrowed(self, best: [Mode], holds_full: Bool) -> Region {
   has_reduced = List.filled_by(@services.size, number => {
-    best[number] != :stopped and @services[number].can_run(:reduced, best)
+    service = @services[number]
+    is_held = holds_full and service.mark == :keep_full
+    best[number] != :stopped and service.can_run(:reduced, best) and not is_held
   })
 
   Region.new(@capacity, List.filled_by(@services.size, number => {
@@ -382,6 +394,17 @@ fn check_countable(services: [Service]) {
 pub fn Service.minimum(self) -> Mode {
   if @reduced is none { :full } else { :reduced }
 }
+
+// The least mode that its mark allows.
+pub fn Service.kept_mode(self) -> Mode {
+  match @mark {
+    some(:keep) => :reduced
+    some(:keep_full) => :full
+    some(:lost) | none => :stopped
+  }
+}
+
+pub fn Service.is_kept(self) -> Bool { @kept_mode() != :stopped }
 
 // What the service takes of each resource if it runs at all.
 pub fn Service.least_cost(self) -> Resources { @cost(@minimum()).at_most(@full.cost) }

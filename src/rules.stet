@@ -66,13 +66,26 @@ pub spec fn runs(modes: [Mode], number: Int) -> Bool {
 
 // Whether service `a` is more important than `b`: by priority, then by how well it runs now, and
 // then by listed order.
-pub spec fn outranks(region: Region, a: Int, b: Int) -> Bool {
+pub spec fn is_more_important(region: Region, a: Int, b: Int) -> Bool {
   if not (0 <= a < region.services.size and 0 <= b < region.services.size) { return false }
 
   (first, second) = (region.services[a], region.services[b])
   if first.priority != second.priority { return first.priority < second.priority }
   if first.current != second.current { return first.current == :full or second.current == :stopped }
   a < b
+}
+
+// Whether service `a` gets its minimum before `b`. The kept ones come first, which makes no
+// difference between two plans that obey the marks, since both run them all.
+pub spec fn outranks(region: Region, a: Int, b: Int) -> Bool {
+  if not (0 <= a < region.services.size and 0 <= b < region.services.size) { return false }
+
+  (first, second) = (region.services[a], region.services[b])
+  if first.is_kept() != second.is_kept() {
+    first.is_kept()
+  } else {
+    is_more_important(region, a, b)
+  }
 }
 
 // `other` runs the most important service that only one of the two runs.

@@ -7,7 +7,7 @@ pub spec fn lists_each_once(region: Region, order: [Size]) -> Bool {
     and every number in 0..region.services.size { order.has(number) }
 }
 
-// `order` has every service, from the most important down.
+// `order` has every service, in the order that they get their minimums.
 pub spec fn is_ranking(region: Region, order: [Size]) -> Bool {
   lists_each_once(region, order) and every at in 0..order.size {
     every earlier in 0..at { outranks(region, order[earlier], order[at]) }

@@ -43,6 +43,10 @@ pub fn service(
 
 pub fn lost(listed: Service) -> Service { Service { ..listed, mark: :lost } }
 
+pub fn kept(listed: Service) -> Service { Service { ..listed, mark: :keep } }
+
+pub fn kept_full(listed: Service) -> Service { Service { ..listed, mark: :keep_full } }
+
 pub fn cpu(units: Units, needs: List<Dependency> = []) -> Profile {
   Profile { uses: Resources { cpu: units }, needs }
 }

@@ -46,7 +46,7 @@ pub fn best_minimums(region: Region) -> Allocation {
   claim result.is_sound(region) and result.fits(region)
   claim rules.is_best(region, result.modes)
 
-  order = ranking.by_priority(region)
+  order = ranking.kept_first(region)
   var search = Search.new(region, region.trade_offs, []), secured = List<Size>()
   for at, service in order {
     // The search charges each combination for exactly the steps that it needs.
