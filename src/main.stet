@@ -5,7 +5,7 @@ import cli
 import io
 import json
 import system
-import ./outage { Outage }
+import ./outage { Mark, Outage }
 import ./planner
 import ./report
 import ./resources { Units }
@@ -13,13 +13,20 @@ import ./resources { Units }
 // Decides which services stay up in an outage, which it reads as JSON from FILE or standard input.
 data Options {
   file: cli.FileOrDash?,
-  cpu: Units?,      // plan for this much processor capacity, whatever the file says
-  memory: Units?,   // the same for memory
-  storage: Units?,  // the same for storage
-  json: Bool,       // print the plan as JSON
+  cpu: Units?,            // plan for this much processor capacity, whatever the file says
+  memory: Units?,         // the same for memory
+  storage: Units?,        // the same for storage
+  lost: List<Text>,       // mark this service as lost, whatever the file says
+  keep: List<Text>,       // keep this service running, in either mode
+  keep_full: List<Text>,  // keep this service running in full
+  json: Bool,             // print the plan as JSON
 }
 
-Options is cli.Cli { file as "FILE" }
+Options is cli.Cli {
+  file as "FILE", lost as "--lost NAME", keep as "--keep NAME", keep_full as "--keep-full NAME"
+}
+
+type WrongOption { message: Text }
 
 fn read_outage(options: Options) -> Outage {
   var input = io.reader_or_stdin(options.file?.path())
@@ -27,7 +34,32 @@ fn read_outage(options: Options) -> Outage {
   if options.cpu is some(cpu) { given.capacity.cpu = cpu }
   if options.memory is some(memory) { given.capacity.memory = memory }
   if options.storage is some(storage) { given.capacity.storage = storage }
+  set_marks(edit given, options)
   given
+}
+
+fn set_marks(edit given: Outage, options: Options) {
+  listed = Set.of(given.services.map(service => Text(service.name)))
+  var marks = Map<Text, Mark>()
+  for (mark, names) in [
+    (Mark.lost, options.lost),
+    (Mark.keep, options.keep),
+    (Mark.keep_full, options.keep_full),
+  ] {
+    for name in names {
+      if not listed.has(name) {
+        fail WrongOption { message: "can't mark {name}, which isn't listed" }
+      }
+
+      if marks.get_or_insert(name, mark) != mark {
+        fail WrongOption { message: "two options give {name} different marks" }
+      }
+    }
+  }
+
+  for edit service in given.services {
+    if marks.get(service.name) is some(mark) { service.mark = mark }
+  }
 }
 
 // Prints the message on standard error, with any control characters escaped, and returns the code.
@@ -41,6 +73,7 @@ fn main() -> u8 {
     return match e {
       json.Error(reason) => report_error(1, "{reason}")
       io.Error(reason) => report_error(2, "{reason}")
+      WrongOption(wrong) => report_error(2, wrong.message)
     }
   }
 

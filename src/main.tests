@@ -13,8 +13,8 @@ fn with_services(services: Str) -> Text {
   `{"capacity": {"cpu": 1, "memory": 1, "storage": 1}, "services": [` + services + "]}"
 }
 
-fn refusal(message: Str) -> CommandResult {
-  CommandResult { exit_code: 1, stderr: "stays-up: {message}\n" }
+fn refusal(message: Str, exit_code: u8 = 1) -> CommandResult {
+  CommandResult { exit_code, stderr: "stays-up: {message}\n" }
 }
 
 const shop_plan = """
@@ -133,6 +133,10 @@ test "a mistake in the outage is named, and nothing is planned" with scenarios {
       `{"name": "a", "priority": 1, "full": {"need": []}}`,
       `"services[0].full": line 1: need isn't allowed here. Did you mean needs?`,
     ),
+    (
+      `{"name": "a", "priority": 1, "full": {}, "mark": "keep-full"}`,
+      `"services[0].mark": must be lost, keep or keep_full`,
+    ),
     (`{"name": " ", "priority": 1, "full": {}}`, `"services[0].name": can't be blank`),
     (
       `{"name": "a", "priority": 1, "full": {"needs": [{"service": "b"}]}}`,
@@ -239,12 +243,12 @@ test "a service whose standby is lost is restored in full" with scenarios {
     service("api", 1, cpu(8)),
     service("shop", 2, cpu(2, [on("web")])),
     service("web", 3, cpu(6), reduced: cpu(1, [on("cache")])),
-    lost(service("cache", 9, cpu(1), current: :stopped)),
-    lost(service("wiki", 9, cpu(1))),
+    service("cache", 9, cpu(1), current: :stopped),
+    service("wiki", 9, cpu(1)),
   ])
 
   with_tool(() => {
-    expect run_command("", input: json.encode(given)).stdout == """
+    expect run_command("--lost cache --lost wiki", input: json.encode(given)).stdout == """
       SERVICE   MODE     PRIORITY  CPU  MEMORY  STORAGE
       api       full            1    8       0        0
       shop      stopped         2    0       0        0
@@ -263,7 +267,7 @@ test "a service whose standby is lost is restored in full" with scenarios {
        +8      +0       +0  start shop (full), start web (full)
 
       """
-    expect run_command("--cpu 16", input: json.encode(given)).stdout
+    expect run_command("--lost cache --cpu 17", input: json.encode(given)).stdout
       .ends_with("\nNothing has to change.\n\nMore capacity would restore nothing.\n")
   })
 }
@@ -286,7 +290,8 @@ fn site(processors: Units, web: Mark? = none, db: Mark? = none) -> Text {
 
 test "it says what has to wait for a lost service" with scenarios {
   with_tool(() => {
-    expect run_command("", input: site(13, db: :lost)) == CommandResult {
+    (args, db) = each(("", some(Mark.lost)), ("--lost db", none), ("--lost db --lost db", :keep))
+    expect run_command(args, input: site(13, db: db)) == CommandResult {
       stdout: """
         SERVICE   MODE     PRIORITY  CPU  MEMORY  STORAGE
         web       reduced         1    3       0        0
@@ -376,6 +381,92 @@ test "marks that can't be obeyed exit with 4, and print no plan" with scenarios 
     printed = run_command(each("", "--json"), input: input)
     expect printed.exit_code == 4 and printed.stdout == "" and not printed.stderr.has(27)
     expect run_command("", input: site(13, web: :keep_full, db: :lost))
-      == CommandResult { exit_code: 4, stderr: "stays-up: can't keep web: it needs what's lost\n" }
+      == refusal("can't keep web: it needs what's lost", exit_code: 4)
+  })
+}
+
+fn books(ledger: Mark? = none) -> Text {
+  var given = with_cpu(12, [
+    service("web", 1, cpu(6), reduced: cpu(3)),
+    service("search", 2, cpu(6)),
+    service("ledger", 7, cpu(4, [on("db")]), reduced: cpu(2, [on("db")])),
+    service("db", 9, cpu(3)),
+  ])
+
+  given.services[2].mark = ledger
+  json.encode(given)
+}
+
+test "--keep stops a more important service, and leaves the upgrades in order" with scenarios {
+  with_tool(() => {
+    expect run_command("--keep ledger", input: books()).stdout == """
+      SERVICE   MODE     PRIORITY  CPU  MEMORY  STORAGE
+      web       full            1    6       0        0
+      search    stopped         2    0       0        0
+      ledger    reduced         7    2       0        0
+      db        full            7    3       0        0
+      Total                         11       0        0
+      Capacity                      12     100      100
+
+      Changes, in order:
+      1. reduce ledger
+      2. stop search
+
+      With more capacity (each line includes those above it):
+      CPU  MEMORY  STORAGE  WOULD RESTORE
+       +5      +0       +0  start search (full)
+       +7      +0       +0  upgrade ledger
+
+      """
+  })
+}
+
+test "--keep-full makes full the minimum, and replaces the file's mark" with scenarios {
+  with_tool(() => {
+    expect run_command("--keep-full ledger", input: books(ledger: :lost)).stdout == """
+      SERVICE   MODE     PRIORITY  CPU  MEMORY  STORAGE
+      web       reduced         1    3       0        0
+      search    stopped         2    0       0        0
+      ledger    full            7    4       0        0
+      db        full            7    3       0        0
+      Total                         10       0        0
+      Capacity                      12     100      100
+
+      Changes, in order:
+      1. stop search
+      2. reduce web
+
+      With more capacity (each line includes those above it):
+      CPU  MEMORY  STORAGE  WOULD RESTORE
+       +4      +0       +0  start search (full)
+       +7      +0       +0  upgrade web
+
+      """
+  })
+}
+
+test "the first kept service that can't be is named, in whatever order the options come"
+    with scenarios {
+  tight =
+    with_cpu(10, [service("db", 9, cpu(8), reduced: cpu(4)), service("web", 1, cpu(3, [on("db")]))])
+
+  with_tool(() => {
+    expect run_command("--keep-full db --keep web", input: json.encode(tight))
+      == refusal("can't keep db: there's no room", exit_code: 4)
+    expect run_command("--lost db --keep export --keep web", input: site(13))
+      == refusal("can't keep export: it needs what's lost", exit_code: 4)
+  })
+}
+
+test "an unlisted name, or two marks for one service, exits with 2 and names it" with scenarios {
+  with_tool(() => {
+    expect run_command("--keep web --lost ledger --keep ledger", input: books())
+      == refusal("two options give ledger different marks", exit_code: 2)
+    expect run_command("--keep-full db --keep db", input: books())
+      == refusal("two options give db different marks", exit_code: 2)
+    for option in ["--lost", "--keep", "--keep-full"] {
+      expect run_command("{option} wiki", input: books())
+        == refusal("can't mark wiki, which isn't listed", exit_code: 2)
+    }
   })
 }
