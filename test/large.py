@@ -13,6 +13,7 @@ import time
 
 RESOURCES = ("cpu", "memory", "storage")
 LEVEL = {"stopped": 0, "reduced": 1, "full": 2}
+KEPT = {"keep": "reduced", "keep_full": "full"}
 COUNT = int(sys.argv[1]) if len(sys.argv) > 1 else 4000
 rng = random.Random(1)
 
@@ -76,7 +77,8 @@ def price(entry, mode, resource):
 
 
 def check(services, capacity, plan):
-    modes = {entry["name"]: entry["current"] for entry in services}
+    lost = {entry["name"] for entry in services if entry.get("mark") == "lost"}
+    modes = {entry["name"]: entry["current"] for entry in services} | dict.fromkeys(lost, "stopped")
     for change in (change for step in plan["steps"] for change in step):
         assert modes[change["service"]] == change["from"]
         modes[change["service"]] = change["to"]
@@ -88,17 +90,31 @@ def check(services, capacity, plan):
     for entry in services:
         for each in profile(entry, modes[entry["name"]])["needs"]:
             assert LEVEL[modes[each["service"]]] >= LEVEL[each["mode"]]
+        assert LEVEL[modes[entry["name"]]] >= LEVEL[KEPT.get(entry.get("mark"), "stopped")]
+
+    best = dict.fromkeys(modes, "full") | dict.fromkeys(lost, "stopped")
+    best |= {entry["service"]: entry["best"] for entry in plan.get("blocked", [])}
     if "cut_short_at" in plan:
-        assert modes[plan["cut_short_at"]] == "stopped"
+        assert modes[plan["cut_short_at"]] == "stopped" != best[plan["cut_short_at"]]
+    for change in (change for stage in plan["restorations"] for change in stage["changes"]):
+        assert modes[change["service"]] == change["from"]
+        assert LEVEL[change["from"]] < LEVEL[change["to"]]
+        modes[change["service"]] = change["to"]
+    assert modes == best
 
 
-def run(name, services, capacity, timeout=None):
+def run(name, services, capacity, timeout=None, refusal=None):
+    """Returns the plan, unless the marks are to be refused with a message that ends so."""
     outage = json.dumps({"capacity": capacity, "services": services}).encode()
     started = time.monotonic()
     command = [os.environ["PROGRAM"], "--json"]
-    printed = subprocess.check_output(command, input=outage, timeout=timeout)
+    ended = subprocess.run(command, input=outage, capture_output=True, timeout=timeout)
     print(f"{name}: {time.monotonic() - started:.2f} s", flush=True)
-    plan = json.loads(printed)
+    assert ended.returncode == (4 if refusal else 0), ended.stderr
+    if refusal:
+        assert not ended.stdout and ended.stderr.decode().endswith(f"{refusal}\n"), ended.stderr
+        return None
+    plan = json.loads(ended.stdout)
     check(services, capacity, plan)
     return plan
 
@@ -182,6 +198,12 @@ def odd_fit(parts, jobs):
     return services, {"cpu": parts + 2, "memory": parts, "storage": 0}
 
 
+def marked(services, **numbers):
+    """Gives each mark to the services that have these numbers."""
+    marks = {number: {"mark": mark} for mark in numbers for number in numbers[mark]}
+    return [entry | marks.get(number, {}) for number, entry in enumerate(services)]
+
+
 for shape in (layered, chain, ring, fallbacks, unrelated_modes):
     count = COUNT // 2 if shape is unrelated_modes else COUNT
     services = [shape(number) for number in range(count)]
@@ -217,3 +239,27 @@ for standbys in (200, 40):
 outage = odd_fit(200, 1800)
 first, second = (run("200 parts and 1,800 jobs", *outage, timeout=10) for _ in range(2))
 assert first == second and first["cut_short_at"] == "s200"
+
+# With 100 marks it's on time too, whether it obeys them or says why it can't.
+for standbys in (200, 40):
+    services = apps(2000, 200, standbys)
+    numbers = rng.sample(range(20, 2000 - standbys), 90)
+    services = marked(services, lost=range(1990, 2000), keep=numbers[:45], keep_full=numbers[45:])
+    name = f"100 marks among {standbys} standbys"
+    for percent in (10, 30):
+        run(f"{name}, at {percent}%", services, share(services, percent), timeout=10)
+    run(f"{name}, at 3%", services, share(services, 3), 10, "there's no room")
+    run(f"{name}, and a loss", marked(services, lost=[0, 1]), share(services, 30), 10, "lost")
+services, capacity = odd_fit(200, 1800)
+every_part = [need(number) | {"load": cost(0, 0)} for number in range(200)]
+services[200]["full"]["needs"] = every_part  # Its two modes are one profile.
+services = marked(services, keep=range(101, 201))
+run("100 hard marks", services, capacity, 10, "can't keep s200: the search was cut short")
+
+# The search for what's kept finishes at the same sizes as the other, and a loss can reach far.
+for parts, jobs in ((20, 80), (10, 1990)):
+    services, capacity = odd_fit(parts, jobs)
+    services = marked(services, keep=range(parts + jobs))
+    run(f"{parts} parts, all kept", services, capacity, 10, f"s{parts}: there's no room")
+services = marked([chain(number) for number in range(COUNT)], lost=[COUNT // 2], keep=[COUNT - 9])
+assert len(run("a chain that's cut", services, share(services, 20))["blocked"]) == COUNT // 2
