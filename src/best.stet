@@ -119,6 +119,23 @@ pub fn first_doubt(region: Region, plan: Allocation, is_ruled_out: [Bool]) -> Si
   claim (result is none) == leaves_no_doubt(plan.modes, is_ruled_out)
   claim rules.is_best_up_to(region, plan.modes, result)
 
-  ranking.kept_first(region)
+  named = ranking.kept_first(region)
     .first_where(service => plan.modes[service] == :stopped and not is_ruled_out[service])
+  if named is some(doubt) {
+    prove every number in 0..is_ruled_out.size {
+      if rules.outranks(region, number, doubt) {
+        is_ruled_out[number] or rules.runs(plan.modes, number)
+      }
+    }
+
+    prove every number in 0..is_ruled_out.size {
+      every ahead in 0..is_ruled_out.size {
+        if rules.outranks(region, ahead, number) and rules.outranks(region, number, doubt) {
+          rules.outranks(region, ahead, doubt)
+        }
+      }
+    }
+  }
+
+  named
 }

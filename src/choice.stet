@@ -42,6 +42,10 @@ pub fn choose(region: Region, guide: [Mode] = []) -> Choice {
   claim rules.is_no_worse_than_now(region, result.plan.modes)
   claim rules.is_full_if_all_fits(region, result.plan.modes)
 
+  claim if rules.is_valid(region, guide) and rules.runs_kept(region, guide) {
+    rules.runs_kept(region, result.plan.modes)
+  }
+
   all_full = Allocation.at_least(region, List.filled(region.services.size, Mode.full))
   if all_full.fits(region) { return Choice { plan: all_full, cut_short_at: none } }
 
@@ -51,6 +55,7 @@ pub fn choose(region: Region, guide: [Mode] = []) -> Choice {
     first_guess(region, guide)
   }
 
+  proof rules.no_worse_runs_kept(region, guide, secured.modes)
   if region.trade_offs.size <= search.max_trade_offs {
     plan = upgraded(region, secured)
     proof allocation.keeping_is_as_good(region, plan, secured)
@@ -64,6 +69,7 @@ pub fn choose(region: Region, guide: [Mode] = []) -> Choice {
   start = upgraded(region, attempt.plan)
   proof allocation.keeping_is_as_good(region, start, attempt.plan)
   plan = mended(region, start, is_best)
+  proof rules.no_worse_runs_kept(region, secured.modes, plan.modes)
   Choice { plan, cut_short_at: best.first_doubt(region, plan, attempt.is_ruled_out) }
 }
 
@@ -108,15 +114,26 @@ fn first_guess(region: Region, guide: [Mode] = []) -> Allocation {
   claim result.is_sound(region) and result.fits(region)
   claim rules.is_best_for(region, result.modes, [])
     and rules.is_no_worse_than_now(region, result.modes)
+  claim if rules.is_valid(region, guide) and rules.runs_kept(region, guide) {
+    rules.runs_kept(region, result.modes)
+  }
 
   fresh = with_minimums(region, Allocation.all_stopped(region))
   now = Allocation.at_least(region, region.services.map(service => service.current))
   kept = ranking.kept_first(region).filter(service => region.services[service].is_kept())
+  prove every number, service in region.services { service.is_kept() == kept.has(number) }
   better_of(region, better_of(region, fresh, now), Allocation.of(region, kept, guide))
 }
 
 // This is `plan`, unless `other` fits and is better.
 fn better_of(region: Region, plan: Allocation, other: Allocation) -> Allocation {
+  proved require plan.is_sound(region) and plan.fits(region) and other.is_sound(region)
+  claim result.is_sound(region) and result.fits(region) and result.is_as_good_as(region, plan)
+  claim if other.fits(region) { result.is_as_good_as(region, other) }
+  claim if other.fits(region) and rules.runs_kept(region, other.modes) {
+    rules.runs_kept(region, result.modes)
+  }
+
   if not other.fits(region) { return plan }
 
   order = ranking.kept_first(region)
@@ -131,6 +148,14 @@ fn better_of(region: Region, plan: Allocation, other: Allocation) -> Allocation 
     }
 
     return other
+  }
+
+  prove not rules.is_better(region, other.modes, plan.modes)
+  proof rules.no_worse_runs_kept(region, other.modes, plan.modes)
+  prove every third: List<Mode> {
+    if rules.is_better(region, third, plan.modes) { rules.is_better(region, third, other.modes) }
+  } by {
+    rules.better_than_both(region, order, third, other.modes, plan.modes)
   }
 
   plan

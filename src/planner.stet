@@ -46,12 +46,32 @@ pub data Restoration is Json { extra: Resources, changes: List<Change> }
 pub data Blocked is Json { service: Text, best: Mode }
 
 pub fn plan(given: Outage) -> Plan fails region.Problem {
-  // An outage is refused only for a mistake in it.
-  claim succeeds == given.is_sensible()
+  // An outage is refused only for a mistake in it, or for a service that can't be kept.
+  claim (succeeds or fails :cant_keep(_, _)) == given.is_sensible()
 
   // The other claims are about the outage as it was written, with its services numbered.
   spec written = Region.of(given)
-  claim if succeeds { written.matches(given) and result.describes(written) }
+  claim if given.is_sensible() { written.matches(given) }
+  claim if succeeds { result.describes(written) }
+
+  // Nothing that's lost runs, and all that's kept runs as it's marked.
+  claim if succeeds { rules.obeys_marks(written, result.modes()) }
+
+  // Marks are refused only if no valid plan obeys them all, or the search was cut short. The
+  // refusal has the first service whose mark can't be met with those before it, and the true
+  // reason.
+  claim if fails :cant_keep(_, reason) and reason != :cut_short {
+    every other: List<Mode> { not rules.is_allowed(written, other) }
+  }
+
+  claim if fails :cant_keep(name, reason) { keeping.blames_rightly(written, name, reason) }
+
+  // The blocked services are those that aren't lost, and that no capacity would run in full.
+  spec narrowed = Narrowed.of(written)
+  claim if succeeds {
+    rules.are_best_modes(written, narrowed.best)
+      and lists_blocked(result.blocked, written, narrowed.best)
+  }
 
   // The plan fits every limit, with each running service's base cost counted once.
   claim if succeeds {
@@ -65,30 +85,38 @@ pub fn plan(given: Outage) -> Plan fails region.Problem {
   claim if succeeds { rules.honors_dependencies(written, result.modes()) }
 
   // Whatever would run if there were no optional upgrades still runs, and no plan that keeps every
-  // trade-off out of its full mode runs more important services.
-  claim if succeeds and choice.minimums(written, choice.choose(written).plan) returns bare {
-    every number, mode in bare.modes {
+  // trade-off out of its full mode runs more important services. From here on, the plan is only
+  // compared with those that obey the marks.
+  claim if succeeds
+      and choice.minimums(narrowed.region, keeping.choose(narrowed).plan) returns bare {
+    every number, mode in narrowed.actual(bare.modes) {
       if mode != :stopped { result.services[number].mode != :stopped }
     }
   }
 
-  claim if succeeds { rules.is_best_for(written, result.modes(), []) }
+  claim if succeeds { rules.is_best_allowed_for(written, result.modes(), []) }
 
   // A service is stopped only if it doesn't fit beside the more important ones that run.
-  claim if succeeds { rules.is_best_for(written, result.modes(), result.modes()) }
+  claim if succeeds {
+    rules.is_best_allowed_for(written, result.modes(), result.modes())
+  }
 
   // Unless the search was cut short, that's so whatever their modes are. It never is with up to 10
   // trade-offs, or 20 among 100 services.
-  claim if succeeds and result.cut_short_at is none { rules.is_best(written, result.modes()) }
+  claim if succeeds and result.cut_short_at is none {
+    rules.is_best_allowed(written, result.modes())
+  }
+
   claim if succeeds and rules.is_small(written) { result.cut_short_at is none }
 
-  // If it was, it names a stopped service, and no plan is better on account of a more important
-  // one.
+  // If it was, it names a stopped service that could run, and no plan is better on account of a
+  // more important one.
   claim if succeeds and result.cut_short_at is some(name) {
     any number: Size {
       number < written.services.size
         and written.services[number].name == name
-        and rules.is_best_up_to(written, result.modes(), number)
+        and narrowed.best[number] != :stopped
+        and rules.is_best_allowed_up_to(written, result.modes(), number)
     }
   }
 
@@ -99,9 +127,14 @@ pub fn plan(given: Outage) -> Plan fails region.Problem {
     }
   }
 
-  // The plan is never worse than changing nothing, and if everything fits in full it runs so.
-  claim if succeeds { rules.is_no_worse_than_now(written, result.modes()) }
-  claim if succeeds { rules.is_full_if_all_fits(written, result.modes()) }
+  // The plan is never worse than changing nothing, and if everything fits in its best mode it runs
+  // so.
+  claim if succeeds
+      and rules.obeys_marks(written, written.services.map(service => service.current)) {
+    rules.is_no_worse_than_now(written, result.modes())
+  }
+
+  claim if succeeds and rules.is_valid(written, narrowed.best) { result.modes() == narrowed.best }
 
   // The steps reach the plan, and none breaks a dependency or makes an overload worse.
   claim if succeeds {
@@ -113,7 +146,8 @@ pub fn plan(given: Outage) -> Plan fails region.Problem {
   // With the extra capacity that a restoration names, what it promises fits.
   claim if succeeds {
     any stages: List<recovery.Stage> {
-      result.restores_by(written, stages) and recovery.restore_all(written, result.modes(), stages)
+      result.restores_by(written, stages)
+        and recovery.restore_all(written, result.modes(), stages, narrowed.best)
     }
   }
 
@@ -121,9 +155,18 @@ pub fn plan(given: Outage) -> Plan fails region.Problem {
   left = Narrowed.of(checked)
   Choice { plan: chosen, cut_short_at } = keeping.choose(left)
   modes = left.actual(chosen.modes)
+  proof narrowing.actual_is_possible(left, chosen.modes, modes)
   steps = rollout.steps(checked, modes)
   stages = recovery.stages(left, chosen)
   proof rules.best_up_to_agrees(checked, ranking.kept_first(checked), modes, cut_short_at)
+  prove if cut_short_at is some(doubt) {
+    rules.agrees_with_best(written, modes, doubt) and every number, service in written.services {
+      if service.name == written.services[doubt].name { number == doubt }
+    }
+  }
+
+  prove rules.is_rollout(written, modes, steps)
+  prove recovery.restore_all(written, modes, stages, narrowed.best)
   Plan {
     capacity: checked.capacity,
     usage: chosen.usage,
@@ -250,9 +293,28 @@ fn restoration(checked: Region, stage: recovery.Stage) -> Restoration {
   Restoration { extra: stage.extra, changes: gains }
 }
 
+spec fn lists_blocked(blocked: List<Blocked>?, written: Region, best: [Mode]) -> Bool {
+  expected = blocked_among(written, best, written.services.size)
+  if blocked is some(found) { found.size > 0 and found == expected } else { expected.size == 0 }
+}
+
+// Those of the first `count` services that are blocked, in order.
+spec fn blocked_among(written: Region, best: [Mode], count: Int) -> [Blocked] {
+  if not (1 <= count <= best.size and count <= written.services.size) { return [] }
+
+  (service, earlier) = (written.services[count - 1], blocked_among(written, best, count - 1))
+  if service.mark == :lost or best[count - 1] == :full { return earlier }
+  earlier + [Blocked { service: service.name, best: best[count - 1] }]
+}
+
 fn blocked_services(checked: Region, best: [Mode]) -> List<Blocked>? {
+  proved require best.size == checked.services.size
+  claim lists_blocked(result, checked, best)
+
   var found = List<Blocked>()
   for number, service in checked.services {
+    invariant found == blocked_among(checked, best, number)
+
     if service.mark != :lost and best[number] != :full {
       found.push(Blocked { service: service.name, best: best[number] })
     }

@@ -26,13 +26,13 @@ spec fn after_stages(modes: [Mode], stages: [Stage]) -> [Mode] {
 }
 
 // The stage raises some services from the modes that they had `before`. That honors every
-// dependency, and is over capacity by just the extra that it names.
+// dependency, starts nothing that's lost, and is over capacity by just the extra that it names.
 spec fn Stage.keeps_promise(self, region: Region, before: [Mode]) -> Bool {
   after = after_gains(before, @gains)
   @gains.size > 0
     and (every gain in @gains { gain.raises(before, after) })
     and (every at in 1..@gains.size { @gains[at - 1].service < @gains[at].service })
-    and rules.honors_dependencies(region, after)
+    and rules.is_possible(region, after)
     and every resource: Resource {
       @extra.amount(resource)
         == max(rules.total(region, after, resource) - region.capacity.amount(resource), 0)
@@ -54,21 +54,24 @@ spec fn keep_promises(region: Region, modes: [Mode], stages: [Stage]) -> Bool {
   keep_promises(region, modes, earlier) and last.keeps_promise(region, after_stages(modes, earlier))
 }
 
-// The stages keep their promises, and the last leaves every service in full.
-pub spec fn restore_all(region: Region, modes: [Mode], stages: [Stage]) -> Bool {
-  keep_promises(region, modes, stages)
-    and every mode in after_stages(modes, stages) { mode == :full }
+// The stages keep their promises, and the last leaves every service in its `best` mode.
+pub spec fn restore_all(region: Region, modes: [Mode], stages: [Stage], best: [Mode]) -> Bool {
+  keep_promises(region, modes, stages) and after_stages(modes, stages) == best
 }
 
 // The stages from `chosen` to every service in its best mode: the missing minimums, and then the
 // upgrades. `chosen` is for the narrowed region, and the stages have the actual modes.
 pub fn stages(left: Narrowed, chosen: Allocation) -> List<Stage> {
   proved require chosen.is_sound(left.region)
-  claim restore_all(left.written, left.actual(chosen.modes), result)
+  claim restore_all(left.written, left.actual(chosen.modes), result, left.best)
 
   region = left.region
+  spec start = left.actual(chosen.modes)
   var reached = copy chosen, found = List<Stage>()
   for service in ranking.by_priority(region) {
+    invariant reached.is_sound(region) and keep_promises(left.written, start, found)
+    invariant left.is_actual(after_stages(start, found), reached.modes)
+
     if reached.modes[service] != :stopped or left.best[service] == :stopped { continue }
     next = cheapest_start(region, reached, service)
     found.push(stage_between(left, reached, next))
@@ -77,9 +80,9 @@ pub fn stages(left: Narrowed, chosen: Allocation) -> List<Stage> {
 
   order = ranking.by_inherited_priority(region, List.filled(chosen.modes.size, Mode.full))
   for at, service in order {
-    invariant reached.is_sound(region) and keep_promises(region, chosen.modes, found)
-    invariant reached.modes == after_stages(chosen.modes, found)
-    invariant every done in order[..at] { reached.modes[done] == :full }
+    invariant reached.is_sound(region) and keep_promises(left.written, start, found)
+    invariant left.is_actual(after_stages(start, found), reached.modes)
+    invariant every done in order[..at] { reached.modes[done].level >= left.best[done].level }
 
     if reached.modes[service].level >= left.best[service].level { continue }
     next = reached.raised(region, service, :full)
@@ -103,13 +106,18 @@ fn cheapest_start(region: Region, start: Allocation, service: Size) -> Allocatio
 fn stage_between(left: Narrowed, earlier: Allocation, later: Allocation) -> Stage {
   proved require later.is_sound(left.region)
     and later.is_at_least(earlier)
-    and later.modes != earlier.modes
-  claim result.keeps_promise(left.written, earlier.modes)
-  claim after_gains(earlier.modes, result.gains) == later.modes
+    and any number in 0..later.modes.size {
+      earlier.modes[number].level < min(later.modes[number].level, left.best[number].level)
+    }
 
+  claim result.keeps_promise(left.written, left.actual(earlier.modes))
+  claim after_gains(left.actual(earlier.modes), result.gains) == left.actual(later.modes)
+
+  spec (before, after) = (left.actual(earlier.modes), left.actual(later.modes))
+  proof narrowing.actual_is_possible(left, later.modes, after)
   var gains = List<Gain>()
   for service, mode in later.modes {
-    invariant after_gains(earlier.modes, gains) == later.modes[..service] + earlier.modes[service..]
+    invariant after_gains(before, gains) == after[..service] + before[service..]
 
     if mode == earlier.modes[service] { continue }
 

@@ -1,6 +1,7 @@
 // An outage that has been checked, with its services numbered in the order that they were listed.
 import ./outage { Mark, Mode, Outage }
 import ./resources { Resource, Resources }
+import ./rules
 
 pub data Need { service: Size, mode: Mode, load: Resources }
 
@@ -172,6 +173,7 @@ pub spec fn Region.matches(self, given: Outage) -> Bool {
 pub fn Region.of(given: Outage) -> Region fails Problem {
   claim succeeds == given.is_sensible()
   claim if succeeds { result.matches(given) }
+  claim never fails :cant_keep(_, _)
 
   var numbers = Map<Text, Size>()
   for number, service in given.services {
@@ -212,6 +214,10 @@ pub fn Region.of(given: Outage) -> Region fails Problem {
 }
 
 fn Region.new(capacity: Resources, take services: List<Service>) -> Region {
+  proved require every service in services {
+    service.has_trade_off == service.takes_more_reduced(services)
+  }
+
   Region {
     capacity,
     callers: find_callers(services),
@@ -223,15 +229,59 @@ fn Region.new(capacity: Resources, take services: List<Service>) -> Region {
 // The region with just the modes that can run beside `best`, as narrowing.stet describes it. If it
 // `holds_full`, a service that's kept in full loses its reduced mode too.
 pub fn Region.narrowed(self, best: [Mode], holds_full: Bool) -> Region {
+  proved require rules.is_possible(self, best)
+  claim result.narrows(self, best, holds_full)
+
   has_reduced = List.filled_by(@services.size, number => {
     service = @services[number]
     is_held = holds_full and service.mark == :keep_full
     best[number] != :stopped and service.can_run(:reduced, best) and not is_held
   })
 
-  Region.new(@capacity, List.filled_by(@services.size, number => {
+  services = List.filled_by(@services.size, number => {
     @services[number].narrowed(number, best[number], has_reduced)
-  }))
+  })
+
+  prove has_same_modes(services, has_reduced)
+  narrowed = Region.new(@capacity, services)
+  prove every number, service in narrowed.services {
+    if service.has_trade_off { @services[number].has_trade_off and best[number] == :full }
+  }
+
+  proof pigeonhole(narrowed.trade_offs, number => number, @trade_offs)
+  narrowed
+}
+
+// Each mode takes and needs what the written one does, or the best one if that's lower. There are
+// no new trade-offs.
+pub spec fn Region.narrows(self, written: Region, best: [Mode], holds_full: Bool) -> Bool {
+  @capacity == written.capacity
+    and @services.size == written.services.size
+    and best.size == @services.size
+    and @trade_offs.size <= written.trade_offs.size
+    and every number, service in @services {
+      service.narrows(written.services[number], best[number])
+        and (service.reduced is not none)
+          == written.services[number].may_reduce(best[number], best, holds_full)
+        and (not service.has_trade_off
+          or (written.services[number].has_trade_off and best[number] == :full))
+    }
+}
+
+spec fn Service.narrows(self, written: Service, best: Mode) -> Bool {
+  @priority == written.priority
+    and @mark == written.mark
+    and @current == (if best == :stopped { Mode.full } else { written.current })
+    and @full.cost == written.cost(best)
+    and @full.needs == written.needs(best)
+    and (@reduced is none or @reduced == written.reduced)
+}
+
+spec fn Service.may_reduce(self, own_best: Mode, best: [Mode], holds_full: Bool) -> Bool {
+  own_best != :stopped
+    and @reduced is not none
+    and (every need in @needs(:reduced) { rules.is_met(need, best) })
+    and not (holds_full and @mark == :keep_full)
 }
 
 fn Service.narrowed(self, number: Size, best: Mode, has_reduced: [Bool]) -> Service {
@@ -289,6 +339,7 @@ fn resolve_service(
     if is_full_index_of(numbers, whole) { succeeds == given.is_sensible(whole) }
   }
 
+  claim never fails :cant_keep(_, _)
   claim if succeeds {
     result.knows_its_trade_off(has_reduced) and result.costs_as(given)
   }
@@ -351,6 +402,7 @@ fn resolve_profile(owner: Str, given: outage.Profile, numbers: Map<Text, Size>) 
     if is_full_index_of(numbers, whole) { succeeds == given.is_sensible(whole) }
   }
 
+  claim never fails :cant_keep(_, _)
   claim if succeeds {
     every resource: Resource { result.cost.amount(resource) == given.price(resource) }
   }
@@ -418,6 +470,9 @@ pub fn Region.starting_mode(self, number: Size, guide: [Mode]) -> Mode {
 
 // Whether it has this running mode, and `modes` has all that the mode needs.
 pub fn Service.can_run(self, mode: Mode, modes: [Mode]) -> Bool {
+  claim result
+    == (@profile(mode) is not none and every need in @needs(mode) { rules.is_met(need, modes) })
+
   @profile(mode) is some(profile)
     and profile.needs.all(need => modes[need.service].level >= need.mode.level)
 }

@@ -1,9 +1,9 @@
 // What the rules mean, for the claims to use. Nothing here runs. It reads a checked region, and
 // calls none of the code that chooses modes or orders changes.
-part rules_proof
+part rules_marks, rules_proof
 
 import ./outage { Mode }
-import ./region { Need, Region }
+import ./region { Need, Reason, Region }
 import ./resources { Resource, Resources }
 
 // Every service is in a mode that it has, and so is all that this mode requires, or in a better
@@ -115,17 +115,6 @@ pub spec fn is_best_up_to(region: Region, modes: [Mode], named: Size?) -> Bool {
     every number in 0..region.services.size {
       if is_valid(region, other) and outranks(region, number, doubt) {
         not gains(region, other, modes, number)
-      }
-    }
-  }
-}
-
-// Of the services that are more important than `named`, it runs just those that the best plan does.
-pub spec fn agrees_with_best(region: Region, modes: [Mode], named: Int) -> Bool {
-  every best: List<Mode> {
-    if is_valid(region, best) and is_best(region, best) {
-      every number in 0..region.services.size {
-        if outranks(region, number, named) { runs(modes, number) == runs(best, number) }
       }
     }
   }

@@ -92,16 +92,35 @@ pub proof fn better_than_both(
   }
 }
 
+pub spec fn runs_kept(region: Region, modes: [Mode]) -> Bool {
+  every number, service in region.services {
+    if service.is_kept() { runs(modes, number) }
+  }
+}
+
+// Only kept services outrank a kept one, so a plan that stops one is worse than any that doesn't.
+pub proof fn no_worse_runs_kept(region: Region, other: [Mode], modes: [Mode]) {
+  claim if runs_kept(region, other) and not is_better(region, other, modes) {
+    runs_kept(region, modes)
+  }
+
+  prove every number, service in region.services {
+    if runs_kept(region, other) and service.is_kept() and not runs(modes, number) {
+      gains(region, other, modes, number)
+    }
+  }
+}
+
 // At the first service where two valid plans differ, one of them gains on the other.
 pub proof fn best_up_to_agrees(region: Region, order: [Size], modes: List<Mode>, named: Size?) {
   require is_ranking(region, order)
-    and is_valid(region, modes)
-    and is_best_up_to(region, modes, named)
+    and is_allowed(region, modes)
+    and is_best_allowed_up_to(region, modes, named)
   claim if named is some(doubt) { agrees_with_best(region, modes, doubt) }
 
   if named is some(doubt) {
     prove every best: List<Mode> {
-      if is_valid(region, best) and is_best(region, best) {
+      if is_allowed(region, best) and is_best_allowed(region, best) {
         every number in 0..region.services.size {
           if outranks(region, number, doubt) { runs(modes, number) == runs(best, number) }
         }
