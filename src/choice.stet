@@ -55,7 +55,6 @@ pub fn choose(region: Region, guide: [Mode] = []) -> Choice {
     first_guess(region, guide)
   }
 
-  proof rules.no_worse_runs_kept(region, guide, secured.modes)
   if region.trade_offs.size <= search.max_trade_offs {
     plan = upgraded(region, secured)
     proof allocation.keeping_is_as_good(region, plan, secured)
@@ -151,12 +150,6 @@ fn better_of(region: Region, plan: Allocation, other: Allocation) -> Allocation 
   }
 
   prove not rules.is_better(region, other.modes, plan.modes)
-  proof rules.no_worse_runs_kept(region, other.modes, plan.modes)
-  prove every third: List<Mode> {
-    if rules.is_better(region, third, plan.modes) { rules.is_better(region, third, other.modes) }
-  } by {
-    rules.better_than_both(region, order, third, other.modes, plan.modes)
-  }
 
   plan
 }

@@ -124,9 +124,6 @@ fn secure(written: Region) -> Secured fails Problem {
     }
 
     prove is_valid(written, so_far) and rules.obeys_before(written, so_far, number)
-    prove if left.best[number].level < mode.level {
-      rules.is_to_blame(written, number, :needs_lost)
-    }
 
     if left.best[number].level < mode.level { fail Problem.cant_keep(service.name, :needs_lost) }
 
@@ -140,7 +137,6 @@ fn secure(written: Region) -> Secured fails Problem {
     match finder.settle(left.region, demands) {
       :found(found) => plan = found
       :impossible => {
-        prove rules.obeys_through(written, left.best, number)
         prove every other: List<Mode> {
           if is_valid(written, other) and rules.obeys_through(written, other, number) {
             is_valid(left.region, other) and allocation.meets_all(other, demands)
@@ -149,7 +145,6 @@ fn secure(written: Region) -> Secured fails Problem {
           narrowing.stand_in_is_valid(left, other, other)
         }
 
-        prove rules.is_to_blame(written, number, :no_room)
         fail Problem.cant_keep(service.name, :no_room)
       }
       :gave_up => return Secured { modes: left.actual(plan.modes), gave_up_at: number }
@@ -165,7 +160,6 @@ fn secure(written: Region) -> Secured fails Problem {
     prove not service.is_kept() or rules.is_met(Need.of(number, service.kept_mode()), plan.modes)
   }
 
-  prove is_allowed(written, modes)
   Secured { modes }
 }
 

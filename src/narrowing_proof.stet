@@ -76,8 +76,6 @@ proof fn gains_alike(left: Narrowed, modes: [Mode], actual: [Mode], other: List<
     }
   }
 
-  prove is_possible(left.written, other) and rules.is_at_most(other, left.best)
-
   stand_in_is_valid(left, left.lifted(other), other)
 }
 
@@ -125,6 +123,7 @@ pub proof fn best_carries_over(
         }
       }
     } by {
+      // Its stand-in would gain the same service in the narrowed region.
       gains_alike(left, modes, actual, other)
     }
   } else {
@@ -144,7 +143,6 @@ proof fn runs_what_is_free(left: Narrowed, modes: List<Mode>, actual: List<Mode>
 
   other = left.lifted(actual)
   stand_in_is_valid(left, other, actual)
-  prove rules.follows(left.region, other, modes)
   prove every number in 0..modes.size {
     if left.best[number] == :stopped and modes[number] == :stopped {
       gains(left.region, other, modes, number)
@@ -170,6 +168,5 @@ pub proof fn all_fits_carries_over(left: Narrowed, modes: [Mode], actual: [Mode]
   claim if is_valid(left.written, left.best) { actual == left.best }
 
   all_full = List.filled(modes.size, Mode.full)
-  prove honors_dependencies(left.region, all_full)
   same_totals(left, all_full, left.best)
 }

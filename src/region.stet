@@ -202,9 +202,6 @@ pub fn Region.of(given: Outage) -> Region fails Problem {
   prove every resource: Resource {
     services.sum(service => service.most(resource))
       == given.services.sum(service => service.most(resource))
-  } by {
-    prove services.map(service => service.most(resource))
-      == given.services.map(service => service.most(resource))
   }
 
   check_countable(services)

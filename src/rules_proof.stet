@@ -103,12 +103,6 @@ pub proof fn no_worse_runs_kept(region: Region, other: [Mode], modes: [Mode]) {
   claim if runs_kept(region, other) and not is_better(region, other, modes) {
     runs_kept(region, modes)
   }
-
-  prove every number, service in region.services {
-    if runs_kept(region, other) and service.is_kept() and not runs(modes, number) {
-      gains(region, other, modes, number)
-    }
-  }
 }
 
 // At the first service where two valid plans differ, one of them gains on the other.
