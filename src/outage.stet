@@ -66,7 +66,7 @@ pub spec fn Outage.is_sensible(self) -> Bool {
 pub spec fn Service.is_sensible(self, given: Outage) -> Bool {
   @full.is_sensible(given) and match @reduced {
     some(reduced) => reduced.is_sensible(given)
-    none => @mode_now() != :reduced
+    none => @current != :reduced or @mark == :lost
   }
 }
 

@@ -150,7 +150,7 @@ spec fn Need.matches(self, written: outage.Dependency, given: Outage) -> Bool {
 spec fn Service.matches(self, written: outage.Service, given: Outage) -> Bool {
   @name == written.name
     and @priority == written.priority
-    and @current == written.mode_now()
+    and @current == (if written.mark == :lost { Mode.stopped } else { written.current })
     and @mark == written.mark
     and @full.matches(written.full, given)
     and match written.reduced {
@@ -453,7 +453,11 @@ pub fn Service.kept_mode(self) -> Mode {
   }
 }
 
-pub fn Service.is_kept(self) -> Bool { @kept_mode() != :stopped }
+pub fn Service.is_kept(self) -> Bool {
+  claim result == (@mark == :keep or @mark == :keep_full)
+
+  @kept_mode() != :stopped
+}
 
 // What the service takes of each resource if it runs at all.
 pub fn Service.least_cost(self) -> Resources { @cost(@minimum()).at_most(@full.cost) }
