@@ -13,9 +13,9 @@ None.
 6. If I make the changes in order I reach the plan, and no step breaks a dependency or makes an
    overload worse.
 7. If I find the extra capacity that the plan names, what it promised fits.
-8. Unless the plan says that its search was cut short, no valid plan that obeys my marks keeps a more
-   important service up. It never says so with up to 10 trade-offs, or with up to 20 among up to 100
-   services, and nor does a refusal.
+8. Unless the plan says that its search was cut short, no valid plan that obeys my marks keeps a
+   more important service up. It never says so with up to 10 trade-offs, or with up to 20 among up
+   to 100 services, and nor does a refusal.
 9. If it does say so, then of the services more important than the one it names, it runs just those
    that the best plan runs. It never names a service that's lost or can't run.
 10. A plan obeys every mark: nothing lost runs, and all that I keep runs as I asked.

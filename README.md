@@ -9,8 +9,8 @@ upgrades what fits. It lists the changes in a safe order, and what more capacity
 ## Which plan it picks
 
 Importance goes by priority, then by how well a service runs now, and then by listed order. Of two
-plans that fit and honor the dependencies, the better one runs the most important service that only
-one of them runs.
+plans that fit, honor the dependencies and obey the marks, the better one runs the most important
+service that only one of them runs. Every comparison below is among such plans.
 
 A service has a *trade-off* if its reduced mode takes more of some resource than its full mode,
 loads included, or needs a service, or a mode of one, that its full mode doesn't. A standby is the
@@ -27,15 +27,49 @@ It searches for the best plan at any size, and either finishes or says that it d
 - **Even then,** no service is stopped if it would fit, with what it needs, by taking back upgrades
   and stopping less important ones that nothing left running needs. That takes a shorter search,
   which may give up too.
-- **At any size,** the plan is never worse than changing nothing, and if everything fits in full,
-  that's the plan. The searches count steps and not time, so an outage gets the same answer on any
-  machine.
+- **At any size,** the plan is never worse than changing nothing, and if everything fits in its best
+  mode, that's the plan. The searches count steps and not time, so an outage gets the same answer on
+  any machine.
 
 Upgrades follow, the most important first, until no further one fits. With more than 10 trade-offs,
 the search for their order may give up **with no warning**, so a less important service may keep an
 upgrade whose room a more important one could have had. Each upgrade gets a tenth of what's left of
 20 million steps, and at least 5,000 until 40 million are spent. If over 100 trade-offs could give up
 their full modes for it, they're only tried one at a time.
+
+## Marks
+
+| Mark | Option | Meaning |
+|-|-|-|
+| `lost` | `--lost NAME` | It counts as stopped now, whatever `current` says, and never runs or changes |
+| `keep` | `--keep NAME` | It runs, in either mode |
+| `keep_full` | `--keep-full NAME` | It runs in full, which is then its minimum |
+
+The options may be repeated, and replace that service's `"mark"` in the file.
+
+**A loss** rules out every mode that can't do without that service, however indirectly. Its row's
+mode reads `lost`. Restorations end with each service in its best mode that isn't ruled out, and if
+there are none to list, it prints `More capacity would restore nothing.` The other services that
+can't run in full come next, before any warning, which never names one that's lost or can't run:
+
+```text
+Until what's lost is back:
+web can't run in full
+reports can't run
+```
+
+**A kept service** gets its minimum first, so a more important one may stop for it. A mark changes
+no priority: the column, the order of changes and the service's own upgrade go by priority.
+
+If no valid plan obeys every mark, it prints none, and says `can't keep NAME: REASON`. Taking the
+kept services in order of importance, NAME is the first whose mark can't be met together with those
+before it.
+
+| REASON | Meaning |
+|-|-|
+| `it needs what's lost` | No capacity would do |
+| `there's no room` | More capacity would |
+| `the search was cut short` | It gave up at NAME, and has no plan that obeys, though there may be one. This never happens at the sizes where the search always finishes |
 
 ## The command
 
@@ -70,12 +104,19 @@ CPU  MEMORY  STORAGE  WOULD RESTORE
 The database's own priority is 9, and it inherits 1 from checkout. Its row has its base cost and the
 load from its callers.
 
-With no file it reads standard input. `--json` prints the plan as JSON, whose last field is
-`"cut_short_at": "NAME"` if the search was cut short. `--cpu`, `--memory` and `--storage` replace
-the file's capacity, as in `tmp/main examples/shop.json --cpu 71 --memory 145`. It exits with 0 for
-a plan, even one that stops services or has the warning, with 1 for a mistake in the outage, with 2
-for a wrong option or a file that can't be read, and with 3 if the output couldn't be written. If
-its reader goes away, as with `| head`, it exits quietly with 141.
+With no file it reads standard input. `--cpu`, `--memory` and `--storage` replace the file's
+capacity, as in `tmp/main examples/shop.json --cpu 71 --memory 145`.
+
+`--json` prints the plan as JSON. A marked service's entry ends with its `"mark"`, and a lost one's
+mode is `"stopped"`. If a loss holds other services back, `"restorations"` is followed by
+`"blocked"`, a list of `{"service": NAME, "best": MODE}` with `"stopped"` or `"reduced"`. The last
+field is `"cut_short_at": "NAME"` if the search was cut short.
+
+It exits with 0 for a plan, even one that stops services or has the warning, and with 1 for a
+mistake in the outage. It exits with 2 for a file that can't be read or a wrong option, such as a
+mark for a name that isn't listed, or two different marks for one service. It exits with 3 if the
+output couldn't be written, and with 4 if a service can't be kept. If its reader goes away, as with
+`| head`, it exits quietly with 141.
 
 ## Describing an outage
 
@@ -98,6 +139,7 @@ its reader goes away, as with `| head`, it exits quietly with 141.
 | `current` | How it runs now: `full`, `reduced` or `stopped` | `full` |
 | `full` | What the full mode takes | Required |
 | `reduced` | What the reduced mode takes. This is the service's minimum | Its minimum is full |
+| `mark` | `lost`, `keep` or `keep_full` | It has no mark |
 | `uses` | The mode's base cost | 0 of each |
 | `needs` | The services that the mode can't run without | None |
 | `mode` | The least mode that the dependency has to be in | `reduced`, so either will do |
@@ -106,8 +148,9 @@ its reader goes away, as with `| head`, it exits quietly with 141.
 ## The library
 
 `planner.plan` takes an `Outage` (src/outage.stet) and returns a `Plan` (src/planner.stet), or fails
-with a `region.Problem`. The plan's `cut_short_at` has the warning's name, or none. It does no input
-or output. From a file beside src/:
+with a `region.Problem`, which is `:cant_keep(name, reason)` if the marks are refused. The plan's
+`cut_short_at` has the warning's name, or none, and its `blocked` is none if no service is. It does
+no input or output. From a file beside src/:
 
 ```stet
 import json
@@ -122,46 +165,58 @@ pub fn to_stop(outage_json: Str) -> List<Text> {
 
 ## What's proved, and what's tested
 
-The claims are on `planner.plan`, about the outage as it was written, and src/rules.stet defines
-their terms. Proved, of every call that returns:
-- An outage is refused only for one of the mistakes that NOTES.md lists.
+The claims are on `planner.plan`, about the outage as it was written, and src/rules.stet and
+src/rules_marks.stet define their terms. Proved, of every call that returns:
+- An outage is refused only for one of the mistakes that NOTES.md lists, or for its marks.
+- Nothing that's lost runs, and all that's kept runs as it's marked.
+- Marks are refused only if no valid plan obeys them all, or the reason is that the search was cut
+  short. The refusal names a kept service, and some valid plan meets the marks before it. With
+  either other reason, none meets its own as well, and the reason is the true one.
+- The blocked services are just those that aren't lost, and that no capacity would run in full. Each
+  is listed in order, with its best mode.
 - The plan fits the processor, memory and storage limits.
 - No service runs without the dependencies that its mode requires, or in a mode that it doesn't have.
 - The total counts each running service's base cost once, and each load that a running mode causes.
-  Each service's row has its name, its mode's base cost and its callers' load.
-- Unless the search was cut short, no valid plan is better. So a service is stopped only if it can't
-  run beside the more important ones that do, whatever their modes.
-- It isn't cut short with up to 10 trade-offs, or with up to 20 among up to 100 services.
-- If it was, the service that it names is stopped, and of the more important ones, the plan runs
-  just those that the best plan runs.
+  Each service's row has its name, its mark, its mode's base cost and its callers' load.
+- Unless the search was cut short, no valid plan that obeys the marks is better. So a service is
+  stopped only if it can't run beside the kept ones and the more important ones that do.
+- Neither a plan nor a refusal is cut short with up to 10 trade-offs, or with up to 20 among up to
+  100 services.
+- If a plan was, the service that it names is stopped, though enough capacity would run it. Of the
+  more important ones, the plan runs just those that the best plan runs.
 - Either way, no plan is better among those that run each trade-off in the plan's mode, or reduced
   if the plan stops it. Nor is any with no trade-off in full. The other services may be in any mode.
-- If the current modes fit and honor the dependencies, they aren't a better plan. If every service
-  fits in full, every one runs in full.
+- If the current modes fit, honor the dependencies and obey the marks, they aren't a better plan. If
+  every service fits in its best mode that isn't ruled out, the plan has every one so.
 - The plan runs all that would run without its optional upgrades. Those are taken back, one after
   another, until no service can be reduced without some other change. No stopped service fits then,
-  if the trade-offs that it starts are reduced and the running ones keep their modes.
+  if the trade-offs that it starts are reduced and the running ones keep their modes. This counts
+  only the modes that the marks leave.
 - The changes, as the plan names them, lead from the current modes to the plan. Each service changes
   at most once, and no step breaks a dependency or makes an overload worse.
 - Each restoration, as the plan names it, only raises services, honors the dependencies and asks for
-  exactly the capacity that it lacks. The last leaves every service in full.
+  exactly the capacity that it lacks. The last leaves each service in its best mode that isn't ruled
+  out.
+- No change or restoration starts a lost service, or a mode that can't do without one.
 
 Where the proofs stop:
 - They don't say that a call ends, or that it doesn't panic. Arithmetic and indexes are proved safe
   or else checked at run time.
 - Where modes are searched for, that the search's choice fits is checked on every call, and a failed
   check would be a panic.
-- They begin after the JSON is read, and end before the plan is printed.
+- They begin after the JSON is read and the options are applied, and end before the plan is printed.
 
 Only tested, mostly against every possible plan for thousands of small random regions:
 - That the search gets far in a larger region. The claims would let it give up at the first service
-  that it stops.
+  that it stops, or at the first that's kept. Nor do they say that marks which the current modes
+  obey aren't refused as cut short.
 - Where it's cut short, that no other mix of modes gives a stopped service the room that upgrades or
   less important services hold. Every mix is tried for thousands of regions of 11 to 14 services that
   depend on each other, planned as if it had been. Regions of up to 40 are checked against plainer
   models.
 - Which services are upgraded, that the most important come first, and that no further upgrade fits.
 - Inherited priorities, the order of restorations, and that each changes only what's needed.
+- That a mark changes no priority.
 - Which safe order the changes come in, and that they only share a step when none could go first.
 - That every sensible outage gets its plan without a panic, and the command's reading and printing.
 
@@ -172,5 +227,6 @@ Time usually grows with about the square of the number of services. These are fo
 | 100 services with 20 trade-offs | Under 0.1 s, and about 3 s in the hardest that we could contrive |
 | 2,000 with up to ten trade-offs | Under a second |
 | 2,000 with 200 standbys | Up to 3 s. The search finished in about two thirds of those that we drew |
+| The same with 100 marks | Up to 3 s, refused or not |
 | 10,000 with no trade-off | About 2 s |
 | Nearly all have one, and depend on each other | About 2 s for 300, and 4 to 13 s for 2,000. The search is usually cut short |
