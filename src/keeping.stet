@@ -125,6 +125,11 @@ fn secure(written: Region) -> Secured fails Problem {
 
     prove is_valid(written, so_far) and rules.obeys_before(written, so_far, number)
 
+    // No plan has it in a better mode than `best` does, whatever the capacity.
+    prove if left.best[number].level < mode.level {
+      rules.is_to_blame(written, number, :needs_lost)
+    }
+
     if left.best[number].level < mode.level { fail Problem.cant_keep(service.name, :needs_lost) }
 
     demands.push(Need.of(number, mode))
@@ -145,6 +150,9 @@ fn secure(written: Region) -> Secured fails Problem {
           narrowing.stand_in_is_valid(left, other, other)
         }
 
+        // With more capacity, the best modes would meet all these marks.
+        prove rules.obeys_through(written, left.best, number)
+          and rules.is_to_blame(written, number, :no_room)
         fail Problem.cant_keep(service.name, :no_room)
       }
       :gave_up => return Secured { modes: left.actual(plan.modes), gave_up_at: number }
