@@ -44,6 +44,16 @@ pub fn with_fewer_services(region: Region, plan: Allocation, edit finder: Finder
     if plan.modes[service] == :stopped { has_gained = true }
   }
 
+  // A plan that follows this one can't gain on it, since every service has had its turn.
+  prove every other: List<Mode> {
+    if rules.is_valid(region, other) and rules.follows(region, other, plan.modes) {
+      not rules.is_better(region, other, if has_gained { kept.modes } else { plan.modes })
+    }
+  } by {
+    rules.is_not_better(region, other, kept.modes, order, secured)
+    rules.is_not_better(region, other, plan.modes, order, secured)
+  }
+
   prove not rules.is_better(region, plan.modes, kept.modes)
   prove every other: List<Mode> {
     if rules.is_better(region, other, kept.modes) { rules.is_better(region, other, plan.modes) }
