@@ -1,7 +1,12 @@
 # Notes
 
 ## Open questions about the spec
-None.
+- **What if a change that I name isn't safe at the top?** The ticket for `first` puts it there
+  whatever it is, but reducing a database before its callers, or starting a service that has no room
+  yet, breaks rule 6. Rule 6 wins, and the change comes after those that make it safe. Nothing says
+  that it was held back, since the ticket allows no new words or fields. Should something?
+- **Should the later names wait for one that's held back?** They do, to keep the order that I named,
+  unless it's waiting for them or for room that they free.
 
 ## Rules that must always hold
 1. The plan never uses more processor, memory or storage than I have left.
@@ -22,6 +27,8 @@ None.
 11. My marks are refused only if no valid plan obeys them all, or the message says that the search
     was cut short.
 12. No change or restoration starts a lost service, or a mode that can't do without one.
+13. Naming services to go first changes only the order of the changes. The modes, priorities, totals,
+    restorations, blocked services and any warning or refusal to keep a service stay as they'd be.
 
 ## Other rules
 - From the service that a warning names on down, rules 4 and 5 take shorter searches, which may give
@@ -43,8 +50,15 @@ None.
 - Needing a service that has no reduced mode is the same as needing it in full, so the difference
   makes no trade-off.
 - Services may depend on each other in a cycle. A dependency that's listed twice has both loads.
-- Cuts come first, from the least important service up, and then starts and upgrades, from the most
-  important down, as far as dependencies and room allow. Each service changes at most once.
+- The changes that I name come first, in the order that I named them. Then come cuts, from the least
+  important service up, and then starts and upgrades, from the most important down. All of that is as
+  far as dependencies and room allow. Each service changes at most once.
+- A dependency isn't cut before a caller whose current mode needs more than it would be left with,
+  even if I name it, and even if that need isn't met now.
+- A named change that has no room waits for the changes that free a resource which it lacks. They go
+  in the order above, with what they wait for, until it fits. If none of them can go, any change that
+  frees something goes.
+- A named change that would share a step anyway takes that step with it, unless it can go alone.
 - Changes that wait for each other, or that have no room to go alone, share one step, which is marked
   "together". The rules hold before and after such a step, and not partway through it.
 - A start goes as soon as it has room. It doesn't wait so that other changes can go one at a time,
@@ -57,7 +71,8 @@ None.
   minimums, so it may ask for a standby where the caller's full mode would take less.
 - An outage is refused for an unknown or repeated field, a repeated or blank name, a dependency that
   isn't listed or is needed `stopped`, a current mode that the service doesn't have, an amount that's
-  negative or has a point, or costs that could add up to more than 2^63 - 1.
+  negative or has a point, costs that could add up to more than 2^63 - 1, or a name in `first` that
+  isn't listed. A list that `--first` replaces may have such a name.
 - A lost service's `current` is ignored, even if it's a mode that the service doesn't have. The rest
   of its entry is checked like any other.
 - Services that need only each other aren't ruled out by a loss elsewhere. A service whose reduced
