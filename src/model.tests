@@ -657,6 +657,16 @@ pub fn with_fair_marks(given: Outage, seed: Int, one_in: Int = 3) -> Outage {
   marked
 }
 
+// Names one to four services to go first, perhaps more than once.
+pub fn with_first(given: Outage, seed: Int) -> Outage {
+  var rng = random.new(seed + 1_000_000), named = copy given
+  for _ in 0..=rng.below(4) {
+    named.first.push(given.services[rng.below(given.services.size)].name)
+  }
+
+  named
+}
+
 fn combined(first: Profile, second: Profile) -> Profile {
   Profile { uses: first.uses.plus(second.uses), needs: first.needs + second.needs }
 }

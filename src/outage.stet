@@ -21,7 +21,11 @@ pub type Mark =
 
 pub Mark is Json
 
-pub data Outage is Json { capacity: Capacity, services: List<Service> }
+pub data Outage is Json {
+  capacity: Capacity,
+  services: List<Service>,
+  first: List<Text> = [],  // The services whose changes can't wait for their turn, in order.
+}
 
 // Unlike a cost, this has no defaults, since a forgotten resource would stop everything.
 pub data Capacity is Json { cpu: Units, memory: Units, storage: Units }
@@ -55,7 +59,15 @@ pub spec fn Outage.has_distinct_names(self) -> Bool {
 }
 
 // An outage that gets a plan. Any other is refused.
-pub spec fn Outage.is_sensible(self) -> Bool {
+pub spec fn Outage.is_sensible(self) -> Bool { @has_sensible_services() and @lists_its_first() }
+
+pub spec fn Outage.lists_its_first(self) -> Bool {
+  every name in @first {
+    any listed in @services { listed.name == name }
+  }
+}
+
+pub spec fn Outage.has_sensible_services(self) -> Bool {
   @has_distinct_names()
     and (every service in @services { service.is_sensible(self) })
     and every resource: Resource {

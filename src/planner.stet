@@ -152,11 +152,12 @@ pub fn plan(given: Outage) -> Plan fails region.Problem {
   }
 
   checked = Region.of(given)
+  first = region.named_first(given)
   left = Narrowed.of(checked)
   Choice { plan: chosen, cut_short_at } = keeping.choose(left)
   modes = left.actual(chosen.modes)
   proof narrowing.actual_is_possible(left, chosen.modes, modes)
-  steps = rollout.steps(checked, modes)
+  steps = rollout.steps(checked, modes, first)
   stages = recovery.stages(left, chosen)
   proof rules.best_up_to_agrees(checked, ranking.kept_first(checked), modes, cut_short_at)
   prove if cut_short_at is some(doubt) {

@@ -1,3 +1,4 @@
+import json
 import ./model
 import ./outage { Capacity, Profile, Service }
 import ./samples { cpu, crowded, lost, on, service, with_cpu, with_parts, with_sites }
@@ -19,7 +20,8 @@ test "each service's share, and the total, are what the spec's words add up to" 
 }
 
 test "any outage is either refused or given a valid plan" (given: Outage) {
-  made = plan(given) catch _ { return }
+  // A drawn name is seldom listed, so it's also tried with none.
+  made = plan(each(given, Outage { ..given, first: [] })) catch _ { return }
   modes = made.services.map(decision => decision.mode)
   expect model.fits(given, modes) and model.unmet_needs(given, modes).is_empty()
 }
@@ -380,4 +382,27 @@ test "the blocked services are those that aren't lost, and that no capacity woul
 
     expect plan(given).blocked == if expected.is_empty() { none } else { some(expected) }
   }
+}
+
+test "a name to go first that isn't listed is a mistake, even if a service can't be kept" {
+  given = with_cpu(each(0, 1), [samples.kept(service("web", 1, cpu(1)))])
+  expect plan(Outage { ..given, first: ["web", "wbe", ""] }) fails :unknown_first("wbe")
+}
+
+// All that the commander is told, but with the changes in order of name.
+fn apart_from_order(given: Outage) -> Text {
+  made = plan(given) catch problem { return problem.message() }
+  all = made.steps.flat_map(step => step).sorted_by(change => change.service[..])
+  json.encode(Plan { ..made, steps: [all] })
+}
+
+test "naming services changes only the order of the changes" {
+  set_time_limit(120s)
+  for seed in 0..1500 {
+    given = if seed % 2 == 0 { drawn(seed) } else { model.with_marks(drawn(seed), seed, 6) }
+    expect apart_from_order(model.with_first(given, seed)) == apart_from_order(given)
+  }
+
+  hard = with_parts(60, "mail")
+  expect apart_from_order(Outage { ..hard, first: ["mail", "part7"] }) == apart_from_order(hard)
 }

@@ -93,6 +93,7 @@ pub type Problem =
   | needs_stopped(service: Text, dependency: Text)
   | no_reduced_mode(service: Text)
   | too_large
+  | unknown_first(service: Text)
   | cant_keep(service: Text, reason: Reason)  // This one is no mistake in the outage.
 
 // Why a kept service can't run as it's marked, beside the more important ones that are kept.
@@ -109,6 +110,7 @@ pub fn Problem.message(self) -> Text {
     :needs_stopped(service, dependency) => "{service} can't need {dependency} to be stopped"
     :no_reduced_mode(service) => "{service} is said to be reduced now, but has no reduced mode"
     :too_large => "the costs add up to more than {Int.max_value()} units, so use larger units"
+    :unknown_first(service) => "can't put {service} first, since it isn't listed"
     :cant_keep(service, reason) => "can't keep {service}: {reason.message}"
   }
 }
@@ -171,7 +173,7 @@ pub spec fn Region.matches(self, given: Outage) -> Bool {
 }
 
 pub fn Region.of(given: Outage) -> Region fails Problem {
-  claim succeeds == given.is_sensible()
+  claim succeeds == given.has_sensible_services()
   claim if succeeds { result.matches(given) }
   claim never fails :cant_keep(_, _)
 
@@ -208,6 +210,22 @@ pub fn Region.of(given: Outage) -> Region fails Problem {
 
   limit = given.capacity
   Region.new(Resources { cpu: limit.cpu, memory: limit.memory, storage: limit.storage }, services)
+}
+
+// The services that are named to go first, each at its first place. They're no part of the region,
+// so nothing that chooses modes can see them.
+pub fn named_first(given: Outage) -> List<Size> fails Problem {
+  claim succeeds == given.lists_its_first()
+  claim never fails :cant_keep(_, _)
+
+  var numbers = List<Size>()
+  for name in given.first {
+    number = given.services.find_where(service => service.name == name)
+      else fail Problem.unknown_first(name)
+    numbers.push_unique(number)
+  }
+
+  numbers
 }
 
 fn Region.new(capacity: Resources, take services: List<Service>) -> Region {

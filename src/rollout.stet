@@ -4,7 +4,7 @@
 // puts one in a mode whose dependencies aren't there. No step takes a resource over capacity, or
 // further over than it was. Changes share a step when they wait for each other, or when there's no
 // room to make any by itself.
-part rollout_proof
+part rollout_first, rollout_proof
 
 import graph { Graph }
 import ./outage { Mode }
@@ -21,20 +21,21 @@ type Rollout {
   usage: Resources,
 }
 
-// The services that change in each step.
-pub fn steps(region: Region, target: [Mode]) -> List<List<Size>> {
+// The services that change in each step. Those in `first` change as early as is safe, in order.
+pub fn steps(region: Region, target: [Mode], first: [Size] = []) -> List<List<Size>> {
   proved require rules.is_valid(region, target)
   claim rules.is_rollout(region, target, result)
 
   var rollout = Rollout.new(region, target), made = List<List<Size>>()
-  var groups = rollout.groups()
+  var groups = rollout.groups(), hurry = Hurry { first }
+  groups.sort_by_int(group => hurry.place_of(group))
   while not groups.is_empty() {
     // The groups hold just the changes that are left, so the steps end at the target.
     invariant rollout.is_on_course() and rollout.has_left(groups)
     invariant rules.are_safe(region, target, made)
       and rollout.modes == rules.modes_after(region, target, made)
 
-    step = rollout.next_step(groups)
+    step = rollout.hurried_step(groups, edit hurry) else rollout.next_step(groups)
     rollout.apply(step)
     rollout.drop_done(edit groups)
     made.push(step)

@@ -1,11 +1,12 @@
 import ./choice
 import ./model
 import ./outage { Outage }
+import ./region { named_first }
 import ./samples { cpu, memory, on, service, with_cpu }
 
-fn named_steps(given: Outage) -> List<Text> {
+fn named_steps(given: Outage, first: List<Text> = []) -> List<Text> {
   region = Region.of(given)
-  steps(region, choice.choose(region).plan.modes)
+  steps(region, choice.choose(region).plan.modes, named_first(Outage { ..given, first }))
     .map(step => { step.map(number => region.services[number].name).join("+") })
 }
 
@@ -65,12 +66,14 @@ test "services that each need the other's room swap in one step" {
 }
 
 test "the steps reach any valid plan, and none breaks a dependency or adds to an overload" {
+  has_names = each(false, true)
   for seed in 0..1000 {
     given = model.random_outage(seed, if seed % 2 == 0 { :nested } else { :free })
     region = Region.of(given)
+    first = if has_names { named_first(model.with_first(given, seed)) } else { [] }
     for target in model.valid_plans(given) {
       var modes = given.services.map(service => service.current)
-      for step in steps(region, target) {
+      for step in steps(region, target, first) {
         (unmet, used) = (model.unmet_needs(given, modes), model.usage(given, modes))
         for number in step {
           expect modes[number] != target[number]
@@ -86,4 +89,53 @@ test "the steps reach any valid plan, and none breaks a dependency or adds to an
       expect modes == target
     }
   }
+}
+
+test "named changes go first, in order, and a name with no change is passed over" {
+  given = with_cpu(12, [
+    service("same", 0, cpu(0)),
+    service("a", 1, cpu(1), current: :stopped),
+    service("b", 2, cpu(11), current: :stopped),
+    service("y", 8, cpu(5)),
+    service("z", 9, cpu(5)),
+  ])
+
+  expect named_steps(given, ["same"]) == ["z", "y", "a", "b"]
+  expect named_steps(given, ["a", "same", "y", "a"]) == ["a", "y", "z", "b"]
+}
+
+test "a named change comes after what it waits for, and before all else" {
+  given = with_cpu(5, [
+    service("old-db", 6, cpu(6)),
+    service("old-web", 7, cpu(6, [on("old-db")])),
+    service("old-api", 8, cpu(6, [on("old-db")])),
+    service("batch", 9, cpu(6)),
+    service("mail", 1, cpu(0), current: :stopped),
+    service("new-web", 2, cpu(0, [on("new-db")]), current: :stopped),
+    service("new-db", 7, cpu(0), current: :stopped),
+  ])
+
+  expect named_steps(given, ["old-db", "new-web"])
+    == ["old-api", "old-web", "old-db", "new-db", "new-web", "batch", "mail"]
+  expect named_steps(given, ["old-db", "mail", "old-web"])
+    == ["old-web", "old-api", "old-db", "mail", "batch", "new-db", "new-web"]
+}
+
+test "a named dependency waits for a caller that's making do with less of it" {
+  given = with_cpu(0, [
+    service("web", 1, cpu(1, [on("db", :full)])),
+    service("db", 2, cpu(2), reduced: cpu(1), current: :reduced),
+  ])
+
+  expect named_steps(given, ["db"]) == ["web", "db"]
+}
+
+test "a named service takes its cycle with it, and the step reads the same" {
+  given = with_cpu(3, [
+    service("web", 0, cpu(1), current: :stopped),
+    service("dns", 1, cpu(1, [on("config")]), current: :stopped),
+    service("config", 1, cpu(1, [on("dns")]), current: :stopped),
+  ])
+
+  expect named_steps(given, ["config"]) == ["dns+config", "web"]
 }

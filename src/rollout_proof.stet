@@ -42,6 +42,12 @@ spec fn Rollout.has_awaited(self, step: [Size]) -> Bool {
   }
 }
 
+spec fn Rollout.is_safe(self, step: [Size]) -> Bool {
+  @are_pending(step)
+    and @has_awaited(step)
+    and rules.adds_to_no_overload(@region, @modes, with_changes(@modes, @target, step))
+}
+
 // `waits` has all the waits that come from the needs of the first `count` services.
 spec fn lists_waits(region: Region, target: [Mode], waits: [List<Size>], count: Int) -> Bool {
   waits.size == target.size
