@@ -27,7 +27,7 @@ pub fn steps(region: Region, target: [Mode], first: [Size] = []) -> List<List<Si
   claim rules.is_rollout(region, target, result)
 
   var rollout = Rollout.new(region, target), made = List<List<Size>>()
-  var groups = rollout.groups(), hurry = Hurry { first }
+  var groups = rollout.groups(), hurry = rollout.hurry(first)
   groups.sort_by_int(group => hurry.place_of(group))
   while not groups.is_empty() {
     // The groups hold just the changes that are left, so the steps end at the target.
@@ -141,14 +141,20 @@ fn grouped(services: [Size], labels: [u32]) -> List<List<Size>> {
 
 fn Rollout.next_step(self, groups: [List<Size>]) -> List<Size> {
   proved require @is_on_course() and @has_left(groups)
-  claim @are_pending(result) and @has_awaited(result)
-  claim rules.adds_to_no_overload(@region, @modes, with_changes(@modes, @target, result))
+  claim @is_safe(result)
 
   for group in groups {
     if @is_ready(group) and @has_room_for(group) { return group }
   }
 
-  // What would free the room is waiting for something that needs it, such as a fallback.
+  @shared_step(groups)
+}
+
+// For when what would free the room is waiting for something that needs it, such as a fallback.
+fn Rollout.shared_step(self, groups: [List<Size>]) -> List<Size> {
+  proved require @is_on_course() and @has_left(groups)
+  claim @is_safe(result)
+
   freeing = groups.filter(group => group.any(service => @frees_something(service)))
   if @smallest_bundle(freeing) is some(bundle) { return bundle }
 

@@ -139,3 +139,49 @@ test "a named service takes its cycle with it, and the step reads the same" {
 
   expect named_steps(given, ["config"]) == ["dns+config", "web"]
 }
+
+test "a named start waits for just as much room as it needs, and nothing else takes that" {
+  given = with_cpu(10, [
+    service("web", 1, cpu(1), current: :stopped),
+    service("status", 2, cpu(4), current: :stopped),
+    service("mail", 3, cpu(5), current: :stopped),
+    service("x", 6, cpu(3)),
+    service("y", 7, cpu(3)),
+    service("z", 8, cpu(5)),
+    service("archive", 9, memory(101)),
+  ])
+
+  expect named_steps(given, ["status"]) == ["z", "status", "archive", "y", "x", "web", "mail"]
+  expect named_steps(given, ["status", "x", "archive"])
+    == ["x", "z", "status", "archive", "y", "web", "mail"]
+}
+
+test "a named start doesn't wait for an overload that it adds nothing to" {
+  given =
+    with_cpu(1, [service("status", 1, memory(1), current: :stopped), service("batch", 9, cpu(5))])
+
+  expect named_steps(given, ["status"]) == ["status", "batch"]
+}
+
+test "room is made for what a named change waits for, and for what would make the room" {
+  given = with_cpu(5, [
+    service("mail", 0, cpu(0), current: :stopped),
+    service("status", 1, cpu(0, [on("db")]), current: :stopped),
+    service("db", 2, cpu(5), current: :stopped),
+    service("index", 3, cpu(5), reduced: memory(100)),
+    service("archive", 9, memory(100)),
+  ])
+
+  expect named_steps(given, ["status"]) == ["archive", "index", "db", "status", "mail"]
+}
+
+test "where only a shared step frees the room, other starts don't go ahead of it" {
+  given = with_cpu(3, [
+    service("mail", 0, cpu(0), current: :stopped),
+    service("status", 1, cpu(1), current: :stopped),
+    service("web", 2, cpu(9), reduced: cpu(1, [on("static")])),
+    service("static", 3, cpu(1), current: :stopped),
+  ])
+
+  expect named_steps(given, ["status"]) == ["web+static", "status", "mail"]
+}

@@ -1,11 +1,36 @@
 // Brings forward the changes that the commander named, as far as is safe.
 //
-// They're hurried one at a time, in her order. What one waits for goes ahead of it.
+// They're hurried one at a time, in her order. What one waits for goes ahead of it, and so do the
+// changes that make room for it.
 part of rollout
 
 type Hurry {
-  first: [Size],
+  first: List<Size>,
   awaited: Set<Size> = Set(),  // The change that's being hurried, and all that it waits for.
+
+  // For each resource, the changes that free some of it, and all that they wait for.
+  freeing: List<Set<Size>> = [],
+}
+
+fn Rollout.hurry(self, first: [Size]) -> Hurry {
+  proved require @is_on_course()
+
+  var hurry = Hurry { first }
+  if first.is_empty() { return hurry }
+
+  changes =
+    List.filled_by(@modes.size, number => Size(number)).filter(number => not @is_done(number))
+  for resource in Resource.all {
+    freeing = changes.filter(number => @frees(number, resource))
+    hurry.freeing.push(Set.of(@with_awaited(freeing)))
+  }
+
+  hurry
+}
+
+fn Rollout.frees(self, number: Size, resource: Resource) -> Bool {
+  service = @region.services[number]
+  service.cost(@target[number]).amount(resource) < service.cost(service.current).amount(resource)
 }
 
 // Where a group's earliest name comes. One that has none comes after them all.
@@ -21,16 +46,40 @@ fn Rollout.hurried_step(self, groups: [List<Size>], edit hurry: Hurry) -> List<S
   named = try hurry.first.first_where(number => not @is_done(number))
   if not hurry.awaited.has(named) { hurry.awaited = Set.of(@with_awaited([named])) }
 
-  @first_to_go(groups, hurry.awaited)
+  if @first_to_go(groups, number => hurry.awaited.has(number)) is some(step) { return step }
+
+  // It lacks room. What would free that may lack room too, and then any that's freed may help.
+  lacking = @lacking(groups, hurry.awaited)
+  for resources in [lacking[..], Resource.all[..]] {
+    step = @first_to_go(groups, number => hurry.makes_room(number, resources))
+    if step is not none { return step }
+  }
+
+  @shared_step(groups)
+}
+
+fn Hurry.makes_room(self, number: Size, resources: [Resource]) -> Bool {
+  resources.any(resource => @freeing[Int(resource)].has(number))
+}
+
+// The resources that some group with a wanted change has too little room in.
+fn Rollout.lacking(self, groups: [List<Size>], wanted: Set<Size>) -> List<Resource> {
+  limit = @usage.at_least(@region.capacity)
+  var most = Resources {}
+  for group in groups {
+    if group.any(number => wanted.has(number)) { most = most.at_least(@usage_after(group)) }
+  }
+
+  Resource.all.filter(resource => most.amount(resource) > limit.amount(resource))
 }
 
 // The first group that has a wanted change, and can go by itself.
-fn Rollout.first_to_go(self, groups: [List<Size>], wanted: Set<Size>) -> List<Size>? {
+fn Rollout.first_to_go(self, groups: [List<Size>], is_wanted: fn(Size) -> Bool) -> List<Size>? {
   proved require @is_on_course() and @has_left(groups)
   claim if result is some(step) { @is_safe(step) }
 
   for group in groups {
-    if group.any(number => wanted.has(number)) and @can_go(group) { return group }
+    if group.any(is_wanted) and @can_go(group) { return group }
   }
 
   none
