@@ -1,6 +1,6 @@
 import ./choice
 import ./model
-import ./outage { Outage }
+import ./outage { Outage, Service }
 import ./region { named_first }
 import ./samples { cpu, memory, on, service, with_cpu }
 
@@ -184,4 +184,65 @@ test "where only a shared step frees the room, other starts don't go ahead of it
   ])
 
   expect named_steps(given, ["status"]) == ["web+static", "status", "mail"]
+}
+
+test "a named change takes a step with it that it would share anyway, and joins no other" {
+  services: List<Service> = [
+    service("web", 1, cpu(9), reduced: cpu(1, [on("static")])),
+    service("static", 2, cpu(1), current: :stopped),
+    service("batch", 9, cpu(20)),
+  ]
+
+  name = each("web", "static")
+  expect named_steps(with_cpu(2, services)) == ["batch", "web+static"]
+  expect named_steps(with_cpu(2, services), [name]) == ["web+static", "batch"]
+
+  // Here the standby has room of its own once batch has stopped.
+  roomy = Region.of(with_cpu(10, services))
+  expect steps(roomy, [:reduced, :full, :stopped], [0]) == [[2], [1], [0]]
+}
+
+// Whether rule 6 lets these changes be made next, as one step.
+fn is_safe_next(given: Outage, modes: [Mode], target: [Mode], step: [Size]) -> Bool {
+  var after = copy modes
+  for number in step { after[number] = target[number] }
+  (used, then) = (model.usage(given, modes), model.usage(given, after))
+  model.unmet_needs(given, after).is_empty()
+    and [0, 1, 2].all(at => then[at] <= max(used[at], model.limits(given)[at]))
+}
+
+test "the next named change goes whenever it safely can, and the others follow by the usual rules" {
+  set_time_limit(120s)
+  for seed in 0..1500 {
+    given = model.with_first(model.random_outage(seed, :free), seed)
+    (region, first) = (Region.of(given), named_first(given))
+    for target in model.valid_plans(given) {
+      (made, usual) = (steps(region, target, first), steps(region, target))
+      var modes = model.modes_now(given), done = 0
+      while first.first_where(number => modes[number] != target[number]) is some(named) {
+        step = made[done]
+
+        // Where a dependency is lacking already, a change waits so as not to make that worse.
+        if model.unmet_needs(given, modes).is_empty() {
+          if is_safe_next(given, modes, target, [named]) { expect step == [named] }
+          if step.size > 1 {
+            expect not step.any(number => is_safe_next(given, modes, target, [number]))
+          }
+
+          shared = usual.first_where(other => other.has(named)) else panic("it has a change")
+          if done == 0 and is_safe_next(given, modes, target, shared) {
+            expect step.all(number => shared.has(number))
+              or shared.any(number => is_safe_next(given, modes, target, [number]))
+          }
+        }
+
+        for number in step { modes[number] = target[number] }
+        done += 1
+      }
+
+      var later = copy given
+      for number, edit listed in later.services { listed.current = modes[number] }
+      expect made[done..] == steps(Region.of(later), target)
+    }
+  }
 }

@@ -10,6 +10,8 @@ type Hurry {
 
   // For each resource, the changes that free some of it, and all that they wait for.
   freeing: List<Set<Size>> = [],
+
+  together: List<Set<Size>> = [],  // The changes that would share a step if none were named.
 }
 
 fn Rollout.hurry(self, first: [Size]) -> Hurry {
@@ -25,6 +27,7 @@ fn Rollout.hurry(self, first: [Size]) -> Hurry {
     hurry.freeing.push(Set.of(@with_awaited(freeing)))
   }
 
+  hurry.together = steps(@region, @target).filter(step => step.size > 1).map(step => Set.of(step))
   hurry
 }
 
@@ -48,6 +51,8 @@ fn Rollout.hurried_step(self, groups: [List<Size>], edit hurry: Hurry) -> List<S
 
   if @first_to_go(groups, number => hurry.awaited.has(number)) is some(step) { return step }
 
+  if @usual_step(hurry) is some(step) { return step }
+
   // It lacks room. What would free that may lack room too, and then any that's freed may help.
   lacking = @lacking(groups, hurry.awaited)
   for resources in [lacking[..], Resource.all[..]] {
@@ -56,6 +61,21 @@ fn Rollout.hurried_step(self, groups: [List<Size>], edit hurry: Hurry) -> List<S
   }
 
   @shared_step(groups)
+}
+
+// What's left of a step that an awaited change would share anyway, if that can go and none of its
+// changes can go alone. Other changes aren't joined for speed, as the rules may not hold partway.
+fn Rollout.usual_step(self, hurry: Hurry) -> List<Size>? {
+  proved require @is_on_course()
+  claim if result is some(step) { @is_safe(step) }
+
+  for shared in hurry.together {
+    left = shared.keys().filter(number => not @is_done(number))
+    is_awaited = left.any(number => hurry.awaited.has(number))
+    if is_awaited and not left.any(number => @can_go([number])) and @can_go(left) { return left }
+  }
+
+  none
 }
 
 fn Hurry.makes_room(self, number: Size, resources: [Resource]) -> Bool {
