@@ -7,6 +7,7 @@ import json
 import system
 import ./outage { Mark, Outage }
 import ./planner
+import ./region
 import ./report
 import ./resources { Units }
 
@@ -19,11 +20,16 @@ data Options {
   lost: List<Text>,       // mark this service as lost, whatever the file says
   keep: List<Text>,       // keep this service running, in either mode
   keep_full: List<Text>,  // keep this service running in full
+  first: List<Text>,      // make this service's change first, in place of the file's list
   json: Bool,             // print the plan as JSON
 }
 
 Options is cli.Cli {
-  file as "FILE", lost as "--lost NAME", keep as "--keep NAME", keep_full as "--keep-full NAME"
+  file as "FILE"
+  lost as "--lost NAME"
+  keep as "--keep NAME"
+  keep_full as "--keep-full NAME"
+  first as "--first NAME"
 }
 
 type WrongOption { message: Text }
@@ -35,6 +41,7 @@ fn read_outage(options: Options) -> Outage {
   if options.memory is some(memory) { given.capacity.memory = memory }
   if options.storage is some(storage) { given.capacity.storage = storage }
   set_marks(edit given, options)
+  if not options.first.is_empty() { set_first(edit given, options.first) }
   given
 }
 
@@ -60,6 +67,16 @@ fn set_marks(edit given: Outage, options: Options) {
   for edit service in given.services {
     if marks.get(service.name) is some(mark) { service.mark = mark }
   }
+}
+
+fn set_first(edit given: Outage, names: [Text]) {
+  for name in names {
+    if not given.services.any(service => service.name == name) {
+      fail WrongOption { message: region.Problem.unknown_first(name).message() }
+    }
+  }
+
+  given.first = names
 }
 
 // Prints the message on standard error, with any control characters escaped, and returns the code.
