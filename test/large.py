@@ -103,9 +103,9 @@ def check(services, capacity, plan):
     assert modes == best
 
 
-def run(name, services, capacity, timeout=None, refusal=None):
+def run(name, services, capacity, timeout=None, refusal=None, first=()):
     """Returns the plan, unless the marks are to be refused with a message that ends so."""
-    outage = json.dumps({"capacity": capacity, "services": services}).encode()
+    outage = json.dumps({"capacity": capacity, "services": services, "first": first}).encode()
     started = time.monotonic()
     command = [os.environ["PROGRAM"], "--json"]
     ended = subprocess.run(command, input=outage, capture_output=True, timeout=timeout)
@@ -204,6 +204,36 @@ def marked(services, **numbers):
     return [entry | marks.get(number, {}) for number, entry in enumerate(services)]
 
 
+def check_safety(services, capacity, steps):
+    """No step breaks a dependency or makes an overload worse. None may be lacking at the start."""
+    entries = {entry["name"]: entry for entry in services}
+    modes = {name: entry["current"] for name, entry in entries.items()}
+    used = {r: sum(price(entry, entry["current"], r) for entry in services) for r in RESOURCES}
+    for step in steps:
+        for resource in RESOURCES:
+            limit = max(used[resource], capacity[resource])
+            for change in step:
+                entry = entries[change["service"]]
+                used[resource] += price(entry, change["to"], resource)
+                used[resource] -= price(entry, change["from"], resource)
+            assert used[resource] <= limit
+        for change in step:
+            for each in profile(entries[change["service"]], change["from"])["needs"]:
+                assert LEVEL[modes[each["service"]]] >= LEVEL[each["mode"]]
+        modes |= {change["service"]: change["to"] for change in step}
+        for change in step:
+            for each in profile(entries[change["service"]], change["to"])["needs"]:
+                assert LEVEL[modes[each["service"]]] >= LEVEL[each["mode"]]
+
+
+def with_seconds(*arguments, **options):
+    """The plan, and the processor time that the program took for it."""
+    before = os.times()
+    plan = run(*arguments, **options)
+    after = os.times()
+    return plan, sum(after[2:4]) - sum(before[2:4])
+
+
 for shape in (layered, chain, ring, fallbacks, unrelated_modes):
     count = COUNT // 2 if shape is unrelated_modes else COUNT
     services = [shape(number) for number in range(count)]
@@ -263,3 +293,19 @@ for parts, jobs in ((20, 80), (10, 1990)):
     run(f"{parts} parts, all kept", services, capacity, 10, f"s{parts}: there's no room")
 services = marked([chain(number) for number in range(COUNT)], lost=[COUNT // 2], keep=[COUNT - 9])
 assert len(run("a chain that's cut", services, share(services, 20))["blocked"]) == COUNT // 2
+
+# Naming 100 of 2,000 services changes only the order, keeps it safe and adds no more than a second.
+for name, services in (
+    ("layered", [layered(number) for number in range(2000)]),
+    ("fallbacks", [fallbacks(number) for number in range(2000)]),
+    ("a chain", linked("full", "reduced", True)),
+    ("apps", apps(2000, 200, 200)),
+):
+    capacity = share(services, 30)
+    usual, usual_seconds = with_seconds(f"{name} with no names", services, capacity)
+    changes = [change["service"] for step in usual["steps"] for change in step]
+    for first in (changes[:-101:-1], rng.sample(changes, 100)):
+        plan, seconds = with_seconds(f"{name} with 100 names", services, capacity, first=first)
+        assert plan | {"steps": None} == usual | {"steps": None}
+        check_safety(services, capacity, plan["steps"])
+        assert seconds <= usual_seconds + 1
