@@ -179,6 +179,25 @@ pub fn plan(given: Outage) -> Plan fails region.Problem {
   }
 }
 
+// Naming services changes only the order of the changes. The two outages may have any listed names,
+// or none, and differ in nothing else.
+pub proof fn first_changes_only_the_order(given: Outage, named: Outage) {
+  require named.capacity == given.capacity and named.services == given.services
+  require given.lists_its_first() and named.lists_its_first()
+
+  claim if plan(given) returns usual and plan(named) returns made {
+    Plan { ..made, steps: usual.steps } == usual
+  }
+
+  // It's never so that just one of them is refused, and a refusal to keep a service is the same.
+  claim if plan(given) fails _ and plan(named) returns _ { false }
+  claim if plan(given) fails :cant_keep(name, reason) and plan(named) fails problem {
+    problem == :cant_keep(name, reason)
+  }
+
+  region.first_is_ignored(given, named)
+}
+
 spec fn Plan.modes(self) -> [Mode] { @services.map(decision => decision.mode) }
 
 // The plan has the region's capacity, and a row for each of its services.

@@ -228,6 +228,12 @@ pub fn named_first(given: Outage) -> List<Size> fails Problem {
   numbers
 }
 
+pub proof fn first_is_ignored(given: Outage, named: Outage) {
+  require named.capacity == given.capacity and named.services == given.services
+
+  claim if Region.of(given) returns usual and Region.of(named) returns other { other == usual }
+}
+
 fn Region.new(capacity: Resources, take services: List<Service>) -> Region {
   proved require every service in services {
     service.has_trade_off == service.takes_more_reduced(services)
