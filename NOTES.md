@@ -56,8 +56,8 @@
 - A dependency isn't cut before a caller whose current mode needs more than it would be left with,
   even if I name it, and even if that need isn't met now.
 - A named change that has no room waits for the changes that free a resource which it lacks. They go
-  in the order above, with what they wait for, until it fits. If none of them can go, any change that
-  frees something goes.
+  in the order above, with what they wait for, until it fits, so a small cut may go ahead of one that
+  would have been enough. If none of them can go, any change that frees something goes.
 - A named change that would share a step anyway takes that step with it, unless it can go alone.
 - Changes that wait for each other, or that have no room to go alone, share one step, which is marked
   "together". The rules hold before and after such a step, and not partway through it.

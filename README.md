@@ -71,6 +71,24 @@ before it.
 | `there's no room` | More capacity would |
 | `the search was cut short` | It gave up at NAME, and has no plan that obeys, though there may be one. This never happens at the sizes where the search always finishes |
 
+## Changes to make first
+
+`"first": ["status-page", "search"]`, beside `"capacity"`, puts those services' changes at the top, in
+that order. The others follow by the usual rules. `--first NAME` may be repeated, and replaces the
+file's whole list. A service with no change is passed over, and a repeated name counts at its first
+place. Nothing but the order changes.
+
+**The order stays safe.** If a named change would break a dependency or make an overload worse, it
+comes after the changes that prevent that, and nothing marks it as held back:
+
+- It follows what it waits for. A database is cut after its callers, and started before them.
+- If it has no room, the changes that free what it lacks go ahead of it until it fits, named ones
+  first. In a region that's well over capacity, a named start may wait for most of the cuts.
+- If it can't go alone, and would be in a "together" step anyway, it takes that step with it.
+
+Later names wait their turn behind it, unless it needs their changes. A named start takes room early,
+so a standby that would have had that room may change "together" with its caller.
+
 ## The command
 
     stet build
@@ -114,9 +132,9 @@ field is `"cut_short_at": "NAME"` if the search was cut short.
 
 It exits with 0 for a plan, even one that stops services or has the warning, and with 1 for a
 mistake in the outage. It exits with 2 for a file that can't be read or a wrong option, such as a
-mark for a name that isn't listed, or two different marks for one service. It exits with 3 if the
-output couldn't be written, and with 4 if a service can't be kept. If its reader goes away, as with
-`| head`, it exits quietly with 141.
+mark or `--first` for a name that isn't listed, or two different marks for one service. It exits with
+3 if the output couldn't be written, and with 4 if a service can't be kept. If its reader goes away,
+as with `| head`, it exits quietly with 141.
 
 ## Describing an outage
 
@@ -135,6 +153,7 @@ output couldn't be written, and with 4 if a service can't be kept. If its reader
 | Field | Meaning | If it's left out |
 |-|-|-|
 | `capacity` | What's left, in whole units of your choosing | All three are required |
+| `first` | The names of listed services whose changes go first | None do |
 | `priority` | A lower number is more important | Required |
 | `current` | How it runs now: `full`, `reduced` or `stopped` | `full` |
 | `full` | What the full mode takes | Required |
@@ -165,8 +184,8 @@ pub fn to_stop(outage_json: Str) -> List<Text> {
 
 ## What's proved, and what's tested
 
-The claims are on `planner.plan`, about the outage as it was written, and src/rules.stet and
-src/rules_marks.stet define their terms. Proved, of every call that returns:
+The claims are on `planner.plan`, or just below it, about the outage as it was written, and
+src/rules.stet and src/rules_marks.stet define their terms. Proved, of every call that returns:
 - An outage is refused only for one of the mistakes that NOTES.md lists, or for its marks.
 - Nothing that's lost runs, and all that's kept runs as it's marked.
 - Marks are refused only if no valid plan obeys them all, or the reason is that the search was cut
@@ -193,7 +212,10 @@ src/rules_marks.stet define their terms. Proved, of every call that returns:
   if the trade-offs that it starts are reduced and the running ones keep their modes. This counts
   only the modes that the marks leave.
 - The changes, as the plan names them, lead from the current modes to the plan. Each service changes
-  at most once, and no step breaks a dependency or makes an overload worse.
+  at most once, and no step breaks a dependency or makes an overload worse, whatever is named first.
+- Naming listed services to go first changes nothing in the plan but its steps, which still make the
+  same changes. It neither causes a refusal nor prevents one, and a refusal to keep a service is the
+  same.
 - Each restoration, as the plan names it, only raises services, honors the dependencies and asks for
   exactly the capacity that it lacks. The last leaves each service in its best mode that isn't ruled
   out.
@@ -218,6 +240,8 @@ Only tested, mostly against every possible plan for thousands of small random re
 - Inherited priorities, the order of restorations, and that each changes only what's needed.
 - That a mark changes no priority.
 - Which safe order the changes come in, and that they only share a step when none could go first.
+- That a named change goes as soon as it safely can, in its turn, and what goes ahead of it. The
+  claims would allow the names to be ignored.
 - That every sensible outage gets its plan without a panic, and the command's reading and printing.
 
 Time usually grows with about the square of the number of services. These are for a few needs each:
@@ -228,5 +252,6 @@ Time usually grows with about the square of the number of services. These are fo
 | 2,000 with up to ten trade-offs | Under a second |
 | 2,000 with 200 standbys | Up to 3 s. The search finished in about two thirds of those that we drew |
 | The same with 100 marks | Up to 3 s, refused or not |
+| 2,000 with 100 named to go first | Up to 0.2 s more than with none |
 | 10,000 with no trade-off | About 2 s |
 | Nearly all have one, and depend on each other | About 2 s for 300, and 4 to 13 s for 2,000. The search is usually cut short |
