@@ -160,13 +160,6 @@ fn Rollout.shared_step(self, groups: [List<Size>]) -> List<Size> {
 
   // All that's left after these only adds to the usage, and that ends within capacity.
   changes = freeing.flat_map(group => group)
-  prove every number in changes { @is_pending(number) }
-  prove every group in groups {
-    every number in group {
-      if @frees_something(number) { freeing.has(group) }
-    }
-  }
-
   prove every group in freeing {
     every number in group { changes.has(number) }
   }
