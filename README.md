@@ -185,12 +185,15 @@ pub fn to_stop(outage_json: Str) -> List<Text> {
 ## What's proved, and what's tested
 
 The claims are on `planner.plan`, or just below it, about the outage as it was written, and
-src/rules.stet and src/rules_marks.stet define their terms. Proved, of every call that returns:
+src/rules.stet and src/rules_marks.stet define their terms. A *valid* plan fits the capacity and
+honors the dependencies. *Better* is only about which services run, and not which run in full.
+
+Proved, of every call that returns:
 - An outage is refused only for one of the mistakes that NOTES.md lists, or for its marks.
 - Nothing that's lost runs, and all that's kept runs as it's marked.
-- Marks are refused only if no valid plan obeys them all, or the reason is that the search was cut
-  short. The refusal names a kept service, and some valid plan meets the marks before it. With
-  either other reason, none meets its own as well, and the reason is the true one.
+- A refusal of the marks names a kept service, and the marks of the more important ones can be met.
+  Unless it says that the search was cut short, no valid plan meets that service's mark as well, and
+  the reason given is the true one.
 - The blocked services are just those that aren't lost, and that no capacity would run in full. Each
   is listed in order, with its best mode.
 - The plan fits the processor, memory and storage limits.
@@ -201,16 +204,15 @@ src/rules.stet and src/rules_marks.stet define their terms. Proved, of every cal
   stopped only if it can't run beside the kept ones and the more important ones that do.
 - Neither a plan nor a refusal is cut short with up to 10 trade-offs, or with up to 20 among up to
   100 services.
-- If a plan was, the service that it names is stopped, though enough capacity would run it. Of the
-  more important ones, the plan runs just those that the best plan runs.
-- Either way, no plan is better among those that run each trade-off in the plan's mode, or reduced
-  if the plan stops it. Nor is any with no trade-off in full. The other services may be in any mode.
+- If a plan is cut short, the service that it names is stopped, though enough capacity would run it.
+  Of the more important ones, the plan runs just those that the best plan runs.
+- Even then, any better plan runs some service with a trade-off in full. It also switches one to its
+  other mode, or runs one in full that this plan stops.
 - If the current modes fit, honor the dependencies and obey the marks, they aren't a better plan. If
   every service fits in its best mode that isn't ruled out, the plan has every one so.
-- The plan runs all that would run without its optional upgrades. Those are taken back, one after
-  another, until no service can be reduced without some other change. No stopped service fits then,
-  if the trade-offs that it starts are reduced and the running ones keep their modes. This counts
-  only the modes that the marks leave.
+- No service is stopped for an optional upgrade, meaning one that the marks allow to be taken back
+  with no other change. With those taken back, no stopped service fits. This doesn't cover room that
+  would come from switching a running trade-off's mode, or from starting one in full.
 - The changes, as the plan names them, lead from the current modes to the plan. Each service changes
   at most once, and no step breaks a dependency or makes an overload worse, whatever is named first.
 - Naming listed services to go first changes nothing in the plan but its steps, which still make the
@@ -222,6 +224,12 @@ src/rules.stet and src/rules_marks.stet define their terms. Proved, of every cal
 - No change or restoration starts a lost service, or a mode that can't do without one.
 
 Where the proofs stop:
+- Dependencies and overloads are proved safe only between steps. **Partway through a "together"
+  step, a service may lack a dependency or an overload may grow.** The claims would allow every
+  change to share one step.
+- A restoration's extra capacity is for when it and all those above it are done. An earlier line may
+  need more of a resource than a later one, so to go down the list, find the most that any of those
+  lines asks for.
 - They don't say that a call ends, or that it doesn't panic. Arithmetic and indexes are proved safe
   or else checked at run time.
 - Where modes are searched for, that the search's choice fits is checked on every call, and a failed
@@ -239,7 +247,8 @@ Only tested, mostly against every possible plan for thousands of small random re
 - Which services are upgraded, that the most important come first, and that no further upgrade fits.
 - Inherited priorities, the order of restorations, and that each changes only what's needed.
 - That a mark changes no priority.
-- Which safe order the changes come in, and that they only share a step when none could go first.
+- Which safe order the changes come in, and that they share a step only if none of them could go
+  alone. A shared step may still be larger than it has to be.
 - That a named change goes as soon as it safely can, in its turn, and what goes ahead of it. The
   claims would allow the names to be ignored.
 - That every sensible outage gets its plan without a panic, and the command's reading and printing.
