@@ -1,7 +1,7 @@
 // These tests run the real main on a simulated machine.
 import server/scenarios { CommandResult, run_command, start_command }
 import ./outage { Mark }
-import ./samples { cpu, kept, lost, on, service, with_cpu, with_parts }
+import ./samples { cpu, kept, lost, on, service, with_cpu, with_logs, with_parts }
 
 const shop: [u8] = embed "../examples/shop.json"
 
@@ -678,5 +678,102 @@ test "an unlisted name to go first exits with 2 in an option, and with 1 in the 
   with_tool(() => {
     expect run_command("--first nobody", input: gallery(12)) == refusal(message, exit_code: 2)
     expect run_command("", input: gallery(12, first: ["web", "nobody"])) == refusal(message)
+  })
+}
+
+test "with 11 trade-offs, a region that fits isn't cut for nothing" with scenarios {
+  with_tool(() => {
+    expect run_command("", input: json.encode(with_logs(8))) == CommandResult {
+      stdout: """
+        SERVICE   MODE     PRIORITY  CPU  MEMORY  STORAGE
+        web       full            1    2       0        0
+        auth      full            3    2       0        0
+        batch     reduced         4    1       0        0
+        api       full            2    0       2        0
+        log0      full            9    0       0        1
+        log1      full            9    0       0        1
+        log2      full            9    0       0        1
+        log3      full            9    0       0        1
+        log4      full            9    0       0        1
+        log5      full            9    0       0        1
+        log6      full            9    0       0        1
+        log7      full            9    0       0        1
+        Total                          5       2        8
+        Capacity                       6       3      100
+
+        Nothing has to change.
+
+        With more capacity (each line includes those above it):
+        CPU  MEMORY  STORAGE  WOULD RESTORE
+         +1      +0       +0  upgrade batch
+
+        """,
+    }
+  })
+}
+
+test "nor is it if the priorities are tied" with scenarios {
+  var given = with_logs(8)
+  for edit listed in given.services { listed.priority = 1 }
+  with_tool(() => {
+    expect run_command("", input: json.encode(given)) == CommandResult {
+      stdout: """
+        SERVICE   MODE     PRIORITY  CPU  MEMORY  STORAGE
+        web       full            1    2       0        0
+        auth      full            1    2       0        0
+        batch     reduced         1    1       0        0
+        api       full            1    0       2        0
+        log0      full            1    0       0        1
+        log1      full            1    0       0        1
+        log2      full            1    0       0        1
+        log3      full            1    0       0        1
+        log4      full            1    0       0        1
+        log5      full            1    0       0        1
+        log6      full            1    0       0        1
+        log7      full            1    0       0        1
+        Total                          5       2        8
+        Capacity                       6       3      100
+
+        Nothing has to change.
+
+        With more capacity (each line includes those above it):
+        CPU  MEMORY  STORAGE  WOULD RESTORE
+         +1      +0       +0  upgrade batch
+
+        """,
+    }
+  })
+}
+
+test "upgrades that fit together are in the plan, and aren't left for a restoration"
+    with scenarios {
+  with_tool(() => {
+    expect run_command("", input: json.encode(with_logs(8, batch_now: :full))) == CommandResult {
+      stdout: """
+        SERVICE   MODE     PRIORITY  CPU  MEMORY  STORAGE
+        web       full            1    2       0        0
+        auth      full            3    2       0        0
+        batch     reduced         4    1       0        0
+        api       full            2    0       2        0
+        log0      full            9    0       0        1
+        log1      full            9    0       0        1
+        log2      full            9    0       0        1
+        log3      full            9    0       0        1
+        log4      full            9    0       0        1
+        log5      full            9    0       0        1
+        log6      full            9    0       0        1
+        log7      full            9    0       0        1
+        Total                          5       2        8
+        Capacity                       6       3      100
+
+        Changes, in order:
+        1. reduce batch
+
+        With more capacity (each line includes those above it):
+        CPU  MEMORY  STORAGE  WOULD RESTORE
+         +1      +0       +0  upgrade batch
+
+        """,
+    }
   })
 }

@@ -53,10 +53,24 @@ pub fn cpu(units: Units, needs: List<Dependency> = []) -> Profile {
 
 pub fn memory(units: Units) -> Profile { Profile { uses: Resources { memory: units } } }
 
+pub fn storage(units: Units) -> Profile { Profile { uses: Resources { storage: units } } }
+
 pub fn cpu_and_memory(cpu: Units, memory: Units, needs: List<Dependency> = []) -> Profile {
   Profile { uses: Resources { cpu, memory }, needs }
 }
 
 pub fn on(name: Str, mode: Mode = :reduced, load: Units = 0) -> Dependency {
   Dependency { service: name, mode, load: Resources { cpu: load } }
+}
+
+// Web and api only fit in full together, and each log adds a trade-off that takes only storage.
+pub fn with_logs(count: Size, batch_now: Mode = :reduced) -> Outage {
+  services: List<Service> = [
+    service("web", 1, cpu(2), reduced: memory(2)),
+    service("auth", 3, cpu(2), reduced: cpu_and_memory(2, 2)),
+    service("batch", 4, cpu(3), reduced: cpu(1), current: batch_now),
+    service("api", 2, memory(2), reduced: cpu(2)),
+  ]
+  logs = List.filled_by(count, at => service("log{at}", 9, storage(1), reduced: storage(2)))
+  Outage { capacity: Capacity { cpu: 6, memory: 3, storage: 100 }, services: services + logs }
 }
