@@ -382,6 +382,23 @@ pub fn passed_over(given: Outage, modes: [Mode]) -> List<Int> {
   })
 }
 
+// The services that `modes` reduces for nothing: some valid plan leaves one in full, cuts nothing
+// else any further, and still has every start, and every upgrade that's at least as important.
+pub fn needlessly_reduced(given: Outage, modes: [Mode]) -> List<Int> {
+  (now, priorities) = (modes_now(given), inherited_priorities(given, modes))
+  running = by_importance(given).filter(number => modes[number] != :stopped)
+  reduced = running.filter(number => now[number] == :full and modes[number] == :reduced)
+  plans = if reduced.is_empty() { [] } else { plans_running(given, running) }
+  reduced.filter(number => {
+    plans.any(
+      plan => plan[number] == :full and running.all(other => {
+        is_lesser_upgrade = now[other] != :full and priorities[other] > priorities[number]
+        is_lesser_upgrade or Int(plan[other]) >= Int(modes[other])
+      })
+    )
+  })
+}
+
 fn upgrades_none(modes: [Mode], other: [Mode]) -> Bool {
   every number in 0..modes.size { modes[number] != :reduced or other[number] != :full }
 }
@@ -578,6 +595,36 @@ pub fn random_tangle(seed: Int) -> Outage {
     }
   }
 
+  given
+}
+
+// A tangle whose current modes honor the dependencies, obey its few marks, and leave little or
+// nothing to spare. Its priorities often tie.
+pub fn random_snug(seed: Int) -> Outage {
+  var rng = random.new(seed + 2_000_000), given = random_tangle(seed)
+  var modes = List.filled(given.services.size, Mode.stopped)
+  (priorities, least) = (1 + rng.below(6), minimums(given))
+  for number, listed in given.services {
+    if rng.below(12) == 0 { continue }
+    bring_in(
+      given,
+      least,
+      edit modes,
+      number,
+      modes_of(listed)[1 + rng.below(modes_of(listed).size - 1)],
+    )
+  }
+
+  for number, edit listed in given.services {
+    listed.priority = rng.below(priorities)
+    listed.current = modes[number]
+    if rng.below(if modes[number] == :stopped { 2 } else { 20 }) == 0 {
+      listed.mark = [Mark.lost, :keep, :keep_full][modes[number].level]
+    }
+  }
+
+  spare = usage(given, modes).map(used => used + rng.below(3))
+  given.capacity = Capacity { cpu: spare[0], memory: spare[1], storage: spare[2] }
   given
 }
 

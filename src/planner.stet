@@ -129,12 +129,15 @@ pub fn plan(given: Outage) -> Plan fails region.Problem {
 
   // The plan is never worse than changing nothing, and if everything fits in its best mode it runs
   // so.
-  claim if succeeds
-      and rules.obeys_marks(written, written.services.map(service => service.current)) {
+  spec now = written.services.map(service => service.current)
+  claim if succeeds and rules.obeys_marks(written, now) {
     rules.is_no_worse_than_now(written, result.modes())
   }
 
   claim if succeeds and rules.is_valid(written, narrowed.best) { result.modes() == narrowed.best }
+
+  // A region that's fine as it is is never told only to cut services.
+  claim if succeeds and rules.is_allowed(written, now) { not rules.only_cuts(now, result.modes()) }
 
   // The steps reach the plan, and none breaks a dependency or makes an overload worse.
   claim if succeeds {

@@ -406,3 +406,63 @@ test "naming services changes only the order of the changes" {
   hard = with_parts(60, "mail")
   expect apart_from_order(Outage { ..hard, first: ["mail", "part7"] }) == apart_from_order(hard)
 }
+
+// The same outage, once the commander has followed the plan.
+fn followed(given: Outage) -> Outage {
+  var later = copy given
+  for number, mode in modes_in(plan(given)) { later.services[number].current = mode }
+  later
+}
+
+test "in a region that's fine, each cut is for a start or for an upgrade at least as important" {
+  set_time_limit(120s)
+  var with_cuts = 0
+  for seed in 0..3000 {
+    given = model.random_snug(seed)
+    (now, modes) = (model.modes_now(given), modes_in(plan(given)))
+    expect model.fits(given, now)
+      and model.unmet_needs(given, now) == []
+      and model.obeys(given, now)
+    expect model.needlessly_reduced(given, modes) == []
+
+    services = model.by_importance(given)
+    cuts = services.filter(number => modes[number].level < now[number].level)
+    raises = services.filter(number => modes[number].level > now[number].level)
+    priorities = model.inherited_priorities(given, now)
+    expect cuts.all(
+      cut => raises.any(raise => now[raise] == :stopped or priorities[raise] <= priorities[cut])
+    )
+    with_cuts += Int(not cuts.is_empty())
+  }
+
+  expect with_cuts > 300
+}
+
+test "following the plan and asking again never leads back to modes that it left" {
+  set_time_limit(120s)
+  for seed in 0..3000 {
+    var given = if seed % 4 == 0 { drawn(seed) } else { model.random_snug(seed) }
+    var left = List<List<Mode>>()
+    loop {
+      (now, later) = (model.modes_now(given), followed(given))
+      if model.modes_now(later) == now { break }
+      expect not left.has(model.modes_now(later))
+      left.push(now)
+      given = later
+    }
+  }
+}
+
+test "unless the search was cut short, every restoration asks for some capacity" {
+  set_time_limit(120s)
+  for seed in 0..3000 {
+    // Nothing is running in half of these, so the current modes are no help.
+    var given = model.random_snug(seed)
+    for edit listed in given.services {
+      if seed % 2 == 0 { listed.current = :stopped }
+    }
+
+    made = plan(given)
+    expect made.cut_short_at is none and made.restorations.all(next => next.extra != Resources {})
+  }
+}

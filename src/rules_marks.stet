@@ -32,6 +32,11 @@ pub spec fn is_at_most(modes: [Mode], limits: [Mode]) -> Bool {
     and every number in 0..modes.size { Int(modes[number]) <= Int(limits[number]) }
 }
 
+// `modes` cuts some service, and starts and upgrades none.
+pub spec fn only_cuts(now: [Mode], modes: [Mode]) -> Bool {
+  is_at_most(modes, now) and modes != now
+}
+
 // `best` has each service's best mode that isn't ruled out.
 pub spec fn are_best_modes(region: Region, best: [Mode]) -> Bool {
   is_possible(region, best) and every other: List<Mode> {
