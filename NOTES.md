@@ -1,12 +1,7 @@
 # Notes
 
 ## Open questions about the spec
-- **What if a change that I name isn't safe at the top?** The ticket for `first` puts it there
-  whatever it is, but reducing a database before its callers, or starting a service that has no room
-  yet, breaks rule 6. Rule 6 wins, and the change comes after those that make it safe. Nothing says
-  that it was held back, since the ticket allows no new words or fields. Should something?
-- **Should the later names wait for one that's held back?** They do, to keep the order that I named,
-  unless it's waiting for them or for room that they free.
+None.
 
 ## Rules that must always hold
 1. The plan never uses more processor, memory or storage than I have left.
@@ -29,8 +24,17 @@
 12. No change or restoration starts a lost service, or a mode that can't do without one.
 13. Naming services to go first changes only the order of the changes. The modes, priorities, totals,
     restorations, blocked services and any warning or refusal to keep a service stay as they'd be.
+14. If my region is fine as it is, I'm never told only to cut services. A service is cut only to start
+    another, or to upgrade one that's at least as important, counting inherited priority.
+15. Following the plan and asking again, with nothing else changed, never leads back to modes that it
+    left.
+16. Unless the search was cut short, no restoration asks for `+0 +0 +0`.
 
 ## Other rules
+- A region is fine as it is if its current modes fit, honor the dependencies and obey the marks. Rule
+  14 breaks a tie as the upgrades do, so a service that's in full isn't cut to upgrade its equal.
+- A plan that starts something, or upgrades something more important, is searched for reductions that
+  those gains don't need. That search may give up, with no warning.
 - From the service that a warning names on down, rules 4 and 5 take shorter searches, which may give
   up too. Planning again with more capacity only gives a worse plan if that one has a warning.
 - The least important service's minimum comes before the most important upgrade. A minimum that

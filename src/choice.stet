@@ -4,16 +4,19 @@
 // database more, or it may need a fallback. So raising a service can free capacity, and each phase
 // is repeated until it changes nothing. Up to `search.max_trade_offs` such services get their modes
 // from trying every combination. With more, they start from a greedy guess, which best.stet
-// improves. If its search is cut short, displacement mends the rest.
+// improves. If its search is cut short, displacement mends the rest. The guess's upgrades are
+// looked over too, and sparing.stet holds them against the current modes.
 import ./allocation { Allocation }
 import ./best
 import ./displacement
 import ./mixes { Finder }
 import ./outage { Mode }
 import ./ranking
+import ./recovery
 import ./region { Region }
 import ./rules
 import ./search
+import ./sparing
 
 pub data Choice {
   plan: Allocation,
@@ -41,6 +44,7 @@ pub fn choose(region: Region, guide: [Mode] = []) -> Choice {
   // It's never worse than changing nothing, and if everything fits in full it runs so.
   claim rules.is_no_worse_than_now(region, result.plan.modes)
   claim rules.is_full_if_all_fits(region, result.plan.modes)
+  claim not sparing.is_only_cuts(region, result.plan.modes)
 
   claim if rules.is_valid(region, guide) and rules.runs_kept(region, guide) {
     rules.runs_kept(region, result.plan.modes)
@@ -56,7 +60,8 @@ pub fn choose(region: Region, guide: [Mode] = []) -> Choice {
   }
 
   if region.trade_offs.size <= search.max_trade_offs {
-    plan = upgraded(region, secured)
+    searched = upgraded(region, secured)
+    plan = sparing.with_no_changes(region, searched) else searched
     proof allocation.keeping_is_as_good(region, plan, secured)
     prove rules.is_best(region, plan.modes)
 
@@ -80,18 +85,19 @@ fn mended(region: Region, start: Allocation, is_best: Bool) -> Allocation {
   claim if is_best { result.keeps(start) }
   claim if minimums(region, result) returns bare { result.keeps(bare) }
   claim rules.is_best_for(region, result.modes, result.modes)
+  claim not sparing.is_only_cuts(region, result.modes)
 
   // Each round gains a service that's more important than any it loses, or else stops none and
   // gains an upgrade that's more important than any it loses, so the rounds end. There may be many,
-  // so their searches for services share one limit.
-  var plan = copy start, finder = Finder.new(region)
+  // so their searches for services share one limit, and those for needless cuts share another.
+  var plan = copy start, finder = Finder.new(region), cut_finder = Finder.new(region)
   loop {
     // No round makes the plan worse, so whatever `start` beats, the result does too.
     invariant plan.is_sound(region) and plan.fits(region) and plan.is_as_good_as(region, start)
 
     // If it's known to run the best services, only its upgrades can be improved.
     gained = if is_best { none } else { with_better_services(region, plan, edit finder) }
-    better = gained else displacement.with_better_upgrades(region, plan) else return plan
+    better = gained else with_better_modes(region, plan, edit cut_finder) else return plan
     proof allocation.keeping_is_as_good(region, better, plan)
     plan = upgraded(region, with_minimums(region, better))
     proof allocation.keeping_is_as_good(region, plan, better)
@@ -105,6 +111,15 @@ fn with_better_services(region: Region, plan: Allocation, edit finder: Finder) -
     else displacement.with_fewer_upgrades(region, plan)
     else displacement.with_other_modes(region, plan, edit finder)
     else with_no_upgrades(region, plan)
+}
+
+fn with_better_modes(region: Region, plan: Allocation, edit finder: Finder) -> Allocation? {
+  proved require plan.is_sound(region) and plan.fits(region)
+
+  displacement.with_better_upgrades(region, plan)
+    else sparing.with_no_changes(region, plan)
+    else sparing.with_fewer_cuts(region, plan, edit finder)
+    else recovery.with_free_stages(region, plan)
 }
 
 // Starts the services at their minimums, unless more important ones run now and can go on so, or

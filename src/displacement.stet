@@ -316,7 +316,7 @@ fn fitting(region: Region, services: [Size], guide: [Mode]) -> Allocation? {
 }
 
 // The trade-offs among these services, and among all that they might start or raise.
-fn in_play(region: Region, kept: Allocation, services: [Size]) -> List<Size> {
+pub fn in_play(region: Region, kept: Allocation, services: [Size]) -> List<Size> {
   trade_offs_among(region, all_involved(region, kept, services))
 }
 

@@ -12,6 +12,7 @@ import ./outage { Mode }
 import ./ranking
 import ./region { Need, Problem, Reason, Region }
 import ./rules { is_allowed, is_valid }
+import ./sparing
 
 // The best plan that obeys the marks. It's for `left`, which has to hold what's kept in full.
 pub fn choose(left: Narrowed) -> Choice fails Problem {
@@ -46,6 +47,7 @@ pub fn choose(left: Narrowed) -> Choice fails Problem {
   prove is_allowed(written, actual)
   proof narrowing.best_carries_over(left, made.plan.modes, actual, made.cut_short_at)
   proof narrowing.no_worse_carries_over(left, made.plan.modes, actual)
+  proof sparing.carries_over(left, made.plan.modes, actual)
   proof narrowing.all_fits_carries_over(left, made.plan.modes, actual)
   made
 }
@@ -64,6 +66,7 @@ pub spec fn is_best_plan(left: Narrowed, modes: [Mode], cut_short_at: Size?) -> 
       true
     })
     and (not rules.obeys_marks(written, now) or rules.is_no_worse_than_now(written, modes))
+    and not (is_allowed(written, now) and rules.only_cuts(now, modes))
     and (not is_valid(written, left.best) or modes == left.best)
 }
 

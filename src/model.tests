@@ -382,8 +382,8 @@ pub fn passed_over(given: Outage, modes: [Mode]) -> List<Int> {
   })
 }
 
-// The services that `modes` reduces for nothing: some valid plan leaves one in full, cuts nothing
-// else any further, and still has every start, and every upgrade that's at least as important.
+// The services that `modes` reduces for nothing: a valid plan leaves one in full just by making
+// fewer changes, and still has every start, and every upgrade that's at least as important.
 pub fn needlessly_reduced(given: Outage, modes: [Mode]) -> List<Int> {
   (now, priorities) = (modes_now(given), inherited_priorities(given, modes))
   running = by_importance(given).filter(number => modes[number] != :stopped)
@@ -393,7 +393,8 @@ pub fn needlessly_reduced(given: Outage, modes: [Mode]) -> List<Int> {
     plans.any(
       plan => plan[number] == :full and running.all(other => {
         is_lesser_upgrade = now[other] != :full and priorities[other] > priorities[number]
-        is_lesser_upgrade or Int(plan[other]) >= Int(modes[other])
+        plan[other] == modes[other]
+          or (plan[other] == now[other] and (now[other] == :full or is_lesser_upgrade))
       })
     )
   })

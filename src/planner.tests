@@ -1,7 +1,7 @@
 import json
 import ./model
 import ./outage { Capacity, Profile, Service }
-import ./samples { cpu, crowded, lost, on, service, with_cpu, with_parts, with_sites }
+import ./samples { cpu, crowded, lost, on, service, with_cpu, with_logs, with_parts, with_sites }
 
 test "each service's share, and the total, are what the spec's words add up to" {
   for seed in 0..1000 {
@@ -465,4 +465,20 @@ test "unless the search was cut short, every restoration asks for some capacity"
     made = plan(given)
     expect made.cut_short_at is none and made.restorations.all(next => next.extra != Resources {})
   }
+}
+
+test "a start elsewhere is no excuse for a cut, among few trade-offs or many" {
+  var given = with_logs(each(7, 8, 90))
+  given.services.push(service("status", 5, cpu(0), current: :stopped))
+  expect advice(given).0 == ["status full"]
+}
+
+test "nor is a top service that a loss holds in its reduced mode" {
+  var given = with_logs(8)
+  given.services += [
+    service("db", 0, cpu(0, [on("disk")]), reduced: cpu(0), current: :reduced),
+    lost(service("disk", 9, cpu(0))),
+  ]
+
+  expect plan(given).steps == []
 }
