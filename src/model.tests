@@ -64,6 +64,28 @@ pub fn unmet_needs(given: Outage, modes: [Mode]) -> List<(Int, Mode, Int)> {
   unmet
 }
 
+// Which services work. It strikes off those that lack something until no more do.
+pub fn working(given: Outage, modes: [Mode]) -> List<Bool> {
+  var works = modes.map(mode => mode != :stopped)
+  for (number, _, _) in unmet_needs(given, modes) { works[number] = false }
+  for _ in given.services {
+    for number, service in given.services {
+      needs = profile_of(service, modes[number]).needs
+      if needs.any(need => not works[position(given, need.service)]) { works[number] = false }
+    }
+  }
+
+  works
+}
+
+// Whether what a step starts or upgrades works after it, and so does all that worked and still runs.
+pub fn leaves_working(given: Outage, before: [Mode], after: [Mode]) -> Bool {
+  (worked, works) = (working(given, before), working(given, after))
+  every number, mode in after {
+    works[number] or mode == :stopped or (not worked[number] and Int(mode) <= Int(before[number]))
+  }
+}
+
 pub fn modes_now(given: Outage) -> List<Mode> {
   given.services.map(service => if service.mark == :lost { Mode.stopped } else { service.current })
 }

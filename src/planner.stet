@@ -139,7 +139,8 @@ pub fn plan(given: Outage) -> Plan fails region.Problem {
   // A region that's fine as it is is never told only to cut services.
   claim if succeeds and rules.is_allowed(written, now) { not rules.only_cuts(now, result.modes()) }
 
-  // The steps reach the plan, and none breaks a dependency or makes an overload worse.
+  // The steps reach the plan, and none breaks a dependency or makes an overload worse. None starts
+  // or upgrades a service that won't work, or breaks one that worked and still runs.
   claim if succeeds {
     any steps: List<List<Size>> {
       result.changes_by(written, steps) and rules.is_rollout(written, result.modes(), steps)

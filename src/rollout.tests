@@ -246,3 +246,23 @@ test "the next named change goes whenever it safely can, and the others follow b
     }
   }
 }
+
+test "no step starts or upgrades a service that won't work, or breaks one that worked" {
+  set_time_limit(120s)
+  has_names = each(false, true)
+  for seed in 0..1000 {
+    given = model.with_marks(model.random_outage(seed, :free, 6), seed, one_in: 6)
+    region = Region.of(given)
+    first = if has_names { named_first(model.with_first(given, seed)) } else { [] }
+    for target in model.valid_plans(given) {
+      var modes = model.modes_now(given)
+      for step in steps(region, target, first) {
+        before = copy modes
+        for number in step { modes[number] = target[number] }
+        expect model.leaves_working(given, before, modes)
+      }
+
+      expect modes == target
+    }
+  }
+}

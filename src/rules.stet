@@ -231,6 +231,7 @@ pub spec fn are_safe(region: Region, target: [Mode], steps: [List<Size>]) -> Boo
   are_safe(region, target, earlier)
     and changes_each_once(before, after, step)
     and breaks_no_dependency(region, before, after)
+    and leaves_working(region, before, after)
     and adds_to_no_overload(region, before, after)
 }
 
@@ -255,6 +256,34 @@ pub spec fn breaks_no_dependency(region: Region, before: [Mode], after: [Mode]) 
         is_met(need, after) or (before[number] == after[number] and not is_met(need, before))
       }
     }
+}
+
+// What's started or upgraded works afterward, and so does all that worked before and still runs.
+pub spec fn leaves_working(region: Region, before: [Mode], after: [Mode]) -> Bool {
+  before.size == after.size and every number, mode in after {
+    if mode != :stopped and (Int(mode) > Int(before[number]) or works(region, before, number)) {
+      works(region, after, number)
+    }
+  }
+}
+
+// It runs, and all that its mode needs runs in a good enough mode and works too. Running services
+// that need only each other work.
+pub spec fn works(region: Region, modes: [Mode], number: Int) -> Bool {
+  any group: List<Bool> {
+    is_self_sufficient(region, modes, group) and 0 <= number < group.size and group[number]
+  }
+}
+
+// Each service that's flagged in `group` runs, and has its needs met by those that are flagged.
+pub spec fn is_self_sufficient(region: Region, modes: [Mode], group: [Bool]) -> Bool {
+  modes.size == region.services.size and group.size == modes.size and every number in 0..group.size {
+    if group[number] {
+      modes[number] != :stopped and every need in region.services[number].needs(modes[number]) {
+        is_met(need, modes) and group[need.service]
+      }
+    }
+  }
 }
 
 pub spec fn adds_to_no_overload(region: Region, before: [Mode], after: [Mode]) -> Bool {
