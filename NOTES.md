@@ -29,8 +29,13 @@ None.
 15. Following the plan and asking again, with nothing else changed, never leads back to modes that it
     left.
 16. Unless the search was cut short, no restoration asks for `+0 +0 +0`.
+17. No step starts or upgrades a service that won't work, or breaks one that worked and still runs.
 
 ## Other rules
+- A service *works* if it runs, and all that its mode needs runs in a good enough mode and works too.
+  Running services that need only each other work. One that doesn't work may be reduced, and still not.
+- If a broken service could be mended by its own change or by starting what it lacks, a named change
+  or a shared step that relies on it takes the service's own change.
 - A region is fine as it is if its current modes fit, honor the dependencies and obey the marks. Rule
   14 breaks a tie as the upgrades do, so a service that's in full isn't cut to upgrade its equal.
 - A plan that starts something, or upgrades something more important, is searched for reductions that

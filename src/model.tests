@@ -78,7 +78,8 @@ pub fn working(given: Outage, modes: [Mode]) -> List<Bool> {
   works
 }
 
-// Whether what a step starts or upgrades works after it, and so does all that worked and still runs.
+// Whether what a step starts or upgrades works after it, and so does all that worked and still
+// runs.
 pub fn leaves_working(given: Outage, before: [Mode], after: [Mode]) -> Bool {
   (worked, works) = (working(given, before), working(given, after))
   every number, mode in after {

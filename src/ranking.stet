@@ -1,4 +1,5 @@
 // Which services come first.
+import graph { Graph }
 import ./outage { Mode }
 import ./region { Region }
 import ./rules { is_ranking }
@@ -134,4 +135,14 @@ pub fn inherited_priorities(region: Region, modes: [Mode]) -> List<Int> {
   })
 
   priorities
+}
+
+// Each service's layer, which is above those of all that either of its modes needs. Only services
+// that need each other in a cycle share one.
+pub fn layers(region: Region) -> List<u32> {
+  needs = Graph.of(region.services, (edges, service) => {
+    for need in service.needs(:reduced) + service.needs(:full) { edges.add(need.service) }
+  })
+
+  needs.strongly_connected_components().labels
 }

@@ -1,12 +1,14 @@
 // Orders the changes that take a region from its current modes to the chosen ones.
 //
 // Each service changes at most once. No step leaves a service without a dependency that it had, or
-// puts one in a mode whose dependencies aren't there. No step takes a resource over capacity, or
-// further over than it was. Changes share a step when they wait for each other, or when there's no
-// room to make any by itself.
-part rollout_first, rollout_proof
+// puts one in a mode whose dependencies aren't there. What a step starts or upgrades works after
+// it, and so does all that worked before. No step takes a resource over capacity, or further over
+// than it was. Changes share a step when they wait for each other, or when there's no room to make
+// any by itself.
+part rollout_first, rollout_proof, rollout_repairs
 
 import graph { Graph }
+import ./health { Health }
 import ./outage { Mode }
 import ./ranking
 import ./region { Need, Region }
@@ -19,6 +21,7 @@ type Rollout {
   waits_for: List<List<Size>>,  // For each change, those that can't come after it.
   modes: List<Mode>,            // How the services run after the steps so far.
   usage: Resources,
+  health: Health,
 }
 
 // The services that change in each step. Those in `first` change as early as is safe, in order.
@@ -60,7 +63,8 @@ fn Rollout.new(region: Region, target: [Mode]) -> Rollout {
     usage = usage.plus(service.cost(service.current))
   }
 
-  Rollout { region, target, waits_for: find_waits(region, target), modes, usage }
+  health = Health.of(region, modes)
+  Rollout { region, target, waits_for: find_waits(region, target), modes, usage, health }
 }
 
 fn find_waits(region: Region, target: [Mode]) -> List<List<Size>> {
@@ -111,9 +115,7 @@ fn Rollout.groups(self) -> List<List<Size>> {
     if @is_pending(number) { changes.has(number) }
   }
 
-  waits = Graph.of(@waits_for, (edges, awaited) => for other in awaited { edges.add(other) })
-  cycles = waits.strongly_connected_components()
-  grouped(changes, cycles.labels)
+  grouped(changes, @cycles())
 }
 
 // The services that have each label, in the order that they come in.
@@ -144,19 +146,23 @@ fn Rollout.next_step(self, groups: [List<Size>]) -> List<Size> {
   claim @is_safe(result)
 
   for group in groups {
-    if @is_ready(group) and @has_room_for(group) { return group }
+    if @is_ready(group) and @has_room_for(group) and @is_survived(group) { return group }
   }
 
   @shared_step(groups)
 }
 
-// For when what would free the room is waiting for something that needs it, such as a fallback.
+// For when what would free the room is waiting for something that needs it, such as a fallback. If
+// nothing frees any, there's room for all, and the changes are only waiting for each other's
+// repairs.
 fn Rollout.shared_step(self, groups: [List<Size>]) -> List<Size> {
   proved require @is_on_course() and @has_left(groups)
   claim @is_safe(result)
 
   freeing = groups.filter(group => group.any(service => @frees_something(service)))
-  if @smallest_bundle(freeing) is some(bundle) { return bundle }
+  if @smallest_bundle(if freeing.is_empty() { groups } else { freeing }) is some(bundle) {
+    return bundle
+  }
 
   // All that's left after these only adds to the usage, and that ends within capacity.
   changes = freeing.flat_map(group => group)
@@ -164,7 +170,7 @@ fn Rollout.shared_step(self, groups: [List<Size>]) -> List<Size> {
     every number in group { changes.has(number) }
   }
 
-  step = @with_awaited(changes)
+  step = @with_repairs(changes)
   spec after = with_changes(@modes, @target, step)
   prove every number in 0..@modes.size {
     if @is_pending(number) and @frees_something(number) { step.has(number) }
@@ -187,16 +193,12 @@ fn Rollout.shared_step(self, groups: [List<Size>]) -> List<Size> {
 // Small bundles are tried first, so that a long chain of waits isn't followed for every step.
 fn Rollout.smallest_bundle(self, groups: [List<Size>]) -> List<Size>? {
   proved require @is_on_course() and every group in groups { @are_pending(group) }
-  claim if result is some(step) {
-    @are_pending(step)
-      and @has_awaited(step)
-      and rules.adds_to_no_overload(@region, @modes, with_changes(@modes, @target, step))
-  }
+  claim if result is some(step) { @is_safe(step) }
 
   var most = 2
   loop {
     bundles = groups
-      .map(group => @with_awaited(group, most))
+      .map(group => @with_repairs(group, most))
       .filter(bundle => bundle.size <= most and @has_room_for(bundle))
     if not bundles.is_empty() or most >= @modes.size {
       return bundles.min_by(bundle => bundle.size)
@@ -289,12 +291,15 @@ fn Rollout.apply(edit self, step: [Size]) {
   claim rules.changes_each_once(old @modes, @modes, step)
   claim rules.breaks_no_dependency(@region, old @modes, @modes)
 
+  spec before = @modes
   @usage = @usage_after(step)
   for at, service in step {
     invariant @modes == with_changes(old @modes, @target, step[..at])
 
     @modes[service] = @target[service]
   }
+
+  @health.update(@region, proof_only(before), @modes, step)
 }
 
 fn Rollout.drop_done(self, edit groups: List<List<Size>>) {

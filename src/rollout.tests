@@ -266,3 +266,106 @@ test "no step starts or upgrades a service that won't work, or breaks one that w
     }
   }
 }
+
+// The steps to a plan that's given, with each service's name.
+fn steps_to(services: List<Service>, target: [Mode], first: List<Text> = []) -> List<Text> {
+  given = Outage { ..with_cpu(100, services), first }
+  steps(Region.of(given), target, named_first(given))
+    .map(step => step.map(number => services[number].name).join("+"))
+}
+
+test "an upgrade waits for a stopped service further down, and a broken service's cut doesn't" {
+  services: List<Service> = [
+    service("web", 1, cpu(2, [on("api")]), reduced: cpu(1), current: :reduced),
+    service("api", 2, cpu(2, [on("db")]), reduced: cpu(1, [on("db")])),
+    service("db", 3, cpu(1, [on("disk")])),
+    service("disk", 4, cpu(1), current: :stopped),
+  ]
+
+  target: List<Mode> = [:full, :reduced, :full, :full]
+  expect steps_to(services, target) == ["api", "disk", "web"]
+
+  // Api's cut mends nothing, so it doesn't go ahead of the named change.
+  expect steps_to(services, target, ["web"]) == ["disk", "web", "api"]
+}
+
+test "running services that need only each other work, so nothing waits for their changes" {
+  services: List<Service> = [
+    service("web", 1, cpu(1, [on("dns")]), current: :stopped),
+    service("dns", 2, cpu(2, [on("config")]), reduced: cpu(1, [on("config")]), current: :reduced),
+    service("config", 3, cpu(1, [on("dns")])),
+  ]
+
+  expect steps_to(services, [:full, :full, :full]) == ["web", "dns"]
+}
+
+test "changes that wait for each other through a running service share a step, in their turn" {
+  services: List<Service> = [
+    service("dns", 1, cpu(1, [on("config")]), current: :stopped),
+    service("config", 2, cpu(1, [on("vault")])),
+    service("vault", 3, cpu(1, [on("dns")]), current: :stopped),
+    service("mail", 4, cpu(1), current: :stopped),
+  ]
+
+  expect steps_to(services, List.filled(4, Mode.full), each([], ["vault"])) == ["dns+vault", "mail"]
+}
+
+test "a cut that needn't have waited does once its service works" {
+  services: List<Service> = [
+    service("web", 1, cpu(2, [on("cache")]), reduced: cpu(1, [on("db")])),
+    service("cache", 2, cpu(1), current: :stopped),
+    service("db", 3, cpu(1, [on("disk")])),
+    service("disk", 4, cpu(1), current: :stopped),
+  ]
+
+  target: List<Mode> = [:reduced, :full, :full, :full]
+  expect steps_to(services, target, ["web"]) == ["web", "disk", "cache"]
+  expect steps_to(services, target, ["cache", "web"]) == ["cache", "disk", "web"]
+}
+
+// Whether this change could be made next by itself, even where dependencies are lacking already.
+fn can_go_alone(given: Outage, modes: [Mode], target: [Mode], number: Size) -> Bool {
+  var after = copy modes
+  after[number] = target[number]
+  (used, then) = (model.usage(given, modes), model.usage(given, after))
+  is_cut = target[number].level < modes[number].level
+  is_awaited = model.unmet_needs(given, after).any(((caller, mode, at)) => {
+    listed = given.services[caller]
+    needs = if mode == :full { listed.full.needs } else { listed.reduced?.needs else [] }
+    caller == number or (is_cut and model.position(given, needs[at].service) == number)
+  })
+
+  not is_awaited
+    and model.leaves_working(given, modes, after)
+    and [0, 1, 2].all(at => then[at] <= max(used[at], model.limits(given)[at]))
+}
+
+test "where services don't work, each step is still the first by the rules that's safe" {
+  set_time_limit(120s)
+  has_names = each(false, true)
+  for seed in 0..1000 {
+    given = model.with_marks(model.random_outage(seed, :free, 6), seed, one_in: 6)
+    (region, now) = (Region.of(given), model.modes_now(given))
+    first = if has_names { named_first(model.with_first(given, seed)) } else { [] }
+    for target in model.valid_plans(given) {
+      order = ranking.by_inherited_priority(region, target)
+      cuts = order.filter(number => target[number].level < now[number].level)
+      usual = cuts.reversed() + order.filter(number => target[number].level > now[number].level)
+      var modes = copy now
+      for step in steps(region, target, first) {
+        possible = usual.filter(
+          number => modes[number] != target[number] and can_go_alone(given, modes, target, number)
+        )
+
+        if step.size > 1 { expect not step.any(number => possible.has(number)) }
+        if first.first_where(number => modes[number] != target[number]) is some(named) {
+          if possible.has(named) { expect step == [named] }
+        } else if step.size == 1 {
+          expect step[0] == possible[0]
+        }
+
+        for number in step { modes[number] = target[number] }
+      }
+    }
+  }
+}

@@ -6,7 +6,8 @@ part of rollout
 
 type Hurry {
   first: List<Size>,
-  awaited: Set<Size> = Set(),  // The change that's being hurried, and all that it waits for.
+  named: Size? = none,         // The change that's being hurried.
+  awaited: Set<Size> = Set(),  // That one, and all that it waits for.
 
   // For each resource, the changes that free some of it, and all that they wait for.
   freeing: List<Set<Size>> = [],
@@ -24,7 +25,7 @@ fn Rollout.hurry(self, first: [Size]) -> Hurry {
     List.filled_by(@modes.size, number => Size(number)).filter(number => not @is_done(number))
   for resource in Resource.all {
     freeing = changes.filter(number => @frees(number, resource))
-    hurry.freeing.push(Set.of(@with_awaited(freeing)))
+    hurry.freeing.push(Set.of(@with_repairs(freeing)))
   }
 
   hurry.together = steps(@region, @target).filter(step => step.size > 1).map(step => Set.of(step))
@@ -41,26 +42,44 @@ fn Hurry.place_of(self, group: [Size]) -> Int {
   @first.find_where(number => group.has(number)) else @first.size
 }
 
-// The next step toward the earliest named change that's left. There's none once they're all made.
+// The next step toward the earliest named change that's left. There's none once they're all made,
+// or if no step is sure to bring it nearer.
 fn Rollout.hurried_step(self, groups: [List<Size>], edit hurry: Hurry) -> List<Size>? {
   proved require @is_on_course() and @has_left(groups)
   claim if result is some(step) { @is_safe(step) }
 
   named = try hurry.first.first_where(number => not @is_done(number))
-  if not hurry.awaited.has(named) { hurry.awaited = Set.of(@with_awaited([named])) }
+  if hurry.named != named {
+    hurry.named = named
+    hurry.awaited = Set.of(@with_repairs([named]))
+  }
 
-  if @first_to_go(groups, number => hurry.awaited.has(number)) is some(step) { return step }
+  if @awaited_step(groups, hurry) is some(step) { return step }
 
-  if @usual_step(hurry) is some(step) { return step }
-
-  // It lacks room. What would free that may lack room too, and then any that's freed may help.
+  // If it doesn't lack room, the steps so far have changed which repairs it needs.
   lacking = @lacking(groups, hurry.awaited)
+  if lacking.is_empty() {
+    hurry.awaited = Set.of(@with_repairs([named]))
+    return @awaited_step(groups, hurry)
+  }
+
+  // What would free the room may lack room too, and then any that's freed may help.
   for resources in [lacking[..], Resource.all[..]] {
     step = @first_to_go(groups, number => hurry.makes_room(number, resources))
     if step is not none { return step }
   }
 
-  @shared_step(groups)
+  // A repair that wasn't needed at the start isn't among those changes, and may go by itself.
+  shared = @shared_step(groups)
+  sharing = Set.of(shared)
+  @first_to_go(groups, number => sharing.has(number)) else shared
+}
+
+fn Rollout.awaited_step(self, groups: [List<Size>], hurry: Hurry) -> List<Size>? {
+  proved require @is_on_course() and @has_left(groups)
+  claim if result is some(step) { @is_safe(step) }
+
+  @first_to_go(groups, number => hurry.awaited.has(number)) else @usual_step(hurry)
 }
 
 // What's left of a step that an awaited change would share anyway, if that can go and none of its
@@ -109,5 +128,5 @@ fn Rollout.first_to_go(self, groups: [List<Size>], is_wanted: fn(Size) -> Bool) 
 fn Rollout.can_go(self, step: [Size]) -> Bool {
   claim if result and @is_on_course() and @are_pending(step) { @is_safe(step) }
 
-  @has_room_for(step) and @is_ready(step)
+  @has_room_for(step) and @is_ready(step) and @is_survived(step)
 }

@@ -7,6 +7,7 @@ spec fn Rollout.is_on_course(self) -> Bool {
     and lists_waits(@region, @target, @waits_for, @target.size)
     and @modes.size == @target.size
     and adds_up(@region, @modes, @usage)
+    and @health.describes(@region, @modes)
     and every number, mode in @modes {
       mode == @target[number] or mode == @region.services[number].current
     }
@@ -42,9 +43,14 @@ spec fn Rollout.has_awaited(self, step: [Size]) -> Bool {
   }
 }
 
+spec fn Rollout.leaves_working(self, step: [Size]) -> Bool {
+  rules.leaves_working(@region, @modes, with_changes(@modes, @target, step))
+}
+
 spec fn Rollout.is_safe(self, step: [Size]) -> Bool {
   @are_pending(step)
     and @has_awaited(step)
+    and @leaves_working(step)
     and rules.adds_to_no_overload(@region, @modes, with_changes(@modes, @target, step))
 }
 

@@ -277,13 +277,15 @@ pub spec fn works(region: Region, modes: [Mode], number: Int) -> Bool {
 
 // Each service that's flagged in `group` runs, and has its needs met by those that are flagged.
 pub spec fn is_self_sufficient(region: Region, modes: [Mode], group: [Bool]) -> Bool {
-  modes.size == region.services.size and group.size == modes.size and every number in 0..group.size {
-    if group[number] {
-      modes[number] != :stopped and every need in region.services[number].needs(modes[number]) {
-        is_met(need, modes) and group[need.service]
+  modes.size == region.services.size
+    and group.size == modes.size
+    and every number in 0..group.size {
+      if group[number] {
+        modes[number] != :stopped and every need in region.services[number].needs(modes[number]) {
+          is_met(need, modes) and group[need.service]
+        }
       }
     }
-  }
 }
 
 pub spec fn adds_to_no_overload(region: Region, before: [Mode], after: [Mode]) -> Bool {
