@@ -887,3 +887,42 @@ test "a service that works isn't moved to a database that doesn't" with scenario
     }
   })
 }
+
+test "a named cut that makes room goes ahead of unnamed ones, with its caller" with scenarios {
+  given = with_cpu(10, [
+    service("web", 1, cpu(2, [on("db", :full)]), reduced: cpu(1, [on("db")])),
+    service("db", 2, cpu(12), reduced: cpu(2)),
+    service("status", 3, cpu(1), current: :stopped),
+    service("mail", 8, cpu(2), reduced: cpu(1)),
+    service("new", 4, cpu(5), current: :stopped),
+  ])
+
+  input = json.encode(Outage { ..given, first: ["status", "db"] })
+  with_tool(() => {
+    expect run_command("--memory 0 --storage 0", input: input) == CommandResult {
+      stdout: """
+        SERVICE   MODE     PRIORITY  CPU  MEMORY  STORAGE
+        web       reduced         1    1       0        0
+        db        reduced         1    2       0        0
+        status    full            3    1       0        0
+        mail      reduced         8    1       0        0
+        new       full            4    5       0        0
+        Total                         10       0        0
+        Capacity                      10       0        0
+
+        Changes, in order:
+        1. reduce web
+        2. reduce db
+        3. start status (full)
+        4. reduce mail
+        5. start new (full)
+
+        With more capacity (each line includes those above it):
+        CPU  MEMORY  STORAGE  WOULD RESTORE
+        +11      +0       +0  upgrade web, upgrade db
+        +12      +0       +0  upgrade mail
+
+        """,
+    }
+  })
+}
