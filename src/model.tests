@@ -4,7 +4,7 @@ import random
 import ./outage { Capacity, Dependency, Mark, Mode, Outage, Profile, Service }
 import ./resources { Resources }
 
-fn profile_of(service: Service, mode: Mode) -> Profile {
+pub fn profile_of(service: Service, mode: Mode) -> Profile {
   match mode {
     :stopped => Profile {}
     :reduced => service.reduced else panic("{service.name} has no reduced mode")

@@ -330,8 +330,7 @@ fn can_go_alone(given: Outage, modes: [Mode], target: [Mode], number: Size) -> B
   (used, then) = (model.usage(given, modes), model.usage(given, after))
   is_cut = target[number].level < modes[number].level
   is_awaited = model.unmet_needs(given, after).any(((caller, mode, at)) => {
-    listed = given.services[caller]
-    needs = if mode == :full { listed.full.needs } else { listed.reduced?.needs else [] }
+    needs = model.profile_of(given.services[caller], mode).needs
     caller == number or (is_cut and model.position(given, needs[at].service) == number)
   })
 
@@ -368,4 +367,63 @@ test "where services don't work, each step is still the first by the rules that'
       }
     }
   }
+}
+
+// This change, and all that can't come after it, in a region where no dependency is lacking.
+fn with_all_awaited(given: Outage, modes: [Mode], target: [Mode], number: Size) -> List<Size> {
+  var found: List<Size> = [number], after = copy modes
+  loop {
+    for other in found { after[other] = target[other] }
+    (caller, mode, at) = model.unmet_needs(given, after).first() else return found
+    needs = model.profile_of(given.services[caller], mode).needs
+    found.push(if found.has(caller) { model.position(given, needs[at].service) } else { caller })
+  }
+}
+
+fn usage_with(given: Outage, modes: [Mode], target: [Mode], number: Size) -> List<Int> {
+  var after = copy modes
+  after[number] = target[number]
+  model.usage(given, after)
+}
+
+test "no unnamed change makes room while a named one, or what that waits for, could" {
+  set_time_limit(120s)
+  var checked = 0
+  for seed in 0..6000 {
+    // With a quarter of its processors gone, the region has cuts to make and no room.
+    var given = model.with_first(model.with_first(model.random_snug(seed), seed), -seed)
+    given.capacity.cpu = given.capacity.cpu * 3 / 4
+    for edit listed in given.services { listed.mark = none }
+
+    (region, first) = (Region.of(given), named_first(given))
+    target = choice.choose(region).plan.modes
+    var modes = model.modes_now(given)
+    for step in steps(region, target, first) {
+      left = first.filter(number => modes[number] != target[number])
+      named = left.first() else break
+      used = model.usage(given, modes)
+      if with_all_awaited(given, modes, target, named) == [named] {
+        then = usage_with(given, modes, target, named)
+        lacking = [0, 1, 2].filter(at => then[at] > max(used[at], model.limits(given)[at]))
+        var allowed = List<Size>()
+        for later in left {
+          awaited = with_all_awaited(given, modes, target, later)
+          allowed.push(later)
+          eased = usage_with(given, modes, target, later)
+          if awaited.has(named) or not lacking.any(at => eased[at] < used[at]) { continue }
+
+          allowed += awaited
+          if awaited.any(number => is_safe_next(given, modes, target, [number])) {
+            expect step.any(number => allowed.has(number))
+            checked += Int(awaited.size > 1)
+            break
+          }
+        }
+      }
+
+      for number in step { modes[number] = target[number] }
+    }
+  }
+
+  expect checked > 30
 }
