@@ -66,7 +66,8 @@ None.
   even if I name it, and even if that need isn't met now.
 - A named change that has no room waits for the changes that free a resource which it lacks. They go
   in the order above, with what they wait for, until it fits, so a small cut may go ahead of one that
-  would have been enough. If none of them can go, any change that frees something goes.
+  would have been enough. A later name that has to wait for this change makes no room for it. If none
+  of them can go, any change that frees something goes.
 - A named change that would share a step anyway takes that step with it, unless it can go alone.
 - Changes that wait for each other, or that have no room to go alone, share one step, which is marked
   "together". The rules hold before and after such a step, and not partway through it.

@@ -427,3 +427,30 @@ test "no unnamed change makes room while a named one, or what that waits for, co
 
   expect checked > 30
 }
+
+test "named cuts make room in the order named, unless one has to come after the named start" {
+  services: List<Service> = [
+    service("status", 1, cpu(1), current: :stopped),
+    service("web", 2, cpu(0, [on("db", :full)]), reduced: cpu(0)),
+    service("db", 3, cpu(40), reduced: cpu(0)),
+    service("app", 4, cpu(0, [on("index", :full)]), reduced: cpu(0)),
+    service("index", 5, cpu(30), reduced: cpu(0, [on("status")])),
+    service("mail", 9, cpu(30), reduced: cpu(0)),
+  ]
+
+  target = [Mode.full] + List.filled(5, Mode.reduced)
+  expect steps_to(services, target, ["status", "db", "mail"])[..3] == ["web", "db", "status"]
+  expect steps_to(services, target, ["status", "mail", "db"])[..2] == ["mail", "status"]
+  expect steps_to(services, target, ["status", "index"])[..2] == ["mail", "status"]
+}
+
+test "a named cut that makes room takes a step with it that it would share anyway" {
+  given = with_cpu(3, [
+    service("status", 1, cpu(1), current: :stopped),
+    service("web", 2, cpu(9), reduced: cpu(1, [on("static")])),
+    service("static", 3, cpu(1), current: :stopped),
+    service("batch", 9, cpu(20)),
+  ])
+
+  expect named_steps(given, ["status", "web"]) == ["web+static", "batch", "status"]
+}

@@ -1,7 +1,7 @@
 // Brings forward the changes that the commander named, as far as is safe.
 //
 // They're hurried one at a time, in her order. What one waits for goes ahead of it, and so do the
-// changes that make room for it.
+// changes that make room for it, the named ones first.
 part of rollout
 
 type Hurry {
@@ -11,6 +11,9 @@ type Hurry {
 
   // For each resource, the changes that free some of it, and all that they wait for.
   freeing: List<Set<Size>> = [],
+
+  // The `room_turns` that have been worked out for the change that's being hurried.
+  turns: Map<List<Resource>, Map<Size, Int>> = Map(),
 
   together: List<Set<Size>> = [],  // The changes that would share a step if none were named.
 }
@@ -52,6 +55,7 @@ fn Rollout.hurried_step(self, groups: [List<Size>], edit hurry: Hurry) -> List<S
   if hurry.named != named {
     hurry.named = named
     hurry.awaited = Set.of(@with_repairs([named]))
+    hurry.turns.clear()
   }
 
   if @awaited_step(groups, hurry) is some(step) { return step }
@@ -64,8 +68,13 @@ fn Rollout.hurried_step(self, groups: [List<Size>], edit hurry: Hurry) -> List<S
   }
 
   // What would free the room may lack room too, and then any that's freed may help.
-  for resources in [lacking[..], Resource.all[..]] {
-    step = @first_to_go(groups, number => hurry.makes_room(number, resources))
+  for resources in [lacking, copy Resource.all[..]] {
+    if not hurry.turns.has(resources) {
+      hurry.turns[resources] = @room_turns(hurry, named, resources)
+    }
+
+    step = @earliest_to_go(groups, hurry, hurry.turns[resources])
+      else @first_to_go(groups, number => hurry.makes_room(number, resources))
     if step is not none { return step }
   }
 
@@ -79,22 +88,62 @@ fn Rollout.awaited_step(self, groups: [List<Size>], hurry: Hurry) -> List<Size>?
   proved require @is_on_course() and @has_left(groups)
   claim if result is some(step) { @is_safe(step) }
 
-  @first_to_go(groups, number => hurry.awaited.has(number)) else @usual_step(hurry)
+  @first_to_go(groups, number => hurry.awaited.has(number))
+    else @usual_steps(hurry, number => hurry.awaited.has(number)).first()
 }
 
-// What's left of a step that an awaited change would share anyway, if that can go and none of its
+// What's left of each step that a wanted change would share anyway, if that can go and none of its
 // changes can go alone. Other changes aren't joined for speed, as the rules may not hold partway.
-fn Rollout.usual_step(self, hurry: Hurry) -> List<Size>? {
+fn Rollout.usual_steps(self, hurry: Hurry, is_wanted: fn(Size) -> Bool) -> List<List<Size>> {
   proved require @is_on_course()
-  claim if result is some(step) { @is_safe(step) }
+  claim every step in result { @is_safe(step) }
 
+  var found = List<List<Size>>()
   for shared in hurry.together {
+    if not shared.any(is_wanted) { continue }
     left = shared.keys().filter(number => not @is_done(number))
-    is_awaited = left.any(number => hurry.awaited.has(number))
-    if is_awaited and not left.any(number => @can_go([number])) and @can_go(left) { return left }
+    if left.any(is_wanted) and not left.any(number => @can_go([number])) and @can_go(left) {
+      found.push(left)
+    }
   }
 
-  none
+  found
+}
+
+// The later names that would free these resources for `named`, and all that they wait for. Each has
+// the place of the earliest name that it serves. A name that only helps an unnamed change to free
+// them has its place too, but brings nothing forward with it.
+fn Rollout.room_turns(self, hurry: Hurry, named: Size, resources: [Resource]) -> Map<Size, Int> {
+  proved require @is_on_course()
+
+  var turns = Map<Size, Int>()
+  for place, number in hurry.first {
+    if @is_done(number) or turns.has(number) or not hurry.makes_room(number, resources) { continue }
+
+    is_freeing = resources.any(resource => @frees(number, resource))
+    awaited = if is_freeing { @with_repairs([number]) } else { [number] }
+    if awaited.has(named) { continue }  // Its room would come too late.
+    for other in awaited { _ = turns.get_or_insert(other, place) }
+  }
+
+  turns
+}
+
+// Of the steps that can go, the first that has the earliest turn.
+fn Rollout.earliest_to_go(
+  self,
+  groups: [List<Size>],
+  hurry: Hurry,
+  turns: Map<Size, Int>,
+) -> List<Size>? {
+  proved require @is_on_course() and @has_left(groups)
+  claim if result is some(step) { @is_safe(step) }
+
+  if turns.is_empty() { return none }
+
+  alone = groups.filter(group => group.any(number => turns.has(number)) and @can_go(group))
+  possible = alone + @usual_steps(hurry, number => turns.has(number))
+  possible.min_by(step => step.filter_map(number => turns.get(number)).min() else 0)
 }
 
 fn Hurry.makes_room(self, number: Size, resources: [Resource]) -> Bool {
