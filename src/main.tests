@@ -926,3 +926,40 @@ test "a named cut that makes room goes ahead of unnamed ones, with its caller" w
     }
   })
 }
+
+test "a restoration doesn't raise a database that only an unused mode needs" with scenarios {
+  var given = with_cpu(0, [
+    service("web", 1, cpu(1, [on("search"), on("cart"), on("db")])),
+    service("cart", 2, cpu(1, [on("search", :full)])),
+    service("search", 3, cpu(2), reduced: cpu(1, [on("db", :full)])),
+    service("db", 4, cpu(50, [on("backup")]), reduced: cpu(1, [on("cache")])),
+    service("cache", 8, cpu(1)),
+    service("backup", 9, cpu(50)),
+  ])
+
+  for edit listed in given.services { listed.current = :stopped }
+  with_tool(() => {
+    expect run_command("--memory 0 --storage 0", input: json.encode(given)) == CommandResult {
+      stdout: """
+        SERVICE   MODE     PRIORITY  CPU  MEMORY  STORAGE
+        web       stopped         1    0       0        0
+        cart      stopped         2    0       0        0
+        search    stopped         3    0       0        0
+        db        stopped         4    0       0        0
+        cache     stopped         8    0       0        0
+        backup    stopped         9    0       0        0
+        Total                          0       0        0
+        Capacity                       0       0        0
+
+        Nothing has to change.
+
+        With more capacity (each line includes those above it):
+         CPU  MEMORY  STORAGE  WOULD RESTORE
+          +6      +0       +0  start web (full), start cart (full), start search (full), start db (reduced), start cache (full)
+         +56      +0       +0  start backup (full)
+        +105      +0       +0  upgrade db
+
+        """,
+    }
+  })
+}
