@@ -500,6 +500,21 @@ pub fn only_brings_in(given: Outage, modes: [Mode], later: [Mode], number: Int) 
   reached == later
 }
 
+// The least mode that this service could be in, for the needs of the `modes` that run. It has none
+// below full if its reduced mode needs more than `best` has.
+pub fn least_needed(given: Outage, modes: [Mode], best: [Mode], number: Int) -> Mode {
+  listed = given.services[number]
+  var needed = List<Mode>()
+  for caller, service in given.services {
+    needs = profile_of(service, modes[caller]).needs
+    needed += needs.filter(need => need.service == listed.name).map(need => need.mode)
+  }
+
+  may_reduce = listed.reduced is some(reduced)
+    and reduced.needs.all(need => Int(best[position(given, need.service)]) >= Int(need.mode))
+  if needed.is_empty() { :stopped } else if needed.has(:full) or not may_reduce { :full } else { :reduced }
+}
+
 // Raises a service to `mode`, and all that this needs. Where either mode will do, it takes
 // `least`'s.
 fn bring_in(given: Outage, least: [Mode], edit modes: List<Mode>, number: Int, mode: Mode) {
@@ -705,6 +720,25 @@ pub fn random_needy(seed: Int) -> Outage {
   }
 
   given
+}
+
+// Up to 12 services with no cycle. Each mode needs up to three of those that are listed after it.
+pub fn random_layers(seed: Int) -> Outage {
+  var rng = random.new(-seed), given = random_outage(seed, :free, 12)
+  count = given.services.size
+  for number, edit service in given.services {
+    service.full.needs = random_needs(edit rng, number + 1, count)
+    if edit service.reduced is some(reduced) { reduced.needs = random_needs(edit rng, number + 1, count) }
+  }
+
+  given
+}
+
+fn random_needs(edit rng: random.Rng, from: Int, to: Int) -> List<Dependency> {
+  List.filled_by(rng.below(min(to - from, 3) + 1), _ => {
+    mode = if rng.below(3) == 0 { Mode.full } else { Mode.reduced }
+    Dependency { service: "s{from + rng.below(min(to - from, 4))}", mode }
+  })
 }
 
 // Marks about one service in `one_in`.

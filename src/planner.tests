@@ -144,6 +144,32 @@ test "a restoration changes only one service and what that needs" {
   }
 }
 
+test "with no cycle, it raises the others only as far as the modes that run after it need" {
+  set_time_limit(120s)
+  for seed in 0..6000 {
+    var given = model.random_layers(seed)
+    if seed % 2 == 0 { given.capacity.cpu = 0 }
+    if seed % 3 == 0 { given.services[seed % given.services.size].mark = :lost }
+
+    made = plan(given)
+    var best = given.services.map(listed => if listed.mark == :lost { Mode.stopped } else { :full })
+    for blocked in made.blocked else [] {
+      best[model.position(given, blocked.service)] = blocked.best
+    }
+
+    var modes = modes_in(made)
+    for next in made.restorations {
+      make(given, edit modes, next.changes)
+
+      // The service that it restores is listed before all that it needs.
+      for change in next.changes[1..] {
+        expect change.to
+          == model.least_needed(given, modes, best, model.position(given, change.service))
+      }
+    }
+  }
+}
+
 test "changes share a step only if none of them could safely go first by itself" {
   for seed in 0..1500 {
     given = drawn(seed)
