@@ -30,6 +30,8 @@ None.
     left.
 16. Unless the search was cut short, no restoration asks for `+0 +0 +0`.
 17. No step starts or upgrades a service that won't work, or breaks one that worked and still runs.
+18. Beside the service that it restores, a restoration raises only what the modes that run after it
+    need, and only as far as they need, unless services need each other in a cycle.
 
 ## Other rules
 - A service *works* if it runs, and all that its mode needs runs in a good enough mode and works too.

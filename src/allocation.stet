@@ -233,7 +233,7 @@ fn Allocation.is_optional_upgrade(self, region: Region, number: Size) -> Bool {
     and @usage.minus(service.cost(:full)).plus(service.cost(:reduced)).fits_within(region.capacity)
 }
 
-fn Allocation.is_needed_in_full(self, region: Region, service: Size) -> Bool {
+pub fn Allocation.is_needed_in_full(self, region: Region, service: Size) -> Bool {
   region.callers[service].any(caller => {
     needs = region.services[caller].needs(@modes[caller])
     caller != service and needs.any(need => need.service == service and need.mode == :full)

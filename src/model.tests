@@ -512,7 +512,13 @@ pub fn least_needed(given: Outage, modes: [Mode], best: [Mode], number: Int) -> 
 
   may_reduce = listed.reduced is some(reduced)
     and reduced.needs.all(need => Int(best[position(given, need.service)]) >= Int(need.mode))
-  if needed.is_empty() { :stopped } else if needed.has(:full) or not may_reduce { :full } else { :reduced }
+  if needed.is_empty() {
+    :stopped
+  } else if needed.has(:full) or not may_reduce {
+    :full
+  } else {
+    :reduced
+  }
 }
 
 // Raises a service to `mode`, and all that this needs. Where either mode will do, it takes
@@ -728,7 +734,9 @@ pub fn random_layers(seed: Int) -> Outage {
   count = given.services.size
   for number, edit service in given.services {
     service.full.needs = random_needs(edit rng, number + 1, count)
-    if edit service.reduced is some(reduced) { reduced.needs = random_needs(edit rng, number + 1, count) }
+    if edit service.reduced is some(reduced) {
+      reduced.needs = random_needs(edit rng, number + 1, count)
+    }
   }
 
   given

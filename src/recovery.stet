@@ -67,13 +67,15 @@ pub fn stages(left: Narrowed, chosen: Allocation) -> List<Stage> {
 
   region = left.region
   spec start = left.actual(chosen.modes)
+  layers = ranking.layers(region)
+  callers_first = region.trade_offs.sorted_by(service => -Int(layers[service]))
   var reached = copy chosen, found = List<Stage>()
   for service in ranking.by_priority(region) {
     invariant reached.is_sound(region) and keep_promises(left.written, start, found)
     invariant left.is_actual(after_stages(start, found), reached.modes)
 
     if reached.modes[service] != :stopped or left.best[service] == :stopped { continue }
-    next = cheapest_start(region, reached, service)
+    next = cheapest_start(region, reached, service, callers_first)
     found.push(stage_between(left, reached, next))
     reached = next
   }
@@ -121,13 +123,46 @@ pub fn with_free_stages(region: Region, plan: Allocation) -> Allocation? {
 }
 
 // Starts a service at its minimum, unless running it in full plainly asks for less.
-fn cheapest_start(region: Region, start: Allocation, service: Size) -> Allocation {
+fn cheapest_start(
+  region: Region,
+  start: Allocation,
+  service: Size,
+  callers_first: [Size],
+) -> Allocation {
   proved require start.is_sound(region)
   claim result.is_sound(region) and result.is_at_least(start) and rules.runs(result.modes, service)
 
-  least = start.raised(region, service, :reduced)
-  full = start.raised(region, service, :full)
+  least = started(region, start, service, :reduced, callers_first)
+  full = started(region, start, service, :full, callers_first)
   if full.excess(region).is_less_than(least.excess(region)) { full } else { least }
+}
+
+// Runs a service in `mode`, with just what the modes that run then need. `raised` may start a
+// trade-off in full for a mode that it doesn't run in the end, so each is looked over, after its
+// callers. In a cycle there's no such order, and some may be left higher than they need be.
+fn started(
+  region: Region,
+  start: Allocation,
+  service: Size,
+  mode: Mode,
+  callers_first: [Size],
+) -> Allocation {
+  proved require start.is_sound(region)
+  claim result.is_sound(region) and result.is_at_least(start)
+  claim service < result.modes.size and result.modes[service].level >= mode.level
+
+  var next = start.raised(region, service, mode)
+  for other in callers_first {
+    is_brought_in_full =
+      other != service and start.modes[other] == :stopped and next.modes[other] == :full
+    if not is_brought_in_full or next.is_needed_in_full(region, other) { continue }
+
+    var guide = copy next.modes
+    guide[other] = :reduced
+    next = start.raised(region, service, mode, guide)
+  }
+
+  next
 }
 
 fn stage_between(left: Narrowed, earlier: Allocation, later: Allocation) -> Stage {
