@@ -1,0 +1,62 @@
+#!/usr/bin/env python3
+"""Times the built program, $PROGRAM, on tangled regions: 2,000 services, nearly all with a trade-off,
+and about three needs for each mode. Each has to get a valid plan in under 20 seconds.
+"""
+import json
+import os
+import random
+import subprocess
+import time
+
+RESOURCES = ("cpu", "memory", "storage")
+LEVEL = {"stopped": 0, "reduced": 1, "full": 2}
+COUNT = 2000
+
+
+def tangle(seed):
+    rng = random.Random(seed)
+
+    def mode(low, high):
+        uses = {resource: rng.randint(low, high) for resource in RESOURCES}
+        needs = [
+            {"service": f"s{rng.randrange(COUNT)}", "mode": rng.choice(["reduced"] * 3 + ["full"])}
+            for _ in range(rng.randint(0, 6))
+        ]
+        return {"uses": uses, "needs": needs}
+
+    return [
+        {"name": f"s{n}", "priority": rng.randint(1, 3), "full": mode(5, 40), "reduced": mode(1, 30)}
+        for n in range(COUNT)
+    ]
+
+
+def run(name, services, percent):
+    """Returns the plan's modes."""
+    capacity = {r: sum(s["full"]["uses"][r] for s in services) * percent // 100 for r in RESOURCES}
+    outage = json.dumps({"capacity": capacity, "services": services}).encode()
+    started = time.monotonic()
+    command = [os.environ["PROGRAM"], "--json"]
+    ended = subprocess.run(command, input=outage, capture_output=True, timeout=20, check=True)
+    print(f"{name} at {percent}%: {time.monotonic() - started:.2f} s", flush=True)
+
+    modes = {row["name"]: row["mode"] for row in json.loads(ended.stdout)["services"]}
+    running = [entry[modes[entry["name"]]] for entry in services if modes[entry["name"]] != "stopped"]
+    room = {r: capacity[r] - sum(profile["uses"][r] for profile in running) for r in RESOURCES}
+
+    def has_needs(profile):
+        return all(LEVEL[modes[each["service"]]] >= LEVEL[each["mode"]] for each in profile["needs"])
+
+    assert min(room.values()) >= 0 and all(map(has_needs, running))
+
+    # However hurried it was, it left out no start or upgrade that plainly fits.
+    for entry in services:
+        now = modes[entry["name"]]
+        freed = entry[now]["uses"] if now != "stopped" else dict.fromkeys(RESOURCES, 0)
+        for mode in ("reduced", "full"):
+            if LEVEL[mode] > LEVEL[now] and has_needs(entry[mode]):
+                assert any(entry[mode]["uses"][r] > room[r] + freed[r] for r in RESOURCES)
+    return modes
+
+
+for percent in (20, 30):
+    run("the ticket's region", tangle(1), percent)
