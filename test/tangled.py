@@ -1,32 +1,42 @@
 #!/usr/bin/env python3
 """Times the built program, $PROGRAM, on tangled regions: 2,000 services, nearly all with a trade-off,
 and about three needs for each mode. Each has to get a valid plan in under 20 seconds.
+
+The first argument, if any, is how many regions to draw besides the ticket's.
 """
 import json
 import os
 import random
 import subprocess
+import sys
 import time
 
 RESOURCES = ("cpu", "memory", "storage")
 LEVEL = {"stopped": 0, "reduced": 1, "full": 2}
 COUNT = 2000
+DRAWN = int(sys.argv[1]) if len(sys.argv) > 1 else 3
 
 
-def tangle(seed):
+def tangle(seed, reach=lambda number: range(COUNT)):
+    """Each service's needs are drawn from those in its reach."""
     rng = random.Random(seed)
 
-    def mode(low, high):
+    def mode(others, low, high):
         uses = {resource: rng.randint(low, high) for resource in RESOURCES}
         needs = [
-            {"service": f"s{rng.randrange(COUNT)}", "mode": rng.choice(["reduced"] * 3 + ["full"])}
-            for _ in range(rng.randint(0, 6))
+            {"service": f"s{rng.choice(others)}", "mode": rng.choice(["reduced"] * 3 + ["full"])}
+            for _ in range(rng.randint(0, 6) if others else 0)
         ]
         return {"uses": uses, "needs": needs}
 
     return [
-        {"name": f"s{n}", "priority": rng.randint(1, 3), "full": mode(5, 40), "reduced": mode(1, 30)}
-        for n in range(COUNT)
+        {
+            "name": f"s{number}",
+            "priority": rng.randint(1, 3),
+            "full": mode(reach(number), 5, 40),
+            "reduced": mode(reach(number), 1, 30),
+        }
+        for number in range(COUNT)
     ]
 
 
@@ -60,3 +70,15 @@ def run(name, services, percent):
 
 for percent in (20, 30):
     run("the ticket's region", tangle(1), percent)
+
+SHAPES = {
+    "any": lambda number: range(COUNT),
+    "earlier": lambda number: range(number),
+    "nearby": lambda number: range(max(number - 100, 0), min(number + 20, COUNT)),
+}
+for seed in range(2, 2 + DRAWN):
+    shape = list(SHAPES)[seed % len(SHAPES)]
+    services, percent = tangle(seed, SHAPES[shape]), random.Random(seed).randint(1, 90)
+    modes = run(f"region {seed}, which needs {shape} services,", services, percent)
+    followed = [entry | {"current": modes[entry["name"]]} for entry in services]
+    run("  and again, once the plan is followed,", followed, percent)
