@@ -44,6 +44,9 @@ None.
   those gains don't need. That search may give up, with no warning.
 - From the service that a warning names on down, rules 4 and 5 take shorter searches, which may give
   up too. Planning again with more capacity only gives a worse plan if that one has a warning.
+- After about three seconds of guessing at which services fit, a guess is dropped if it's over
+  capacity and has followed 50 needs. That can change a plan that's cut short, but in any other only
+  the upgrades.
 - The least important service's minimum comes before the most important upgrade. A minimum that
   doesn't fit is passed over, and less important ones that do fit still run.
 - Load is in the region's own processor, memory and storage units. A dependency has no ceiling of

@@ -1,5 +1,6 @@
 // A choice of modes that honors every dependency, and what it uses. It may be over capacity.
 // Nothing here stops a service, so a minimum that has been granted is never lost.
+import ./effort { Effort }
 import ./outage { Mode }
 import ./region { Need, Region }
 import ./resources { Resources }
@@ -86,6 +87,35 @@ pub fn Allocation.raised(
     }
   }
 
+  var effort = Effort.new(none)
+  @raised_within(edit effort, region, service, mode, guide)
+    else panic("an unlimited effort ran out")
+}
+
+// The same, but if the effort is spent it may return none for what wouldn't fit at the first try.
+pub fn Allocation.raised_within(
+  self,
+  edit effort: Effort,
+  region: Region,
+  service: Size,
+  mode: Mode,
+  guide: [Mode] = [],
+) -> Allocation? {
+  proved require @is_sound(region)
+  claim if result is some(next) {
+    next.is_sound(region)
+      and next.keeps(self)
+      and next.is_at_least(self)
+      and service < next.modes.size
+      and next.modes[service].level >= mode.level
+  }
+
+  claim every other: List<Mode> {
+    if @leads_to(region, other, guide) and is_met(Need.of(service, mode), other) {
+      result is some(next) and next.leads_to(region, other, guide) and next.fits(region)
+    }
+  }
+
   demand = Need.of(service, mode)
   var starts = copy guide
   loop {
@@ -94,7 +124,7 @@ pub fn Allocation.raised(
     }
 
     var next = copy self
-    upgrades = next.meet(region, [demand], starts)
+    upgrades = try next.meet(edit effort, region, [demand], starts)
 
     // If a trade-off was started reduced and then turned out to be needed in full, start it that
     // way, so as not to pay for what only its reduced mode needs.
@@ -153,8 +183,8 @@ pub fn Allocation.meeting(region: Region, demands: [Need], guide: [Mode]) -> All
   claim result.is_sound(region) and meets_all(result.modes, demands)
   claim if is_valid(region, guide) and meets_all(guide, demands) { result.fits(region) }
 
-  var built = Allocation.all_stopped(region)
-  _ = built.meet(region, demands, guide)
+  var built = Allocation.all_stopped(region), effort = Effort.new(none)
+  _ = built.meet(edit effort, region, demands, guide) else panic("an unlimited effort ran out")
   prove if is_valid(region, guide) and meets_all(guide, demands) { built.fits(region) } by {
     rules.growing_frees_nothing(region, built.modes, guide, guide)
   }
@@ -178,8 +208,9 @@ pub fn Allocation.running(self) -> List<Size> {
 }
 
 // Takes back a service's upgrade, and starts what its reduced mode requires. Returns none if it has
-// no reduced mode, or a running service needs it in full.
-pub fn Allocation.lowered(self, region: Region, number: Size) -> Allocation? {
+// no reduced mode, or a running service needs it in full, or the effort is spent and it doesn't
+// fit.
+pub fn Allocation.lowered(self, edit effort: Effort, region: Region, number: Size) -> Allocation? {
   proved require @is_sound(region)
   claim if result is some(next) { next.is_sound(region) and next.keeps(self) }
 
@@ -188,7 +219,7 @@ pub fn Allocation.lowered(self, region: Region, number: Size) -> Allocation? {
 
   var next = copy self
   next.set(region, number, :reduced)
-  _ = next.meet(region, service.needs(:reduced), [])
+  _ = try next.meet(edit effort, region, service.needs(:reduced), [])
   next
 }
 
@@ -241,21 +272,31 @@ pub fn Allocation.is_needed_in_full(self, region: Region, service: Size) -> Bool
 }
 
 // Raises services until `demands` are met, and so are the needs of every mode that this brings in.
-// Returns the needs that took a service from reduced to full.
-fn Allocation.meet(edit self, region: Region, demands: [Need], guide: [Mode]) -> List<Need> {
+// Returns the needs that took a service from reduced to full, or none if it gave up partway.
+fn Allocation.meet(
+  edit self,
+  edit effort: Effort,
+  region: Region,
+  demands: [Need],
+  guide: [Mode],
+) -> List<Need>? {
   proved require adds_up(region, @modes, @usage) and lacks_only(region, @modes, demands)
-  claim @is_sound(region) and @is_at_least(old self)
-  claim meets_all(@modes, demands)
-  claim every need in result {
-    need.mode == :full and (old self).may_reduce(region, need.service, guide)
+  claim if result is some(late) {
+    @is_sound(region)
+      and @is_at_least(old self)
+      and meets_all(@modes, demands)
+      and every need in late {
+        need.mode == :full and (old self).may_reduce(region, need.service, guide)
+      }
   }
 
   claim every other: List<Mode> {
     if (old self).leads_to(region, other, guide) and meets_all(other, demands) {
-      @leads_to(region, other, guide) and meets_all(other, result)
+      result is some(late) and @leads_to(region, other, guide) and meets_all(other, late)
     }
   }
 
+  patience = effort.patience()
   var wanted = copy demands, done = 0, upgrades = List<Need>()
   while done < wanted.size {
     invariant adds_up(region, @modes, @usage) and @is_at_least(old self)
@@ -275,6 +316,16 @@ fn Allocation.meet(edit self, region: Region, demands: [Need], guide: [Mode]) ->
       }
     }
 
+    if done > patience and not @fits(region) {
+      prove every other: List<Mode> { not @leads_to(region, other, guide) } by {
+        if @leads_to(region, other, guide) {
+          rules.growing_frees_nothing(region, @modes, other, guide)
+        }
+      }
+
+      return none
+    }
+
     need = wanted[done]
     done += 1
     if @modes[need.service].level >= need.mode.level { continue }
@@ -285,6 +336,7 @@ fn Allocation.meet(edit self, region: Region, demands: [Need], guide: [Mode]) ->
     wanted.extend(region.services[need.service].needs(granted))
   }
 
+  effort.spend(done)
   upgrades
 }
 

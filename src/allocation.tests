@@ -42,13 +42,14 @@ test "an upgrade can be taken back unless a running service needs it" {
     service("static", 1, cpu(10)),
   ]))
 
+  var effort = Effort.new()
   full = Allocation.all_stopped(region).raised(region, 0, :full)
-  expect full.lowered(region, 1) is none
+  expect full.lowered(edit effort, region, 1) is none
 
-  fallback = try full.lowered(region, 0)
+  fallback = try full.lowered(edit effort, region, 0)
   expect fallback.modes == [:reduced, :full, :full] and fallback.usage.cpu == 111
-  expect fallback.lowered(region, 1)?.usage.cpu == 61
-  expect fallback.lowered(region, 2) is none
+  expect fallback.lowered(edit effort, region, 1)?.usage.cpu == 61
+  expect fallback.lowered(edit effort, region, 2) is none
 }
 
 test "a dependency that one path needs in full doesn't bring in its reduced mode's fallback" {
@@ -61,4 +62,15 @@ test "a dependency that one path needs in full doesn't bring in its reduced mode
 
   checkout = Allocation.all_stopped(region).raised(region, 0, :full)
   expect checkout.modes == [:full, :full, :full, :stopped] and checkout.usage.cpu == 4
+}
+
+test "once the effort is spent, a long guess is dropped if it doesn't fit, and only then" {
+  chain = List.filled_by(200, at => service("s{at}", 1, cpu(1, [on("s{min(at + 1, 199)}")])))
+  (capacity, steps, first, is_dropped) =
+    each((199, 1000, 0, false), (100, 0, 0, true), (200, 0, 0, false), (0, 0, 190, false))
+
+  region = Region.of(with_cpu(capacity, chain))
+  var effort = Effort.new(steps)
+  trial = Allocation.all_stopped(region).raised_within(edit effort, region, first, :full)
+  expect (trial is none) == is_dropped
 }

@@ -9,6 +9,7 @@
 import ./allocation { Allocation }
 import ./best
 import ./displacement
+import ./effort { Effort }
 import ./mixes { Finder }
 import ./outage { Mode }
 import ./ranking
@@ -17,6 +18,9 @@ import ./region { Region }
 import ./rules
 import ./search
 import ./sparing
+
+// `minimums` may be asked in every round, so it gets a tenth of the usual effort.
+const steps_for_minimums = 25_000_000
 
 pub data Choice {
   plan: Allocation,
@@ -53,14 +57,15 @@ pub fn choose(region: Region, guide: [Mode] = []) -> Choice {
   all_full = Allocation.at_least(region, List.filled(region.services.size, Mode.full))
   if all_full.fits(region) { return Choice { plan: all_full, cut_short_at: none } }
 
+  var effort = Effort.new()
   secured = if is_searched(region) {
     search.best_minimums(region)
   } else {
-    first_guess(region, guide)
+    first_guess(region, edit effort, guide)
   }
 
   if region.trade_offs.size <= search.max_trade_offs {
-    searched = upgraded(region, secured)
+    searched = upgraded(region, secured, edit effort)
     plan = sparing.with_no_changes(region, searched) else searched
     proof allocation.keeping_is_as_good(region, plan, secured)
     prove rules.is_best(region, plan.modes)
@@ -70,15 +75,15 @@ pub fn choose(region: Region, guide: [Mode] = []) -> Choice {
 
   attempt = best.attempt(region, secured, best.step_limit(region))
   is_best = best.first_doubt(region, attempt.plan, attempt.is_ruled_out) is none
-  start = upgraded(region, attempt.plan)
+  start = upgraded(region, attempt.plan, edit effort)
   proof allocation.keeping_is_as_good(region, start, attempt.plan)
-  plan = mended(region, start, is_best)
+  plan = mended(region, start, is_best, edit effort)
   proof rules.no_worse_runs_kept(region, secured.modes, plan.modes)
   Choice { plan, cut_short_at: best.first_doubt(region, plan, attempt.is_ruled_out) }
 }
 
 // An upgrade can leave a standby with no caller, so it's the finished plan that is looked over.
-fn mended(region: Region, start: Allocation, is_best: Bool) -> Allocation {
+fn mended(region: Region, start: Allocation, is_best: Bool, edit effort: Effort) -> Allocation {
   proved require start.is_sound(region) and start.fits(region)
   proved require if is_best { rules.is_best(region, start.modes) }
   claim result.is_sound(region) and result.fits(region) and result.is_as_good_as(region, start)
@@ -96,19 +101,29 @@ fn mended(region: Region, start: Allocation, is_best: Bool) -> Allocation {
     invariant plan.is_sound(region) and plan.fits(region) and plan.is_as_good_as(region, start)
 
     // If it's known to run the best services, only its upgrades can be improved.
-    gained = if is_best { none } else { with_better_services(region, plan, edit finder) }
+    gained = if is_best {
+      none
+    } else {
+      with_better_services(region, plan, edit finder, edit effort)
+    }
+
     better = gained else with_better_modes(region, plan, edit cut_finder) else return plan
     proof allocation.keeping_is_as_good(region, better, plan)
-    plan = upgraded(region, with_minimums(region, better))
+    plan = upgraded(region, with_minimums(region, better, edit effort), edit effort)
     proof allocation.keeping_is_as_good(region, plan, better)
   }
 }
 
-fn with_better_services(region: Region, plan: Allocation, edit finder: Finder) -> Allocation? {
+fn with_better_services(
+  region: Region,
+  plan: Allocation,
+  edit finder: Finder,
+  edit effort: Effort,
+) -> Allocation? {
   proved require plan.is_sound(region) and plan.fits(region)
 
-  displacement.with_fewer_services(region, plan, edit finder)
-    else displacement.with_fewer_upgrades(region, plan)
+  displacement.with_fewer_services(region, plan, edit finder, edit effort)
+    else displacement.with_fewer_upgrades(region, plan, edit effort)
     else displacement.with_other_modes(region, plan, edit finder)
     else with_no_upgrades(region, plan)
 }
@@ -124,7 +139,7 @@ fn with_better_modes(region: Region, plan: Allocation, edit finder: Finder) -> A
 
 // Starts the services at their minimums, unless more important ones run now and can go on so, or
 // the guide's modes fit more of the kept ones.
-fn first_guess(region: Region, guide: [Mode] = []) -> Allocation {
+fn first_guess(region: Region, edit effort: Effort, guide: [Mode] = []) -> Allocation {
   claim result.is_sound(region) and result.fits(region)
   claim rules.is_best_for(region, result.modes, [])
     and rules.is_no_worse_than_now(region, result.modes)
@@ -132,7 +147,7 @@ fn first_guess(region: Region, guide: [Mode] = []) -> Allocation {
     rules.runs_kept(region, result.modes)
   }
 
-  fresh = with_minimums(region, Allocation.all_stopped(region))
+  fresh = with_minimums(region, Allocation.all_stopped(region), edit effort)
   now = Allocation.at_least(region, region.services.map(service => service.current))
   kept = ranking.kept_first(region).filter(service => region.services[service].is_kept())
   prove every number, service in region.services { service.is_kept() == kept.has(number) }
@@ -180,9 +195,10 @@ pub fn minimums(region: Region, plan: Allocation) -> Allocation {
 
   claim rules.has_no_room(region, result.modes)
 
-  var bare = plan.without_upgrades(region)
+  // This has an effort of its own, so that its answer depends on nothing but the plan.
+  var bare = plan.without_upgrades(region), effort = Effort.new(steps_for_minimums)
   loop {
-    more = with_minimums(region, bare)
+    more = with_minimums(region, bare, edit effort)
     if more == bare { return bare }
     bare = more.without_upgrades(region)
   }
@@ -201,7 +217,7 @@ fn with_no_upgrades(region: Region, plan: Allocation) -> Allocation? {
   if bare.running().all(service => plan.modes[service] != :stopped) { none } else { bare }
 }
 
-fn upgraded(region: Region, secured: Allocation) -> Allocation {
+fn upgraded(region: Region, secured: Allocation, edit effort: Effort) -> Allocation {
   proved require secured.is_sound(region) and secured.fits(region)
   claim result.is_sound(region) and result.fits(region) and result.keeps(secured)
 
@@ -215,7 +231,7 @@ fn upgraded(region: Region, secured: Allocation) -> Allocation {
   loop {
     next = with_upgrades(region, chosen)
     if next == chosen { return chosen }
-    chosen = with_minimums(region, next)
+    chosen = with_minimums(region, next, edit effort)
   }
 }
 
@@ -224,7 +240,7 @@ fn is_searched(region: Region) -> Bool { 1 <= region.trade_offs.size <= search.m
 
 // Starts the stopped services that fit, the most important first. Each brings its dependencies with
 // it, which is how they get its priority, and one that doesn't fit holds nothing for them.
-fn with_minimums(region: Region, start: Allocation) -> Allocation {
+fn with_minimums(region: Region, start: Allocation, edit effort: Effort) -> Allocation {
   proved require start.is_sound(region) and start.fits(region)
   claim result.is_sound(region) and result.fits(region) and result.keeps(start)
   claim result.is_best_from(region, start)
@@ -240,7 +256,7 @@ fn with_minimums(region: Region, start: Allocation) -> Allocation {
     invariant chosen.is_sound(region) and chosen.fits(region) and chosen.keeps(start)
     invariant chosen == start or chosen.is_best_from(region, start)
 
-    next = with_each_started(region, chosen, order, flexible)
+    next = with_each_started(region, chosen, order, flexible, edit effort)
     if next == chosen { return chosen }
     chosen = next
   }
@@ -252,6 +268,7 @@ fn with_each_started(
   start: Allocation,
   order: [Size],
   flexible: [Size],
+  edit effort: Effort,
 ) -> Allocation {
   proved require start.is_sound(region) and start.fits(region) and rules.is_ranking(region, order)
   claim result.is_sound(region) and result.fits(region) and result.keeps(start)
@@ -271,7 +288,7 @@ fn with_each_started(
     }
 
     if chosen.modes[service] == :stopped {
-      chosen = started(region, chosen, service, flexible) else continue
+      chosen = started(region, chosen, service, flexible, edit effort) else continue
     }
 
     spec secured = secured + [service]
@@ -281,7 +298,13 @@ fn with_each_started(
 }
 
 // Starts a service in the least mode that can be made to fit.
-fn started(region: Region, start: Allocation, service: Size, flexible: [Size]) -> Allocation? {
+fn started(
+  region: Region,
+  start: Allocation,
+  service: Size,
+  flexible: [Size],
+  edit effort: Effort,
+) -> Allocation? {
   proved require start.is_sound(region)
   claim if result is some(found) {
     found.is_sound(region)
@@ -296,14 +319,24 @@ fn started(region: Region, start: Allocation, service: Size, flexible: [Size]) -
     }
   }
 
-  least = made_to_fit(region, start.raised(region, service, :reduced), flexible)
-  if least is not none or region.services[service].reduced is none { return least }
-  made_to_fit(region, start.raised(region, service, :full), flexible)
+  if start.raised_within(edit effort, region, service, :reduced) is some(trial) {
+    least = made_to_fit(region, trial, flexible, edit effort)
+    if least is not none { return least }
+  }
+
+  if region.services[service].reduced is none { return none }
+  full = try start.raised_within(edit effort, region, service, :full)
+  made_to_fit(region, full, flexible, edit effort)
 }
 
 // Brings an allocation within capacity by switching some of `flexible` to their other mode, in that
 // order. An upgrade that is made here isn't optional, since a minimum depends on it.
-fn made_to_fit(region: Region, start: Allocation, flexible: [Size]) -> Allocation? {
+fn made_to_fit(
+  region: Region,
+  start: Allocation,
+  flexible: [Size],
+  edit effort: Effort,
+) -> Allocation? {
   proved require start.is_sound(region)
   claim if result is some(found) {
     found.is_sound(region) and found.fits(region) and found.keeps(start)
@@ -321,7 +354,7 @@ fn made_to_fit(region: Region, start: Allocation, flexible: [Size]) -> Allocatio
     var has_changed = false
     for service in flexible {
       if trial.fits(region) { break }
-      trial = switched_to_save(region, trial, service) else continue
+      trial = switched_to_save(region, trial, service, edit effort) else continue
       has_changed = true
     }
 
@@ -333,7 +366,7 @@ fn made_to_fit(region: Region, start: Allocation, flexible: [Size]) -> Allocatio
 
   // An early switch may have taken the room that a better one needed, so try each by itself.
   for service in flexible {
-    alone = switched_to_save(region, start, service) else continue
+    alone = switched_to_save(region, start, service, edit effort) else continue
     if alone.fits(region) { return alone }
   }
 
@@ -341,7 +374,12 @@ fn made_to_fit(region: Region, start: Allocation, flexible: [Size]) -> Allocatio
 }
 
 // Switches a running service to its other mode, if that eases an excess and worsens none.
-fn switched_to_save(region: Region, start: Allocation, number: Size) -> Allocation? {
+fn switched_to_save(
+  region: Region,
+  start: Allocation,
+  number: Size,
+  edit effort: Effort,
+) -> Allocation? {
   proved require start.is_sound(region)
   claim if result is some(found) { found.is_sound(region) and found.keeps(start) }
 
@@ -357,9 +395,9 @@ fn switched_to_save(region: Region, start: Allocation, number: Size) -> Allocati
   if not estimate.excess_over(region.capacity).is_less_than(excess) { return none }
 
   next = if other == :full {
-    start.raised(region, number, :full)
+    try start.raised_within(edit effort, region, number, :full)
   } else {
-    try start.lowered(region, number)
+    try start.lowered(edit effort, region, number)
   }
 
   if next.excess(region).is_less_than(excess) { next } else { none }

@@ -10,7 +10,13 @@ fn modes(given: Outage) -> List<Mode> { choose(Region.of(given)).plan.modes }
 fn modes_if(is_cut_short: Bool, given: Outage) -> List<Mode> {
   region = Region.of(given)
   if not is_cut_short or region.trade_offs.size <= search.max_trade_offs { return modes(given) }
-  mended(region, upgraded(region, first_guess(region)), is_best: false).modes
+  as_if_cut_short(region)
+}
+
+fn as_if_cut_short(region: Region, guide: [Mode] = []) -> List<Mode> {
+  var effort = Effort.new()
+  start = upgraded(region, first_guess(region, edit effort, guide), edit effort)
+  mended(region, start, false, edit effort).modes
 }
 
 test "a dependency is as important as the service that needs it" {
@@ -536,10 +542,23 @@ test "where the search is cut short, what's kept still runs, and its upgrade goe
     left = Narrowed.of(region)
     if left.region.trade_offs.size <= search.max_trade_offs { continue }
 
-    start = first_guess(left.region, guide: model.plans_running(given, [])[0])
-    chosen = left.actual(mended(left.region, upgraded(left.region, start), is_best: false).modes)
+    chosen = left.actual(as_if_cut_short(left.region, guide: model.plans_running(given, [])[0]))
     expect model.obeys(given, chosen)
     expect model.fits(given, chosen) and model.unmet_needs(given, chosen).is_empty()
     expect model.outbid(given, chosen) == [] and model.passed_over(given, chosen) == []
   }
+}
+
+test "once the effort for guesses is spent, a service still gets a less important one's room" {
+  // Reduced, web would bring in a chain that's far too long, so that guess is dropped.
+  chain = List.filled_by(200, at => service("s{at}", 9, cpu(1, [on("s{min(at + 1, 199)}")])))
+  services = [
+    service("web", 1, cpu(5), reduced: cpu(1, [on("s0")]), current: :stopped),
+    service("wiki", 2, cpu(5)),
+  ]
+
+  region = Region.of(crowded(with_cpu(5, services + chain)))
+  var effort = Effort.new(0)
+  expect mended(region, Allocation.of(region, [1], []), false, edit effort).modes[..2]
+    == [:full, :stopped]
 }

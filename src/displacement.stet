@@ -1,6 +1,7 @@
 // Gives a service the room that less important ones or upgrades hold. Where the search for the best
 // plan was cut short, what was brought in for a caller may outlast the need for it.
 import ./allocation { Allocation }
+import ./effort { Effort }
 import ./mixes { Finder }
 import ./outage { Mode }
 import ./ranking
@@ -15,7 +16,12 @@ const max_upgrades = 100
 // A plan that runs a more important service than `plan` does, if stopping less important ones and
 // taking back upgrades makes room for one. It shares the capacity out again in order of importance,
 // and each service with a trade-off keeps its mode where it can.
-pub fn with_fewer_services(region: Region, plan: Allocation, edit finder: Finder) -> Allocation? {
+pub fn with_fewer_services(
+  region: Region,
+  plan: Allocation,
+  edit finder: Finder,
+  edit effort: Effort,
+) -> Allocation? {
   proved require plan.is_sound(region) and plan.fits(region)
   claim if result is some(found) { found.is_sound(region) and found.fits(region) }
   claim rules.is_best_for(region, (result else plan).modes, plan.modes)
@@ -36,8 +42,8 @@ pub fn with_fewer_services(region: Region, plan: Allocation, edit finder: Finder
     }
 
     if kept.modes[service] == :stopped {
-      kept =
-        started(region, kept, secured, service, plan.modes, flexible, edit finder) else continue
+      kept = started(region, kept, secured, service, plan.modes, flexible, edit finder, edit effort)
+        else continue
     }
 
     secured.push(service)
@@ -66,7 +72,7 @@ pub fn with_fewer_services(region: Region, plan: Allocation, edit finder: Finder
 
 // A plan that runs all that `plan` does and more, if taking back a trade-off's full mode makes
 // room. The full modes that nothing needs then are taken back too.
-pub fn with_fewer_upgrades(region: Region, plan: Allocation) -> Allocation? {
+pub fn with_fewer_upgrades(region: Region, plan: Allocation, edit effort: Effort) -> Allocation? {
   proved require plan.is_sound(region) and plan.fits(region)
   claim if result is some(found) {
     found.is_sound(region) and found.fits(region) and found.keeps(plan)
@@ -77,8 +83,8 @@ pub fn with_fewer_upgrades(region: Region, plan: Allocation) -> Allocation? {
   var shortfalls = List<Shortfall>()
   for service in order.filter(service => plan.modes[service] == :stopped) {
     for mode in [Mode.reduced, Mode.full] {
-      lacks = kept.raised(region, service, mode).excess(region)
-      shortfalls.push(Shortfall { service, mode, lacks })
+      over = kept.raised_within(edit effort, region, service, mode) else continue
+      shortfalls.push(Shortfall { service, mode, lacks: over.excess(region) })
     }
   }
 
@@ -146,7 +152,7 @@ pub fn with_better_upgrades(region: Region, plan: Allocation) -> Allocation? {
   running = plan.running()
   flexible = trade_offs_among(region, ranking.by_inherited_priority(region, plan.modes)).reversed()
   var kept = Allocation.of(region, running, plan.modes)
-  var granted = Set<Size>(), finder = Finder.new(region)
+  var granted = Set<Size>(), finder = Finder.new(region), effort = Effort.new(none)
   ranking.pass_down(region, (service, _) => {
     if plan.modes[service] == :stopped { return Mode.stopped }
 
@@ -156,8 +162,17 @@ pub fn with_better_upgrades(region: Region, plan: Allocation) -> Allocation? {
     } else {
       upgrades = flexible.filter(other => kept.modes[other] == :full and not granted.has(other))
       in_full = granted.keys() + [service]
-      taking_back(region, kept, raised, service, running, in_full, upgrades, edit finder)
-        else return Mode.reduced
+      taking_back(
+        region,
+        kept,
+        raised,
+        service,
+        running,
+        in_full,
+        upgrades,
+        edit finder,
+        edit effort,
+      ) else return Mode.reduced
     }
 
     granted.add(service)
@@ -193,6 +208,7 @@ fn started(
   guide: [Mode],
   flexible: [Size],
   edit finder: Finder,
+  edit effort: Effort,
 ) -> Allocation? {
   proved require kept.is_sound(region) and rules.runs_all(kept.modes, secured)
   claim if result is some(found) {
@@ -208,14 +224,18 @@ fn started(
     }
   }
 
-  as_guided = kept.raised(region, service, :reduced, guide)
+  // If the first guess is dropped, the full mode may still bring in little.
+  as_guided = kept.raised_within(edit effort, region, service, :reduced, guide)
+    else kept.raised_within(edit effort, region, service, :full, guide)
+    else return none
   if as_guided.fits(region) { return as_guided }
 
   wanted = secured + [service]
   involved = all_involved(region, kept, [service])
   open = trade_offs_among(region, involved)
   if open.size > search.max_trade_offs {
-    likely = in_likely_modes(region, kept, wanted, involved, guide, as_guided.excess(region))
+    likely =
+      in_likely_modes(region, kept, wanted, involved, guide, as_guided.excess(region), edit effort)
     if likely is not none { return likely }
   }
 
@@ -226,7 +246,7 @@ fn started(
   // Its own modes aren't enough, so upgrades have to give way.
   upgrades = flexible.filter(other => kept.modes[other] == :full)
   if upgrades.is_empty() { return none }
-  taking_back(region, kept, as_guided, service, wanted, [], upgrades, edit finder)
+  taking_back(region, kept, as_guided, service, wanted, [], upgrades, edit finder, edit effort)
 }
 
 // Takes back some of `upgrades`, the first ones by choice, so that `wanted` run and `in_full` are
@@ -240,6 +260,7 @@ fn taking_back(
   in_full: [Size],
   upgrades: [Size],
   edit finder: Finder,
+  edit effort: Effort,
 ) -> Allocation? {
   proved require over.is_sound(region) and rules.runs_all(over.modes, wanted)
   claim if result is some(found) {
@@ -253,7 +274,7 @@ fn taking_back(
     estimate = over.usage.minus(holder.cost(:full)).plus(holder.cost(:reduced))
     if not estimate.fits_within(region.capacity) { continue }
 
-    trial = over.lowered(region, number) else continue
+    trial = over.lowered(edit effort, region, number) else continue
     if trial.fits(region) { return trial }
   }
 
@@ -278,6 +299,7 @@ fn in_likely_modes(
   involved: [Size],
   guide: [Mode],
   short: Resources,
+  edit effort: Effort,
 ) -> Allocation? {
   proved require kept.is_sound(region)
   claim if result is some(found) {
@@ -293,7 +315,8 @@ fn in_likely_modes(
   var tried = List<List<Mode>>()
   for other_guide in guides {
     for mode in [Mode.reduced, Mode.full] {
-      modes = kept.raised(region, involved[0], mode, other_guide).modes
+      trial = kept.raised_within(edit effort, region, involved[0], mode, other_guide) else continue
+      modes = trial.modes
       if tried.has(modes) { continue }
 
       found = fitting(region, wanted, modes)
