@@ -226,6 +226,32 @@ def check_safety(services, capacity, steps):
                 assert LEVEL[modes[each["service"]]] >= LEVEL[each["mode"]]
 
 
+def check_working(services, steps):
+    """After each step, what it raised works, and so does all that worked and still runs."""
+    entries = {entry["name"]: entry for entry in services}
+    modes = {name: "stopped" if entry.get("mark") == "lost" else entry["current"]
+             for name, entry in entries.items()}
+
+    def working():
+        """Each service has to be listed after all that it needs."""
+        works = set()
+        for name, entry in entries.items():
+            if modes[name] != "stopped" and all(
+                each["service"] in works and LEVEL[modes[each["service"]]] >= LEVEL[each["mode"]]
+                for each in entry[modes[name]]["needs"]
+            ):
+                works.add(name)
+        return works
+
+    worked = working()
+    for step in steps:
+        modes |= {change["service"]: change["to"] for change in step}
+        raised = {change["service"] for change in step if LEVEL[change["to"]] > LEVEL[change["from"]]}
+        works = working()
+        assert raised | {name for name in worked if modes[name] != "stopped"} <= works
+        worked = works
+
+
 def with_seconds(*arguments, **options):
     """The plan, and the processor time that the program took for it."""
     before = os.times()
@@ -309,3 +335,30 @@ for name, services in (
         assert plan | {"steps": None} == usual | {"steps": None}
         check_safety(services, capacity, plan["steps"])
         assert seconds <= usual_seconds + 1
+
+# Nearly all of these rely on s2, which doesn't work until it moves from a lost disk to its replica.
+on_lost_disk = [
+    independent(0) | {"mark": "lost"},
+    independent(1) | {"current": "stopped"},
+    service(2, [need(0)], [need(1)]),
+]
+for name, below in (
+    ("layers", lambda number: [need(rng.randrange(2, number)) for _ in range(3)]),
+    ("a chain", lambda number: [need(number - 1)]),
+):
+    services = on_lost_disk.copy()
+    for number in range(3, 2000):
+        needs = below(number)
+        services.append(service(number, needs, needs, current=rng.choice(list(LEVEL))))
+    for first in ((), [entry["name"] for entry in rng.sample(services, 100)]):
+        label = f"{name} over a lost disk, with {len(first)} names"
+        check_working(services, run(label, services, share(services, 60), 10, first=first)["steps"])
+
+# A large region that just fits settles, however often its plan is followed.
+services = [unrelated_modes(number) | {"current": "full"} for number in range(2000)]
+capacity, left = share(services, 85), []
+while (plan := run("a plan that's followed", services, capacity, 20))["steps"]:
+    assert all(any(stage["extra"].values()) for stage in plan["restorations"])
+    left.append([entry["current"] for entry in services])
+    services = [entry | {"current": row["mode"]} for entry, row in zip(services, plan["services"])]
+    assert [entry["current"] for entry in services] not in left
