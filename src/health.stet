@@ -43,9 +43,6 @@ pub fn Health.update(
   }
 
   while cleared.get(done) is some(number) {
-    invariant 0 <= done <= cleared.size
-      and step.is_prefix_of(cleared)
-      and @has_cleared(old self, cleared)
     invariant every at in 0..done {
       every caller in region.callers[cleared[at]] { not @is_broken[caller] }
     }

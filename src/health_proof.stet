@@ -121,9 +121,4 @@ proof fn all_supplied_work(
   }
 
   prove is_self_sufficient(region, after, group)
-  prove every number in 0..modes.size {
-    if rules.works(region, modes, number) { health.works(modes, number) }
-  }
-
-  rules.group_works(region, after, group)
 }

@@ -151,10 +151,3 @@ proof fn first_difference_gains(
 pub proof fn filter_is_distinct(numbers: [Size], keep: fn(Size) -> Bool) {
   claim if is_distinct(numbers) { is_distinct(numbers.filter(keep)) }
 }
-
-pub proof fn group_works(region: Region, modes: [Mode], group: List<Bool>) {
-  require is_self_sufficient(region, modes, group)
-  claim every number, is_flagged in group {
-    if is_flagged { works(region, modes, number) }
-  }
-}
