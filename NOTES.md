@@ -1,7 +1,10 @@
 # Notes
 
 ## Open questions about the spec
-None.
+- **May a service be cut to upgrade one of the same priority?** The ticket allows a cut for an
+  upgrade that's "at least as important". I broke the tie as README.md does, by how well each runs
+  now, so a plan that starts nothing doesn't swap two equals. That's also what stops it going in a
+  circle.
 
 ## Rules that must always hold
 1. The plan never uses more processor, memory or storage than I have left.
@@ -24,24 +27,20 @@ None.
 12. No change or restoration starts a lost service, or a mode that can't do without one.
 13. Naming services to go first changes only the order of the changes. The modes, priorities, totals,
     restorations, blocked services and any warning or refusal to keep a service stay as they'd be.
-14. If my region is fine as it is, I'm never told only to cut services. A service is cut only to start
-    another, or to upgrade one that's at least as important, counting inherited priority.
-15. Following the plan and asking again, with nothing else changed, never leads back to modes that it
-    left.
+14. If the current modes fit, honor the dependencies and obey the marks, I'm never told only to cut
+    services. A service is then cut only to start another, or to upgrade one that's at least as
+    important, counting inherited priority.
+15. Following the plan and asking again, with nothing else changed, never leads back to modes that
+    it left.
 16. Unless the search was cut short, no restoration asks for `+0 +0 +0`.
 17. No step starts or upgrades a service that won't work, or breaks one that worked and still runs.
 18. Beside the service that it restores, a restoration raises only what the modes that run after it
     need, and only as far as they need, unless services need each other in a cycle.
 
 ## Other rules
-- A service *works* if it runs, and all that its mode needs runs in a good enough mode and works too.
-  Running services that need only each other work. One that doesn't work may be reduced, and still not.
+- A service that doesn't work may be reduced at once, even if it still won't work then.
 - If a broken service could be mended by its own change or by starting what it lacks, a named change
   or a shared step that relies on it takes the service's own change.
-- A region is fine as it is if its current modes fit, honor the dependencies and obey the marks. Rule
-  14 breaks a tie as the upgrades do, so a service that's in full isn't cut to upgrade its equal.
-- A plan that starts something, or upgrades something more important, is searched for reductions that
-  those gains don't need. That search may give up, with no warning.
 - From the service that a warning names on down, rules 4 and 5 take shorter searches, which may give
   up too. Planning again with more capacity only gives a worse plan if that one has a warning.
 - After about three seconds of guessing at which services fit, a guess is dropped if it's over
@@ -70,9 +69,9 @@ None.
 - A dependency isn't cut before a caller whose current mode needs more than it would be left with,
   even if I name it, and even if that need isn't met now.
 - A named change that has no room waits for the changes that free a resource which it lacks. They go
-  in the order above, with what they wait for, until it fits, so a small cut may go ahead of one that
-  would have been enough. A later name that has to wait for this change makes no room for it. If none
-  of them can go, any change that frees something goes.
+  in the order above, with what they wait for, until it fits, so a small cut may go ahead of one
+  that would have been enough. A later name that has to wait for this change makes no room for it.
+  If none of them can go, any change that frees something goes.
 - A named change that would share a step anyway takes that step with it, unless it can go alone.
 - Changes that wait for each other, or that have no room to go alone, share one step, which is marked
   "together". The rules hold before and after such a step, and not partway through it.

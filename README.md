@@ -26,7 +26,7 @@ It searches for the best plan at any size, and either finishes or says that it d
   or a less important one. A plan that stops nothing never has the warning.
 - **Even then,** no service is stopped if it would fit, with what it needs, by taking back upgrades
   and stopping less important ones that nothing left running needs. That takes a shorter search,
-  which may give up too.
+  which may give up too, and is hastier after about three seconds.
 - **At any size,** the plan is never worse than changing nothing, and if everything fits in its best
   mode, that's the plan. The searches count steps and not time, so an outage gets the same answer on
   any machine.
@@ -36,6 +36,36 @@ the search for their order may give up **with no warning**, so a less important 
 upgrade whose room a more important one could have had. Each upgrade gets a tenth of what's left of
 20 million steps, and at least 5,000 until 40 million are spent. If over 100 trade-offs could give up
 their full modes for it, they're only tried one at a time.
+
+**No service is cut for nothing,** at any size. If the current modes fit, honor the dependencies and
+obey the marks, a service is cut only to start another, or to upgrade one that's at least as
+important, counting inherited priority. Beside such a gain, a search looks for reductions that it
+doesn't need, and that search may give up with no warning. Following the plan and asking again never
+leads back to modes that it left, though with more than 10 trade-offs it may find further gains.
+
+Every minimum comes before any upgrade, so even the top service may be reduced just to start an idle
+standby. There's no way to say that a service is only worth running for its callers.
+
+## The order of the changes
+
+A service *works* if it runs, and all that its mode needs runs in a good enough mode and works too.
+Running services that need only each other work. After each step, every service that it started or
+upgraded works, and so does every running one that worked before. No step makes an overload worse.
+As far as that allows, cuts go first, from the least important service up, and then starts and
+upgrades, from the most important down.
+
+Changes that can't go alone share a "together" step. It isn't safe partway, it doesn't list them in
+a safe order, and it may be far larger than it has to be.
+
+## Restorations
+
+Each line restores one service. Beside that, it raises only what the modes that run after the line
+need, and only as far as they need. Unless the search was cut short, none asks for `+0 +0 +0`.
+
+- **Where services need each other in a cycle, a line may raise more.** That counts the needs of
+  both modes, and a service that needs itself.
+- A line needn't ask for the least capacity that would do.
+- Its changes are in the file's order, which may not be a safe one.
 
 ## Marks
 
@@ -78,12 +108,15 @@ that order. The others follow by the usual rules. `--first NAME` may be repeated
 file's whole list. A service with no change is passed over, and a repeated name counts at its first
 place. Nothing but the order changes.
 
-**The order stays safe.** If a named change would break a dependency or make an overload worse, it
-comes after the changes that prevent that, and nothing marks it as held back:
+**The order stays safe.** If a named change would break a dependency, leave a service not working or
+make an overload worse, it comes after the changes that prevent that, and nothing marks it as held
+back:
 
-- It follows what it waits for. A database is cut after its callers, and started before them.
-- If it has no room, the changes that free what it lacks go ahead of it until it fits, named ones
-  first. In a region that's well over capacity, a named start may wait for most of the cuts.
+- It follows what it waits for. A database is cut after its callers, and started or mended before
+  them.
+- If it has no room, the changes that free what it lacks go ahead of it until it fits. Named ones go
+  first, with what they wait for. In a region that's well over capacity, a named start may wait for
+  most of the cuts, or come last.
 - If it can't go alone, and would be in a "together" step anyway, it takes that step with it.
 
 Later names wait their turn behind it, unless it needs their changes. A named start takes room early,
@@ -210,11 +243,14 @@ Proved, of every call that returns:
   other mode, or runs one in full that this plan stops.
 - If the current modes fit, honor the dependencies and obey the marks, they aren't a better plan. If
   every service fits in its best mode that isn't ruled out, the plan has every one so.
+- If the current modes fit, honor the dependencies and obey the marks, a plan that cuts a service
+  also starts or upgrades one.
 - No service is stopped for an optional upgrade, meaning one that the marks allow to be taken back
   with no other change. With those taken back, no stopped service fits. This doesn't cover room that
   would come from switching a running trade-off's mode, or from starting one in full.
 - The changes, as the plan names them, lead from the current modes to the plan. Each service changes
   at most once, and no step breaks a dependency or makes an overload worse, whatever is named first.
+- No step starts or upgrades a service that won't work, or breaks one that worked and still runs.
 - Naming listed services to go first changes nothing in the plan but its steps, which still make the
   same changes. It neither causes a refusal nor prevents one, and a refusal to keep a service is the
   same.
@@ -224,9 +260,9 @@ Proved, of every call that returns:
 - No change or restoration starts a lost service, or a mode that can't do without one.
 
 Where the proofs stop:
-- Dependencies and overloads are proved safe only between steps. **Partway through a "together"
-  step, a service may lack a dependency or an overload may grow.** The claims would allow every
-  change to share one step.
+- Dependencies, working and overloads are proved safe only between steps. **Partway through a
+  "together" step, a service may lack a dependency or an overload may grow.** The claims would allow
+  every change to share one step.
 - A restoration's extra capacity is for when it and all those above it are done. An earlier line may
   need more of a resource than a later one, so to go down the list, find the most that any of those
   lines asks for.
@@ -245,7 +281,10 @@ Only tested, mostly against every possible plan for thousands of small random re
   depend on each other, planned as if it had been. Regions of up to 40 are checked against plainer
   models.
 - Which services are upgraded, that the most important come first, and that no further upgrade fits.
-- Inherited priorities, the order of restorations, and that each changes only what's needed.
+- That a cut's gain is a start or an upgrade that's at least as important, and needs that cut. The
+  claim would allow any upgrade to excuse it.
+- That following the plan and asking again settles, and that no restoration asks for nothing.
+- Inherited priorities, the order of restorations, and that each raises only what's needed.
 - That a mark changes no priority.
 - Which safe order the changes come in, and that they share a step only if none of them could go
   alone. A shared step may still be larger than it has to be.
@@ -262,5 +301,6 @@ Time usually grows with about the square of the number of services. These are fo
 | 2,000 with 200 standbys | Up to 3 s. The search finished in about two thirds of those that we drew |
 | The same with 100 marks | Up to 3 s, refused or not |
 | 2,000 with 100 named to go first | Up to 0.2 s more than with none |
-| 10,000 with no trade-off | About 2 s |
-| Nearly all have one, and depend on each other | About 2 s for 300, and 4 to 13 s for 2,000. The search is usually cut short |
+| 10,000 with no trade-off | Up to 2 s, and 3 s if thousands of changes wait for broken services |
+| The same, where they need each other in large cycles | 3 to 10 s, and 10 to 30 s with half of them in one cycle |
+| 2,000 that nearly all have one, and depend on each other | Up to 7 s at any capacity, and 12 s in the hardest that we drew. The search is usually cut short |

@@ -1,5 +1,8 @@
 # Reviews
 
+Bugs 1 to 5 have been fixed. Bug 6 and the points for the owner stand, and README.md gives each
+limit.
+
 ## 2027-01-07, at 6849d8d
 
 I compared 80,000 drawn regions of 3 to 7 services, with and without marks and `first`, against a
