@@ -246,7 +246,7 @@ def check_working(services, steps):
     worked = working()
     for step in steps:
         modes |= {change["service"]: change["to"] for change in step}
-        raised = {change["service"] for change in step if LEVEL[change["to"]] > LEVEL[change["from"]]}
+        raised = {each["service"] for each in step if LEVEL[each["to"]] > LEVEL[each["from"]]}
         works = working()
         assert raised | {name for name in worked if modes[name] != "stopped"} <= works
         worked = works

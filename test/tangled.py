@@ -1,6 +1,6 @@
 #!/usr/bin/env python3
-"""Times the built program, $PROGRAM, on tangled regions: 2,000 services, nearly all with a trade-off,
-and about three needs for each mode. Each has to get a valid plan in under 20 seconds.
+"""Times the built program, $PROGRAM, on tangled regions: 2,000 services, nearly all with a
+trade-off, and about three needs for each mode. Each has to get a valid plan in under 20 seconds.
 
 The first argument, if any, is how many regions to draw besides the ticket's.
 """
@@ -50,11 +50,11 @@ def run(name, services, percent):
     print(f"{name} at {percent}%: {time.monotonic() - started:.2f} s", flush=True)
 
     modes = {row["name"]: row["mode"] for row in json.loads(ended.stdout)["services"]}
-    running = [entry[modes[entry["name"]]] for entry in services if modes[entry["name"]] != "stopped"]
+    running = [s[modes[s["name"]]] for s in services if modes[s["name"]] != "stopped"]
     room = {r: capacity[r] - sum(profile["uses"][r] for profile in running) for r in RESOURCES}
 
     def has_needs(profile):
-        return all(LEVEL[modes[each["service"]]] >= LEVEL[each["mode"]] for each in profile["needs"])
+        return all(LEVEL[modes[n["service"]]] >= LEVEL[n["mode"]] for n in profile["needs"])
 
     assert min(room.values()) >= 0 and all(map(has_needs, running))
 
