@@ -1,7 +1,8 @@
 // These tests run the real main on a simulated machine.
 import server/scenarios { CommandResult, run_command, start_command }
-import ./outage { Mark }
-import ./samples { cpu, kept, lost, on, service, with_cpu, with_logs, with_parts }
+import ./outage { Dependency, Mark, Profile }
+import ./resources { Resources }
+import ./samples { cpu, cpu_and_memory, kept, lost, on, service, with_cpu, with_logs, with_parts }
 
 const shop: [u8] = embed "../examples/shop.json"
 
@@ -174,6 +175,8 @@ test "a missing file or a wrong option exits with 2" with scenarios {
   with_tool(() => {
     expect run_command("x")
       == CommandResult { exit_code: 2, stderr: "stays-up: \"x\": no such file or folder\n" }
+    expect run_command("missing.json")
+      == refusal(`"missing.json": no such file or folder`, exit_code: 2)
     expect run_command("shop --cpu -1")
       == CommandResult { exit_code: 2, stderr: "stays-up: --cpu: can't be negative (see --help)\n" }
   })
@@ -961,5 +964,182 @@ test "a restoration doesn't raise a database that only an unused mode needs" wit
 
         """,
     }
+  })
+}
+
+test "--memory and --storage replace just those of the file's capacities" with scenarios {
+  (heavy, light) = (Resources { memory: 2, storage: 5 }, Resources { memory: 1, storage: 2 })
+  full = cpu_and_memory(4, 8, [Dependency { service: "db", load: heavy }])
+  reduced = cpu_and_memory(2, 4, [Dependency { service: "db", load: light }])
+  given = with_cpu(100, [
+    service("web", 1, full, reduced),
+    service("archive", 2, Profile { uses: Resources { cpu: 1, storage: 30 } }),
+    service("mail", 3, cpu_and_memory(1, 3)),
+    service("db", 9, Profile { uses: Resources { cpu: 3, memory: 6, storage: 20 } }),
+  ])
+
+  with_tool(() => {
+    scenarios.write_file("outage.json", json.encode(given))
+    expect run_command("outage.json --memory 15 --storage 40") == CommandResult {
+      stdout: """
+        SERVICE   MODE     PRIORITY  CPU  MEMORY  STORAGE
+        web       reduced         1    2       4        0
+        archive   stopped         2    0       0        0
+        mail      full            3    1       3        0
+        db        full            1    3       7       22
+        Total                          6      14       22
+        Capacity                     100      15       40
+
+        Changes, in order:
+        1. stop archive
+        2. reduce web
+
+        With more capacity (each line includes those above it):
+        CPU  MEMORY  STORAGE  WOULD RESTORE
+         +0      +0      +12  start archive (full)
+         +0      +4      +15  upgrade web
+
+        """,
+    }
+  })
+}
+
+test "services that need each other start together, before their caller" with scenarios {
+  given = with_cpu(6, [
+    service("web", 1, cpu(3, [on("dns")]), current: :stopped),
+    service("dns", 2, cpu(1, [on("config")]), current: :stopped),
+    service("config", 3, cpu(2, [on("dns")]), current: :stopped),
+  ])
+
+  with_tool(() => {
+    expect run_command("", input: json.encode(given)) == CommandResult {
+      stdout: """
+        SERVICE   MODE  PRIORITY  CPU  MEMORY  STORAGE
+        web       full         1    3       0        0
+        dns       full         1    1       0        0
+        config    full         1    2       0        0
+        Total                       6       0        0
+        Capacity                    6     100      100
+
+        Changes, in order:
+        1. together: start dns (full), start config (full)
+        2. start web (full)
+
+        Every service runs in full.
+
+        """,
+    }
+  })
+}
+
+test "a restoration may ask for less of a resource than the line above it" with scenarios {
+  var given = with_cpu(2, [
+    service("a", 1, cpu_and_memory(1, 8), reduced: cpu_and_memory(2, 5)),
+    service("b", 2, cpu(5)),
+  ])
+
+  given.capacity.memory = 5
+  with_tool(() => {
+    expect run_command("", input: json.encode(given)) == CommandResult {
+      stdout: """
+        SERVICE   MODE     PRIORITY  CPU  MEMORY  STORAGE
+        a         reduced         1    2       5        0
+        b         stopped         2    0       0        0
+        Total                          2       5        0
+        Capacity                       2       5      100
+
+        Changes, in order:
+        1. stop b
+        2. reduce a
+
+        With more capacity (each line includes those above it):
+        CPU  MEMORY  STORAGE  WOULD RESTORE
+         +5      +0       +0  start b (full)
+         +4      +3       +0  upgrade a
+
+        """,
+    }
+  })
+}
+
+test "a service isn't reduced to upgrade one of the same priority" with scenarios {
+  given = with_cpu(6, [
+    service("web", 1, cpu(4), reduced: cpu(2), current: :reduced),
+    service("api", 1, cpu(4), reduced: cpu(2)),
+  ])
+
+  with_tool(() => {
+    expect run_command("", input: json.encode(given)) == CommandResult {
+      stdout: """
+        SERVICE   MODE     PRIORITY  CPU  MEMORY  STORAGE
+        web       reduced         1    2       0        0
+        api       full            1    4       0        0
+        Total                          6       0        0
+        Capacity                       6     100      100
+
+        Nothing has to change.
+
+        With more capacity (each line includes those above it):
+        CPU  MEMORY  STORAGE  WOULD RESTORE
+         +2      +0       +0  upgrade web
+
+        """,
+    }
+  })
+}
+
+test "a service that doesn't work is reduced before it's mended" with scenarios {
+  given = with_cpu(4, [
+    service("api", 2, cpu(4, [on("db")]), reduced: cpu(2, [on("db")])),
+    service("db", 3, cpu(1, [on("disk")])),
+    service("disk", 4, cpu(5), reduced: cpu(1), current: :stopped),
+  ])
+
+  with_tool(() => {
+    expect run_command("", input: json.encode(given)) == CommandResult {
+      stdout: """
+        SERVICE   MODE     PRIORITY  CPU  MEMORY  STORAGE
+        api       reduced         2    2       0        0
+        db        full            2    1       0        0
+        disk      reduced         2    1       0        0
+        Total                          4       0        0
+        Capacity                       4     100      100
+
+        Changes, in order:
+        1. reduce api
+        2. start disk (reduced)
+
+        With more capacity (each line includes those above it):
+        CPU  MEMORY  STORAGE  WOULD RESTORE
+         +2      +0       +0  upgrade api
+         +6      +0       +0  upgrade disk
+
+        """,
+    }
+  })
+}
+
+test "a region with no services gets an empty plan" with scenarios {
+  with_tool(() => {
+    expect run_command("-", input: json.encode(with_cpu(5, []))) == CommandResult {
+      stdout: """
+        SERVICE   MODE  PRIORITY  CPU  MEMORY  STORAGE
+        Total                       0       0        0
+        Capacity                    5     100      100
+
+        Nothing has to change.
+
+        Every service runs in full.
+
+        """,
+    }
+  })
+}
+
+test "a mistake in the outage is reported before a mark that can't be met" with scenarios {
+  given = with_cpu(1, [service("web", 1, cpu(5, [on("bd")])), service("db", 2, cpu(1))])
+  with_tool(() => {
+    expect run_command("--keep web", input: json.encode(given))
+      == refusal("web needs bd, which isn't listed")
   })
 }
