@@ -2,6 +2,7 @@ import ./model
 import ./narrowing { Narrowed }
 import ./outage { Capacity, Dependency, Mode, Outage, Service }
 import ./samples { cpu, cpu_and_memory, crowded, memory, on, service, with_cpu }
+import ./greedy
 
 fn modes(given: Outage) -> List<Mode> { choose(Region.of(given)).plan.modes }
 
@@ -15,7 +16,7 @@ fn modes_if(is_cut_short: Bool, given: Outage) -> List<Mode> {
 
 fn as_if_cut_short(region: Region, guide: [Mode] = []) -> List<Mode> {
   var effort = Effort.new()
-  start = upgraded(region, first_guess(region, edit effort, guide), edit effort)
+  start = upgraded(region, greedy.first_guess(region, edit effort, guide), edit effort)
   mended(region, start, false, edit effort).modes
 }
 
@@ -392,7 +393,7 @@ test "without any of its optional upgrades, a plan would run the same services" 
     given = if seed % 2 == 0 { model.random_tangle(seed) } else { model.random_outage(seed, :free) }
     region = Region.of(given)
     plan = Allocation.at_least(region, modes_if(is_cut_short, given))
-    least = minimums(region, plan).modes
+    least = greedy.minimums(region, plan).modes
     expect model.running_by_importance(given, least)
       == model.running_by_importance(given, plan.modes)
     for number, listed in given.services {

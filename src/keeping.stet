@@ -13,6 +13,7 @@ import ./ranking
 import ./region { Need, Problem, Reason, Region }
 import ./rules { is_allowed, is_valid }
 import ./sparing
+import ./greedy
 
 // The best plan that obeys the marks. It's for `left`, which has to hold what's kept in full.
 pub fn choose(left: Narrowed) -> Choice fails Problem {
@@ -23,7 +24,7 @@ pub fn choose(left: Narrowed) -> Choice fails Problem {
       and is_best_plan(left, left.actual(result.plan.modes), result.cut_short_at)
   }
 
-  claim if succeeds and choice.minimums(left.region, result.plan) returns bare {
+  claim if succeeds and greedy.minimums(left.region, result.plan) returns bare {
     result.plan.keeps(bare)
   }
 

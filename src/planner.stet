@@ -10,6 +10,7 @@ import ./region { Region }
 import ./resources { Resource, Resources }
 import ./rollout
 import ./rules
+import ./greedy
 
 pub data Plan is Json {
   capacity: Resources,
@@ -88,7 +89,7 @@ pub fn plan(given: Outage) -> Plan fails region.Problem {
   // trade-off out of its full mode runs more important services. From here on, the plan is only
   // compared with those that obey the marks.
   claim if succeeds
-      and choice.minimums(narrowed.region, keeping.choose(narrowed).plan) returns bare {
+      and greedy.minimums(narrowed.region, keeping.choose(narrowed).plan) returns bare {
     every number, mode in narrowed.actual(bare.modes) {
       if mode != :stopped { result.services[number].mode != :stopped }
     }
