@@ -1,11 +1,5 @@
-// Chooses each service's mode.
-//
-// A full mode isn't always dearer than the reduced one. Without its cache a service may load the
-// database more, or it may need a fallback. So raising a service can free capacity, and each phase
-// is repeated until it changes nothing. Up to `search.max_trade_offs` such services get their modes
-// from trying every combination. With more, they start from a greedy guess, which best.stet
-// improves. If its search is cut short, displacement mends the rest. The guess's upgrades are
-// looked over too, and sparing.stet holds them against the current modes.
+// Chooses each service's mode. Unless everything fits in full, the route depends on how many
+// services have a trade-off, and only `choose` decides which to take.
 import ./allocation { Allocation }
 import ./best
 import ./displacement
@@ -55,28 +49,77 @@ pub fn choose(region: Region, guide: [Mode] = []) -> Choice {
   all_full = Allocation.at_least(region, List.filled(region.services.size, Mode.full))
   if all_full.fits(region) { return Choice { plan: all_full, cut_short_at: none } }
 
+  match region.trade_offs.size {
+    0 => beyond_doubt(region, by_taking_turns(region, guide))
+    1..=search.max_trade_offs => beyond_doubt(region, by_trying_every_combination(region))
+    else => by_improving_a_guess(region, guide)
+  }
+}
+
+// With no trade-offs, taking the services in order already gives the best plan.
+fn by_taking_turns(region: Region, guide: [Mode]) -> Allocation {
+  proved require region.trade_offs.is_empty()
+  claim result.is_sound(region) and result.fits(region) and rules.is_best(region, result.modes)
+
   var effort = Effort.new()
-  secured = if is_searched(region) {
-    search.best_minimums(region)
-  } else {
-    greedy.first_guess(region, edit effort, guide)
+  secured = greedy.first_guess(region, guide, edit effort, may_switch: false)
+  greedy.upgraded(region, secured, edit effort, may_switch: false)
+}
+
+fn by_trying_every_combination(region: Region) -> Allocation {
+  claim result.is_sound(region) and result.fits(region) and rules.is_best(region, result.modes)
+
+  secured = search.best_minimums(region)
+
+  // The most important upgrade may fit only if other services switch modes to make room for it.
+  found = Allocation.of(region, secured.running(), search.best_upgrades(region, secured))
+  if not found.fits(region) { panic("the upgrades that the search found don't fit") }
+
+  // The best services run already, so no switch could start another.
+  var effort = Effort.new()
+  plan = greedy.upgraded(region, found, edit effort, may_switch: false)
+  proof allocation.keeping_is_as_good(region, plan, secured)
+  plan
+}
+
+// A plan that's known to run the best services only has to be held against the current modes.
+fn beyond_doubt(region: Region, found: Allocation) -> Choice {
+  proved require found.is_sound(region) and found.fits(region)
+  proved require rules.is_best(region, found.modes)
+  claim result.plan.is_sound(region) and result.plan.fits(region)
+  claim rules.is_best(region, result.plan.modes) and result.cut_short_at is none
+  claim not sparing.is_only_cuts(region, result.plan.modes)
+
+  plan = sparing.with_no_changes(region, found) else found
+  proof allocation.keeping_is_as_good(region, plan, found)
+  Choice { plan, cut_short_at: none }
+}
+
+// There are too many combinations to try. So it guesses, searches for a better plan than the guess,
+// and then looks over whatever that search leaves open.
+fn by_improving_a_guess(region: Region, guide: [Mode]) -> Choice {
+  // `choose` says what each of these means.
+  claim result.plan.is_sound(region) and result.plan.fits(region)
+  claim if greedy.minimums(region, result.plan) returns bare { result.plan.keeps(bare) }
+  claim rules.is_best_for(region, result.plan.modes, [])
+  claim rules.is_best_for(region, result.plan.modes, result.plan.modes)
+  claim rules.is_best_up_to(region, result.plan.modes, result.cut_short_at)
+  claim if rules.is_small(region) { result.cut_short_at is none }
+  claim rules.is_no_worse_than_now(region, result.plan.modes)
+  claim not sparing.is_only_cuts(region, result.plan.modes)
+  claim if rules.is_valid(region, guide) and rules.runs_kept(region, guide) {
+    rules.runs_kept(region, result.plan.modes)
   }
 
-  if region.trade_offs.size <= search.max_trade_offs {
-    searched = upgraded(region, secured, edit effort)
-    plan = sparing.with_no_changes(region, searched) else searched
-    proof allocation.keeping_is_as_good(region, plan, secured)
-    prove rules.is_best(region, plan.modes)
-
-    return Choice { plan, cut_short_at: none }
-  }
-
-  attempt = best.attempt(region, secured, best.step_limit(region))
+  var effort = Effort.new()
+  guess = greedy.first_guess(region, guide, edit effort)
+  attempt = best.attempt(region, guess, best.step_limit(region))
   is_best = best.first_doubt(region, attempt.plan, attempt.is_ruled_out) is none
-  start = upgraded(region, attempt.plan, edit effort)
-  proof allocation.keeping_is_as_good(region, start, attempt.plan)
-  plan = mended(region, start, is_best, edit effort)
-  proof rules.no_worse_runs_kept(region, secured.modes, plan.modes)
+
+  upgraded = greedy.upgraded(region, attempt.plan, edit effort)
+  proof allocation.keeping_is_as_good(region, upgraded, attempt.plan)
+  plan = mended(region, upgraded, is_best, edit effort)
+  proof rules.no_worse_runs_kept(region, guess.modes, plan.modes)
   Choice { plan, cut_short_at: best.first_doubt(region, plan, attempt.is_ruled_out) }
 }
 
@@ -107,7 +150,7 @@ fn mended(region: Region, start: Allocation, is_best: Bool, edit effort: Effort)
 
     better = gained else with_better_modes(region, plan, edit cut_finder) else return plan
     proof allocation.keeping_is_as_good(region, better, plan)
-    plan = upgraded(region, greedy.with_minimums(region, better, edit effort), edit effort)
+    plan = greedy.upgraded(region, greedy.with_minimums(region, better, edit effort), edit effort)
     proof allocation.keeping_is_as_good(region, plan, better)
   }
 }
@@ -147,24 +190,3 @@ fn with_no_upgrades(region: Region, plan: Allocation) -> Allocation? {
   bare = greedy.minimums(region, plan)
   if bare.running().all(service => plan.modes[service] != :stopped) { none } else { bare }
 }
-
-fn upgraded(region: Region, secured: Allocation, edit effort: Effort) -> Allocation {
-  proved require secured.is_sound(region) and secured.fits(region)
-  claim result.is_sound(region) and result.fits(region) and result.keeps(secured)
-
-  var chosen = copy secured
-  if is_searched(region) {
-    // The most important upgrade may fit only if other services switch modes to make room for it.
-    chosen = Allocation.of(region, chosen.running(), search.best_upgrades(region, chosen))
-    if not chosen.fits(region) { panic("the upgrades that the search found don't fit") }
-  }
-
-  loop {
-    next = greedy.with_upgrades(region, chosen)
-    if next == chosen { return chosen }
-    chosen = greedy.with_minimums(region, next, edit effort)
-  }
-}
-
-// With no trade-offs, taking the services in order already gives the best plan.
-fn is_searched(region: Region) -> Bool { 1 <= region.trade_offs.size <= search.max_trade_offs }

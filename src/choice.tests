@@ -16,7 +16,7 @@ fn modes_if(is_cut_short: Bool, given: Outage) -> List<Mode> {
 
 fn as_if_cut_short(region: Region, guide: [Mode] = []) -> List<Mode> {
   var effort = Effort.new()
-  start = upgraded(region, greedy.first_guess(region, edit effort, guide), edit effort)
+  start = greedy.upgraded(region, greedy.first_guess(region, guide, edit effort), edit effort)
   mended(region, start, false, edit effort).modes
 }
 

@@ -11,14 +11,18 @@ import ./outage { Mode }
 import ./ranking
 import ./region { Region }
 import ./rules
-import ./search
 
 // `minimums` may be asked in every round, so it gets a tenth of the usual effort.
 const steps_for_minimums = 25_000_000
 
 // Starts the services at their minimums, unless more important ones run now and can go on so, or
 // the guide's modes fit more of the kept ones.
-pub fn first_guess(region: Region, edit effort: Effort, guide: [Mode] = []) -> Allocation {
+pub fn first_guess(
+  region: Region,
+  guide: [Mode],
+  edit effort: Effort,
+  may_switch: Bool = true,
+) -> Allocation {
   claim result.is_sound(region) and result.fits(region)
   claim rules.is_best_for(region, result.modes, [])
     and rules.is_no_worse_than_now(region, result.modes)
@@ -26,7 +30,7 @@ pub fn first_guess(region: Region, edit effort: Effort, guide: [Mode] = []) -> A
     rules.runs_kept(region, result.modes)
   }
 
-  fresh = with_minimums(region, Allocation.all_stopped(region), edit effort)
+  fresh = with_minimums(region, Allocation.all_stopped(region), edit effort, may_switch)
   now = Allocation.at_least(region, region.services.map(service => service.current))
   kept = ranking.kept_first(region).filter(service => region.services[service].is_kept())
   prove every number, service in region.services { service.is_kept() == kept.has(number) }
@@ -85,14 +89,18 @@ pub fn minimums(region: Region, plan: Allocation) -> Allocation {
 
 // Starts the stopped services that fit, the most important first. Each brings its dependencies with
 // it, which is how they get its priority, and one that doesn't fit holds nothing for them.
-pub fn with_minimums(region: Region, start: Allocation, edit effort: Effort) -> Allocation {
+// If it `may_switch`, running services may go to their other modes to make room.
+pub fn with_minimums(
+  region: Region,
+  start: Allocation,
+  edit effort: Effort,
+  may_switch: Bool = true,
+) -> Allocation {
   proved require start.is_sound(region) and start.fits(region)
   claim result.is_sound(region) and result.fits(region) and result.keeps(start)
   claim result.is_best_from(region, start)
 
-  // With few trade-offs the best minimums are found without switching, so no switch can help.
   order = ranking.kept_first(region)
-  may_switch = region.trade_offs.size > search.max_trade_offs
   flexible = ranking.by_priority(region)
     .reversed()
     .filter(service => may_switch and region.services[service].reduced is not none)
@@ -248,8 +256,26 @@ fn switched_to_save(
   if next.excess(region).is_less_than(excess) { next } else { none }
 }
 
+// Adds the upgrades that fit, and the minimums that those make room for.
+pub fn upgraded(
+  region: Region,
+  secured: Allocation,
+  edit effort: Effort,
+  may_switch: Bool = true,
+) -> Allocation {
+  proved require secured.is_sound(region) and secured.fits(region)
+  claim result.is_sound(region) and result.fits(region) and result.keeps(secured)
+
+  var chosen = copy secured
+  loop {
+    next = with_each_upgraded(region, chosen)
+    if next == chosen { return chosen }
+    chosen = with_minimums(region, next, edit effort, may_switch)
+  }
+}
+
 // Raises the reduced services that fit to full, the most important first.
-pub fn with_upgrades(region: Region, start: Allocation) -> Allocation {
+fn with_each_upgraded(region: Region, start: Allocation) -> Allocation {
   proved require start.is_sound(region) and start.fits(region)
   claim result.is_sound(region) and result.fits(region) and result.keeps(start)
 
