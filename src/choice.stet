@@ -13,6 +13,7 @@ import ./rules
 import ./search
 import ./sparing
 import ./greedy
+import ./starts
 
 pub data Choice {
   plan: Allocation,
@@ -163,10 +164,10 @@ fn with_better_services(
 ) -> Allocation? {
   proved require plan.is_sound(region) and plan.fits(region)
 
-  displacement.with_fewer_services(region, plan, edit finder, edit effort)
-    else displacement.with_fewer_upgrades(region, plan, edit effort)
-    else displacement.with_other_modes(region, plan, edit finder)
-    else with_no_upgrades(region, plan)
+  starts.by_displacing_lesser_services(region, plan, edit finder, edit effort)
+    else starts.by_reducing_one_trade_off(region, plan, edit effort)
+    else starts.by_reducing_several_trade_offs(region, plan, edit finder)
+    else starts.by_dropping_optional_upgrades(region, plan)
 }
 
 fn with_better_modes(region: Region, plan: Allocation, edit finder: Finder) -> Allocation? {
@@ -176,17 +177,4 @@ fn with_better_modes(region: Region, plan: Allocation, edit finder: Finder) -> A
     else sparing.with_no_changes(region, plan)
     else sparing.with_fewer_cuts(region, plan, edit finder)
     else recovery.with_free_stages(region, plan)
-}
-
-// A plan that runs all that `plan` does and more, if taking back every optional upgrade makes room.
-fn with_no_upgrades(region: Region, plan: Allocation) -> Allocation? {
-  proved require plan.is_sound(region) and plan.fits(region)
-  claim if result is some(found) {
-    found.is_sound(region) and found.fits(region) and found.keeps(plan)
-  }
-
-  claim if result is none { plan.keeps(greedy.minimums(region, plan)) }
-
-  bare = greedy.minimums(region, plan)
-  if bare.running().all(service => plan.modes[service] != :stopped) { none } else { bare }
 }

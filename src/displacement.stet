@@ -13,134 +13,6 @@ import ./search
 // With more upgrades than this to take back, a search seldom gets far enough to be worth its time.
 const max_upgrades = 100
 
-// A plan that runs a more important service than `plan` does, if stopping less important ones and
-// taking back upgrades makes room for one. It shares the capacity out again in order of importance,
-// and each service with a trade-off keeps its mode where it can.
-pub fn with_fewer_services(
-  region: Region,
-  plan: Allocation,
-  edit finder: Finder,
-  edit effort: Effort,
-) -> Allocation? {
-  proved require plan.is_sound(region) and plan.fits(region)
-  claim if result is some(found) { found.is_sound(region) and found.fits(region) }
-  claim rules.is_best_for(region, (result else plan).modes, plan.modes)
-  claim if result is some(found) { found.is_as_good_as(region, plan) }
-
-  order = ranking.kept_first(region)
-  flexible = trade_offs_among(region, ranking.by_priority(region)).reversed()
-  var kept = Allocation.all_stopped(region), secured = List<Size>(), has_gained = false
-  for at, service in order {
-    invariant rules.runs_all(kept.modes, secured)
-      and every number in secured { order[..at].has(number) }
-    invariant has_gained or rules.runs_all(plan.modes, secured)
-    invariant every other: List<Mode> {
-      if rules.is_valid(region, other) and rules.follows(region, other, plan.modes) {
-        rules.gains_nothing(region, other, order[..at], secured)
-          and if rules.runs_all(other, secured) { kept.leads_to(region, other, plan.modes) }
-      }
-    }
-
-    if kept.modes[service] == :stopped {
-      kept = started(region, kept, secured, service, plan.modes, flexible, edit finder, edit effort)
-        else continue
-    }
-
-    secured.push(service)
-    if plan.modes[service] == :stopped { has_gained = true }
-  }
-
-  // A plan that follows this one can't gain on it, since every service has had its turn.
-  prove every other: List<Mode> {
-    if rules.is_valid(region, other) and rules.follows(region, other, plan.modes) {
-      not rules.is_better(region, other, if has_gained { kept.modes } else { plan.modes })
-    }
-  } by {
-    rules.is_not_better(region, other, kept.modes, order, secured)
-    rules.is_not_better(region, other, plan.modes, order, secured)
-  }
-
-  prove not rules.is_better(region, plan.modes, kept.modes)
-  prove every other: List<Mode> {
-    if rules.is_better(region, other, kept.modes) { rules.is_better(region, other, plan.modes) }
-  } by {
-    rules.better_than_both(region, order, other, plan.modes, kept.modes)
-  }
-
-  if has_gained { kept } else { none }
-}
-
-// A plan that runs all that `plan` does and more, if taking back a trade-off's full mode makes
-// room. The full modes that nothing needs then are taken back too.
-pub fn with_fewer_upgrades(region: Region, plan: Allocation, edit effort: Effort) -> Allocation? {
-  proved require plan.is_sound(region) and plan.fits(region)
-  claim if result is some(found) {
-    found.is_sound(region) and found.fits(region) and found.keeps(plan)
-  }
-
-  var kept = Allocation.of(region, plan.running(), plan.modes)
-  order = ranking.by_priority(region)
-  var shortfalls = List<Shortfall>()
-  for service in order.filter(service => plan.modes[service] == :stopped) {
-    for mode in [Mode.reduced, Mode.full] {
-      over = kept.raised_within(edit effort, region, service, mode) else continue
-      shortfalls.push(Shortfall { service, mode, lacks: over.excess(region) })
-    }
-  }
-
-  if shortfalls.is_empty() { return none }
-  for service in order.reversed() {
-    invariant kept.is_sound(region) and kept.fits(region) and kept.keeps(plan)
-
-    if kept.modes[service] != :full or not region.services[service].has_trade_off { continue }
-
-    // What the reduced mode needs in full starts that way, or its own reduced mode might undo this.
-    var guide = copy kept.modes
-    for need in region.services[service].needs(:reduced) {
-      if need.mode == :full { guide[need.service] = :full }
-    }
-
-    guide[service] = :reduced
-    running = kept.running()
-    var trial = fitting(region, running, guide) else continue
-
-    freed = given_up(region, kept, trial)
-    for shortfall in shortfalls {
-      if trial.modes[shortfall.service] != :stopped or not shortfall.lacks.fits_within(freed) {
-        continue
-      }
-
-      more = trial.raised(region, shortfall.service, shortfall.mode)
-      if more.fits(region) { trial = more }
-    }
-
-    if trial.running().size > running.size { kept = trial }
-  }
-
-  if kept.running().size > plan.running().size { kept } else { none }
-}
-
-// A plan that runs all that `plan` does and more, if taking back several full modes together makes
-// room. Since all else stays as it is, this has fewer modes to search than `with_fewer_services`.
-pub fn with_other_modes(region: Region, plan: Allocation, edit finder: Finder) -> Allocation? {
-  proved require plan.is_sound(region)
-  claim if result is some(found) {
-    found.is_sound(region) and found.fits(region) and found.keeps(plan)
-  }
-
-  upgrades = region.trade_offs.filter(service => plan.modes[service] == :full)
-  if upgrades.is_empty() or upgrades.size > search.max_trade_offs { return none }
-
-  for service in ranking.by_priority(region) {
-    if plan.modes[service] != :stopped { continue }
-    open = in_play(region, plan, copy upgrades + [service])
-    found = finder.find(region, to_run(plan.running() + [service]), open, plan.modes)
-    if found is not none { return found }
-  }
-
-  none
-}
-
 // A plan that runs all that `plan` does and has a more important service in full, if taking back
 // less important ones' upgrades makes room for that. It shares the upgrades out again in order.
 pub fn with_better_upgrades(region: Region, plan: Allocation) -> Allocation? {
@@ -182,25 +54,9 @@ pub fn with_better_upgrades(region: Region, plan: Allocation) -> Allocation? {
   if granted.any(service => plan.modes[service] == :reduced) { kept } else { none }
 }
 
-// What the services that take less in `later` give up. What others take on isn't subtracted, since
-// a stopped service's shortfall may have counted that already.
-fn given_up(region: Region, earlier: Allocation, later: Allocation) -> Resources {
-  var total = Resources {}
-  for number, mode in earlier.modes {
-    if later.modes[number] == mode { continue }
-    service = region.services[number]
-    total = total.plus(service.cost(mode).excess_over(service.cost(later.modes[number])))
-  }
-
-  total
-}
-
-// What a stopped service lacks to run in this mode.
-type Shortfall { service: Size, mode: Mode, lacks: Resources }
-
 // Runs `service` beside the `secured` ones, which are what `kept` runs for their own sake.
 // `flexible` has the trade-offs in the order that their upgrades are taken back.
-fn started(
+pub fn started_beside(
   region: Region,
   kept: Allocation,
   secured: [Size],
@@ -287,7 +143,9 @@ fn taking_back(
   finder.find(region, demands, open, kept.modes)
 }
 
-fn to_run(services: [Size]) -> List<Need> { services.map(service => Need.of(service, :reduced)) }
+pub fn to_run(services: [Size]) -> List<Need> {
+  services.map(service => Need.of(service, :reduced))
+}
 
 // Runs `wanted`, with `involved` as `guide` has them, at their minimums, or in the modes that spare
 // a resource that's `short`. The first of `involved` brings in the others. This is quick however
@@ -329,7 +187,7 @@ fn in_likely_modes(
 }
 
 // Runs just these services and what they need, so a standby is dropped if its caller went to full.
-fn fitting(region: Region, services: [Size], guide: [Mode]) -> Allocation? {
+pub fn fitting(region: Region, services: [Size], guide: [Mode]) -> Allocation? {
   claim if result is some(found) {
     found.is_sound(region) and found.fits(region) and rules.runs_all(found.modes, services)
   }
@@ -343,7 +201,7 @@ pub fn in_play(region: Region, kept: Allocation, services: [Size]) -> List<Size>
   trade_offs_among(region, all_involved(region, kept, services))
 }
 
-fn trade_offs_among(region: Region, services: [Size]) -> List<Size> {
+pub fn trade_offs_among(region: Region, services: [Size]) -> List<Size> {
   services.filter(service => region.services[service].has_trade_off)
 }
 
