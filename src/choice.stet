@@ -2,18 +2,14 @@
 // services have a trade-off, and only `choose` decides which to take.
 import ./allocation { Allocation }
 import ./best
-import ./displacement
 import ./effort { Effort }
-import ./mixes { Finder }
+import ./greedy
+import ./improvement
 import ./outage { Mode }
-import ./ranking
-import ./recovery
 import ./region { Region }
 import ./rules
 import ./search
 import ./sparing
-import ./greedy
-import ./starts
 
 pub data Choice {
   plan: Allocation,
@@ -91,7 +87,7 @@ fn beyond_doubt(region: Region, found: Allocation) -> Choice {
   claim rules.is_best(region, result.plan.modes) and result.cut_short_at is none
   claim not sparing.is_only_cuts(region, result.plan.modes)
 
-  plan = sparing.with_no_changes(region, found) else found
+  plan = sparing.by_changing_nothing(region, found) else found
   proof allocation.keeping_is_as_good(region, plan, found)
   Choice { plan, cut_short_at: none }
 }
@@ -119,62 +115,7 @@ fn by_improving_a_guess(region: Region, guide: [Mode]) -> Choice {
 
   upgraded = greedy.upgraded(region, attempt.plan, edit effort)
   proof allocation.keeping_is_as_good(region, upgraded, attempt.plan)
-  plan = mended(region, upgraded, is_best, edit effort)
+  plan = improvement.improved(region, upgraded, is_best, edit effort)
   proof rules.no_worse_runs_kept(region, guess.modes, plan.modes)
   Choice { plan, cut_short_at: best.first_doubt(region, plan, attempt.is_ruled_out) }
-}
-
-// An upgrade can leave a standby with no caller, so it's the finished plan that is looked over.
-fn mended(region: Region, start: Allocation, is_best: Bool, edit effort: Effort) -> Allocation {
-  proved require start.is_sound(region) and start.fits(region)
-  proved require if is_best { rules.is_best(region, start.modes) }
-  claim result.is_sound(region) and result.fits(region) and result.is_as_good_as(region, start)
-  claim if is_best { result.keeps(start) }
-  claim if greedy.minimums(region, result) returns bare { result.keeps(bare) }
-  claim rules.is_best_for(region, result.modes, result.modes)
-  claim not sparing.is_only_cuts(region, result.modes)
-
-  // Each round gains a service that's more important than any it loses, or else stops none and
-  // gains an upgrade that's more important than any it loses, so the rounds end. There may be many,
-  // so their searches for services share one limit, and those for needless cuts share another.
-  var plan = copy start, finder = Finder.new(region), cut_finder = Finder.new(region)
-  loop {
-    // No round makes the plan worse, so whatever `start` beats, the result does too.
-    invariant plan.is_sound(region) and plan.fits(region) and plan.is_as_good_as(region, start)
-
-    // If it's known to run the best services, only its upgrades can be improved.
-    gained = if is_best {
-      none
-    } else {
-      with_better_services(region, plan, edit finder, edit effort)
-    }
-
-    better = gained else with_better_modes(region, plan, edit cut_finder) else return plan
-    proof allocation.keeping_is_as_good(region, better, plan)
-    plan = greedy.upgraded(region, greedy.with_minimums(region, better, edit effort), edit effort)
-    proof allocation.keeping_is_as_good(region, plan, better)
-  }
-}
-
-fn with_better_services(
-  region: Region,
-  plan: Allocation,
-  edit finder: Finder,
-  edit effort: Effort,
-) -> Allocation? {
-  proved require plan.is_sound(region) and plan.fits(region)
-
-  starts.by_displacing_lesser_services(region, plan, edit finder, edit effort)
-    else starts.by_reducing_one_trade_off(region, plan, edit effort)
-    else starts.by_reducing_several_trade_offs(region, plan, edit finder)
-    else starts.by_dropping_optional_upgrades(region, plan)
-}
-
-fn with_better_modes(region: Region, plan: Allocation, edit finder: Finder) -> Allocation? {
-  proved require plan.is_sound(region) and plan.fits(region)
-
-  displacement.with_better_upgrades(region, plan)
-    else sparing.with_no_changes(region, plan)
-    else sparing.with_fewer_cuts(region, plan, edit finder)
-    else recovery.with_free_stages(region, plan)
 }

@@ -1,13 +1,13 @@
+import ./greedy
 import ./model
 import ./narrowing { Narrowed }
 import ./outage { Capacity, Dependency, Mode, Outage, Service }
 import ./samples { cpu, cpu_and_memory, crowded, memory, on, service, with_cpu }
-import ./greedy
 
 fn modes(given: Outage) -> List<Mode> { choose(Region.of(given)).plan.modes }
 
 // The search always finishes in regions that are small enough to check. So this can also plan them
-// as if it had given up at once, which leaves displacement to keep the promises.
+// as if it had given up at once, which leaves improvement.stet to keep the promises.
 fn modes_if(is_cut_short: Bool, given: Outage) -> List<Mode> {
   region = Region.of(given)
   if not is_cut_short or region.trade_offs.size <= search.max_trade_offs { return modes(given) }
@@ -17,7 +17,7 @@ fn modes_if(is_cut_short: Bool, given: Outage) -> List<Mode> {
 fn as_if_cut_short(region: Region, guide: [Mode] = []) -> List<Mode> {
   var effort = Effort.new()
   start = greedy.upgraded(region, greedy.first_guess(region, guide, edit effort), edit effort)
-  mended(region, start, false, edit effort).modes
+  improvement.improved(region, start, false, edit effort).modes
 }
 
 test "a dependency is as important as the service that needs it" {
@@ -560,6 +560,6 @@ test "once the effort for guesses is spent, a service still gets a less importan
 
   region = Region.of(crowded(with_cpu(5, services + chain)))
   var effort = Effort.new(0)
-  expect mended(region, Allocation.of(region, [1], []), false, edit effort).modes[..2]
+  expect improvement.improved(region, Allocation.of(region, [1], []), false, edit effort).modes[..2]
     == [:full, :stopped]
 }

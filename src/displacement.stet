@@ -1,10 +1,9 @@
-// Gives a service the room that less important ones or upgrades hold. Where the search for the best
-// plan was cut short, what was brought in for a caller may outlast the need for it.
+// Fits one more start or upgrade beside the more important ones, by trying other modes for what it
+// needs and by taking back upgrades. starts.stet and upgrades.stet share the capacity out with it.
 import ./allocation { Allocation }
 import ./effort { Effort }
 import ./mixes { Finder }
 import ./outage { Mode }
-import ./ranking
 import ./region { Need, Region }
 import ./resources { Resource, Resources }
 import ./rules
@@ -12,47 +11,6 @@ import ./search
 
 // With more upgrades than this to take back, a search seldom gets far enough to be worth its time.
 const max_upgrades = 100
-
-// A plan that runs all that `plan` does and has a more important service in full, if taking back
-// less important ones' upgrades makes room for that. It shares the upgrades out again in order.
-pub fn with_better_upgrades(region: Region, plan: Allocation) -> Allocation? {
-  proved require plan.is_sound(region) and plan.fits(region)
-  claim if result is some(found) {
-    found.is_sound(region) and found.fits(region) and found.keeps(plan)
-  }
-
-  running = plan.running()
-  flexible = trade_offs_among(region, ranking.by_inherited_priority(region, plan.modes)).reversed()
-  var kept = Allocation.of(region, running, plan.modes)
-  var granted = Set<Size>(), finder = Finder.new(region), effort = Effort.new(none)
-  ranking.pass_down(region, (service, _) => {
-    if plan.modes[service] == :stopped { return Mode.stopped }
-
-    raised = kept.raised(region, service, :full)
-    kept = if raised.fits(region) {
-      raised
-    } else {
-      upgrades = flexible.filter(other => kept.modes[other] == :full and not granted.has(other))
-      in_full = granted.keys() + [service]
-      taking_back(
-        region,
-        kept,
-        raised,
-        service,
-        running,
-        in_full,
-        upgrades,
-        edit finder,
-        edit effort,
-      ) else return Mode.reduced
-    }
-
-    granted.add(service)
-    Mode.full
-  })
-
-  if granted.any(service => plan.modes[service] == :reduced) { kept } else { none }
-}
 
 // Runs `service` beside the `secured` ones, which are what `kept` runs for their own sake.
 // `flexible` has the trade-offs in the order that their upgrades are taken back.
@@ -107,7 +65,7 @@ pub fn started_beside(
 
 // Takes back some of `upgrades`, the first ones by choice, so that `wanted` run and `in_full` are
 // in full. They are in `over`, which is `kept` with `service` raised, but that doesn't fit.
-fn taking_back(
+pub fn taking_back(
   region: Region,
   kept: Allocation,
   over: Allocation,

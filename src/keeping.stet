@@ -6,6 +6,7 @@
 import ./allocation { Allocation }
 import ./best
 import ./choice { Choice }
+import ./greedy
 import ./mixes { Finder }
 import ./narrowing { Narrowed }
 import ./outage { Mode }
@@ -13,7 +14,6 @@ import ./ranking
 import ./region { Need, Problem, Reason, Region }
 import ./rules { is_allowed, is_valid }
 import ./sparing
-import ./greedy
 
 // The best plan that obeys the marks. It's for `left`, which has to hold what's kept in full.
 pub fn choose(left: Narrowed) -> Choice fails Problem {

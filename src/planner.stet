@@ -1,6 +1,7 @@
 // The library's entry: `plan` takes an outage, and says what stays up.
 import json { Json }
 import ./choice { Choice }
+import ./greedy
 import ./keeping
 import ./narrowing { Narrowed }
 import ./outage { Mark, Mode, Outage }
@@ -10,7 +11,6 @@ import ./region { Region }
 import ./resources { Resource, Resources }
 import ./rollout
 import ./rules
-import ./greedy
 
 pub data Plan is Json {
   capacity: Resources,

@@ -95,31 +95,11 @@ pub fn stages(left: Narrowed, chosen: Allocation) -> List<Stage> {
   found
 }
 
-fn upgrade_order(region: Region) -> List<Size> {
+// The order in which the upgrades are restored.
+pub fn upgrade_order(region: Region) -> List<Size> {
   claim rules.lists_each_once(region, result)
 
   ranking.by_inherited_priority(region, List.filled(region.services.size, Mode.full))
-}
-
-// The plan after the last of its stages that asks for nothing, if there is one. An upgrade can free
-// room, so a stage may fit though the one before it doesn't. If a service is stopped, every stage
-// starts it, and whether that fits is for the search to say.
-pub fn with_free_stages(region: Region, plan: Allocation) -> Allocation? {
-  proved require plan.is_sound(region)
-  claim if result is some(found) {
-    found.is_sound(region) and found.fits(region) and found.keeps(plan)
-  }
-
-  if plan.modes.has(:stopped) { return none }
-
-  var reached = copy plan, free: Allocation? = none
-  for service in upgrade_order(region) {
-    if reached.modes[service] == :full { continue }
-    reached = reached.raised(region, service, :full)
-    if reached.fits(region) { free = reached }
-  }
-
-  free
 }
 
 // Starts a service at its minimum, unless running it in full plainly asks for less.

@@ -37,7 +37,7 @@ fn valid_now(region: Region) -> Allocation? {
 // The current modes, if `plan` starts nothing, and the most important service that it changes is
 // cut. This takes no search, so it never gives up. It's also why asking again can't go in a circle:
 // a plan that's followed has gained a service, or else an upgrade that's ahead of all its cuts.
-pub fn with_no_changes(region: Region, plan: Allocation) -> Allocation? {
+pub fn by_changing_nothing(region: Region, plan: Allocation) -> Allocation? {
   proved require plan.is_sound(region)
   claim if result is some(found) {
     found.is_sound(region) and found.fits(region) and found.keeps(plan)
@@ -59,7 +59,7 @@ pub spec fn is_only_cuts(region: Region, modes: [Mode]) -> Bool {
 
 // A plan that leaves in full a service which `plan` reduces, if it can still have every start, and
 // every upgrade that's at least as important. It cuts nothing that `plan` doesn't.
-pub fn with_fewer_cuts(region: Region, plan: Allocation, edit finder: Finder) -> Allocation? {
+pub fn by_undoing_one_cut(region: Region, plan: Allocation, edit finder: Finder) -> Allocation? {
   proved require plan.is_sound(region)
   claim if result is some(found) {
     found.is_sound(region) and found.fits(region) and found.keeps(plan)
