@@ -87,7 +87,7 @@ pub fn Allocation.raised(
     }
   }
 
-  var effort = Effort.new(none)
+  var effort = Effort.unlimited()
   @raised_within(edit effort, region, service, mode, guide)
     else panic("an unlimited effort ran out")
 }
@@ -183,7 +183,7 @@ pub fn Allocation.meeting(region: Region, demands: [Need], guide: [Mode]) -> All
   claim result.is_sound(region) and meets_all(result.modes, demands)
   claim if is_valid(region, guide) and meets_all(guide, demands) { result.fits(region) }
 
-  var built = Allocation.all_stopped(region), effort = Effort.new(none)
+  var built = Allocation.all_stopped(region), effort = Effort.unlimited()
   _ = built.meet(edit effort, region, demands, guide) else panic("an unlimited effort ran out")
   prove if is_valid(region, guide) and meets_all(guide, demands) { built.fits(region) } by {
     rules.growing_frees_nothing(region, built.modes, guide, guide)
@@ -296,7 +296,7 @@ fn Allocation.meet(
     }
   }
 
-  patience = effort.patience()
+  work_limit = effort.guess_limit()
   var wanted = copy demands, done = 0, upgrades = List<Need>()
   while done < wanted.size {
     invariant adds_up(region, @modes, @usage) and @is_at_least(old self)
@@ -316,7 +316,7 @@ fn Allocation.meet(
       }
     }
 
-    if done > patience and not @fits(region) {
+    if work_limit is some(limit) and done > limit and not @fits(region) {
       prove every other: List<Mode> { not @leads_to(region, other, guide) } by {
         if @leads_to(region, other, guide) {
           rules.growing_frees_nothing(region, @modes, other, guide)

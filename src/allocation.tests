@@ -42,7 +42,7 @@ test "an upgrade can be taken back unless a running service needs it" {
     service("static", 1, cpu(10)),
   ]))
 
-  var effort = Effort.new()
+  var effort = Effort.for_guesses()
   full = Allocation.all_stopped(region).raised(region, 0, :full)
   expect full.lowered(edit effort, region, 1) is none
 
@@ -66,11 +66,11 @@ test "a dependency that one path needs in full doesn't bring in its reduced mode
 
 test "once the effort is spent, a long guess is dropped if it doesn't fit, and only then" {
   chain = List.filled_by(200, at => service("s{at}", 1, cpu(1, [on("s{min(at + 1, 199)}")])))
-  (capacity, steps, first, is_dropped) =
+  (capacity, work, first, is_dropped) =
     each((199, 1000, 0, false), (100, 0, 0, true), (200, 0, 0, false), (0, 0, 190, false))
 
   region = Region.of(with_cpu(capacity, chain))
-  var effort = Effort.new(steps)
+  var effort = Effort.of(work)
   trial = Allocation.all_stopped(region).raised_within(edit effort, region, first, :full)
   expect (trial is none) == is_dropped
 }

@@ -5,6 +5,7 @@
 // does. If the search gives up, the service is neither, and the plan can only be trusted as far as
 // that one.
 import ./allocation { Allocation }
+import ./effort { Effort }
 import ./mixes { Finder }
 import ./outage { Mode }
 import ./ranking
@@ -36,29 +37,20 @@ pub spec fn leaves_no_doubt(modes: [Mode], is_ruled_out: [Bool]) -> Bool {
   every number in 0..is_ruled_out.size { is_ruled_out[number] or rules.runs(modes, number) }
 }
 
-// The search has to finish in a small region. Elsewhere it's limited by steps and not by the clock,
-// so that the answer is the same on any machine. These take about two seconds.
-pub fn step_limit(region: Region) -> Int? {
-  claim if rules.is_small(region) { result is none }
-
-  count = region.trade_offs.size
-  if count <= 10 or (count <= 20 and region.services.size <= 100) { none } else { 200_000_000 }
-}
-
 // The best plan that the search finds, which is `start` unless there's a better one.
-pub fn attempt(region: Region, start: Allocation, steps: Int?) -> Attempt {
+pub fn attempt(region: Region, start: Allocation, effort: Effort) -> Attempt {
   proved require start.is_sound(region) and start.fits(region)
   claim result.plan.is_sound(region) and result.plan.fits(region)
   claim result.plan.is_as_good_as(region, start)
   claim rules_out(region, result.is_ruled_out)
-  claim if steps is none { leaves_no_doubt(result.plan.modes, result.is_ruled_out) }
+  claim if effort.is_unlimited() { leaves_no_doubt(result.plan.modes, result.is_ruled_out) }
 
   order = ranking.kept_first(region)
-  var finder = Finder.new(region, steps)
+  var finder = Finder.new(region, effort)
   var plan = copy start, secured = List<Size>()
   var is_ruled_out = List.filled(region.services.size, false)
   for at, service in order {
-    invariant finder.is_for(region) and finder.is_unlimited() == (steps is none)
+    invariant finder.is_for(region) and finder.is_unlimited() == effort.is_unlimited()
     invariant plan.is_sound(region) and plan.fits(region) and rules.runs_all(plan.modes, secured)
     invariant every number in secured { order[..at].has(number) and not is_ruled_out[number] }
     invariant every other: List<Mode> {
@@ -71,7 +63,7 @@ pub fn attempt(region: Region, start: Allocation, steps: Int?) -> Attempt {
       }
     }
 
-    invariant if steps is none {
+    invariant if effort.is_unlimited() {
       every number in order[..at] { is_ruled_out[number] or secured.has(number) }
     }
 
@@ -93,7 +85,7 @@ pub fn attempt(region: Region, start: Allocation, steps: Int?) -> Attempt {
           }
           :gave_up => {
             // The warning will almost surely stand, so the rest aren't worth as long a wait.
-            finder.hurry()
+            finder.shorten()
             continue
           }
         }

@@ -1,15 +1,15 @@
 import ./model
 import ./samples { cpu, service, with_cpu }
 
-test "with few steps, the services ahead of the first doubt run just as in the best plan" {
+test "with little effort, the services ahead of the first doubt run just as in the best plan" {
   set_time_limit(120s)
   var doubts = 0, misses = 0
   for seed in 0..100 {
     given = model.random_squeeze(seed)
     region = Region.of(given)
     (hurried, finished) = (
-      attempt(region, Allocation.all_stopped(region), 0),
-      attempt(region, Allocation.all_stopped(region), none),
+      attempt(region, Allocation.all_stopped(region), Effort.of(0)),
+      attempt(region, Allocation.all_stopped(region), Effort.unlimited()),
     )
 
     expect first_doubt(region, finished.plan, finished.is_ruled_out) is none

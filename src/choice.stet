@@ -58,7 +58,7 @@ fn by_taking_turns(region: Region, guide: [Mode]) -> Allocation {
   proved require region.trade_offs.is_empty()
   claim result.is_sound(region) and result.fits(region) and rules.is_best(region, result.modes)
 
-  var effort = Effort.new()
+  var effort = Effort.for_guesses()
   secured = greedy.first_guess(region, guide, edit effort, may_switch: false)
   greedy.upgraded(region, secured, edit effort, may_switch: false)
 }
@@ -73,7 +73,7 @@ fn by_trying_every_combination(region: Region) -> Allocation {
   if not found.fits(region) { panic("the upgrades that the search found don't fit") }
 
   // The best services run already, so no switch could start another.
-  var effort = Effort.new()
+  var effort = Effort.for_guesses()
   plan = greedy.upgraded(region, found, edit effort, may_switch: false)
   proof allocation.keeping_is_as_good(region, plan, secured)
   plan
@@ -108,9 +108,9 @@ fn by_improving_a_guess(region: Region, guide: [Mode]) -> Choice {
     rules.runs_kept(region, result.plan.modes)
   }
 
-  var effort = Effort.new()
+  var effort = Effort.for_guesses()
   guess = greedy.first_guess(region, guide, edit effort)
-  attempt = best.attempt(region, guess, best.step_limit(region))
+  attempt = best.attempt(region, guess, Effort.for_best_plan(region))
   is_best = best.first_doubt(region, attempt.plan, attempt.is_ruled_out) is none
 
   upgraded = greedy.upgraded(region, attempt.plan, edit effort)

@@ -15,7 +15,7 @@ fn modes_if(is_cut_short: Bool, given: Outage) -> List<Mode> {
 }
 
 fn as_if_cut_short(region: Region, guide: [Mode] = []) -> List<Mode> {
-  var effort = Effort.new()
+  var effort = Effort.for_guesses()
   start = greedy.upgraded(region, greedy.first_guess(region, guide, edit effort), edit effort)
   improvement.improved(region, start, false, edit effort).modes
 }
@@ -559,7 +559,7 @@ test "once the effort for guesses is spent, a service still gets a less importan
   ]
 
   region = Region.of(crowded(with_cpu(5, services + chain)))
-  var effort = Effort.new(0)
+  var effort = Effort.of(0)
   expect improvement.improved(region, Allocation.of(region, [1], []), false, edit effort).modes[..2]
     == [:full, :stopped]
 }

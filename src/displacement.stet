@@ -1,16 +1,13 @@
 // Fits one more start or upgrade beside the more important ones, by trying other modes for what it
 // needs and by taking back upgrades. starts.stet and upgrades.stet share the capacity out with it.
 import ./allocation { Allocation }
-import ./effort { Effort }
+import ./effort { Effort, max_searched_upgrades }
 import ./mixes { Finder }
 import ./outage { Mode }
 import ./region { Need, Region }
 import ./resources { Resource, Resources }
 import ./rules
 import ./search
-
-// With more upgrades than this to take back, a search seldom gets far enough to be worth its time.
-const max_upgrades = 100
 
 // Runs `service` beside the `secured` ones, which are what `kept` runs for their own sake.
 // `flexible` has the trade-offs in the order that their upgrades are taken back.
@@ -92,7 +89,7 @@ pub fn taking_back(
     if trial.fits(region) { return trial }
   }
 
-  if upgrades.size > max_upgrades { return none }
+  if upgrades.size > max_searched_upgrades { return none }
 
   open = in_play(region, kept, upgrades + [service])
   if open.is_empty() { return none }

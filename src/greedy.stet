@@ -12,9 +12,6 @@ import ./ranking
 import ./region { Region }
 import ./rules
 
-// `minimums` may be asked in every round, so it gets a tenth of the usual effort.
-const steps_for_minimums = 25_000_000
-
 // Starts the services at their minimums, unless more important ones run now and can go on so, or
 // the guide's modes fit more of the kept ones.
 pub fn first_guess(
@@ -79,7 +76,7 @@ pub fn minimums(region: Region, plan: Allocation) -> Allocation {
   claim rules.has_no_room(region, result.modes)
 
   // This has an effort of its own, so that its answer depends on nothing but the plan.
-  var bare = plan.without_upgrades(region), effort = Effort.new(steps_for_minimums)
+  var bare = plan.without_upgrades(region), effort = Effort.for_minimums()
   loop {
     more = with_minimums(region, bare, edit effort)
     if more == bare { return bare }

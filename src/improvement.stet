@@ -32,7 +32,9 @@ pub fn improved(
   // Each round gains a service that's more important than any it loses, or else stops none and
   // gains an upgrade that's more important than any it loses, so the rounds end. There may be many,
   // so their searches for services share one limit, and those for needless cuts share another.
-  var plan = copy start, finder = Finder.new(region), cut_finder = Finder.new(region)
+  var plan = copy start
+  var finder = Finder.new(region, Effort.for_short_searches())
+  var cut_finder = Finder.new(region, Effort.for_short_searches())
   loop {
     // No round makes the plan worse, so whatever `start` beats, the result does too.
     invariant plan.is_sound(region) and plan.fits(region) and plan.is_as_good_as(region, start)

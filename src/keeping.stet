@@ -4,8 +4,8 @@
 // kept in full may still be reduced until its turn comes, so a more important one that needs it
 // isn't blamed for the room that it takes.
 import ./allocation { Allocation }
-import ./best
 import ./choice { Choice }
+import ./effort { Effort }
 import ./greedy
 import ./mixes { Finder }
 import ./narrowing { Narrowed }
@@ -95,7 +95,7 @@ fn secure(written: Region) -> Secured fails Problem {
   if not written.services.any(service => service.is_kept()) { return Secured { modes: [] } }
 
   left = Narrowed.of(written, holds_full: false)
-  var finder = Finder.new(left.region, best.step_limit(left.region))
+  var finder = Finder.new(left.region, Effort.for_best_plan(left.region))
   var plan = Allocation.all_stopped(left.region), demands = List<Need>()
   order = ranking.kept_first(written)
   for at, number in order {

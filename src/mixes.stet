@@ -3,10 +3,11 @@
 // It decides one service at a time, and backs up as soon as the least that the rest could cost is
 // over capacity, or over the budget that prices.stet sets. That rules out most combinations unseen.
 // But this is a knapsack problem, which may take longer than an outage can wait, so it gives up
-// when its steps are spent. mixes_proof.stet says why it otherwise misses none.
+// when its effort is spent. mixes_proof.stet says why it otherwise misses none.
 part mixes_proof
 
 import ./allocation { Allocation }
+import ./effort { Effort }
 import ./outage { Mode }
 import ./pieces { Piece, takes }
 import ./prices { Prices, Shares }
@@ -15,38 +16,24 @@ import ./resources { Resource, Resources }
 import ./rules { is_valid }
 import ./search
 
-const usual_steps = 20_000_000
-
-// What a search may take even if the steps have been spent.
-const least_steps = 5_000
-
-// Makes a series of searches in one region. Each may use a tenth of the steps that are left, so the
-// most important service gets the most. Trying a mode is a step, and so is following a need.
+// Makes a series of searches in one region, which share one effort.
 pub type Finder {
   pieces: List<Piece>,
-  steps_left: Int?,
+  effort: Effort,
   shares: Shares,  // Those that suited the last search, which is much like the next.
 }
 
-// With no limit on its steps, it never gives up.
-pub fn Finder.new(region: Region, steps: Int? = usual_steps) -> Finder {
-  claim result.is_for(region) and result.is_unlimited() == (steps is none)
+pub fn Finder.new(region: Region, effort: Effort) -> Finder {
+  claim result.is_for(region) and result.is_unlimited() == effort.is_unlimited()
 
-  Finder { pieces: pieces.of(region), steps_left: steps, shares: Shares.even() }
+  Finder { pieces: pieces.of(region), effort, shares: Shares.even() }
 }
 
 pub spec fn Finder.is_for(self, region: Region) -> Bool { pieces.describe(@pieces, region) }
 
-pub spec fn Finder.is_unlimited(self) -> Bool { @steps_left is none }
+pub spec fn Finder.is_unlimited(self) -> Bool { @effort.is_unlimited() }
 
-// Leaves no more than the usual steps for the searches that are still to come.
-pub fn Finder.hurry(edit self) {
-  @steps_left = @steps_left.map(left => min(left, usual_steps))
-}
-
-fn Finder.allowance(self) -> Int? { @steps_left.map(left => max(left / 10, least_steps)) }
-
-fn Finder.spend(edit self, steps: Int) { @steps_left = @steps_left.map(left => left - steps) }
+pub fn Finder.shorten(edit self) { @effort.shorten() }
 
 // Meets these demands and runs nothing else, if some modes for the trade-offs in `open` let them
 // fit. Any other service with a trade-off runs as `guide` has it, so nothing may need it higher.
@@ -66,15 +53,14 @@ pub fn Finder.find(
     return built(region, demands, try search.modes_for(region, demands, open, guide))
   }
 
-  // Many short searches add up too, so they stop once as many steps again have been spent.
-  if @steps_left is some(left) and left <= -usual_steps { return none }
+  if @effort.is_overdrawn() { return none }
 
   var mix = Mix.new(region, @pieces, open, guide)
   if not mix.meet(demands) { return none }
 
-  verdict = mix.decide_from(0, @allowance())
+  verdict = mix.decide_from(0, @effort.search_limit())
   found = if verdict == :fits { some(built(region, demands, mix.modes())) } else { none }
-  @spend(mix.steps)
+  @effort.spend(mix.work)
   found
 }
 
@@ -100,13 +86,13 @@ pub fn Finder.settle(edit self, region: Region, demands: [Need]) -> Outcome {
   if not mix.meet(demands) { return :impossible }
 
   var shares = @shares
-  outcome: Outcome = match mix.solve(edit shares, @allowance()) {
+  outcome: Outcome = match mix.solve(edit shares, @effort.search_limit()) {
     :fits => :found(built(region, demands, mix.modes()))
     :impossible => :impossible
     :gave_up => :gave_up
   }
 
-  @spend(mix.steps)
+  @effort.spend(mix.work)
   @shares = shares
   outcome
 }
@@ -137,7 +123,7 @@ type Mix {
   room: Resources,      // What the taken pieces leave.
   prices: Prices,
   budget: i128,  // What they leave of the prices' budget.
-  steps: Int,
+  work: Int,
 }
 
 // A point to back up to.
@@ -182,11 +168,11 @@ fn Mix.new(region: Region, all: [Piece], open: [Size], guide: [Mode]) -> Mix {
     room: region.capacity,
     prices: Prices.free(all.size),
     budget: 0,
-    steps: 0,
+    work: 0,
   }
 }
 
-// Brings in all that the demands require, which doesn't count against the search's steps.
+// Brings in all that the demands require, which doesn't count as the search's work.
 fn Mix.meet(edit self, demands: [Need]) -> Bool {
   claim every other: List<Mode> {
     if (old self).can_reach(other) and allocation.meets_all(other, demands) {
@@ -202,36 +188,36 @@ fn Mix.meet(edit self, demands: [Need]) -> Bool {
     if not @bring_in(piece) { return false }
   }
 
-  @steps = 0
+  @work = 0
   true
 }
 
 // Searches briefly at these shares. If that isn't enough and it can afford to, it tunes them.
-fn Mix.solve(edit self, edit shares: Shares, most_steps: Int?) -> Verdict {
-  claim if most_steps is none { result != :gave_up }
+fn Mix.solve(edit self, edit shares: Shares, work_limit: Int?) -> Verdict {
+  claim if work_limit is none { result != :gave_up }
   claim every other: List<Mode> {
     if (old self).can_reach(other) { result != :impossible }
   }
 
-  tuning_steps = prices.most_trials * @pieces.size
-  is_pressed = most_steps is some(most) and most < 2 * tuning_steps
+  tuning_work = prices.most_trials * @pieces.size
+  is_pressed = work_limit is some(limit) and limit < 2 * tuning_work
   if not is_pressed {
-    verdict = @search_at(shares, tuning_steps / 4)
+    verdict = @search_at(shares, tuning_work / 4)
     if verdict != :gave_up { return verdict }
 
     // The more of the room that's charged before any mode is chosen, the more is ruled out.
-    var steps = 0
+    var work = 0
     shares = shares.tuned(trial => {
       at_trial = @priced_at(trial)
-      steps += at_trial.steps
+      work += at_trial.work
       charged = prices.weighed(@room, trial.weights(@room)) - at_trial.budget
       if at_trial.budget < 0 { none } else { charged }
     })
 
-    @steps += steps
+    @work += work
   }
 
-  @search_at(shares, most_steps)
+  @search_at(shares, work_limit)
 }
 
 fn Mix.priced_at(self, shares: Shares) -> Prices {
@@ -239,8 +225,8 @@ fn Mix.priced_at(self, shares: Shares) -> Prices {
 }
 
 // Each mode that's forced may make the prices better, and so force more. The rest are searched.
-fn Mix.search_at(edit self, shares: Shares, most_steps: Int?) -> Verdict {
-  claim if most_steps is none { result != :gave_up }
+fn Mix.search_at(edit self, shares: Shares, work_limit: Int?) -> Verdict {
+  claim if work_limit is none { result != :gave_up }
   claim every other: List<Mode> {
     if (old self).can_reach(other) {
       result == :fits or (result == :gave_up and @can_reach(other))
@@ -254,20 +240,20 @@ fn Mix.search_at(edit self, shares: Shares, most_steps: Int?) -> Verdict {
 
     @prices = @priced_at(shares)
     @budget = @prices.budget
-    @steps += @prices.steps
+    @work += @prices.work
     if @budget < 0 { return :impossible }
 
     before = @taken.size
-    if @look_ahead(most_steps) is some(verdict) { return verdict }
-    if @taken.size == before { return @decide_from(0, most_steps) }
+    if @look_ahead(work_limit) is some(verdict) { return verdict }
+    if @taken.size == before { return @decide_from(0, work_limit) }
   }
 }
 
 // Tries both modes of each waiting service by itself. If only one fits, it's taken. Otherwise the
 // cheaper will be tried first, and the services with the most at stake will be decided first.
 // Returns a verdict if that ends the search.
-fn Mix.look_ahead(edit self, most_steps: Int?) -> Verdict? {
-  claim if most_steps is none { result != :gave_up }
+fn Mix.look_ahead(edit self, work_limit: Int?) -> Verdict? {
+  claim if work_limit is none { result != :gave_up }
   claim every other: List<Mode> {
     if (old self).can_reach(other) { result != :impossible and @can_reach(other) }
   }
@@ -276,7 +262,7 @@ fn Mix.look_ahead(edit self, most_steps: Int?) -> Verdict? {
   while @waiting.get(at) is some(service) {
     at += 1
     if not @is_undecided(service) { continue }
-    if @is_spent(most_steps) { return :gave_up }
+    if @is_spent(work_limit) { return :gave_up }
 
     (reduced, full) = (@after_trying(service, :reduced), @after_trying(service, :full))
     if reduced is some(if_reduced) and full is some(if_full) {
@@ -316,9 +302,9 @@ fn Mix.stake(self, one: Mark, other: Mark) -> F64 {
 }
 
 // Decides each service that's waiting, from this position on.
-fn Mix.decide_from(edit self, start: Size, most_steps: Int?) -> Verdict {
+fn Mix.decide_from(edit self, start: Size, work_limit: Int?) -> Verdict {
   claim result == :fits or @stands_as(old self)
-  claim if most_steps is none { result != :gave_up }
+  claim if work_limit is none { result != :gave_up }
   claim every other: List<Mode> {
     if (old self).can_reach(other) { result != :impossible }
   }
@@ -331,10 +317,10 @@ fn Mix.decide_from(edit self, start: Size, most_steps: Int?) -> Verdict {
       if (old self).can_reach(other) { not both_modes(first)[..tried].has(other[service]) }
     }
 
-    if @is_spent(most_steps) { return :gave_up }
+    if @is_spent(work_limit) { return :gave_up }
 
     is_possible = @bring_in(pieces.in_mode(service, mode))
-    verdict = if is_possible { @decide_from(at + 1, most_steps) } else { Verdict.impossible }
+    verdict = if is_possible { @decide_from(at + 1, work_limit) } else { Verdict.impossible }
     if verdict == :fits { return verdict }
 
     @undo_to(mark)
@@ -348,7 +334,7 @@ fn both_modes(first: Mode) -> [Mode; 2] {
   if first == :full { [:full, :reduced] } else { [:reduced, :full] }
 }
 
-fn Mix.is_spent(self, most_steps: Int?) -> Bool { most_steps is some(most) and @steps >= most }
+fn Mix.is_spent(self, work_limit: Int?) -> Bool { work_limit is some(limit) and @work >= limit }
 
 fn Mix.is_undecided(self, service: Size) -> Bool {
   @is_taken[pieces.running(service)]
@@ -412,7 +398,7 @@ inline fn Mix.add(edit self, piece: Size) -> Bool {
     prices.paying_one(other, @prices.of_piece, old @is_taken, piece)
   }
 
-  @steps += 1
+  @work += 1
   if @is_taken[piece] { return true }
 
   (cost, price) = (@pieces[piece].cost, @prices.of_piece[piece])

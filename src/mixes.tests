@@ -7,7 +7,7 @@ test "with every trade-off open, it finds a mix just if there is one" {
     given = model.random_tangle(seed)
     region = Region.of(given)
     wanted = copy model.by_importance(given)[..1 + seed % 8]
-    var finder = Finder.new(region)
+    var finder = Finder.new(region, Effort.for_short_searches())
     found =
       finder.find(region, wanted.map(number => Need.of(number, :reduced)), region.trade_offs, [])
 
@@ -25,11 +25,11 @@ test "it gives up on a hard mix, with most of its effort left for the others" {
   parts = List.filled_by(60, at => service("part{at}", 1, cpu(2), reduced: memory(2)))
   capacity = Capacity { cpu: 59, memory: 61, storage: 0 }
   region = Region.of(Outage { capacity, services: parts })
-  var finder = Finder.new(region)
+  var finder = Finder.new(region, Effort.for_short_searches())
 
   demands = region.trade_offs.map(part => Need.of(part, :reduced))
   expect finder.find(region, demands, region.trade_offs, []) is none
-  expect finder.steps_left == 18_000_000
+  expect finder.effort == Effort.of(18_000_000)
 }
 
 test "prices settle a mix that's far too large to try, if the parts' total decides it" {
@@ -40,18 +40,18 @@ test "prices settle a mix that's far too large to try, if the parts' total decid
     services: parts,
   })
 
-  var finder = Finder.new(region)
+  var finder = Finder.new(region, Effort.for_short_searches())
   outcome = finder.settle(region, region.trade_offs.map(part => Need.of(part, :reduced)))
   expect if is_possible { outcome is :found(_) } else { outcome is :impossible }
 }
 
-test "once its steps are spent it still searches briefly, until it's as far overdrawn" {
+test "once its effort is spent it still searches briefly, until it's as far overdrawn" {
   parts = List.filled_by(12, at => service("part{at}", 1, cpu(2), reduced: memory(2)))
   region =
     Region.of(Outage { capacity: Capacity { cpu: 12, memory: 12, storage: 0 }, services: parts })
   demands = region.trade_offs.map(part => Need.of(part, :reduced))
-  (steps, is_found) = each((0, true), (-usual_steps, false))
+  (work, is_found) = each((0, true), (-effort.short_searches_work, false))
 
-  var finder = Finder.new(region, steps)
+  var finder = Finder.new(region, Effort.of(work))
   expect (finder.find(region, demands, region.trade_offs, []) is not none) == is_found
 }

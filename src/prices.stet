@@ -16,7 +16,7 @@ pub type Price = i128 where it >= 0
 pub type Prices {
   pub readonly of_piece: List<Price>,
   pub readonly budget: i128,
-  pub readonly steps: Int,  // The work that went into them.
+  pub readonly work: Int,  // What it took to set them.
 }
 
 // The price of the pieces that `other` takes, and that aren't taken yet.
@@ -40,7 +40,7 @@ pub fn Prices.free(count: Size) -> Prices {
     every is_taken: List<Bool> { due(other, result.of_piece, is_taken) == 0 }
   }
 
-  Prices { of_piece: List.filled(count, Price(0)), budget: 0, steps: 0 }
+  Prices { of_piece: List.filled(count, Price(0)), budget: 0, work: 0 }
 }
 
 // `room` is what the taken pieces leave, and `undecided` have to run in one mode or the other.
@@ -62,7 +62,7 @@ pub fn Prices.new(
     if is_taken[piece] { Price(0) } else { weighed(all[piece].cost, weights) }
   })
 
-  var prices = Prices { of_piece, budget: weighed(room, weights), steps: all.size }
+  var prices = Prices { of_piece, budget: weighed(room, weights), work: all.size }
   prove every other: List<Mode> {
     if is_on_the_way(other, all, is_taken, room) { prices.slack(other) >= 0 }
   } by {
@@ -150,7 +150,7 @@ fn Prices.draw(
   for required in all[piece].requires {
     if drawn == wanted { break }
 
-    @steps += 1
+    @work += 1
     if replace(edit is_drained[required], true) { continue }
 
     own = min(@of_piece[required], wanted - drawn)

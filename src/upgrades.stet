@@ -22,7 +22,8 @@ pub fn by_displacing_lesser_upgrades(region: Region, plan: Allocation) -> Alloca
     ranking.by_inherited_priority(region, plan.modes),
   ).reversed()
   var kept = Allocation.of(region, running, plan.modes)
-  var granted = Set<Size>(), finder = Finder.new(region), effort = Effort.new(none)
+  var granted = Set<Size>(), effort = Effort.unlimited()
+  var finder = Finder.new(region, Effort.for_short_searches())
   ranking.pass_down(region, (service, _) => {
     if plan.modes[service] == :stopped { return Mode.stopped }
 
