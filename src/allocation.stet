@@ -88,8 +88,7 @@ pub fn Allocation.raised(
   }
 
   var effort = Effort.unlimited()
-  @raised_within(edit effort, region, service, mode, guide)
-    else panic("an unlimited effort ran out")
+  @guess(edit effort, region, Need.of(service, mode), guide).allocation
 }
 
 // The same, but if the effort is spent it may return none for what wouldn't fit at the first try.
@@ -116,7 +115,36 @@ pub fn Allocation.raised_within(
     }
   }
 
-  demand = Need.of(service, mode)
+  guess = @guess(edit effort, region, Need.of(service, mode), guide)
+  if guess.is_dropped { none } else { guess.allocation }
+}
+
+// One that's dropped was left partway, and may lack dependencies.
+type Guess { allocation: Allocation, is_dropped: Bool }
+
+fn Allocation.guess(
+  self,
+  edit effort: Effort,
+  region: Region,
+  demand: Need,
+  guide: [Mode],
+) -> Guess {
+  proved require @is_sound(region)
+  claim if (old effort).is_unlimited() { not result.is_dropped }
+  claim if not result.is_dropped {
+    result.allocation.is_sound(region)
+      and result.allocation.is_at_least(self)
+      and is_met(demand, result.allocation.modes)
+  }
+
+  claim every other: List<Mode> {
+    if @leads_to(region, other, guide) and is_met(demand, other) {
+      not result.is_dropped
+        and result.allocation.leads_to(region, other, guide)
+        and result.allocation.fits(region)
+    }
+  }
+
   var starts = copy guide
   loop {
     invariant every other: List<Mode> {
@@ -124,11 +152,13 @@ pub fn Allocation.raised_within(
     }
 
     var next = copy self
-    upgrades = try next.meet(edit effort, region, [demand], starts)
+    progress = next.meet(region, [demand], starts, effort.guess_limit())
+    if progress.is_dropped { return Guess { allocation: next, is_dropped: true } }
+    effort.spend(progress.work)
 
     // If a trade-off was started reduced and then turned out to be needed in full, start it that
     // way, so as not to pay for what only its reduced mode needs.
-    late = upgrades.filter(
+    late = progress.upgrades.filter(
       need => @modes[need.service] == :stopped and region.services[need.service].has_trade_off
     )
 
@@ -139,7 +169,7 @@ pub fn Allocation.raised_within(
       rules.growing_frees_nothing(region, next.modes, other, guide)
     }
 
-    if late.is_empty() { return next }
+    if late.is_empty() { return Guess { allocation: next, is_dropped: false } }
 
     // That never happens on the way to a plan that follows the guide.
     prove every other: List<Mode> {
@@ -183,8 +213,8 @@ pub fn Allocation.meeting(region: Region, demands: [Need], guide: [Mode]) -> All
   claim result.is_sound(region) and meets_all(result.modes, demands)
   claim if is_valid(region, guide) and meets_all(guide, demands) { result.fits(region) }
 
-  var built = Allocation.all_stopped(region), effort = Effort.unlimited()
-  _ = built.meet(edit effort, region, demands, guide) else panic("an unlimited effort ran out")
+  var built = Allocation.all_stopped(region)
+  _ = built.meet(region, demands, guide)
   prove if is_valid(region, guide) and meets_all(guide, demands) { built.fits(region) } by {
     rules.growing_frees_nothing(region, built.modes, guide, guide)
   }
@@ -219,7 +249,10 @@ pub fn Allocation.lowered(self, edit effort: Effort, region: Region, number: Siz
 
   var next = copy self
   next.set(region, number, :reduced)
-  _ = try next.meet(edit effort, region, service.needs(:reduced), [])
+  progress = next.meet(region, service.needs(:reduced), [], effort.guess_limit())
+  if progress.is_dropped { return none }
+
+  effort.spend(progress.work)
   next
 }
 
@@ -271,32 +304,40 @@ pub fn Allocation.is_needed_in_full(self, region: Region, service: Size) -> Bool
   })
 }
 
+type Progress {
+  upgrades: List<Need>,  // The needs that took a service from reduced to full.
+  work: Int,
+  is_dropped: Bool,
+}
+
 // Raises services until `demands` are met, and so are the needs of every mode that this brings in.
-// Returns the needs that took a service from reduced to full, or none if it gave up partway.
+// Past its `work_limit`, it stops as soon as it's over capacity.
 fn Allocation.meet(
   edit self,
-  edit effort: Effort,
   region: Region,
   demands: [Need],
   guide: [Mode],
-) -> List<Need>? {
+  work_limit: Int? = none,
+) -> Progress {
   proved require adds_up(region, @modes, @usage) and lacks_only(region, @modes, demands)
-  claim if result is some(late) {
+  claim if work_limit is none { not result.is_dropped }
+  claim if not result.is_dropped {
     @is_sound(region)
       and @is_at_least(old self)
       and meets_all(@modes, demands)
-      and every need in late {
+      and every need in result.upgrades {
         need.mode == :full and (old self).may_reduce(region, need.service, guide)
       }
   }
 
   claim every other: List<Mode> {
     if (old self).leads_to(region, other, guide) and meets_all(other, demands) {
-      result is some(late) and @leads_to(region, other, guide) and meets_all(other, late)
+      not result.is_dropped
+        and @leads_to(region, other, guide)
+        and meets_all(other, result.upgrades)
     }
   }
 
-  work_limit = effort.guess_limit()
   var wanted = copy demands, done = 0, upgrades = List<Need>()
   while done < wanted.size {
     invariant adds_up(region, @modes, @usage) and @is_at_least(old self)
@@ -323,7 +364,7 @@ fn Allocation.meet(
         }
       }
 
-      return none
+      return Progress { upgrades, work: done, is_dropped: true }
     }
 
     need = wanted[done]
@@ -336,8 +377,7 @@ fn Allocation.meet(
     wanted.extend(region.services[need.service].needs(granted))
   }
 
-  effort.spend(done)
-  upgrades
+  Progress { upgrades, work: done, is_dropped: false }
 }
 
 // The service runs already, or would start reduced.
