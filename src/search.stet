@@ -15,29 +15,29 @@ import ./rules { cost_of, is_valid, runs }
 
 pub const max_trade_offs = 10
 
-// A service comes up in two steps, to its minimum and then to full. These are their numbers.
-fn step_to(service: Int, mode: Mode) -> Size {
+// A service climbs two rungs, to its minimum and then to full. These are their numbers.
+fn rung_of(service: Int, mode: Mode) -> Size {
   2 * service + if mode == :full { 1 } else { 0 }
 }
 
 // An option is one mode of one open service, and has a bit in this set.
 type Options = u32
 
-fn option(at: Int, mode: Mode) -> Options { u32(1) << step_to(at, mode) }
+fn option(at: Int, mode: Mode) -> Options { u32(1) << rung_of(at, mode) }
 
-// The steps that exactly these options need are paid for together, so that trying a combination
-// doesn't follow any dependencies. `cost` leaves out the steps that have been taken.
+// The rungs that exactly these options need are paid for together, so that trying a combination
+// doesn't follow any dependencies. `cost` leaves out the rungs that have been taken.
 type Group { options: Options, cost: Resources }
 
 type Search {
   region: read Region,
   open: [Size],           // The services whose modes are searched for.
   starts_in: List<Mode>,  // An open service has `stopped`, since its options pay for it.
-  is_taken: List<Bool>,   // For each step, whether the demands need it in every combination.
-  usage: Resources,       // What those steps cost.
+  is_taken: List<Bool>,   // For each rung, whether the demands need it in every combination.
+  usage: Resources,       // What those rungs cost.
   groups: List<Group>,
-  group_of: List<Size>,                 // For each step.
-  needed_by: ProofOnly<List<Options>>,  // For each step, the options of its group.
+  group_of: List<Size>,                 // For each rung.
+  needed_by: ProofOnly<List<Options>>,  // For each rung, the options of its group.
   found: Options,                       // A combination that fits all the demands so far.
 }
 
@@ -49,17 +49,17 @@ pub fn best_minimums(region: Region) -> Allocation {
   order = ranking.kept_first(region)
   var search = Search.new(region, region.trade_offs, []), secured = List<Size>()
   for at, service in order {
-    // The search charges each combination for exactly the steps that it needs.
+    // The search charges each combination for exactly the rungs that it needs.
     invariant search.is_exact()
     invariant every number in secured { order[..at].has(number) }
     invariant every other: List<Mode> {
       if is_valid(region, other) {
         rules.gains_nothing(region, other, order[..at], secured)
-          and if rules.runs_all(other, secured) { takes_marked(other, search.is_taken) }
+          and if rules.runs_all(other, secured) { takes_flagged(other, search.is_taken) }
       }
     }
 
-    if search.admit([step_to(service, :reduced)]) { secured.push(service) }
+    if search.admit([rung_of(service, :reduced)]) { secured.push(service) }
   }
 
   best = Allocation.of(region, secured, search.guide())
@@ -78,13 +78,13 @@ pub fn best_minimums(region: Region) -> Allocation {
 // A guide to the plan that runs all that `secured` does, and the most important of those in full.
 pub fn best_upgrades(region: Region, secured: Allocation) -> List<Mode> {
   var search = Search.new(region, region.trade_offs, [])
-  if not search.admit(secured.running().map(service => step_to(service, :reduced))) {
+  if not search.admit(secured.running().map(service => rung_of(service, :reduced))) {
     panic("the search finds no room for services that fit")
   }
 
   ranking.pass_down(region, (service, _) => {
     if secured.modes[service] == :stopped { return Mode.stopped }
-    if search.admit([step_to(service, :full)]) { Mode.full } else { Mode.reduced }
+    if search.admit([rung_of(service, :full)]) { Mode.full } else { Mode.reduced }
   })
 
   search.guide()
@@ -94,7 +94,7 @@ pub fn best_upgrades(region: Region, secured: Allocation) -> List<Mode> {
 // for. Any other service with a trade-off runs as `guide` has it, so nothing may need it higher.
 pub fn modes_for(region: Region, demands: [Need], open: [Size], guide: [Mode]) -> List<Mode>? {
   var search = Search.new(region, open, guide)
-  if search.admit(demands.map(need => step_to(need.service, need.mode))) {
+  if search.admit(demands.map(need => rung_of(need.service, need.mode))) {
     search.guide()
   } else {
     none
@@ -119,11 +119,11 @@ fn Search.new(region: Region, open: [Size], guide: [Mode]) -> Search {
   }
 
   for service in open { search.starts_in[service] = :stopped }
-  search.group_steps()
+  search.group_rungs()
   search
 }
 
-fn Search.group_steps(edit self) {
+fn Search.group_rungs(edit self) {
   proved require every is_taken in @is_taken { not is_taken }
   proved require @groups.is_empty() and @group_of.is_empty() and @usage == Resources {}
   claim @is_taken == old @is_taken
@@ -139,142 +139,142 @@ fn Search.group_steps(edit self) {
       invariant if @has_all_open() { are_needed(@region, needed_by) }
 
       needs = @region.services[service].needs(mode)
-      taken = @take_steps(needs.map(need => step_to(need.service, need.mode)))
+      taken = @take_rungs(needs.map(need => rung_of(need.service, need.mode)))
       prove every other: List<Mode> {
         if @has_all_open() and is_valid(@region, other) and other[service] == mode {
           takes_all(other, taken)
         }
       }
 
-      for done, step in taken {
+      for done, rung in taken {
         invariant @is_taken.size == (old @is_taken).size and needed_by.size == @is_taken.size
-        invariant every marked in 0..@is_taken.size {
-          if @is_taken[marked] { taken[done..].has(marked) }
+        invariant every flagged in 0..@is_taken.size {
+          if @is_taken[flagged] { taken[done..].has(flagged) }
         }
 
         invariant if @has_all_open() { are_needed(@region, needed_by) }
 
         prove every other: List<Mode> {
           if @has_all_open()
-              and step < needed_by.size
-              and uses_any(@open, other, needed_by[step] | option(at, mode)) {
-            uses_any(@open, other, needed_by[step])
+              and rung < needed_by.size
+              and uses_any(@open, other, needed_by[rung] | option(at, mode)) {
+            uses_any(@open, other, needed_by[rung])
               or (runs(other, service) and other[service] == mode)
           }
         } by {
-          uses_option(@open, other, needed_by[step], at, mode)
+          uses_option(@open, other, needed_by[rung], at, mode)
         }
 
-        needed_by[step] |= option(at, mode)
-        @is_taken[step] = false
+        needed_by[rung] |= option(at, mode)
+        @is_taken[rung] = false
       }
     }
   }
 
   var numbers = Map<Options, Size>()
   @needed_by = proof_only(needed_by)
-  for step, options in needed_by {
-    invariant @group_of.size == step and is_grouped(@groups, @group_of, needed_by)
+  for rung, options in needed_by {
+    invariant @group_of.size == rung and is_grouped(@groups, @group_of, needed_by)
     invariant every key, number in numbers {
       number < @groups.size and @groups[number].options == key
     }
 
     invariant if @has_all_open() {
-      is_balanced(@region, @usage, @groups, @is_taken, needed_by, step)
+      is_balanced(@region, @usage, @groups, @is_taken, needed_by, rung)
     }
 
     number = numbers.get_or_insert(options, @groups.size)
     if number == @groups.size { @groups.push(Group { options, cost: Resources {} }) }
-    @groups[number].cost = @groups[number].cost.plus(@cost(step))
+    @groups[number].cost = @groups[number].cost.plus(@cost(rung))
     @group_of.push(number)
   }
 }
 
-fn Search.cost(self, step: Size) -> Resources {
+fn Search.cost(self, rung: Size) -> Resources {
   claim if @has_all_open() {
     every resource: Resource {
-      result.amount(resource) == step_cost(@region, step, resource)
+      result.amount(resource) == rung_cost(@region, rung, resource)
     }
   }
 
-  (service, least) = (@region.services[step / 2], @starts_in[step / 2])
-  if step % 2 == 0 { return service.cost(least) }
+  (service, least) = (@region.services[rung / 2], @starts_in[rung / 2])
+  if rung % 2 == 0 { return service.cost(least) }
   if service.has_trade_off { Resources {} } else { service.cost(:full).minus(service.cost(least)) }
 }
 
-// Takes these steps and all that they need, stopping at open services. Returns the new ones.
-fn Search.take_steps(edit self, steps: [Size]) -> List<Size> {
-  claim are_newly_marked(old @is_taken, @is_taken, result)
+// Takes these rungs and all that they need, stopping at open services. Returns the new ones.
+fn Search.take_rungs(edit self, rungs: [Size]) -> List<Size> {
+  claim are_newly_flagged(old @is_taken, @is_taken, result)
   claim every other: List<Mode> {
-    if @has_all_open() and is_valid(@region, other) and takes_all(other, steps) {
+    if @has_all_open() and is_valid(@region, other) and takes_all(other, rungs) {
       takes_all(other, result)
     }
   }
 
-  var wanted = copy steps, taken = List<Size>()
-  while wanted.pop() is some(step) {
-    invariant are_newly_marked(old @is_taken, @is_taken, taken)
+  var wanted = copy rungs, taken = List<Size>()
+  while wanted.pop() is some(rung) {
+    invariant are_newly_flagged(old @is_taken, @is_taken, taken)
     invariant every other: List<Mode> {
-      if @has_all_open() and is_valid(@region, other) and takes_all(other, steps) {
+      if @has_all_open() and is_valid(@region, other) and takes_all(other, rungs) {
         takes_all(other, wanted) and takes_all(other, taken)
       }
     }
 
-    if replace(edit @is_taken[step], true) { continue }
-    taken.push(step)
+    if replace(edit @is_taken[rung], true) { continue }
+    taken.push(rung)
 
-    service = step / 2
+    service = rung / 2
     var mode = @starts_in[service]
-    if step % 2 == 1 {
-      wanted.push(step_to(service, :reduced))
+    if rung % 2 == 1 {
+      wanted.push(rung_of(service, :reduced))
       if mode != :stopped { mode = :full }
     }
 
     for need in @region.services[service].needs(mode) {
       invariant every other: List<Mode> {
-        if @has_all_open() and is_valid(@region, other) and takes_all(other, steps) {
+        if @has_all_open() and is_valid(@region, other) and takes_all(other, rungs) {
           takes_all(other, wanted)
         }
       }
 
-      wanted.push(step_to(need.service, need.mode))
+      wanted.push(rung_of(need.service, need.mode))
     }
   }
 
   taken
 }
 
-// Adds these steps to the demands, unless no combination would fit then.
-fn Search.admit(edit self, steps: [Size]) -> Bool {
+// Adds these rungs to the demands, unless no combination would fit then.
+fn Search.admit(edit self, rungs: [Size]) -> Bool {
   claim result or @is_taken == old @is_taken
   claim if (old self).is_exact() { @is_exact() }
   claim every other: List<Mode> {
     if (old self).is_exact()
         and is_valid(@region, other)
-        and takes_marked(other, old @is_taken)
-        and takes_all(other, steps) {
-      result and takes_marked(other, @is_taken)
+        and takes_flagged(other, old @is_taken)
+        and takes_all(other, rungs) {
+      result and takes_flagged(other, @is_taken)
     }
   }
 
   spec is_exact = @is_exact()
   spec var is_paid = @is_taken
-  taken = @take_steps(steps)
+  taken = @take_rungs(rungs)
   var usage = @usage, groups = copy @groups
-  for done, step in taken {
-    invariant are_newly_marked(old @is_taken, is_paid, taken[..done])
+  for done, rung in taken {
+    invariant are_newly_flagged(old @is_taken, is_paid, taken[..done])
 
     spec (usage_before, groups_before) = (usage, groups)
-    cost = @cost(step)
+    cost = @cost(rung)
     usage = usage.plus(cost)
-    edit group = groups[@group_of[step]]
+    edit group = groups[@group_of[rung]]
     group.cost = group.cost.minus(cost)
     prove if is_exact {
       is_balanced(
         @region,
         usage,
         groups,
-        is_paid.with_item_at(step, true),
+        is_paid.with_item_at(rung, true),
         @needed_by,
         is_paid.size,
       )
@@ -285,19 +285,19 @@ fn Search.admit(edit self, steps: [Size]) -> Bool {
         groups_before,
         is_paid,
         @needed_by,
-        step,
-        @group_of[step],
+        rung,
+        @group_of[rung],
         usage,
-        groups[@group_of[step]],
+        groups[@group_of[rung]],
       )
     }
 
-    spec is_paid = is_paid.with_item_at(step, true)
+    spec is_paid = is_paid.with_item_at(rung, true)
   }
 
   prove is_paid == @is_taken
   prove every other: List<Mode> {
-    if is_exact and is_valid(@region, other) and takes_marked(other, @is_taken) {
+    if is_exact and is_valid(@region, other) and takes_flagged(other, @is_taken) {
       @can_reach(other, 0, 0, usage, groups)
     }
   } by {
@@ -305,10 +305,10 @@ fn Search.admit(edit self, steps: [Size]) -> Bool {
   }
 
   @found = @completed(0, 0, usage, groups) else {
-    for done, step in taken {
-      invariant are_newly_marked(old @is_taken, @is_taken, taken[done..])
+    for done, rung in taken {
+      invariant are_newly_flagged(old @is_taken, @is_taken, taken[done..])
 
-      @is_taken[step] = false
+      @is_taken[rung] = false
     }
 
     return false
@@ -407,14 +407,14 @@ fn Search.is_needed(self, service: Size, mode: Mode, chosen: Options) -> Bool {
     if result
         and @knows_needs()
         and is_valid(@region, other)
-        and takes_marked(other, @is_taken)
+        and takes_flagged(other, @is_taken)
         and uses_all(@open, other, chosen) {
-      takes(other, step_to(service, mode))
+      takes(other, rung_of(service, mode))
     }
   }
 
-  step = step_to(service, mode)
-  @is_taken[step] or (@groups[@group_of[step]].options & chosen) != 0
+  rung = rung_of(service, mode)
+  @is_taken[rung] or (@groups[@group_of[rung]].options & chosen) != 0
 }
 
 // The mode to start each service in, for the combination that was found.

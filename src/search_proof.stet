@@ -1,44 +1,44 @@
 // Why the search misses no plan, when every trade-off is open.
 //
-// Take any valid plan, `other`, that meets the demands. It takes each step that the search has
-// taken, and each step that one of its own options needs. So the search charges no more for that
+// Take any valid plan, `other`, that meets the demands. It takes each rung that the search has
+// taken, and each rung that one of its own options needs. So the search charges no more for that
 // combination than `other` uses, and can't rule it out.
 part of search
 
-spec fn takes(other: [Mode], step: Int) -> Bool {
-  step >= 0 and runs(other, step / 2) and (step % 2 == 0 or other[step / 2] == :full)
+spec fn takes(other: [Mode], rung: Int) -> Bool {
+  rung >= 0 and runs(other, rung / 2) and (rung % 2 == 0 or other[rung / 2] == :full)
 }
 
-spec fn takes_all(other: [Mode], steps: [Size]) -> Bool {
-  every step in steps { takes(other, step) }
+spec fn takes_all(other: [Mode], rungs: [Size]) -> Bool {
+  every rung in rungs { takes(other, rung) }
 }
 
-spec fn takes_marked(other: [Mode], is_taken: [Bool]) -> Bool {
-  every step in 0..is_taken.size {
-    if is_taken[step] { takes(other, step) }
+spec fn takes_flagged(other: [Mode], is_taken: [Bool]) -> Bool {
+  every rung in 0..is_taken.size {
+    if is_taken[rung] { takes(other, rung) }
   }
 }
 
-// `after` marks what `before` does, and `steps`, each of which is new and is listed once.
-spec fn are_newly_marked(before: [Bool], after: [Bool], steps: [Size]) -> Bool {
+// `after` flags what `before` does, and `rungs`, each of which is new and is listed once.
+spec fn are_newly_flagged(before: [Bool], after: [Bool], rungs: [Size]) -> Bool {
   after.size == before.size
-    and (every step in 0..after.size { after[step] == (before[step] or steps.has(step)) })
-    and (every step in steps { step < before.size and not before[step] })
-    and every at in 0..steps.size {
-      every earlier in 0..at { steps[earlier] != steps[at] }
+    and (every rung in 0..after.size { after[rung] == (before[rung] or rungs.has(rung)) })
+    and (every rung in rungs { rung < before.size and not before[rung] })
+    and every at in 0..rungs.size {
+      every earlier in 0..at { rungs[earlier] != rungs[at] }
     }
 }
 
-// A trade-off's steps are free, since its options pay for it.
-spec fn step_cost(region: Region, step: Int, resource: Resource) -> Int {
+// A trade-off's rungs are free, since its options pay for it.
+spec fn rung_cost(region: Region, rung: Int, resource: Resource) -> Int {
   claim result >= 0
 
-  if not (0 <= step < 2 * region.services.size) { return 0 }
-  service = region.services[step / 2]
+  if not (0 <= rung < 2 * region.services.size) { return 0 }
+  service = region.services[rung / 2]
   if service.has_trade_off { return 0 }
 
   least = service.cost(service.minimum()).amount(resource)
-  if step % 2 == 0 { least } else { service.cost(:full).amount(resource) - least }
+  if rung % 2 == 0 { least } else { service.cost(:full).amount(resource) - least }
 }
 
 // Whether `other` uses any of these options.
@@ -90,8 +90,8 @@ spec fn open_term(
   }
 }
 
-// What the first `count` steps cost, of those that are taken or that an option of `other` needs.
-spec fn steps_cost(
+// What the first `count` rungs cost, of those that are taken or that an option of `other` needs.
+spec fn rungs_cost(
   region: Region,
   other: [Mode],
   is_taken: [Bool],
@@ -99,35 +99,35 @@ spec fn steps_cost(
   count: Int,
   resource: Resource,
 ) -> Int {
-  range_list(0, count).sum(step => step_term(region, other, is_taken, needed_by, step, resource))
+  range_list(0, count).sum(rung => rung_term(region, other, is_taken, needed_by, rung, resource))
 }
 
-spec fn step_term(
+spec fn rung_term(
   region: Region,
   other: [Mode],
   is_taken: [Bool],
   needed_by: [Options],
-  step: Int,
+  rung: Int,
   resource: Resource,
 ) -> Int {
-  is_paid = 0 <= step < is_taken.size
-    and step < needed_by.size
-    and (is_taken[step] or uses_any(region.trade_offs, other, needed_by[step]))
-  if is_paid { step_cost(region, step, resource) } else { 0 }
+  is_paid = 0 <= rung < is_taken.size
+    and rung < needed_by.size
+    and (is_taken[rung] or uses_any(region.trade_offs, other, needed_by[rung]))
+  if is_paid { rung_cost(region, rung, resource) } else { 0 }
 }
 
-// A valid plan takes every step that one of its options needs.
+// A valid plan takes every rung that one of its options needs.
 spec fn are_needed(region: Region, needed_by: [Options]) -> Bool {
   every other: List<Mode> {
     if is_valid(region, other) {
-      every step, options in needed_by {
-        if uses_any(region.trade_offs, other, options) { takes(other, step) }
+      every rung, options in needed_by {
+        if uses_any(region.trade_offs, other, options) { takes(other, rung) }
       }
     }
   }
 }
 
-// For every combination, `usage` and the groups add up to the cost of its steps.
+// For every combination, `usage` and the groups add up to the cost of its rungs.
 spec fn is_balanced(
   region: Region,
   usage: Resources,
@@ -139,14 +139,14 @@ spec fn is_balanced(
   every other: List<Mode> {
     every resource: Resource {
       usage.amount(resource) + groups_cost(region.trade_offs, other, groups, resource)
-        == steps_cost(region, other, is_taken, needed_by, count, resource)
+        == rungs_cost(region, other, is_taken, needed_by, count, resource)
     }
   }
 }
 
 spec fn is_grouped(groups: [Group], group_of: [Size], needed_by: [Options]) -> Bool {
-  group_of.size <= needed_by.size and every step, number in group_of {
-    number < groups.size and groups[number].options == needed_by[step]
+  group_of.size <= needed_by.size and every rung, number in group_of {
+    number < groups.size and groups[number].options == needed_by[rung]
   }
 }
 
@@ -217,19 +217,19 @@ proof fn taking_one(
   groups: [Group],
   is_taken: [Bool],
   needed_by: [Options],
-  step: Int,
+  rung: Int,
   number: Int,
   next_usage: Resources,
   next_group: Group,
 ) {
-  require 0 <= step < is_taken.size and is_taken.size == needed_by.size and not is_taken[step]
+  require 0 <= rung < is_taken.size and is_taken.size == needed_by.size and not is_taken[rung]
   require 0 <= number < groups.size
-    and groups[number].options == needed_by[step]
-    and next_group.options == needed_by[step]
+    and groups[number].options == needed_by[rung]
+    and next_group.options == needed_by[rung]
   require every resource: Resource {
-    next_usage.amount(resource) == usage.amount(resource) + step_cost(region, step, resource)
+    next_usage.amount(resource) == usage.amount(resource) + rung_cost(region, rung, resource)
       and next_group.cost.amount(resource)
-        == groups[number].cost.amount(resource) - step_cost(region, step, resource)
+        == groups[number].cost.amount(resource) - rung_cost(region, rung, resource)
   }
 
   require is_balanced(region, usage, groups, is_taken, needed_by, is_taken.size)
@@ -237,25 +237,25 @@ proof fn taking_one(
     region,
     next_usage,
     groups.with_item_at(number, next_group),
-    is_taken.with_item_at(step, true),
+    is_taken.with_item_at(rung, true),
     needed_by,
     is_taken.size,
   )
 
-  next_taken = is_taken.with_item_at(step, true)
+  next_taken = is_taken.with_item_at(rung, true)
   prove every other: List<Mode> {
     every resource: Resource {
-      steps_cost(region, other, next_taken, needed_by, is_taken.size, resource)
-        == steps_cost(region, other, is_taken, needed_by, is_taken.size, resource)
-          - step_term(region, other, is_taken, needed_by, step, resource)
-          + step_cost(region, step, resource)
+      rungs_cost(region, other, next_taken, needed_by, is_taken.size, resource)
+        == rungs_cost(region, other, is_taken, needed_by, is_taken.size, resource)
+          - rung_term(region, other, is_taken, needed_by, rung, resource)
+          + rung_cost(region, rung, resource)
     }
   } by {
     sum_differs_at(
       range_list(0, is_taken.size),
-      step,
-      n => step_term(region, other, is_taken, needed_by, n, resource),
-      n => step_term(region, other, next_taken, needed_by, n, resource),
+      rung,
+      n => rung_term(region, other, is_taken, needed_by, n, resource),
+      n => rung_term(region, other, next_taken, needed_by, n, resource),
     )
   }
 }
@@ -268,9 +268,9 @@ spec fn own_term(region: Region, other: [Mode], number: Int, resource: Resource)
   }
 }
 
-// Among the first `count` services, the steps and the trade-offs' own modes cost no more than
+// Among the first `count` services, the rungs and the trade-offs' own modes cost no more than
 // `other` uses.
-proof fn steps_within_total(
+proof fn rungs_within_total(
   region: Region,
   other: [Mode],
   is_taken: [Bool],
@@ -279,24 +279,24 @@ proof fn steps_within_total(
   resource: Resource,
 ) {
   require 0 <= count <= region.services.size and rules.honors_dependencies(region, other)
-  require takes_marked(other, is_taken)
-  require every step, options in needed_by {
-    if uses_any(region.trade_offs, other, options) { takes(other, step) }
+  require takes_flagged(other, is_taken)
+  require every rung, options in needed_by {
+    if uses_any(region.trade_offs, other, options) { takes(other, rung) }
   }
 
-  claim steps_cost(region, other, is_taken, needed_by, 2 * count, resource)
+  claim rungs_cost(region, other, is_taken, needed_by, 2 * count, resource)
       + range_list(0, count).sum(number => own_term(region, other, number, resource))
     <= range_list(0, count).sum(number => cost_of(region, other, number, resource))
 
   if count > 0 {
-    steps_within_total(region, other, is_taken, needed_by, count - 1, resource)
-    prove step_term(region, other, is_taken, needed_by, 2 * count - 2, resource)
-        + step_term(region, other, is_taken, needed_by, 2 * count - 1, resource)
+    rungs_within_total(region, other, is_taken, needed_by, count - 1, resource)
+    prove rung_term(region, other, is_taken, needed_by, 2 * count - 2, resource)
+        + rung_term(region, other, is_taken, needed_by, 2 * count - 1, resource)
         + own_term(region, other, count - 1, resource)
       <= cost_of(region, other, count - 1, resource)
-    prove steps_cost(region, other, is_taken, needed_by, 2 * count - 1, resource)
-      == steps_cost(region, other, is_taken, needed_by, 2 * count - 2, resource)
-        + step_term(region, other, is_taken, needed_by, 2 * count - 2, resource)
+    prove rungs_cost(region, other, is_taken, needed_by, 2 * count - 1, resource)
+      == rungs_cost(region, other, is_taken, needed_by, 2 * count - 2, resource)
+        + rung_term(region, other, is_taken, needed_by, 2 * count - 2, resource)
   }
 }
 
@@ -325,11 +325,11 @@ proof fn charge_fits(
 ) {
   require is_taken.size == 2 * region.services.size and are_needed(region, needed_by)
   require is_balanced(region, usage, groups, is_taken, needed_by, is_taken.size)
-  require is_valid(region, other) and takes_marked(other, is_taken)
+  require is_valid(region, other) and takes_flagged(other, is_taken)
   claim every resource: Resource {
     charge(region, other, usage, groups, 0, resource) <= region.capacity.amount(resource)
   } by {
-    steps_within_total(region, other, is_taken, needed_by, region.services.size, resource)
+    rungs_within_total(region, other, is_taken, needed_by, region.services.size, resource)
     open_within(region, other, region.trade_offs.size, region.services.size, resource)
   }
 }
@@ -359,7 +359,7 @@ spec fn Search.can_reach(
 ) -> Bool {
   @knows_needs()
     and is_valid(@region, other)
-    and takes_marked(other, @is_taken)
+    and takes_flagged(other, @is_taken)
     and uses_all(@open, other, chosen)
     and every resource: Resource {
       charge(@region, other, usage, unpaid, decided, resource) <= @region.capacity.amount(resource)
