@@ -9,11 +9,11 @@ import ./resources { Resource, Resources }
 import ./rules
 import ./search
 
-// Runs `service` beside the `secured` ones, which are what `kept` runs for their own sake.
+// Runs `service` beside the `secured` ones, which are what `so_far` runs for their own sake.
 // `flexible` has the trade-offs in the order that their upgrades are taken back.
 pub fn started_beside(
   region: Region,
-  kept: Allocation,
+  so_far: Allocation,
   secured: [Size],
   service: Size,
   guide: [Mode],
@@ -21,7 +21,7 @@ pub fn started_beside(
   edit finder: Finder,
   edit effort: Effort,
 ) -> Allocation? {
-  proved require kept.is_sound(region) and rules.runs_all(kept.modes, secured)
+  proved require so_far.is_sound(region) and rules.runs_all(so_far.modes, secured)
   claim if result is some(found) {
     found.is_sound(region)
       and found.fits(region)
@@ -30,41 +30,49 @@ pub fn started_beside(
   }
 
   claim every other: List<Mode> {
-    if kept.leads_to(region, other, guide) and rules.runs(other, service) {
+    if so_far.leads_to(region, other, guide) and rules.runs(other, service) {
       result is some(found) and found.leads_to(region, other, guide)
     }
   }
 
   // If the first guess is dropped, the full mode may still bring in little.
-  as_guided = kept.raised_within(edit effort, region, service, :reduced, guide)
-    else kept.raised_within(edit effort, region, service, :full, guide)
+  as_guided = so_far.raised_within(edit effort, region, service, :reduced, guide)
+    else so_far.raised_within(edit effort, region, service, :full, guide)
     else return none
   if as_guided.fits(region) { return as_guided }
 
   wanted = secured + [service]
-  involved = all_involved(region, kept, [service])
+  involved = all_involved(region, so_far, [service])
   open = trade_offs_among(region, involved)
   if open.size > search.max_trade_offs {
-    likely =
-      in_likely_modes(region, kept, wanted, involved, guide, as_guided.excess(region), edit effort)
+    likely = in_likely_modes(
+      region,
+      so_far,
+      wanted,
+      involved,
+      guide,
+      as_guided.excess(region),
+      edit effort,
+    )
     if likely is not none { return likely }
   }
 
-  if not open.is_empty() and finder.find(region, to_run(wanted), open, kept.modes) is some(found) {
+  if not open.is_empty()
+      and finder.find(region, to_run(wanted), open, so_far.modes) is some(found) {
     return found
   }
 
   // Its own modes aren't enough, so upgrades have to give way.
-  upgrades = flexible.filter(other => kept.modes[other] == :full)
+  upgrades = flexible.filter(other => so_far.modes[other] == :full)
   if upgrades.is_empty() { return none }
-  taking_back(region, kept, as_guided, service, wanted, [], upgrades, edit finder, edit effort)
+  taking_back(region, so_far, as_guided, service, wanted, [], upgrades, edit finder, edit effort)
 }
 
 // Takes back some of `upgrades`, the first ones by choice, so that `wanted` run and `in_full` are
-// in full. They are in `over`, which is `kept` with `service` raised, but that doesn't fit.
+// in full. They are in `over`, which is `so_far` with `service` raised, but that doesn't fit.
 pub fn taking_back(
   region: Region,
-  kept: Allocation,
+  so_far: Allocation,
   over: Allocation,
   service: Size,
   wanted: [Size],
@@ -91,30 +99,30 @@ pub fn taking_back(
 
   if upgrades.size > max_searched_upgrades { return none }
 
-  open = in_play(region, kept, upgrades + [service])
+  open = in_play(region, so_far, upgrades + [service])
   if open.is_empty() { return none }
 
   demands = to_run(wanted) + in_full.map(number => Need.of(number, :full))
-  finder.find(region, demands, open, kept.modes)
+  finder.find(region, demands, open, so_far.modes)
 }
 
 pub fn to_run(services: [Size]) -> List<Need> {
   services.map(service => Need.of(service, :reduced))
 }
 
-// Runs `wanted`, with `involved` as `guide` has them, at their minimums, or in the modes that spare
+// Runs `wanted`, with `involved` as `guide` has them, at their minimums, or in the modes that save
 // a resource that's `short`. The first of `involved` brings in the others. This is quick however
 // many they are, where a search might give up.
 fn in_likely_modes(
   region: Region,
-  kept: Allocation,
+  so_far: Allocation,
   wanted: [Size],
   involved: [Size],
   guide: [Mode],
   short: Resources,
   edit effort: Effort,
 ) -> Allocation? {
-  proved require kept.is_sound(region)
+  proved require so_far.is_sound(region)
   claim if result is some(found) {
     found.is_sound(region) and found.fits(region) and rules.runs_all(found.modes, wanted)
   }
@@ -122,13 +130,14 @@ fn in_likely_modes(
   var guides: List<List<Mode>> = [guide, []]
   for resource in Resource.all {
     if short.amount(resource) == 0 { continue }
-    guides.push(sparing_guide(region, kept, involved, resource))
+    guides.push(guide_to_save(region, so_far, involved, resource))
   }
 
   var tried = List<List<Mode>>()
   for other_guide in guides {
     for mode in [Mode.reduced, Mode.full] {
-      trial = kept.raised_within(edit effort, region, involved[0], mode, other_guide) else continue
+      trial =
+        so_far.raised_within(edit effort, region, involved[0], mode, other_guide) else continue
       modes = trial.modes
       if tried.has(modes) { continue }
 
@@ -152,8 +161,8 @@ pub fn fitting(region: Region, services: [Size], guide: [Mode]) -> Allocation? {
 }
 
 // The trade-offs among these services, and among all that they might start or raise.
-pub fn in_play(region: Region, kept: Allocation, services: [Size]) -> List<Size> {
-  trade_offs_among(region, all_involved(region, kept, services))
+pub fn in_play(region: Region, so_far: Allocation, services: [Size]) -> List<Size> {
+  trade_offs_among(region, all_involved(region, so_far, services))
 }
 
 pub fn trade_offs_among(region: Region, services: [Size]) -> List<Size> {
@@ -162,8 +171,8 @@ pub fn trade_offs_among(region: Region, services: [Size]) -> List<Size> {
 
 // These services, and all that they might start or raise, nearest first. Both modes are followed
 // even where there's no trade-off, since a full mode may take a dependency off its standby.
-fn all_involved(region: Region, kept: Allocation, services: [Size]) -> List<Size> {
-  var reached = copy kept.modes, found = copy services, done = 0
+fn all_involved(region: Region, so_far: Allocation, services: [Size]) -> List<Size> {
+  var reached = copy so_far.modes, found = copy services, done = 0
   for service in services { reached[service] = :full }
   while found.get(done) is some(number) {
     done += 1
@@ -180,21 +189,22 @@ fn all_involved(region: Region, kept: Allocation, services: [Size]) -> List<Size
 }
 
 // Has each of `involved` in the mode that takes less of `resource`, with what it needs beyond
-// `kept`. That's an estimate: a shared dependency counts for each caller, so it may outgrow an Int.
-fn sparing_guide(
+// `so_far`. That's an estimate: a shared dependency counts for each caller, so it may outgrow an
+// Int.
+fn guide_to_save(
   region: Region,
-  kept: Allocation,
+  so_far: Allocation,
   involved: [Size],
   resource: Resource,
 ) -> List<Mode> {
-  var guide = copy kept.modes
+  var guide = copy so_far.modes
   var in_full = List.filled(guide.size, 0.0), in_either = List.filled(guide.size, 0.0)
   for number in reverse involved {
     service = region.services[number]
     prices = [service.minimum(), Mode.full].map(mode => {
       var price = F64(service.cost(mode).amount(resource))
       for need in service.needs(mode) {
-        if kept.modes[need.service].level >= need.mode.level { continue }
+        if so_far.modes[need.service].level >= need.mode.level { continue }
         price += if need.mode == :full { in_full[need.service] } else { in_either[need.service] }
       }
 

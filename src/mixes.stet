@@ -127,7 +127,7 @@ type Mix {
 }
 
 // A point to back up to.
-type Mark {
+type Checkpoint {
   taken: Size,
   waiting: Size,
   room: Resources,
@@ -278,20 +278,20 @@ fn Mix.look_ahead(edit self, work_limit: Int?) -> Verdict? {
 }
 
 // Where the search would stand with the service in this mode, if that fits.
-fn Mix.after_trying(edit self, service: Size, mode: Mode) -> Mark? {
+fn Mix.after_trying(edit self, service: Size, mode: Mode) -> Checkpoint? {
   claim @stands_as(old self)
   claim every other: List<Mode> {
     if (old self).can_reach(other) and takes(other, 3 * service + mode.level) { result is not none }
   }
 
-  mark = @mark()
-  after = if @bring_in(pieces.in_mode(service, mode)) { some(@mark()) } else { none }
-  @undo_to(mark)
+  checkpoint = @checkpoint()
+  after = if @bring_in(pieces.in_mode(service, mode)) { some(@checkpoint()) } else { none }
+  @undo_to(checkpoint)
   after
 }
 
 // The largest part of the budget, or of a resource's room, that depends on which way it goes.
-fn Mix.stake(self, one: Mark, other: Mark) -> F64 {
+fn Mix.stake(self, one: Checkpoint, other: Checkpoint) -> F64 {
   var most = F64((one.budget - other.budget).abs()) / (F64(@budget) + 1.0)
   for resource in Resource.all {
     difference = (one.room.amount(resource) - other.room.amount(resource)).abs()
@@ -310,7 +310,7 @@ fn Mix.decide_from(edit self, start: Size, work_limit: Int?) -> Verdict {
   }
 
   at = start + (@waiting[start..].find_where(service => @is_undecided(service)) else return :fits)
-  (service, mark) = (@waiting[at], @mark())
+  (service, checkpoint) = (@waiting[at], @checkpoint())
   first = @first_modes[service]
   for tried, mode in both_modes(first) {
     invariant @stands_as(old self) and every other: List<Mode> {
@@ -323,7 +323,7 @@ fn Mix.decide_from(edit self, start: Size, work_limit: Int?) -> Verdict {
     verdict = if is_possible { @decide_from(at + 1, work_limit) } else { Verdict.impossible }
     if verdict == :fits { return verdict }
 
-    @undo_to(mark)
+    @undo_to(checkpoint)
     if verdict == :gave_up { return verdict }
   }
 
@@ -412,8 +412,8 @@ inline fn Mix.add(edit self, piece: Size) -> Bool {
   true
 }
 
-fn Mix.mark(self) -> Mark {
-  Mark {
+fn Mix.checkpoint(self) -> Checkpoint {
+  Checkpoint {
     taken: @taken.size,
     waiting: @waiting.size,
     room: @room,
@@ -422,17 +422,17 @@ fn Mix.mark(self) -> Mark {
   }
 }
 
-inline fn Mix.undo_to(edit self, mark: Mark) {
-  proved require marks_besides(mark.is_taken, @is_taken, @taken, mark.taken)
-  claim @is_taken == mark.is_taken and @taken == (old @taken)[..mark.taken]
-  claim @room == mark.room and @budget == mark.budget
+inline fn Mix.undo_to(edit self, checkpoint: Checkpoint) {
+  proved require flags_besides(checkpoint.is_taken, @is_taken, @taken, checkpoint.taken)
+  claim @is_taken == checkpoint.is_taken and @taken == (old @taken)[..checkpoint.taken]
+  claim @room == checkpoint.room and @budget == checkpoint.budget
 
-  for at in mark.taken..@taken.size { @is_taken[@taken[at]] = false }
+  for at in checkpoint.taken..@taken.size { @is_taken[@taken[at]] = false }
 
-  @taken.truncate(mark.taken)
-  @waiting.truncate(mark.waiting)
-  @room = mark.room
-  @budget = mark.budget
+  @taken.truncate(checkpoint.taken)
+  @waiting.truncate(checkpoint.waiting)
+  @room = checkpoint.room
+  @budget = checkpoint.budget
 }
 
 fn Mix.modes(self) -> List<Mode> {

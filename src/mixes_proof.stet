@@ -19,11 +19,11 @@ spec fn Mix.follows(self, earlier: Mix) -> Bool {
     and (every at in earlier.taken.size..@taken.size {
       @taken[at] < @is_taken.size and @is_taken[@taken[at]]
     })
-    and marks_besides(earlier.is_taken, @is_taken, @taken, earlier.taken.size)
+    and flags_besides(earlier.is_taken, @is_taken, @taken, earlier.taken.size)
 }
 
-// `before` marks what `after` does, except for the pieces in `taken` from `start` on.
-spec fn marks_besides(before: [Bool], after: [Bool], taken: [Size], start: Int) -> Bool {
+// `before` flags what `after` does, except for the pieces in `taken` from `start` on.
+spec fn flags_besides(before: [Bool], after: [Bool], taken: [Size], start: Int) -> Bool {
   0 <= start <= taken.size
     and before.size == after.size
     and (every at in start..taken.size { taken[at] < before.size and not before[taken[at]] })

@@ -112,15 +112,15 @@ fn cheapest_start(
   proved require start.is_sound(region)
   claim result.is_sound(region) and result.is_at_least(start) and rules.runs(result.modes, service)
 
-  least = started(region, start, service, :reduced, callers_first)
-  full = started(region, start, service, :full, callers_first)
+  least = started_with_least(region, start, service, :reduced, callers_first)
+  full = started_with_least(region, start, service, :full, callers_first)
   if full.excess(region).is_less_than(least.excess(region)) { full } else { least }
 }
 
 // Runs a service in `mode`, with just what the modes that run then need. `raised` may start a
 // trade-off in full for a mode that it doesn't run in the end, so each is looked over, after its
 // callers. In a cycle there's no such order, and some may be left higher than they need be.
-fn started(
+fn started_with_least(
   region: Region,
   start: Allocation,
   service: Size,

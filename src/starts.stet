@@ -28,22 +28,22 @@ pub fn by_displacing_lesser_services(
 
   order = ranking.kept_first(region)
   flexible = displacement.trade_offs_among(region, ranking.by_priority(region)).reversed()
-  var kept = Allocation.all_stopped(region), secured = List<Size>(), has_gained = false
+  var so_far = Allocation.all_stopped(region), secured = List<Size>(), has_gained = false
   for at, service in order {
-    invariant rules.runs_all(kept.modes, secured)
+    invariant rules.runs_all(so_far.modes, secured)
       and every number in secured { order[..at].has(number) }
     invariant has_gained or rules.runs_all(plan.modes, secured)
     invariant every other: List<Mode> {
       if rules.is_valid(region, other) and rules.follows(region, other, plan.modes) {
         rules.gains_nothing(region, other, order[..at], secured)
-          and if rules.runs_all(other, secured) { kept.leads_to(region, other, plan.modes) }
+          and if rules.runs_all(other, secured) { so_far.leads_to(region, other, plan.modes) }
       }
     }
 
-    if kept.modes[service] == :stopped {
-      kept = displacement.started_beside(
+    if so_far.modes[service] == :stopped {
+      so_far = displacement.started_beside(
         region,
-        kept,
+        so_far,
         secured,
         service,
         plan.modes,
@@ -60,21 +60,21 @@ pub fn by_displacing_lesser_services(
   // A plan that follows this one can't gain on it, since every service has had its turn.
   prove every other: List<Mode> {
     if rules.is_valid(region, other) and rules.follows(region, other, plan.modes) {
-      not rules.is_better(region, other, if has_gained { kept.modes } else { plan.modes })
+      not rules.is_better(region, other, if has_gained { so_far.modes } else { plan.modes })
     }
   } by {
-    rules.is_not_better(region, other, kept.modes, order, secured)
+    rules.is_not_better(region, other, so_far.modes, order, secured)
     rules.is_not_better(region, other, plan.modes, order, secured)
   }
 
-  prove not rules.is_better(region, plan.modes, kept.modes)
+  prove not rules.is_better(region, plan.modes, so_far.modes)
   prove every other: List<Mode> {
-    if rules.is_better(region, other, kept.modes) { rules.is_better(region, other, plan.modes) }
+    if rules.is_better(region, other, so_far.modes) { rules.is_better(region, other, plan.modes) }
   } by {
-    rules.better_than_both(region, order, other, plan.modes, kept.modes)
+    rules.better_than_both(region, order, other, plan.modes, so_far.modes)
   }
 
-  if has_gained { kept } else { none }
+  if has_gained { so_far } else { none }
 }
 
 // A plan that runs all that `plan` does and more, if taking back a trade-off's full mode makes
@@ -89,33 +89,33 @@ pub fn by_reducing_one_trade_off(
     found.is_sound(region) and found.fits(region) and found.keeps(plan)
   }
 
-  var kept = Allocation.of(region, plan.running(), plan.modes)
+  var so_far = Allocation.of(region, plan.running(), plan.modes)
   order = ranking.by_priority(region)
   var shortfalls = List<Shortfall>()
   for service in order.filter(service => plan.modes[service] == :stopped) {
     for mode in [Mode.reduced, Mode.full] {
-      over = kept.raised_within(edit effort, region, service, mode) else continue
+      over = so_far.raised_within(edit effort, region, service, mode) else continue
       shortfalls.push(Shortfall { service, mode, lacks: over.excess(region) })
     }
   }
 
   if shortfalls.is_empty() { return none }
   for service in order.reversed() {
-    invariant kept.is_sound(region) and kept.fits(region) and kept.keeps(plan)
+    invariant so_far.is_sound(region) and so_far.fits(region) and so_far.keeps(plan)
 
-    if kept.modes[service] != :full or not region.services[service].has_trade_off { continue }
+    if so_far.modes[service] != :full or not region.services[service].has_trade_off { continue }
 
     // What the reduced mode needs in full starts that way, or its own reduced mode might undo this.
-    var guide = copy kept.modes
+    var guide = copy so_far.modes
     for need in region.services[service].needs(:reduced) {
       if need.mode == :full { guide[need.service] = :full }
     }
 
     guide[service] = :reduced
-    running = kept.running()
+    running = so_far.running()
     var trial = displacement.fitting(region, running, guide) else continue
 
-    freed = given_up(region, kept, trial)
+    freed = given_up(region, so_far, trial)
     for shortfall in shortfalls {
       if trial.modes[shortfall.service] != :stopped or not shortfall.lacks.fits_within(freed) {
         continue
@@ -125,10 +125,10 @@ pub fn by_reducing_one_trade_off(
       if more.fits(region) { trial = more }
     }
 
-    if trial.running().size > running.size { kept = trial }
+    if trial.running().size > running.size { so_far = trial }
   }
 
-  if kept.running().size > plan.running().size { kept } else { none }
+  if so_far.running().size > plan.running().size { so_far } else { none }
 }
 
 // What a stopped service lacks to run in this mode.

@@ -21,21 +21,21 @@ pub fn by_displacing_lesser_upgrades(region: Region, plan: Allocation) -> Alloca
     region,
     ranking.by_inherited_priority(region, plan.modes),
   ).reversed()
-  var kept = Allocation.of(region, running, plan.modes)
+  var so_far = Allocation.of(region, running, plan.modes)
   var granted = Set<Size>(), effort = Effort.unlimited()
   var finder = Finder.new(region, Effort.for_short_searches())
   ranking.pass_down(region, (service, _) => {
     if plan.modes[service] == :stopped { return Mode.stopped }
 
-    raised = kept.raised(region, service, :full)
-    kept = if raised.fits(region) {
+    raised = so_far.raised(region, service, :full)
+    so_far = if raised.fits(region) {
       raised
     } else {
-      upgrades = flexible.filter(other => kept.modes[other] == :full and not granted.has(other))
+      upgrades = flexible.filter(other => so_far.modes[other] == :full and not granted.has(other))
       in_full = granted.keys() + [service]
       displacement.taking_back(
         region,
-        kept,
+        so_far,
         raised,
         service,
         running,
@@ -50,7 +50,7 @@ pub fn by_displacing_lesser_upgrades(region: Region, plan: Allocation) -> Alloca
     Mode.full
   })
 
-  if granted.any(service => plan.modes[service] == :reduced) { kept } else { none }
+  if granted.any(service => plan.modes[service] == :reduced) { so_far } else { none }
 }
 
 // The plan after the last of its restorations that would ask for nothing, if there is one. An
