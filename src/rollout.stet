@@ -145,11 +145,26 @@ fn Rollout.next_step(self, groups: [List<Size>]) -> List<Size> {
   proved require @is_on_course() and @has_left(groups)
   claim @is_safe(result)
 
+  @first_to_go(groups, _ => true) else @shared_step(groups)
+}
+
+// The first group that has a wanted change, and can go by itself.
+fn Rollout.first_to_go(self, groups: [List<Size>], is_wanted: fn(Size) -> Bool) -> List<Size>? {
+  proved require @is_on_course() and @has_left(groups)
+  claim if result is some(step) { @is_safe(step) }
+
   for group in groups {
-    if @is_ready(group) and @has_room_for(group) and @is_survived(group) { return group }
+    if group.any(is_wanted) and @can_go(group) { return group }
   }
 
-  @shared_step(groups)
+  none
+}
+
+// Room is tested first, since that's quicker for a large group.
+fn Rollout.can_go(self, step: [Size]) -> Bool {
+  claim if result and @is_on_course() and @are_pending(step) { @is_safe(step) }
+
+  @has_room_for(step) and @is_ready(step) and @is_survived(step)
 }
 
 // For when what would free the room is waiting for something that needs it, such as a fallback. If
@@ -159,7 +174,7 @@ fn Rollout.shared_step(self, groups: [List<Size>]) -> List<Size> {
   proved require @is_on_course() and @has_left(groups)
   claim @is_safe(result)
 
-  freeing = groups.filter(group => group.any(service => @frees_something(service)))
+  freeing = groups.filter(group => group.any(service => @frees(service, Resource.all)))
   if @smallest_bundle(if freeing.is_empty() { groups } else { freeing }) is some(bundle) {
     return bundle
   }
@@ -173,7 +188,7 @@ fn Rollout.shared_step(self, groups: [List<Size>]) -> List<Size> {
   step = @with_repairs(changes)
   spec after = with_changes(@modes, @target, step)
   prove every number in 0..@modes.size {
-    if @is_pending(number) and @frees_something(number) { step.has(number) }
+    if @is_pending(number) and @frees(number, Resource.all) { step.has(number) }
   }
 
   prove every resource: Resource {
@@ -247,9 +262,11 @@ fn Rollout.with_awaited(self, services: [Size], most: Int = Int.max_value()) -> 
   found.keys()
 }
 
-fn Rollout.frees_something(self, number: Size) -> Bool {
+// Whether the service's change frees some of any of these resources.
+fn Rollout.frees(self, number: Size, resources: [Resource]) -> Bool {
   service = @region.services[number]
-  not service.cost(service.current).fits_within(service.cost(@target[number]))
+  (before, after) = (service.cost(service.current), service.cost(@target[number]))
+  resources.any(resource => after.amount(resource) < before.amount(resource))
 }
 
 fn Rollout.has_room_for(self, step: [Size]) -> Bool {

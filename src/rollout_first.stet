@@ -27,17 +27,12 @@ fn Rollout.hurry(self, first: [Size]) -> Hurry {
   changes =
     List.filled_by(@modes.size, number => Size(number)).filter(number => not @is_done(number))
   for resource in Resource.all {
-    freeing = changes.filter(number => @frees(number, resource))
+    freeing = changes.filter(number => @frees(number, [resource]))
     hurry.freeing.push(Set.of(@with_repairs(freeing)))
   }
 
   hurry.together = steps(@region, @target).filter(step => step.size > 1).map(step => Set.of(step))
   hurry
-}
-
-fn Rollout.frees(self, number: Size, resource: Resource) -> Bool {
-  service = @region.services[number]
-  service.cost(@target[number]).amount(resource) < service.cost(service.current).amount(resource)
 }
 
 // Where a group's earliest name comes. One that has none comes after them all.
@@ -120,7 +115,7 @@ fn Rollout.room_turns(self, hurry: Hurry, named: Size, resources: [Resource]) ->
   for place, number in hurry.first {
     if @is_done(number) or turns.has(number) or not hurry.makes_room(number, resources) { continue }
 
-    is_freeing = resources.any(resource => @frees(number, resource))
+    is_freeing = @frees(number, resources)
     awaited = if is_freeing { @with_repairs([number]) } else { [number] }
     if awaited.has(named) { continue }  // Its room would come too late.
     for other in awaited { _ = turns.get_or_insert(other, place) }
@@ -159,23 +154,4 @@ fn Rollout.lacking(self, groups: [List<Size>], wanted: Set<Size>) -> List<Resour
   }
 
   Resource.all.filter(resource => most.amount(resource) > limit.amount(resource))
-}
-
-// The first group that has a wanted change, and can go by itself.
-fn Rollout.first_to_go(self, groups: [List<Size>], is_wanted: fn(Size) -> Bool) -> List<Size>? {
-  proved require @is_on_course() and @has_left(groups)
-  claim if result is some(step) { @is_safe(step) }
-
-  for group in groups {
-    if group.any(is_wanted) and @can_go(group) { return group }
-  }
-
-  none
-}
-
-// Room is tested first, since that's quicker for a large group.
-fn Rollout.can_go(self, step: [Size]) -> Bool {
-  claim if result and @is_on_course() and @are_pending(step) { @is_safe(step) }
-
-  @has_room_for(step) and @is_ready(step) and @is_survived(step)
 }
