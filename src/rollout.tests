@@ -323,6 +323,19 @@ test "a cut that needn't have waited does once its service works" {
   expect steps_to(services, target, ["cache", "web"]) == ["cache", "disk", "web"]
 }
 
+test "a named cut that's mended by what it waits for still goes ahead of unnamed ones" {
+  services: List<Service> = [
+    service("web", 1, cpu(2, [on("cache")]), reduced: cpu(1, [on("cache"), on("db")])),
+    service("cache", 2, cpu(1), current: :stopped),
+    service("db", 3, cpu(1, [on("disk")])),
+    service("disk", 4, cpu(1), current: :stopped),
+    service("batch", 9, cpu(1)),
+  ]
+
+  target: List<Mode> = [:reduced, :full, :full, :full, :stopped]
+  expect steps_to(services, target, ["web"]) == ["cache", "disk", "web", "batch"]
+}
+
 // Whether this change could be made next by itself, even where dependencies are lacking already.
 fn can_go_alone(given: Outage, modes: [Mode], target: [Mode], number: Size) -> Bool {
   var after = copy modes
