@@ -30,7 +30,8 @@ pub fn steps(region: Region, target: [Mode], first: [Size] = []) -> List<List<Si
   claim rules.is_rollout(region, target, result)
 
   var rollout = Rollout.new(region, target), made = List<List<Size>>()
-  var groups = rollout.groups(), hurry = rollout.hurry(first)
+  var groups = rollout.groups(), errand: Errand? = none
+  hurry = rollout.hurry(first)
   groups.sort_by_int(group => hurry.place_of(group))
   while not groups.is_empty() {
     // The groups hold just the changes that are left, so the steps end at the target.
@@ -38,7 +39,8 @@ pub fn steps(region: Region, target: [Mode], first: [Size] = []) -> List<List<Si
     invariant rules.are_safe(region, target, made)
       and rollout.modes == rules.modes_after(region, target, made)
 
-    step = rollout.hurried_step(groups, edit hurry) else rollout.next_step(groups)
+    errand = rollout.current_errand(hurry, errand)
+    step = rollout.hurried_step(groups, hurry, edit errand) else rollout.next_step(groups)
     rollout.apply(step)
     rollout.drop_done(edit groups)
     made.push(step)

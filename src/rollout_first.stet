@@ -4,18 +4,22 @@
 // changes that make room for it, the named ones first.
 part of rollout
 
+// The names, and what's worked out for them before the first step.
 type Hurry {
   first: List<Size>,
-  named: Size? = none,         // The change that's being hurried.
-  awaited: Set<Size> = Set(),  // That one, and all that it waits for.
+  together: List<Set<Size>> = [],  // The changes that would share a step if none were named.
 
   // For each resource, the changes that free some of it, and all that they wait for.
   freeing: List<Set<Size>> = [],
+}
 
-  // The `room_turns` that have been worked out for the change that's being hurried.
+// The one named change that's being hurried. The next one gets a new errand.
+type Errand {
+  named: Size,
+  awaited: Set<Size>,  // That change, and all that it waits for.
+
+  // Its `room_turns` for each set of resources, from when it first needed them.
   turns: Map<List<Resource>, Map<Size, Int>> = Map(),
-
-  together: List<Set<Size>> = [],  // The changes that would share a step if none were named.
 }
 
 fn Rollout.hurry(self, first: [Size]) -> Hurry {
@@ -40,56 +44,108 @@ fn Hurry.place_of(self, group: [Size]) -> Int {
   @first.find_where(number => group.has(number)) else @first.size
 }
 
-// The next step toward the earliest named change that's left. There's none once they're all made,
-// or if no step is sure to bring it nearer.
-fn Rollout.hurried_step(self, groups: [List<Size>], edit hurry: Hurry) -> List<Size>? {
+// The errand for the earliest named change that's left, if any is.
+fn Rollout.current_errand(self, hurry: Hurry, take last: Errand?) -> Errand? {
+  proved require @is_on_course()
+  claim if result is some(errand) { @is_pending(errand.named) }
+
+  named = try hurry.first.first_where(number => not @is_done(number))
+  if last?.named == named { last } else { Errand { named, awaited: @awaited_by(named) } }
+}
+
+fn Rollout.awaited_by(self, named: Size) -> Set<Size> {
+  proved require @is_on_course() and @is_pending(named)
+
+  Set.of(@with_repairs([named]))
+}
+
+// The next step toward a named change, by the first of these rules that gives one:
+// 1. It goes as soon as it can, and what it waits for goes ahead of it.
+// 2. If those have no room, the changes that free what they lack go ahead.
+// 3. If the steps so far have left it waiting for other repairs, those go ahead.
+fn Rollout.hurried_step(
+  self,
+  groups: [List<Size>],
+  hurry: Hurry,
+  edit current: Errand?,
+) -> List<Size>? {
+  proved require @is_on_course() and @has_left(groups)
+  proved require if current is some(errand) { @is_pending(errand.named) }
+  claim if result is some(step) { @is_safe(step) }
+
+  edit errand = current else return none
+  @step_among(groups, hurry, errand.awaited)
+    else @room_step(groups, hurry, edit errand)
+    else @late_repair_step(groups, hurry, edit errand)
+}
+
+// The first of these changes that can go, alone or else in the step that it would share anyway.
+fn Rollout.step_among(self, groups: [List<Size>], hurry: Hurry, wanted: Set<Size>) -> List<Size>? {
   proved require @is_on_course() and @has_left(groups)
   claim if result is some(step) { @is_safe(step) }
 
-  named = try hurry.first.first_where(number => not @is_done(number))
-  if hurry.named != named {
-    hurry.named = named
-    hurry.awaited = Set.of(@with_repairs([named]))
-    hurry.turns.clear()
-  }
+  @first_to_go(groups, number => wanted.has(number))
+    else @shared_anyway(hurry, number => wanted.has(number)).first()
+}
 
-  if @awaited_step(groups, hurry) is some(step) { return step }
+// There's none just if the errand lacks no room. What would free the room may lack room too, and
+// then any that's freed may help.
+fn Rollout.room_step(self, groups: [List<Size>], hurry: Hurry, edit errand: Errand) -> List<Size>? {
+  proved require @is_on_course() and @has_left(groups)
+  claim if result is some(step) { @is_safe(step) }
 
-  // If it doesn't lack room, the steps so far have changed which repairs it needs.
-  lacking = @lacking(groups, hurry.awaited)
-  if lacking.is_empty() {
-    hurry.awaited = Set.of(@with_repairs([named]))
-    return @awaited_step(groups, hurry)
-  }
+  lacking = @lacking(groups, errand.awaited)
+  if lacking.is_empty() { return none }
 
-  // What would free the room may lack room too, and then any that's freed may help.
-  for resources in [lacking, copy Resource.all[..]] {
-    if not hurry.turns.has(resources) {
-      hurry.turns[resources] = @room_turns(hurry, named, resources)
-    }
+  @freeing_step(groups, hurry, edit errand, lacking)
+    else @freeing_step(groups, hurry, edit errand, Resource.all)
+    else @first_part_of(groups, @shared_step(groups))
+}
 
-    step = @earliest_to_go(groups, hurry, hurry.turns[resources])
-      else @first_to_go(groups, number => hurry.makes_room(number, resources))
-    if step is not none { return step }
-  }
+// A step that helps to free some of these resources. Those that serve later names go first.
+fn Rollout.freeing_step(
+  self,
+  groups: [List<Size>],
+  hurry: Hurry,
+  edit errand: Errand,
+  resources: [Resource],
+) -> List<Size>? {
+  proved require @is_on_course() and @has_left(groups)
+  claim if result is some(step) { @is_safe(step) }
 
-  // A repair that wasn't needed at the start isn't among those changes, and may go by itself.
-  shared = @shared_step(groups)
+  named = errand.named
+  turns = errand.turns.get_or_insert_by(resources, () => @room_turns(hurry, named, resources))
+  @earliest_to_go(groups, hurry, turns)
+    else @first_to_go(groups, number => hurry.makes_room(number, resources))
+}
+
+// A shared step may hold a repair that wasn't needed at the start, which can go by itself.
+fn Rollout.first_part_of(self, groups: [List<Size>], take shared: List<Size>) -> List<Size> {
+  proved require @is_on_course() and @has_left(groups) and @is_safe(shared)
+  claim @is_safe(result)
+
   sharing = Set.of(shared)
   @first_to_go(groups, number => sharing.has(number)) else shared
 }
 
-fn Rollout.awaited_step(self, groups: [List<Size>], hurry: Hurry) -> List<Size>? {
-  proved require @is_on_course() and @has_left(groups)
+// A broken service's cut needs no repairs, but once a step has mended it, it has to go on working.
+// The errand then waits for those repairs too.
+fn Rollout.late_repair_step(
+  self,
+  groups: [List<Size>],
+  hurry: Hurry,
+  edit errand: Errand,
+) -> List<Size>? {
+  proved require @is_on_course() and @has_left(groups) and @is_pending(errand.named)
   claim if result is some(step) { @is_safe(step) }
 
-  @first_to_go(groups, number => hurry.awaited.has(number))
-    else @usual_steps(hurry, number => hurry.awaited.has(number)).first()
+  errand.awaited = @awaited_by(errand.named)
+  @step_among(groups, hurry, errand.awaited)
 }
 
 // What's left of each step that a wanted change would share anyway, if that can go and none of its
 // changes can go alone. Other changes aren't joined for speed, as the rules may not hold partway.
-fn Rollout.usual_steps(self, hurry: Hurry, is_wanted: fn(Size) -> Bool) -> List<List<Size>> {
+fn Rollout.shared_anyway(self, hurry: Hurry, is_wanted: fn(Size) -> Bool) -> List<List<Size>> {
   proved require @is_on_course()
   claim every step in result { @is_safe(step) }
 
@@ -137,7 +193,7 @@ fn Rollout.earliest_to_go(
   if turns.is_empty() { return none }
 
   alone = groups.filter(group => group.any(number => turns.has(number)) and @can_go(group))
-  possible = alone + @usual_steps(hurry, number => turns.has(number))
+  possible = alone + @shared_anyway(hurry, number => turns.has(number))
   possible.min_by(step => step.filter_map(number => turns.get(number)).min() else 0)
 }
 
