@@ -162,11 +162,12 @@ fn Rollout.first_to_go(self, groups: [List<Size>], is_wanted: fn(Size) -> Bool) 
   none
 }
 
-// Room is tested first, since that's quicker for a large group.
 fn Rollout.can_go(self, step: [Size]) -> Bool {
   claim if result and @is_on_course() and @are_pending(step) { @is_safe(step) }
 
-  @has_room_for(step) and @is_ready(step) and @is_survived(step)
+  // A large group is ruled out sooner by its room, and a single change by what it waits for.
+  if step.size > 1 and not @has_room_for(step) { return false }
+  @is_ready(step) and @has_room_for(step) and @is_survived(step)
 }
 
 // For when what would free the room is waiting for something that needs it, such as a fallback. If
