@@ -338,6 +338,7 @@ fn Allocation.meet(
     }
   }
 
+  limit = work_limit else Int.max_value()
   var wanted = copy demands, done = 0, upgrades = List<Need>()
   while done < wanted.size {
     invariant adds_up(region, @modes, @usage) and @is_at_least(old self)
@@ -357,7 +358,7 @@ fn Allocation.meet(
       }
     }
 
-    if work_limit is some(limit) and done > limit and not @fits(region) {
+    if done > limit and not @fits(region) {
       prove every other: List<Mode> { not @leads_to(region, other, guide) } by {
         if @leads_to(region, other, guide) {
           rules.growing_frees_nothing(region, @modes, other, guide)
