@@ -28,7 +28,7 @@ pub fn first_guess(
   }
 
   fresh = with_minimums(region, Allocation.all_stopped(region), edit effort, may_switch)
-  now = Allocation.at_least(region, region.services.map(service => service.current))
+  now = Allocation.at_least(region, region.current_modes())
   kept = ranking.kept_first(region).filter(service => region.services[service].is_kept())
   prove every number, service in region.services { service.is_kept() == kept.has(number) }
   better_of(region, better_of(region, fresh, now), Allocation.of(region, kept, guide))

@@ -56,7 +56,7 @@ pub fn choose(left: Narrowed) -> Choice fails Problem {
 // What `choice.choose` claims of a plan, among those that obey the marks.
 pub spec fn is_best_plan(left: Narrowed, modes: [Mode], cut_short_at: Size?) -> Bool {
   written = left.written
-  now = written.services.map(service => service.current)
+  now = rules.current_modes(written)
   is_allowed(written, modes)
     and rules.is_best_allowed_for(written, modes, [])
     and rules.is_best_allowed_for(written, modes, modes)

@@ -153,13 +153,13 @@ proof fn runs_what_is_free(left: Narrowed, modes: List<Mode>, actual: List<Mode>
 pub proof fn no_worse_carries_over(left: Narrowed, modes: [Mode], actual: [Mode]) {
   require left.holds_full and left.is_actual(actual, modes)
   require rules.is_no_worse_than_now(left.region, modes)
-  claim not rules.obeys_marks(left.written, left.written.services.map(service => service.current))
+  claim not rules.obeys_marks(left.written, rules.current_modes(left.written))
     or rules.is_no_worse_than_now(left.written, actual)
 
-  now = left.written.services.map(service => service.current)
+  now = rules.current_modes(left.written)
   if is_allowed(left.written, now) {
     gains_alike(left, modes, actual, now)
-    prove left.lifted(now) == left.region.services.map(service => service.current)
+    prove left.lifted(now) == rules.current_modes(left.region)
   }
 }
 

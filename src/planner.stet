@@ -130,7 +130,7 @@ pub fn plan(given: Outage) -> Plan fails region.Problem {
 
   // The plan is never worse than changing nothing, and if everything fits in its best mode it runs
   // so.
-  spec now = written.services.map(service => service.current)
+  spec now = rules.current_modes(written)
   claim if succeeds and rules.obeys_marks(written, now) {
     rules.is_no_worse_than_now(written, result.modes())
   }

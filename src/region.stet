@@ -463,6 +463,12 @@ fn check_countable(services: [Service]) {
   }
 }
 
+pub fn Region.current_modes(self) -> List<Mode> {
+  claim result == rules.current_modes(self)
+
+  @services.map(service => service.current)
+}
+
 // The least that the service can run in.
 pub fn Service.minimum(self) -> Mode {
   if @reduced is none { :full } else { :reduced }

@@ -54,7 +54,7 @@ fn Rollout.new(region: Region, target: [Mode]) -> Rollout {
   claim result.is_on_course() and result.region == region and result.target == target
   claim result.modes == rules.modes_after(region, target, [])
 
-  modes = region.services.map(service => service.current)
+  modes = region.current_modes()
   var usage = Resources {}
   for number, service in region.services {
     invariant every resource: Resource {

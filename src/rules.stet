@@ -60,6 +60,11 @@ pub spec fn is_valid(region: Region, modes: [Mode]) -> Bool {
   }
 }
 
+// How the services run now, before any change.
+pub spec fn current_modes(region: Region) -> [Mode] {
+  region.services.map(service => service.current)
+}
+
 pub spec fn runs(modes: [Mode], number: Int) -> Bool {
   0 <= number < modes.size and modes[number] != :stopped
 }
@@ -127,7 +132,7 @@ pub spec fn is_small(region: Region) -> Bool {
 
 // If the services can go on as they run now, that isn't better.
 pub spec fn is_no_worse_than_now(region: Region, modes: [Mode]) -> Bool {
-  now = region.services.map(service => service.current)
+  now = current_modes(region)
   not (is_valid(region, now) and is_better(region, now, modes))
 }
 
@@ -199,7 +204,7 @@ pub spec fn is_rollout(region: Region, target: [Mode], steps: [List<Size>]) -> B
 pub spec fn modes_after(region: Region, target: [Mode], made: [List<Size>]) -> [Mode] {
   claim result.size == region.services.size
 
-  step = made.last() else return region.services.map(service => service.current)
+  step = made.last() else return current_modes(region)
   with_changes(modes_after(region, target, made[..made.size - 1]), target, step)
 }
 

@@ -10,9 +10,10 @@ import ./region { Need, Region }
 import ./resources { Resource }
 import ./rules
 
-// The current modes. A service whose two modes are alike counts as in full, since the narrowed
-// region has such a service wherever reduced is the best mode that's left.
-pub fn modes_now(region: Region) -> List<Mode> {
+// The modes that a cut is measured from. They're the current ones, except that a reduced service
+// counts as in full if its two modes are alike. The narrowed region has such a service wherever
+// reduced is the best mode that's left.
+pub fn baseline(region: Region) -> List<Mode> {
   region.services.map(service => {
     is_alike = service.reduced is not none
       and service.cost(:reduced) == service.cost(:full)
@@ -21,15 +22,15 @@ pub fn modes_now(region: Region) -> List<Mode> {
   })
 }
 
-// The current modes, if they fit and honor the dependencies.
-fn valid_now(region: Region) -> Allocation? {
+// The baseline, if it fits and honors the dependencies.
+fn valid_baseline(region: Region) -> Allocation? {
   claim if result is some(now) {
-    now.is_sound(region) and now.fits(region) and now.modes == modes_now(region)
+    now.is_sound(region) and now.fits(region) and now.modes == baseline(region)
   }
 
-  claim if rules.is_valid(region, modes_now(region)) { result is not none }
+  claim if rules.is_valid(region, baseline(region)) { result is not none }
 
-  modes = modes_now(region)
+  modes = baseline(region)
   now = Allocation.at_least(region, modes)
   if now.modes == modes and now.fits(region) { now } else { none }
 }
@@ -45,7 +46,7 @@ pub fn by_changing_nothing(region: Region, plan: Allocation) -> Allocation? {
 
   claim not is_only_cuts(region, (result else plan).modes)
 
-  now = try valid_now(region)
+  now = try valid_baseline(region)
   if plan.running().any(service => now.modes[service] == :stopped) { return none }
 
   changed = try ranking.by_inherited_priority(region, now.modes)
@@ -54,7 +55,7 @@ pub fn by_changing_nothing(region: Region, plan: Allocation) -> Allocation? {
 }
 
 pub spec fn is_only_cuts(region: Region, modes: [Mode]) -> Bool {
-  rules.is_valid(region, modes_now(region)) and rules.only_cuts(modes_now(region), modes)
+  rules.is_valid(region, baseline(region)) and rules.only_cuts(baseline(region), modes)
 }
 
 // A plan that leaves in full a service which `plan` reduces, if it can still have every start, and
@@ -65,7 +66,7 @@ pub fn by_undoing_one_cut(region: Region, plan: Allocation, edit finder: Finder)
     found.is_sound(region) and found.fits(region) and found.keeps(plan)
   }
 
-  now = try valid_now(region)
+  now = try valid_baseline(region)
   order = ranking.by_inherited_priority(region, plan.modes)
   priorities = ranking.inherited_priorities(region, plan.modes)
   changed = order.filter(service => plan.modes[service] != now.modes[service])
@@ -90,11 +91,11 @@ pub proof fn carries_over(left: Narrowed, modes: List<Mode>, actual: List<Mode>)
   require left.holds_full and left.is_actual(actual, modes)
   require not is_only_cuts(left.region, modes)
 
-  spec now = left.written.services.map(service => service.current)
+  spec now = rules.current_modes(left.written)
   claim not (rules.is_allowed(left.written, now) and rules.only_cuts(now, actual))
 
   if rules.is_allowed(left.written, now) {
-    (stand_in, alike) = (left.lifted(now), modes_now(left.region))
+    (stand_in, alike) = (left.lifted(now), baseline(left.region))
     narrowing.stand_in_is_valid(left, stand_in, now)
     prove rules.is_at_most(now, left.best)
     prove rules.is_at_most(stand_in, alike)
