@@ -25,10 +25,10 @@ pub fn choose(region: Region, guide: [Mode] = []) -> Choice {
   claim if greedy.minimums(region, result.plan) returns bare { result.plan.keeps(bare) }
 
   // Nor would more important services run if every trade-off were kept out of its full mode.
-  claim rules.is_best_for(region, result.plan.modes, [])
+  claim rules.is_best_with_no_trade_off_in_full(region, result.plan.modes)
 
   // A service is stopped only if it doesn't fit beside the more important ones that run.
-  claim rules.is_best_for(region, result.plan.modes, result.plan.modes)
+  claim rules.is_best_with_same_trade_offs(region, result.plan.modes)
 
   // No valid plan keeps a more important service up, unless it says where that may be so.
   claim rules.is_best_up_to(region, result.plan.modes, result.cut_short_at)
@@ -98,8 +98,8 @@ fn by_improving_a_guess(region: Region, guide: [Mode]) -> Choice {
   // `choose` says what each of these means.
   claim result.plan.is_sound(region) and result.plan.fits(region)
   claim if greedy.minimums(region, result.plan) returns bare { result.plan.keeps(bare) }
-  claim rules.is_best_for(region, result.plan.modes, [])
-  claim rules.is_best_for(region, result.plan.modes, result.plan.modes)
+  claim rules.is_best_with_no_trade_off_in_full(region, result.plan.modes)
+  claim rules.is_best_with_same_trade_offs(region, result.plan.modes)
   claim rules.is_best_up_to(region, result.plan.modes, result.cut_short_at)
   claim if rules.is_small(region) { result.cut_short_at is none }
   claim rules.is_no_worse_than_now(region, result.plan.modes)

@@ -21,7 +21,7 @@ pub fn first_guess(
   may_switch: Bool = true,
 ) -> Allocation {
   claim result.is_sound(region) and result.fits(region)
-  claim rules.is_best_for(region, result.modes, [])
+  claim rules.is_best_with_no_trade_off_in_full(region, result.modes)
     and rules.is_no_worse_than_now(region, result.modes)
   claim if rules.is_valid(region, guide) and rules.runs_kept(region, guide) {
     rules.runs_kept(region, result.modes)

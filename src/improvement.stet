@@ -26,7 +26,7 @@ pub fn improved(
   claim result.is_sound(region) and result.fits(region) and result.is_as_good_as(region, start)
   claim if is_best { result.keeps(start) }
   claim if greedy.minimums(region, result) returns bare { result.keeps(bare) }
-  claim rules.is_best_for(region, result.modes, result.modes)
+  claim rules.is_best_with_same_trade_offs(region, result.modes)
   claim not sparing.is_only_cuts(region, result.modes)
 
   // Each round gains a service that's more important than any it loses, or else stops none and

@@ -18,16 +18,53 @@ import ./sparing
 // The best plan that obeys the marks. It's for `left`, which has to hold what's kept in full.
 pub fn choose(left: Narrowed) -> Choice fails Problem {
   proved require left.holds_full
+
+  // The plan is valid and obeys the marks.
   claim if succeeds {
-    result.plan.is_sound(left.region)
-      and result.plan.fits(left.region)
-      and is_best_plan(left, left.actual(result.plan.modes), result.cut_short_at)
+    result.plan.is_sound(left.region) and result.plan.fits(left.region)
   }
 
+  claim if succeeds { is_allowed(left.written, left.actual(result.plan.modes)) }
+
+  // No service is stopped for an optional upgrade, or for a less important service.
   claim if succeeds and greedy.minimums(left.region, result.plan) returns bare {
     result.plan.keeps(bare)
   }
 
+  claim if succeeds {
+    rules.is_best_allowed_with_no_trade_off_in_full(left.written, left.actual(result.plan.modes))
+  }
+
+  claim if succeeds {
+    rules.is_best_allowed_with_same_trade_offs(left.written, left.actual(result.plan.modes))
+  }
+
+  // No plan is better, as far as the search got. It's only cut short in a large region, and at a
+  // service that could run.
+  claim if succeeds {
+    rules.is_best_allowed_up_to(left.written, left.actual(result.plan.modes), result.cut_short_at)
+  }
+
+  claim if succeeds and result.cut_short_at is some(doubt) {
+    not rules.is_small(left.written) and left.best.get(doubt) != :stopped
+  }
+
+  // It's never worse than changing nothing, and never only cuts a region that's fine as it is.
+  spec now = rules.current_modes(left.written)
+  claim if succeeds and rules.obeys_marks(left.written, now) {
+    rules.is_no_worse_than_now(left.written, left.actual(result.plan.modes))
+  }
+
+  claim if succeeds and is_allowed(left.written, now) {
+    not rules.only_cuts(now, left.actual(result.plan.modes))
+  }
+
+  // If everything fits in its best mode, it runs so.
+  claim if succeeds and is_valid(left.written, left.best) {
+    left.actual(result.plan.modes) == left.best
+  }
+
+  // It only fails for a mark that can't be met, and says which and why.
   claim succeeds or fails :cant_keep(_, _)
   claim if fails :cant_keep(name, reason) { blames_rightly(left.written, name, reason) }
 
@@ -51,24 +88,6 @@ pub fn choose(left: Narrowed) -> Choice fails Problem {
   proof sparing.carries_over(left, made.plan.modes, actual)
   proof narrowing.all_fits_carries_over(left, made.plan.modes, actual)
   made
-}
-
-// What `choice.choose` claims of a plan, among those that obey the marks.
-pub spec fn is_best_plan(left: Narrowed, modes: [Mode], cut_short_at: Size?) -> Bool {
-  written = left.written
-  now = rules.current_modes(written)
-  is_allowed(written, modes)
-    and rules.is_best_allowed_for(written, modes, [])
-    and rules.is_best_allowed_for(written, modes, modes)
-    and rules.is_best_allowed_up_to(written, modes, cut_short_at)
-    and (if cut_short_at is some(doubt) {
-      left.best.get(doubt) != :stopped and not rules.is_small(written)
-    } else {
-      true
-    })
-    and (not rules.obeys_marks(written, now) or rules.is_no_worse_than_now(written, modes))
-    and not (is_allowed(written, now) and rules.only_cuts(now, modes))
-    and (not is_valid(written, left.best) or modes == left.best)
 }
 
 pub spec fn blames_rightly(written: Region, name: Str, reason: Reason) -> Bool {

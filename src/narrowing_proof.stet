@@ -89,9 +89,10 @@ pub proof fn best_carries_over(
 ) {
   require left.holds_full and left.is_actual(actual, modes) and is_allowed(left.written, actual)
   require is_valid(left.region, modes) and rules.is_best_up_to(left.region, modes, named)
-  require rules.is_best_for(left.region, modes, []) and rules.is_best_for(left.region, modes, modes)
-  claim rules.is_best_allowed_for(left.written, actual, [])
-  claim rules.is_best_allowed_for(left.written, actual, actual)
+  require rules.is_best_with_no_trade_off_in_full(left.region, modes)
+    and rules.is_best_with_same_trade_offs(left.region, modes)
+  claim rules.is_best_allowed_with_no_trade_off_in_full(left.written, actual)
+  claim rules.is_best_allowed_with_same_trade_offs(left.written, actual)
   claim rules.is_best_allowed_up_to(left.written, actual, named)
   claim if named is some(doubt) { left.best[doubt] != :stopped }
 
@@ -138,7 +139,7 @@ pub proof fn best_carries_over(
 // Otherwise the same plan with them would be better.
 proof fn runs_what_is_free(left: Narrowed, modes: List<Mode>, actual: List<Mode>) {
   require left.is_actual(actual, modes) and is_allowed(left.written, actual)
-  require rules.is_best_for(left.region, modes, modes)
+  require rules.is_best_with_same_trade_offs(left.region, modes)
   claim every number in 0..modes.size { left.best[number] != :stopped or modes[number] != :stopped }
 
   other = left.lifted(actual)

@@ -95,11 +95,13 @@ pub fn plan(given: Outage) -> Plan fails region.Problem {
     }
   }
 
-  claim if succeeds { rules.is_best_allowed_for(written, result.modes(), []) }
+  claim if succeeds {
+    rules.is_best_allowed_with_no_trade_off_in_full(written, result.modes())
+  }
 
   // A service is stopped only if it doesn't fit beside the more important ones that run.
   claim if succeeds {
-    rules.is_best_allowed_for(written, result.modes(), result.modes())
+    rules.is_best_allowed_with_same_trade_offs(written, result.modes())
   }
 
   // Unless the search was cut short, that's so whatever their modes are. It never is with up to 10

@@ -151,6 +151,16 @@ pub spec fn is_best_for(region: Region, modes: [Mode], guide: [Mode]) -> Bool {
   }
 }
 
+// No valid plan is better, of those that have every trade-off reduced or stopped.
+pub spec fn is_best_with_no_trade_off_in_full(region: Region, modes: [Mode]) -> Bool {
+  is_best_for(region, modes, [])
+}
+
+// No valid plan is better, of those that switch no running trade-off, and start none in full.
+pub spec fn is_best_with_same_trade_offs(region: Region, modes: [Mode]) -> Bool {
+  is_best_for(region, modes, modes)
+}
+
 // Each service with a trade-off that `other` runs is in full just if `guide` has it in full.
 pub spec fn follows(region: Region, other: [Mode], guide: [Mode]) -> Bool {
   every number, service in region.services {

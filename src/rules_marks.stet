@@ -72,8 +72,7 @@ pub spec fn is_to_blame(region: Region, named: Int, reason: Reason) -> Bool {
     }
 }
 
-// These three are `is_best`, `is_best_up_to` and `is_best_for`, among the plans that obey the
-// marks.
+// These five are `is_best` and its variants in rules.stet, among the plans that obey the marks.
 pub spec fn is_best_allowed(region: Region, modes: [Mode]) -> Bool {
   every other: List<Mode> {
     if is_allowed(region, other) { not is_better(region, other, modes) }
@@ -97,6 +96,14 @@ pub spec fn is_best_allowed_for(region: Region, modes: [Mode], guide: [Mode]) ->
       not is_better(region, other, modes)
     }
   }
+}
+
+pub spec fn is_best_allowed_with_no_trade_off_in_full(region: Region, modes: [Mode]) -> Bool {
+  is_best_allowed_for(region, modes, [])
+}
+
+pub spec fn is_best_allowed_with_same_trade_offs(region: Region, modes: [Mode]) -> Bool {
+  is_best_allowed_for(region, modes, modes)
 }
 
 // Of the services that are more important than `named`, it runs just those that the best plan does.
