@@ -1,3 +1,4 @@
+import ./drawing
 import ./model
 import ./samples { cpu, service, with_cpu }
 
@@ -5,7 +6,7 @@ test "with little effort, the services ahead of the first doubt run just as in t
   set_time_limit(120s)
   var doubts = 0, misses = 0
   for seed in 0..100 {
-    given = model.random_squeeze(seed)
+    given = drawing.random_squeeze(seed)
     region = Region.of(given)
     (hurried, finished) = (
       attempt(region, Allocation.all_stopped(region), Effort.of(0)),

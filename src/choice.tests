@@ -1,3 +1,4 @@
+import ./drawing
 import ./greedy
 import ./model
 import ./narrowing { Narrowed }
@@ -53,9 +54,9 @@ test "with no capacity only what's free runs, and with no services there's nothi
 }
 
 test "no valid plan runs more important services" {
-  shape = each(model.Shape.all)
+  shape = each(drawing.Shape.all)
   for seed in 0..1000 {
-    given = model.random_outage(seed, shape)
+    given = drawing.random_outage(seed, shape)
     chosen = modes(given)
     plans = model.valid_plans(given)
     expect plans.has(chosen)
@@ -68,7 +69,7 @@ test "nor does one in a larger region, with up to ten standbys" {
   set_time_limit(120s)
   (regions, count, standbys) = each((100, 30, 3), (4, 16, 10))
   for seed in 0..regions {
-    given = model.random_standbys(seed, count, standbys)
+    given = drawing.random_standbys(seed, count, standbys)
     expect model.running_by_importance(given, modes(given))
       == model.best_running(given, List.filled_by(standbys, number => number))
   }
@@ -119,17 +120,17 @@ test "room for one upgrade goes to the more important service, whichever made th
 }
 
 test "the most important services that can be in full are" {
-  shape = each(model.Shape.all)
+  shape = each(drawing.Shape.all)
   for seed in 0..1000 {
-    given = model.random_outage(seed, shape)
+    given = drawing.random_outage(seed, shape)
     expect modes(given) == model.best_plan(given)
   }
 }
 
 test "no valid plan is as good for every service and better for one" {
-  shape = each(model.Shape.all)
+  shape = each(drawing.Shape.all)
   for seed in 0..1000 {
-    given = model.random_outage(seed, shape)
+    given = drawing.random_outage(seed, shape)
     chosen = modes(given)
     expect model.valid_plans(given).filter(plan => model.is_at_least(plan, chosen)) == [chosen]
   }
@@ -167,7 +168,7 @@ test "whatever the modes cost, switching one service makes no room for a stopped
 
   // In the last of these, the first switch that helps is the wrong one.
   for seed in List.filled_by(1000, seed => seed) + [19050] {
-    given = model.random_outage(seed, :free)
+    given = drawing.random_outage(seed, :free)
     chosen = copy modes_if(
       is_cut_short,
       if is_crowded { crowded(given) } else { given },
@@ -266,7 +267,7 @@ test "among many trade-offs, no service is stopped that less important ones coul
 
   // In the last of these, the room is found by starting a service with no trade-off in full.
   for seed in List.filled_by(2000, seed => seed) + [46378] {
-    given = model.random_outage(seed, :free, 6)
+    given = drawing.random_outage(seed, :free, 6)
     chosen = copy modes_if(is_cut_short, crowded(given))[..given.services.size]
     expect model.valid_plans(given).filter(plan => model.displaces(given, chosen, plan)) == []
   }
@@ -278,9 +279,9 @@ test "nor is one in a larger region, where no further upgrade fits either" {
   has_standbys = each(true, false)
   for seed in 0..100 {
     given = if has_standbys {
-      model.random_standbys(seed, 30, 12)
+      drawing.random_standbys(seed, 30, 12)
     } else {
-      model.random_outage(seed, :free, 40)
+      drawing.random_outage(seed, :free, 40)
     }
 
     chosen = modes_if(is_cut_short, given)
@@ -299,7 +300,7 @@ test "among many trade-offs, taking back one full mode makes no room for a stopp
 
   // In the last four, it's the services around the full mode that take the room.
   for seed in List.filled_by(40, seed => seed) + [519, 4855, 19871, 29735] {
-    given = model.random_outage(seed, :free, 40)
+    given = drawing.random_outage(seed, :free, 40)
     expect model.stopped_for_an_upgrade(given, modes_if(is_cut_short, given)) == []
   }
 }
@@ -334,7 +335,7 @@ test "a service that needs many trade-offs gets each in the mode that spares wha
 
 test "the model's search for mixes of modes misses no plan" {
   for seed in 0..300 {
-    given = model.random_outage(seed, :free)
+    given = drawing.random_outage(seed, :free)
     all = model.by_importance(given)
     expect model.plans_running(given, all).sorted_by(plan => plan.map(mode => mode.level))
       == model.valid_plans(given).filter(plan => not plan.has(:stopped))
@@ -345,7 +346,7 @@ test "in a tangle of trade-offs, a service gets less important ones' room in any
   set_time_limit(120s)
   is_cut_short = each(false, true)
   for seed in 0..5000 {
-    given = model.random_tangle(seed)
+    given = drawing.random_tangle(seed)
     chosen = modes_if(is_cut_short, given)
     expect model.fits(given, chosen) and model.unmet_needs(given, chosen).is_empty()
     expect model.displaced(given, chosen) == []
@@ -373,7 +374,7 @@ test "in a tangle of trade-offs, no upgrades keep out a service that would fit i
   set_time_limit(120s)
   is_cut_short = each(false, true)
   for seed in 0..5000 {
-    given = model.random_tangle(seed)
+    given = drawing.random_tangle(seed)
     expect model.crowded_out(given, modes_if(is_cut_short, given)) == []
   }
 }
@@ -382,7 +383,7 @@ test "nor do they keep out one that would fit if less important ones were stoppe
   set_time_limit(120s)
   is_cut_short = each(false, true)
   for seed in 0..2000 {
-    given = model.random_tangle(seed)
+    given = drawing.random_tangle(seed)
     expect model.outbid(given, modes_if(is_cut_short, given)) == []
   }
 }
@@ -390,7 +391,12 @@ test "nor do they keep out one that would fit if less important ones were stoppe
 test "without any of its optional upgrades, a plan would run the same services" {
   is_cut_short = each(false, true)
   for seed in 0..500 {
-    given = if seed % 2 == 0 { model.random_tangle(seed) } else { model.random_outage(seed, :free) }
+    given = if seed % 2 == 0 {
+      drawing.random_tangle(seed)
+    } else {
+      drawing.random_outage(seed, :free)
+    }
+
     region = Region.of(given)
     plan = Allocation.at_least(region, modes_if(is_cut_short, given))
     least = greedy.minimums(region, plan).modes
@@ -426,7 +432,7 @@ test "in a tangle of trade-offs, no one upgrade keeps out a minimum, and no furt
 
   // In the last of these, two services swap modes, since each one's reduced mode needs the other.
   for seed in List.filled_by(1000, seed => seed) + [43007] {
-    given = model.random_tangle(seed)
+    given = drawing.random_tangle(seed)
     chosen = modes_if(is_cut_short, given)
     expect model.stopped_for_an_upgrade(given, chosen) == []
     for number, mode in chosen {
@@ -459,7 +465,7 @@ test "the most important service runs if some mix of its parts fits, among few s
   is_cut_short = each(false, true)
   (regions, others) = each((100, 1), (5, 1000))
   for seed in 0..regions {
-    expect modes_if(is_cut_short, model.random_portal(seed, others))[0] == :full
+    expect modes_if(is_cut_short, drawing.random_portal(seed, others))[0] == :full
   }
 }
 
@@ -499,7 +505,7 @@ test "in a tangle of trade-offs, no less important upgrades keep out a more impo
   set_time_limit(120s)
   is_cut_short = each(false, true)
   for seed in 0..2000 {
-    given = model.random_tangle(seed)
+    given = drawing.random_tangle(seed)
     expect model.passed_over(given, modes_if(is_cut_short, given)) == []
   }
 }
@@ -538,7 +544,7 @@ test "an upgrade is made if what it needs fits in its other mode, with nothing t
 test "where the search is cut short, what's kept still runs, and its upgrade goes by priority" {
   set_time_limit(120s)
   for seed in 0..1500 {
-    given = crowded(model.with_fair_marks(model.random_tangle(seed), seed, one_in: 4), 3)
+    given = crowded(drawing.with_fair_marks(drawing.random_tangle(seed), seed, one_in: 4), 3)
     region = Region.of(given)
     left = Narrowed.of(region)
     if left.region.trade_offs.size <= search.max_trade_offs { continue }

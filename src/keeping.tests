@@ -1,4 +1,5 @@
 import random
+import ./drawing
 import ./model
 import ./outage { Capacity, Mark, Outage, Service }
 import ./samples { cpu, crowded, kept, kept_full, lost, memory, on, service, with_cpu, with_parts }
@@ -54,9 +55,9 @@ test "marks are refused just if no plan obeys them, with the first service that'
   var messages = List<Text>()
   for seed in 0..3000 {
     given = if seed % 3 == 0 {
-      model.with_marks(model.random_tangle(seed), seed)
+      drawing.with_marks(drawing.random_tangle(seed), seed)
     } else {
-      model.with_marks(model.random_outage(seed, :free, 6), seed, one_in: 2)
+      drawing.with_marks(drawing.random_outage(seed, :free, 6), seed, one_in: 2)
     }
 
     expect refusal(given) == model.refusal(given)

@@ -1,10 +1,11 @@
+import ./drawing
 import ./model
 import ./outage { Capacity, Outage }
 import ./samples { cpu, memory, service }
 
 test "with every trade-off open, it finds a mix just if there is one" {
   for seed in 0..1000 {
-    given = model.random_tangle(seed)
+    given = drawing.random_tangle(seed)
     region = Region.of(given)
     wanted = copy model.by_importance(given)[..1 + seed % 8]
     var finder = Finder.new(region, Effort.for_short_searches())

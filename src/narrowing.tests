@@ -1,3 +1,4 @@
+import ./drawing
 import ./model
 import ./samples { cpu, lost, on, service, with_cpu }
 
@@ -27,7 +28,7 @@ test "a cycle is only ruled out if it leads to what's lost" {
 
 test "the best modes are the best that any capacity would allow" {
   for seed in 0..1000 {
-    given = model.with_marks(model.random_outage(seed, :free), seed)
+    given = drawing.with_marks(drawing.random_outage(seed, :free), seed)
     expect best_modes(Region.of(given)) == model.best_modes(given)
   }
 }
@@ -46,7 +47,7 @@ test "a service that's left with one mode has no trade-off" {
 
 test "with no marks, nothing is taken out" {
   for seed in 0..300 {
-    region = Region.of(model.random_outage(seed, :free))
+    region = Region.of(drawing.random_outage(seed, :free))
     expect Narrowed.of(region).region == region
   }
 }

@@ -1,11 +1,12 @@
 import json
+import ./drawing
 import ./model
 import ./outage { Capacity, Profile, Service }
 import ./samples { cpu, crowded, lost, on, service, with_cpu, with_logs, with_parts, with_sites }
 
 test "each service's share, and the total, are what the spec's words add up to" {
   for seed in 0..1000 {
-    given = model.random_outage(seed, :free)
+    given = drawing.random_outage(seed, :free)
     made = plan(given)
     modes = made.services.map(decision => decision.mode)
 
@@ -55,9 +56,9 @@ test "the largest amounts are counted exactly" {
 // A small region of either shape, or a tangle of trade-offs.
 fn drawn(seed: Int) -> Outage {
   match seed % 3 {
-    0 => model.random_outage(seed, :nested, 8)
-    1 => model.random_outage(seed, :free, 8)
-    else => model.random_tangle(seed)
+    0 => drawing.random_outage(seed, :nested, 8)
+    1 => drawing.random_outage(seed, :free, 8)
+    else => drawing.random_tangle(seed)
   }
 }
 
@@ -131,7 +132,7 @@ test "each service has the priority of the most important one that relies on it"
 
 test "a restoration changes only one service and what that needs" {
   for seed in 0..3000 {
-    given = model.random_needy(seed)
+    given = drawing.random_needy(seed)
     made = plan(given)
     var modes = made.services.map(decision => decision.mode)
     for next in made.restorations {
@@ -147,7 +148,7 @@ test "a restoration changes only one service and what that needs" {
 test "with no cycle, it raises the others only as far as the modes that run after it need" {
   set_time_limit(120s)
   for seed in 0..6000 {
-    var given = model.random_layers(seed)
+    var given = drawing.random_layers(seed)
     if seed % 2 == 0 { given.capacity.cpu = 0 }
     if seed % 3 == 0 { given.services[seed % given.services.size].mark = :lost }
 
@@ -260,9 +261,9 @@ fn modes_in(made: Plan) -> List<Mode> { made.services.map(decision => decision.m
 // A region with 11 to 20 trade-offs or so.
 fn drawn_with_many(seed: Int) -> Outage {
   match seed % 50 {
-    0 => model.random_apps(seed, 24, 11)
-    1..=5 => model.random_outage(seed, :free, 25)
-    else => model.random_tangle(seed)
+    0 => drawing.random_apps(seed, 24, 11)
+    1..=5 => drawing.random_outage(seed, :free, 25)
+    else => drawing.random_tangle(seed)
   }
 }
 
@@ -278,7 +279,12 @@ test "with more than ten trade-offs, no valid plan keeps a more important servic
 test "with the capacity that would restore a service, it runs, and so do all more important ones" {
   set_time_limit(120s)
   for seed in 0..2000 {
-    var given = if seed % 4 == 0 { model.random_apps(seed, 24, 11) } else { drawn_with_many(seed) }
+    var given = if seed % 4 == 0 {
+      drawing.random_apps(seed, 24, 11)
+    } else {
+      drawn_with_many(seed)
+    }
+
     made = plan(given)
     first_stopped = model.running_by_importance(given, modes_in(made)).find(false) else continue
 
@@ -313,7 +319,7 @@ test "one that's cut short names the first service that it couldn't rule out, an
 test "the search finishes in drawn regions of 200 services with 40 standbys" {
   set_time_limit(120s)
   for seed in 0..20 {
-    expect plan(model.random_apps(seed, 155, 40)).cut_short_at is none
+    expect plan(drawing.random_apps(seed, 155, 40)).cut_short_at is none
   }
 }
 
@@ -333,9 +339,9 @@ test "a lost service is stopped already, whatever `current` says, and never chan
 
 test "with marks, the plan is the best of those that obey them" {
   set_time_limit(120s)
-  shape = each(model.Shape.all)
+  shape = each(drawing.Shape.all)
   for seed in 0..2000 {
-    given = model.with_fair_marks(model.random_outage(seed, shape), seed)
+    given = drawing.with_fair_marks(drawing.random_outage(seed, shape), seed)
     made = plan(given)
     expect modes_in(made) == model.best_plan(given)
     expect model.amounts(made.usage) == model.usage(given, modes_in(made))
@@ -348,7 +354,7 @@ test "and among more than ten trade-offs, none that does keeps a more important 
   set_time_limit(120s)
   var with_many = 0
   for seed in 0..1000 {
-    given = crowded(model.with_fair_marks(model.random_tangle(seed), seed, one_in: 6), 3)
+    given = crowded(drawing.with_fair_marks(drawing.random_tangle(seed), seed, one_in: 6), 3)
     made = plan(given)
     expect made.cut_short_at is none and model.first_missed(given, modes_in(made)) is none
     expect model.fits(given, modes_in(made)) and model.unmet_needs(given, modes_in(made)) == []
@@ -363,7 +369,7 @@ test "and among more than ten trade-offs, none that does keeps a more important 
 test "with marks, the steps are safe, and the restorations end at the best modes that are left" {
   set_time_limit(120s)
   for seed in 0..2000 {
-    given = model.with_fair_marks(model.random_outage(seed, :free, 6), seed)
+    given = drawing.with_fair_marks(drawing.random_outage(seed, :free, 6), seed)
     (made, best) = (plan(given), model.best_modes(given))
     var modes = model.modes_now(given)
     for step in made.steps {
@@ -397,7 +403,7 @@ test "the warning passes over a service that's lost, or that can't run" {
 
 test "the blocked services are those that aren't lost, and that no capacity would run in full" {
   for seed in 0..1000 {
-    given = model.with_fair_marks(model.random_outage(seed, :free), seed)
+    given = drawing.with_fair_marks(drawing.random_outage(seed, :free), seed)
     var expected = List<Blocked>()
     for number, best in model.best_modes(given) {
       listed = given.services[number]
@@ -425,8 +431,8 @@ fn apart_from_order(given: Outage) -> Text {
 test "naming services changes only the order of the changes" {
   set_time_limit(120s)
   for seed in 0..1500 {
-    given = if seed % 2 == 0 { drawn(seed) } else { model.with_marks(drawn(seed), seed, 6) }
-    expect apart_from_order(model.with_first(given, seed)) == apart_from_order(given)
+    given = if seed % 2 == 0 { drawn(seed) } else { drawing.with_marks(drawn(seed), seed, 6) }
+    expect apart_from_order(drawing.with_first(given, seed)) == apart_from_order(given)
   }
 
   hard = with_parts(60, "mail")
@@ -444,7 +450,7 @@ test "in a region that's fine, each cut is for a start or for an upgrade at leas
   set_time_limit(120s)
   var with_cuts = 0
   for seed in 0..3000 {
-    given = model.random_snug(seed)
+    given = drawing.random_snug(seed)
     (now, modes) = (model.modes_now(given), modes_in(plan(given)))
     expect model.fits(given, now)
       and model.unmet_needs(given, now) == []
@@ -467,7 +473,7 @@ test "in a region that's fine, each cut is for a start or for an upgrade at leas
 test "following the plan and asking again never leads back to modes that it left" {
   set_time_limit(120s)
   for seed in 0..3000 {
-    var given = if seed % 4 == 0 { drawn(seed) } else { model.random_snug(seed) }
+    var given = if seed % 4 == 0 { drawn(seed) } else { drawing.random_snug(seed) }
     var left = List<List<Mode>>()
     loop {
       (now, later) = (model.modes_now(given), followed(given))
@@ -483,7 +489,7 @@ test "unless the search was cut short, every restoration asks for some capacity"
   set_time_limit(120s)
   for seed in 0..3000 {
     // Nothing is running in half of these, so the current modes are no help.
-    var given = model.random_snug(seed)
+    var given = drawing.random_snug(seed)
     for edit listed in given.services {
       if seed % 2 == 0 { listed.current = :stopped }
     }

@@ -1,4 +1,5 @@
 import ./choice
+import ./drawing
 import ./model
 import ./outage { Capacity, Outage }
 import ./samples { cpu, on, service, with_cpu }
@@ -40,9 +41,9 @@ test "it asks for the full mode's cost if that is the smaller" {
 }
 
 test "each stage works with exactly the extra that it names, and the last leaves all in full" {
-  shape = each(model.Shape.all)
+  shape = each(drawing.Shape.all)
   for seed in 0..1000 {
-    given = model.random_outage(seed, shape)
+    given = drawing.random_outage(seed, shape)
     var modes = modes_for(given)
     for stage in stages_for(given) {
       for gain in stage.gains {
@@ -62,7 +63,7 @@ test "each stage works with exactly the extra that it names, and the last leaves
 
 test "planning again with the extra does restore the next thing" {
   for seed in 0..1000 {
-    given = model.random_outage(seed, :nested)
+    given = drawing.random_outage(seed, :nested)
     stage = stages_for(given).first() else continue
     modes = modes_for(with_more(given, stage.extra))
     expect stage.gains.all(gain => Int(modes[gain.service]) >= Int(gain.to))

@@ -1,3 +1,4 @@
+import ./drawing
 import ./model
 import ./samples { cpu, on, service, with_cpu }
 
@@ -56,9 +57,9 @@ test "a service has a trade-off if its reduced mode takes anything that its full
 
 test "the trade-offs of drawn regions are the model's, and a tangle has more than ten" {
   for seed in 0..500 {
-    tangle = model.random_tangle(seed)
+    tangle = drawing.random_tangle(seed)
     expect Region.of(tangle).trade_offs.size > 10
-    for given in [tangle, model.random_outage(seed, :free)] {
+    for given in [tangle, drawing.random_outage(seed, :free)] {
       expect Region.of(given).services.map(listed => listed.has_trade_off)
         == given.services.map(listed => model.has_trade_off(given, listed))
     }

@@ -1,4 +1,5 @@
 import ./choice
+import ./drawing
 import ./model
 import ./outage { Outage, Service }
 import ./region { named_first }
@@ -68,9 +69,9 @@ test "services that each need the other's room swap in one step" {
 test "the steps reach any valid plan, and none breaks a dependency or adds to an overload" {
   has_names = each(false, true)
   for seed in 0..1000 {
-    given = model.random_outage(seed, if seed % 2 == 0 { :nested } else { :free })
+    given = drawing.random_outage(seed, if seed % 2 == 0 { :nested } else { :free })
     region = Region.of(given)
-    first = if has_names { named_first(model.with_first(given, seed)) } else { [] }
+    first = if has_names { named_first(drawing.with_first(given, seed)) } else { [] }
     for target in model.valid_plans(given) {
       var modes = given.services.map(service => service.current)
       for step in steps(region, target, first) {
@@ -214,7 +215,7 @@ fn is_safe_next(given: Outage, modes: [Mode], target: [Mode], step: [Size]) -> B
 test "the next named change goes whenever it safely can, and the others follow by the usual rules" {
   set_time_limit(120s)
   for seed in 0..1500 {
-    given = model.with_first(model.random_outage(seed, :free), seed)
+    given = drawing.with_first(drawing.random_outage(seed, :free), seed)
     (region, first) = (Region.of(given), named_first(given))
     for target in model.valid_plans(given) {
       (made, usual) = (steps(region, target, first), steps(region, target))
@@ -251,9 +252,9 @@ test "no step starts or upgrades a service that won't work, or breaks one that w
   set_time_limit(120s)
   has_names = each(false, true)
   for seed in 0..1000 {
-    given = model.with_marks(model.random_outage(seed, :free, 6), seed, one_in: 6)
+    given = drawing.with_marks(drawing.random_outage(seed, :free, 6), seed, one_in: 6)
     region = Region.of(given)
-    first = if has_names { named_first(model.with_first(given, seed)) } else { [] }
+    first = if has_names { named_first(drawing.with_first(given, seed)) } else { [] }
     for target in model.valid_plans(given) {
       var modes = model.modes_now(given)
       for step in steps(region, target, first) {
@@ -356,9 +357,9 @@ test "where services don't work, each step is still the first by the rules that'
   set_time_limit(120s)
   has_names = each(false, true)
   for seed in 0..1000 {
-    given = model.with_marks(model.random_outage(seed, :free, 6), seed, one_in: 6)
+    given = drawing.with_marks(drawing.random_outage(seed, :free, 6), seed, one_in: 6)
     (region, now) = (Region.of(given), model.modes_now(given))
-    first = if has_names { named_first(model.with_first(given, seed)) } else { [] }
+    first = if has_names { named_first(drawing.with_first(given, seed)) } else { [] }
     for target in model.valid_plans(given) {
       order = ranking.by_inherited_priority(region, target)
       cuts = order.filter(number => target[number].level < now[number].level)
@@ -404,7 +405,7 @@ test "no unnamed change makes room while a named one, or what that waits for, co
   var checked = 0
   for seed in 0..6000 {
     // With a quarter of its processors gone, the region has cuts to make and no room.
-    var given = model.with_first(model.with_first(model.random_snug(seed), seed), -seed)
+    var given = drawing.with_first(drawing.with_first(drawing.random_snug(seed), seed), -seed)
     given.capacity.cpu = given.capacity.cpu * 3 / 4
     for edit listed in given.services { listed.mark = none }
 
