@@ -285,7 +285,7 @@ test "nor is one in a larger region, where no further upgrade fits either" {
     }
 
     chosen = modes_if(is_cut_short, given)
-    expect model.wrongly_stopped(given, chosen) == []
+    expect model.plainly_stopped_for_lesser_services(given, chosen) == []
     for number, mode in chosen {
       if mode == :reduced {
         expect not model.fits(given, model.upgraded(given, chosen, number))
@@ -301,7 +301,7 @@ test "among many trade-offs, taking back one full mode makes no room for a stopp
   // In the last four, it's the services around the full mode that take the room.
   for seed in List.filled_by(40, seed => seed) + [519, 4855, 19871, 29735] {
     given = drawing.random_outage(seed, :free, 40)
-    expect model.stopped_for_an_upgrade(given, modes_if(is_cut_short, given)) == []
+    expect model.plainly_stopped_for_one_upgrade(given, modes_if(is_cut_short, given)) == []
   }
 }
 
@@ -349,7 +349,7 @@ test "in a tangle of trade-offs, a service gets less important ones' room in any
     given = drawing.random_tangle(seed)
     chosen = modes_if(is_cut_short, given)
     expect model.fits(given, chosen) and model.unmet_needs(given, chosen).is_empty()
-    expect model.displaced(given, chosen) == []
+    expect model.stopped_for_lesser_services(given, chosen) == []
   }
 }
 
@@ -375,7 +375,7 @@ test "in a tangle of trade-offs, no upgrades keep out a service that would fit i
   is_cut_short = each(false, true)
   for seed in 0..5000 {
     given = drawing.random_tangle(seed)
-    expect model.crowded_out(given, modes_if(is_cut_short, given)) == []
+    expect model.stopped_for_upgrades(given, modes_if(is_cut_short, given)) == []
   }
 }
 
@@ -384,7 +384,8 @@ test "nor do they keep out one that would fit if less important ones were stoppe
   is_cut_short = each(false, true)
   for seed in 0..2000 {
     given = drawing.random_tangle(seed)
-    expect model.outbid(given, modes_if(is_cut_short, given)) == []
+    expect model.stopped_for_upgrades_and_lesser_services(given, modes_if(is_cut_short, given))
+      == []
   }
 }
 
@@ -434,7 +435,7 @@ test "in a tangle of trade-offs, no one upgrade keeps out a minimum, and no furt
   for seed in List.filled_by(1000, seed => seed) + [43007] {
     given = drawing.random_tangle(seed)
     chosen = modes_if(is_cut_short, given)
-    expect model.stopped_for_an_upgrade(given, chosen) == []
+    expect model.plainly_stopped_for_one_upgrade(given, chosen) == []
     for number, mode in chosen {
       if mode == :reduced {
         expect not model.fits(given, model.upgraded(given, chosen, number))
@@ -506,7 +507,7 @@ test "in a tangle of trade-offs, no less important upgrades keep out a more impo
   is_cut_short = each(false, true)
   for seed in 0..2000 {
     given = drawing.random_tangle(seed)
-    expect model.passed_over(given, modes_if(is_cut_short, given)) == []
+    expect model.reduced_for_lesser_upgrades(given, modes_if(is_cut_short, given)) == []
   }
 }
 
@@ -552,7 +553,8 @@ test "where the search is cut short, what's kept still runs, and its upgrade goe
     chosen = left.actual(as_if_cut_short(left.region, guide: model.plans_running(given, [])[0]))
     expect model.obeys(given, chosen)
     expect model.fits(given, chosen) and model.unmet_needs(given, chosen).is_empty()
-    expect model.outbid(given, chosen) == [] and model.passed_over(given, chosen) == []
+    expect model.stopped_for_upgrades_and_lesser_services(given, chosen) == []
+      and model.reduced_for_lesser_upgrades(given, chosen) == []
   }
 }
 

@@ -318,11 +318,11 @@ fn price(profile: Profile) -> List<Int> {
 // The most important stopped service that some valid plan runs beside all the more important ones
 // that run. There's none just if no plan is better.
 pub fn first_missed(given: Outage, modes: [Mode]) -> Int? {
-  var kept = List<Int>()
+  var ahead = List<Int>()
   for number in by_importance(given) {
     if modes[number] != :stopped {
-      kept.push(number)
-    } else if not plans_running(given, kept + [number]).is_empty() {
+      ahead.push(number)
+    } else if not plans_running(given, ahead + [number]).is_empty() {
       return number
     }
   }
@@ -330,14 +330,18 @@ pub fn first_missed(given: Outage, modes: [Mode]) -> Int? {
   none
 }
 
+// Each `stopped_for_` check is named for what holds the room that a stopped service should have
+// had. They try every mix of modes. The `plainly_stopped_for_` ones don't, so they suit larger
+// regions.
+
 // The stopped services that would fit, with what they need in any mix of modes, if the less
 // important ones that nothing left running needs were stopped.
-pub fn displaced(given: Outage, modes: [Mode]) -> List<Int> {
-  var kept = List<Int>(), found = List<Int>()
+pub fn stopped_for_lesser_services(given: Outage, modes: [Mode]) -> List<Int> {
+  var ahead = List<Int>(), found = List<Int>()
   for number in by_importance(given) {
     if modes[number] != :stopped {
-      kept.push(number)
-    } else if plans_running(given, kept + [number]).any(plan => displaces(given, modes, plan)) {
+      ahead.push(number)
+    } else if plans_running(given, ahead + [number]).any(plan => displaces(given, modes, plan)) {
       found.push(number)
     }
   }
@@ -347,7 +351,7 @@ pub fn displaced(given: Outage, modes: [Mode]) -> List<Int> {
 
 // The stopped services that would fit beside all that runs, with what they need in any mix of
 // modes, if some upgrades were taken back.
-pub fn crowded_out(given: Outage, modes: [Mode]) -> List<Int> {
+pub fn stopped_for_upgrades(given: Outage, modes: [Mode]) -> List<Int> {
   order = by_importance(given)
   running = order.filter(number => modes[number] != :stopped)
   order.filter(number => modes[number] == :stopped).filter(number => {
@@ -374,12 +378,12 @@ fn only_takes_back(given: Outage, modes: [Mode], other: [Mode], started: Int) ->
 
 // The stopped services that would fit beside the more important ones, if any upgrades were taken
 // back and any less important services were stopped. What's reduced now isn't upgraded.
-pub fn outbid(given: Outage, modes: [Mode]) -> List<Int> {
-  var kept = List<Int>(), found = List<Int>()
+pub fn stopped_for_upgrades_and_lesser_services(given: Outage, modes: [Mode]) -> List<Int> {
+  var ahead = List<Int>(), found = List<Int>()
   for number in by_importance(given) {
     if modes[number] != :stopped {
-      kept.push(number)
-    } else if plans_running(given, kept + [number]).any(plan => upgrades_none(modes, plan)) {
+      ahead.push(number)
+    } else if plans_running(given, ahead + [number]).any(plan => upgrades_none(modes, plan)) {
       found.push(number)
     }
   }
@@ -389,7 +393,7 @@ pub fn outbid(given: Outage, modes: [Mode]) -> List<Int> {
 
 // The reduced services that would fit in full, beside all that runs, if less important ones'
 // upgrades were taken back.
-pub fn passed_over(given: Outage, modes: [Mode]) -> List<Int> {
+pub fn reduced_for_lesser_upgrades(given: Outage, modes: [Mode]) -> List<Int> {
   priorities = inherited_priorities(given, modes)
   running = by_importance(given).filter(number => modes[number] != :stopped)
   plans = plans_running(given, running)
@@ -439,17 +443,17 @@ pub fn has_trade_off(given: Outage, service: Service) -> Bool {
 
 // The stopped services that would fit in either mode, with what they need at its minimum, if the
 // less important ones that nothing left running needs were stopped.
-pub fn wrongly_stopped(given: Outage, modes: [Mode]) -> List<Int> {
-  var kept = List.filled(modes.size, Mode.stopped), found = List<Int>()
+pub fn plainly_stopped_for_lesser_services(given: Outage, modes: [Mode]) -> List<Int> {
+  var ahead = List.filled(modes.size, Mode.stopped), found = List<Int>()
   for number in by_importance(given) {
     if modes[number] != :stopped {
-      bring_in(given, modes, edit kept, number, :reduced)
+      bring_in(given, modes, edit ahead, number, :reduced)
       continue
     }
 
     least = minimums(given)
     for mode in [Mode.reduced, Mode.full] {
-      var raised = copy kept, trial = List.filled(modes.size, Mode.stopped)
+      var raised = copy ahead, trial = List.filled(modes.size, Mode.stopped)
       bring_in(given, least, edit raised, number, mode)
       for other in by_importance(given) {
         if raised[other] != :stopped { bring_in(given, raised, edit trial, other, :reduced) }
@@ -464,7 +468,7 @@ pub fn wrongly_stopped(given: Outage, modes: [Mode]) -> List<Int> {
 }
 
 // The stopped services that would fit at their minimums if one full mode were taken back.
-pub fn stopped_for_an_upgrade(given: Outage, modes: [Mode]) -> List<Int> {
+pub fn plainly_stopped_for_one_upgrade(given: Outage, modes: [Mode]) -> List<Int> {
   (least, order) = (minimums(given), by_importance(given))
   order.filter(number => modes[number] == :full).flat_map(number => {
     var lower = copy modes, lowered = List.filled(modes.size, Mode.stopped)
