@@ -50,6 +50,12 @@ pub fn fits(given: Outage, modes: [Mode]) -> Bool {
   [0, 1, 2].all(at => used[at] <= limits(given)[at])
 }
 
+// The resources that a step takes over capacity, or further over than they were.
+pub fn worse_overloads(given: Outage, before: [Mode], after: [Mode]) -> List<Int> {
+  (used, then) = (usage(given, before), usage(given, after))
+  [0, 1, 2].filter(at => then[at] > max(used[at], limits(given)[at]))
+}
+
 // Each service that runs without a dependency, with its mode and the position of that need.
 pub fn unmet_needs(given: Outage, modes: [Mode]) -> List<(Int, Mode, Int)> {
   var unmet = List<(Int, Mode, Int)>()
@@ -89,6 +95,8 @@ pub fn leaves_working(given: Outage, before: [Mode], after: [Mode]) -> Bool {
 pub fn modes_now(given: Outage) -> List<Mode> {
   given.services.map(service => if service.mark == :lost { Mode.stopped } else { service.current })
 }
+
+pub fn all_in_full(given: Outage) -> List<Mode> { List.filled(given.services.size, Mode.full) }
 
 pub fn modes_of(service: Service) -> List<Mode> {
   if service.reduced is none { [:stopped, :full] } else { [:stopped, :reduced, :full] }

@@ -2,13 +2,16 @@ import json
 import ./drawing
 import ./model
 import ./outage { Capacity, Profile, Service }
+import ./replay
 import ./samples { cpu, crowded, lost, on, service, with_cpu, with_logs, with_parts, with_sites }
+
+fn modes_in(made: Plan) -> List<Mode> { made.services.map(decision => decision.mode) }
 
 test "each service's share, and the total, are what the spec's words add up to" {
   for seed in 0..1000 {
     given = drawing.random_outage(seed, :free)
     made = plan(given)
-    modes = made.services.map(decision => decision.mode)
+    modes = modes_in(made)
 
     expect made.services.map(decision => decision.name) == given.services.map(listed => listed.name)
     expect model.amounts(made.capacity) == model.limits(given)
@@ -23,7 +26,7 @@ test "each service's share, and the total, are what the spec's words add up to" 
 test "any outage is either refused or given a valid plan" (given: Outage) {
   // A drawn name is seldom listed, so it's also tried with none.
   made = plan(each(given, Outage { ..given, first: [] })) catch _ { return }
-  modes = made.services.map(decision => decision.mode)
+  modes = modes_in(made)
   expect model.fits(given, modes) and model.unmet_needs(given, modes).is_empty()
 }
 
@@ -62,31 +65,11 @@ fn drawn(seed: Int) -> Outage {
   }
 }
 
-// Makes the changes as a person would, by the names and modes that they give.
-fn make(given: Outage, edit modes: List<Mode>, changes: [Change]) {
-  expect not changes.is_empty()
-  for change in changes {
-    number = model.position(given, change.service)
-    expect modes[number] == change.from and change.to != change.from
-    modes[number] = change.to
-  }
-}
-
 test "the named steps reach the plan, and none breaks a dependency or adds to an overload" {
   for seed in 0..1500 {
     given = drawn(seed)
     made = plan(given)
-    var modes = given.services.map(listed => listed.current)
-    for step in made.steps {
-      (unmet, used) = (model.unmet_needs(given, modes), model.usage(given, modes))
-      make(given, edit modes, step)
-      expect model.unmet_needs(given, modes).all(need => unmet.has(need))
-      for at, amount in model.usage(given, modes) {
-        expect amount <= used[at] or amount <= model.limits(given)[at]
-      }
-    }
-
-    expect modes == made.services.map(decision => decision.mode)
+    replay.expect_safe_steps(given, made.steps, modes_in(made))
   }
 }
 
@@ -94,19 +77,13 @@ test "the named restorations fit, and bring back the most important minimum firs
   for seed in 0..1500 {
     given = drawn(seed)
     made = plan(given)
-    var modes = made.services.map(decision => decision.mode)
+    var modes = modes_in(made)
+    replay.expect_exact_restorations(given, made.restorations, modes, model.all_in_full(given))
     for next in made.restorations {
       first_stopped = model.by_importance(given).filter(number => modes[number] == :stopped).first()
-      make(given, edit modes, next.changes)
+      replay.make(given, edit modes, next.changes)
       if first_stopped is some(number) { expect modes[number] != :stopped }
-
-      expect model.unmet_needs(given, modes).is_empty()
-      for at, amount in model.usage(given, modes) {
-        expect model.amounts(next.extra)[at] == max(amount - model.limits(given)[at], 0)
-      }
     }
-
-    expect modes.all(mode => mode == :full)
   }
 }
 
@@ -126,7 +103,7 @@ test "each service has the priority of the most important one that relies on it"
     given = drawn(seed)
     made = plan(given)
     expect made.services.map(decision => decision.priority)
-      == model.inherited_priorities(given, made.services.map(decision => decision.mode))
+      == model.inherited_priorities(given, modes_in(made))
   }
 }
 
@@ -134,10 +111,10 @@ test "a restoration changes only one service and what that needs" {
   for seed in 0..3000 {
     given = drawing.random_needy(seed)
     made = plan(given)
-    var modes = made.services.map(decision => decision.mode)
+    var modes = modes_in(made)
     for next in made.restorations {
       before = copy modes
-      make(given, edit modes, next.changes)
+      replay.make(given, edit modes, next.changes)
       expect next.changes.any(
         change => model.only_brings_in(given, before, modes, model.position(given, change.service))
       )
@@ -160,7 +137,7 @@ test "with no cycle, it raises the others only as far as the modes that run afte
 
     var modes = modes_in(made)
     for next in made.restorations {
-      make(given, edit modes, next.changes)
+      replay.make(given, edit modes, next.changes)
 
       // The service that it restores is listed before all that it needs.
       for change in next.changes[1..] {
@@ -181,14 +158,14 @@ test "changes share a step only if none of them could safely go first by itself"
         used = model.usage(given, modes)
         for change in step {
           var alone = copy modes
-          make(given, edit alone, [change])
+          replay.make(given, edit alone, [change])
           after = model.usage(given, alone)
           expect not model.unmet_needs(given, alone).is_empty()
             or [0, 1, 2].any(at => after[at] > max(used[at], model.limits(given)[at]))
         }
       }
 
-      make(given, edit modes, step)
+      replay.make(given, edit modes, step)
     }
   }
 }
@@ -255,8 +232,6 @@ test "of twenty standbys, just those that save processors run, so that payments 
   extras = List.filled_by(11, at => 8 + 4 * at) + List.filled_by(10, at => 51 + 3 * at)
   expect advice(with_cpu(80, apps + others + standbys)) == (["mail stopped"], extras)
 }
-
-fn modes_in(made: Plan) -> List<Mode> { made.services.map(decision => decision.mode) }
 
 // A region with 11 to 20 trade-offs or so.
 fn drawn_with_many(seed: Int) -> Outage {
@@ -371,26 +346,8 @@ test "with marks, the steps are safe, and the restorations end at the best modes
   for seed in 0..2000 {
     given = drawing.with_fair_marks(drawing.random_outage(seed, :free, 6), seed)
     (made, best) = (plan(given), model.best_modes(given))
-    var modes = model.modes_now(given)
-    for step in made.steps {
-      (unmet, used) = (model.unmet_needs(given, modes), model.usage(given, modes))
-      make(given, edit modes, step)
-      expect model.unmet_needs(given, modes).all(need => unmet.has(need))
-      for at, amount in model.usage(given, modes) {
-        expect amount <= used[at] or amount <= model.limits(given)[at]
-      }
-    }
-
-    expect modes == modes_in(made)
-    for next in made.restorations {
-      make(given, edit modes, next.changes)
-      expect model.unmet_needs(given, modes).is_empty() and model.is_at_least(best, modes)
-      for at, amount in model.usage(given, modes) {
-        expect model.amounts(next.extra)[at] == max(amount - model.limits(given)[at], 0)
-      }
-    }
-
-    expect modes == best
+    replay.expect_safe_steps(given, made.steps, modes_in(made))
+    replay.expect_exact_restorations(given, made.restorations, modes_in(made), best)
   }
 }
 

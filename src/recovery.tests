@@ -2,6 +2,8 @@ import ./choice
 import ./drawing
 import ./model
 import ./outage { Capacity, Outage }
+import ./planner { Change, Restoration }
+import ./replay
 import ./samples { cpu, on, service, with_cpu }
 
 fn stages_for(given: Outage) -> List<Stage> {
@@ -44,20 +46,15 @@ test "each stage works with exactly the extra that it names, and the last leaves
   shape = each(drawing.Shape.all)
   for seed in 0..1000 {
     given = drawing.random_outage(seed, shape)
-    var modes = modes_for(given)
-    for stage in stages_for(given) {
-      for gain in stage.gains {
-        expect modes[gain.service] == gain.from and Int(gain.to) > Int(gain.from)
-        modes[gain.service] = gain.to
-      }
+    restorations = stages_for(given).map(stage => Restoration {
+      extra: stage.extra,
+      changes: stage.gains.map(gain => {
+        Change { service: given.services[gain.service].name, from: gain.from, to: gain.to }
+      }),
+    })
 
-      expect model.unmet_needs(given, modes).is_empty()
-      for at, amount in model.usage(given, modes) {
-        expect model.amounts(stage.extra)[at] == max(amount - model.limits(given)[at], 0)
-      }
-    }
-
-    expect modes.all(mode => mode == :full)
+    (planned, best) = (modes_for(given), model.all_in_full(given))
+    replay.expect_exact_restorations(given, restorations, planned, best)
   }
 }
 

@@ -2,7 +2,9 @@ import ./choice
 import ./drawing
 import ./model
 import ./outage { Outage, Service }
+import ./planner { Change }
 import ./region { named_first }
+import ./replay
 import ./samples { cpu, memory, on, service, with_cpu }
 
 fn named_steps(given: Outage, first: List<Text> = []) -> List<Text> {
@@ -66,29 +68,22 @@ test "services that each need the other's room swap in one step" {
   expect steps(Region.of(given), [:full, :full]) == [[0, 1]]
 }
 
+fn expect_safe_steps_to_every_plan(given: Outage) {
+  (region, now) = (Region.of(given), model.modes_now(given))
+  for target in model.valid_plans(given) {
+    made = steps(region, target, named_first(given)).map(step => step.map(number => {
+      Change { service: given.services[number].name, from: now[number], to: target[number] }
+    }))
+
+    replay.expect_safe_steps(given, made, target)
+  }
+}
+
 test "the steps reach any valid plan, and none breaks a dependency or adds to an overload" {
   has_names = each(false, true)
   for seed in 0..1000 {
     given = drawing.random_outage(seed, if seed % 2 == 0 { :nested } else { :free })
-    region = Region.of(given)
-    first = if has_names { named_first(drawing.with_first(given, seed)) } else { [] }
-    for target in model.valid_plans(given) {
-      var modes = given.services.map(service => service.current)
-      for step in steps(region, target, first) {
-        (unmet, used) = (model.unmet_needs(given, modes), model.usage(given, modes))
-        for number in step {
-          expect modes[number] != target[number]
-          modes[number] = target[number]
-        }
-
-        expect model.unmet_needs(given, modes).all(need => unmet.has(need))
-        for at, amount in model.usage(given, modes) {
-          expect amount <= used[at] or amount <= model.limits(given)[at]
-        }
-      }
-
-      expect modes == target
-    }
+    expect_safe_steps_to_every_plan(if has_names { drawing.with_first(given, seed) } else { given })
   }
 }
 
@@ -253,18 +248,7 @@ test "no step starts or upgrades a service that won't work, or breaks one that w
   has_names = each(false, true)
   for seed in 0..1000 {
     given = drawing.with_marks(drawing.random_outage(seed, :free, 6), seed, one_in: 6)
-    region = Region.of(given)
-    first = if has_names { named_first(drawing.with_first(given, seed)) } else { [] }
-    for target in model.valid_plans(given) {
-      var modes = model.modes_now(given)
-      for step in steps(region, target, first) {
-        before = copy modes
-        for number in step { modes[number] = target[number] }
-        expect model.leaves_working(given, before, modes)
-      }
-
-      expect modes == target
-    }
+    expect_safe_steps_to_every_plan(if has_names { drawing.with_first(given, seed) } else { given })
   }
 }
 
