@@ -155,13 +155,11 @@ test "changes share a step only if none of them could safely go first by itself"
     for step in plan(given).steps {
       // Where a dependency is lacking already, a change waits so as not to make that worse.
       if step.size > 1 and model.unmet_needs(given, modes).is_empty() {
-        used = model.usage(given, modes)
         for change in step {
           var alone = copy modes
           replay.make(given, edit alone, [change])
-          after = model.usage(given, alone)
           expect not model.unmet_needs(given, alone).is_empty()
-            or [0, 1, 2].any(at => after[at] > max(used[at], model.limits(given)[at]))
+            or model.worse_overloads(given, modes, alone) != []
         }
       }
 

@@ -7,10 +7,19 @@ import ./region { named_first }
 import ./replay
 import ./samples { cpu, memory, on, service, with_cpu }
 
-fn named_steps(given: Outage, first: List<Text> = []) -> List<Text> {
+// Each step to `target`, as the names of its services. The target is the planner's unless it's
+// given.
+fn named_steps(given: Outage, first: List<Text> = [], target: List<Mode>? = none) -> List<Text> {
   region = Region.of(given)
-  steps(region, choice.choose(region).plan.modes, named_first(Outage { ..given, first }))
-    .map(step => { step.map(number => region.services[number].name).join("+") })
+  modes = target else choice.choose(region).plan.modes
+  steps(region, modes, named_first(Outage { ..given, first }))
+    .map(step => step.map(number => region.services[number].name).join("+"))
+}
+
+fn after_step(modes: [Mode], target: [Mode], step: [Size]) -> List<Mode> {
+  var after = copy modes
+  for number in step { after[number] = target[number] }
+  after
 }
 
 test "callers go down before their dependencies, and come up after them" {
@@ -198,13 +207,10 @@ test "a named change takes a step with it that it would share anyway, and joins 
   expect steps(roomy, [:reduced, :full, :stopped], [0]) == [[2], [1], [0]]
 }
 
-// Whether rule 6 lets these changes be made next, as one step.
+// Whether it's safe to make these changes next, as one step, where no dependency is lacking.
 fn is_safe_next(given: Outage, modes: [Mode], target: [Mode], step: [Size]) -> Bool {
-  var after = copy modes
-  for number in step { after[number] = target[number] }
-  (used, then) = (model.usage(given, modes), model.usage(given, after))
-  model.unmet_needs(given, after).is_empty()
-    and [0, 1, 2].all(at => then[at] <= max(used[at], model.limits(given)[at]))
+  after = after_step(modes, target, step)
+  model.unmet_needs(given, after).is_empty() and model.worse_overloads(given, modes, after) == []
 }
 
 test "the next named change goes whenever it safely can, and the others follow by the usual rules" {
@@ -252,80 +258,72 @@ test "no step starts or upgrades a service that won't work, or breaks one that w
   }
 }
 
-// The steps to a plan that's given, with each service's name.
-fn steps_to(services: List<Service>, target: [Mode], first: List<Text> = []) -> List<Text> {
-  given = Outage { ..with_cpu(100, services), first }
-  steps(Region.of(given), target, named_first(given))
-    .map(step => step.map(number => services[number].name).join("+"))
-}
-
 test "an upgrade waits for a stopped service further down, and a broken service's cut doesn't" {
-  services: List<Service> = [
+  given = with_cpu(100, [
     service("web", 1, cpu(2, [on("api")]), reduced: cpu(1), current: :reduced),
     service("api", 2, cpu(2, [on("db")]), reduced: cpu(1, [on("db")])),
     service("db", 3, cpu(1, [on("disk")])),
     service("disk", 4, cpu(1), current: :stopped),
-  ]
+  ])
 
   target: List<Mode> = [:full, :reduced, :full, :full]
-  expect steps_to(services, target) == ["api", "disk", "web"]
+  expect named_steps(given, target: target) == ["api", "disk", "web"]
 
   // Api's cut mends nothing, so it doesn't go ahead of the named change.
-  expect steps_to(services, target, ["web"]) == ["disk", "web", "api"]
+  expect named_steps(given, ["web"], target) == ["disk", "web", "api"]
 }
 
 test "running services that need only each other work, so nothing waits for their changes" {
-  services: List<Service> = [
+  given = with_cpu(100, [
     service("web", 1, cpu(1, [on("dns")]), current: :stopped),
     service("dns", 2, cpu(2, [on("config")]), reduced: cpu(1, [on("config")]), current: :reduced),
     service("config", 3, cpu(1, [on("dns")])),
-  ]
+  ])
 
-  expect steps_to(services, [:full, :full, :full]) == ["web", "dns"]
+  expect named_steps(given, target: [:full, :full, :full]) == ["web", "dns"]
 }
 
 test "changes that wait for each other through a running service share a step, in their turn" {
-  services: List<Service> = [
+  given = with_cpu(100, [
     service("dns", 1, cpu(1, [on("config")]), current: :stopped),
     service("config", 2, cpu(1, [on("vault")])),
     service("vault", 3, cpu(1, [on("dns")]), current: :stopped),
     service("mail", 4, cpu(1), current: :stopped),
-  ]
+  ])
 
-  expect steps_to(services, List.filled(4, Mode.full), each([], ["vault"])) == ["dns+vault", "mail"]
+  target = model.all_in_full(given)
+  expect named_steps(given, each([], ["vault"]), target) == ["dns+vault", "mail"]
 }
 
 test "a cut that needn't have waited does once its service works" {
-  services: List<Service> = [
+  given = with_cpu(100, [
     service("web", 1, cpu(2, [on("cache")]), reduced: cpu(1, [on("db")])),
     service("cache", 2, cpu(1), current: :stopped),
     service("db", 3, cpu(1, [on("disk")])),
     service("disk", 4, cpu(1), current: :stopped),
-  ]
+  ])
 
   target: List<Mode> = [:reduced, :full, :full, :full]
-  expect steps_to(services, target, ["web"]) == ["web", "disk", "cache"]
-  expect steps_to(services, target, ["cache", "web"]) == ["cache", "disk", "web"]
+  expect named_steps(given, ["web"], target) == ["web", "disk", "cache"]
+  expect named_steps(given, ["cache", "web"], target) == ["cache", "disk", "web"]
 }
 
 test "a named cut that's mended by what it waits for still goes ahead of unnamed ones" {
-  services: List<Service> = [
+  given = with_cpu(100, [
     service("web", 1, cpu(2, [on("cache")]), reduced: cpu(1, [on("cache"), on("db")])),
     service("cache", 2, cpu(1), current: :stopped),
     service("db", 3, cpu(1, [on("disk")])),
     service("disk", 4, cpu(1), current: :stopped),
     service("batch", 9, cpu(1)),
-  ]
+  ])
 
   target: List<Mode> = [:reduced, :full, :full, :full, :stopped]
-  expect steps_to(services, target, ["web"]) == ["cache", "disk", "web", "batch"]
+  expect named_steps(given, ["web"], target) == ["cache", "disk", "web", "batch"]
 }
 
 // Whether this change could be made next by itself, even where dependencies are lacking already.
 fn can_go_alone(given: Outage, modes: [Mode], target: [Mode], number: Size) -> Bool {
-  var after = copy modes
-  after[number] = target[number]
-  (used, then) = (model.usage(given, modes), model.usage(given, after))
+  after = after_step(modes, target, [number])
   is_cut = target[number].level < modes[number].level
   is_awaited = model.unmet_needs(given, after).any(((caller, mode, at)) => {
     needs = model.profile_of(given.services[caller], mode).needs
@@ -334,7 +332,7 @@ fn can_go_alone(given: Outage, modes: [Mode], target: [Mode], number: Size) -> B
 
   not is_awaited
     and model.leaves_working(given, modes, after)
-    and [0, 1, 2].all(at => then[at] <= max(used[at], model.limits(given)[at]))
+    and model.worse_overloads(given, modes, after) == []
 }
 
 test "where services don't work, each step is still the first by the rules that's safe" {
@@ -378,12 +376,6 @@ fn with_all_awaited(given: Outage, modes: [Mode], target: [Mode], number: Size) 
   }
 }
 
-fn usage_with(given: Outage, modes: [Mode], target: [Mode], number: Size) -> List<Int> {
-  var after = copy modes
-  after[number] = target[number]
-  model.usage(given, after)
-}
-
 test "no unnamed change makes room while a named one, or what that waits for, could" {
   set_time_limit(120s)
   var checked = 0
@@ -401,13 +393,12 @@ test "no unnamed change makes room while a named one, or what that waits for, co
       named = left.first() else break
       used = model.usage(given, modes)
       if with_all_awaited(given, modes, target, named) == [named] {
-        then = usage_with(given, modes, target, named)
-        lacking = [0, 1, 2].filter(at => then[at] > max(used[at], model.limits(given)[at]))
+        lacking = model.worse_overloads(given, modes, after_step(modes, target, [named]))
         var allowed = List<Size>()
         for later in left {
           awaited = with_all_awaited(given, modes, target, later)
           allowed.push(later)
-          eased = usage_with(given, modes, target, later)
+          eased = model.usage(given, after_step(modes, target, [later]))
           if awaited.has(named) or not lacking.any(at => eased[at] < used[at]) { continue }
 
           allowed += awaited
@@ -427,19 +418,19 @@ test "no unnamed change makes room while a named one, or what that waits for, co
 }
 
 test "named cuts make room in the order named, unless one has to come after the named start" {
-  services: List<Service> = [
+  given = with_cpu(100, [
     service("status", 1, cpu(1), current: :stopped),
     service("web", 2, cpu(0, [on("db", :full)]), reduced: cpu(0)),
     service("db", 3, cpu(40), reduced: cpu(0)),
     service("app", 4, cpu(0, [on("index", :full)]), reduced: cpu(0)),
     service("index", 5, cpu(30), reduced: cpu(0, [on("status")])),
     service("mail", 9, cpu(30), reduced: cpu(0)),
-  ]
+  ])
 
   target = [Mode.full] + List.filled(5, Mode.reduced)
-  expect steps_to(services, target, ["status", "db", "mail"])[..3] == ["web", "db", "status"]
-  expect steps_to(services, target, ["status", "mail", "db"])[..2] == ["mail", "status"]
-  expect steps_to(services, target, ["status", "index"])[..2] == ["mail", "status"]
+  expect named_steps(given, ["status", "db", "mail"], target)[..3] == ["web", "db", "status"]
+  expect named_steps(given, ["status", "mail", "db"], target)[..2] == ["mail", "status"]
+  expect named_steps(given, ["status", "index"], target)[..2] == ["mail", "status"]
 }
 
 test "a named cut that makes room takes a step with it that it would share anyway" {
