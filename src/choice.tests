@@ -65,7 +65,7 @@ test "no valid plan runs more important services" {
   }
 }
 
-test "nor does one in a larger region, with up to ten standbys" {
+test "in a larger region with up to ten standbys, no plan runs more important services" {
   set_time_limit(120s)
   (regions, count, standbys) = each((100, 30, 3), (4, 16, 10))
   for seed in 0..regions {
@@ -119,7 +119,7 @@ test "room for one upgrade goes to the more important service, whichever made th
     == if first == 1 { [:full, :reduced, :full] } else { [:reduced, :full, :full] }
 }
 
-test "the most important services that can be in full are" {
+test "the upgrades go to the most important services that can have them" {
   shape = each(drawing.Shape.all)
   for seed in 0..1000 {
     given = drawing.random_outage(seed, shape)
@@ -217,7 +217,7 @@ test "a shared standby is done without, though no one caller's switch would free
   expect modes(given) == [:full, :full, :full, :stopped]
 }
 
-test "so is one that ten services share" {
+test "a standby that ten services share is done without, for a more important service" {
   callers = List.filled_by(10, at => service("web{at}", 1, cpu(2), reduced: cpu(1, [on("cache")])))
   given = with_cpu(25, callers + [service("payments", 2, cpu(5)), service("cache", 9, cpu(15))])
   expect modes(given) == List.filled(11, Mode.full) + [:stopped]
@@ -273,7 +273,7 @@ test "among many trade-offs, no service is stopped that less important ones coul
   }
 }
 
-test "nor is one in a larger region, where no further upgrade fits either" {
+test "in a larger region, no service is stopped for lesser ones, and no further upgrade fits" {
   set_time_limit(120s)
   is_cut_short = each(false, true)
   has_standbys = each(true, false)
@@ -379,7 +379,7 @@ test "in a tangle of trade-offs, no upgrades keep out a service that would fit i
   }
 }
 
-test "nor do they keep out one that would fit if less important ones were stopped as well" {
+test "in a tangle of trade-offs, upgrades and less important services together keep none out" {
   set_time_limit(120s)
   is_cut_short = each(false, true)
   for seed in 0..2000 {

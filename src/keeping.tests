@@ -38,7 +38,7 @@ test "a service isn't blamed for the full mode of a less important one that it n
   expect refusal(each(given, crowded(given))) == "can't keep db: there's no room"
 }
 
-test "the first that can't be kept is named, whatever is wrong with a later one" {
+test "the first service that can't be kept is named, whatever is wrong with a later one" {
   (priority, expected) =
     each((1, "can't keep web: it needs what's lost"), (3, "can't keep mail: there's no room"))
   given = with_cpu(1, [

@@ -44,7 +44,7 @@ const shop_plan = """
 
   """
 
-test "it prints the plan for a file, or for standard input" with scenarios {
+test "the command prints the plan for a file, or for standard input" with scenarios {
   with_tool(() => {
     expect run_command("shop") == CommandResult { stdout: shop_plan }
     expect run_command(each("", "-"), input: shop.utf8_lossy())
@@ -61,7 +61,7 @@ test "the JSON is the library's plan, and options replace the capacity" with sce
   })
 }
 
-test "it says when changes go together, and when there are none" with scenarios {
+test "the plan says when changes go together, and when there are none" with scenarios {
   pair = with_services("""
     \{"name": "a", "priority": 1, "full": \{"needs": [\{"service": "b"}], "uses": \{"cpu": 1}}},
     \{"name": "b", "priority": 2, "full": \{"needs": [\{"service": "a"}]}}
@@ -73,7 +73,7 @@ test "it says when changes go together, and when there are none" with scenarios 
   })
 }
 
-test "it changes no more than it has to where a reduced mode needs more" with scenarios {
+test "the plan changes no more than it has to where a reduced mode needs more" with scenarios {
   standby = with_cpu(10, [
     service("web", 1, cpu(4), reduced: cpu(2, [on("static-cache")])),
     service("payments", 2, cpu(5)),
@@ -205,7 +205,7 @@ test "if the search is cut short, the text and the JSON end by saying where" wit
   })
 }
 
-test "if it finishes, neither mentions it" with scenarios {
+test "if the search finishes, neither the text nor the JSON has a warning" with scenarios {
   with_tool(() => {
     printed = run_command(each("", "--json"), input: json.encode(with_parts(12, "mail"))).stdout
     expect printed.contains("mail") and not printed.contains("short")
@@ -291,7 +291,7 @@ fn site(processors: Units, web: Mark? = none, db: Mark? = none) -> Text {
   json.encode(given)
 }
 
-test "it says what has to wait for a lost service" with scenarios {
+test "the plan says what has to wait for a lost service" with scenarios {
   with_tool(() => {
     (args, db) = each(("", some(Mark.lost)), ("--lost db", none), ("--lost db --lost db", :keep))
     expect run_command(args, input: site(13, db: db)) == CommandResult {
@@ -323,7 +323,7 @@ test "it says what has to wait for a lost service" with scenarios {
   })
 }
 
-test "it says so before any warning, and with no control characters" with scenarios {
+test "blocked services come before any warning, and have no control characters" with scenarios {
   set_time_limit(120s)
   var given = with_parts(60, "mail")
   given.services += [lost(service("db", 0, cpu(1))), service("web\u{1b}", 0, cpu(0, [on("db")]))]
@@ -448,7 +448,7 @@ test "--keep-full makes full the minimum, and replaces the file's mark" with sce
   })
 }
 
-test "the first kept service that can't be is named, in whatever order the options come"
+test "the first service that can't be kept is named, in whatever order the options come"
     with scenarios {
   tight =
     with_cpu(10, [service("db", 9, cpu(8), reduced: cpu(4)), service("web", 1, cpu(3, [on("db")]))])
@@ -577,7 +577,7 @@ test "--first replaces the file's list, and passes over repeats and services wit
   })
 }
 
-test "the file's list orders starts and upgrades" with scenarios {
+test "the file's list of names to go first orders starts and upgrades" with scenarios {
   var given = with_cpu(21, [
     service("web", 1, cpu(10), reduced: cpu(5), current: :reduced),
     service("mail", 2, cpu(4), current: :stopped),
@@ -715,7 +715,8 @@ test "with 11 trade-offs, a region that fits isn't cut for nothing" with scenari
   })
 }
 
-test "nor is it if the priorities are tied" with scenarios {
+test "with 11 trade-offs and tied priorities, a region that fits isn't cut for nothing"
+    with scenarios {
   var given = with_logs(8)
   for edit listed in given.services { listed.priority = 1 }
   with_tool(() => {
@@ -818,7 +819,7 @@ test "a service isn't started until its database works" with scenarios {
   })
 }
 
-test "nor is a named one, which reaches the database through another service" with scenarios {
+test "a named start waits for a database that it reaches through another service" with scenarios {
   callers = [
     service("web", 1, cpu(1, [on("api")]), current: :stopped),
     service("api", 2, cpu(1, [on("db")])),

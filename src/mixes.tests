@@ -3,7 +3,7 @@ import ./model
 import ./outage { Capacity, Outage }
 import ./samples { cpu, memory, service }
 
-test "with every trade-off open, it finds a mix just if there is one" {
+test "with every trade-off open, a mix is found just if there is one" {
   for seed in 0..1000 {
     given = drawing.random_tangle(seed)
     region = Region.of(given)
@@ -21,7 +21,7 @@ test "with every trade-off open, it finds a mix just if there is one" {
   }
 }
 
-test "it gives up on a hard mix, with most of its effort left for the others" {
+test "a finder gives up on a hard mix, with most of its effort left for the others" {
   // Every size is even, so no mix fills both odd capacities, and only that would fit.
   parts = List.filled_by(60, at => service("part{at}", 1, cpu(2), reduced: memory(2)))
   capacity = Capacity { cpu: 59, memory: 61, storage: 0 }
@@ -46,7 +46,7 @@ test "prices settle a mix that's far too large to try, if the parts' total decid
   expect if is_possible { outcome is :found(_) } else { outcome is :impossible }
 }
 
-test "once its effort is spent it still searches briefly, until it's as far overdrawn" {
+test "once its effort is spent a finder still searches briefly, until it's as far overdrawn" {
   parts = List.filled_by(12, at => service("part{at}", 1, cpu(2), reduced: memory(2)))
   region =
     Region.of(Outage { capacity: Capacity { cpu: 12, memory: 12, storage: 0 }, services: parts })

@@ -65,7 +65,7 @@ fn drawn(seed: Int) -> Outage {
   }
 }
 
-test "the named steps reach the plan, and none breaks a dependency or adds to an overload" {
+test "a plan's steps reach its modes, and each one is safe" {
   for seed in 0..1500 {
     given = drawn(seed)
     made = plan(given)
@@ -73,7 +73,7 @@ test "the named steps reach the plan, and none breaks a dependency or adds to an
   }
 }
 
-test "the named restorations fit, and bring back the most important minimum first" {
+test "a plan's restorations fit, and bring back the most important minimum first" {
   for seed in 0..1500 {
     given = drawn(seed)
     made = plan(given)
@@ -122,7 +122,7 @@ test "a restoration changes only one service and what that needs" {
   }
 }
 
-test "with no cycle, it raises the others only as far as the modes that run after it need" {
+test "with no cycle, a restoration raises others only as far as the modes that run after it need" {
   set_time_limit(120s)
   for seed in 0..6000 {
     var given = drawing.random_layers(seed)
@@ -186,7 +186,7 @@ test "an eleventh trade-off doesn't stop payments for a standby" {
   expect advice(with_sites(given, each(9, 10, 50))) == (["mail stopped"], [2, 6])
 }
 
-test "nor for one that two services share" {
+test "an eleventh trade-off doesn't stop payments for a standby that two services share" {
   given = with_cpu(12, [
     service("web", 1, cpu(4), reduced: cpu(2, [on("static-cache")])),
     service("api", 1, cpu(4), reduced: cpu(2, [on("static-cache")])),
@@ -279,7 +279,7 @@ test "the search always finishes with 20 trade-offs among 100 services" {
   expect made.services.filter(row => row.mode == :stopped).map(row => row.name) == ["huge", "mail"]
 }
 
-test "one that's cut short names the first service that it couldn't rule out, and goes on" {
+test "a search that's cut short names the first service that it couldn't rule out, and goes on" {
   set_time_limit(120s)
   var given = with_parts(60, "mail")
   given.services += [service("wiki", 4, cpu(2)), service("chat", 5, cpu(999))]
@@ -323,7 +323,7 @@ test "with marks, the plan is the best of those that obey them" {
   }
 }
 
-test "and among more than ten trade-offs, none that does keeps a more important service up" {
+test "with over ten trade-offs, no plan that obeys the marks keeps a more important service up" {
   set_time_limit(120s)
   var with_many = 0
   for seed in 0..1000 {
@@ -460,7 +460,7 @@ test "a start elsewhere is no excuse for a cut, among few trade-offs or many" {
   expect advice(given).0 == ["status full"]
 }
 
-test "nor is a top service that a loss holds in its reduced mode" {
+test "a top service that a loss holds in its reduced mode is no excuse for a cut" {
   var given = with_logs(8)
   given.services += [
     service("db", 0, cpu(0, [on("disk")]), reduced: cpu(0), current: :reduced),

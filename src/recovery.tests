@@ -36,7 +36,7 @@ test "minimums come back before upgrades, and a shared dependency is asked for o
   expect found.map(stage => stage.gains.map(gain => gain.service)) == [[2, 3], [1], [0]]
 }
 
-test "it asks for the full mode's cost if that is the smaller" {
+test "a restoration asks for the full mode's cost if that is the smaller" {
   expect stages_for(with_cpu(1, [service("web", 1, cpu(2), reduced: cpu(9))])) == [
     Stage { extra: Resources { cpu: 1 }, gains: [Gain { service: 0, from: :stopped, to: :full }] },
   ]
@@ -67,7 +67,7 @@ test "planning again with the extra does restore the next thing" {
   }
 }
 
-test "it asks for nothing that only an unused reduced mode needs" {
+test "a restoration asks for nothing that only an unused reduced mode needs" {
   // Payments needs db in full, so db is never reduced, and nothing needs backup or snapshots.
   found = stages_for(with_cpu(0, [
     service("checkout", 1, cpu(1, [on("db"), on("payments")])),

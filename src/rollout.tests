@@ -295,7 +295,7 @@ test "changes that wait for each other through a running service share a step, i
   expect named_steps(given, each([], ["vault"]), target) == ["dns+vault", "mail"]
 }
 
-test "a cut that needn't have waited does once its service works" {
+test "a broken service's cut only waits for repairs once the service works" {
   given = with_cpu(100, [
     service("web", 1, cpu(2, [on("cache")]), reduced: cpu(1, [on("db")])),
     service("cache", 2, cpu(1), current: :stopped),
