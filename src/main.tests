@@ -1,8 +1,9 @@
-// These tests run the real main on a simulated machine.
+// These tests run the real main on a simulated machine. Those here cover its input, its options and
+// its exit codes. report.tests and the main_*.tests files cover what it prints, a topic each.
 import server/scenarios { CommandResult, run_command, start_command }
 import ./outage { Dependency, Profile }
 import ./resources { Resources }
-import ./samples { cpu, cpu_and_memory, on, service, with_cpu, with_parts }
+import ./samples { cpu, cpu_and_memory, on, service, with_cpu }
 
 const shop: [u8] = embed "../examples/shop.json"
 
@@ -10,7 +11,7 @@ pub fn with_tool(scene: fn()) {
   scenarios.run(main, autostart: false, files: [("shop", shop.utf8_lossy())], scene)
 }
 
-fn with_services(services: Str) -> Text {
+pub fn with_services(services: Str) -> Text {
   `{"capacity": {"cpu": 1, "memory": 1, "storage": 1}, "services": [` + services + "]}"
 }
 
@@ -61,15 +62,40 @@ test "the JSON is the library's plan, and options replace the capacity" with sce
   })
 }
 
-test "the plan says when changes go together, and when there are none" with scenarios {
-  pair = with_services("""
-    \{"name": "a", "priority": 1, "full": \{"needs": [\{"service": "b"}], "uses": \{"cpu": 1}}},
-    \{"name": "b", "priority": 2, "full": \{"needs": [\{"service": "a"}]}}
-    """)
+test "--memory and --storage replace just those of the file's capacities" with scenarios {
+  (heavy, light) = (Resources { memory: 2, storage: 5 }, Resources { memory: 1, storage: 2 })
+  full = cpu_and_memory(4, 8, [Dependency { service: "db", load: heavy }])
+  reduced = cpu_and_memory(2, 4, [Dependency { service: "db", load: light }])
+  given = with_cpu(100, [
+    service("web", 1, full, reduced),
+    service("archive", 2, Profile { uses: Resources { cpu: 1, storage: 30 } }),
+    service("mail", 3, cpu_and_memory(1, 3)),
+    service("db", 9, Profile { uses: Resources { cpu: 3, memory: 6, storage: 20 } }),
+  ])
+
   with_tool(() => {
-    expect run_command("", input: pair).stdout
-      .ends_with("\nNothing has to change.\n\nEvery service runs in full.\n")
-    expect run_command("--cpu 0", input: pair).stdout.contains("\n1. together: stop b, stop a\n")
+    scenarios.write_file("outage.json", json.encode(given))
+    expect run_command("outage.json --memory 15 --storage 40") == CommandResult {
+      stdout: """
+        SERVICE   MODE     PRIORITY  CPU  MEMORY  STORAGE
+        web       reduced         1    2       4        0
+        archive   stopped         2    0       0        0
+        mail      full            3    1       3        0
+        db        full            1    3       7       22
+        Total                          6      14       22
+        Capacity                     100      15       40
+
+        Changes, in order:
+        1. stop archive
+        2. reduce web
+
+        With more capacity (each line includes those above it):
+        CPU  MEMORY  STORAGE  WOULD RESTORE
+         +0      +0      +12  start archive (full)
+         +0      +4      +15  upgrade web
+
+        """,
+    }
   })
 }
 
@@ -135,115 +161,10 @@ test "a missing file or a wrong option exits with 2" with scenarios {
   })
 }
 
-test "a name can't send control characters to the terminal" with scenarios {
-  input = with_services(`{"name": "a\u001b[2J", "priority": 1, "full": {"uses": {"cpu": 2}}}`)
-  with_tool(() => {
-    printed = run_command("", input: input).stdout
-    expect printed.contains("[2J") and not printed.has(27)
-  })
-}
-
-test "if the search is cut short, the text and the JSON end by saying where" with scenarios {
-  set_time_limit(120s)
-  with_tool(() => {
-    printed = run_command("", input: json.encode(with_parts(60, "mail\u{1b}")))
-    expect printed.exit_code == 0 and printed.stderr == ""
-    expect printed.stdout.ends_with(
-      "\n\nThe search was cut short at mail\u{fffd}, so a better plan may exist.\n"
-    )
-
-    as_json = run_command("--json", input: json.encode(with_parts(60, "mail")))
-    expect as_json.exit_code == 0
-    expect as_json.stdout.ends_with("  ],\n  \"cut_short_at\": \"mail\"\n}\n")
-  })
-}
-
-test "if the search finishes, neither the text nor the JSON has a warning" with scenarios {
-  with_tool(() => {
-    printed = run_command(each("", "--json"), input: json.encode(with_parts(12, "mail"))).stdout
-    expect printed.contains("mail") and not printed.contains("short")
-  })
-}
-
 test "a reader that goes away ends the tool with 141" with scenarios {
   with_tool(() => {
     process = start_command("shop")
     process.close_output()
     expect process.wait_for_exit(1m) == 141
-  })
-}
-
-test "each kind of change is worded as what to do" with scenarios {
-  given = with_cpu(5, [
-    service("gone", 9, cpu(9)),
-    service("cut", 4, cpu(9), reduced: cpu(1)),
-    service("raised", 1, cpu(2), reduced: cpu(1), current: :reduced),
-    service("small", 2, cpu(9), reduced: cpu(1), current: :stopped),
-    service("new", 3, cpu(1), current: :stopped),
-  ])
-
-  with_tool(() => {
-    expect run_command("", input: json.encode(given)).stdout.contains("""
-      1. stop gone
-      2. reduce cut
-      3. upgrade raised
-      4. start small (reduced)
-      5. start new (full)
-
-      """)
-  })
-}
-
-test "--memory and --storage replace just those of the file's capacities" with scenarios {
-  (heavy, light) = (Resources { memory: 2, storage: 5 }, Resources { memory: 1, storage: 2 })
-  full = cpu_and_memory(4, 8, [Dependency { service: "db", load: heavy }])
-  reduced = cpu_and_memory(2, 4, [Dependency { service: "db", load: light }])
-  given = with_cpu(100, [
-    service("web", 1, full, reduced),
-    service("archive", 2, Profile { uses: Resources { cpu: 1, storage: 30 } }),
-    service("mail", 3, cpu_and_memory(1, 3)),
-    service("db", 9, Profile { uses: Resources { cpu: 3, memory: 6, storage: 20 } }),
-  ])
-
-  with_tool(() => {
-    scenarios.write_file("outage.json", json.encode(given))
-    expect run_command("outage.json --memory 15 --storage 40") == CommandResult {
-      stdout: """
-        SERVICE   MODE     PRIORITY  CPU  MEMORY  STORAGE
-        web       reduced         1    2       4        0
-        archive   stopped         2    0       0        0
-        mail      full            3    1       3        0
-        db        full            1    3       7       22
-        Total                          6      14       22
-        Capacity                     100      15       40
-
-        Changes, in order:
-        1. stop archive
-        2. reduce web
-
-        With more capacity (each line includes those above it):
-        CPU  MEMORY  STORAGE  WOULD RESTORE
-         +0      +0      +12  start archive (full)
-         +0      +4      +15  upgrade web
-
-        """,
-    }
-  })
-}
-
-test "a region with no services gets an empty plan" with scenarios {
-  with_tool(() => {
-    expect run_command("-", input: json.encode(with_cpu(5, []))) == CommandResult {
-      stdout: """
-        SERVICE   MODE  PRIORITY  CPU  MEMORY  STORAGE
-        Total                       0       0        0
-        Capacity                    5     100      100
-
-        Nothing has to change.
-
-        Every service runs in full.
-
-        """,
-    }
   })
 }
