@@ -4,16 +4,12 @@
 The first argument, if any, is the number of services. The slowest shape has half as many.
 """
 import itertools
-import json
-import os
 import random
-import subprocess
 import sys
-import time
 
-RESOURCES = ("cpu", "memory", "storage")
-LEVEL = {"stopped": 0, "reduced": 1, "full": 2}
-KEPT = {"keep": "reduced", "keep_full": "full"}
+from harness import LEVEL, RESOURCES, check_safety, check_working, current_modes, followed, run
+from harness import share, with_seconds
+
 COUNT = int(sys.argv[1]) if len(sys.argv) > 1 else 4000
 rng = random.Random(1)
 
@@ -65,65 +61,6 @@ def unrelated_modes(number):
     full_needs = some_below(number, 2, ("reduced", "full"))
     current = rng.choice(list(LEVEL))
     return service(number, full_needs, some_below(number, 2), (5, 40), (5, 30), current)
-
-
-def profile(entry, mode):
-    return entry.get(mode, {"uses": dict.fromkeys(RESOURCES, 0), "needs": []})
-
-
-def price(entry, mode, resource):
-    found = profile(entry, mode)
-    return found["uses"][resource] + sum(each["load"][resource] for each in found["needs"])
-
-
-def check(services, capacity, plan):
-    lost = {entry["name"] for entry in services if entry.get("mark") == "lost"}
-    modes = {entry["name"]: entry["current"] for entry in services} | dict.fromkeys(lost, "stopped")
-    for change in (change for step in plan["steps"] for change in step):
-        assert modes[change["service"]] == change["from"]
-        modes[change["service"]] = change["to"]
-    assert modes == {decision["name"]: decision["mode"] for decision in plan["services"]}
-
-    for resource in RESOURCES:
-        used = sum(price(entry, modes[entry["name"]], resource) for entry in services)
-        assert used == plan["usage"][resource] <= capacity[resource]
-    for entry in services:
-        for each in profile(entry, modes[entry["name"]])["needs"]:
-            assert LEVEL[modes[each["service"]]] >= LEVEL[each["mode"]]
-        assert LEVEL[modes[entry["name"]]] >= LEVEL[KEPT.get(entry.get("mark"), "stopped")]
-
-    best = dict.fromkeys(modes, "full") | dict.fromkeys(lost, "stopped")
-    best |= {entry["service"]: entry["best"] for entry in plan.get("blocked", [])}
-    if "cut_short_at" in plan:
-        assert modes[plan["cut_short_at"]] == "stopped" != best[plan["cut_short_at"]]
-    for change in (change for stage in plan["restorations"] for change in stage["changes"]):
-        assert modes[change["service"]] == change["from"]
-        assert LEVEL[change["from"]] < LEVEL[change["to"]]
-        modes[change["service"]] = change["to"]
-    assert modes == best
-
-
-def run(name, services, capacity, timeout=None, refusal=None, first=()):
-    """Returns the plan, unless the marks are to be refused with a message that ends so."""
-    outage = json.dumps({"capacity": capacity, "services": services, "first": first}).encode()
-    started = time.monotonic()
-    command = [os.environ["PROGRAM"], "--json"]
-    ended = subprocess.run(command, input=outage, capture_output=True, timeout=timeout)
-    print(f"{name}: {time.monotonic() - started:.2f} s", flush=True)
-    assert ended.returncode == (4 if refusal else 0), ended.stderr
-    if refusal:
-        assert not ended.stdout and ended.stderr.decode().endswith(f"{refusal}\n"), ended.stderr
-        return None
-    plan = json.loads(ended.stdout)
-    check(services, capacity, plan)
-    return plan
-
-
-def share(services, percent):
-    return {
-        resource: sum(price(entry, "full", resource) for entry in services) * percent // 100
-        for resource in RESOURCES
-    }
 
 
 def with_ten_trade_offs(shape, standbys):
@@ -202,62 +139,6 @@ def marked(services, **numbers):
     """Gives each mark to the services that have these numbers."""
     marks = {number: {"mark": mark} for mark in numbers for number in numbers[mark]}
     return [entry | marks.get(number, {}) for number, entry in enumerate(services)]
-
-
-def check_safety(services, capacity, steps):
-    """No step breaks a dependency or makes an overload worse. None may be lacking at the start."""
-    entries = {entry["name"]: entry for entry in services}
-    modes = {name: entry["current"] for name, entry in entries.items()}
-    used = {r: sum(price(entry, entry["current"], r) for entry in services) for r in RESOURCES}
-    for step in steps:
-        for resource in RESOURCES:
-            limit = max(used[resource], capacity[resource])
-            for change in step:
-                entry = entries[change["service"]]
-                used[resource] += price(entry, change["to"], resource)
-                used[resource] -= price(entry, change["from"], resource)
-            assert used[resource] <= limit
-        for change in step:
-            for each in profile(entries[change["service"]], change["from"])["needs"]:
-                assert LEVEL[modes[each["service"]]] >= LEVEL[each["mode"]]
-        modes |= {change["service"]: change["to"] for change in step}
-        for change in step:
-            for each in profile(entries[change["service"]], change["to"])["needs"]:
-                assert LEVEL[modes[each["service"]]] >= LEVEL[each["mode"]]
-
-
-def check_working(services, steps):
-    """After each step, what it raised works, and so does all that worked and still runs."""
-    entries = {entry["name"]: entry for entry in services}
-    modes = {name: "stopped" if entry.get("mark") == "lost" else entry["current"]
-             for name, entry in entries.items()}
-
-    def working():
-        """Each service has to be listed after all that it needs."""
-        works = set()
-        for name, entry in entries.items():
-            if modes[name] != "stopped" and all(
-                each["service"] in works and LEVEL[modes[each["service"]]] >= LEVEL[each["mode"]]
-                for each in entry[modes[name]]["needs"]
-            ):
-                works.add(name)
-        return works
-
-    worked = working()
-    for step in steps:
-        modes |= {change["service"]: change["to"] for change in step}
-        raised = {each["service"] for each in step if LEVEL[each["to"]] > LEVEL[each["from"]]}
-        works = working()
-        assert raised | {name for name in worked if modes[name] != "stopped"} <= works
-        worked = works
-
-
-def with_seconds(*arguments, **options):
-    """The plan, and the processor time that the program took for it."""
-    before = os.times()
-    plan = run(*arguments, **options)
-    after = os.times()
-    return plan, sum(after[2:4]) - sum(before[2:4])
 
 
 for shape in (layered, chain, ring, fallbacks, unrelated_modes):
@@ -359,6 +240,6 @@ services = [unrelated_modes(number) | {"current": "full"} for number in range(20
 capacity, left = share(services, 85), []
 while (plan := run("a plan that's followed", services, capacity, 20))["steps"]:
     assert all(any(stage["extra"].values()) for stage in plan["restorations"])
-    left.append([entry["current"] for entry in services])
-    services = [entry | {"current": row["mode"]} for entry, row in zip(services, plan["services"])]
-    assert [entry["current"] for entry in services] not in left
+    left.append(current_modes(services))
+    services = followed(services, plan)
+    assert current_modes(services) not in left
