@@ -1,17 +1,17 @@
 # Notes
 
 ## Rules that must always hold
-1. The plan never uses more processor, memory or storage than I have left. A shared dependency's base
-   cost counts once, and each caller's load counts on top of it.
+1. The plan never uses more processor, memory or storage than I have left. A shared dependency's
+   base cost counts once, and each caller's load counts on top of it.
 2. No service runs without the dependencies that its mode requires.
 3. An optional upgrade never costs another service its minimum mode.
 4. A service is never stopped to run a less important one that nothing needs and that I don't keep,
    and what it depends on is as important as it is.
-5. No valid plan that obeys my marks keeps a more important service up, unless the plan says that its
-   search was cut short. Even then, of the services more important than the one it names, it runs
-   just those that the best plan runs. It never names a service that's lost or can't run.
-6. My marks are refused only if no valid plan obeys them all, or the message says that the search was
-   cut short.
+5. No valid plan that obeys my marks keeps a more important service up, unless the plan says that
+   its search was cut short. Even then, of the services more important than the one it names, it
+   runs just those that the best plan runs. It never names a service that's lost or can't run.
+6. My marks are refused only if no valid plan obeys them all, or the message says that the search
+   was cut short.
 7. Neither a plan nor a refusal is cut short with up to 10 trade-offs, or with up to 20 among up to
    100 services.
 8. A plan obeys every mark. All that I keep runs as I asked, and no plan, change or restoration runs
@@ -34,23 +34,23 @@
 
 ### The outage
 - An outage is refused for an unknown or repeated field, a repeated or blank name, a dependency that
-  isn't listed or is needed `stopped`, a current mode that the service doesn't have, an amount that's
-  negative or has a point, costs that could add up to more than 2^63 - 1, or a name in `first` that
-  isn't listed. A list that `--first` replaces may have such a name.
-- A lost service's `current` may even be a mode that it doesn't have. The rest of its entry is checked
-  like any other.
+  isn't listed or is needed `stopped`, a current mode that the service doesn't have, an amount
+  that's negative or has a point, costs that could add up to more than 2^63 - 1, or a name in
+  `first` that isn't listed. A list that `--first` replaces may have such a name.
+- A lost service's `current` may even be a mode that it doesn't have. The rest of its entry is
+  checked like any other.
 - A mistake in the outage is reported before a mark that can't be met. An option's unlisted name, or
   two options that clash, are reported before any mistake but one in reading the JSON.
 - Giving the same option twice for one service is the same as giving it once.
-- Load is in the region's own processor, memory and storage units. A dependency has no ceiling of its
-  own, and one that's listed twice has both loads.
+- Load is in the region's own processor, memory and storage units. A dependency has no ceiling of
+  its own, and one that's listed twice has both loads.
 - Needing a service that has no reduced mode is the same as needing it in full, so the difference
   makes no trade-off.
 
 ### The modes
 - A minimum that doesn't fit is passed over, and less important ones that do fit still run.
-- A service whose reduced mode doesn't fit runs in full if that does. Another service may be switched
-  to its other mode to make room for a minimum.
+- A service whose reduced mode doesn't fit runs in full if that does. Another service may be
+  switched to its other mode to make room for a minimum.
 - Priority passes only along the needs of modes that run. A service that can't run lends none, and
   what only a full mode needs never displaces a minimum.
 - A service that was brought in for a caller stands on its own priority once no caller needs it. If
@@ -80,12 +80,12 @@
 - The changes that make room for a named one go in their usual order, so a small cut may go ahead of
   one that would have been enough. A later name that has to wait for this change makes no room for
   it. If none of them can go, any change that frees something goes.
-- A start goes as soon as it has room, even if I didn't name it. It doesn't wait so that other changes
-  can go one at a time.
+- A start goes as soon as it has room, even if I didn't name it. It doesn't wait so that other
+  changes can go one at a time.
 
 ### Restorations
 - Restorations list the missing minimums and then the upgrades, with nothing in the plan giving way.
   Planning again may restore the same service with less, by giving up upgrades or less important
   services.
-- A restoration starts dependencies at their minimums, so it may ask for a standby where the caller's
-  full mode would take less.
+- A restoration starts dependencies at their minimums, so it may ask for a standby where the
+  caller's full mode would take less.
