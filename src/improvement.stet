@@ -1,8 +1,8 @@
 // Improves a plan for a region with many trade-offs, until none of eight passes finds anything.
 //
 // Each round takes the first better plan that a pass returns. The passes that start a service come
-// before those that only change modes, since any minimum comes before any upgrade. The claims don't
-// depend on the order, but which plan it ends at does.
+// before those that only change modes, since any minimum comes before any upgrade. Another order
+// may end at another plan.
 import ./allocation { Allocation }
 import ./effort { Effort }
 import ./greedy

@@ -17,10 +17,8 @@ pub fn by_displacing_lesser_upgrades(region: Region, plan: Allocation) -> Alloca
   }
 
   running = plan.running()
-  flexible = displacement.trade_offs_among(
-    region,
-    ranking.by_inherited_priority(region, plan.modes),
-  ).reversed()
+  order = ranking.by_inherited_priority(region, plan.modes)
+  flexible = displacement.trade_offs_among(region, order).reversed()
   var so_far = Allocation.of(region, running, plan.modes)
   var granted = Set<Size>(), effort = Effort.unlimited()
   var finder = Finder.new(region, Effort.for_short_searches())
