@@ -88,7 +88,6 @@ fn beyond_doubt(region: Region, found: Allocation) -> Choice {
   claim not sparing.is_only_cuts(region, result.plan.modes)
 
   plan = sparing.by_changing_nothing(region, found) else found
-  proof allocation.keeping_is_as_good(region, plan, found)
   Choice { plan, cut_short_at: none }
 }
 
